@@ -1,0 +1,63 @@
+const tempest: [u8] = embed "../examples/tempest.cues"
+
+test "the example has each kind of cue" {
+  sheet = parse(tempest.utf8_lossy())
+  expect sheet.title == "The Tempest" and sheet.cues.size == 6
+  expect sheet.cues[1] == Cue {
+    name: "2",
+    label: "Fog",
+    limit: 20s,
+    command: "echo fog on; sleep 600",
+    cleanup: "echo fog off",
+    stand_in: "sleep 5",
+  }
+
+  expect sheet.cues[3] == Cue {
+    name: "3.1",
+    label: "Lightning",
+    trigger: :start_of(2),
+    delay: 2s,
+    allowance: 500ms,
+    command: "echo flash",
+  }
+
+  expect sheet.cues[4].trigger == :end_of(2)
+}
+
+test "a sheet from another editor may have a byte-order mark, tabs and CR LF" {
+  sheet = parse("\u{feff}guard 1s\r\ngrace 0s\r\ncleanup-limit 1m\r\ncue\tA\r\n\trun\techo #1\r\n")
+  expect sheet == Sheet {
+    guard: 1s,
+    grace: 0s,
+    cleanup_limit: 1m,
+    cues: [Cue { name: "A", command: "echo #1" }],
+  }
+}
+
+fn mistake_in(source: Str) -> Text {
+  _ = parse(source) catch mistake { return "{mistake.line}: {mistake.message}" }
+  "none"
+}
+
+test "each mistake is reported with its line" {
+  expect mistake_in("# empty") == "1: the sheet has no cues"
+  expect mistake_in("cue 1\ncue 2\nrun x") == "1: cue 1 has no `run`"
+  expect mistake_in("cue 1\nrun x\ncue 1") == "3: there's already a cue 1"
+  expect mistake_in("cue 1\nrun x\nrun y") == "3: `run` is given twice"
+  expect mistake_in("cue 1\nrun") == "2: `run` needs a value"
+  expect mistake_in("cue 1\nrun x\u{0}") == "2: the line has a control character"
+  expect mistake_in("run x") == "1: `run` isn't a setting of the show"
+  expect mistake_in("cue 1\ndealy 1s") == "2: `dealy` isn't a setting of a cue"
+  expect mistake_in("cue 1\nwith 1") == "2: there's no cue 1 above"
+  expect mistake_in("cue 1\nrun x\ncue 2\nwith 1\nafter 1") == "5: a cue can only follow one other"
+  expect mistake_in("cue 1\nlimit 0s") == "2: a limit has to be more than 0s"
+  expect mistake_in("cue {each("../x", "..", "1-2", "12345678901234567")}").contains("a cue's name")
+  expect mistake_in("cue 1\ndelay {each("2", "-1s", "1us", "soon")}").contains("isn't a time")
+}
+
+test "in a damaged sheet that still parses, cues only follow earlier ones" (at: u16, byte: u8) {
+  var source = copy tempest
+  source[Int(at) % source.size] = byte
+  sheet = parse(source.utf8_lossy()) catch _ { return }
+  for place, cue in sheet.cues { expect (cue.leader() else -1) < place }
+}
