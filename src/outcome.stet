@@ -1,0 +1,14 @@
+// How an effect ended.
+
+// How one command ended.
+pub type Exit = code(Int) | signal(Int) | not_started(Text) | unknown
+
+// Why an effect was stopped before it had finished.
+pub type StopReason = abort | limit | signal
+
+pub type Outcome =
+  | ran(Exit)
+  | stopped(reason: StopReason, cleanup: Exit?)
+  | lost  // Nothing recorded its end, so it may have run in full, in part or not at all.
+
+pub fn Outcome.is_success(self) -> Bool { self is :ran(:code(0)) }
