@@ -7,7 +7,8 @@ import time
 import ./outcome { Outcome }
 import ./sheet { Cue, Sheet }
 
-pub type Cause = go | timer
+// A deliberate repeat names the take that it's to follow, so sending it twice fires once.
+pub type Cause = go | timer | again(after_take: Int)
 
 pub type Step =
   | called(Size)  // Go was pressed for a cue with a delay, so its countdown begins.
@@ -15,6 +16,7 @@ pub type Step =
   | overdue(Size)  // It's too late for the cue to fire by itself.
   | ended(place: Size, outcome: Outcome, at: time.Milliseconds)
   | skipped(Size)
+  | aborted(Size?)  // One cue and all that follows from it, or else everything.
   | held
   | resumed
 
@@ -26,9 +28,15 @@ pub type Phase =
   | counting(due: Duration)
   | waiting(WaitReason)
   | skipped
+  | canceled  // It was aborted before it fired.
   | running
+  | stopping  // It was aborted while it ran, and it or its cleanup is still running.
+  | cleaning  // It was aborted once it was uncertain or had failed, so only its cleanup is run.
   | uncertain
   | over(Outcome)
+
+// Whether the cue has a process running.
+pub fn Phase.is_live(self) -> Bool { self is :running | :stopping | :cleaning }
 
 pub table Refusal | message: Str {
   no_such_cue     | "there's no such cue"
@@ -37,6 +45,9 @@ pub table Refusal | message: Str {
   double_press    | "that came too soon after the last Go, so it was taken for a double press"
   already_called  | "that cue is already counting down"
   already_fired   | "that cue has already fired"
+  not_fired       | "that cue hasn't fired yet"
+  still_running   | "that cue is still running"
+  wrong_take      | "that isn't the cue's latest take"
   not_due         | "that cue isn't due"
   not_running     | "that cue isn't running"
 }
@@ -111,11 +122,12 @@ pub fn Step.place(self) -> Size? {
   match self {
     :called(place) | :fired(place, _) | :overdue(place) | :ended(place, _, _) | :skipped(place) =>
       place
+    :aborted(target) => target
     :held | :resumed => none
   }
 }
 
-fn Step.is_press(self) -> Bool { self is :called(_) | :fired(_, :go) }
+fn Step.is_press(self) -> Bool { self is :called(_) | :fired(_, :go | :again(_)) }
 
 // Why a step can't be taken now, or none if it can.
 pub fn Show.refusal(self, step: Step, now: Duration) -> Refusal? {
@@ -137,8 +149,11 @@ fn Slot.refusal(self, step: Step, show_time: Duration) -> Refusal? {
     :called(_) | :fired(_, :go) if @takes > 0 => :already_fired
     :called(_) | :fired(_, :go) if @phase is :counting(_) => :already_called
     :fired(_, :timer) if not (@phase is :counting(due) and due <= show_time) => :not_due
+    :fired(_, :again(_)) if @takes == 0 => :not_fired
+    :fired(_, :again(after_take)) if after_take != @takes => :wrong_take
+    :fired(_, :again(_)) if @phase.is_live() => :still_running
     :overdue(_) if @phase is not :counting(_) => :not_due
-    :ended(_, _, _) if @phase is not :running => :not_running
+    :ended(_, _, _) if not @phase.is_live() => :not_running
     :skipped(_) if @takes > 0 and @phase is not :uncertain => :already_fired
     else => none
   }
@@ -159,13 +174,18 @@ pub fn Show.apply(edit self, step: Step, now: Duration) fails Refusal {
     :overdue(place) => @slots[place].phase = :waiting(:overdue)
     :ended(place, outcome, at) => @end(place, outcome, @show_time(at))
     :skipped(place) => @slots[place].skip()
+    :aborted(target) => @abort(target)
     :held => @held_since = now
     :resumed => (@time_held, @held_since) = (now - show_time, none)
   }
 }
 
 fn Show.end(edit self, place: Size, outcome: Outcome, show_time: Duration) {
+  was_aborted = @slots[place].phase is not :running
   @slots[place].phase = if outcome is :lost { :uncertain } else { :over(outcome) }
+
+  // An effect may finish just as it's aborted, and that mustn't set off the next.
+  if was_aborted and outcome is not :lost { return }
   for edit slot in @slots {
     if not outcome.is_success() {
       if slot.cue.leader() == place { slot.doubt_leader() }
@@ -175,13 +195,37 @@ fn Show.end(edit self, place: Size, outcome: Outcome, show_time: Duration) {
   }
 }
 
+fn Show.abort(edit self, target: Size?) {
+  // A leader comes before its follow-ons, so one pass finds the whole chain.
+  var chain = Set<Size>()
+  for place, edit slot in @slots {
+    is_follow_on = slot.cue.leader() is some(leader) and chain.has(leader)
+    if target is none or target == place or is_follow_on {
+      chain.add(place)
+      slot.abort(is_named: target == place)
+    }
+  }
+}
+
+// A cue that failed long ago is left alone unless it's named, as its cleanup might undo later cues.
+fn Slot.abort(edit self, is_named: Bool) {
+  has_failed = @phase is :over(:ran(exit)) and exit is not :code(0)
+  if @phase is :counting(_) | :waiting(_) {
+    @phase = :canceled
+  } else if @phase is :running {
+    @phase = :stopping
+  } else if @cue.cleanup is not none and (@phase is :uncertain or (is_named and has_failed)) {
+    @phase = :cleaning
+  }
+}
+
 fn Slot.count_down(edit self, from: Duration) { @phase = :counting(from + @cue.delay) }
 
 fn Slot.fire(edit self) { (@phase, @takes) = (:running, @takes + 1) }
 
 // Its leader has set it off. That does nothing to a cue that has fired, or has been skipped.
 fn Slot.follow(edit self, from: Duration) {
-  if @phase is :ready | :waiting(_) { @count_down(from) }
+  if @phase is :ready | :waiting(_) | :canceled { @count_down(from) }
 }
 
 fn Slot.doubt_leader(edit self) {

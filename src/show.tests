@@ -118,3 +118,73 @@ test "skipping an uncertain cue settles it, and doesn't let it fire" {
   expect show.slots[thunder].phase == :over(:lost)
   expect show.go(thunder, 1m) fails :already_fired
 }
+
+test "an abort stops a cue and what follows from it, and nothing else" {
+  var show = thundering()
+  show.go(blackout, 11s)
+  show.apply(:aborted(thunder), 11s)
+  expect show.phases() == [:stopping, :canceled, :ready, :counting(14s)]
+
+  // The thunder finished before the abort reached it.
+  show.apply(:ended(thunder, success, 11s), 11s)
+  expect show.phases() == [:over(success), :canceled, :ready, :counting(14s)]
+}
+
+test "an abort follows the chain past cues that have finished" {
+  var show = Show.new(sheet.parse("cue 1\nrun a\ncue 2\nafter 1\nrun b\ncue 3\nafter 2\nrun c"))
+  show.go(0, 0s)
+  for place in 0..2 {
+    show.apply(:ended(place, success, 1s), 1s)
+    show.apply(:fired(place + 1, :timer), 1s)
+  }
+
+  show.apply(:aborted(0), 2s)
+  expect show.phases() == [:over(success), :over(success), :stopping]
+}
+
+test "everything can be aborted during a hold, and the cues to come are kept" {
+  var show = thundering()
+  show.apply(:held, 11s)
+  show.apply(:aborted(none), 11s)
+  expect show.phases() == [:stopping, :canceled, :ready, :ready] and show.standby() == blackout
+}
+
+fn rain_that_ended(outcome: Outcome) -> Show {
+  var show = storm()
+  show.go(rain, 0s)
+  show.apply(:ended(rain, outcome, 1s), 1s)
+  show
+}
+
+test "aborting an uncertain cue runs its cleanup, once" {
+  var show = rain_that_ended(:lost)
+  show.apply(:aborted(none), 2s)
+  expect show.slots[rain].phase is :cleaning
+  show.apply(:ended(rain, :stopped(:abort, :code(1)), 3s), 3s)
+  show.apply(:aborted(rain), 3s)
+  expect show.slots[rain].phase is :over(_)
+}
+
+test "a cue that failed is cleaned up only if the abort names it" {
+  var show = rain_that_ended(:ran(:code(1)))
+  show.apply(:aborted(none), 2s)
+  expect show.slots[rain].phase is :over(_)
+  show.apply(:aborted(rain), 2s)
+  expect show.slots[rain].phase is :cleaning
+}
+
+test "a repeat fires once however often it's sent, and doesn't repeat its follow-ons" {
+  var show = thundering()
+  expect show.apply(:fired(blackout, :again(0)), 11s) fails :not_fired
+  expect show.apply(:fired(thunder, :again(1)), 11s) fails :still_running
+  show.apply(:fired(lightning, :timer), 12s)
+  show.apply(:ended(thunder, :lost, 13s), 13s)
+
+  show.apply(:fired(thunder, :again(1)), 20s)
+  show.apply(:ended(thunder, success, 21s), 21s)
+  expect show.apply(:fired(thunder, :again(1)), 30s) fails :wrong_take
+  expect show.slots.map(slot => slot.takes) == [2, 1, 0, 0]
+
+  // The rain had been waiting for a thunder that ended well.
+  expect show.slots[rain].phase == :counting(22s)
+}
