@@ -1,0 +1,75 @@
+import system { FakeDisk }
+import ./performance { Performance }
+import ./show { Step }
+import ./timebase { Timebase }
+
+with Fs, Disk, FileInfo, FileControl = FakeDisk.new()
+
+fn entry(step: Step) -> Entry {
+  Entry { at: 1500ms, wall: Moment.epoch(), event: :step(step) }
+}
+
+fn opening() -> Entry {
+  timebase = Timebase { boot_id: "first", origin: 1m }
+  event =
+    performance.Event.opened(performance.Opening { source: "cue 1\nrun x", folder: "/", timebase })
+  Entry { at: 0s, wall: Moment.epoch(), event }
+}
+
+fn write(entries: [Entry]) {
+  var (journal, _) = open("journal")
+  journal.append(entries)
+}
+
+test "a journal replays to where the show stood" {
+  write([opening(), entry(:fired(0, :go))])
+  write([entry(:held)])
+  show = Performance.replay(read("journal")).show
+  expect show.slots[0].phase is :running and show.held_since == 1500ms
+}
+
+test "a journal that breaks the rules isn't replayed" {
+  fired = entry(:fired(0, :go))
+  expect Performance.replay([opening(), fired, fired]) fails _
+  expect Performance.replay([opening(), entry(:skipped(1))]) fails _
+  expect Performance.replay([opening(), opening()]) fails _
+  expect Performance.replay([fired]) fails _
+}
+
+test "a torn last line is dropped, and the next write takes its place" {
+  last = encode([entry(:held)])
+  Fs.files["journal"] = concat([encode([opening()]), last.bytes[..each(0..last.size)]])
+  write([entry(:skipped(0))])
+  expect read("journal") == [opening(), entry(:skipped(0))]
+}
+
+test "damage before the last line is refused" {
+  first = encode([opening()])
+  var bytes = concat([first, encode([entry(:held)]), encode([entry(:resumed)])])
+  bytes[each(0..first.size)] ^= 1
+  expect decode(bytes) fails Failure { message: "line 1 of the journal is damaged" }
+}
+
+test "a write that has returned outlasts a power cut" {
+  write([opening()])
+  Disk.power_loss_after = each(0..6)
+  was_saved = {
+    write([entry(:held)])
+    true
+  } catch _ {
+    false
+  }
+
+  Disk.restart(each(0..10))
+  entries = read("journal")
+  expect entries == [opening(), entry(:held)] or (entries == [opening()] and not was_saved)
+}
+
+test "a write that failed leaves nothing, and the next one works" {
+  var (journal, _) = open("journal")
+  journal.append([opening()])
+  Fs.failing_changes = [each(0..2)]
+  expect journal.append([entry(:fired(0, :go))]) fails _
+  journal.append([entry(:held)])
+  expect read("journal") == [opening(), entry(:held)]
+}

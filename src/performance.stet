@@ -1,0 +1,64 @@
+// One night's run of a show: the entries of its journal, and the state that they add up to.
+import json { Json }
+import time
+import ./failure { Failure }
+import ./sheet { Sheet }
+import ./show { Show, Step }
+import ./timebase { Timebase }
+
+// A performance keeps its own copy of the sheet, so that later edits can't confuse its replay.
+pub data Opening {
+  source: Text,
+  folder: Text,  // where its effects run
+  timebase: Timebase,
+}
+
+pub type Event = opened(Opening) | step(Step)
+
+// `at` is the time since the opening. `wall` is only for reports, and for bridging a reboot.
+pub data Entry { at: time.Milliseconds, wall: Moment, event: Event }
+
+pub Entry is Json { is_saved = true }
+
+pub type Performance {
+  pub readonly opening: Opening,
+  pub readonly sheet: Sheet,
+  pub readonly show: Show,
+  pub readonly timebase: Timebase,
+  pub readonly entries: List<Entry>,
+}
+
+pub fn Performance.open(first: Entry) -> Performance fails Failure {
+  :opened(opening) = first.event else fail Failure { message: "the journal has no opening" }
+  parsed = sheet.parse(opening.source) catch mistake {
+    fail Failure { message: "the journal's sheet has a mistake: {mistake.message}" }
+  }
+
+  Performance {
+    opening,
+    sheet: parsed,
+    show: Show.new(parsed),
+    timebase: opening.timebase,
+    entries: [first],
+  }
+}
+
+pub fn Performance.replay(entries: [Entry]) -> Performance fails Failure {
+  first = entries.first() else fail Failure { message: "the journal is empty" }
+  var performance = Performance.open(first)
+  for entry in entries[1..] { performance.add(entry) }
+  performance
+}
+
+pub fn Performance.add(edit self, entry: Entry) fails Failure {
+  match entry.event {
+    :opened(_) => fail Failure { message: "the journal has two openings" }
+    :step(step) => @show.apply(step, entry.at) catch refusal {
+      fail Failure { message: "the journal has a step that can't be taken: {refusal.message}" }
+    }
+  }
+
+  @entries.push(entry)
+}
+
+pub fn Performance.now(self) -> Duration { @timebase.now() }
