@@ -3,14 +3,19 @@
 // Fires a stage show's effects from a cue sheet. This file only reads the command line.
 import cli
 import io
+import json
 import system
 import unicode
 import ./failure { Failure }
+import ./folder
+import ./keeper
 import ./sheet { Sheet }
 
 // Fires a stage show's effects from a cue sheet.
 type Command =
   | check(sheet: cli.File)  // look for mistakes in a cue sheet, and list its cues
+  // look after one effect (only the daemon runs this)
+  | keep(folder: cli.File, name: Text, order: Text)
 
 Command is cli.Cli
 
@@ -33,6 +38,10 @@ fn check(file: cli.File) {
 fn run(command: Command) {
   match command {
     :check(file) => check(file)
+    :keep(directory, name, order) => keeper.run(
+      folder.TakeFiles { folder: directory.path(), name },
+      json.decode<keeper.Order>(order),
+    )
   }
 }
 

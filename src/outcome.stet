@@ -1,7 +1,7 @@
 // How an effect ended.
 
 // How one command ended.
-pub type Exit = code(Int) | signal(Int) | not_started(Text) | unknown
+pub type Exit = code(Int) | signal(Int) | not_started(Text) | too_long | unknown
 
 // Why an effect was stopped before it had finished.
 pub type StopReason = abort | limit | signal

@@ -7,7 +7,9 @@ import unix
 // `origin` is the uptime, in the boot that's named, at which the performance's clock read zero.
 pub data Timebase { boot_id: Text, origin: time.Milliseconds }
 
-fn uptime() -> Duration { Duration.from_ms(Process.read_clock(:since_boot) / 1_000_000) }
+fn uptime() -> Duration {
+  Duration.from_ms(Process.read_clock(:since_boot) / 1_000_000)
+}
 
 fn boot_id() -> Text { io.read_text("/proc/sys/kernel/random/boot_id").trim() }
 

@@ -1,0 +1,101 @@
+// The daemon's side of the keepers: it starts them, passes on aborts, and hears how they end.
+import conns
+import exec
+import io
+import json
+import net
+import system
+import ./folder { TakeFiles }
+import ./keeper { Ending, Order }
+import ./shell
+
+// A keeper that the daemon is connected to, and what it has sent so far.
+type Watched { files: TakeFiles, received: List<u8> = [] }
+
+// A cue has at most one keeper at a time, so its place in the sheet is the key.
+pub type Effects {
+  lines: conns.Conns<Size>,
+  watched: Map<Size, Watched> = Map(),
+  children: List<exec.ChildId> = [],  // the keepers that have yet to be reaped
+}
+
+pub fn Effects.new() -> Effects {
+  limits = conns.Limits {
+    max_unsent_bytes: 64,
+    max_connections: system.no_limit,
+    idle_timeout: forever,
+    write_timeout: forever,
+  }
+
+  Effects { lines: conns.Conns<Size>.new(limits) }
+}
+
+pub fn Effects.launch(edit self, place: Size, files: TakeFiles, order: Order)
+    fails shell.NotStarted {
+  // The socket is open before the keeper exists. So wherever a crash comes, the next daemon can
+  // connect if and only if there's a keeper.
+  listener = net.listen_at(files.socket()) catch e {
+    fail shell.NotStarted { exit: :not_started("{e}") }
+  }
+
+  line = net.connect_at(files.socket()) catch e {
+    fail shell.NotStarted { exit: :not_started("{e}") }
+  }
+
+  options = exec.Start {
+    group: :new_session,
+    extra_fds: [listener.id()],
+    input_permit: exec.any_input(),
+    argv0: "standby",
+  }
+
+  operands: List<Text> = [exec.path_argument(files.folder), files.name, json.encode(order)]
+  command: Command = "/proc/self/exe keep -- {exec.any_argument(operands)}"
+  match exec.start_detached(command, options) {
+    :started(child) => @children.push(child)
+    :not_runnable => fail shell.NotStarted { exit: :not_started("the keeper can't be run") }
+    :failed(error) => fail shell.NotStarted { exit: shell.failed_start(error) }
+  }
+
+  @watch(place, files, line)
+}
+
+fn Effects.watch(edit self, place: Size, files: TakeFiles, take line: net.Conn) {
+  if not @lines.add(place, line) { panic("a cue has only one keeper at a time") }
+  @watched[place] = Watched { files }
+}
+
+// This can only fail to queue if earlier aborts are still queued, or the keeper has ended.
+pub fn Effects.abort(edit self, place: Size) { _ = @lines.send(place, "!") }
+
+// Waits until `next_end` may have something. Canceling it loses nothing.
+pub fn Effects.wait(edit self) { @lines.wait() }
+
+// Returns a cue whose keeper has ended, and its ending if it left one.
+pub fn Effects.next_end(edit self) -> (Size, Ending?)? {
+  while @lines.next() is some(event) {
+    match event {
+      :data(place, bytes) => @watched[place].received.extend(bytes)
+      :read_closed(place) => @lines.abort(place)
+      :closed(place, _) => {
+        watched = @watched.swap_remove(place) else panic("each line is watched")
+        return (
+          place,
+          json.decode<Ending>(watched.received) catch _ { saved_ending(watched.files) },
+        )
+      }
+      :accepted(_, _) | :writable(_) => {}
+    }
+  }
+
+  none
+}
+
+// An ending that can't be read, for whatever reason, leaves the cue uncertain.
+fn saved_ending(files: TakeFiles) -> Ending? {
+  json.decode<Ending>(io.read(files.ending())) catch _ { none }
+}
+
+pub fn Effects.reap(edit self) {
+  @children.retain(child => not (Exec.has_ended(child) and Exec.wait(child) is not :stopped(_)))
+}

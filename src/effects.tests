@@ -1,0 +1,79 @@
+// These tests start real keepers on a simulated machine, with scripts in place of the effects.
+import exec { Script }
+import tasks
+import server/scenarios { main_host, read_file }
+import ./main
+import ./outcome { Outcome }
+import ./timebase { Timebase }
+
+with scenarios
+
+fn order(command: Text?, cleanup: Text? = none, limit: Duration? = none) -> Order {
+  Order {
+    setting: shell.Setting { folder: "/", cue: "1", take_number: 1 },
+    command,
+    cleanup,
+    limit,
+    grace: 1s,
+    cleanup_limit: 30s,
+    timebase: Timebase { boot_id: "first", origin: 0s },
+  }
+}
+
+// Runs one keeper to its end, and aborts it every 10 s until then.
+fn outcome_of(given: Order) -> Outcome? {
+  main_host().run_function(() => {
+    io.make_folders("night/takes") catch _ { return none }
+    var effects = Effects.new()
+    effects.launch(0, TakeFiles { folder: "night", name: "1-1" }, given) catch _ { return none }
+    loop {
+      tasks.limit_waits(10s, () => effects.wait())
+      if effects.next_end() is some((_, ending)) { return copy ending?.outcome }
+      effects.abort(0)
+    }
+  })
+}
+
+fn with_effects(scene: fn()) {
+  scenarios.run(main.main, autostart: false, other_programs: _ => main.main(), () => {
+    Exec.register("/bin/sh", Script { steps: [:stdout("boom\n")], code: 3 }, ["fail"])
+    Exec.register("/bin/sh", Script { steps: [:sleep(1h)], ignores_signals: true }, ["hang"])
+    Exec.register("/bin/sh", Script { steps: [:stdout("tidy\n"), :sleep(15s)] }, ["tidy"])
+    Exec.register("/bin/sh", Script { steps: [:stdout("x".repeat(3 << 20))] }, ["flood"])
+    scene()
+  })
+}
+
+test "an effect that ends by itself isn't cleaned up, and its output is kept" {
+  with_effects(() => {
+    expect outcome_of(order("fail", "tidy")) == :ran(:code(3))
+    expect read_file("night/takes/1-1.log") == "boom\n"
+  })
+}
+
+test "an abort kills a hung effect, and more aborts don't interrupt or repeat its cleanup" {
+  with_effects(() => {
+    expect outcome_of(order("hang", "tidy")) == :stopped(:abort, :code(0))
+    expect read_file("night/takes/1-1.log") == "tidy\n"
+  })
+}
+
+test "an effect and a cleanup are each stopped at their limit" {
+  with_effects(() => {
+    expect outcome_of(order("hang", "hang", limit: 2s)) == :stopped(:limit, :too_long)
+  })
+}
+
+test "a keeper can run just the cleanup" {
+  with_effects(() => {
+    expect outcome_of(order(none, "tidy")) == :stopped(:abort, :code(0))
+  })
+}
+
+test "only the beginning of a flood is kept" {
+  with_effects(() => {
+    expect outcome_of(order("flood")) == :ran(:code(0))
+    expect read_file("night/takes/1-1.log")
+      == "x".repeat(1 << 20) + "\n[standby: the rest of the output was dropped]\n"
+  })
+}

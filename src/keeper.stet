@@ -1,0 +1,132 @@
+// A keeper is a small process that looks after one take of one cue. It outlives the daemon, so the
+// effect runs on through a crash, and its end is still recorded. It reads the effect's output, so a
+// flood never reaches the daemon. When it's told to abort, it stops the effect and runs the
+// cleanup.
+//
+// The daemon hands it a listening socket, which is open for exactly as long as the keeper lives.
+// Any byte that arrives there means "abort", and the keeper answers with its Ending.
+import exec
+import io
+import json { Json }
+import net
+import sockets
+import tasks
+import time
+import ./failure { Failure }
+import ./folder { TakeFiles }
+import ./outcome { Exit, Outcome, StopReason }
+import ./output_log { OutputLog }
+import ./shell
+import ./timebase { Timebase }
+
+pub data Order {
+  setting: shell.Setting,
+  command: Text?,  // none if there's only the cleanup to run
+  cleanup: Text?,
+  limit: time.Milliseconds?,
+  grace: time.Milliseconds,
+  cleanup_limit: time.Milliseconds,
+  timebase: Timebase,
+}
+
+pub Order is Json
+
+pub data Ending { outcome: Outcome, at: time.Milliseconds }
+
+pub Ending is Json { is_saved = true }
+
+// The keeper's side of its socket. A daemon that restarts connects again.
+type Line { listener: net.Conn, daemon: net.Conn? = none }
+
+// Returns false if the wait was canceled.
+fn Line.wait_for_abort(edit self) -> Bool {
+  while not tasks.is_canceled() {
+    if @daemon is some(daemon) {
+      var received = List<u8>()
+      match Net.read(daemon, edit received, 64) {
+        :ok(_) => return true
+        :closed | :malformed => @daemon = none
+        :timed_out | :canceled => {}
+      }
+    } else if take Net.accept(@listener) is :ok(daemon) {
+      @daemon = daemon
+    }
+  }
+
+  false
+}
+
+pub fn run(files: TakeFiles, order: Order) {
+  :stream(listener) = Sockets.inherited(0)
+    else fail Failure { message: "only the daemon starts a keeper" }
+
+  var line = Line { listener }
+  sockets.receive_signals([:term, :int, :hup], signals => {
+    outcome = carry_out(order, files, edit line, signals)
+    ending = json.encode(Ending { outcome, at: order.timebase.now() })
+
+    // The daemon is told first, so that a follow-on doesn't wait for the disk. If it's gone, the
+    // next one finds the file, which is there before the listener closes.
+    if line.daemon.take() is some(daemon) { _ = Net.write_some(daemon, ending) }
+    io.save(files.ending(), ending)
+    io.remove(files.socket(), durable: false)
+  })
+}
+
+fn carry_out(
+  order: Order,
+  files: TakeFiles,
+  edit line: Line,
+  signals: sockets.SignalQueue,
+) -> Outcome {
+  var log = OutputLog.open(files.log())
+  command = order.command else return :stopped(:abort, clean_up(order, edit log))
+  child = shell.start(command, order.setting) catch shell.NotStarted(e) {
+    return if e.exit is :unknown { :lost } else { :ran(e.exit) }
+  }
+
+  outcome = log.record_while(child, () => supervise(child, order, edit line, signals))
+  if outcome is :ran(exit) {
+    return if exit is :unknown { :lost } else { outcome }
+  }
+
+  cleanup = clean_up(order, edit log)
+  if outcome is :stopped(reason, _) { :stopped(reason, cleanup) } else { outcome }
+}
+
+// Waits for the effect to end, or for a reason to stop it. It's :lost if it couldn't be killed.
+fn supervise(
+  child: exec.Child,
+  order: Order,
+  edit line: Line,
+  signals: sockets.SignalQueue,
+) -> Outcome {
+  (is_aborted, end, signal, _) = tasks.race(
+    () => line.wait_for_abort(),
+    () => exec.wait_for_end(child),
+    () => signals.next(),
+    () => tasks.sleep(order.limit else forever),
+  )
+
+  if end is not :timed_out { return :ran(shell.exit_of(end)) }
+  reason: StopReason = if is_aborted {
+    :abort
+  } else if signal is not none {
+    :signal
+  } else {
+    :limit
+  }
+
+  if exec.stop(child, :term, order.grace) is :timed_out { :lost } else { :stopped(reason, none) }
+}
+
+// A second abort doesn't interrupt the cleanup, since it may only be a nervous double press.
+fn clean_up(order: Order, edit log: OutputLog) -> Exit? {
+  child = shell.start(try order.cleanup, order.setting) catch shell.NotStarted(e) { return e.exit }
+  log.record_while(child, () => {
+    end = tasks.limit_waits(order.cleanup_limit, () => exec.wait_for_end(child))
+    if end is not :timed_out { return shell.exit_of(end) }
+    _ = exec.stop(child, :term, order.grace)
+    Exit.too_long
+  })
+}
