@@ -62,3 +62,5 @@ pub fn Performance.add(edit self, entry: Entry) fails Failure {
 }
 
 pub fn Performance.now(self) -> Duration { @timebase.now() }
+
+pub fn Performance.title(self) -> Text { @sheet.title }

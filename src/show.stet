@@ -38,6 +38,9 @@ pub type Phase =
 // Whether the cue has a process running.
 pub fn Phase.is_live(self) -> Bool { self is :running | :stopping | :cleaning }
 
+// Whether the cue will stay as it is until the stage manager says what to do.
+pub fn Phase.needs_decision(self) -> Bool { self is :waiting(_) | :uncertain }
+
 pub table Refusal | message: Str {
   no_such_cue     | "there's no such cue"
   on_hold         | "the show is on hold"
@@ -57,6 +60,7 @@ pub type Slot {
   pub readonly cue: Cue,
   pub readonly phase: Phase = :ready,
   pub readonly takes: Int = 0,
+  pub readonly fired_at: Duration = 0s,  // when its latest take began
 }
 
 pub type Show {
@@ -166,7 +170,7 @@ pub fn Show.apply(edit self, step: Step, now: Duration) fails Refusal {
   match step {
     :called(place) => @slots[place].count_down(show_time)
     :fired(place, _) => {
-      @slots[place].fire()
+      @slots[place].fire(now)
       for edit slot in @slots {
         if slot.cue.trigger == :start_of(place) { slot.follow(show_time) }
       }
@@ -221,7 +225,7 @@ fn Slot.abort(edit self, is_named: Bool) {
 
 fn Slot.count_down(edit self, from: Duration) { @phase = :counting(from + @cue.delay) }
 
-fn Slot.fire(edit self) { (@phase, @takes) = (:running, @takes + 1) }
+fn Slot.fire(edit self, now: Duration) { (@phase, @takes, @fired_at) = (:running, @takes + 1, now) }
 
 // Its leader has set it off. That does nothing to a cue that has fired, or has been skipped.
 fn Slot.follow(edit self, from: Duration) {

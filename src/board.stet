@@ -1,0 +1,98 @@
+// Puts where a show stands into words, for the consoles and for `standby status`.
+import unicode
+import ./outcome { Exit, Outcome }
+import ./performance { Performance }
+import ./show { Slot }
+
+// A length of time to a tenth of a second, as in "2.5s" or "3m07.0s".
+pub fn short_time(length: Duration) -> Text {
+  tenths = length.ms() / 100
+  seconds = tenths / 10
+  if seconds < 60 { return "{seconds}.{tenths % 10}s" }
+  "{seconds / 60}m{(seconds % 60).zero_pad(2)}.{tenths % 10}s"
+}
+
+fn describe_exit(exit: Exit) -> Text {
+  match exit {
+    :code(0) => "done"
+    :code(code) => "failed with exit code {code}"
+    :signal(signal) => "killed by signal {signal}"
+    :not_started(why) => "didn't start: {why}"
+    :too_long => "stopped at its limit"
+    :unknown => "uncertain"
+  }
+}
+
+pub fn describe_outcome(outcome: Outcome) -> Text {
+  match outcome {
+    :ran(exit) => describe_exit(exit)
+    :stopped(reason, cleanup) => {
+      stop = match reason {
+        :abort => "aborted"
+        :limit => "stopped at its limit"
+        :signal => "stopped by a signal"
+      }
+
+      if cleanup is some(exit) { "{stop}, cleanup {describe_exit(exit)}" } else { stop }
+    }
+    :lost => "uncertain"
+  }
+}
+
+pub fn describe_slot(performance: Performance, slot: Slot, now: Duration) -> Text {
+  state: Text = match slot.phase {
+    :ready => ""
+    :counting(due) => "fires in {short_time(max(due - performance.show.show_time(now), 0s))}"
+    :waiting(:overdue) => "WAITING: overdue"
+    :waiting(:leader_in_doubt) => "WAITING: its leader is in doubt"
+    :skipped => "skipped"
+    :canceled => "aborted before it fired"
+    :running => "running {short_time(now - slot.fired_at)}"
+    :stopping => "aborting"
+    :cleaning => "cleaning up"
+    :uncertain => "UNCERTAIN"
+    :over(:lost) => "uncertain, and passed over"
+    :over(outcome) => describe_outcome(outcome)
+  }
+
+  if slot.takes > 1 { "{state} (take {slot.takes})" } else { state }
+}
+
+pub fn title_of(slot: Slot) -> Text { "{slot.cue.name} {slot.cue.label}".trim() }
+
+// The one line that matters most.
+pub fn headline(performance: Performance) -> Text {
+  show = performance.show
+  var parts = List<Text>()
+  if show.is_held() { parts.push("ON HOLD") }
+  parts.push(
+    if show.standby() is some(place) {
+      "Standby {title_of(show.slots[place])}"
+    } else {
+      "No more cues to call"
+    }
+  )
+
+  stuck = show.slots.filter(slot => slot.phase.needs_decision())
+  if not stuck.is_empty() {
+    parts.push("Waiting for you: {stuck.map(slot => slot.cue.name).join(", ")}")
+  }
+
+  parts.join(" | ")
+}
+
+// A row of headings, and then a row for each cue.
+pub fn cue_table(performance: Performance, now: Duration) -> Text {
+  standby = performance.show.standby()
+  var rows: List<List<Text>> = [["Cue", "Effect", "When", "State"]]
+  for place, slot in performance.show.slots {
+    state = if place == standby { "STANDBY" } else { describe_slot(performance, slot, now) }
+    rows.push([slot.cue.name, slot.cue.label, performance.sheet.describe_trigger(slot.cue), state])
+  }
+
+  unicode.format_table(rows, [])
+}
+
+pub fn summary(performance: Performance, now: Duration) -> Text {
+  "{performance.title()}\n{headline(performance)}\n\n{cue_table(performance, now)}"
+}

@@ -1,0 +1,34 @@
+// Performances for other tests to look at.
+import ./performance { Entry, Event, Opening, Performance }
+import ./show { Step }
+import ./timebase { Timebase }
+
+pub const storm = """
+  show Storm
+  cue 1 Thunder
+    run thunder
+  cue 2 Lightning
+    with 1
+    delay 2s
+    late 1s
+    run lightning
+  cue 3 Rain
+    after 1
+    late 30s
+    run rain
+    cleanup dry
+  cue 4 Blackout
+    run blackout
+  """
+
+// It opened at 19:30 UTC.
+pub fn entry(at: Duration, event: Event) -> Entry {
+  Entry { at, wall: Moment.from_seconds(1_799_263_800) + at, event }
+}
+
+pub fn storm_after(steps: [(Duration, Step)]) -> Performance {
+  timebase = Timebase { boot_id: "first", origin: 0s }
+  var entries: List<Entry> = [entry(0s, :opened(Opening { source: storm, folder: "/", timebase }))]
+  for (at, step) in steps { entries.push(entry(at, :step(step))) }
+  Performance.replay(entries)
+}
