@@ -4,8 +4,9 @@ stet 55 sha384:26ddffcae810c9e652173bd82c143449b901fbec22662ef3d37be99e9c436ea6b
 limits src/main.stet
   // Effects run in the folder of their sheet, which can be anywhere.
   may read anything
-  may edit args
+  may edit $1
   // A keeper inherits its socket, which no list can name. All sockets are in the show's folder.
   may listen on anything
-  may run /bin/sh -c *
+  may connect to $1
+  may run /bin/sh -c *, /proc/self/exe keep -- *
   only src/shell may use exec.any_shell

@@ -65,6 +65,8 @@ fn Effects.watch(edit self, place: Size, files: TakeFiles, take line: net.Conn) 
   @watched[place] = Watched { files }
 }
 
+pub fn Effects.is_watching(self, place: Size) -> Bool { @watched.has(place) }
+
 // This can only fail to queue if earlier aborts are still queued, or the keeper has ended.
 pub fn Effects.abort(edit self, place: Size) { _ = @lines.send(place, "!") }
 

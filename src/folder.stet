@@ -1,4 +1,47 @@
 // The files of one performance.
+import file_details
+import io
+import system
+import unix
+import ./failure { Failure }
+import ./show { Slot }
+
+// A socket's relative path can have 103 bytes, and the rest are for the names in the folder.
+const max_relative_bytes = 56
+
+pub type Folder { pub readonly path: Path }
+
+// The journal holds commands that the daemon will run, so nobody else may be able to replace it.
+pub fn Folder.open(path: Path) -> Folder {
+  details = file_details.metadata(path, true) else fail io.error(path, :missing)
+  if details.user != Process.user() or (details.mode & 0o022) != 0 {
+    fail Failure { message: "{path.display()} has to be yours, and writable only by you" }
+  }
+
+  Folder { path }
+}
+
+pub fn Folder.create(path: Path) -> Folder {
+  // It's better to hear of this now than when a cue with a long name fails to start.
+  name = path.display()
+  if not name.starts_with("/") and name.size > max_relative_bytes {
+    fail Failure { message: "a folder with such a long name has to be given by its absolute path" }
+  }
+
+  io.make_private_folders(path)
+  folder = Folder.open(path)
+  io.make_private_folders("{folder.path}/takes")
+  folder
+}
+
+pub fn Folder.journal(self) -> Path { "{@path}/standby.journal" }
+pub fn Folder.socket(self) -> Path { "{@path}/standby.sock" }
+
+// The files of the keeper that a cue has now.
+pub fn Folder.files_of(self, slot: Slot) -> TakeFiles {
+  suffix = if slot.phase is :cleaning { "-cleanup" } else { "" }
+  TakeFiles { folder: @path, name: "{slot.cue.name}-{slot.takes}{suffix}" }
+}
 
 // The files of one keeper. `folder` is the performance's.
 pub data TakeFiles { folder: Path, name: Text }

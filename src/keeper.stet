@@ -82,13 +82,11 @@ fn carry_out(
   var log = OutputLog.open(files.log())
   command = order.command else return :stopped(:abort, clean_up(order, edit log))
   child = shell.start(command, order.setting) catch shell.NotStarted(e) {
-    return if e.exit is :unknown { :lost } else { :ran(e.exit) }
+    return Outcome.of(e.exit)
   }
 
   outcome = log.record_while(child, () => supervise(child, order, edit line, signals))
-  if outcome is :ran(exit) {
-    return if exit is :unknown { :lost } else { outcome }
-  }
+  if outcome is :ran(exit) { return Outcome.of(exit) }
 
   cleanup = clean_up(order, edit log)
   if outcome is :stopped(reason, _) { :stopped(reason, cleanup) } else { outcome }

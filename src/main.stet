@@ -1,32 +1,47 @@
 // standby COMMAND ...
 //
-// Fires a stage show's effects from a cue sheet. This file only reads the command line.
+// This file has the command line, and the commands that do one thing and exit.
 import cli
 import io
 import json
 import system
 import unicode
+import ./board
+import ./daemon
 import ./failure { Failure }
-import ./folder
+import ./folder { Folder }
 import ./keeper
+import ./link { Link }
+import ./protocol { Call }
 import ./sheet { Sheet }
 
 // Fires a stage show's effects from a cue sheet.
 type Command =
   | check(sheet: cli.File)  // look for mistakes in a cue sheet, and list its cues
-  // look after one effect (only the daemon runs this)
-  | keep(folder: cli.File, name: Text, order: Text)
+  | serve(folder: cli.File, sheet: cli.File)  // run a performance, with its journal in FOLDER
+  | status(folder: cli.File)  // print where the show stands
+  | go(folder: cli.File, cue: Text)  // call a cue that hasn't fired
+  | again(folder: cli.File, cue: Text, Again)  // deliberately fire a cue once more
+  | skip(folder: cli.File, cue: Text)  // pass over a cue
+  | abort(folder: cli.File, cue: Text?)  // stop a cue and its follow-ons, or everything
+  | hold(folder: cli.File)  // freeze the countdowns, and fire nothing
+  | resume(folder: cli.File)  // end a hold
+  | keep(folder: cli.File, name: Text, order: Text)  // (the daemon runs this for each effect)
+
+data Again {
+  after_take: Int,  // how many times it has fired so far
+}
 
 Command is cli.Cli
 
-fn read_sheet(file: cli.File) -> Sheet {
-  sheet.parse(io.read_text(file.path())) catch sheet.Mistake(mistake) {
+fn parse_sheet(file: cli.File, source: Str) -> Sheet {
+  sheet.parse(source) catch mistake {
     fail Failure { message: "{file.text()}:{mistake.line}: {mistake.message}" }
   }
 }
 
 fn check(file: cli.File) {
-  parsed = read_sheet(file)
+  parsed = parse_sheet(file, io.read_text(file.path()))
   var rows: List<List<Text>> = [["Cue", "Effect", "When", "May be late by"]]
   for cue in parsed.cues {
     rows.push([cue.name, cue.label, parsed.describe_trigger(cue), "{cue.allowance}"])
@@ -35,9 +50,36 @@ fn check(file: cli.File) {
   io.write_stdout("{parsed.title}\n{unicode.format_table(rows, [])}")
 }
 
+fn serve(directory: cli.File, file: cli.File) {
+  source = io.read_text(file.path())
+  _ = parse_sheet(file, source)
+  daemon.serve(directory.path(), source, io.real_path("{file.setting().parent_folder()}"))
+}
+
+fn status(directory: cli.File) {
+  link = Link.connect(Folder.open(directory.path()))
+  io.write_stdout(board.summary(link.performance, link.performance.now()))
+  if link.status.journal_trouble is some(trouble) { io.write_stdout("\nWARNING: {trouble}\n") }
+}
+
+fn send(directory: cli.File, call: Call) {
+  var link = Link.connect(Folder.open(directory.path()))
+  link.ask(link.stamped(call))
+  Console.print(board.headline(link.performance))
+  if link.status.journal_trouble is some(trouble) { Console.print("WARNING: {trouble}") }
+}
+
 fn run(command: Command) {
   match command {
     :check(file) => check(file)
+    :serve(directory, file) => serve(directory, file)
+    :status(directory) => status(directory)
+    :go(directory, cue) => send(directory, :go(cue))
+    :again(directory, cue, options) => send(directory, :again(cue, options.after_take))
+    :skip(directory, cue) => send(directory, :skip(cue))
+    :abort(directory, cue) => send(directory, :abort(cue))
+    :hold(directory) => send(directory, :hold)
+    :resume(directory) => send(directory, :resume)
     :keep(directory, name, order) => keeper.run(
       folder.TakeFiles { folder: directory.path(), name },
       json.decode<keeper.Order>(order),

@@ -1,0 +1,98 @@
+// The daemon's side of the consoles. Nothing here waits for one, so a console that has frozen only
+// falls behind.
+import conns
+import json
+import net
+import system
+import ./performance { Entry }
+import ./protocol { Request, Status, Update }
+
+const max_request_bytes = 4096
+
+pub type ConsoleId = distinct Int
+
+type Attached {
+  unread: List<u8> = [],
+  answered: Int = 0,
+  refusal: Text? = none,
+  entries_sent: Size = 0,
+  status_sent: Status? = none,
+  is_behind: Bool = false,  // It hasn't taken the last update yet.
+}
+
+pub type Consoles {
+  listener: net.Conn,
+  lines: conns.Conns<ConsoleId>,
+  attached: Map<ConsoleId, Attached> = Map(),
+  count: Int = 0,
+}
+
+pub fn Consoles.listen(socket: Path) -> Consoles {
+  limits = conns.Limits {
+    max_unsent_bytes: 0,  // One update at a time.
+    max_connections: system.no_limit,
+    idle_timeout: forever,
+    write_timeout: forever,
+  }
+
+  Consoles { listener: net.listen_at(socket), lines: conns.Conns<ConsoleId>.new(limits) }
+}
+
+// Waits until `take_requests` may have something. Canceling it loses nothing.
+pub fn Consoles.wait(edit self) { @lines.wait_and_accept([@listener.id()]) }
+
+pub fn Consoles.take_requests(edit self) -> List<(ConsoleId, Request)> {
+  var requests = List<(ConsoleId, Request)>()
+  while @lines.next() is some(event) {
+    match take event {
+      :accepted(line, _) => @admit(line)
+      :data(id, bytes) => @read(id, bytes, edit requests)
+      :writable(id) => @attached[id].is_behind = false
+      :read_closed(id) => @lines.abort(id)
+      :closed(id, _) => _ = @attached.swap_remove(id)
+    }
+  }
+
+  requests
+}
+
+fn Consoles.admit(edit self, take line: net.Conn) {
+  @count += 1
+  id = ConsoleId(@count)
+  if @lines.add(id, line) { @attached[id] = Attached {} }
+}
+
+// A console that sends anything but requests is cut off.
+fn Consoles.read(edit self, id: ConsoleId, bytes: [u8], edit requests: List<(ConsoleId, Request)>) {
+  edit unread = @attached[id].unread
+  for byte in bytes {
+    if byte == '\n' {
+      requests.push((id, json.decode<Request>(unread) catch _ { return @lines.abort(id) }))
+      unread.clear()
+    } else if unread.size < max_request_bytes {
+      unread.push(byte)
+    } else {
+      return @lines.abort(id)
+    }
+  }
+}
+
+pub fn Consoles.answer(edit self, id: ConsoleId, refusal: Text?) {
+  edit console = @attached.get(id) else return
+  (console.answered, console.refusal) = (console.answered + 1, refusal)
+}
+
+// Sends each console whatever it hasn't heard yet.
+pub fn Consoles.publish(edit self, entries: [Entry], journal_trouble: Text?) {
+  for id, edit console in @attached {
+    status = Status { answered: console.answered, refusal: console.refusal, journal_trouble }
+    is_current = console.entries_sent == entries.size and console.status_sent == status
+    if is_current or console.is_behind { continue }
+    update = Update { entries: copy entries[console.entries_sent..], status }
+    if @lines.send(id, "{json.encode(update)}\n") is :queued {
+      (console.entries_sent, console.status_sent) = (entries.size, status)
+    } else {
+      console.is_behind = true
+    }
+  }
+}

@@ -1,0 +1,179 @@
+// The daemon's one loop. Nothing in it waits for an effect or a console.
+//
+// It has no orderly shutdown. However it ends, the effects run on under their keepers.
+import io
+import tasks
+import ./board
+import ./consoles { Consoles }
+import ./effects { Effects }
+import ./failure { Failure }
+import ./folder { Folder }
+import ./journal { Journal }
+import ./keeper { Ending, Order }
+import ./outcome { Outcome }
+import ./performance { Entry, Event, Opening, Performance }
+import ./protocol { Call, Request }
+import ./shell
+import ./show { Slot, Step }
+import ./timebase { Timebase }
+
+// While the daemon is running, any cue may be this late, whatever its allowance. More than that
+// means that the machine has stalled, which is treated as a crash is.
+const jitter = 1s
+
+// A Go that took longer than this to be heard is no longer the moment that she meant.
+const max_call_age = 2s
+
+// How soon the journal is tried again after a failure.
+const retry_interval = 100ms
+
+// The longest sleep. A timer doesn't count time that the machine is suspended, but the show does.
+const max_sleep = 1s
+
+type Daemon {
+  folder: Folder,
+  performance: Performance,
+  journal: Journal,
+  saved: Size,  // how many of the performance's entries are in the journal
+  journal_trouble: Text? = none,
+  effects: Effects,
+  consoles: Consoles,
+}
+
+pub fn serve(path: Path, source: Str, sheet_folder: Str) {
+  folder = Folder.create(path)
+  _lock = io.lock("{folder.path}/", 0s) catch io.Error { reason: :busy, .. } {
+    fail Failure { message: "a daemon is already running in {path.display()}" }
+  }
+
+  var (log, entries) = journal.open(folder.journal())
+  if not entries.is_empty() {
+    fail Failure { message: "that folder has a performance already" }
+  }
+
+  opening = Opening { source, folder: sheet_folder, timebase: Timebase.start() }
+  performance = Performance.open(Entry { at: 0s, wall: Clock.now(), event: :opened(opening) })
+  log.append(performance.entries)
+  var daemon = Daemon {
+    folder,
+    saved: performance.entries.size,
+    performance,
+    journal: log,
+    effects: Effects.new(),
+    consoles: Consoles.listen(folder.socket()),
+  }
+
+  Console.print(board.summary(daemon.performance, daemon.performance.now()))
+  while not tasks.is_canceled() { daemon.run_round() }
+}
+
+// At most one cue fires by itself in a round, so a hold or an abort is heard between any two.
+fn Daemon.run_round(edit self) {
+  tasks.limit_waits(@time_to_sleep(), () => {
+    tasks.cancel_when_with(edit @effects, () => @consoles.wait(), (edit effects) => effects.wait())
+  })
+
+  while @effects.next_end() is some((place, ending)) { @note_end(place, ending) }
+  for (id, request) in @consoles.take_requests() { @consoles.answer(id, @handle(request)) }
+  now = @performance.now()
+  if @performance.show.due_step(now, jitter) is some(step) { _ = @take_step(step, now) }
+  if @saved < @performance.entries.size { _ = @save([]) }
+  @consoles.publish(@performance.entries, @journal_trouble)
+  @effects.reap()
+}
+
+fn Daemon.time_to_sleep(self) -> Duration {
+  if @journal_trouble is not none { return retry_interval }
+  (@performance.show.time_to_next(@performance.now()) else max_sleep).clamp(0s, max_sleep)
+}
+
+// Returns why the request was refused, if it was.
+fn Daemon.handle(edit self, request: Request) -> Text? {
+  :call(call, sent_at) = request
+  now = @performance.now()
+  if call is :go(_) | :again(_, _) and now - sent_at > max_call_age {
+    return "that call was held up too long on its way, so call it afresh if you still want it"
+  }
+
+  @take_step(step_for(call, @performance) else return "there's no such cue", now)
+}
+
+fn step_for(call: Call, performance: Performance) -> Step? {
+  sheet = performance.sheet
+  match call {
+    :go(cue) => performance.show.go_step(try sheet.find(cue))
+    :again(cue, after_take) => :fired(try sheet.find(cue), :again(after_take))
+    :skip(cue) => :skipped(try sheet.find(cue))
+    :abort(some(cue)) => :aborted(try sheet.find(cue))
+    :abort(none) => :aborted(none)
+    :hold => :held
+    :resume => :resumed
+  }
+}
+
+// Journals a step and then carries it out, or else returns why it can't be taken. Only a step that
+// sets a cue off needs the journal to work. The others are taken anyway, and written later.
+fn Daemon.take_step(edit self, step: Step, now: Duration) -> Text? {
+  if @performance.show.refusal(step, now) is some(refusal) { return refusal.message }
+  entry = Entry { at: now, wall: Clock.now(), event: :step(step) }
+  if @save([entry]) is some(trouble) and step is :called(_) | :fired(_, _) { return trouble }
+  @performance.add(entry) catch e { panic("a step that was allowed failed: {e}") }
+  match step {
+    :fired(place, _) => @launch(place)
+    :aborted(_) => @deliver_aborts()
+    :called(_) | :overdue(_) | :ended(_, _, _) | :skipped(_) | :held | :resumed => {}
+  }
+
+  none
+}
+
+// Writes any entries that are owed, and then these. Returns what went wrong, if anything did.
+fn Daemon.save(edit self, coming: [Entry]) -> Text? {
+  @journal.append(@performance.entries[@saved..] + coming) catch e {
+    @journal_trouble = "nothing can fire, since the journal can't be written: {e.reason}"
+    return @journal_trouble
+  }
+
+  (@saved, @journal_trouble) = (@performance.entries.size + coming.size, none)
+  none
+}
+
+fn Daemon.deliver_aborts(edit self) {
+  for place in 0..@performance.show.slots.size {
+    phase = @performance.show.slots[place].phase
+    if phase is :stopping { @effects.abort(place) }
+    if phase is :cleaning and not @effects.is_watching(place) { @launch(place) }
+  }
+}
+
+fn Daemon.launch(edit self, place: Size) {
+  slot = @performance.show.slots[place]
+  is_cleanup = slot.phase is :cleaning
+  order = Order {
+    setting: shell.Setting {
+      folder: @performance.opening.folder,
+      cue: slot.cue.name,
+      take_number: slot.takes,
+    },
+    command: if is_cleanup { none } else { slot.cue.command },
+    cleanup: slot.cue.cleanup,
+    limit: slot.cue.limit,
+    grace: @performance.sheet.grace,
+    cleanup_limit: @performance.sheet.cleanup_limit,
+    timebase: @performance.timebase,
+  }
+
+  @effects.launch(place, @folder.files_of(slot), order) catch e {
+    outcome = if is_cleanup { Outcome.stopped(:abort, e.exit) } else { Outcome.of(e.exit) }
+    @note_end(place, Ending { outcome, at: @performance.now() })
+  }
+}
+
+// A keeper that left no ending leaves its cue uncertain.
+fn Daemon.note_end(edit self, place: Size, ending: Ending?) {
+  now = @performance.now()
+  known = ending else Ending { outcome: :lost, at: now }
+  if @take_step(:ended(place, known.outcome, known.at), now) is some(why) {
+    panic("an end was refused: {why}")
+  }
+}

@@ -1,0 +1,79 @@
+import sim
+import tasks
+import server/scenarios { set_disk_fault, wait }
+import ./theater { call, commands_run, start_daemon, state_of, with_theater }
+
+with scenarios
+
+test "thunder rolls, lightning follows, and the rain is aborted and cleaned up" {
+  with_theater(() => {
+    _ = start_daemon()
+    expect state_of("1") == "STANDBY" and call("go night 1") == "ok"
+    wait(1800ms)
+    expect commands_run() == "thunder"
+    wait(300ms)
+    expect commands_run() == "thunder lightning"
+    wait(9s)
+    expect state_of("1") == "done" and state_of("3").starts_with("running")
+    expect call("abort night") == "ok"
+    wait(2s)
+    expect state_of("3") == "aborted, cleanup done"
+    expect commands_run() == "thunder lightning rain dry"
+  })
+}
+
+test "hold, resume, skip and again" {
+  with_theater(() => {
+    _ = start_daemon()
+    expect [call("skip night 3"), call("go night 1"), call("hold night")] == ["ok", "ok", "ok"]
+    wait(1m)
+    expect call("go night 4") == "standby: refused: the show is on hold"
+    expect commands_run() == "thunder" and call("resume night") == "ok"
+    wait(3s)
+    expect call("again night 2 --after-take 1") == "ok"
+    wait(3s)
+    expect call("again night 2 --after-take 1").contains("isn't the cue's latest take")
+    expect call("go night 9") == "standby: refused: there's no such cue"
+    expect commands_run() == "thunder lightning lightning" and state_of("2") == "done (take 2)"
+  })
+}
+
+test "of several Gos at once, one fires" {
+  with_theater(() => {
+    _ = start_daemon()
+    sim.set_max_delay(10ms)
+    answers = simulate(only: [], () => tasks.map(["1", "4", "1"], cue => call("go night {cue}")))
+    wait(500ms)
+    expect answers.count(answer => answer == "ok") == 1
+    expect commands_run() is "thunder" | "blackout"
+  })
+}
+
+test "while the journal can't be written, nothing fires, but an abort gets through" {
+  with_theater(() => {
+    _ = start_daemon()
+    expect call("go night 3") == "ok"
+    wait(1s)
+    expect call("go night 1") == "ok"
+    wait(1s)
+    set_disk_fault(each(:full, :error))
+    expect call("go night 4").contains("the journal can't be written")
+    expect call("abort night 3") == "ok"
+    wait(5s)
+    expect state_of("3") == "aborted, cleanup done" and state_of("2") == "WAITING: overdue"
+    expect commands_run() == "rain thunder dry"
+
+    set_disk_fault(:ok)
+    wait(1s)
+    expect call("go night 4") == "ok"
+  })
+}
+
+test "a second daemon is turned away, and so is a call with no daemon" {
+  with_theater(() => {
+    daemon = start_daemon()
+    expect call("serve night storm.cues") == "standby: a daemon is already running in night"
+    daemon.signal(:kill)
+    expect call("go night 1").starts_with("standby: no daemon is running")
+  })
+}

@@ -1,0 +1,71 @@
+// A console's connection to the daemon. It replays the entries that it's sent, and so has its own
+// copy of the performance.
+import json
+import net
+import streams
+import system
+import tasks
+import ./failure { Failure }
+import ./folder { Folder }
+import ./performance { Performance }
+import ./protocol { Call, Request, Status, Update }
+
+const patience = 10s
+
+pub type Link {
+  line: net.Conn,
+  updates: streams.LineReader,
+  pub readonly performance: Performance,
+  pub readonly status: Status,
+  sent: Int = 0,
+}
+
+pub fn Link.connect(folder: Folder) -> Link fails Failure {
+  tasks.limit_waits(patience, () => {
+    line = net.connect_at(folder.socket()) catch e {
+      fail Failure { message: "no daemon is running in {folder.path.display()} ({e})" }
+    }
+
+    var updates = streams.LineReader.new(system.no_limit)
+    first = next_update(line, edit updates)
+    Link { line, updates, performance: Performance.replay(first.entries), status: first.status }
+  })
+}
+
+fn next_update(line: net.Conn, edit updates: streams.LineReader) -> Update fails Failure {
+  has_line = line.next_line(edit updates) catch e {
+    fail Failure { message: "the daemon didn't answer: {e}" }
+  }
+
+  if not has_line { fail Failure { message: "the daemon closed the connection" } }
+  json.decode<Update>(updates.line()) catch e {
+    fail Failure { message: "the daemon isn't understood: {e}" }
+  }
+}
+
+// Waits for the next update. Canceling it loses nothing.
+pub fn Link.receive(edit self) fails Failure {
+  update = next_update(@line, edit @updates)
+  for entry in update.entries { @performance.add(entry) }
+  @status = update.status
+}
+
+pub fn Link.send(edit self, request: Request) fails Failure {
+  tasks.limit_waits(patience, () => @line.add("{json.encode(request)}\n")) catch e {
+    fail Failure { message: "the daemon can't be reached: {e}" }
+  }
+
+  @sent += 1
+}
+
+pub fn Link.stamped(self, call: Call) -> Request { :call(call, @performance.now()) }
+
+// Sends a request, and fails unless the daemon carries it out.
+pub fn Link.ask(edit self, request: Request) fails Failure {
+  @send(request)
+  tasks.limit_waits(patience, () => while @status.answered < @sent { @receive() }) catch e {
+    fail Failure { message: "{e}, so check whether the call took effect" }
+  }
+
+  if @status.refusal is some(refusal) { fail Failure { message: "refused: {refusal}" } }
+}

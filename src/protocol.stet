@@ -1,0 +1,30 @@
+// What a console and the daemon send each other, as one line of JSON for each message.
+import json { Json }
+import time
+import ./performance { Entry }
+
+// A call always names its cue, so one that's sent twice can't mean two different things.
+pub type Call =
+  | go(cue: Text)
+  | again(cue: Text, after_take: Int)
+  | skip(cue: Text)
+  | abort(cue: Text?)
+  | hold
+  | resume
+
+// `sent_at` is by the performance's clock.
+pub type Request = call(call: Call, sent_at: time.Milliseconds)
+
+pub Request is Json
+
+// What a console needs to know besides the journal.
+pub data Status {
+  answered: Int = 0,              // how many of its requests have been dealt with
+  refusal: Text? = none,          // why the latest of those was refused
+  journal_trouble: Text? = none,  // why the journal can't be written
+}
+
+// The first update has all the entries so far, and each later one has those since.
+pub data Update { entries: List<Entry>, status: Status }
+
+pub Update is Json

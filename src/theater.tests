@@ -1,0 +1,43 @@
+// A simulated machine that runs the real daemon, keepers and consoles. Scripts play the effects.
+import exec { Script }
+import server/scenarios { HostProcess, becomes_true, run_command, start_command }
+import ./main
+import ./samples
+
+with scenarios
+
+pub const boot_id_file = "/proc/sys/kernel/random/boot_id"
+
+pub fn with_theater(scene: fn()) {
+  files: [(Str, [u8])] = [("storm.cues", samples.storm), (boot_id_file, "first\n")]
+  scenarios.run(main.main, autostart: false, files: files, other_programs: _ => main.main(), () => {
+    Exec.register("/bin/sh", Script {})
+    Exec.register("/bin/sh", Script { steps: [:sleep(10s)] }, ["thunder"])
+    Exec.register("/bin/sh", Script { steps: [:sleep(1h)], ignores_signals: true }, ["rain"])
+    scene()
+  })
+}
+
+pub fn start_daemon(arguments: Str = "serve night storm.cues") -> HostProcess {
+  daemon = start_command(arguments)
+  expect becomes_true(5s, () => daemon.stdout().contains("State"))
+  daemon
+}
+
+// The sheet's commands that have been started, in order.
+pub fn commands_run() -> Text {
+  Exec.calls.filter(words => words[0] == "/bin/sh").map(words => words[2]).join(" ")
+}
+
+// Returns "ok", or what was printed about the failure.
+pub fn call(arguments: Str) -> Text {
+  result = run_command(arguments)
+  if result.exit_code == 0 { "ok" } else { result.stderr.trim() }
+}
+
+// What `status` says about a cue. The sheet's columns are always as wide.
+pub fn state_of(cue: Str) -> Text {
+  table = run_command("status night").stdout
+  row = table.lines().first_where(line => line.starts_with("{cue} ")) else panic("no cue {cue}")
+  row.slice(31, row.size) else ""
+}
