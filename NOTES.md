@@ -16,5 +16,5 @@
    allowance waits for me.
 4. A cue that may or may not have happened waits for me, and so do its follow-ons.
 5. My abort gets through, even if the effect hangs or floods its output, and its cleanup runs.
-6. Only the console that has control can call cues.
+6. While my console has control, nobody else can call cues.
 7. A rehearsal never runs the show's real commands.

@@ -4,14 +4,14 @@ import conns
 import json
 import net
 import system
+import ./control { Caller, ConsoleId, Control }
 import ./performance { Entry }
-import ./protocol { Request, Status, Update }
+import ./protocol { InControl, Request, Status, Update }
 
 const max_request_bytes = 4096
 
-pub type ConsoleId = distinct Int
-
 type Attached {
+  process: Int,
   unread: List<u8> = [],
   answered: Int = 0,
   refusal: Text? = none,
@@ -25,6 +25,7 @@ pub type Consoles {
   lines: conns.Conns<ConsoleId>,
   attached: Map<ConsoleId, Attached> = Map(),
   count: Int = 0,
+  pub control: Control = Control.new(),
 }
 
 pub fn Consoles.listen(socket: Path) -> Consoles {
@@ -41,15 +42,21 @@ pub fn Consoles.listen(socket: Path) -> Consoles {
 // Waits until `take_requests` may have something. Canceling it loses nothing.
 pub fn Consoles.wait(edit self) { @lines.wait_and_accept([@listener.id()]) }
 
-pub fn Consoles.take_requests(edit self) -> List<(ConsoleId, Request)> {
-  var requests = List<(ConsoleId, Request)>()
+pub fn Consoles.take_requests(edit self) -> List<(Caller, Request)> {
+  var requests = List<(Caller, Request)>()
   while @lines.next() is some(event) {
     match take event {
       :accepted(line, _) => @admit(line)
       :data(id, bytes) => @read(id, bytes, edit requests)
       :writable(id) => @attached[id].is_behind = false
       :read_closed(id) => @lines.abort(id)
-      :closed(id, _) => _ = @attached.swap_remove(id)
+      :closed(id, _) => {
+        _ = @attached.swap_remove(id)
+        @control.release(id)
+
+        // Nobody is left to hear the answer, and a departed console mustn't be given control.
+        requests.retain(((caller, request)) => caller.id != id or request is :call(_, _))
+      }
     }
   }
 
@@ -57,17 +64,19 @@ pub fn Consoles.take_requests(edit self) -> List<(ConsoleId, Request)> {
 }
 
 fn Consoles.admit(edit self, take line: net.Conn) {
+  process = control.console_process(line) else return
   @count += 1
   id = ConsoleId(@count)
-  if @lines.add(id, line) { @attached[id] = Attached {} }
+  if @lines.add(id, line) { @attached[id] = Attached { process } }
 }
 
 // A console that sends anything but requests is cut off.
-fn Consoles.read(edit self, id: ConsoleId, bytes: [u8], edit requests: List<(ConsoleId, Request)>) {
+fn Consoles.read(edit self, id: ConsoleId, bytes: [u8], edit requests: List<(Caller, Request)>) {
+  caller = Caller { id, process: @attached[id].process }
   edit unread = @attached[id].unread
   for byte in bytes {
     if byte == '\n' {
-      requests.push((id, json.decode<Request>(unread) catch _ { return @lines.abort(id) }))
+      requests.push((caller, json.decode<Request>(unread) catch _ { return @lines.abort(id) }))
       unread.clear()
     } else if unread.size < max_request_bytes {
       unread.push(byte)
@@ -85,7 +94,18 @@ pub fn Consoles.answer(edit self, id: ConsoleId, refusal: Text?) {
 // Sends each console whatever it hasn't heard yet.
 pub fn Consoles.publish(edit self, entries: [Entry], journal_trouble: Text?) {
   for id, edit console in @attached {
-    status = Status { answered: console.answered, refusal: console.refusal, journal_trouble }
+    in_control: InControl = match @control.holder {
+      none => :nobody
+      some(holder) => if holder.id == id { :you } else { :process(holder.process) }
+    }
+
+    status = Status {
+      in_control,
+      answered: console.answered,
+      refusal: console.refusal,
+      journal_trouble,
+    }
+
     is_current = console.entries_sent == entries.size and console.status_sent == status
     if is_current or console.is_behind { continue }
     update = Update { entries: copy entries[console.entries_sent..], status }

@@ -2,9 +2,11 @@
 //
 // It has no orderly shutdown. However it ends, the effects run on under their keepers.
 import io
+import sockets
 import tasks
 import ./board
 import ./consoles { Consoles }
+import ./control { Caller }
 import ./effects { Effects }
 import ./failure { Failure }
 import ./folder { Folder }
@@ -41,6 +43,10 @@ type Daemon {
 }
 
 pub fn serve(path: Path, source: Str, sheet_folder: Str) {
+  if Descendants.mark() is :failed(e) {
+    fail Failure { message: "effects couldn't be told from consoles: {e}" }
+  }
+
   folder = Folder.create(path)
   _lock = io.lock("{folder.path}/", 0s) catch io.Error { reason: :busy, .. } {
     fail Failure { message: "a daemon is already running in {path.display()}" }
@@ -74,7 +80,10 @@ fn Daemon.run_round(edit self) {
   })
 
   while @effects.next_end() is some((place, ending)) { @note_end(place, ending) }
-  for (id, request) in @consoles.take_requests() { @consoles.answer(id, @handle(request)) }
+  for (caller, request) in @consoles.take_requests() {
+    @consoles.answer(caller.id, @handle(caller, request))
+  }
+
   now = @performance.now()
   if @performance.show.due_step(now, jitter) is some(step) { _ = @take_step(step, now) }
   if @saved < @performance.entries.size { _ = @save([]) }
@@ -88,8 +97,28 @@ fn Daemon.time_to_sleep(self) -> Duration {
 }
 
 // Returns why the request was refused, if it was.
-fn Daemon.handle(edit self, request: Request) -> Text? {
-  :call(call, sent_at) = request
+fn Daemon.handle(edit self, caller: Caller, request: Request) -> Text? {
+  holder = @consoles.control.holder
+  match request {
+    :call(call, sent_at) => if @consoles.control.obeys(caller.id) { return @obey(call, sent_at) }
+    :take_control(is_takeover) => if @consoles.control.grant(caller, is_takeover) {
+      if holder != caller { @note(:control_taken(caller.process, holder?.process)) }
+      return none
+    }
+  }
+
+  other = holder else panic("only a holder keeps another console out")
+  "the console in process {other.process} has control"
+}
+
+// Adds an entry that's only for the record. It's written by the end of the round.
+fn Daemon.note(edit self, event: Event) {
+  @performance.add(Entry { at: @performance.now(), wall: Clock.now(), event }) catch e {
+    panic("a note was refused: {e}")
+  }
+}
+
+fn Daemon.obey(edit self, call: Call, sent_at: Duration) -> Text? {
   now = @performance.now()
   if call is :go(_) | :again(_, _) and now - sent_at > max_call_age {
     return "that call was held up too long on its way, so call it afresh if you still want it"

@@ -1,6 +1,8 @@
+import net
 import sim
 import tasks
-import server/scenarios { set_disk_fault, wait }
+import server/scenarios { main_host, set_disk_fault, wait }
+import ./link { Link }
 import ./theater { call, commands_run, start_daemon, state_of, with_theater }
 
 with scenarios
@@ -75,5 +77,83 @@ test "a second daemon is turned away, and so is a call with no daemon" {
     expect call("serve night storm.cues") == "standby: a daemon is already running in night"
     daemon.signal(:kill)
     expect call("go night 1").starts_with("standby: no daemon is running")
+  })
+}
+
+fn connect() -> Link { Link.connect(Folder.open("night")) }
+
+test "one console has control, until it leaves or another takes over" {
+  with_theater(() => {
+    _ = start_daemon()
+    main_host().run_function(() => {
+      var first = connect(), second = connect()
+      first.ask(:take_control(false))
+      expect second.ask(:take_control(false)) fails _
+      expect second.status.in_control is :process(_) and first.status.in_control is :you
+      expect second.ask(second.stamped(:go("1"))) fails _
+      expect second.ask(second.stamped(:abort(none))) fails _
+      expect call("go night 1").ends_with("has control")
+      first.ask(first.stamped(:go("4")))
+
+      second.ask(:take_control(true))
+      expect first.ask(first.stamped(:hold)) fails _
+      _ = take second
+      wait(1s)
+      first.ask(:take_control(false))
+
+      expect call("hold night --take-over") == "ok"
+    })
+
+    expect commands_run() == "blackout"
+  })
+}
+
+test "of several consoles that ask for control at once, one gets it" {
+  with_theater(() => {
+    _ = start_daemon()
+    sim.set_max_delay(10ms)
+    granted = simulate(only: [], () => main_host().run_function(() => tasks.map_index(3, _ => {
+      var link = connect()
+      was_granted = {
+        link.ask(:take_control(false))
+        true
+      } catch _ {
+        false
+      }
+
+      _ = tasks.sleep(5s)
+      was_granted
+    })))
+
+    expect granted.count(was_granted => was_granted) == 1
+  })
+}
+
+test "a Go that was held up is refused, and an abort never is" {
+  with_theater(() => {
+    _ = start_daemon()
+    main_host().run_function(() => {
+      var link = connect()
+      (go, abort) = (link.stamped(:go("1")), link.stamped(:abort(none)))
+      wait(3s)
+      expect link.ask(go) fails _
+      link.ask(abort)
+    })
+
+    expect commands_run() == ""
+  })
+}
+
+test "a console that sends nonsense is cut off, and the show goes on" {
+  with_theater(() => {
+    _ = start_daemon()
+    nonsense = each("go 1\n", "x".repeat(5000))
+    main_host().run_function(() => {
+      line = net.connect_at("night/standby.sock")
+      line.add(nonsense)
+      while (line.next() catch _ { none }) is not none {}
+    })
+
+    expect call("go night 1") == "ok"
   })
 }

@@ -5,6 +5,7 @@ import net
 import streams
 import system
 import tasks
+import ./control
 import ./failure { Failure }
 import ./folder { Folder }
 import ./performance { Performance }
@@ -26,6 +27,10 @@ pub fn Link.connect(folder: Folder) -> Link fails Failure {
       fail Failure { message: "no daemon is running in {folder.path.display()} ({e})" }
     }
 
+    if control.own_process(line) is none {
+      fail Failure { message: "the daemon in {folder.path.display()} isn't yours" }
+    }
+
     var updates = streams.LineReader.new(system.no_limit)
     first = next_update(line, edit updates)
     Link { line, updates, performance: Performance.replay(first.entries), status: first.status }
@@ -37,7 +42,10 @@ fn next_update(line: net.Conn, edit updates: streams.LineReader) -> Update fails
     fail Failure { message: "the daemon didn't answer: {e}" }
   }
 
-  if not has_line { fail Failure { message: "the daemon closed the connection" } }
+  if not has_line {
+    fail Failure { message: "the daemon has ended, or doesn't serve this process" }
+  }
+
   json.decode<Update>(updates.line()) catch e {
     fail Failure { message: "the daemon isn't understood: {e}" }
   }

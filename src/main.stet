@@ -23,13 +23,17 @@ type Command =
   | go(folder: cli.File, cue: Text)  // call a cue that hasn't fired
   | again(folder: cli.File, cue: Text, Again)  // deliberately fire a cue once more
   | skip(folder: cli.File, cue: Text)  // pass over a cue
-  | abort(folder: cli.File, cue: Text?)  // stop a cue and its follow-ons, or everything
-  | hold(folder: cli.File)  // freeze the countdowns, and fire nothing
+  | abort(folder: cli.File, cue: Text?, Urgent)  // stop a cue and its follow-ons, or everything
+  | hold(folder: cli.File, Urgent)  // freeze the countdowns, and fire nothing
   | resume(folder: cli.File)  // end a hold
   | keep(folder: cli.File, name: Text, order: Text)  // (the daemon runs this for each effect)
 
 data Again {
   after_take: Int,  // how many times it has fired so far
+}
+
+data Urgent {
+  take_over: Bool,  // take control from the console that has it
 }
 
 Command is cli.Cli
@@ -62,8 +66,9 @@ fn status(directory: cli.File) {
   if link.status.journal_trouble is some(trouble) { io.write_stdout("\nWARNING: {trouble}\n") }
 }
 
-fn send(directory: cli.File, call: Call) {
+fn send(directory: cli.File, call: Call, is_takeover: Bool = false) {
   var link = Link.connect(Folder.open(directory.path()))
+  if is_takeover { link.ask(:take_control(true)) }
   link.ask(link.stamped(call))
   Console.print(board.headline(link.performance))
   if link.status.journal_trouble is some(trouble) { Console.print("WARNING: {trouble}") }
@@ -77,8 +82,8 @@ fn run(command: Command) {
     :go(directory, cue) => send(directory, :go(cue))
     :again(directory, cue, options) => send(directory, :again(cue, options.after_take))
     :skip(directory, cue) => send(directory, :skip(cue))
-    :abort(directory, cue) => send(directory, :abort(cue))
-    :hold(directory) => send(directory, :hold)
+    :abort(directory, cue, options) => send(directory, :abort(cue), options.take_over)
+    :hold(directory, options) => send(directory, :hold, options.take_over)
     :resume(directory) => send(directory, :resume)
     :keep(directory, name, order) => keeper.run(
       folder.TakeFiles { folder: directory.path(), name },

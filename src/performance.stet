@@ -13,7 +13,7 @@ pub data Opening {
   timebase: Timebase,
 }
 
-pub type Event = opened(Opening) | step(Step)
+pub type Event = opened(Opening) | control_taken(process: Int, from: Int?) | step(Step)
 
 // `at` is the time since the opening. `wall` is only for reports, and for bridging a reboot.
 pub data Entry { at: time.Milliseconds, wall: Moment, event: Event }
@@ -53,6 +53,7 @@ pub fn Performance.replay(entries: [Entry]) -> Performance fails Failure {
 pub fn Performance.add(edit self, entry: Entry) fails Failure {
   match entry.event {
     :opened(_) => fail Failure { message: "the journal has two openings" }
+    :control_taken(_, _) => {}
     :step(step) => @show.apply(step, entry.at) catch refusal {
       fail Failure { message: "the journal has a step that can't be taken: {refusal.message}" }
     }

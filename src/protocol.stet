@@ -13,12 +13,15 @@ pub type Call =
   | resume
 
 // `sent_at` is by the performance's clock.
-pub type Request = call(call: Call, sent_at: time.Milliseconds)
+pub type Request = call(call: Call, sent_at: time.Milliseconds) | take_control(is_takeover: Bool)
 
 pub Request is Json
 
+pub type InControl = nobody | you | process(Int)
+
 // What a console needs to know besides the journal.
 pub data Status {
+  in_control: InControl = :nobody,
   answered: Int = 0,              // how many of its requests have been dealt with
   refusal: Text? = none,          // why the latest of those was refused
   journal_trouble: Text? = none,  // why the journal can't be written

@@ -1,0 +1,38 @@
+// Who may call cues. Control belongs to one connection, and ends when that closes, so a process
+// that gets a dead console's ID doesn't get its control too.
+import net
+import sockets
+import unix
+
+pub type ConsoleId = distinct Int
+
+pub data Caller { id: ConsoleId, process: Int }
+
+pub type Control { pub readonly holder: Caller? = none }
+
+pub fn Control.new() -> Control { Control {} }
+
+// While no console has control, a single command such as `standby go` is obeyed.
+pub fn Control.obeys(self, id: ConsoleId) -> Bool { (@holder?.id else id) == id }
+
+// Returns whether the caller has control now.
+pub fn Control.grant(edit self, caller: Caller, is_takeover: Bool) -> Bool {
+  if not is_takeover and not @obeys(caller.id) { return false }
+  @holder = caller
+  true
+}
+
+pub fn Control.release(edit self, id: ConsoleId) {
+  if @holder?.id == id { @holder = none }
+}
+
+// The process at the other end, if the kernel says that it belongs to this user.
+pub fn own_process(line: net.Conn) -> Int? {
+  :known(peer) = Sockets.peer_credentials(line) else return none
+  if peer.user == Process.user() { peer.process } else { none }
+}
+
+// Effects run as the same user, but they carry the daemon's mark, and mustn't call cues.
+pub fn console_process(line: net.Conn) -> Int? {
+  if Descendants.caller(line) is :unmarked { own_process(line) } else { none }
+}
