@@ -15,6 +15,8 @@ import ./keeper { Ending, Order }
 import ./outcome { Outcome }
 import ./performance { Entry, Event, Opening, Performance }
 import ./protocol { Call, Request }
+import ./recovery
+import ./sheet { Sheet }
 import ./shell
 import ./show { Slot, Step }
 import ./timebase { Timebase }
@@ -42,7 +44,11 @@ type Daemon {
   consoles: Consoles,
 }
 
-pub fn serve(path: Path, source: Str, sheet_folder: Str) {
+// A cue sheet that was named on the command line.
+pub data Script { source: Text, sheet: Sheet, folder: Text }
+
+// Begins a performance in the folder, or picks up the one that's there.
+pub fn serve(path: Path, script: Script?) {
   if Descendants.mark() is :failed(e) {
     fail Failure { message: "effects couldn't be told from consoles: {e}" }
   }
@@ -52,25 +58,46 @@ pub fn serve(path: Path, source: Str, sheet_folder: Str) {
     fail Failure { message: "a daemon is already running in {path.display()}" }
   }
 
-  var (log, entries) = journal.open(folder.journal())
-  if not entries.is_empty() {
-    fail Failure { message: "that folder has a performance already" }
-  }
-
-  opening = Opening { source, folder: sheet_folder, timebase: Timebase.start() }
-  performance = Performance.open(Entry { at: 0s, wall: Clock.now(), event: :opened(opening) })
-  log.append(performance.entries)
+  (log, entries) = journal.open(folder.journal())
+  performance = if entries.is_empty() { open(script) } else { reopen(entries, script) }
+  recovery.check_nothing_is_forgotten(performance, folder)
   var daemon = Daemon {
     folder,
-    saved: performance.entries.size,
     performance,
     journal: log,
+    saved: entries.size,
     effects: Effects.new(),
     consoles: Consoles.listen(folder.socket()),
   }
 
+  if entries.is_empty() {
+    if daemon.save([]) is some(trouble) { fail Failure { message: trouble } }
+  } else {
+    // This goes ahead even if the journal can't be written, so that she can still abort.
+    recovery.catch_up(edit daemon.performance, folder, edit daemon.effects)
+    Console.print(daemon.save([]) else "Picking up where the show stands.")
+    daemon.deliver_aborts()
+  }
+
   Console.print(board.summary(daemon.performance, daemon.performance.now()))
   while not tasks.is_canceled() { daemon.run_round() }
+}
+
+fn open(script: Script?) -> Performance {
+  given = script else fail Failure { message: "a new performance needs a cue sheet" }
+  opening = Opening { source: given.source, folder: given.folder, timebase: Timebase.start() }
+  Performance.open(Entry { at: 0s, wall: Clock.now(), event: :opened(opening) })
+}
+
+fn reopen(entries: [Entry], script: Script?) -> Performance {
+  performance = Performance.replay(entries)
+  if script is some(given) and given.sheet != performance.sheet {
+    fail Failure {
+      message: "that performance began with a different sheet. Leave the sheet out to carry on, or use a new folder",
+    }
+  }
+
+  performance
 }
 
 // At most one cue fires by itself in a round, so a hold or an abort is heard between any two.
@@ -102,20 +129,16 @@ fn Daemon.handle(edit self, caller: Caller, request: Request) -> Text? {
   match request {
     :call(call, sent_at) => if @consoles.control.obeys(caller.id) { return @obey(call, sent_at) }
     :take_control(is_takeover) => if @consoles.control.grant(caller, is_takeover) {
-      if holder != caller { @note(:control_taken(caller.process, holder?.process)) }
+      if holder != caller {
+        @performance.add_at(@performance.now(), :control_taken(caller.process, holder?.process))
+      }
+
       return none
     }
   }
 
   other = holder else panic("only a holder keeps another console out")
   "the console in process {other.process} has control"
-}
-
-// Adds an entry that's only for the record. It's written by the end of the round.
-fn Daemon.note(edit self, event: Event) {
-  @performance.add(Entry { at: @performance.now(), wall: Clock.now(), event }) catch e {
-    panic("a note was refused: {e}")
-  }
 }
 
 fn Daemon.obey(edit self, call: Call, sent_at: Duration) -> Text? {
@@ -198,11 +221,9 @@ fn Daemon.launch(edit self, place: Size) {
   }
 }
 
-// A keeper that left no ending leaves its cue uncertain.
 fn Daemon.note_end(edit self, place: Size, ending: Ending?) {
   now = @performance.now()
-  known = ending else Ending { outcome: :lost, at: now }
-  if @take_step(:ended(place, known.outcome, known.at), now) is some(why) {
+  if @take_step(keeper.end_step(place, ending, now), now) is some(why) {
     panic("an end was refused: {why}")
   }
 }

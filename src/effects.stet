@@ -5,6 +5,7 @@ import io
 import json
 import net
 import system
+import ./failure { Failure }
 import ./folder { TakeFiles }
 import ./keeper { Ending, Order }
 import ./shell
@@ -60,6 +61,17 @@ pub fn Effects.launch(edit self, place: Size, files: TakeFiles, order: Order)
   @watch(place, files, line)
 }
 
+// Returns false if the keeper is gone. Fails if that can't be told.
+pub fn Effects.reconnect(edit self, place: Size, files: TakeFiles) -> Bool {
+  match take Net.connect(net.socket_at(files.socket()), 0) {
+    :ok(line) => @watch(place, files, line)
+    :refused(:not_listening) => return false
+    else => fail Failure { message: "{files.socket().display()} can't be reached" }
+  }
+
+  true
+}
+
 fn Effects.watch(edit self, place: Size, files: TakeFiles, take line: net.Conn) {
   if not @lines.add(place, line) { panic("a cue has only one keeper at a time") }
   @watched[place] = Watched { files }
@@ -94,7 +106,7 @@ pub fn Effects.next_end(edit self) -> (Size, Ending?)? {
 }
 
 // An ending that can't be read, for whatever reason, leaves the cue uncertain.
-fn saved_ending(files: TakeFiles) -> Ending? {
+pub fn saved_ending(files: TakeFiles) -> Ending? {
   json.decode<Ending>(io.read(files.ending())) catch _ { none }
 }
 

@@ -43,6 +43,10 @@ pub fn Folder.files_of(self, slot: Slot) -> TakeFiles {
   TakeFiles { folder: @path, name: "{slot.cue.name}-{slot.takes}{suffix}" }
 }
 
+pub fn Folder.files_of_next_take(self, slot: Slot) -> TakeFiles {
+  TakeFiles { folder: @path, name: "{slot.cue.name}-{slot.takes + 1}" }
+}
+
 // The files of one keeper. `folder` is the performance's.
 pub data TakeFiles { folder: Path, name: Text }
 

@@ -17,6 +17,7 @@ import ./folder { TakeFiles }
 import ./outcome { Exit, Outcome, StopReason }
 import ./output_log { OutputLog }
 import ./shell
+import ./show { Step }
 import ./timebase { Timebase }
 
 pub data Order {
@@ -34,6 +35,15 @@ pub Order is Json
 pub data Ending { outcome: Outcome, at: time.Milliseconds }
 
 pub Ending is Json { is_saved = true }
+
+// A keeper that left no ending leaves its cue uncertain.
+pub fn end_step(place: Size, ending: Ending?, now: Duration) -> Step {
+  if ending is some(known) {
+    :ended(place, known.outcome, known.at)
+  } else {
+    :ended(place, :lost, now)
+  }
+}
 
 // The keeper's side of its socket. A daemon that restarts connects again.
 type Line { listener: net.Conn, daemon: net.Conn? = none }

@@ -18,7 +18,7 @@ import ./sheet { Sheet }
 // Fires a stage show's effects from a cue sheet.
 type Command =
   | check(sheet: cli.File)  // look for mistakes in a cue sheet, and list its cues
-  | serve(folder: cli.File, sheet: cli.File)  // run a performance, with its journal in FOLDER
+  | serve(folder: cli.File, sheet: cli.File?)  // begin a performance, or pick it up
   | status(folder: cli.File)  // print where the show stands
   | go(folder: cli.File, cue: Text)  // call a cue that hasn't fired
   | again(folder: cli.File, cue: Text, Again)  // deliberately fire a cue once more
@@ -54,10 +54,14 @@ fn check(file: cli.File) {
   io.write_stdout("{parsed.title}\n{unicode.format_table(rows, [])}")
 }
 
-fn serve(directory: cli.File, file: cli.File) {
-  source = io.read_text(file.path())
-  _ = parse_sheet(file, source)
-  daemon.serve(directory.path(), source, io.real_path("{file.setting().parent_folder()}"))
+fn read_script(file: cli.File?) -> daemon.Script? {
+  named = try file
+  source = io.read_text(named.path())
+  daemon.Script {
+    source,
+    sheet: parse_sheet(named, source),
+    folder: io.real_path("{named.setting().parent_folder()}"),
+  }
 }
 
 fn status(directory: cli.File) {
@@ -77,7 +81,7 @@ fn send(directory: cli.File, call: Call, is_takeover: Bool = false) {
 fn run(command: Command) {
   match command {
     :check(file) => check(file)
-    :serve(directory, file) => serve(directory, file)
+    :serve(directory, file) => daemon.serve(directory.path(), read_script(file))
     :status(directory) => status(directory)
     :go(directory, cue) => send(directory, :go(cue))
     :again(directory, cue, options) => send(directory, :again(cue, options.after_take))

@@ -4,7 +4,7 @@ import time
 import ./failure { Failure }
 import ./sheet { Sheet }
 import ./show { Show, Step }
-import ./timebase { Timebase }
+import ./timebase { Restart, Timebase }
 
 // A performance keeps its own copy of the sheet, so that later edits can't confuse its replay.
 pub data Opening {
@@ -13,7 +13,11 @@ pub data Opening {
   timebase: Timebase,
 }
 
-pub type Event = opened(Opening) | control_taken(process: Int, from: Int?) | step(Step)
+pub type Event =
+  | opened(Opening)
+  | restarted(Restart)
+  | control_taken(process: Int, from: Int?)
+  | step(Step)
 
 // `at` is the time since the opening. `wall` is only for reports, and for bridging a reboot.
 pub data Entry { at: time.Milliseconds, wall: Moment, event: Event }
@@ -53,6 +57,7 @@ pub fn Performance.replay(entries: [Entry]) -> Performance fails Failure {
 pub fn Performance.add(edit self, entry: Entry) fails Failure {
   match entry.event {
     :opened(_) => fail Failure { message: "the journal has two openings" }
+    :restarted(restart) => @timebase = restart.timebase
     :control_taken(_, _) => {}
     :step(step) => @show.apply(step, entry.at) catch refusal {
       fail Failure { message: "the journal has a step that can't be taken: {refusal.message}" }
@@ -60,6 +65,11 @@ pub fn Performance.add(edit self, entry: Entry) fails Failure {
   }
 
   @entries.push(entry)
+}
+
+// Adds an event that has just happened, and that the caller knows to be allowed.
+pub fn Performance.add_at(edit self, now: Duration, event: Event) {
+  @add(Entry { at: now, wall: Clock.now(), event }) catch e { panic("{e}") }
 }
 
 pub fn Performance.now(self) -> Duration { @timebase.now() }

@@ -121,6 +121,20 @@ pub fn Show.due_step(self, now: Duration, slack: Duration) -> Step? {
   if is_in_time { :fired(place, :timer) } else { :overdue(place) }
 }
 
+// The cues that have to wait after a restart. If it isn't known how long the daemon was down, any
+// countdown may have run out long ago.
+pub fn Show.too_late(self, now: Duration, is_gap_known: Bool) -> List<Size> {
+  var late = List<Size>()
+  if @is_held() { return late }
+  for place, slot in @slots {
+    if slot.phase is :counting(due) {
+      if not is_gap_known or @show_time(now) - due > slot.cue.allowance { late.push(place) }
+    }
+  }
+
+  late
+}
+
 // The one cue that a step is about.
 pub fn Step.place(self) -> Size? {
   match self {

@@ -16,3 +16,23 @@ fn boot_id() -> Text { io.read_text("/proc/sys/kernel/random/boot_id").trim() }
 pub fn Timebase.start() -> Timebase { Timebase { boot_id: boot_id(), origin: uptime() } }
 
 pub fn Timebase.now(self) -> Duration { uptime() - @origin }
+
+// The clock that a restarted daemon goes on with, and whether it can tell how long it was down.
+pub data Restart { timebase: Timebase, is_gap_known: Bool }
+
+// `last_at` and `last_wall` are the time and the date of the journal's last entry.
+pub fn Timebase.after_restart(self, last_at: Duration, last_wall: Moment) -> Restart {
+  fresh = Timebase.start()
+  if fresh.boot_id == @boot_id and @now() >= last_at {
+    return Restart { timebase: self, is_gap_known: true }
+  }
+
+  // Only the date can bridge a reboot. A date that shows less time than the machine has been up is
+  // wrong, as it is on a board with no clock battery.
+  by_date = Duration.from_ms((Clock.now() - last_wall).ms())
+  now = last_at + max(by_date, fresh.origin)
+  Restart {
+    timebase: Timebase { ..fresh, origin: fresh.origin - now },
+    is_gap_known: by_date >= fresh.origin,
+  }
+}

@@ -1,0 +1,159 @@
+import server/scenarios {
+  HostProcess, move_clock, power_loss, read_file, start_command, wait, write_file,
+}
+import ./samples
+import ./theater { call, commands_run, start_daemon, state_of, with_theater }
+
+with scenarios
+
+// Calls the thunder, which lasts 10 s, and kills the daemon a second later.
+fn crash_mid_scene() {
+  daemon = start_daemon()
+  expect call("go night 1") == "ok"
+  wait(1s)
+  daemon.signal(:kill)
+}
+
+test "after a short crash, the thunder is still running and the lightning is on time" {
+  with_theater(() => {
+    crash_mid_scene()
+    _ = start_daemon()
+    expect state_of("1").starts_with("running") and state_of("2").starts_with("fires in")
+    expect call("go night 1").ends_with("already fired")
+    wait(1s)
+    expect commands_run() == "thunder lightning"
+    wait(10s)
+    expect state_of("1") == "done" and commands_run() == "thunder lightning rain"
+  })
+}
+
+test "each overdue follow-on fires or waits by its own allowance, whatever the date does" {
+  (downtime, expected) =
+    each((1500ms, "thunder lightning"), (2100ms, "thunder"), (20s, "thunder rain"), (1m, "thunder"))
+
+  with_theater(() => {
+    crash_mid_scene()
+    move_clock(each(-1h, 1h))
+    wait(downtime)
+    _ = start_daemon("serve night")
+    wait(500ms)
+    expect commands_run() == expected
+    if downtime == 1m {
+      expect [state_of("1"), state_of("2"), state_of("3")]
+        == ["done", "WAITING: overdue", "WAITING: overdue"]
+      expect call("go night 2") == "ok"
+    }
+  })
+}
+
+test "an effect from before the crash can be aborted, and a hold outlasts one" {
+  with_theater(() => {
+    crash_mid_scene()
+    daemon = start_daemon()
+    expect call("hold night") == "ok"
+    daemon.signal(:kill)
+    wait(5s)
+    expect start_daemon().stdout().contains("ON HOLD") and state_of("2").starts_with("fires in")
+    expect call("abort night") == "ok"
+    wait(1s)
+    expect state_of("1") == "aborted" and commands_run() == "thunder"
+  })
+}
+
+fn reboot() {
+  power_loss()
+  write_file(theater.boot_id_file, "second\n")
+}
+
+test "after a power cut, what was running is uncertain, and waits with its follow-ons" {
+  with_theater(() => {
+    crash_mid_scene()
+    reboot()
+    expect start_daemon().stdout().contains("Waiting for you: 1, 2, 3")
+    wait(1m)
+    expect state_of("1") == "UNCERTAIN" and commands_run() == "thunder"
+    expect call("go night 1").ends_with("already fired")
+    expect call("again night 1 --after-take 1") == "ok"
+    wait(3s)
+    expect commands_run() == "thunder thunder lightning"
+  })
+}
+
+test "aborting an uncertain cue runs its cleanup" {
+  with_theater(() => {
+    _ = start_daemon()
+    expect call("go night 3") == "ok"
+    wait(1s)
+    reboot()
+    _ = start_daemon()
+    expect [call("abort night"), call("abort night")] == ["ok", "ok"]
+    wait(1s)
+    expect state_of("3") == "aborted, cleanup done" and commands_run() == "rain dry"
+  })
+}
+
+test "after a reboot a countdown goes on by the date, unless that has gone backward" {
+  with_theater(() => {
+    write_file("slow.cues", "cue 1\ndelay 5m\nlate 1h\nrun curtain")
+    wait(1s)
+    _ = start_daemon("serve night slow.cues")
+    expect call("go night 1") == "ok"
+    reboot()
+    is_date_wrong = each(false, true)
+
+    // The machine is off for a minute. A `wait` won't do, as simulated uptime outlasts a power cut.
+    move_clock(if is_date_wrong { -1h } else { 1m })
+    expect start_daemon("serve night").stdout().contains("WAITING") == is_date_wrong
+    wait(238s)
+    expect commands_run() == ""
+    wait(4s)
+    expect commands_run() == if is_date_wrong { "" } else { "curtain" }
+  })
+}
+
+test "a changed sheet is refused, but a changed comment isn't" {
+  with_theater(() => {
+    expect call("serve night") == "standby: a new performance needs a cue sheet"
+    crash_mid_scene()
+    write_file("storm.cues", samples.storm.replace("run rain", "run snow"))
+    expect call("serve night storm.cues").contains("began with a different sheet")
+    write_file("storm.cues", "# Act 1\n{samples.storm}")
+    _ = start_daemon()
+  })
+}
+
+test "a journal that has lost a firing isn't trusted" {
+  with_theater(() => {
+    crash_mid_scene()
+    journal = read_file("night/standby.journal") else panic("there's a journal")
+    write_file("night/standby.journal", each("", journal.replace("fired", "fyred")))
+    expect call("serve night storm.cues")
+      == "standby: the journal has lost its record of cue 1 firing"
+  })
+}
+
+// Presses Go for the same cues every second, and restarts the daemon whenever it's down.
+fn press_nervously(edit daemon: HostProcess) {
+  for cue in ["1", "1", "4", "4"] {
+    if daemon.exit_code() is not none { daemon = start_command("serve night storm.cues") }
+    wait(1s)
+    _ = call("go night {cue}")
+  }
+}
+
+test "whatever fails, and whenever, nothing fires twice or unrecorded" {
+  with_theater(() => {
+    var daemon = start_daemon()
+    simulate(() => press_nervously(edit daemon))
+    press_nervously(edit daemon)
+    wait(15s)
+    power_loss()
+    _ = start_daemon()
+    for (cue, command) in [("1", "thunder"), ("2", "lightning"), ("3", "rain"), ("4", "blackout")] {
+      runs = commands_run().words().list().count(word => word == command)
+      expect runs <= 1
+      if runs == 1 { expect call("go night {cue}").ends_with("already fired") }
+      if state_of(cue) == "done" { expect runs == 1 }
+    }
+  })
+}
