@@ -12,14 +12,13 @@ import ./failure { Failure }
 import ./folder { Folder }
 import ./journal { Journal }
 import ./keeper { Ending, Order }
+import ./opening { Script }
 import ./outcome { Outcome }
-import ./performance { Entry, Event, Opening, Performance }
+import ./performance { Entry, Mode, Performance }
 import ./protocol { Call, Request }
 import ./recovery
-import ./sheet { Sheet }
 import ./shell
 import ./show { Slot, Step }
-import ./timebase { Timebase }
 
 // While the daemon is running, any cue may be this late, whatever its allowance. More than that
 // means that the machine has stalled, which is treated as a crash is.
@@ -44,11 +43,8 @@ type Daemon {
   consoles: Consoles,
 }
 
-// A cue sheet that was named on the command line.
-pub data Script { source: Text, sheet: Sheet, folder: Text }
-
 // Begins a performance in the folder, or picks up the one that's there.
-pub fn serve(path: Path, script: Script?) {
+pub fn serve(path: Path, mode: Mode, script: Script?) {
   if Descendants.mark() is :failed(e) {
     fail Failure { message: "effects couldn't be told from consoles: {e}" }
   }
@@ -59,7 +55,12 @@ pub fn serve(path: Path, script: Script?) {
   }
 
   (log, entries) = journal.open(folder.journal())
-  performance = if entries.is_empty() { open(script) } else { reopen(entries, script) }
+  performance = if entries.is_empty() {
+    opening.begin(mode, script)
+  } else {
+    opening.take_up(entries, mode, script)
+  }
+
   recovery.check_nothing_is_forgotten(performance, folder)
   var daemon = Daemon {
     folder,
@@ -81,23 +82,6 @@ pub fn serve(path: Path, script: Script?) {
 
   Console.print(board.summary(daemon.performance, daemon.performance.now()))
   while not tasks.is_canceled() { daemon.run_round() }
-}
-
-fn open(script: Script?) -> Performance {
-  given = script else fail Failure { message: "a new performance needs a cue sheet" }
-  opening = Opening { source: given.source, folder: given.folder, timebase: Timebase.start() }
-  Performance.open(Entry { at: 0s, wall: Clock.now(), event: :opened(opening) })
-}
-
-fn reopen(entries: [Entry], script: Script?) -> Performance {
-  performance = Performance.replay(entries)
-  if script is some(given) and given.sheet != performance.sheet {
-    fail Failure {
-      message: "that performance began with a different sheet. Leave the sheet out to carry on, or use a new folder",
-    }
-  }
-
-  performance
 }
 
 // At most one cue fires by itself in a round, so a hold or an abort is heard between any two.

@@ -11,8 +11,13 @@ fn entry(step: Step) -> Entry {
 
 fn opening() -> Entry {
   timebase = Timebase { boot_id: "first", origin: 1m }
-  event =
-    performance.Event.opened(performance.Opening { source: "cue 1\nrun x", folder: "/", timebase })
+  event = performance.Event.opened(performance.Opening {
+    mode: :performance,
+    source: "cue 1\nrun x",
+    folder: "/",
+    timebase,
+  })
+
   Entry { at: 0s, wall: Moment.epoch(), event }
 }
 

@@ -12,13 +12,15 @@ import ./failure { Failure }
 import ./folder { Folder }
 import ./keeper
 import ./link { Link }
+import ./opening { Script }
 import ./protocol { Call }
 import ./sheet { Sheet }
 
 // Fires a stage show's effects from a cue sheet.
 type Command =
   | check(sheet: cli.File)  // look for mistakes in a cue sheet, and list its cues
-  | serve(folder: cli.File, sheet: cli.File?)  // begin a performance, or pick it up
+  | serve(folder: cli.File, sheet: cli.File?, Start)  // begin a performance, or pick it up
+  | rehearse(folder: cli.File, sheet: cli.File?, Start)  // the same, with stand-ins for the effects
   | status(folder: cli.File)  // print where the show stands
   | go(folder: cli.File, cue: Text)  // call a cue that hasn't fired
   | again(folder: cli.File, cue: Text, Again)  // deliberately fire a cue once more
@@ -27,6 +29,10 @@ type Command =
   | hold(folder: cli.File, Urgent)  // freeze the countdowns, and fire nothing
   | resume(folder: cli.File)  // end a hold
   | keep(folder: cli.File, name: Text, order: Text)  // (the daemon runs this for each effect)
+
+data Start {
+  from: Text?,  // begin at this cue, and skip those before it
+}
 
 data Again {
   after_take: Int,  // how many times it has fired so far
@@ -54,10 +60,11 @@ fn check(file: cli.File) {
   io.write_stdout("{parsed.title}\n{unicode.format_table(rows, [])}")
 }
 
-fn read_script(file: cli.File?) -> daemon.Script? {
+fn read_script(file: cli.File?, start: Start) -> Script? {
   named = try file
   source = io.read_text(named.path())
-  daemon.Script {
+  Script {
+    first_cue: start.from,
     source,
     sheet: parse_sheet(named, source),
     folder: io.real_path("{named.setting().parent_folder()}"),
@@ -81,7 +88,10 @@ fn send(directory: cli.File, call: Call, is_takeover: Bool = false) {
 fn run(command: Command) {
   match command {
     :check(file) => check(file)
-    :serve(directory, file) => daemon.serve(directory.path(), read_script(file))
+    :serve(directory, file, start) =>
+      daemon.serve(directory.path(), :performance, read_script(file, start))
+    :rehearse(directory, file, start) =>
+      daemon.serve(directory.path(), :rehearsal, read_script(file, start))
     :status(directory) => status(directory)
     :go(directory, cue) => send(directory, :go(cue))
     :again(directory, cue, options) => send(directory, :again(cue, options.after_take))

@@ -6,8 +6,18 @@ import ./sheet { Sheet }
 import ./show { Show, Step }
 import ./timebase { Restart, Timebase }
 
+pub type Mode = performance | rehearsal
+
+pub fn Mode.sheet_to_play(self, written: Sheet) -> Sheet {
+  match self {
+    :performance => written
+    :rehearsal => written.for_rehearsal()
+  }
+}
+
 // A performance keeps its own copy of the sheet, so that later edits can't confuse its replay.
 pub data Opening {
+  mode: Mode,
   source: Text,
   folder: Text,  // where its effects run
   timebase: Timebase,
@@ -26,7 +36,7 @@ pub Entry is Json { is_saved = true }
 
 pub type Performance {
   pub readonly opening: Opening,
-  pub readonly sheet: Sheet,
+  pub readonly sheet: Sheet,  // as it's played, so a rehearsal has no real command to run
   pub readonly show: Show,
   pub readonly timebase: Timebase,
   pub readonly entries: List<Entry>,
@@ -38,10 +48,11 @@ pub fn Performance.open(first: Entry) -> Performance fails Failure {
     fail Failure { message: "the journal's sheet has a mistake: {mistake.message}" }
   }
 
+  played = opening.mode.sheet_to_play(parsed)
   Performance {
     opening,
-    sheet: parsed,
-    show: Show.new(parsed),
+    sheet: played,
+    show: Show.new(played),
     timebase: opening.timebase,
     entries: [first],
   }
@@ -74,4 +85,6 @@ pub fn Performance.add_at(edit self, now: Duration, event: Event) {
 
 pub fn Performance.now(self) -> Duration { @timebase.now() }
 
-pub fn Performance.title(self) -> Text { @sheet.title }
+pub fn Performance.title(self) -> Text {
+  if @opening.mode is :rehearsal { "{@sheet.title} (REHEARSAL)" } else { @sheet.title }
+}

@@ -7,6 +7,7 @@ pub const storm = """
   show Storm
   cue 1 Thunder
     run thunder
+    rehearse drum
   cue 2 Lightning
     with 1
     delay 2s
@@ -28,7 +29,9 @@ pub fn entry(at: Duration, event: Event) -> Entry {
 
 pub fn storm_after(steps: [(Duration, Step)]) -> Performance {
   timebase = Timebase { boot_id: "first", origin: 0s }
-  var entries: List<Entry> = [entry(0s, :opened(Opening { source: storm, folder: "/", timebase }))]
+  var entries: List<Entry> = [
+    entry(0s, :opened(Opening { mode: :performance, source: storm, folder: "/", timebase })),
+  ]
   for (at, step) in steps { entries.push(entry(at, :step(step))) }
   Performance.replay(entries)
 }

@@ -48,6 +48,14 @@ pub fn Cue.leader(self) -> Size? {
 
 pub fn Sheet.find(self, name: Str) -> Size? { @cues.find_where(cue => cue.name == name) }
 
+// The same sheet with none of its real commands. A cue with no stand-in does nothing.
+pub fn Sheet.for_rehearsal(self) -> Sheet {
+  Sheet {
+    ..self,
+    cues: @cues.map(cue => Cue { ..cue, command: cue.stand_in else "true", cleanup: none }),
+  }
+}
+
 type Parser {
   sheet: Sheet = Sheet {},
   places: Map<Text, Size> = Map(),  // of the cues that are complete
