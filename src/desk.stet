@@ -1,0 +1,110 @@
+// What each key of the console does. Nothing here draws, or talks to the daemon.
+import extra/tui
+import ./board
+import ./performance { Performance }
+import ./protocol { Call, InControl }
+
+pub type Action = call(Call) | take_control(is_takeover: Bool) | quit
+
+// The action is fixed when the question is asked, so the answer can't come to mean something else.
+pub data Question { text: Text, action: Action }
+
+pub type Desk {
+  pub readonly question: Question? = none,
+  pub notice: Text = "",
+  // Go is for the cue that she can see, even if it has just changed.
+  pub shown_standby: Size? = none,
+  picked: Size? = none,  // none while the selection follows the standby cue
+  last_go_key: Duration? = none,
+}
+
+pub const key_help = "Space Go  ! abort all  h hold  r resume  t take control  q quit"
+pub const cue_key_help = "Up/Down select a cue, then: g go  s skip  a abort  f fire again"
+
+pub fn Desk.new() -> Desk { Desk {} }
+
+pub fn Desk.selected(self, performance: Performance) -> Size {
+  @picked else @shown_standby else performance.show.slots.size - 1
+}
+
+// For when the daemon is gone: what she was asked, or had picked, may mean nothing to the next one.
+pub fn Desk.reset(edit self) {
+  (@question, @picked, @shown_standby, @notice) = (none, none, none, "")
+}
+
+pub fn Desk.press(
+  edit self,
+  key: tui.Key,
+  performance: Performance,
+  in_control: InControl,
+  now: Duration,
+) -> Action? {
+  @notice = ""
+
+  // Any key but y dismisses a question, and the ones that stop things still work.
+  if @question.take() is some(question) {
+    if key is :char('y') { return question.action }
+    if key is not :char('!' | 'h') { return none }
+  }
+
+  match key {
+    :char('q') => return :quit
+    :char('t') => return @take_control(in_control)
+    :up => @move(-1, performance)
+    :down => @move(1, performance)
+    :page_up => @move(-10, performance)
+    :page_down => @move(10, performance)
+    :escape => @picked = none
+    :char(letter) if in_control is :you => return @call(letter, performance, now)
+    :char(_) => @notice = "This console is only watching. Press t to take control."
+    else => {}
+  }
+
+  none
+}
+
+fn Desk.move(edit self, rows: Int, performance: Performance) {
+  @picked = (@selected(performance) + rows).clamp(0, performance.show.slots.size - 1)
+}
+
+fn Desk.take_control(edit self, in_control: InControl) -> Action? {
+  match in_control {
+    :nobody => :take_control(false)
+    :you => none
+    :process(other) => @ask("Take control from process {other}?", :take_control(true))
+  }
+}
+
+fn Desk.call(edit self, letter: Char, performance: Performance, now: Duration) -> Action? {
+  slot = performance.show.slots[@selected(performance)]
+  (name, title) = (slot.cue.name, board.title_of(slot))
+  match letter {
+    ' ' => @go(performance, now)
+    '!' => :call(:abort(none))
+    'h' => :call(:hold)
+    'r' => :call(:resume)
+    'a' => :call(:abort(name))
+    'g' => @ask("Go on {title}?", :call(:go(name)))
+    's' => @ask("Skip {title}?", :call(:skip(name)))
+    'f' => @ask("Fire {title} AGAIN?", :call(:again(name, slot.takes)))
+    else => none
+  }
+}
+
+// Each press starts the guard time afresh, so a key that's held down is one Go.
+fn Desk.go(edit self, performance: Performance, now: Duration) -> Action? {
+  is_repeat = @last_go_key is some(last) and now - last < performance.sheet.guard
+  @last_go_key = now
+  if is_repeat {
+    @notice = "Ignored a double press."
+    return none
+  }
+
+  @picked = none
+  :call(:go(performance.show.slots[try @shown_standby].cue.name))
+}
+
+fn Desk.ask(edit self, text: Str, action: Action) -> Action? {
+  @question = Question { text, action }
+  none
+}

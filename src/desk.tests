@@ -1,0 +1,40 @@
+import ./samples { storm_after }
+
+// Types at a console that shows the thunder running and cue 4 on standby. ^ is the Up key.
+fn typed(keys: Str, in_control: InControl = :you, pause: Duration = 30ms) -> List<Action> {
+  performance = storm_after([(1s, :fired(0, :go))])
+  var desk = Desk { shown_standby: 3 }, now = 2s, actions = List<Action>()
+  for letter in keys.chars {
+    key: tui.Key = if letter == '^' { :up } else { :char(letter) }
+    if desk.press(key, performance, in_control, now) is some(action) { actions.push(action) }
+    now += pause
+  }
+
+  actions
+}
+
+test "Space is for the standby cue, wherever the selection is" {
+  expect typed("^^ ") == [:call(:go("4"))]
+}
+
+test "a double press, or a key that's held down, is one Go" {
+  expect typed(" ".repeat(100), pause: each(30ms, 749ms)).size == 1
+  expect typed("  ", pause: 750ms).size == 2
+}
+
+test "firing out of turn, skipping and repeating each take a second key" {
+  expect typed("^gy") == [:call(:go("3"))] and typed("syy") == [:call(:skip("4"))]
+  expect typed("^^^^^fy") == [:call(:again("1", 1))]
+  expect typed(each("gg", "ff", "s ", "fny")).is_empty()
+}
+
+test "an abort or a hold takes one key, even during a question" {
+  expect typed("g!y") == [:call(:abort(none))] and typed("sh") == [:call(:hold)]
+  expect typed("^^^a") == [:call(:abort("1"))]
+}
+
+test "a watcher can only take control" {
+  expect typed(" !hragyfysy", each(:nobody, :process(7))).is_empty()
+  expect typed("t", :nobody) == [:take_control(false)]
+  expect typed("t", :process(7)).is_empty() and typed("ty", :process(7)) == [:take_control(true)]
+}
