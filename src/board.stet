@@ -1,8 +1,12 @@
 // Puts where a show stands into words, for the consoles and for `standby status`.
 import unicode
+import extra/tui
 import ./outcome { Exit, Outcome }
 import ./performance { Performance }
 import ./show { Slot }
+
+// A longer label would push a cue's state off the screen.
+const max_label_columns = 24
 
 // A length of time to a tenth of a second, as in "2.5s" or "3m07.0s".
 pub fn short_time(length: Duration) -> Text {
@@ -87,7 +91,8 @@ pub fn cue_table(performance: Performance, now: Duration) -> Text {
   var rows: List<List<Text>> = [["Cue", "Effect", "When", "State"]]
   for place, slot in performance.show.slots {
     state = if place == standby { "STANDBY" } else { describe_slot(performance, slot, now) }
-    rows.push([slot.cue.name, slot.cue.label, performance.sheet.describe_trigger(slot.cue), state])
+    label = tui.truncate(slot.cue.label, max_label_columns)
+    rows.push([slot.cue.name, label, performance.sheet.describe_trigger(slot.cue), state])
   }
 
   unicode.format_table(rows, [])

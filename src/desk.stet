@@ -18,9 +18,6 @@ pub type Desk {
   last_go_key: Duration? = none,
 }
 
-pub const key_help = "Space Go  ! abort all  h hold  r resume  t take control  q quit"
-pub const cue_key_help = "Up/Down select a cue, then: g go  s skip  a abort  f fire again"
-
 pub fn Desk.new() -> Desk { Desk {} }
 
 pub fn Desk.selected(self, performance: Performance) -> Size {

@@ -66,12 +66,14 @@ pub fn Link.send(edit self, request: Request) fails Failure {
   @sent += 1
 }
 
+pub fn Link.is_answered(self) -> Bool { @status.answered == @sent }
+
 pub fn Link.stamped(self, call: Call) -> Request { :call(call, @performance.now()) }
 
 // Sends a request, and fails unless the daemon carries it out.
 pub fn Link.ask(edit self, request: Request) fails Failure {
   @send(request)
-  tasks.limit_waits(patience, () => while @status.answered < @sent { @receive() }) catch e {
+  tasks.limit_waits(patience, () => while not @is_answered() { @receive() }) catch e {
     fail Failure { message: "{e}, so check whether the call took effect" }
   }
 

@@ -7,6 +7,7 @@ import json
 import system
 import unicode
 import ./board
+import ./console
 import ./daemon
 import ./failure { Failure }
 import ./folder { Folder }
@@ -21,6 +22,7 @@ type Command =
   | check(sheet: cli.File)  // look for mistakes in a cue sheet, and list its cues
   | serve(folder: cli.File, sheet: cli.File?, Start)  // begin a performance, or pick it up
   | rehearse(folder: cli.File, sheet: cli.File?, Start)  // the same, with stand-ins for the effects
+  | console(folder: cli.File, Seat)  // open a full-screen console
   | status(folder: cli.File)  // print where the show stands
   | go(folder: cli.File, cue: Text)  // call a cue that hasn't fired
   | again(folder: cli.File, cue: Text, Again)  // deliberately fire a cue once more
@@ -32,6 +34,10 @@ type Command =
 
 data Start {
   from: Text?,  // begin at this cue, and skip those before it
+}
+
+data Seat {
+  watch: Bool,  // don't ask for control
 }
 
 data Again {
@@ -92,6 +98,7 @@ fn run(command: Command) {
       daemon.serve(directory.path(), :performance, read_script(file, start))
     :rehearse(directory, file, start) =>
       daemon.serve(directory.path(), :rehearsal, read_script(file, start))
+    :console(directory, seat) => console.run(Folder.open(directory.path()), seat.watch)
     :status(directory) => status(directory)
     :go(directory, cue) => send(directory, :go(cue))
     :again(directory, cue, options) => send(directory, :again(cue, options.after_take))

@@ -1,0 +1,109 @@
+// The full-screen console's loop. It outlasts the daemon, and reconnects to the next one.
+import io
+import tasks
+import terminal
+import extra/tui
+import ./desk { Action, Desk }
+import ./folder { Folder }
+import ./link { Link }
+import ./protocol { Request }
+import ./screen
+
+// How often the countdowns are redrawn, and how often a missing daemon is looked for.
+const tick = 100ms
+
+type Session {
+  folder: Folder,
+  link: Link,
+  is_connected: Bool = true,
+  wants_control: Bool,  // So after a crash, control goes back to the console that had it.
+  desk: Desk = Desk.new(),
+}
+
+pub fn run(folder: Folder, is_watcher: Bool) {
+  var session = Session { folder, link: Link.connect(folder), wants_control: not is_watcher }
+  (_, received) = terminal.full_screen(1s, window => session.run(window))
+  if received is some(signal) { Signals.exit_with_signal(signal) }
+}
+
+fn Session.run(edit self, window: terminal.Screen) {
+  var display = tui.Display.new(tui.Modes { palette: terminal.palette(:output) })
+  var keys = tui.InputParser.new(1 << 16)
+  if @wants_control { @send(:take_control(false)) }
+  while not tasks.is_canceled() {
+    @desk.shown_standby = @link.performance.show.standby()
+    status = if @is_connected { some(@link.status) } else { none }
+    frame = screen.draw(window.size(), @desk, @link.performance, status, @link.performance.now())
+    io.write_stdout(display.draw(frame))
+
+    // A key that was pressed with no daemon there mustn't be saved up for the next one.
+    was_connected = @is_connected
+    pause = keys.next_timeout() else if was_connected { tick } else { forever }
+    (_, input, slept, was_resized) = tasks.race(
+      () => if was_connected { @receive() } else { @reconnect() },
+      () => Stdin.read(4096),
+      () => tasks.sleep(pause),
+      () => window.wait_for_resize(),
+    )
+
+    if was_resized { display.invalidate() }
+    if @is_connected and not was_connected and @wants_control { @send(:take_control(false)) }
+    match input {
+      :ok(bytes) => keys.push(bytes)
+      :timed_out | :canceled => if slept is :woke { keys.flush() }
+      :closed | :failed(_) | :malformed => return
+    }
+
+    while keys.next_without_alt() is some(event) {
+      if @action_for(event, was_connected and @is_connected) is some(action) {
+        match action {
+          :quit => return
+          :call(call) => @send(@link.stamped(call))
+          :take_control(is_takeover) => @send(:take_control(is_takeover))
+        }
+      }
+    }
+  }
+}
+
+// Pasted text is no key, and so does nothing.
+fn Session.action_for(edit self, event: tui.Event, has_daemon: Bool) -> Action? {
+  match event {
+    :key(:char('c'), :ctrl) => :quit
+    :key(key, :plain | :shift) if has_daemon =>
+      @desk.press(key, @link.performance, @link.status.in_control, @link.performance.now())
+    :key(:char('q'), :plain) => :quit
+    else => none
+  }
+}
+
+fn Session.send(edit self, request: Request) {
+  @link.send(request) catch _ { @disconnect() }
+}
+
+fn Session.receive(edit self) {
+  answered = @link.status.answered
+  @link.receive() catch _ {
+    if not tasks.is_canceled() { @disconnect() }
+    return
+  }
+
+  if @link.is_answered() { @wants_control = @link.status.in_control is :you }
+  if @link.status.answered > answered and @link.status.refusal is some(refusal) {
+    @desk.notice = "Refused: {refusal}."
+  }
+}
+
+fn Session.disconnect(edit self) {
+  @is_connected = false
+  @desk.reset()
+}
+
+fn Session.reconnect(edit self) {
+  while tasks.sleep(tick) is :woke {
+    @link = Link.connect(@folder) catch _ { continue }
+    @is_connected = true
+    @desk.reset()
+    return
+  }
+}

@@ -1,0 +1,102 @@
+// Draws the console.
+import extra/tui { Frame, Style }
+import ./board
+import ./desk { Desk }
+import ./performance { Performance }
+import ./protocol { Status }
+import ./show { Phase }
+
+const rows_above_cues = 4
+const rows_below_cues = 3
+const alarm = Style { color: :white, background: :red, bold: true }
+
+// `status` is none while there's no daemon.
+pub fn draw(
+  size: (Int, Int),
+  desk: Desk,
+  performance: Performance,
+  status: Status?,
+  now: Duration,
+) -> Frame {
+  var frame = Frame.new(size)
+  draw_cues(edit frame, desk, performance, now)
+
+  role: Text = match status?.in_control {
+    none => "NO DAEMON"
+    some(:you) => "IN CONTROL"
+    some(:nobody) => "WATCHING (nobody has control)"
+    some(:process(other)) => "WATCHING (process {other} has control)"
+  }
+
+  bar(edit frame, 0, " {role} | {performance.title()}", Style { reverse: true })
+  color: tui.Color = if performance.show.is_held() { :yellow } else { :green }
+  bar(edit frame, 1, " {board.headline(performance)}", Style { color, bold: true })
+  if status is none {
+    bar(
+      edit frame,
+      2,
+      " The daemon is gone, and this is the last that it said. Reconnecting.",
+      alarm,
+    )
+  } else if status?.journal_trouble is some(trouble) {
+    bar(edit frame, 2, " {trouble}", alarm)
+  }
+
+  if desk.question is some(question) {
+    style = Style { color: :black, background: :yellow }
+    bar(edit frame, frame.rows - 3, " {question.text} Press y to confirm.", style)
+  } else {
+    bar(edit frame, frame.rows - 3, " {desk.notice}", Style { color: :yellow })
+  }
+
+  bar(
+    edit frame,
+    frame.rows - 2,
+    " Space Go  ! abort all  h hold  r resume  t take control  q quit",
+    Style { dim: true },
+  )
+  bar(
+    edit frame,
+    frame.rows - 1,
+    " Up/Down select a cue:  g go  s skip  a abort  f fire again",
+    Style { dim: true },
+  )
+  frame
+}
+
+fn bar(edit frame: Frame, row: Int, text: Str, style: Style) {
+  frame.put(0, row, " ".repeat(frame.columns), style)
+  frame.put(0, row, text, style)
+}
+
+// The selected cue is kept near the middle, so both what's running and what's next are in view.
+fn draw_cues(edit frame: Frame, desk: Desk, performance: Performance, now: Duration) {
+  slots = performance.show.slots
+  table = board.cue_table(performance, now)
+  lines = table.lines()
+  room = max(frame.rows - rows_above_cues - rows_below_cues, 0)
+  selected = desk.selected(performance)
+  first = (selected - room / 2).clamp(0, max(slots.size - room, 0))
+  frame.put(3, rows_above_cues - 1, lines[0], Style { dim: true })
+  for place in first..min(first + room, slots.size) {
+    marker = if place == selected { ">" } else { " " }
+    style = if place == desk.shown_standby {
+      Style { color: :green, bold: true }
+    } else {
+      style_of(slots[place].phase)
+    }
+
+    frame.put(1, rows_above_cues + place - first, "{marker} {lines[place + 1]}", style)
+  }
+}
+
+fn style_of(phase: Phase) -> Style {
+  match phase {
+    :ready => Style {}
+    :counting(_) | :stopping | :cleaning => Style { color: :yellow }
+    :running => Style { color: :cyan }
+    :waiting(_) | :uncertain => alarm
+    :skipped | :canceled => Style { dim: true }
+    :over(outcome) => if outcome.is_success() { Style { dim: true } } else { Style { color: :red } }
+  }
+}
