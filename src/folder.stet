@@ -34,7 +34,10 @@ pub fn Folder.create(path: Path) -> Folder {
   folder
 }
 
-pub fn Folder.journal(self) -> Path { "{@path}/standby.journal" }
+// A report runs no commands, so it can be made from anyone's folder.
+pub fn journal_in(path: Path) -> Path { "{path}/standby.journal" }
+
+pub fn Folder.journal(self) -> Path { journal_in(@path) }
 pub fn Folder.socket(self) -> Path { "{@path}/standby.sock" }
 
 // The files of the keeper that a cue has now.

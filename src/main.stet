@@ -6,15 +6,18 @@ import io
 import json
 import system
 import unicode
+import zone
 import ./board
 import ./console
 import ./daemon
 import ./failure { Failure }
 import ./folder { Folder }
+import ./journal
 import ./keeper
 import ./link { Link }
 import ./opening { Script }
 import ./protocol { Call }
+import ./report
 import ./sheet { Sheet }
 
 // Fires a stage show's effects from a cue sheet.
@@ -30,6 +33,7 @@ type Command =
   | abort(folder: cli.File, cue: Text?, Urgent)  // stop a cue and its follow-ons, or everything
   | hold(folder: cli.File, Urgent)  // freeze the countdowns, and fire nothing
   | resume(folder: cli.File)  // end a hold
+  | report(folder: cli.File)  // print the nightly report
   | keep(folder: cli.File, name: Text, order: Text)  // (the daemon runs this for each effect)
 
 data Start {
@@ -91,6 +95,11 @@ fn send(directory: cli.File, call: Call, is_takeover: Bool = false) {
   if link.status.journal_trouble is some(trouble) { Console.print("WARNING: {trouble}") }
 }
 
+fn print_report(directory: cli.File) {
+  entries = journal.read(folder.journal_in(directory.path()))
+  io.write_stdout(report.write(entries, zone.local(system.time_zone())))
+}
+
 fn run(command: Command) {
   match command {
     :check(file) => check(file)
@@ -106,6 +115,7 @@ fn run(command: Command) {
     :abort(directory, cue, options) => send(directory, :abort(cue), options.take_over)
     :hold(directory, options) => send(directory, :hold, options.take_over)
     :resume(directory) => send(directory, :resume)
+    :report(directory) => print_report(directory)
     :keep(directory, name, order) => keeper.run(
       folder.TakeFiles { folder: directory.path(), name },
       json.decode<keeper.Order>(order),

@@ -1,0 +1,61 @@
+import server/scenarios { run_command, wait }
+import ./samples { storm_after }
+import ./theater { call, start_daemon, with_theater }
+
+test "a night when things went wrong" {
+  performance = storm_after([
+    (10s, :fired(0, :go)),
+    (13s, :overdue(1)),
+    (14s, :ended(0, :ran(:code(0)), 14s)),
+    (16s, :fired(2, :timer)),
+    (20s, :ended(2, :lost, 20s)),
+    (21s, :aborted(2)),
+    (22s, :ended(2, :stopped(:abort, :code(0)), 22s)),
+    (30s, :held),
+    (1m, :resumed),
+    (2m, :fired(0, :again(1))),
+    (121s, :skipped(1)),
+  ])
+
+  expect write(performance.entries, Zone.new_utc()) == """
+    Storm
+    Wed 2027-01-06, 19:30 to 19:32 UTC
+    2 of 4 cues fired, with 1 repeat.
+
+    Fired
+    19:30:10  1 Thunder  Go                4.0s  done
+    19:30:16  3 Rain     timer, 2.0s late        uncertain, then aborted, cleanup done
+    19:32:00  1 Thunder  repeat (take 2)         no end recorded
+
+    Not fired
+    2 Lightning  skipped
+    4 Blackout   never called
+
+    Notes
+    19:30:13  Overdue, so it waited: 2 Lightning
+    19:30:20  3 Rain: uncertain
+    19:30:21  Aborted 3 Rain
+    19:30:22  3 Rain: aborted, cleanup done
+    19:30:30  Held
+    19:31:00  Resumed
+    19:32:01  Skipped 2 Lightning
+
+    """
+}
+
+test "a journal that's empty or breaks the rules has no report" {
+  bad = samples.entry(1s, :step(:ended(each(0, 9), :lost, 1s)))
+  expect write([], Zone.new_utc()) fails _
+  expect write(storm_after([]).entries + [bad], Zone.new_utc()) fails _
+}
+
+test "the report can be read with or without a daemon" with scenarios {
+  with_theater(() => {
+    daemon = start_daemon()
+    expect call("go night 4") == "ok"
+    wait(1s)
+    during = run_command("report night")
+    daemon.signal(:kill)
+    expect during.stdout.contains("1 of 4 cues fired") and run_command("report night") == during
+  })
+}
