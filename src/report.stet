@@ -103,7 +103,7 @@ fn Report.text(self, performance: Performance, local: Zone) -> Text {
   var text = """
     {performance.title()}
     {local.format("%a %Y-%m-%d, %H:%M", first.wall)} to {local.format("%H:%M %Z", last.wall)}
-    {fired} of {slots.size.with_noun("cue", "cues")} fired, with {(@takes.size - fired).with_noun("repeat", "repeats")}.
+    {fired.with_commas()} of {slots.size.with_noun("cue", "cues")} fired, with {(@takes.size - fired).with_noun("repeat", "repeats")}.
 
     """
 

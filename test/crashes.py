@@ -1,0 +1,74 @@
+#!/usr/bin/env python3
+"""Kills the real daemon, and checks what the next one makes of it."""
+import os
+import random
+import signal
+import subprocess
+import time
+
+from stage import PROGRAM, is_running, parent_of, running, until
+
+with running("sorted", """
+guard 0s
+cue running
+  run echo $$ > running; sleep 50
+  cleanup echo running >> cleaned
+cue finished
+  run echo $$ > finished; timeout 50 sh -c 'until [ -e down ]; do sleep 0.01; done'
+cue patient
+  after finished
+  late 1m
+  run echo patient >> fired
+cue prompt
+  after finished
+  late 100ms
+  run echo prompt >> fired
+cue lost
+  run echo $$ > lost; sleep 50
+  cleanup echo lost >> cleaned
+""") as stage:
+    for name in ["running", "finished", "lost"]:
+        stage.call("go", name)
+    survivor, _, victim = [stage.pid_in(name) for name in ["running", "finished", "lost"]]
+    stage.crash()
+    os.kill(parent_of(parent_of(victim)), signal.SIGKILL)  # That's its keeper.
+    (stage.home / "down").touch()
+    until(lambda: (stage.home / "night/takes/finished-1.end").exists() and not is_running(victim))
+    time.sleep(0.3)
+
+    stage.start()
+    until(lambda: stage.shows("patient", "done"))
+    assert stage.shows("running", " running ") and is_running(survivor)
+    assert stage.shows("finished", "done") and stage.shows("lost", "UNCERTAIN")
+    assert stage.shows("prompt", "WAITING: overdue") and stage.words("fired") == ["patient"]
+
+    stage.call("abort")
+    until(lambda: sorted(stage.words("cleaned")) == ["lost", "running"])
+    assert not is_running(survivor)
+
+# Each cue is called three times at once while the daemon is killed at a random moment.
+CUES = 60
+sheet = "guard 0s\n" + "".join(
+    f"cue {n}\nrun echo {n} >> fired\ncue {n}.1\nwith {n}\nlate 1m\nrun echo {n}.1 >> fired\n"
+    for n in range(CUES)
+)
+
+with running("random", sheet) as stage:
+    for n in range(CUES):
+        command = [PROGRAM, "go", stage.folder, str(n)]
+        presses = [subprocess.Popen(command, stdout=subprocess.DEVNULL, stderr=subprocess.DEVNULL) for _ in range(3)]
+        time.sleep(random.random() * 0.008)
+        stage.crash()
+        assert [press.wait() for press in presses].count(0) <= 1
+        stage.start()
+        stage.run("go", str(n))
+
+    until(lambda: not any(word in stage.call("status") for word in ["running", "fires in"]))
+    fired = stage.words("fired")
+    assert len(fired) == len(set(fired)), "a cue fired twice"
+    for row in stage.call("status").splitlines()[4:]:
+        if row.split()[0] in fired:
+            assert row.endswith("done"), row
+        else:
+            assert "UNCERTAIN" in row or "WAITING" in row, row
+    print(f"{len(fired)} of {2 * CUES} cues fired, and the rest are waiting")

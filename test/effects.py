@@ -1,0 +1,75 @@
+#!/usr/bin/env python3
+"""Runs real effects, including ones that hang, flood or misbehave."""
+import os
+import signal
+import socket
+
+from stage import is_running, parent_of, running, until
+
+with running("plain", """
+guard 0s
+cue 1
+  run grep -c 'fire[d]' night/standby.journal > seen; echo $STANDBY_CUE $STANDBY_TAKE $$ $(cut -d' ' -f5 /proc/$$/stat) > facts
+cue 2
+  run "$PROGRAM" go night 3
+cue 3
+  run touch forbidden
+cue 4
+  run (sleep 0.5; echo late > background) &
+cue 5
+  after 4
+  late 1m
+  run cat background > after
+""") as stage:
+    # An effect is in the journal before it runs, and leads a process group of its own.
+    stage.call("go", "1")
+    until(lambda: stage.shows("1", "done"))
+    cue, take, pid, group = stage.words("facts")
+    assert (cue, take, pid) == ("1", "1", group) and stage.words("seen") == ["1"]
+
+    # An effect can't call cues.
+    stage.call("go", "2")
+    until(lambda: stage.shows("2", "failed with exit code 1"))
+    assert "doesn't serve this process" in " ".join(stage.words("night/takes/2-1.log"))
+    assert stage.shows("3", "STANDBY")
+
+    # An effect lasts as long as anything that it started.
+    stage.call("go", "4")
+    until(lambda: stage.shows("5", "done"))
+    assert stage.words("after") == ["late"]
+
+STUBBORN = {
+    "deaf": "trap '' TERM; echo $$ > deaf; sleep 50",
+    "flood": "trap '' TERM; echo $$ > flood; exec timeout -s KILL 50 yes",
+    "frozen": "echo $$ > frozen; kill -STOP 0",
+    "escaped": "setsid sh -c 'trap \"\" TERM; echo $$ > escaped; exec sleep 50' &",
+    "mute": "echo $$ > mute; exec sleep 50 >&- 2>&-",
+}
+
+sheet = "guard 0s\ngrace 200ms\n" + "".join(
+    f"cue {name}\nrun {command}\ncleanup echo {name} >> cleaned\nlimit 55s\n"
+    for name, command in STUBBORN.items()
+)
+
+with running("stubborn", sheet) as stage, socket.socket(socket.AF_UNIX) as frozen_console:
+    frozen_console.connect(f"{stage.folder}/standby.sock")
+    for name in STUBBORN:
+        stage.call("go", name)
+    pids = [stage.pid_in(name) for name in STUBBORN]
+    flood_log = stage.home / "night/takes/flood-1.log"
+    until(lambda: flood_log.stat().st_size > 1 << 20)
+    assert all(stage.shows(name, "running") for name in STUBBORN)
+
+    stage.call("abort")
+    stage.call("abort")
+    until(lambda: all(stage.shows(name, "aborted, cleanup done") for name in STUBBORN), seconds=10)
+    assert not any(is_running(pid) for pid in pids)
+    assert sorted(stage.words("cleaned")) == sorted(STUBBORN)
+    assert flood_log.stat().st_size < (1 << 20) + 100
+
+# SIGTERM to a keeper, as at a shutdown, stops its effect and cleans up.
+with running("shutdown", "cue 1\nrun echo $$ > pid; sleep 50\ncleanup echo yes > cleaned") as stage:
+    stage.call("go", "1")
+    os.kill(parent_of(parent_of(stage.pid_in("pid"))), signal.SIGTERM)
+    until(lambda: stage.shows("1", "stopped by a signal, cleanup done"))
+    assert stage.words("cleaned") == ["yes"]

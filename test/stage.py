@@ -1,0 +1,78 @@
+"""Helpers for the scripts that run the built program with real effects."""
+import contextlib
+import os
+import pathlib
+import subprocess
+import time
+
+PROGRAM = os.environ["PROGRAM"]
+
+
+def until(condition, seconds=20):
+    deadline = time.monotonic() + seconds
+    while not condition():
+        assert time.monotonic() < deadline, "timed out"
+        time.sleep(0.01)
+
+
+def is_running(pid):
+    try:
+        return pathlib.Path(f"/proc/{pid}/stat").read_text().rsplit(") ", 1)[1][0] != "Z"
+    except (FileNotFoundError, ProcessLookupError):
+        return False
+
+
+def parent_of(pid):
+    return int(pathlib.Path(f"/proc/{pid}/stat").read_text().rsplit(") ", 1)[1].split()[1])
+
+
+class Stage:
+    """A sheet in a folder of its own, where its effects also run."""
+
+    def __init__(self, name, sheet):
+        self.home = pathlib.Path(name)
+        self.home.mkdir()
+        (self.home / "show.cues").write_text(sheet)
+        self.folder = f"{name}/night"
+        self.daemon = None
+
+    def start(self, wait=True):
+        command = [PROGRAM, "serve", self.folder, self.home / "show.cues"]
+        self.daemon = subprocess.Popen(command, stdout=subprocess.DEVNULL)
+        if wait:
+            until(lambda: self.run("status").returncode == 0)
+
+    def crash(self):
+        self.daemon.kill()
+        self.daemon.wait()
+
+    def run(self, command, *operands):
+        return subprocess.run([PROGRAM, command, self.folder, *operands], capture_output=True, text=True)
+
+    def call(self, command, *operands):
+        result = self.run(command, *operands)
+        assert result.returncode == 0, result.stderr
+        return result.stdout
+
+    def shows(self, cue, state):
+        rows = self.call("status").splitlines()[4:]
+        return any(row.startswith(f"{cue} ") and state in row for row in rows)
+
+    def words(self, name):
+        path = self.home / name
+        return path.read_text().split() if path.exists() else []
+
+    def pid_in(self, name):
+        until(lambda: self.words(name))
+        return int(self.words(name)[0])
+
+
+@contextlib.contextmanager
+def running(name, sheet):
+    stage = Stage(name, sheet)
+    try:
+        stage.start()
+        yield stage
+    finally:
+        stage.run("abort", "--take-over")
+        stage.crash()
