@@ -76,12 +76,17 @@ pub fn serve(path: Path, mode: Mode, script: Script?) {
   } else {
     // This goes ahead even if the journal can't be written, so that she can still abort.
     recovery.catch_up(edit daemon.performance, folder, edit daemon.effects)
-    Console.print(daemon.save([]) else "Picking up where the show stands.")
+    announce(daemon.save([]) else "Picking up where the show stands.")
     daemon.deliver_aborts()
   }
 
-  Console.print(board.summary(daemon.performance, daemon.performance.now()))
+  announce(board.summary(daemon.performance, daemon.performance.now()))
   while not tasks.is_canceled() { daemon.run_round() }
+}
+
+// A terminal that's paused or gone mustn't hold up the show. The consoles say all of this too.
+fn announce(text: Str) {
+  tasks.limit_waits(50ms, () => io.write_stdout("{text}\n")) catch _ {}
 }
 
 // At most one cue fires by itself in a round, so a hold or an abort is heard between any two.

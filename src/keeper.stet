@@ -70,6 +70,9 @@ pub fn run(files: TakeFiles, order: Order) {
   :stream(listener) = Sockets.inherited(0)
     else fail Failure { message: "only the daemon starts a keeper" }
 
+  // An effect's processes come to the keeper if the one that tracks them is killed. Without this,
+  // the effect still runs, and only that case isn't covered.
+  _ = Exec.adopt_orphans()
   var line = Line { listener }
   sockets.receive_signals([:term, :int, :hup], signals => {
     outcome = carry_out(order, files, edit line, signals)
@@ -116,7 +119,14 @@ fn supervise(
     () => tasks.sleep(order.limit else forever),
   )
 
-  if end is not :timed_out { return :ran(shell.exit_of(end)) }
+  if end is not :timed_out {
+    if Exec.adopted() is :ok(strays) and not strays.is_empty() {
+      exec.stop_adopted(:term, order.grace) catch _ { return :lost }
+    }
+
+    return :ran(shell.exit_of(end))
+  }
+
   reason: StopReason = if is_aborted {
     :abort
   } else if signal is not none {

@@ -73,3 +73,9 @@ with running("shutdown", "cue 1\nrun echo $$ > pid; sleep 50\ncleanup echo yes >
     os.kill(parent_of(parent_of(stage.pid_in("pid"))), signal.SIGTERM)
     until(lambda: stage.shows("1", "stopped by a signal, cleanup done"))
     assert stage.words("cleaned") == ["yes"]
+
+# An effect that's reported as ended has left nothing running, even if its tracker was killed.
+with running("untracked", "cue 1\nrun sleep 50 & echo $! > pid; kill -KILL $PPID; wait") as stage:
+    stage.call("go", "1")
+    until(lambda: stage.shows("1", "killed by signal 9"))
+    assert not is_running(stage.pid_in("pid"))

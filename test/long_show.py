@@ -2,6 +2,7 @@
 """Plays a show that's far longer than a real one, with a console attached that reads nothing."""
 import pathlib
 import socket
+import subprocess
 
 from stage import running, until
 
@@ -21,5 +22,5 @@ with running("long", sheet) as stage, socket.socket(socket.AF_UNIX) as frozen_co
     until(lambda: len(list(pathlib.Path(f"/proc/{stage.daemon.pid}/fd").iterdir())) < 30)
 
     stage.crash()
-    stage.start()
+    stage.start(output=subprocess.PIPE)  # Nobody reads it, and the list of cues overfills it.
     assert f"{CUES:,} of {CUES:,} cues fired" in stage.call("report")

@@ -36,11 +36,10 @@ class Stage:
         self.folder = f"{name}/night"
         self.daemon = None
 
-    def start(self, wait=True):
+    def start(self, output=subprocess.DEVNULL):
         command = [PROGRAM, "serve", self.folder, self.home / "show.cues"]
-        self.daemon = subprocess.Popen(command, stdout=subprocess.DEVNULL)
-        if wait:
-            until(lambda: self.run("status").returncode == 0)
+        self.daemon = subprocess.Popen(command, stdout=output)
+        until(lambda: self.run("status").returncode == 0)
 
     def crash(self):
         self.daemon.kill()
