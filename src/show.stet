@@ -62,6 +62,8 @@ pub type Slot {
   pub readonly takes: Int = 0,
   pub readonly fired_at: Duration = 0s,  // when its latest take began
 }
+  claim @takes >= 0
+  claim (@takes == 0) == (@phase is :ready | :counting(_) | :waiting(_) | :skipped | :canceled)
 
 pub type Show {
   pub readonly slots: List<Slot>,
@@ -70,8 +72,19 @@ pub type Show {
   time_held: Duration = 0s,  // in the holds that have ended
   last_press: Duration? = none,
 }
+  // No follow-on of an uncertain cue is counting down.
+  claim every slot in @slots {
+    if slot.cue.leader() is some(leader)
+        and leader < @slots.size
+        and @slots[leader].phase is :uncertain {
+      slot.phase is not :counting(_)
+    }
+  }
 
 pub fn Show.new(sheet: Sheet) -> Show {
+  claim result.slots.size == sheet.cues.size
+  claim every place, slot in result.slots { slot.cue == sheet.cues[place] and slot.takes == 0 }
+
   Show { slots: sheet.cues.map(cue => Slot { cue }), guard: sheet.guard }
 }
 
@@ -89,6 +102,26 @@ pub fn Show.go_step(self, place: Size) -> Step {
   slot = @slots[place]
   has_countdown = slot.cue.trigger is :go and slot.cue.delay > 0s and slot.phase is not :waiting(_)
   if has_countdown { :called(place) } else { :fired(place, :go) }
+}
+
+// How far past its time a cue is, if it's counting down and the show isn't on hold.
+spec fn Show.lateness(self, place: Size, now: Duration) -> Duration? {
+  if @held_since is none and @slots.get(place)?.phase is some(:counting(due)) {
+    now - @time_held - due
+  } else {
+    none
+  }
+}
+
+// When a cue's trigger came, if this step is that trigger.
+spec fn Show.triggered_at(self, place: Size, step: Step, now: Duration) -> Duration? {
+  trigger = (try @slots.get(place)).cue.trigger
+  match step {
+    :called(called) if called == place and trigger is :go => now
+    :fired(leader, _) if trigger == :start_of(leader) => now
+    :ended(leader, :ran(:code(0)), at) if trigger == :end_of(leader) => at
+    else => none
+  }
 }
 
 // The countdown that ends first, as its cue and the show time at which it's due.
@@ -114,6 +147,17 @@ pub fn Show.time_to_next(self, now: Duration) -> Duration? {
 // What the clock calls for now. A cue may be late by its allowance or by `slack`, whichever is
 // more.
 pub fn Show.due_step(self, now: Duration, slack: Duration) -> Step? {
+  claim match result {
+    some(:fired(place, :timer)) =>
+      @lateness(place, now) is some(late) and 0s <= late <= max(@slots[place].cue.allowance, slack)
+    some(:overdue(place)) =>
+      @lateness(place, now) is some(late) and late > max(@slots[place].cue.allowance, slack)
+    some(_) => false
+    none => every place in 0..@slots.size {
+      not (@lateness(place, now) is some(late) and late >= 0s)
+    }
+  }
+
   if @is_held() { return none }
   (place, due) = try @first_due()
   if @show_time(now) < due { return none }
@@ -124,6 +168,11 @@ pub fn Show.due_step(self, now: Duration, slack: Duration) -> Step? {
 // The cues that have to wait after a restart. If it isn't known how long the daemon was down, any
 // countdown may have run out long ago.
 pub fn Show.too_late(self, now: Duration, is_gap_known: Bool) -> List<Size> {
+  claim every place, slot in @slots {
+    result.has(place)
+      == (@lateness(place, now) is some(by) and (by > slot.cue.allowance or not is_gap_known))
+  }
+
   var late = List<Size>()
   if @is_held() { return late }
   for place, slot in @slots {
@@ -144,6 +193,8 @@ pub fn Step.place(self) -> Size? {
     :held | :resumed => none
   }
 }
+
+pub spec fn Step.fires(self, place: Int) -> Bool { self is :fired(fired, _) and fired == place }
 
 fn Step.is_press(self) -> Bool { self is :called(_) | :fired(_, :go | :again(_)) }
 
@@ -166,6 +217,7 @@ fn Slot.refusal(self, step: Step, show_time: Duration) -> Refusal? {
   match step {
     :called(_) | :fired(_, :go) if @takes > 0 => :already_fired
     :called(_) | :fired(_, :go) if @phase is :counting(_) => :already_called
+    :called(_) if @cue.trigger is not :go => :not_due
     :fired(_, :timer) if not (@phase is :counting(due) and due <= show_time) => :not_due
     :fired(_, :again(_)) if @takes == 0 => :not_fired
     :fired(_, :again(after_take)) if after_take != @takes => :wrong_take
@@ -178,6 +230,75 @@ fn Slot.refusal(self, step: Step, show_time: Duration) -> Refusal? {
 }
 
 pub fn Show.apply(edit self, step: Step, now: Duration) fails Refusal {
+  claim if fails { identical(self, old self) }
+  claim @slots.size == old @slots.size
+  claim every place, slot in @slots { slot.cue == (old @slots)[place].cue }
+
+  // Each firing is counted, and a cue that has fired only fires again by a repeat of its latest
+  // take.
+  claim if succeeds {
+    every place, slot in @slots {
+      slot.takes == (old @slots)[place].takes + if step.fires(place) { 1 } else { 0 }
+    }
+  }
+
+  claim if succeeds and step is :fired(place, cause) {
+    place < @slots.size
+      and if cause is :again(after_take) {
+        (old @slots)[place].takes == after_take > 0
+      } else {
+        (old @slots)[place].takes == 0
+      }
+  }
+
+  // Nothing fires during a hold, or before its countdown has ended.
+  claim if succeeds and step is :fired(_, _) { old @held_since is none }
+  claim if succeeds and step is :fired(place, :timer) {
+    (old self).lateness(place, now) is some(late) and late >= 0s
+  }
+
+  // A second press within the guard time does nothing, whichever cue it's for.
+  claim if succeeds and step is :called(_) | :fired(_, :go | :again(_)) {
+    @last_press == now and not (old @last_press is some(last) and now - last < @guard)
+  } else {
+    @last_press == old @last_press
+  }
+
+  // A Go for a cue that's ready is obeyed, unless there's a hold or it's a double press.
+  claim if step is :fired(place, :go)
+      and place < @slots.size
+      and (old @slots)[place].phase is :ready | :waiting(_) {
+    succeeds
+      or old @held_since is not none
+      or (old @last_press is some(last) and now - last < @guard)
+  }
+
+  // A countdown begins only at the cue's own trigger, and is for its whole delay.
+  claim every place, slot in @slots {
+    if slot.phase is :counting(due) and slot.phase != (old @slots)[place].phase {
+      @triggered_at(place, step, now) is some(at) and due == @show_time(at) + slot.cue.delay
+    }
+  }
+
+  // Only the stage manager moves an uncertain cue on.
+  claim if succeeds and step is :ended(place, :lost, _) {
+    place < @slots.size and @slots[place].phase is :uncertain
+  }
+
+  claim every place, slot in old @slots {
+    if slot.phase is :uncertain and step is not :skipped(_) | :aborted(_) | :fired(_, :again(_)) {
+      @slots[place].phase is :uncertain
+    }
+  }
+
+  // An abort of everything is never refused, and leaves nothing counting down or running on.
+  claim if step is :aborted(none) {
+    succeeds and every place, slot in @slots {
+      slot.phase is not :counting(_) | :running
+        and if (old @slots)[place].phase is :running { slot.phase is :stopping }
+    }
+  }
+
   if @refusal(step, now) is some(reason) { fail reason }
   if step.is_press() { @last_press = now }
   show_time = @show_time(now)
@@ -199,12 +320,32 @@ pub fn Show.apply(edit self, step: Step, now: Duration) fails Refusal {
 }
 
 fn Show.end(edit self, place: Size, outcome: Outcome, show_time: Duration) {
+  proved require place < @slots.size and @slots[place].phase.is_live()
+
   was_aborted = @slots[place].phase is not :running
   @slots[place].phase = if outcome is :lost { :uncertain } else { :over(outcome) }
 
   // An effect may finish just as it's aborted, and that mustn't set off the next.
   if was_aborted and outcome is not :lost { return }
-  for edit slot in @slots {
+  spec before = @slots
+  for at, edit slot in @slots {
+    invariant @slots.size == before.size
+    invariant every other in at..@slots.size { @slots[other] == before[other] }
+    invariant every other in 0..at {
+      @slots[other].cue == before[other].cue
+        and @slots[other].takes == before[other].takes
+        and if before[other].cue.leader() == place and before[other].takes == 0 {
+          if @slots[other].phase is :counting(due) {
+            outcome.is_success()
+              and (@slots[other].phase == before[other].phase
+                or (before[other].cue.trigger == :end_of(place)
+                  and due == show_time + before[other].cue.delay))
+          }
+        } else {
+          @slots[other] == before[other]
+        }
+    }
+
     if not outcome.is_success() {
       if slot.cue.leader() == place { slot.doubt_leader() }
     } else if slot.cue.trigger == :end_of(place) {
@@ -237,7 +378,11 @@ fn Slot.abort(edit self, is_named: Bool) {
   }
 }
 
-fn Slot.count_down(edit self, from: Duration) { @phase = :counting(from + @cue.delay) }
+fn Slot.count_down(edit self, from: Duration) {
+  proved require @takes == 0
+
+  @phase = :counting(from + @cue.delay)
+}
 
 fn Slot.fire(edit self, now: Duration) { (@phase, @takes, @fired_at) = (:running, @takes + 1, now) }
 
