@@ -13,10 +13,17 @@ pub type Control { pub readonly holder: Caller? = none }
 pub fn Control.new() -> Control { Control {} }
 
 // While no console has control, a single command such as `standby go` is obeyed.
-pub fn Control.obeys(self, id: ConsoleId) -> Bool { (@holder?.id else id) == id }
+pub fn Control.obeys(self, id: ConsoleId) -> Bool {
+  claim result == not (@holder is some(holder) and holder.id != id)
+
+  (@holder?.id else id) == id
+}
 
 // Returns whether the caller has control now.
 pub fn Control.grant(edit self, caller: Caller, is_takeover: Bool) -> Bool {
+  claim result == (is_takeover or not (old @holder is some(holder) and holder.id != caller.id))
+  claim @holder == if result { some(caller) } else { old @holder }
+
   if not is_takeover and not @obeys(caller.id) { return false }
   @holder = caller
   true

@@ -45,6 +45,10 @@ type Daemon {
 
 // Begins a performance in the folder, or picks up the one that's there.
 pub fn serve(path: Path, mode: Mode, script: Script?) {
+  // So the claims on `take_step` and `clean_up` cover every keeper that's started.
+  claim never uses Effects.launch except [Daemon.fire, Daemon.clean_up]
+  claim never uses Daemon.fire except [Daemon.take_step]
+
   if Descendants.mark() is :failed(e) {
     fail Failure { message: "effects couldn't be told from consoles: {e}" }
   }
@@ -114,6 +118,11 @@ fn Daemon.time_to_sleep(self) -> Duration {
 
 // Returns why the request was refused, if it was.
 fn Daemon.handle(edit self, caller: Caller, request: Request) -> Text? {
+  // While a console has control, no other caller's request takes a step.
+  claim if old @consoles.control.holder is some(other) and other.id != caller.id {
+    Daemon.take_step never called
+  }
+
   holder = @consoles.control.holder
   match request {
     :call(call, sent_at) => if @consoles.control.obeys(caller.id) { return @obey(call, sent_at) }
@@ -152,19 +161,36 @@ fn step_for(call: Call, performance: Performance) -> Step? {
   }
 }
 
-// Journals a step and then carries it out, or else returns why it can't be taken. Only a step that
-// sets a cue off needs the journal to work. The others are taken anyway, and written later.
+// Journals a step and then carries it out, or else returns why it can't be taken.
 fn Daemon.take_step(edit self, step: Step, now: Duration) -> Text? {
-  if @performance.show.refusal(step, now) is some(refusal) { return refusal.message }
-  entry = Entry { at: now, wall: Clock.now(), event: :step(step) }
-  if @save([entry]) is some(trouble) and step is :called(_) | :fired(_, _) { return trouble }
-  @performance.add(entry) catch e { panic("a step that was allowed failed: {e}") }
+  // An effect only starts once the journal has taken its firing, and the show has accepted it.
+  claim before Daemon.fire(_, place) {
+    step.fires(place)
+      and last Journal.append(_, written) returned _
+      and written.last()?.event == :step(step)
+      and last Performance.add(_, added) returned _
+      and added.event == :step(step)
+  }
+
+  claim Daemon.fire.calls.size <= 1
+
+  if @record(step, now) is some(refusal) { return refusal }
   match step {
-    :fired(place, _) => @launch(place)
+    :fired(place, _) => @fire(place)
     :aborted(_) => @deliver_aborts()
     :called(_) | :overdue(_) | :ended(_, _, _) | :skipped(_) | :held | :resumed => {}
   }
 
+  none
+}
+
+// Only a step that sets a cue off needs the journal to work. The others are taken anyway, and
+// written later.
+fn Daemon.record(edit self, step: Step, now: Duration) -> Text? {
+  if @performance.show.refusal(step, now) is some(refusal) { return refusal.message }
+  entry = Entry { at: now, wall: Clock.now(), event: :step(step) }
+  if @save([entry]) is some(trouble) and step is :called(_) | :fired(_, _) { return trouble }
+  @performance.add(entry) catch e { panic("a step that was allowed failed: {e}") }
   none
 }
 
@@ -183,20 +209,31 @@ fn Daemon.deliver_aborts(edit self) {
   for place in 0..@performance.show.slots.size {
     phase = @performance.show.slots[place].phase
     if phase is :stopping { @effects.abort(place) }
-    if phase is :cleaning and not @effects.is_watching(place) { @launch(place) }
+    if phase is :cleaning and not @effects.is_watching(place) { @clean_up(place) }
   }
 }
 
-fn Daemon.launch(edit self, place: Size) {
+fn Daemon.fire(edit self, place: Size) {
+  @launch(place, @performance.show.slots[place].cue.command) catch e {
+    @note_end_now(place, Outcome.of(e.exit))
+  }
+}
+
+fn Daemon.clean_up(edit self, place: Size) {
+  claim before Effects.launch(_, _, _, order) { order.command is none }
+
+  @launch(place, none) catch e { @note_end_now(place, :stopped(:abort, e.exit)) }
+}
+
+fn Daemon.launch(edit self, place: Size, command: Text?) {
   slot = @performance.show.slots[place]
-  is_cleanup = slot.phase is :cleaning
   order = Order {
     setting: shell.Setting {
       folder: @performance.opening.folder,
       cue: slot.cue.name,
       take_number: slot.takes,
     },
-    command: if is_cleanup { none } else { slot.cue.command },
+    command,
     cleanup: slot.cue.cleanup,
     limit: slot.cue.limit,
     grace: @performance.sheet.grace,
@@ -204,15 +241,16 @@ fn Daemon.launch(edit self, place: Size) {
     timebase: @performance.timebase,
   }
 
-  @effects.launch(place, @folder.files_of(slot), order) catch e {
-    outcome = if is_cleanup { Outcome.stopped(:abort, e.exit) } else { Outcome.of(e.exit) }
-    @note_end(place, Ending { outcome, at: @performance.now() })
-  }
+  @effects.launch(place, @folder.files_of(slot), order)
+}
+
+fn Daemon.note_end_now(edit self, place: Size, outcome: Outcome) {
+  @note_end(place, Ending { outcome, at: @performance.now() })
 }
 
 fn Daemon.note_end(edit self, place: Size, ending: Ending?) {
   now = @performance.now()
-  if @take_step(keeper.end_step(place, ending, now), now) is some(why) {
+  if @record(keeper.end_step(place, ending, now), now) is some(why) {
     panic("an end was refused: {why}")
   }
 }

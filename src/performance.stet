@@ -41,6 +41,21 @@ pub type Performance {
   pub readonly timebase: Timebase,
   pub readonly entries: List<Entry>,
 }
+  // In all of a performance's entries, a cue fires at most once without a deliberate repeat.
+  claim every place, slot in @show.slots {
+    @entries.count(entry => entry.is_first_firing_of(place)) == min(slot.takes, 1)
+  }
+
+  // A rehearsal has nothing to run but stand-ins.
+  claim if @opening.mode is :rehearsal {
+    every slot in @show.slots {
+      slot.cue.command == (slot.cue.stand_in else "true") and slot.cue.cleanup is none
+    }
+  }
+
+spec fn Entry.is_first_firing_of(self, place: Int) -> Bool {
+  @event is :step(:fired(fired, :go | :timer)) and fired == place
+}
 
 pub fn Performance.open(first: Entry) -> Performance fails Failure {
   :opened(opening) = first.event else fail Failure { message: "the journal has no opening" }
@@ -66,6 +81,8 @@ pub fn Performance.replay(entries: [Entry]) -> Performance fails Failure {
 }
 
 pub fn Performance.add(edit self, entry: Entry) fails Failure {
+  claim @entries == if succeeds { old @entries + [entry] } else { old @entries }
+
   match entry.event {
     :opened(_) => fail Failure { message: "the journal has two openings" }
     :restarted(restart) => @timebase = restart.timebase
