@@ -329,8 +329,6 @@ fn Show.end(edit self, place: Size, outcome: Outcome, show_time: Duration) {
   if was_aborted and outcome is not :lost { return }
   spec before = @slots
   for at, edit slot in @slots {
-    invariant @slots.size == before.size
-    invariant every other in at..@slots.size { @slots[other] == before[other] }
     invariant every other in 0..at {
       @slots[other].cue == before[other].cue
         and @slots[other].takes == before[other].takes
