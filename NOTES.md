@@ -18,3 +18,38 @@
 5. My abort gets through, even if the effect hangs or floods its output, and its cleanup runs.
 6. While my console has control, nobody else can call cues.
 7. A rehearsal never runs the show's real commands.
+
+## Other rules
+- The cue on standby is the first in the sheet that waits for Go, and hasn't been called or skipped.
+  A cue that's overdue or uncertain doesn't block it.
+- Any cue that has never fired can be called by name, even if it was skipped or aborted. A follow-on
+  or an overdue cue that's called by hand fires at once.
+- Skipping a cue leaves its follow-ons with nothing to follow. Skipping an uncertain one settles it,
+  and its follow-ons go on waiting.
+- Follow-ons that haven't fired also wait if their leader fails, or is stopped at its limit.
+- A repeat sets off only those follow-ons that have never fired and weren't skipped. A cue can't be
+  repeated while it's running.
+- Aborting a cue that has failed runs its cleanup, but aborting everything doesn't. One that has
+  finished successfully is never cleaned up, even if it finished just as the abort was sent.
+- A second abort doesn't interrupt or repeat a cleanup. But if a cleanup's own end is lost, the cue
+  is uncertain again, and a new abort runs it again.
+- An effect counts as running while any process that it started is. Its first MiB of output is kept,
+  in takes/CUE-TAKE.log.
+- A keeper that gets SIGTERM stops its effect and cleans up. One that's killed takes its effect with
+  it, and the cue is uncertain. If the process that tracks the effect is killed too, parts of the
+  effect may run on, out of an abort's reach.
+- Stopping the daemon, by any signal, leaves the effects running. To end the night, abort first.
+- While the daemon is running, a cue may fire up to 1 s late whatever its allowance. After a longer
+  stall, the allowance decides. A Go that took over 2 s to reach the daemon is refused.
+- After a reboot, the downtime is told by the date. If that shows less time than the machine has been
+  up, every countdown waits.
+- An abort, a hold or a skip that couldn't be journaled is forgotten if the daemon dies before the
+  disk recovers. The consoles show a warning for as long as that's so.
+- A performance keeps the sheet that it began with. The daemon refuses a changed one, and carries on
+  with the original if none is named.
+- The daemon refuses a journal that's damaged before its last line, or has lost a firing. To go on,
+  use a new folder and `--from`.
+- Only the daemon's user may connect, even to watch, and no process that an effect started may.
+  Control ends when its console disconnects. After a crash, the console that had it asks again.
+- The console drops keys that are pressed while there's no daemon, and treats a held Space as one Go.
+- A performance's folder has to be writable only by its user. A relative path to it can have 56 bytes.
