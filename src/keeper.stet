@@ -95,7 +95,7 @@ fn carry_out(
   var log = OutputLog.open(files.log())
   command = order.command else return :stopped(:abort, clean_up(order, edit log))
   child = shell.start(command, order.setting) catch shell.NotStarted(e) {
-    return Outcome.of(e.exit)
+    return Outcome.of(stop_strays(e.exit, order))
   }
 
   outcome = log.record_while(child, () => supervise(child, order, edit line, signals))
@@ -119,13 +119,7 @@ fn supervise(
     () => tasks.sleep(order.limit else forever),
   )
 
-  if end is not :timed_out {
-    if Exec.adopted() is :ok(strays) and not strays.is_empty() {
-      exec.stop_adopted(:term, order.grace) catch _ { return :lost }
-    }
-
-    return :ran(shell.exit_of(end))
-  }
+  if end is not :timed_out { return :ran(stop_strays(shell.exit_of(end), order)) }
 
   reason: StopReason = if is_aborted {
     :abort
@@ -136,6 +130,16 @@ fn supervise(
   }
 
   if exec.stop(child, :term, order.grace) is :timed_out { :lost } else { :stopped(reason, none) }
+}
+
+// Stops whatever an effect that has ended left to the keeper. If that fails, it hasn't surely
+// ended.
+fn stop_strays(exit: Exit, order: Order) -> Exit {
+  if Exec.adopted() is :ok(strays) and not strays.is_empty() {
+    exec.stop_adopted(:term, order.grace) catch _ { return :unknown }
+  }
+
+  exit
 }
 
 // A second abort doesn't interrupt the cleanup, since it may only be a nervous double press.

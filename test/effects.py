@@ -40,7 +40,7 @@ cue 5
 
 STUBBORN = {
     "deaf": "trap '' TERM; echo $$ > deaf; sleep 50",
-    "flood": "trap '' TERM; echo $$ > flood; exec timeout -s KILL 50 yes",
+    "flood": "trap '' TERM; echo $$ > flood; exec yes",
     "frozen": "echo $$ > frozen; kill -STOP 0",
     "escaped": "setsid sh -c 'trap \"\" TERM; echo $$ > escaped; exec sleep 50' &",
     "mute": "echo $$ > mute; exec sleep 50 >&- 2>&-",
@@ -75,7 +75,20 @@ with running("shutdown", "cue 1\nrun echo $$ > pid; sleep 50\ncleanup echo yes >
     assert stage.words("cleaned") == ["yes"]
 
 # An effect that's reported as ended has left nothing running, even if its tracker was killed.
-with running("untracked", "cue 1\nrun sleep 50 & echo $! > pid; kill -KILL $PPID; wait") as stage:
+with running("untracked", """
+guard 0s
+cue 1
+  run sleep 50 & echo $! > later; echo started; wait
+cue 2
+  run sleep 50 & echo $! > at_once; kill -KILL $PPID; wait
+""") as stage:
     stage.call("go", "1")
+    until(lambda: stage.words("night/takes/1-1.log"))
+    os.kill(parent_of(parent_of(stage.pid_in("later"))), signal.SIGKILL)
     until(lambda: stage.shows("1", "killed by signal 9"))
-    assert not is_running(stage.pid_in("pid"))
+    assert not is_running(stage.pid_in("later"))
+
+    # This one may die before it has said that the effect started, which leaves the cue uncertain.
+    stage.call("go", "2")
+    until(lambda: stage.shows("2", "killed by signal 9") or stage.shows("2", "UNCERTAIN"))
+    assert not is_running(stage.pid_in("at_once"))
