@@ -84,13 +84,27 @@ pub type Show {
 pub fn Show.new(sheet: Sheet) -> Show {
   claim result.slots.size == sheet.cues.size
   claim every place, slot in result.slots { slot.cue == sheet.cues[place] and slot.takes == 0 }
+  claim result.held_since is none and result.time_held == 0s
 
   Show { slots: sheet.cues.map(cue => Slot { cue }), guard: sheet.guard }
 }
 
 pub fn Show.is_held(self) -> Bool { @held_since is not none }
 
-pub fn Show.show_time(self, now: Duration) -> Duration { (@held_since else now) - @time_held }
+pub fn Show.show_time(self, now: Duration) -> Duration {
+  // It stands still during a hold, and otherwise keeps pace with the clock.
+  claim result == if @held_since is some(since) { since - @time_held } else { now - @time_held }
+
+  (@held_since else now) - @time_held
+}
+
+// A Duration stops growing at 36,000 years, so sums of times are only exact well short of that.
+spec fn Show.is_clock_exact(self, now: Duration) -> Bool {
+  millennium = 24h * 365_000
+  now.abs() <= millennium
+    and @time_held.abs() <= millennium
+    and (@held_since else 0s).abs() <= millennium
+}
 
 // The cue that the next Go is for.
 pub fn Show.standby(self) -> Size? {
@@ -250,6 +264,24 @@ pub fn Show.apply(edit self, step: Step, now: Duration) fails Refusal {
         (old @slots)[place].takes == 0
       }
   }
+
+  // A hold is never refused unless there's one already, and it lasts until a resume.
+  claim @held_since == match step {
+    :held => some(old @held_since else now)
+    :resumed => none
+    else => old @held_since
+  }
+
+  // Each hold is added to the time held, once and in full. So no step makes show time jump.
+  claim if step is not :resumed { @time_held == old @time_held }
+  claim if (old self).is_clock_exact(now) {
+    @show_time(now) == (old self).show_time(now)
+      and if step is :resumed {
+        @time_held == old @time_held + (now - (old @held_since else now))
+      }
+  }
+
+  claim if step is :held | :resumed { @slots == old @slots }
 
   // Nothing fires during a hold, or before its countdown has ended.
   claim if succeeds and step is :fired(_, _) { old @held_since is none }

@@ -75,6 +75,27 @@ test "a hold keeps what's left of each countdown" {
   expect show.due_step(61s, 0s) == :fired(rain, :timer)
 }
 
+test "a countdown is lengthened by every hold, however many there are" {
+  var show = thundering()
+  for minute in 1..=3 {
+    show.apply(:held, 1m * (minute - 1) + 10s + 500ms * minute)
+    show.apply(:resumed, 1m * minute + 10s + 500ms * minute)
+  }
+
+  expect show.due_step(3m + 11999ms, 0s) is none
+  expect show.due_step(3m + 12s, 0s) == :fired(lightning, :timer)
+}
+
+test "a skip, an abort or an effect's end doesn't end a hold" {
+  var show = thundering()
+  show.apply(:held, 11s)
+  show.apply(
+    each(:skipped(blackout), :aborted(rain), :aborted(none), :ended(thunder, success, 12s)),
+    12s,
+  )
+  expect show.held_since == 11s and show.due_step(1m, 1m) is none
+}
+
 test "a follow-on that's later than its allowance waits for Go" {
   var show = thundering()
   expect show.due_step(12500ms, 0s) == :fired(lightning, :timer)
