@@ -40,9 +40,17 @@ fn is_cue_name(name: Str) -> Bool {
 }
 
 pub fn Cue.leader(self) -> Size? {
+  claim result == if @trigger is :start_of(leader) | :end_of(leader) { some(leader) } else { none }
+
   match @trigger {
     :go => none
     :start_of(leader) | :end_of(leader) => leader
+  }
+}
+
+pub spec fn Sheet.has_leaders_first(self) -> Bool {
+  every place, cue in @cues {
+    if cue.leader() is some(leader) { leader < place }
   }
 }
 
@@ -63,8 +71,13 @@ type Parser {
   cue_line: Int = 0,
   given: Set<Text> = Set(),  // the keywords since the last `cue`
 }
+  claim @sheet.has_leaders_first()
+  claim every _, place in @places { place < @sheet.cues.size }
+  claim if @cue?.leader() is some(leader) { leader < @sheet.cues.size }
 
 pub fn parse(source: Str) -> Sheet fails Mistake {
+  claim if succeeds { result.has_leaders_first() }
+
   var parser = Parser {}
   for index, raw_line in source.trim_prefix("\u{feff}").lines() {
     line = raw_line.trim()

@@ -72,6 +72,11 @@ pub type Show {
   time_held: Duration = 0s,  // in the holds that have ended
   last_press: Duration? = none,
 }
+  // A leader comes before its follow-ons.
+  claim every place, slot in @slots {
+    if slot.cue.leader() is some(leader) { leader < place }
+  }
+
   // No follow-on of an uncertain cue is counting down.
   claim every slot in @slots {
     if slot.cue.leader() is some(leader)
@@ -82,6 +87,7 @@ pub type Show {
   }
 
 pub fn Show.new(sheet: Sheet) -> Show {
+  proved require sheet.has_leaders_first()
   claim result.slots.size == sheet.cues.size
   claim every place, slot in result.slots { slot.cue == sheet.cues[place] and slot.takes == 0 }
   claim result.held_since is none and result.time_held == 0s
@@ -135,6 +141,30 @@ spec fn Show.triggered_at(self, place: Size, step: Step, now: Duration) -> Durat
     :fired(leader, _) if trigger == :start_of(leader) => now
     :ended(leader, :ran(:code(0)), at) if trigger == :end_of(leader) => at
     else => none
+  }
+}
+
+// Whether a cue is `first`, or follows from it through any number of leaders.
+spec fn Show.is_in_chain(self, first: Size, place: Size) -> Bool {
+  decreases place
+
+  place == first
+    or (@slots.get(place)?.cue.leader() is some(leader)
+      and leader < place
+      and @is_in_chain(first, leader))
+}
+
+// Where a cue stands after an abort, which is of everything if it has no target.
+spec fn Show.phase_after_abort(self, target: Size?, place: Size) -> Phase? {
+  slot = try @slots.get(place)
+  if target is some(first) and not @is_in_chain(first, place) { return slot.phase }
+  has_cleanup = slot.cue.cleanup is not none
+  match slot.phase {
+    :counting(_) | :waiting(_) => :canceled
+    :running => :stopping
+    :uncertain if has_cleanup => :cleaning
+    :over(:ran(exit)) if has_cleanup and target == place and exit != :code(0) => :cleaning
+    else => slot.phase
   }
 }
 
@@ -331,6 +361,19 @@ pub fn Show.apply(edit self, step: Step, now: Duration) fails Refusal {
     }
   }
 
+  // Nor is the abort of any one cue. An abort reaches that cue's whole chain, and no other cue.
+  claim if step is :aborted(some(first)) { succeeds == (first < @slots.size) }
+  claim if succeeds and step is :aborted(target) {
+    every place, slot in @slots { slot.phase == (old self).phase_after_abort(target, place) }
+  }
+
+  // After it, neither that cue nor a follow-on of it is counting down or running on.
+  claim if succeeds and step is :aborted(some(first)) {
+    every place, slot in @slots {
+      if place == first or slot.cue.leader() == first { slot.phase is not :counting(_) | :running }
+    }
+  }
+
   if @refusal(step, now) is some(reason) { fail reason }
   if step.is_press() { @last_press = now }
   show_time = @show_time(now)
@@ -387,7 +430,20 @@ fn Show.end(edit self, place: Size, outcome: Outcome, show_time: Duration) {
 fn Show.abort(edit self, target: Size?) {
   // A leader comes before its follow-ons, so one pass finds the whole chain.
   var chain = Set<Size>()
+  spec before = self
   for place, edit slot in @slots {
+    invariant if target is some(first) {
+      every other: Size {
+        chain.has(other) == (other < place and before.is_in_chain(first, other))
+      }
+    }
+
+    invariant every other in 0..place {
+      @slots[other].phase == before.phase_after_abort(target, other)
+        and @slots[other].cue == before.slots[other].cue
+        and @slots[other].takes == before.slots[other].takes
+    }
+
     is_follow_on = slot.cue.leader() is some(leader) and chain.has(leader)
     if target is none or target == place or is_follow_on {
       chain.add(place)
