@@ -91,6 +91,7 @@ pub fn Show.new(sheet: Sheet) -> Show {
   claim result.slots.size == sheet.cues.size
   claim every place, slot in result.slots { slot.cue == sheet.cues[place] and slot.takes == 0 }
   claim result.held_since is none and result.time_held == 0s
+  claim result.guard == sheet.guard and result.last_press is none
 
   Show { slots: sheet.cues.map(cue => Slot { cue }), guard: sheet.guard }
 }
@@ -114,11 +115,26 @@ spec fn Show.is_clock_exact(self, now: Duration) -> Bool {
 
 // The cue that the next Go is for.
 pub fn Show.standby(self) -> Size? {
+  claim every place, slot in @slots {
+    if place <= (result else @slots.size) {
+      (result == place) == (slot.phase is :ready and slot.cue.trigger is :go)
+    }
+  }
+
   @slots.find_where(slot => slot.phase is :ready and slot.cue.trigger is :go)
 }
 
 // What pressing Go for a cue asks for. One that has waited already doesn't serve its delay again.
 pub fn Show.go_step(self, place: Size) -> Step {
+  // A Go is never a repeat, and it's never for another cue.
+  claim result == :called(place) or result == :fired(place, :go)
+
+  // A cue that waits for Go serves its delay, unless it has waited already.
+  claim (result is :called(_))
+    == (@slots[place].cue.trigger is :go
+      and @slots[place].cue.delay > 0s
+      and @slots[place].phase is not :waiting(_))
+
   slot = @slots[place]
   has_countdown = slot.cue.trigger is :go and slot.cue.delay > 0s and slot.phase is not :waiting(_)
   if has_countdown { :called(place) } else { :fired(place, :go) }
@@ -183,6 +199,11 @@ fn Show.first_due(self) -> (Size, Duration)? {
 
 // How long it is until `due_step` has something to do, if nothing else happens.
 pub fn Show.time_to_next(self, now: Duration) -> Duration? {
+  // So the daemon can't sleep through a countdown's end.
+  claim every place in 0..@slots.size {
+    if @lateness(place, now) is some(late) { result is some(left) and left <= -late }
+  }
+
   if @is_held() { return none }
   (_, due) = try @first_due()
   due - @show_time(now)
@@ -275,7 +296,7 @@ fn Slot.refusal(self, step: Step, show_time: Duration) -> Refusal? {
 
 pub fn Show.apply(edit self, step: Step, now: Duration) fails Refusal {
   claim if fails { identical(self, old self) }
-  claim @slots.size == old @slots.size
+  claim @slots.size == old @slots.size and @guard == old @guard
   claim every place, slot in @slots { slot.cue == (old @slots)[place].cue }
 
   // Each firing is counted, and a cue that has fired only fires again by a repeat of its latest
@@ -339,6 +360,60 @@ pub fn Show.apply(edit self, step: Step, now: Duration) fails Refusal {
   claim every place, slot in @slots {
     if slot.phase is :counting(due) and slot.phase != (old @slots)[place].phase {
       @triggered_at(place, step, now) is some(at) and due == @show_time(at) + slot.cue.delay
+    }
+  }
+
+  // The trigger does begin it, for each cue that hasn't fired, been skipped or begun already. But
+  // an effect that was aborted sets nothing off.
+  claim if succeeds {
+    every place, slot in old @slots {
+      if @triggered_at(place, step, now) is not none
+          and slot.phase is :ready | :waiting(_) | :canceled {
+        (@slots[place].phase is :counting(_))
+          == not (step is :ended(leader, _, _) and (old @slots)[leader].phase is not :running)
+      }
+    }
+  }
+
+  // What the clock calls for is never refused.
+  claim if step is :fired(place, :timer) | :overdue(place)
+      and (old self).lateness(place, now) is some(late)
+      and late >= 0s {
+    succeeds
+  }
+
+  // A step leaves alone every cue but its own and that one's follow-ons, unless it's an abort. Only
+  // a firing or an end affects the follow-ons, and only those that have never fired or been
+  // skipped.
+  claim every place, slot in old @slots {
+    if step is not :aborted(_) and step.place() != place and @slots[place] != slot {
+      step is :fired(leader, _) | :ended(leader, _, _)
+        and slot.cue.leader() == leader
+        and slot.takes == 0
+        and slot.phase is not :skipped
+    }
+  }
+
+  // Where a step leaves its own cue.
+  claim if succeeds and step.place() is some(place) {
+    place < @slots.size and match step {
+      :called(_) => @slots[place].phase is :counting(_)
+      :fired(_, _) => @slots[place].phase is :running and not (old @slots)[place].phase.is_live()
+      :overdue(_) => @slots[place].phase == :waiting(:overdue)
+      :ended(_, outcome, _) => outcome is :lost or @slots[place].phase == :over(outcome)
+      :skipped(_) => @slots[place].phase is :skipped | :over(:lost)
+      else => true
+    }
+  }
+
+  // The follow-ons that haven't fired wait if their leader fails, or is stopped at its limit.
+  claim if succeeds and step is :ended(leader, outcome, _) and outcome != :ran(:code(0)) {
+    every place, slot in old @slots {
+      if slot.cue.leader() == leader
+          and (old @slots)[leader].phase is :running
+          and slot.phase is :ready | :counting(_) {
+        @slots[place].phase == :waiting(:leader_in_doubt)
+      }
     }
   }
 

@@ -209,3 +209,60 @@ test "a repeat fires once however often it's sent, and doesn't repeat its follow
   // The rain had been waiting for a thunder that ended well.
   expect show.slots[rain].phase == :counting(22s)
 }
+
+type Place = Size where it < 4
+type Tenths = Int where 0 <= it <= 25
+
+type Happening =
+  | pause(Tenths)
+  | go(Place)
+  | again(Place)
+  | skip(Place)
+  | abort(Place?)
+  | finish(Place)
+  | vanish(Place)
+  | hold
+  | resume
+
+// She times each countdown with a stopwatch, which she stops during a hold.
+type Stopwatch {
+  reading: Duration = 0s,
+  is_stopped: Bool = false,
+  began: Map<Size, Duration> = Map(),
+}
+
+fn Stopwatch.time(edit self, edit show: Show, step: Step, now: Duration) {
+  before = show.phases()
+  show.apply(step, now) catch _ { return }
+  if step is :held | :resumed { @is_stopped = step is :held }
+  for place, slot in show.slots {
+    if slot.phase is :counting(_) and before[place] is not :counting(_) { @began[place] = @reading }
+  }
+}
+
+test "by a stopwatch, each countdown lasts exactly its delay" (happenings: List<Happening>) {
+  var show = storm(), watch = Stopwatch {}, now = 0s
+  for happening in [Happening.go(thunder)] + happenings + [:resume, :pause(25), :pause(25)] {
+    match happening {
+      :go(place) => watch.time(edit show, show.go_step(place), now)
+      :again(place) => watch.time(edit show, :fired(place, :again(show.slots[place].takes)), now)
+      :skip(place) => watch.time(edit show, :skipped(place), now)
+      :abort(target) => watch.time(edit show, :aborted(target), now)
+      :finish(place) => watch.time(edit show, :ended(place, success, now), now)
+      :vanish(place) => watch.time(edit show, :ended(place, :lost, now), now)
+      :hold => watch.time(edit show, :held, now)
+      :resume => watch.time(edit show, :resumed, now)
+      :pause(tenths) => for _ in 0..tenths {
+        now += 100ms
+        if not watch.is_stopped { watch.reading += 100ms }
+        while show.due_step(now, 0s) is some(step) {
+          :fired(place, :timer) = step else panic("nothing is ever late here")
+          expect watch.reading - watch.began[place] == show.slots[place].cue.delay
+          watch.time(edit show, step, now)
+        }
+      }
+    }
+  }
+
+  expect show.slots.all(slot => slot.phase is not :counting(_))
+}
