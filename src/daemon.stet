@@ -49,6 +49,11 @@ pub fn serve(path: Path, mode: Mode, script: Script?) {
   claim never uses Effects.launch except [Daemon.fire, Daemon.clean_up]
   claim never uses Daemon.fire except [Daemon.take_step]
 
+  // An abort may have been journaled just before the crash, and never sent.
+  claim before Daemon.run_round(_) {
+    after recovery.catch_up(_, _, _) returned _ { Daemon.deliver_aborts called }
+  }
+
   if Descendants.mark() is :failed(e) {
     fail Failure { message: "effects couldn't be told from consoles: {e}" }
   }
@@ -174,6 +179,15 @@ fn Daemon.take_step(edit self, step: Step, now: Duration) -> Text? {
 
   claim Daemon.fire.calls.size <= 1
 
+  // An abort is taken and passed on, whether or not the journal can be written.
+  claim if step is :aborted(target) and (target else -1) < old @performance.show.slots.size {
+    result is none and Daemon.deliver_aborts called
+  }
+
+  claim before Daemon.deliver_aborts(_) {
+    last Performance.add(_, added) returned _ and added.event == :step(step)
+  }
+
   if @record(step, now) is some(refusal) { return refusal }
   match step {
     :fired(place, _) => @fire(place)
@@ -206,7 +220,30 @@ fn Daemon.save(edit self, coming: [Entry]) -> Text? {
 }
 
 fn Daemon.deliver_aborts(edit self) {
+  // Each effect that's marked to be stopped is told to, and no other is.
+  claim every place, slot in old @performance.show.slots {
+    if slot.phase is :stopping { Effects.abort(_, place) called }
+  }
+
+  claim before Effects.abort(_, place) {
+    (old @performance.show.slots).get(place)?.phase == :stopping
+  }
+
+  spec before = @performance.show.slots
   for place in 0..@performance.show.slots.size {
+    invariant @performance.show.slots.size == before.size
+    invariant every other in place..before.size {
+      if before[other].takes > 0 {
+        @performance.show.slots[other] == before[other]
+      } else {
+        @performance.show.slots[other].takes == 0
+      }
+    }
+
+    invariant every other in 0..place {
+      if before[other].phase is :stopping { Effects.abort(_, other) called }
+    }
+
     phase = @performance.show.slots[place].phase
     if phase is :stopping { @effects.abort(place) }
     if phase is :cleaning and not @effects.is_watching(place) { @clean_up(place) }

@@ -82,6 +82,17 @@ pub fn Performance.replay(entries: [Entry]) -> Performance fails Failure {
 
 pub fn Performance.add(edit self, entry: Entry) fails Failure {
   claim @entries == if succeeds { old @entries + [entry] } else { old @entries }
+  claim @opening == old @opening
+    and @sheet == old @sheet
+    and @show.slots.size == old @show.slots.size
+
+  // An effect's end changes no other cue that has fired, and fires none.
+  claim if entry.event is :step(:ended(ended, _, _)) {
+    every place, slot in old @show.slots {
+      @show.slots[place].takes == slot.takes
+        and if place != ended and slot.takes > 0 { @show.slots[place] == slot }
+    }
+  }
 
   match entry.event {
     :opened(_) => fail Failure { message: "the journal has two openings" }

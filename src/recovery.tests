@@ -1,7 +1,9 @@
 import server/scenarios {
-  HostProcess, move_clock, power_loss, read_file, start_command, wait, write_file,
+  HostProcess, main_host, move_clock, power_loss, read_file, start_command, wait, write_file,
 }
+import ./journal
 import ./samples
+import ./show { Step }
 import ./theater { call, commands_run, start_daemon, state_of, with_theater }
 
 with scenarios
@@ -57,6 +59,37 @@ test "an effect from before the crash can be aborted, and a hold outlasts one" {
     expect call("abort night") == "ok"
     wait(1s)
     expect state_of("1") == "aborted" and commands_run() == "thunder"
+  })
+}
+
+// Adds a step to the journal, as a daemon does just before it carries that step out.
+fn journal_only(step: Step) {
+  main_host().run_function(() => {
+    var (log, entries) = journal.open("night/standby.journal")
+    log.append([samples.entry(Performance.replay(entries).now(), :step(step))])
+  })
+}
+
+test "an abort that was journaled just before a crash still reaches its effect" {
+  with_theater(() => {
+    daemon = start_daemon()
+    expect call("go night 3") == "ok"
+    wait(1s)
+    daemon.signal(:kill)
+    journal_only(:aborted(each(none, some(2))))
+    _ = start_daemon()
+    wait(2s)
+    expect state_of("3") == "aborted, cleanup done" and commands_run() == "rain dry"
+  })
+}
+
+test "a cue that was journaled just before a crash is uncertain, and isn't started" {
+  with_theater(() => {
+    start_daemon().signal(:kill)
+    journal_only(:fired(0, :go))
+    expect start_daemon().stdout().contains("Waiting for you: 1, 2, 3")
+    wait(1m)
+    expect state_of("1") == "UNCERTAIN" and commands_run() == ""
   })
 }
 
@@ -125,8 +158,8 @@ test "a changed sheet is refused, but a changed comment isn't" {
 test "a journal that has lost a firing isn't trusted" {
   with_theater(() => {
     crash_mid_scene()
-    journal = read_file("night/standby.journal") else panic("there's a journal")
-    write_file("night/standby.journal", each("", journal.replace("fired", "fyred")))
+    saved = read_file("night/standby.journal") else panic("there's a journal")
+    write_file("night/standby.journal", each("", saved.replace("fired", "fyred")))
     expect call("serve night storm.cues")
       == "standby: the journal has lost its record of cue 1 firing"
   })
