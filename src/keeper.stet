@@ -38,6 +38,8 @@ pub Ending is Json { is_saved = true }
 
 // A keeper that left no ending leaves its cue uncertain.
 pub fn end_step(place: Size, ending: Ending?, now: Duration) -> Step {
+  claim result == :ended(place, ending?.outcome else :lost, ending?.at else now)
+
   if ending is some(known) {
     :ended(place, known.outcome, known.at)
   } else {

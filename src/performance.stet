@@ -86,11 +86,23 @@ pub fn Performance.add(edit self, entry: Entry) fails Failure {
     and @sheet == old @sheet
     and @show.slots.size == old @show.slots.size
 
+  claim if entry.event is not :step(_) { @show == old @show }
+
   // An effect's end changes no other cue that has fired, and fires none.
   claim if entry.event is :step(:ended(ended, _, _)) {
     every place, slot in old @show.slots {
       @show.slots[place].takes == slot.takes
         and if place != ended and slot.takes > 0 { @show.slots[place] == slot }
+    }
+  }
+
+  claim if succeeds and entry.event is :step(:ended(ended, _, _)) {
+    ended < @show.slots.size and not @show.slots[ended].phase.is_live()
+  }
+
+  claim if succeeds and entry.event is :step(:overdue(late)) {
+    every place, slot in old @show.slots {
+      @show.slots[place].phase == if place == late { :waiting(:overdue) } else { slot.phase }
     }
   }
 

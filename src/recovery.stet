@@ -9,8 +9,30 @@ import ./performance { Event, Performance }
 // Reconnects to the keepers that are still running, and adds an entry for each thing that happened
 // while the daemon was down. They should be saved in one write.
 pub fn catch_up(edit performance: Performance, folder: Folder, edit running: Effects) {
+  // No countdown is left that's later than its allowance, as of the restart that's recorded.
+  claim if succeeds {
+    performance.entries.get(old performance.entries.size) is some(entry)
+      and entry.event is :restarted(restart)
+      and every place in 0..performance.show.slots.size {
+        not performance.show.is_too_late(place, entry.at, restart.is_gap_known)
+      }
+  }
+
+  // A cue only counts as running if its keeper answered.
+  claim if succeeds {
+    every place, slot in performance.show.slots {
+      if slot.phase.is_live() { Effects.reconnect(_, place, _) returned true }
+    }
+  }
+
   var endings = List<(Size, Ending?)>()
   for place, slot in performance.show.slots {
+    invariant every other in 0..place {
+      if performance.show.slots[other].phase.is_live() {
+        Effects.reconnect(_, other, _) returned true or any (ended, _) in endings { ended == other }
+      }
+    }
+
     files = folder.files_of(slot)
     if slot.phase.is_live() and not running.reconnect(place, files) {
       endings.push((place, effects.saved_ending(files)))
@@ -21,11 +43,40 @@ pub fn catch_up(edit performance: Performance, folder: Folder, edit running: Eff
   restart = performance.timebase.after_restart(last.at, last.wall)
   now = restart.timebase.now()
   performance.add_at(now, :restarted(restart))
-  for (place, ending) in endings {
+  for at, (place, ending) in endings {
+    invariant every other, slot in performance.show.slots {
+      if slot.phase.is_live() {
+        Effects.reconnect(_, other, _) returned true
+          or any i in at..endings.size { endings[i].0 == other }
+      }
+    }
+
     performance.add_at(now, :step(keeper.end_step(place, ending, now)))
   }
 
-  for place in performance.show.too_late(now, restart.is_gap_known) {
+  hold_back_overdue(edit performance, now, restart.is_gap_known)
+}
+
+fn hold_back_overdue(edit performance: Performance, now: Duration, is_gap_known: Bool) {
+  // The cues that are too late wait, and the others are left as they were.
+  claim performance.show.slots.size == old performance.show.slots.size
+  claim every place, slot in old performance.show.slots {
+    performance.show.slots[place].phase
+      == if (old performance.show).is_too_late(place, now, is_gap_known) {
+        :waiting(:overdue)
+      } else {
+        slot.phase
+      }
+  }
+
+  late = performance.show.too_late(now, is_gap_known)
+  for at, place in late {
+    invariant performance.show.slots.size == old performance.show.slots.size
+    invariant every other, slot in old performance.show.slots {
+      performance.show.slots[other].phase
+        == if late[..at].has(other) { :waiting(:overdue) } else { slot.phase }
+    }
+
     performance.add_at(now, :step(:overdue(place)))
   }
 }

@@ -48,6 +48,20 @@ test "each overdue follow-on fires or waits by its own allowance, whatever the d
   })
 }
 
+test "after a crash, a cue gets no more than its allowance, however short that is" {
+  (downtime, expected) = each((2050ms, "thunder flash"), (2400ms, "thunder"))
+  with_theater(() => {
+    write_file("brief.cues", "cue 1\nrun thunder\ncue 2\nwith 1\ndelay 2s\nlate 300ms\nrun flash")
+    daemon = start_daemon("serve night brief.cues")
+    expect call("go night 1") == "ok"
+    daemon.signal(:kill)
+    wait(downtime)
+    _ = start_daemon("serve night")
+    wait(1m)
+    expect commands_run() == expected
+  })
+}
+
 test "an effect from before the crash can be aborted, and a hold outlasts one" {
   with_theater(() => {
     crash_mid_scene()
@@ -141,6 +155,24 @@ test "after a reboot a countdown goes on by the date, unless that has gone backw
     expect commands_run() == ""
     wait(4s)
     expect commands_run() == if is_date_wrong { "" } else { "curtain" }
+  })
+}
+
+test "a crash after a reboot goes on by the new boot's clock" {
+  with_theater(() => {
+    write_file("slow.cues", "cue 1\ndelay 5m\nrun curtain")
+    wait(1s)
+    _ = start_daemon("serve night slow.cues")
+    expect call("go night 1") == "ok"
+    reboot()
+    move_clock(1m)
+    start_daemon("serve night").signal(:kill)
+    move_clock(each(-1h, 1h))
+    _ = start_daemon("serve night")
+    wait(238s)
+    expect commands_run() == ""
+    wait(4s)
+    expect commands_run() == "curtain"
   })
 }
 

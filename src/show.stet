@@ -149,6 +149,11 @@ spec fn Show.lateness(self, place: Size, now: Duration) -> Duration? {
   }
 }
 
+// Whether a cue has to wait after a restart. See `too_late`.
+pub spec fn Show.is_too_late(self, place: Size, now: Duration, is_gap_known: Bool) -> Bool {
+  @lateness(place, now) is some(by) and (by > @slots[place].cue.allowance or not is_gap_known)
+}
+
 // When a cue's trigger came, if this step is that trigger.
 spec fn Show.triggered_at(self, place: Size, step: Step, now: Duration) -> Duration? {
   trigger = (try @slots.get(place)).cue.trigger
@@ -233,9 +238,8 @@ pub fn Show.due_step(self, now: Duration, slack: Duration) -> Step? {
 // The cues that have to wait after a restart. If it isn't known how long the daemon was down, any
 // countdown may have run out long ago.
 pub fn Show.too_late(self, now: Duration, is_gap_known: Bool) -> List<Size> {
-  claim every place, slot in @slots {
-    result.has(place)
-      == (@lateness(place, now) is some(by) and (by > slot.cue.allowance or not is_gap_known))
+  claim every place in 0..@slots.size {
+    result.has(place) == @is_too_late(place, now, is_gap_known)
   }
 
   var late = List<Size>()
