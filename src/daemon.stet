@@ -17,6 +17,7 @@ import ./outcome { Outcome }
 import ./performance { Entry, Mode, Performance }
 import ./protocol { Call, Request }
 import ./recovery
+import ./sheet { Sheet }
 import ./shell
 import ./show { Slot, Step }
 
@@ -24,7 +25,7 @@ import ./show { Slot, Step }
 // means that the machine has stalled, which is treated as a crash is.
 const jitter = 1s
 
-// A Go that took longer than this to be heard is no longer the moment that she meant.
+// A Go or a repeat that took longer than this to be heard is no longer the moment that she meant.
 const max_call_age = 2s
 
 // How soon the journal is tried again after a failure.
@@ -48,6 +49,10 @@ pub fn serve(path: Path, mode: Mode, script: Script?) {
   // So the claims on `take_step` and `clean_up` cover every keeper that's started.
   claim never uses Effects.launch except [Daemon.fire, Daemon.clean_up]
   claim never uses Daemon.fire except [Daemon.take_step]
+
+  // And so those on `handle`, `obey` and `follow_clock` cover every step that's asked for.
+  claim never uses Daemon.take_step except [Daemon.obey, Daemon.follow_clock]
+  claim never uses Daemon.obey except [Daemon.handle]
 
   // An abort may have been journaled just before the crash, and never sent.
   claim before Daemon.run_round(_) {
@@ -109,11 +114,25 @@ fn Daemon.run_round(edit self) {
     @consoles.answer(caller.id, @handle(caller, request))
   }
 
-  now = @performance.now()
-  if @performance.show.due_step(now, jitter) is some(step) { _ = @take_step(step, now) }
+  @follow_clock()
   if @saved < @performance.entries.size { _ = @save([]) }
   @consoles.publish(@performance.entries, @journal_trouble)
   @effects.reap()
+}
+
+fn Daemon.follow_clock(edit self) {
+  // Left to itself, the daemon only ends countdowns. It fires none that's later than both its
+  // allowance and 1 s.
+  claim before Daemon.take_step(_, step, now) {
+    last Performance.now returned time and time == now and match step {
+      :fired(place, :timer) => (old @performance.show).lateness(place, now) is some(late)
+        and late <= max((old @performance.show).slots[place].cue.allowance, 1s)
+      else => step is :overdue(_)
+    }
+  }
+
+  now = @performance.now()
+  if @performance.show.due_step(now, jitter) is some(step) { _ = @take_step(step, now) }
 }
 
 fn Daemon.time_to_sleep(self) -> Duration {
@@ -145,12 +164,44 @@ fn Daemon.handle(edit self, caller: Caller, request: Request) -> Text? {
 }
 
 fn Daemon.obey(edit self, call: Call, sent_at: Duration) -> Text? {
+  // No call that's over 2 s old sets a cue off.
+  claim before Daemon.take_step(_, step, now) {
+    last Performance.now returned time
+      and time == now
+      and if step is :called(_) | :fired(_, _) { now - sent_at <= 2s }
+  }
+
+  // A call takes at most one step, which is the one that it asks for.
+  claim Daemon.take_step.calls.size <= 1
+  claim before Daemon.take_step(_, step, _) { asks_for(call, step, old @performance.sheet) }
+
+  // An abort or a hold is taken however old it is.
+  claim if call is :abort(none) | :hold { Daemon.take_step called }
+  claim if call is :abort(some(name))
+      and (old @performance.sheet.cues).any(cue => cue.name == name) {
+    Daemon.take_step called
+  }
+
   now = @performance.now()
   if call is :go(_) | :again(_, _) and now - sent_at > max_call_age {
     return "that call was held up too long on its way, so call it afresh if you still want it"
   }
 
   @take_step(step_for(call, @performance) else return "there's no such cue", now)
+}
+
+spec fn asks_for(call: Call, step: Step, sheet: Sheet) -> Bool {
+  name = sheet.cues.get(step.place() else -1)?.name
+  match call {
+    :go(cue) => step is :called(_) | :fired(_, :go) and name == cue
+    :again(cue, after_take) =>
+      step is :fired(_, :again(latest)) and latest == after_take and name == cue
+    :skip(cue) => step is :skipped(_) and name == cue
+    :abort(some(cue)) => step is :aborted(_) and name == cue
+    :abort(none) => step is :aborted(none)
+    :hold => step is :held
+    :resume => step is :resumed
+  }
 }
 
 fn step_for(call: Call, performance: Performance) -> Step? {

@@ -1,7 +1,7 @@
 import net
 import sim
 import tasks
-import server/scenarios { main_host, set_disk_fault, wait }
+import server/scenarios { main_host, set_disk_fault, wait, write_file }
 import ./link { Link }
 import ./theater { call, commands_run, start_daemon, state_of, with_theater }
 
@@ -141,6 +141,38 @@ test "a Go that was held up is refused, and an abort never is" {
     })
 
     expect commands_run() == ""
+  })
+}
+
+test "a Go or a repeat may be held up for 2 s, and no longer" {
+  (late_call, command) = each((Call.go("2"), "lightning"), (Call.again("4", 1), "blackout"))
+  (delay, is_obeyed) = each((1900ms, true), (2100ms, false))
+  with_theater(() => {
+    _ = start_daemon()
+    expect call("go night 4") == "ok"
+    main_host().run_function(() => {
+      var link = connect()
+      request = link.stamped(late_call)
+      wait(delay)
+      link.ask(request) catch e { expect e.message.contains("held up too long") }
+    })
+
+    wait(1s)
+    expect commands_run() == if is_obeyed { "blackout {command}" } else { "blackout" }
+  })
+}
+
+test "a daemon that stalls may fire a cue up to 1 s late, and after that it waits" {
+  (stall, expected) = each((2800ms, "thunder flash"), (3200ms, "thunder"))
+  with_theater(() => {
+    write_file("prompt.cues", "cue 1\nrun thunder\ncue 2\nwith 1\ndelay 2s\nrun flash")
+    daemon = start_daemon("serve night prompt.cues")
+    expect call("go night 1") == "ok"
+    daemon.signal(:stop)
+    wait(stall)
+    daemon.signal(:cont)
+    wait(1m)
+    expect commands_run() == expected
   })
 }
 

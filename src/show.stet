@@ -141,7 +141,7 @@ pub fn Show.go_step(self, place: Size) -> Step {
 }
 
 // How far past its time a cue is, if it's counting down and the show isn't on hold.
-spec fn Show.lateness(self, place: Size, now: Duration) -> Duration? {
+pub spec fn Show.lateness(self, place: Size, now: Duration) -> Duration? {
   if @held_since is none and @slots.get(place)?.phase is some(:counting(due)) {
     now - @time_held - due
   } else {
