@@ -64,6 +64,26 @@ test "an effect and a cleanup are each stopped at their limit" {
   })
 }
 
+// The next SIGTERM, SIGCONT and SIGKILL do nothing, as to a process that's stuck in a driver.
+fn ignore_one_stop() {
+  for _ in 0..3 { Exec.signal.answer_next(:done) }
+}
+
+test "an effect that can't be killed is uncertain, and its cleanup still runs" {
+  with_effects(() => {
+    ignore_one_stop()
+    expect outcome_of(order("hang", "tidy", limit: each(none, some(2s)))) == :lost
+    expect read_file("night/takes/1-1.log") == "tidy\n"
+  })
+}
+
+test "a cleanup that can't be killed isn't reported as stopped" {
+  with_effects(() => {
+    ignore_one_stop()
+    expect outcome_of(order(none, "hang")) == :stopped(:abort, :unknown)
+  })
+}
+
 test "a keeper can run just the cleanup" {
   with_effects(() => {
     expect outcome_of(order(none, "tidy")) == :stopped(:abort, :code(0))

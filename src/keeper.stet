@@ -131,10 +131,16 @@ fn supervise(
     :limit
   }
 
-  if exec.stop(child, :term, order.grace) is :timed_out { :lost } else { :stopped(reason, none) }
+  if stop(child, order) { :stopped(reason, none) } else { :lost }
 }
 
-// Stops whatever an effect that has ended left to the keeper. If that fails, it hasn't surely
+// Returns whether the command has surely ended, with all that it started.
+fn stop(child: exec.Child, order: Order) -> Bool {
+  end = exec.stop(child, :term, order.grace)
+  stop_strays(shell.exit_of(end), order) is not :unknown
+}
+
+// Stops whatever a command that has ended left to the keeper. If that fails, it hasn't surely
 // ended.
 fn stop_strays(exit: Exit, order: Order) -> Exit {
   if Exec.adopted() is :ok(strays) and not strays.is_empty() {
@@ -146,11 +152,13 @@ fn stop_strays(exit: Exit, order: Order) -> Exit {
 
 // A second abort doesn't interrupt the cleanup, since it may only be a nervous double press.
 fn clean_up(order: Order, edit log: OutputLog) -> Exit? {
-  child = shell.start(try order.cleanup, order.setting) catch shell.NotStarted(e) { return e.exit }
+  child = shell.start(try order.cleanup, order.setting) catch shell.NotStarted(e) {
+    return stop_strays(e.exit, order)
+  }
+
   log.record_while(child, () => {
     end = tasks.limit_waits(order.cleanup_limit, () => exec.wait_for_end(child))
-    if end is not :timed_out { return shell.exit_of(end) }
-    _ = exec.stop(child, :term, order.grace)
-    Exit.too_long
+    if end is not :timed_out { return stop_strays(shell.exit_of(end), order) }
+    if stop(child, order) { Exit.too_long } else { Exit.unknown }
   })
 }

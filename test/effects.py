@@ -92,3 +92,28 @@ cue 2
     stage.call("go", "2")
     until(lambda: stage.shows("2", "killed by signal 9") or stage.shows("2", "UNCERTAIN"))
     assert not is_running(stage.pid_in("at_once"))
+
+# Nor has one that's reported as aborted, or its cleanup, if the tracker is killed during the abort.
+with running("untracked_abort", """
+guard 0s
+grace 200ms
+cue 1
+  run trap "kill -KILL $PPID" TERM; setsid sh -c 'trap "" TERM; echo $$ > stray; exec sleep 50' & wait
+cue 2
+  run echo $$ > tidy; sleep 50
+  cleanup setsid sh -c 'echo $$ > cleaner; exec sleep 50' & echo started; wait
+""") as stage:
+    stage.call("go", "1")
+    stray = stage.pid_in("stray")
+    stage.call("abort", "1")
+    until(lambda: stage.shows("1", "aborted"))
+    assert not is_running(stray)
+
+    stage.call("go", "2")
+    stage.pid_in("tidy")
+    stage.call("abort", "2")
+    cleaner = stage.pid_in("cleaner")
+    until(lambda: "started" in stage.words("night/takes/2-1.log"))
+    os.kill(parent_of(parent_of(cleaner)), signal.SIGKILL)
+    until(lambda: stage.shows("2", "aborted, cleanup killed by signal 9"))
+    assert not is_running(cleaner)
