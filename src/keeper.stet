@@ -69,6 +69,10 @@ fn Line.wait_for_abort(edit self) -> Bool {
 }
 
 pub fn run(files: TakeFiles, order: Order) {
+  claim never uses shell.start except [carry_out]
+  claim carry_out.calls.size <= 1
+  claim before carry_out(given, _, _, _) { given == order }
+
   :stream(listener) = Sockets.inherited(0)
     else fail Failure { message: "only the daemon starts a keeper" }
 
@@ -94,6 +98,26 @@ fn carry_out(
   edit line: Line,
   signals: sockets.SignalQueue,
 ) -> Outcome {
+  // The effect is started at most once, and nothing else is but its cleanup.
+  claim shell.start.calls.size <= 2
+  claim before shell.start(command, setting) {
+    setting == order.setting
+      and (command == order.cleanup or (command == order.command and shell.start never called))
+  }
+
+  // An effect that was stopped is cleaned up, once, even if it couldn't be killed. One that ended
+  // by itself isn't.
+  claim clean_up.calls.size <= 1
+  claim if result is :stopped(_, _) { clean_up called }
+  claim after supervise(_, _, _, _) returned outcome {
+    (clean_up called) == (outcome is not :ran(_))
+  }
+
+  claim if supervise returned :lost | :ran(:unknown) { result is :lost }
+
+  // Only a command that was seen to exit with 0 is a success, and so sets off what comes after it.
+  claim if result is :ran(:code(0)) { supervise returned :ran(:code(0)) }
+
   var log = OutputLog.open(files.log())
   command = order.command else return :stopped(:abort, clean_up(order, edit log))
   child = shell.start(command, order.setting) catch shell.NotStarted(e) {
@@ -114,6 +138,12 @@ fn supervise(
   edit line: Line,
   signals: sockets.SignalQueue,
 ) -> Outcome {
+  // It only counts as stopped if it was seen to end, and as having run if it ended by itself.
+  claim if result is :stopped(_, _) { exec.stop returned :exited(_) | :killed(_) }
+  claim if result is :ran(_) { exec.stop never called } else { exec.stop called }
+  claim if result is :ran(:code(code)) { exec.wait_for_end returned :exited(code) }
+  claim if result is :stopped(_, _) | :ran(:code(_) | :signal(_)) { exec.stop_adopted never failed }
+
   (is_aborted, end, signal, _) = tasks.race(
     () => line.wait_for_abort(),
     () => exec.wait_for_end(child),
@@ -152,6 +182,9 @@ fn stop_strays(exit: Exit, order: Order) -> Exit {
 
 // A second abort doesn't interrupt the cleanup, since it may only be a nervous double press.
 fn clean_up(order: Order, edit log: OutputLog) -> Exit? {
+  claim shell.start.calls.size == if order.cleanup is none { 0 } else { 1 }
+  claim before shell.start(command, _) { command == order.cleanup }
+
   child = shell.start(try order.cleanup, order.setting) catch shell.NotStarted(e) {
     return stop_strays(e.exit, order)
   }
