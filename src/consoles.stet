@@ -43,6 +43,8 @@ pub fn Consoles.listen(socket: Path) -> Consoles {
 pub fn Consoles.wait(edit self) { @lines.wait_and_accept([@listener.id()]) }
 
 pub fn Consoles.take_requests(edit self) -> List<(Caller, Request)> {
+  claim never uses conns.Conns.add except [Consoles.admit]
+
   var requests = List<(Caller, Request)>()
   while @lines.next() is some(event) {
     match take event {
@@ -64,6 +66,8 @@ pub fn Consoles.take_requests(edit self) -> List<(Caller, Request)> {
 }
 
 fn Consoles.admit(edit self, take line: net.Conn) {
+  claim before conns.Conns.add(_, _, _) { control.console_process returned some(_) }
+
   process = control.console_process(line) else return
   @count += 1
   id = ConsoleId(@count)

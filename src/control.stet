@@ -30,16 +30,30 @@ pub fn Control.grant(edit self, caller: Caller, is_takeover: Bool) -> Bool {
 }
 
 pub fn Control.release(edit self, id: ConsoleId) {
+  // A watcher that leaves doesn't take her control with it.
+  claim @holder == if old @holder is some(holder) and holder.id != id { some(holder) } else { none }
+
   if @holder?.id == id { @holder = none }
 }
 
 // The process at the other end, if the kernel says that it belongs to this user.
 pub fn own_process(line: net.Conn) -> Int? {
+  claim if result is some(process) {
+    last Sockets.peer_credentials returned :known(peer)
+      and last Process.user returned user
+      and peer.user == user
+      and peer.process == process
+  }
+
   :known(peer) = Sockets.peer_credentials(line) else return none
   if peer.user == Process.user() { peer.process } else { none }
 }
 
 // Effects run as the same user, but they carry the daemon's mark, and mustn't call cues.
 pub fn console_process(line: net.Conn) -> Int? {
+  claim if result is not none {
+    Descendants.caller returned :unmarked and own_process returned result
+  }
+
   if Descendants.caller(line) is :unmarked { own_process(line) } else { none }
 }

@@ -147,6 +147,14 @@ fn Daemon.handle(edit self, caller: Caller, request: Request) -> Text? {
     Daemon.take_step never called
   }
 
+  // And it only loses control to a caller that asks to take it over.
+  claim if request is not :take_control(_)
+      or (request is :take_control(false)
+        and old @consoles.control.holder is some(other)
+        and other.id != caller.id) {
+    @consoles.control.holder == old @consoles.control.holder
+  }
+
   holder = @consoles.control.holder
   match request {
     :call(call, sent_at) => if @consoles.control.obeys(caller.id) { return @obey(call, sent_at) }

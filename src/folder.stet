@@ -13,6 +13,14 @@ pub type Folder { pub readonly path: Path }
 
 // The journal holds commands that the daemon will run, so nobody else may be able to replace it.
 pub fn Folder.open(path: Path) -> Folder {
+  claim if succeeds {
+    last file_details.metadata returned some(details)
+      and last Process.user returned user
+      and details.user == user
+      and (details.mode & 0o020) == 0
+      and (details.mode & 0o002) == 0
+  }
+
   details = file_details.metadata(path, true) else fail io.error(path, :missing)
   if details.user != Process.user() or (details.mode & 0o022) != 0 {
     fail Failure { message: "{path.display()} has to be yours, and writable only by you" }
