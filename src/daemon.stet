@@ -54,6 +54,10 @@ pub fn serve(path: Path, mode: Mode, script: Script?) {
   claim never uses Daemon.take_step except [Daemon.obey, Daemon.follow_clock]
   claim never uses Daemon.obey except [Daemon.handle]
 
+  // It never runs a rehearsal as a performance, or a performance as a rehearsal.
+  claim before opening.begin(given, _) { given == mode }
+  claim before opening.take_up(_, given, _) { given == mode }
+
   // An abort may have been journaled just before the crash, and never sent.
   claim before Daemon.run_round(_) {
     after recovery.catch_up(_, _, _) returned _ { Daemon.deliver_aborts called }
@@ -310,15 +314,39 @@ fn Daemon.deliver_aborts(edit self) {
 }
 
 fn Daemon.fire(edit self, place: Size) {
+  // One keeper is started, and it's given that cue's own command.
+  claim Effects.launch.calls.size == 1
+  claim before Effects.launch(_, launched, _, order) {
+    launched == place
+      and is_order_for(order, old @performance, place)
+      and order.command == (old @performance).show.slots[place].cue.command
+  }
+
   @launch(place, @performance.show.slots[place].cue.command) catch e {
     @note_end_now(place, Outcome.of(e.exit))
   }
 }
 
 fn Daemon.clean_up(edit self, place: Size) {
-  claim before Effects.launch(_, _, _, order) { order.command is none }
+  claim Effects.launch.calls.size == 1
+  claim before Effects.launch(_, launched, _, order) {
+    launched == place and is_order_for(order, old @performance, place) and order.command is none
+  }
 
   @launch(place, none) catch e { @note_end_now(place, :stopped(:abort, e.exit)) }
+}
+
+// The order has the cue's own cleanup and limits. In a rehearsal, it has nothing but the stand-in.
+spec fn is_order_for(order: Order, performance: Performance, place: Size) -> Bool {
+  cue = performance.sheet.cues.get(place) else return false
+  order.cleanup == cue.cleanup
+    and order.limit == cue.limit
+    and order.grace == performance.sheet.grace
+    and order.cleanup_limit == performance.sheet.cleanup_limit
+    and if performance.opening.mode is :rehearsal {
+      order.cleanup is none
+        and (order.command is none or order.command == (cue.stand_in else "true"))
+    }
 }
 
 fn Daemon.launch(edit self, place: Size, command: Text?) {

@@ -61,7 +61,9 @@ pub fn open(path: Path) -> (Journal, List<Entry>) {
 // The entries are on the disk when this returns. After a failure, it can be called again.
 pub fn Journal.append(edit self, entries: [Entry]) fails io.Error {
   claim if succeeds { io.Appender.sync returned _ }
-  claim before io.Appender.sync(_) { io.Appender.add returned _ }
+  claim before io.Appender.sync(_) {
+    last io.Appender.add(_, line) returned _ and line == encode(entries).bytes
+  }
 
   if @is_torn { @file.cut_to(@size) }
   @is_torn = true

@@ -101,6 +101,8 @@ fn print_report(directory: cli.File) {
 }
 
 fn run(command: Command) {
+  claim before daemon.serve(_, mode, _) { (mode is :rehearsal) == (command is :rehearse(_, _, _)) }
+
   match command {
     :check(file) => check(file)
     :serve(directory, file, start) =>

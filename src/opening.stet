@@ -8,6 +8,8 @@ import ./timebase { Timebase }
 pub data Script { source: Text, sheet: Sheet, folder: Text, first_cue: Text? }
 
 pub fn begin(mode: Mode, script: Script?) -> Performance {
+  claim if succeeds { result.opening.mode == mode }
+
   given = script else fail Failure { message: "a new {mode.name} needs a cue sheet" }
   opening = Opening { mode, source: given.source, folder: given.folder, timebase: Timebase.start() }
   var performance = Performance.open(Entry { at: 0s, wall: Clock.now(), event: :opened(opening) })
@@ -21,6 +23,8 @@ pub fn begin(mode: Mode, script: Script?) -> Performance {
 
 // The command line that began a performance picks it up too, so `first_cue` is ignored here.
 pub fn take_up(entries: [Entry], mode: Mode, script: Script?) -> Performance {
+  claim if succeeds { result.opening.mode == mode and result.entries == entries }
+
   performance = Performance.replay(entries)
   if performance.opening.mode != mode {
     fail Failure { message: "that folder holds a {performance.opening.mode.name}, so use another" }

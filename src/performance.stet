@@ -41,6 +41,10 @@ pub type Performance {
   pub readonly timebase: Timebase,
   pub readonly entries: List<Entry>,
 }
+  // A cue has the same place in the show as in the sheet.
+  claim @show.slots.size == @sheet.cues.size
+  claim every place, slot in @show.slots { slot.cue == @sheet.cues[place] }
+
   // In all of a performance's entries, a cue fires at most once without a deliberate repeat.
   claim every place, slot in @show.slots {
     @entries.count(entry => entry.is_first_firing_of(place)) == min(slot.takes, 1)
