@@ -119,7 +119,9 @@ fn Daemon.run_round(edit self) {
   }
 
   @follow_clock()
-  if @saved < @performance.entries.size { _ = @save([]) }
+
+  // After a failure this writes even if nothing is owed, to find out when the disk has recovered.
+  if @saved < @performance.entries.size or @journal_trouble is not none { _ = @save([]) }
   @consoles.publish(@performance.entries, @journal_trouble)
   @effects.reap()
 }

@@ -1,7 +1,7 @@
 import net
 import sim
 import tasks
-import server/scenarios { main_host, set_disk_fault, wait, write_file }
+import server/scenarios { main_host, power_loss, run_command, set_disk_fault, wait, write_file }
 import ./link { Link }
 import ./theater { call, commands_run, start_daemon, state_of, with_theater }
 
@@ -68,6 +68,40 @@ test "while the journal can't be written, nothing fires, but an abort gets throu
     set_disk_fault(:ok)
     wait(1s)
     expect call("go night 4") == "ok"
+  })
+}
+
+test "a hold, a skip and an abort that couldn't be journaled are written once the disk recovers" {
+  with_theater(() => {
+    daemon = start_daemon()
+    expect call("go night 1") == "ok"
+    wait(1s)
+    set_disk_fault(each(:full, :error))
+    expect [call("hold night"), call("skip night 4"), call("abort night 2")] == ["ok", "ok", "ok"]
+    expect run_command("status night").stdout.contains("WARNING: nothing can fire")
+
+    set_disk_fault(:ok)
+    wait(200ms)
+    expect not run_command("status night").stdout.contains("WARNING")
+    power_loss()
+    expect start_daemon().stdout().contains("ON HOLD")
+    expect [state_of("2"), state_of("4")] == ["aborted before it fired", "skipped"]
+  })
+}
+
+test "a Go that couldn't be journaled is forgotten, and doesn't begin a countdown" {
+  with_theater(() => {
+    write_file("slow.cues", "cue 1\ndelay 2s\nlate 1h\nrun curtain")
+    daemon = start_daemon("serve night slow.cues")
+    set_disk_fault(each(:full, :error))
+    expect call("go night 1").contains("the journal can't be written")
+    set_disk_fault(:ok)
+    wait(5s)
+    expect not run_command("status night").stdout.contains("WARNING")
+    daemon.signal(:kill)
+    _ = start_daemon("serve night")
+    wait(5s)
+    expect commands_run() == ""
   })
 }
 
