@@ -36,9 +36,12 @@ pub fn Folder.create(path: Path) -> Folder {
     fail Failure { message: "a folder with such a long name has to be given by its absolute path" }
   }
 
-  io.make_private_folders(path)
+  // Once there's a journal, the folders have been synced. To sync them again would keep a daemon
+  // from restarting on a failing disk, and so from taking an abort.
+  is_new = not (io.exists(journal_in(path)) and io.exists("{path}/takes"))
+  if is_new { io.make_private_folders(path) }
   folder = Folder.open(path)
-  io.make_private_folders("{folder.path}/takes")
+  if is_new { io.make_private_folders("{folder.path}/takes") }
   folder
 }
 

@@ -1,5 +1,6 @@
 import server/scenarios {
-  HostProcess, main_host, move_clock, power_loss, read_file, start_command, wait, write_file,
+  HostProcess, main_host, move_clock, power_loss, read_file, set_disk_fault, start_command, wait,
+  write_file,
 }
 import ./journal
 import ./samples
@@ -92,6 +93,20 @@ test "an abort that was journaled just before a crash still reaches its effect" 
     daemon.signal(:kill)
     journal_only(:aborted(each(none, some(2))))
     _ = start_daemon()
+    wait(2s)
+    expect state_of("3") == "aborted, cleanup done" and commands_run() == "rain dry"
+  })
+}
+
+test "a daemon that restarts on a failing disk still takes an abort" {
+  with_theater(() => {
+    daemon = start_daemon()
+    expect call("go night 3") == "ok"
+    wait(1s)
+    daemon.signal(:kill)
+    set_disk_fault(each(:full, :error))
+    expect start_daemon().stdout().contains("the journal can't be written")
+    expect call("abort night") == "ok"
     wait(2s)
     expect state_of("3") == "aborted, cleanup done" and commands_run() == "rain dry"
   })
