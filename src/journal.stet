@@ -8,8 +8,9 @@ import ./performance { Entry }
 
 pub type Journal {
   file: io.Appender,
-  size: Size,     // of the whole lines
-  is_torn: Bool,  // whether anything may follow them
+  size: Size,               // of the whole lines
+  is_torn: Bool,            // whether anything may follow them
+  is_synced: Bool = false,  // whether they're known to be on the disk
 }
 
 // `size` counts the bytes that hold the entries, and leaves out a torn end.
@@ -60,13 +61,21 @@ pub fn open(path: Path) -> (Journal, List<Entry>) {
 
 // The entries are on the disk when this returns. After a failure, it can be called again.
 pub fn Journal.append(edit self, entries: [Entry]) fails io.Error {
-  claim if succeeds { io.Appender.sync returned _ }
-  claim before io.Appender.sync(_) {
-    last io.Appender.add(_, line) returned _ and line == encode(entries).bytes
+  claim if succeeds {
+    io.Appender.add(_, encode(entries).bytes) returned _
+      and after io.Appender.add(_, _) returned _ { io.Appender.sync returned _ }
   }
 
   if @is_torn { @file.cut_to(@size) }
   @is_torn = true
+
+  // The last daemon may have died before it synced its last line. If another were added to that, a
+  // power cut could tear the earlier one.
+  if not @is_synced {
+    @file.sync()
+    @is_synced = true
+  }
+
   @file.add(encode(entries))
   @file.sync()
   (@size, @is_torn) = (@file.size, false)

@@ -70,6 +70,20 @@ test "a write that has returned outlasts a power cut" {
   expect entries == [opening(), entry(:held)] or (entries == [opening()] and not was_saved)
 }
 
+// The last daemon was killed after it wrote a line, and before it synced it.
+test "a power cut just after a crash doesn't leave a journal that's refused" {
+  write([opening()])
+  long_write = List.filled(100, entry(:skipped(0)))
+  var unsynced = io.open_appender("journal")
+  unsynced.add(encode(long_write))
+  _ = take unsynced
+
+  Disk.power_loss_after = each(0..4)
+  write([entry(:held)]) catch _ {}
+  Disk.restart(each(0..40))
+  expect ([opening()] + long_write + [entry(:held)]).starts_with(read("journal"))
+}
+
 test "a write that failed leaves nothing, and the next one works" {
   var (journal, _) = open("journal")
   journal.append([opening()])

@@ -237,3 +237,35 @@ test "whatever fails, and whenever, nothing fires twice or unrecorded" {
     }
   })
 }
+
+fn restart_if_down(edit daemon: HostProcess) {
+  if daemon.exit_code() is not none { daemon = start_command("serve night") }
+  wait(35s)  // A cleanup that hangs has 30 s.
+}
+
+test "whatever fails during an abort, it's either carried out or left for her to repeat" {
+  with_theater(() => {
+    var daemon = start_daemon()
+    expect call("go night 3") == "ok"
+    wait(1s)
+    simulate(() => {
+      _ = call("abort night 3")
+      wait(2s)
+      restart_if_down(edit daemon)
+    })
+
+    restart_if_down(edit daemon)
+    expect state_of("3") is not "aborting" | "cleaning up"
+    if not state_of("3").starts_with("aborted") {
+      expect call("abort night 3") == "ok"
+      wait(3s)
+    }
+
+    // A SIGTERM to the whole machine may reach the keeper before the abort does.
+    state = state_of("3")
+    (stop, cleanup) = state.cut_text(", cleanup ")
+    expect stop is "aborted" | "stopped by a signal" and cleanup is not none
+    expect commands_run().count("rain") == 1
+    if cleanup == "done" { expect commands_run().ends_with("dry") }
+  })
+}
