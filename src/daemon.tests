@@ -1,8 +1,10 @@
 import net
 import sim
+import system
 import tasks
 import server/scenarios { main_host, power_loss, run_command, set_disk_fault, wait, write_file }
 import ./link { Link }
+import ./samples
 import ./theater { call, commands_run, start_daemon, state_of, with_theater }
 
 with scenarios
@@ -21,6 +23,48 @@ test "thunder rolls, lightning follows, and the rain is aborted and cleaned up" 
     wait(2s)
     expect state_of("3") == "aborted, cleanup done"
     expect commands_run() == "thunder lightning rain dry"
+  })
+}
+
+test "a follow-on serves its whole delay after its leader's real end" {
+  with_theater(() => {
+    write_file("echo.cues", "cue 1\nrun thunder\ncue 2\nafter 1\ndelay 2s\nrun echo")
+    _ = start_daemon("serve night echo.cues")
+    expect call("go night 1") == "ok"
+    wait(11900ms)
+    expect commands_run() == "thunder"
+    wait(200ms)
+    expect commands_run() == "thunder echo"
+  })
+}
+
+test "an aborted effect is asked to stop, and only killed once its grace is over" {
+  with_theater(() => {
+    write_file("storm.cues", "grace 5s\n{samples.storm}")
+    _ = start_daemon()
+    expect call("go night 3") == "ok"
+    wait(1s)
+    expect call("abort night 3") == "ok"
+    wait(4800ms)
+    expect Exec.signals.first() == :term and state_of("3") == "aborting"
+    wait(400ms)
+    expect state_of("3") == "aborted, cleanup done"
+  })
+}
+
+test "a keeper that may have started leaves its cue uncertain, and one that didn't is a failure" {
+  (error, state) = each(
+    (system.FsError.other, "UNCERTAIN"),
+    (system.FsError.busy, "UNCERTAIN"),
+    (system.FsError.denied, "didn't start"),
+  )
+  with_theater(() => {
+    _ = start_daemon()
+    Exec.spawn.answer_next(:failed(error))
+    expect call("go night 1") == "ok"
+    wait(1m)
+    expect state_of("1").starts_with(state) and state_of("2") == "WAITING: its leader is in doubt"
+    expect call("go night 1").ends_with("already fired") and commands_run() == ""
   })
 }
 

@@ -1,3 +1,4 @@
+import exec { Script }
 import server/scenarios {
   HostProcess, main_host, move_clock, power_loss, read_file, set_disk_fault, start_command, wait,
   write_file,
@@ -154,6 +155,48 @@ test "aborting an uncertain cue runs its cleanup" {
   })
 }
 
+test "an earlier take's ending isn't taken for that of a repeat" {
+  with_theater(() => {
+    _ = start_daemon()
+    expect call("go night 1") == "ok"
+    wait(15s)
+    expect state_of("1") == "done" and call("again night 1 --after-take 1") == "ok"
+    wait(1s)
+    reboot()
+    _ = start_daemon()
+    expect state_of("1") == "UNCERTAIN (take 2)"
+  })
+}
+
+test "a cleanup that's cut short leaves its cue uncertain, and a new abort runs it again" {
+  with_theater(() => {
+    Exec.register("/bin/sh", Script { code: 1 }, ["jam"])
+    Exec.register("/bin/sh", Script { steps: [:sleep(5s)] }, ["unjam"])
+    write_file("jam.cues", samples.storm.replace("run rain", "run jam").replace("dry", "unjam"))
+    _ = start_daemon("serve night jam.cues")
+    expect call("go night 3") == "ok"
+    wait(1s)
+    expect call("abort night 3") == "ok"
+    wait(1s)
+    expect state_of("3") == "cleaning up"
+    reboot()
+    _ = start_daemon("serve night")
+    expect state_of("3") == "UNCERTAIN" and call("abort night") == "ok"
+    wait(6s)
+    expect state_of("3") == "aborted, cleanup done" and commands_run() == "jam unjam unjam"
+  })
+}
+
+test "a keeper that can't be reached isn't taken for one that's gone" {
+  with_theater(() => {
+    crash_mid_scene()
+    Net.connect.answer_next(:timed_out)
+    expect call("serve night") == "standby: night/takes/1-1.sock can't be reached"
+    _ = start_daemon()
+    expect state_of("1").starts_with("running")
+  })
+}
+
 test "after a reboot a countdown goes on by the date, unless that has gone backward" {
   with_theater(() => {
     write_file("slow.cues", "cue 1\ndelay 5m\nlate 1h\nrun curtain")
@@ -209,6 +252,14 @@ test "a journal that has lost a firing isn't trusted" {
     write_file("night/standby.journal", each("", saved.replace("fired", "fyred")))
     expect call("serve night storm.cues")
       == "standby: the journal has lost its record of cue 1 firing"
+  })
+}
+
+test "any one file of a take shows that the journal has lost it" {
+  with_theater(() => {
+    start_daemon().signal(:kill)
+    write_file("night/takes/4-1.{each("sock", "log", "end")}", "")
+    expect call("serve night") == "standby: the journal has lost its record of cue 4 firing"
   })
 }
 

@@ -67,6 +67,16 @@ with running("stubborn", sheet) as stage, socket.socket(socket.AF_UNIX) as froze
     assert sorted(stage.words("cleaned")) == sorted(STUBBORN)
     assert flood_log.stat().st_size < (1 << 20) + 100
 
+# A keeper has a session of its own, so Ctrl-C or a hangup at the daemon's terminal doesn't reach it.
+with running("apart", "cue 1\nrun echo $$ > pid; sleep 50") as stage:
+    stage.call("go", "1")
+    keeper = parent_of(parent_of(stage.pid_in("pid")))
+    assert os.getsid(keeper) == keeper
+    stage.daemon.terminate()
+    stage.daemon.wait()
+    stage.start()
+    assert stage.shows("1", "running") and is_running(stage.pid_in("pid"))
+
 # SIGTERM to a keeper, as at a shutdown, stops its effect and cleans up.
 with running("shutdown", "cue 1\nrun echo $$ > pid; sleep 50\ncleanup echo yes > cleaned") as stage:
     stage.call("go", "1")

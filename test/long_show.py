@@ -4,7 +4,7 @@ import pathlib
 import socket
 import subprocess
 
-from stage import running, until
+from stage import children_of, running, until
 
 CUES = 2000
 sheet = "cue 0\nrun echo 0 >> fired\n" + "".join(
@@ -20,6 +20,7 @@ with running("long", sheet) as stage, socket.socket(socket.AF_UNIX) as frozen_co
 
     # The daemon has kept no descriptor or zombie for any of them.
     until(lambda: len(list(pathlib.Path(f"/proc/{stage.daemon.pid}/fd").iterdir())) < 30)
+    until(lambda: not children_of(stage.daemon.pid))
 
     stage.crash()
     stage.start(output=subprocess.PIPE)  # Nobody reads it, and the list of cues overfills it.

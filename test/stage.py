@@ -26,6 +26,15 @@ def parent_of(pid):
     return int(pathlib.Path(f"/proc/{pid}/stat").read_text().rsplit(") ", 1)[1].split()[1])
 
 
+def children_of(pid):
+    children = []
+    for entry in pathlib.Path("/proc").glob("[0-9]*"):
+        with contextlib.suppress(FileNotFoundError, ProcessLookupError):
+            if parent_of(entry.name) == pid:
+                children.append(int(entry.name))
+    return children
+
+
 class Stage:
     """A sheet in a folder of its own, where its effects also run."""
 
