@@ -59,6 +59,47 @@ test "control comes back after a crash, and keys that were pressed meanwhile are
   })
 }
 
+test "a console that comes back after a crash doesn't take control from one that has it now" {
+  with_theater(() => {
+    daemon = start_daemon()
+    first = open_console("IN CONTROL")
+    first.signal(:stop)
+    daemon.signal(:kill)
+    _ = start_daemon()
+    second = open_console("IN CONTROL")
+    first.signal(:cont)
+    wait(1s)
+    expect screen_of(first).contains("has control") and screen_of(second).contains("IN CONTROL")
+  })
+}
+
+test "a question that was asked before a crash can't be answered after it" {
+  with_theater(() => {
+    daemon = start_daemon()
+    console = open_console("IN CONTROL")
+    press(console, "g", "Go on 1 Thunder?")
+    daemon.signal(:kill)
+    press(console, "", "NO DAEMON")
+    _ = start_daemon()
+    press(console, "", "IN CONTROL")
+    console.type_text("y")
+    wait(1s)
+    expect commands_run() == ""
+  })
+}
+
+test "a console that's opened to watch doesn't take control, even if nobody has it" {
+  with_theater(() => {
+    _ = start_daemon()
+    watcher = start_command("console night --watch", has_terminal: true)
+    press(watcher, "", "WATCHING")
+    wait(1s)
+    press(watcher, " ", "only watching")
+    _ = open_console("IN CONTROL")
+    expect commands_run() == ""
+  })
+}
+
 test "a console works at any size" {
   with_theater(() => {
     _ = start_daemon()

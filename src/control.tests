@@ -1,7 +1,7 @@
-import server/scenarios { main_host }
+import server/scenarios { main_host, wait }
 import ./folder { Folder }
 import ./link { Link }
-import ./theater { call, commands_run, start_daemon, with_theater }
+import ./theater { call, commands_run, start_daemon, state_of, with_theater }
 
 with scenarios
 
@@ -38,14 +38,49 @@ test "the daemon turns away a caller that is or may be an effect" {
   })
 }
 
-test "a watcher that leaves doesn't free control for the next" {
+test "a daemon that couldn't tell effects from consoles doesn't start" {
+  with_theater(() => {
+    Descendants.mark.answer_next(:failed(:unsupported))
+    expect call("serve night storm.cues").contains("effects couldn't be told from consoles")
+  })
+}
+
+test "a console that leaves before it's heard doesn't get control, but its abort is obeyed" {
+  with_theater(() => {
+    daemon = start_daemon()
+    expect call("go night 1") == "ok"
+    main_host().run_function(() => {
+      var link = Link.connect(Folder.open("night"))
+      daemon.signal(:stop)
+      link.send(:take_control(true))
+      link.send(link.stamped(:abort(none)))
+    })
+
+    wait(100ms)
+    daemon.signal(:cont)
+    wait(1s)
+    expect state_of("1") == "aborted" and call("go night 4") == "ok"
+  })
+}
+
+test "no command gets past the console that has control, and nor does a watcher that leaves" {
   with_theater(() => {
     _ = start_daemon()
     main_host().run_function(() => {
       var holder = Link.connect(Folder.open("night"))
       holder.ask(:take_control(false))
       expect call("status night") == "ok"
-      expect call("go night 1").ends_with("has control")
+      for command in [
+        "go night 1",
+        "again night 1 --after-take 1",
+        "skip night 1",
+        "abort night",
+        "hold night",
+        "resume night",
+      ] {
+        expect call(command).ends_with("has control")
+      }
+
       holder.ask(holder.stamped(:hold))
     })
   })

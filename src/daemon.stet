@@ -338,11 +338,16 @@ fn Daemon.clean_up(edit self, place: Size) {
   @launch(place, none) catch e { @note_end_now(place, :stopped(:abort, e.exit)) }
 }
 
-// The order has the cue's own cleanup and limits. In a rehearsal, it has nothing but the stand-in.
+// The order has the cue's own name, take, cleanup and limits, and the clock that's in use now. In a
+// rehearsal, it has no command but the stand-in.
 spec fn is_order_for(order: Order, performance: Performance, place: Size) -> Bool {
   cue = performance.sheet.cues.get(place) else return false
   order.cleanup == cue.cleanup
     and order.limit == cue.limit
+    and order.timebase == performance.timebase
+    and order.setting.folder == performance.opening.folder
+    and order.setting.cue == cue.name
+    and order.setting.take_number == performance.show.slots[place].takes
     and order.grace == performance.sheet.grace
     and order.cleanup_limit == performance.sheet.cleanup_limit
     and if performance.opening.mode is :rehearsal {

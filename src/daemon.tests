@@ -76,6 +76,7 @@ test "hold, resume, skip and again" {
     expect call("go night 4") == "standby: refused: the show is on hold"
     expect commands_run() == "thunder" and call("resume night") == "ok"
     wait(3s)
+    expect call("again night 2 --after-take {each(0, 2)}").contains("isn't the cue's latest take")
     expect call("again night 2 --after-take 1") == "ok"
     wait(3s)
     expect call("again night 2 --after-take 1").contains("isn't the cue's latest take")

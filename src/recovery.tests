@@ -7,6 +7,7 @@ import ./journal
 import ./samples
 import ./show { Step }
 import ./theater { call, commands_run, start_daemon, state_of, with_theater }
+import ./timebase { Timebase }
 
 with scenarios
 
@@ -213,6 +214,19 @@ test "after a reboot a countdown goes on by the date, unless that has gone backw
     expect commands_run() == ""
     wait(4s)
     expect commands_run() == if is_date_wrong { "" } else { "curtain" }
+  })
+}
+
+test "a date that shows less downtime than the machine has been up isn't believed" {
+  with_theater(() => {
+    wait(10m)
+    main_host().run_function(() => {
+      before = Timebase { boot_id: "an earlier boot", origin: 0s }
+      (by_date, is_believed) = each((-1h, false), (9m, false), (11m, true))
+      restart = before.after_restart(1h, Clock.now() - by_date)
+      expect restart.is_gap_known == is_believed
+      expect (restart.timebase.now() - 1h).seconds() == if is_believed { 660 } else { 600 }
+    })
   })
 }
 

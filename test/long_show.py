@@ -22,6 +22,16 @@ with running("long", sheet) as stage, socket.socket(socket.AF_UNIX) as frozen_co
     until(lambda: len(list(pathlib.Path(f"/proc/{stage.daemon.pid}/fd").iterdir())) < 30)
     until(lambda: not children_of(stage.daemon.pid))
 
+    # Once the console reads again, it hears all that it missed.
+    frozen_console.settimeout(20)
+    ends = 0
+    with frozen_console.makefile() as updates:
+        while ends < CUES:
+            line = updates.readline()
+            assert line, "the console was cut off"
+            ends += line.count('"ended"')
+    assert ends == CUES
+
     stage.crash()
     stage.start(output=subprocess.PIPE)  # Nobody reads it, and the list of cues overfills it.
     assert f"{CUES:,} of {CUES:,} cues fired" in stage.call("report")
