@@ -339,7 +339,7 @@ pub fn Show.apply(edit self, step: Step, now: Duration) fails Refusal {
   claim if step is :held | :resumed { @slots == old @slots }
 
   // Nothing fires during a hold, or before its countdown has ended.
-  claim if succeeds and step is :fired(_, _) { old @held_since is none }
+  claim if succeeds and step is :called(_) | :fired(_, _) { old @held_since is none }
   claim if succeeds and step is :fired(place, :timer) {
     (old self).lateness(place, now) is some(late) and late >= 0s
   }
@@ -351,13 +351,19 @@ pub fn Show.apply(edit self, step: Step, now: Duration) fails Refusal {
     @last_press == old @last_press
   }
 
-  // A Go for a cue that's ready is obeyed, unless there's a hold or it's a double press.
-  claim if step is :fired(place, :go)
+  // A Go for a cue that hasn't fired is obeyed, unless there's a hold or it's a double press.
+  claim if step.place() is some(place)
       and place < @slots.size
-      and (old @slots)[place].phase is :ready | :waiting(_) {
+      and (step is :fired(_, :go) or (step is :called(_) and @slots[place].cue.trigger is :go))
+      and (old @slots)[place].phase is :ready | :waiting(_) | :skipped | :canceled {
     succeeds
       or old @held_since is not none
       or (old @last_press is some(last) and now - last < @guard)
+  }
+
+  // A second Go neither cuts a countdown short nor starts it again.
+  claim if succeeds and step is :called(place) | :fired(place, :go) {
+    place < @slots.size and (old @slots)[place].phase is not :counting(_)
   }
 
   // A countdown begins only at the cue's own trigger, and is for its whole delay.
@@ -405,7 +411,8 @@ pub fn Show.apply(edit self, step: Step, now: Duration) fails Refusal {
       :fired(_, _) => @slots[place].phase is :running and not (old @slots)[place].phase.is_live()
       :overdue(_) => @slots[place].phase == :waiting(:overdue)
       :ended(_, outcome, _) => outcome is :lost or @slots[place].phase == :over(outcome)
-      :skipped(_) => @slots[place].phase is :skipped | :over(:lost)
+      :skipped(_) => @slots[place].phase
+        == if (old @slots)[place].phase is :uncertain { :over(:lost) } else { :skipped }
       else => true
     }
   }
