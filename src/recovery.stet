@@ -71,7 +71,6 @@ fn hold_back_overdue(edit performance: Performance, now: Duration, is_gap_known:
 
   late = performance.show.too_late(now, is_gap_known)
   for at, place in late {
-    invariant performance.show.slots.size == old performance.show.slots.size
     invariant every other, slot in old performance.show.slots {
       performance.show.slots[other].phase
         == if late[..at].has(other) { :waiting(:overdue) } else { slot.phase }

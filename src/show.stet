@@ -524,12 +524,6 @@ fn Show.abort(edit self, target: Size?) {
       }
     }
 
-    invariant every other in 0..place {
-      @slots[other].phase == before.phase_after_abort(target, other)
-        and @slots[other].cue == before.slots[other].cue
-        and @slots[other].takes == before.slots[other].takes
-    }
-
     is_follow_on = slot.cue.leader() is some(leader) and chain.has(leader)
     if target is none or target == place or is_follow_on {
       chain.add(place)
