@@ -8,6 +8,9 @@
   the fog machine that it has switched on.
 - **What if an abort can't be journaled?** Here it goes through anyway, and is written once the disk
   takes writes again. So does a hold. Nothing fires until then.
+- **What if the disk hangs, and doesn't fail?** The spec says that every step is journaled first, and
+  also that an abort must get through. Here an abort waits for the journal's write to succeed or fail,
+  so a disk that never answers holds it up.
 
 ## Rules that must always hold
 1. Nothing fires twice unless I deliberately ask, whether the cause is a crash or a double press.
@@ -33,6 +36,8 @@
   finished successfully is never cleaned up, even if it finished just as the abort was sent.
 - A second abort doesn't interrupt or repeat a cleanup. But if a cleanup's own end is lost, the cue
   is uncertain again, and a new abort runs it again.
+- An effect that can't be killed is uncertain, and its cleanup runs anyway. A cleanup that can't be
+  killed shows as "cleanup uncertain".
 - An effect counts as running while any process that it started is. Its first MiB of output is kept,
   in takes/CUE-TAKE.log.
 - A keeper that gets SIGTERM stops its effect and cleans up. One that's killed takes its effect with
@@ -40,11 +45,13 @@
   effect may run on, out of an abort's reach.
 - Stopping the daemon, by any signal, leaves the effects running. To end the night, abort first.
 - While the daemon is running, a cue may fire up to 1 s late whatever its allowance. After a longer
-  stall, the allowance decides. A Go that took over 2 s to reach the daemon is refused.
+  stall, the allowance decides.
+- A Go or a repeat that took over 2 s to reach the daemon is refused. No other call is too old.
 - After a reboot, the downtime is told by the date. If that shows less time than the machine has been
   up, every countdown waits.
 - An abort, a hold or a skip that couldn't be journaled is forgotten if the daemon dies before the
   disk recovers. The consoles show a warning for as long as that's so.
+- The daemon restarts even if the disk is full or its syncs fail, so that I can still abort.
 - A performance keeps the sheet that it began with. The daemon refuses a changed one, and carries on
   with the original if none is named.
 - The daemon refuses a journal that's damaged before its last line, or has lost a firing. To go on,

@@ -92,26 +92,66 @@ A follow-on that's overdue by more than its `late` waits for Go. NOTES.md has th
 
 ## What's proved, and what's tested
 
-Proved, for every sheet and every order of events:
+Each rule in NOTES.md is proved in part, for every sheet and every order of events. The proofs are
+about what the program decides and which calls it makes. What the kernel and the disk then do is only
+tested, and so is the fact that the daemon gets around to each thing promptly.
 
-- A performance's record never has a cue firing twice, except by a repeat that names its latest take.
-  The daemon only starts an effect after a journal write that ends with that firing has returned,
-  and starts at most one effect for it.
-- A Go within the guard time of the last one is refused, whichever cue it's for.
-- Nothing fires during a hold. A countdown begins only at its cue's trigger, is for the whole delay,
-  and doesn't fire before it ends.
-- The cues that are picked to wait after a restart are exactly the countdowns that are past their
-  allowance, or all of them if the downtime isn't known, or none during a hold. Making them wait is
-  only tested.
-- An uncertain cue stays so until a skip, an abort or a repeat, and none of its follow-ons counts
-  down meanwhile.
-- The rules never refuse an abort of everything. It cancels each countdown, and marks each running
-  effect to be stopped.
-- While a console has control, no other caller's call is obeyed.
-- A rehearsal's cues hold no commands but stand-ins.
+**Nothing fires twice.**
+- Proved: A performance's record never has a cue firing twice, except by a repeat that names its
+  latest take. The daemon takes the step that a call asks for, on the cue that it names, and by itself
+  fires only cues whose countdowns have ended. A Go within the guard time of the last one is refused,
+  whichever cue it's for, and so is a Go or a repeat that's stamped over 2 s ago. Each firing starts at
+  most one keeper, which starts the cue's command at most once. The show's rules accept a Go for any
+  cue that hasn't fired and isn't counting down, unless there's a hold or it's a double press.
+- Only tested: that a restarted daemon reads the same record back, or notices that a firing is missing.
 
-Only tested: that the journal reads back after a crash, sorting effects into running, finished and
-uncertain, the clock across holds and reboots, that an abort really kills a hung or flooding effect
-and runs its cleanup, turning away effects that call the daemon, and the sheet, the console, the
-commands and the report. The tests kill the real program at random moments, and cut the power and fail the disk on a
-simulated machine. The check that a caller is the same user isn't tested with a second user.
+**Nothing fires until it's in the journal.**
+- Proved: A keeper is only started for an effect after a write that ends with its firing has been
+  added to the journal and synced.
+- Only tested: the journal's format, torn and failed writes, and writing later what couldn't be
+  written at once.
+
+**A follow-on never fires early or during a hold.**
+- Proved: Nothing fires during a hold, and a hold lasts until a resume. The show's clock stands still
+  for exactly the length of each hold, in any show that's shorter than 1,000 years. A countdown begins
+  at its cue's trigger and no other time, is for the whole delay, and doesn't fire before it ends.
+  After a restart, no countdown is left that's past its allowance, or none at all if the downtime isn't
+  known, unless there's a hold. While the daemon runs, none fires that's later than both its allowance
+  and 1 s.
+- Only tested: reading the clock, carrying it across a reboot, and the time at which a keeper says
+  that its effect ended.
+
+**An uncertain cue waits.**
+- Proved: After a restart, a cue only counts as running if its keeper answered. One whose keeper left
+  no ending is uncertain. It stays so until a skip, an abort or a repeat, and none of its follow-ons
+  counts down meanwhile. A keeper only reports success for a command that it saw exit with 0.
+- Only tested: finding the right keeper and its ending, and passing that to the daemon.
+
+**An abort gets through.**
+- Proved: The rules never refuse an abort, of everything or of one cue. It cancels each countdown and
+  marks each running effect to be stopped, in that cue's whole chain of follow-ons and nowhere else.
+  The daemon queues an abort for the keeper of each marked effect, even if the call is old or the
+  journal's write fails, and again after a restart. A keeper that stops an effect tries its cleanup
+  once. It reports the effect as stopped only if it saw it end, and otherwise as uncertain.
+- Only tested: that the keeper hears the abort, that a hung or flooding effect and all that it started
+  really die, and that the daemon starts the cleanup of a cue that's uncertain or has failed.
+
+**One console has control.**
+- Proved: While a console has control, no other caller's call is obeyed. Another's request only takes
+  control away if it's a takeover. A connection is only admitted if the kernel says that it's from the
+  daemon's user, and not from an effect. A folder is only opened for a show if it's that user's, and
+  its mode lets nobody else write.
+- Only tested: that each request is put down to the console that sent it, that control ends when its
+  own console leaves, and what a console asks for after a crash.
+
+**A rehearsal runs no real commands.**
+- Proved: `rehearse` only begins or picks up a rehearsal. Each keeper is given its own cue's command,
+  cleanup and limits, and in a rehearsal only the stand-in. It starts nothing else.
+- Only tested: that the order reaches the keeper unchanged.
+
+Reading the sheet is only tested, except that each leader is proved to come before its follow-ons. The
+console, the commands' output and the report are only tested.
+
+The scripts in test/ run real effects, and kill the real program at random moments. Power cuts,
+reboots, failing disks, a second user and an effect that can't be killed are only simulated. Suspending
+the machine isn't tested at all.
