@@ -1,6 +1,8 @@
+import json
 import server/scenarios { main_host, wait }
 import ./folder { Folder }
 import ./link { Link }
+import ./protocol { Request }
 import ./theater { call, commands_run, start_daemon, state_of, with_theater }
 
 with scenarios
@@ -45,7 +47,7 @@ test "a daemon that couldn't tell effects from consoles doesn't start" {
   })
 }
 
-test "a console that leaves before it's heard doesn't get control, but its abort is obeyed" {
+test "a console that leaves before it's heard doesn't keep control, and its abort is obeyed" {
   with_theater(() => {
     daemon = start_daemon()
     expect call("go night 1") == "ok"
@@ -59,6 +61,21 @@ test "a console that leaves before it's heard doesn't get control, but its abort
     wait(100ms)
     daemon.signal(:cont)
     wait(1s)
+    expect state_of("1") == "aborted" and call("go night 4") == "ok"
+  })
+}
+
+test "a console that's cut off just after it asks doesn't get control, but its abort is obeyed" {
+  with_theater(() => {
+    _ = start_daemon()
+    expect call("go night 1") == "ok"
+    requests: List<Request> = [:take_control(true), :call(:abort(none), 0s)]
+    main_host().run_function(() => {
+      line = net.connect_at("night/standby.sock")
+      line.add("{requests.map(request => json.encode(request)).join("\n")}\nnonsense\n")
+      wait(1s)
+    })
+
     expect state_of("1") == "aborted" and call("go night 4") == "ok"
   })
 }

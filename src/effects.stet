@@ -33,6 +33,8 @@ pub fn Effects.new() -> Effects {
 
 pub fn Effects.launch(edit self, place: Size, files: TakeFiles, order: Order)
     fails shell.NotStarted {
+  claim exec.start_detached.calls.size <= 1
+
   // The socket is open before the keeper exists. So wherever a crash comes, the next daemon can
   // connect if and only if there's a keeper.
   listener = net.listen_at(files.socket()) catch e {

@@ -90,7 +90,10 @@ pub fn Performance.add(edit self, entry: Entry) fails Failure {
     and @sheet == old @sheet
     and @show.slots.size == old @show.slots.size
 
+  // Each step goes through the show's rules, once and at its own time.
   claim if entry.event is not :step(_) { @show == old @show }
+  claim Show.apply.calls.size <= 1
+  claim if succeeds and entry.event is :step(step) { Show.apply(_, step, entry.at) returned _ }
 
   // An effect's end changes no other cue that has fired, and fires none.
   claim if entry.event is :step(:ended(ended, _, _)) {
