@@ -38,6 +38,16 @@ test "a follow-on serves its whole delay after its leader's real end" {
   })
 }
 
+test "a follow-on that's aborted while its leader runs doesn't fire when that ends" {
+  with_theater(() => {
+    _ = start_daemon()
+    expect [call("go night 1"), call("abort night 3")] == ["ok", "ok"]
+    wait(1m)
+    expect commands_run() == "thunder lightning" and state_of("3") == "aborted before it fired"
+    expect call("go night 3") == "ok"
+  })
+}
+
 test "an aborted effect is asked to stop, and only killed once its grace is over" {
   with_theater(() => {
     write_file("storm.cues", "grace 5s\n{samples.storm}")

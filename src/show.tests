@@ -151,6 +151,18 @@ test "an abort stops a cue and what follows from it, and nothing else" {
   expect show.phases() == [:over(success), :canceled, :ready, :counting(14s)]
 }
 
+test "a repeat sets off an aborted follow-on, but not one that's aborted during that repeat" {
+  var show = thundering()
+  show.apply(:ended(thunder, :lost, 11s), 11s)
+  show.apply(:aborted(none), 12s)
+  show.apply(:fired(thunder, :again(1)), 20s)
+  is_aborted_again = each(false, true)
+  if is_aborted_again { show.apply(:aborted(rain), 21s) }
+  show.apply(:ended(thunder, success, 21s), 21s)
+  expect show.phases()[1..3]
+    == [:counting(22s), if is_aborted_again { :canceled } else { :counting(22s) }]
+}
+
 test "an abort follows the chain past cues that have finished" {
   var show = Show.new(sheet.parse("cue 1\nrun a\ncue 2\nafter 1\nrun b\ncue 3\nafter 2\nrun c"))
   show.go(0, 0s)
