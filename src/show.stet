@@ -460,6 +460,27 @@ pub fn Show.apply(edit self, step: Step, now: Duration) fails Refusal {
     }
   }
 
+  // A follow-on that she aborts before it fires is called off, even if its trigger is still to
+  // come.
+  claim if succeeds and step is :aborted(some(first)) {
+    every place, slot in @slots {
+      if place == first and slot.takes == 0 and slot.cue.trigger is not :go {
+        slot.phase is :canceled | :skipped
+      }
+    }
+  }
+
+  // A cue that's called off stays off, until she calls it or repeats its leader.
+  claim every place, slot in old @slots {
+    if slot.phase is :canceled | :skipped and @slots[place].phase is not :canceled | :skipped {
+      match step {
+        :called(called) | :fired(called, :go) => called == place
+        :fired(leader, :again(_)) => slot.cue.leader() == leader
+        else => false
+      }
+    }
+  }
+
   if @refusal(step, now) is some(reason) { fail reason }
   if step.is_press() { @last_press = now }
   show_time = @show_time(now)
