@@ -30,6 +30,9 @@
 - Skipping a cue leaves its follow-ons with nothing to follow. Skipping an uncertain one settles it,
   and its follow-ons go on waiting.
 - Follow-ons that haven't fired also wait if their leader fails, or is stopped at its limit.
+- Aborting a follow-on that hasn't fired calls it off, even if its trigger is still to come. It stays
+  off until I call it or repeat its leader. Aborting a cue that's waiting for its first Go does nothing
+  to that cue.
 - A repeat sets off only those follow-ons that have never fired and weren't skipped. A cue can't be
   repeated while it's running.
 - Aborting a cue that has failed runs its cleanup, but aborting everything doesn't. One that has

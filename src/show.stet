@@ -182,6 +182,7 @@ spec fn Show.phase_after_abort(self, target: Size?, place: Size) -> Phase? {
   has_cleanup = slot.cue.cleanup is not none
   match slot.phase {
     :counting(_) | :waiting(_) => :canceled
+    :ready if target == place and slot.cue.trigger is not :go => :canceled
     :running => :stopping
     :uncertain if has_cleanup => :cleaning
     :over(:ran(exit)) if has_cleanup and target == place and exit != :code(0) => :cleaning
@@ -373,12 +374,13 @@ pub fn Show.apply(edit self, step: Step, now: Duration) fails Refusal {
     }
   }
 
-  // The trigger does begin it, for each cue that hasn't fired, been skipped or begun already. But
-  // an effect that was aborted sets nothing off.
+  // The trigger does begin it, for each cue that hasn't fired, been called off or begun already.
+  // But an effect that was aborted sets nothing off.
   claim if succeeds {
     every place, slot in old @slots {
       if @triggered_at(place, step, now) is not none
-          and slot.phase is :ready | :waiting(_) | :canceled {
+          and (slot.phase is :ready | :waiting(_)
+            or (slot.phase is :canceled and step is :called(_) | :fired(_, :again(_)))) {
         (@slots[place].phase is :counting(_))
           == not (step is :ended(leader, _, _) and (old @slots)[leader].phase is not :running)
       }
@@ -481,14 +483,22 @@ pub fn Show.apply(edit self, step: Step, now: Duration) fails Refusal {
     }
   }
 
+  // A repeat does bring back the follow-ons that were aborted.
+  claim if succeeds and step is :fired(leader, :again(_)) {
+    every slot in @slots {
+      if slot.cue.leader() == leader { slot.phase is not :canceled }
+    }
+  }
+
   if @refusal(step, now) is some(reason) { fail reason }
   if step.is_press() { @last_press = now }
   show_time = @show_time(now)
   match step {
     :called(place) => @slots[place].count_down(show_time)
-    :fired(place, _) => {
+    :fired(place, cause) => {
       @slots[place].fire(now)
       for edit slot in @slots {
+        if cause is :again(_) and slot.cue.leader() == place { slot.reinstate() }
         if slot.cue.trigger == :start_of(place) { slot.follow(show_time) }
       }
     }
@@ -556,7 +566,8 @@ fn Show.abort(edit self, target: Size?) {
 // A cue that failed long ago is left alone unless it's named, as its cleanup might undo later cues.
 fn Slot.abort(edit self, is_named: Bool) {
   has_failed = @phase is :over(:ran(exit)) and exit is not :code(0)
-  if @phase is :counting(_) | :waiting(_) {
+  awaits_leader = @phase is :ready and @cue.trigger is not :go
+  if @phase is :counting(_) | :waiting(_) or (is_named and awaits_leader) {
     @phase = :canceled
   } else if @phase is :running {
     @phase = :stopping
@@ -573,9 +584,13 @@ fn Slot.count_down(edit self, from: Duration) {
 
 fn Slot.fire(edit self, now: Duration) { (@phase, @takes, @fired_at) = (:running, @takes + 1, now) }
 
-// Its leader has set it off. That does nothing to a cue that has fired, or has been skipped.
+// Its leader has set it off. That does nothing to a cue that has fired, or has been called off.
 fn Slot.follow(edit self, from: Duration) {
-  if @phase is :ready | :waiting(_) | :canceled { @count_down(from) }
+  if @phase is :ready | :waiting(_) { @count_down(from) }
+}
+
+fn Slot.reinstate(edit self) {
+  if @phase is :canceled { @phase = :ready }
 }
 
 fn Slot.doubt_leader(edit self) {
