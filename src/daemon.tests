@@ -2,7 +2,9 @@ import net
 import sim
 import system
 import tasks
-import server/scenarios { main_host, power_loss, run_command, set_disk_fault, wait, write_file }
+import server/scenarios {
+  main_host, power_loss, run_command, set_disk_fault, start_command, wait, write_file,
+}
 import ./link { Link }
 import ./samples
 import ./theater { call, commands_run, start_daemon, state_of, with_theater }
@@ -248,6 +250,18 @@ test "a Go or a repeat may be held up for 2 s, and no longer" {
 
     wait(1s)
     expect commands_run() == if is_obeyed { "blackout {command}" } else { "blackout" }
+  })
+}
+
+test "a `go` command that had to wait for a stalled daemon is refused" {
+  with_theater(() => {
+    daemon = start_daemon()
+    daemon.signal(:stop)
+    command = start_command("go night 1")
+    wait(8s)
+    daemon.signal(:cont)
+    expect command.wait_for_exit(1s) == 1 and command.stderr().contains("held up too long")
+    expect commands_run() == ""
   })
 }
 
