@@ -1,5 +1,5 @@
 import server/scenarios { HostProcess, becomes_true, start_command, wait }
-import ./theater { commands_run, start_daemon, with_theater }
+import ./theater { call, commands_run, start_daemon, with_theater }
 
 with scenarios
 
@@ -97,6 +97,32 @@ test "a console that's opened to watch doesn't take control, even if nobody has 
     press(watcher, " ", "only watching")
     _ = open_console("IN CONTROL")
     expect commands_run() == ""
+  })
+}
+
+// How a Go or a repeat is called, and which process stalls just then.
+type Holdup = command_by_daemon | key_by_daemon | key_by_console
+
+test "wherever a Go or a repeat is held up, it fires within 2 s of her call or not at all" {
+  (words, keys, effect) =
+    each(("go night 4", " ", "blackout"), ("again night 2 --after-take 1", "fy", "lightning"))
+
+  holdup = each(Holdup.all)
+  (stall, is_obeyed) = each((1600ms, true), (2100ms, false), (8s, false))
+  with_theater(() => {
+    daemon = start_daemon()
+    expect [call("skip night 1"), call("go night 2")] == ["ok", "ok"]
+    console = if holdup is :command_by_daemon { none } else { some(open_console("IN CONTROL")) }
+    if console is some(open) { press(open, "\u{1b}[A\u{1b}[A", "> 2") }
+    wait(1s)
+
+    stalled = if holdup is :key_by_console { console else panic("it's open") } else { daemon }
+    stalled.signal(:stop)
+    if console is some(open) { open.type_text(keys) } else { _ = start_command(words) }
+    wait(stall)
+    stalled.signal(:cont)
+    wait(1s)
+    expect commands_run() == if is_obeyed { "lightning {effect}" } else { "lightning" }
   })
 }
 
