@@ -49,7 +49,8 @@
 - Stopping the daemon, by any signal, leaves the effects running. To end the night, abort first.
 - While the daemon is running, a cue may fire up to 1 s late whatever its allowance. After a longer
   stall, the allowance decides.
-- A Go or a repeat that took over 2 s to reach the daemon is refused. No other call is too old.
+- A Go or a repeat that took over 2 s to reach the daemon is refused, even if it was my console that
+  froze. No other call is too old.
 - After a reboot, the downtime is told by the date. If that shows less time than the machine has been
   up, every countdown waits.
 - An abort, a hold or a skip that couldn't be journaled is forgotten if the daemon dies before the

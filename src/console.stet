@@ -8,6 +8,7 @@ import ./folder { Folder }
 import ./link { Link }
 import ./protocol { Request }
 import ./screen
+import ./timebase
 
 // How often the countdowns are redrawn, and how often a missing daemon is looked for.
 const tick = 100ms
@@ -30,7 +31,10 @@ fn Session.run(edit self, window: terminal.Screen) {
   var display = tui.Display.new(tui.Modes { palette: terminal.palette(:output) })
   var keys = tui.InputParser.new(1 << 16)
   if @wants_control { @send(:take_control(false)) }
+  var round_began = timebase.uptime()
   while not tasks.is_canceled() {
+    // If the console has been frozen, a key may have been waiting ever since the last round began.
+    pressed_at = replace(edit round_began, timebase.uptime())
     @desk.shown_standby = @link.performance.show.standby()
     status = if @is_connected { some(@link.status) } else { none }
     frame = screen.draw(window.size(), @desk, @link.performance, status, @link.performance.now())
@@ -58,7 +62,7 @@ fn Session.run(edit self, window: terminal.Screen) {
       if @action_for(event, was_connected and @is_connected) is some(action) {
         match action {
           :quit => return
-          :call(call) => @send(@link.stamped(call))
+          :call(call) => @send(@link.stamped(call, pressed_at))
           :take_control(is_takeover) => @send(:take_control(is_takeover))
         }
       }

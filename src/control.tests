@@ -4,6 +4,7 @@ import ./folder { Folder }
 import ./link { Link }
 import ./protocol { Request }
 import ./theater { call, commands_run, start_daemon, state_of, with_theater }
+import ./timebase { uptime }
 
 with scenarios
 
@@ -55,7 +56,7 @@ test "a console that leaves before it's heard doesn't keep control, and its abor
       var link = Link.connect(Folder.open("night"))
       daemon.signal(:stop)
       link.send(:take_control(true))
-      link.send(link.stamped(:abort(none)))
+      link.send(link.stamped(:abort(none), uptime()))
     })
 
     wait(100ms)
@@ -98,7 +99,7 @@ test "no command gets past the console that has control, and nor does a watcher 
         expect call(command).ends_with("has control")
       }
 
-      holder.ask(holder.stamped(:hold))
+      holder.ask(holder.stamped(:hold, uptime()))
     })
   })
 }

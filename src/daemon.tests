@@ -8,6 +8,7 @@ import server/scenarios {
 import ./link { Link }
 import ./samples
 import ./theater { call, commands_run, start_daemon, state_of, with_theater }
+import ./timebase { uptime }
 
 with scenarios
 
@@ -181,13 +182,13 @@ test "one console has control, until it leaves or another takes over" {
       first.ask(:take_control(false))
       expect second.ask(:take_control(false)) fails _
       expect second.status.in_control is :process(_) and first.status.in_control is :you
-      expect second.ask(second.stamped(:go("1"))) fails _
-      expect second.ask(second.stamped(:abort(none))) fails _
+      expect second.ask(second.stamped(:go("1"), uptime())) fails _
+      expect second.ask(second.stamped(:abort(none), uptime())) fails _
       expect call("go night 1").ends_with("has control")
-      first.ask(first.stamped(:go("4")))
+      first.ask(first.stamped(:go("4"), uptime()))
 
       second.ask(:take_control(true))
-      expect first.ask(first.stamped(:hold)) fails _
+      expect first.ask(first.stamped(:hold, uptime())) fails _
       _ = take second
       wait(1s)
       first.ask(:take_control(false))
@@ -225,7 +226,7 @@ test "a Go that was held up is refused, and an abort never is" {
     _ = start_daemon()
     main_host().run_function(() => {
       var link = connect()
-      (go, abort) = (link.stamped(:go("1")), link.stamped(:abort(none)))
+      (go, abort) = (link.stamped(:go("1"), uptime()), link.stamped(:abort(none), uptime()))
       wait(3s)
       expect link.ask(go) fails _
       link.ask(abort)
@@ -243,7 +244,7 @@ test "a Go or a repeat may be held up for 2 s, and no longer" {
     expect call("go night 4") == "ok"
     main_host().run_function(() => {
       var link = connect()
-      request = link.stamped(late_call)
+      request = link.stamped(late_call, uptime())
       wait(delay)
       link.ask(request) catch e { expect e.message.contains("held up too long") }
     })

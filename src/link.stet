@@ -68,7 +68,10 @@ pub fn Link.send(edit self, request: Request) fails Failure {
 
 pub fn Link.is_answered(self) -> Bool { @status.answered == @sent }
 
-pub fn Link.stamped(self, call: Call) -> Request { :call(call, @performance.now()) }
+// `called_at` is the machine's uptime when she made the call, which may be well before it's sent.
+pub fn Link.stamped(self, call: Call, called_at: Duration) -> Request {
+  :call(call, @performance.timebase.at(called_at))
+}
 
 // Sends a request, and fails unless the daemon carries it out.
 pub fn Link.ask(edit self, request: Request) fails Failure {

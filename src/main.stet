@@ -19,6 +19,7 @@ import ./opening { Script }
 import ./protocol { Call }
 import ./report
 import ./sheet { Sheet }
+import ./timebase
 
 // Fires a stage show's effects from a cue sheet.
 type Command =
@@ -88,9 +89,10 @@ fn status(directory: cli.File) {
 }
 
 fn send(directory: cli.File, call: Call, is_takeover: Bool = false) {
+  called_at = timebase.uptime()
   var link = Link.connect(Folder.open(directory.path()))
   if is_takeover { link.ask(:take_control(true)) }
-  link.ask(link.stamped(call))
+  link.ask(link.stamped(call, called_at))
   Console.print(board.headline(link.performance))
   if link.status.journal_trouble is some(trouble) { Console.print("WARNING: {trouble}") }
 }

@@ -7,7 +7,7 @@ import unix
 // `origin` is the uptime, in the boot that's named, at which the performance's clock read zero.
 pub data Timebase { boot_id: Text, origin: time.Milliseconds }
 
-fn uptime() -> Duration {
+pub fn uptime() -> Duration {
   Duration.from_ms(Process.read_clock(:since_boot) / 1_000_000)
 }
 
@@ -15,7 +15,9 @@ fn boot_id() -> Text { io.read_text("/proc/sys/kernel/random/boot_id").trim() }
 
 pub fn Timebase.start() -> Timebase { Timebase { boot_id: boot_id(), origin: uptime() } }
 
-pub fn Timebase.now(self) -> Duration { uptime() - @origin }
+pub fn Timebase.at(self, machine_uptime: Duration) -> Duration { machine_uptime - @origin }
+
+pub fn Timebase.now(self) -> Duration { @at(uptime()) }
 
 // The clock that a restarted daemon goes on with, and whether it can tell how long it was down.
 pub data Restart { timebase: Timebase, is_gap_known: Bool }
