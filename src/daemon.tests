@@ -280,6 +280,46 @@ test "a daemon that stalls may fire a cue up to 1 s late, and after that it wait
   })
 }
 
+// The next sync, which has to begin within a second, takes this long.
+fn stall_one_sync(stall: Duration) {
+  set_disk_fault(:slow(stall))
+  wait(1s)
+  set_disk_fault(:ok)
+  wait(stall + 1s)
+}
+
+test "a follow-on doesn't start if a slow journal has made it later than it may be" {
+  (allowance, stall, is_started) =
+    each((0s, 900ms, true), (0s, 1100ms, false), (5s, 4900ms, true), (5s, 5100ms, false))
+
+  with_theater(() => {
+    write_file("storm.cues", samples.storm.replace("late 1s", "late {allowance}"))
+    _ = start_daemon()
+    expect call("go night 1") == "ok"
+    wait(1500ms)
+    stall_one_sync(stall)
+    expect commands_run() == if is_started { "thunder lightning" } else { "thunder" }
+    expect state_of("2").starts_with(if is_started { "done" } else { "didn't start" })
+  })
+}
+
+test "a Go doesn't start its cue if a slow journal has held it up for over 2 s" {
+  (stall, is_started) = each((1900ms, true), (2100ms, false), (1m, false))
+  with_theater(() => {
+    _ = start_daemon()
+    command = start_command("go night 1")
+    stall_one_sync(stall)
+    expect (command.exit_code() == 0) == is_started
+    expect commands_run().starts_with("thunder") == is_started
+    if not is_started {
+      expect state_of("2") == "WAITING: its leader is in doubt"
+      expect call("again night 1 --after-take 1") == "ok"
+      wait(1s)
+      expect commands_run() == "thunder"
+    }
+  })
+}
+
 test "a console that sends nonsense is cut off, and the show goes on" {
   with_theater(() => {
     _ = start_daemon()
