@@ -137,6 +137,14 @@ fn Daemon.follow_clock(edit self) {
     }
   }
 
+  // That's still so when the effect starts, however long the journal took.
+  claim before Daemon.fire(_, place) {
+    (after Journal.append(_, _) returned _ { Performance.now called })
+      and last Performance.now returned time
+      and (old @performance.show).lateness(place, time) is some(late)
+      and late <= max((old @performance.show).slots[place].cue.allowance, 1s)
+  }
+
   now = @performance.now()
   if @performance.show.due_step(now, jitter) is some(step) { _ = @take_step(step, now) }
 }
@@ -183,6 +191,13 @@ fn Daemon.obey(edit self, call: Call, sent_at: Duration) -> Text? {
     last Performance.now returned time
       and time == now
       and if step is :called(_) | :fired(_, _) { now - sent_at <= 2s }
+  }
+
+  // Nor does its effect start any later than that, however long the journal took.
+  claim before Daemon.fire(_, _) {
+    (after Journal.append(_, _) returned _ { Performance.now called })
+      and last Performance.now returned time
+      and time - sent_at <= 2s
   }
 
   // A call takes at most one step, which is the one that it asks for.
