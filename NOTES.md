@@ -11,6 +11,10 @@
 - **What if the disk hangs, and doesn't fail?** The spec says that every step is journaled first, and
   also that an abort must get through. Here an abort waits for the journal's write to succeed or fail,
   so a disk that never answers holds it up.
+- **What if the disk is so slow that a firing is late once it's journaled?** Here the effect isn't
+  started if that has made a Go over 2 s old, or a countdown later than both its allowance and 1 s. The
+  cue shows "didn't start", its follow-ons wait, and I can fire it again. The alternative is to start
+  it however late.
 
 ## Rules that must always hold
 1. Nothing fires twice unless I deliberately ask, whether the cause is a crash or a double press.

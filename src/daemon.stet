@@ -129,7 +129,7 @@ fn Daemon.run_round(edit self) {
 fn Daemon.follow_clock(edit self) {
   // Left to itself, the daemon only ends countdowns. It fires none that's later than both its
   // allowance and 1 s.
-  claim before Daemon.take_step(_, step, now) {
+  claim before Daemon.take_step(_, step, now, _) {
     last Performance.now returned time and time == now and match step {
       :fired(place, :timer) => (old @performance.show).lateness(place, now) is some(late)
         and late <= max((old @performance.show).slots[place].cue.allowance, 1s)
@@ -146,7 +146,9 @@ fn Daemon.follow_clock(edit self) {
   }
 
   now = @performance.now()
-  if @performance.show.due_step(now, jitter) is some(step) { _ = @take_step(step, now) }
+  step = @performance.show.due_step(now, jitter) else return
+  place = step.place() else panic("a countdown belongs to a cue")
+  _ = @take_step(step, now, @performance.show.last_chance(place, jitter))
 }
 
 fn Daemon.time_to_sleep(self) -> Duration {
@@ -187,7 +189,7 @@ fn Daemon.handle(edit self, caller: Caller, request: Request) -> Text? {
 
 fn Daemon.obey(edit self, call: Call, sent_at: Duration) -> Text? {
   // No call that's over 2 s old sets a cue off.
-  claim before Daemon.take_step(_, step, now) {
+  claim before Daemon.take_step(_, step, now, _) {
     last Performance.now returned time
       and time == now
       and if step is :called(_) | :fired(_, _) { now - sent_at <= 2s }
@@ -202,7 +204,7 @@ fn Daemon.obey(edit self, call: Call, sent_at: Duration) -> Text? {
 
   // A call takes at most one step, which is the one that it asks for.
   claim Daemon.take_step.calls.size <= 1
-  claim before Daemon.take_step(_, step, _) { asks_for(call, step, old @performance.sheet) }
+  claim before Daemon.take_step(_, step, _, _) { asks_for(call, step, old @performance.sheet) }
 
   // An abort or a hold is taken however old it is.
   claim if call is :abort(none) | :hold { Daemon.take_step called }
@@ -216,7 +218,8 @@ fn Daemon.obey(edit self, call: Call, sent_at: Duration) -> Text? {
     return "that call was held up too long on its way, so call it afresh if you still want it"
   }
 
-  @take_step(step_for(call, @performance) else return "there's no such cue", now)
+  step = step_for(call, @performance) else return "there's no such cue"
+  @take_step(step, now, sent_at + max_call_age)
 }
 
 spec fn asks_for(call: Call, step: Step, sheet: Sheet) -> Bool {
@@ -246,8 +249,9 @@ fn step_for(call: Call, performance: Performance) -> Step? {
   }
 }
 
-// Journals a step and then carries it out, or else returns why it can't be taken.
-fn Daemon.take_step(edit self, step: Step, now: Duration) -> Text? {
+// Journals a step and then carries it out, or else returns why it can't be. A firing that's only
+// in the journal after `start_by` is recorded as one that didn't start.
+fn Daemon.take_step(edit self, step: Step, now: Duration, start_by: Duration) -> Text? {
   // An effect only starts once the journal has taken its firing, and the show has accepted it.
   claim before Daemon.fire(_, place) {
     step.fires(place)
@@ -258,6 +262,11 @@ fn Daemon.take_step(edit self, step: Step, now: Duration) -> Text? {
   }
 
   claim Daemon.fire.calls.size <= 1
+  claim before Daemon.fire(_, _) {
+    (after Journal.append(_, _) returned _ { Performance.now called })
+      and last Performance.now returned time
+      and time <= start_by
+  }
 
   // An abort is taken and passed on, whether or not the journal can be written.
   claim if step is :aborted(target) and (target else -1) < old @performance.show.slots.size {
@@ -270,7 +279,14 @@ fn Daemon.take_step(edit self, step: Step, now: Duration) -> Text? {
 
   if @record(step, now) is some(refusal) { return refusal }
   match step {
-    :fired(place, _) => @fire(place)
+    :fired(place, _) => {
+      if @performance.now() > start_by {
+        @note_end_now(place, :ran(:not_started("the journal was too slow")))
+        return "the journal was too slow, so the cue didn't start. Fire it again if you still want it"
+      }
+
+      @fire(place)
+    }
     :aborted(_) => @deliver_aborts()
     :called(_) | :overdue(_) | :ended(_, _, _) | :skipped(_) | :held | :resumed => {}
   }

@@ -236,6 +236,12 @@ pub fn Show.due_step(self, now: Duration, slack: Duration) -> Step? {
   if is_in_time { :fired(place, :timer) } else { :overdue(place) }
 }
 
+// The latest time at which a cue that's counting down may fire, with `slack` as in `due_step`.
+pub fn Show.last_chance(self, place: Size, slack: Duration) -> Duration {
+  :counting(due) = @slots[place].phase else panic("the cue is counting down")
+  due + max(@slots[place].cue.allowance, slack) + @time_held
+}
+
 // The cues that have to wait after a restart. If it isn't known how long the daemon was down, any
 // countdown may have run out long ago.
 pub fn Show.too_late(self, now: Duration, is_gap_known: Bool) -> List<Size> {
