@@ -320,6 +320,27 @@ test "a Go doesn't start its cue if a slow journal has held it up for over 2 s" 
   })
 }
 
+test "a follow-on serves its whole delay if its leader's end is only heard of after a resume" {
+  with_theater(() => {
+    write_file("echo.cues", "cue 1\nrun thunder\ncue 2\nafter 1\ndelay 5s\nrun echo")
+    _ = start_daemon("serve night echo.cues")
+    expect call("go night 1") == "ok"
+    wait(8s)
+
+    // The hold is from 8 s to 12 s, and the thunder ends in the middle of it.
+    main_host().run_function(() => {
+      var link = connect()
+      for step in [Call.hold, :resume] { link.send(link.stamped(step, uptime())) }
+      stall_one_sync(4s)
+    })
+
+    wait(2500ms)
+    expect commands_run() == "thunder"
+    wait(1s)
+    expect commands_run() == "thunder echo"
+  })
+}
+
 test "a console that sends nonsense is cut off, and the show goes on" {
   with_theater(() => {
     _ = start_daemon()
