@@ -278,3 +278,25 @@ test "by a stopwatch, each countdown lasts exactly its delay" (happenings: List<
 
   expect show.slots.all(slot => slot.phase is not :counting(_))
 }
+
+// Each flag is a tenth of a second, and says whether the show is on hold for it.
+test "an end that's heard of late never cuts a delay short" (
+  before: List<Bool>,
+  since: List<Bool>,
+) {
+  var show = thundering(), now = 10s
+  show.apply(:skipped(lightning), now)
+  for is_held in before + since + [false] {
+    if is_held != show.is_held() {
+      show.apply(if is_held { :held } else { :resumed }, now)
+    }
+
+    now += 100ms
+  }
+
+  show.apply(:ended(thunder, success, 10s + 100ms * before.size), now)
+  served = 100ms * (since.count(is_held => not is_held) + 1)
+  left = show.time_to_next(now) else panic("the rain is counting down")
+  expect 1s - served <= left <= 1s
+  if not since.has(true) { expect left == 1s - served }
+}
