@@ -70,6 +70,7 @@ pub type Show {
   pub readonly held_since: Duration? = none,
   guard: Duration,
   time_held: Duration = 0s,  // in the holds that have ended
+  last_resume: Duration? = none,
   last_press: Duration? = none,
 }
   // A leader comes before its follow-ons.
@@ -90,7 +91,7 @@ pub fn Show.new(sheet: Sheet) -> Show {
   proved require sheet.has_leaders_first()
   claim result.slots.size == sheet.cues.size
   claim every place, slot in result.slots { slot.cue == sheet.cues[place] and slot.takes == 0 }
-  claim result.held_since is none and result.time_held == 0s
+  claim result.held_since is none and result.time_held == 0s and result.last_resume is none
   claim result.guard == sheet.guard and result.last_press is none
 
   Show { slots: sheet.cues.map(cue => Slot { cue }), guard: sheet.guard }
@@ -98,6 +99,7 @@ pub fn Show.new(sheet: Sheet) -> Show {
 
 pub fn Show.is_held(self) -> Bool { @held_since is not none }
 
+// This is only right for a time since the last resume.
 pub fn Show.show_time(self, now: Duration) -> Duration {
   // It stands still during a hold, and otherwise keeps pace with the clock.
   claim result == if @held_since is some(since) { since - @time_held } else { now - @time_held }
@@ -154,13 +156,20 @@ pub spec fn Show.is_too_late(self, place: Size, now: Duration, is_gap_known: Boo
   @lateness(place, now) is some(by) and (by > @slots[place].cue.allowance or not is_gap_known)
 }
 
-// When a cue's trigger came, if this step is that trigger.
+// When a cue's trigger came, if this step is that trigger. An end that's only heard of after a
+// resume counts from that resume.
 spec fn Show.triggered_at(self, place: Size, step: Step, now: Duration) -> Duration? {
   trigger = (try @slots.get(place)).cue.trigger
   match step {
     :called(called) if called == place and trigger is :go => now
     :fired(leader, _) if trigger == :start_of(leader) => now
-    :ended(leader, :ran(:code(0)), at) if trigger == :end_of(leader) => at
+    :ended(leader, :ran(:code(0)), at) if trigger == :end_of(leader) => if @last_resume
+          is some(resumed)
+        and at < resumed {
+      resumed
+    } else {
+      at
+    }
     else => none
   }
 }
@@ -343,6 +352,7 @@ pub fn Show.apply(edit self, step: Step, now: Duration) fails Refusal {
       }
   }
 
+  claim @last_resume == if succeeds and step is :resumed { some(now) } else { old @last_resume }
   claim if step is :held | :resumed { @slots == old @slots }
 
   // Nothing fires during a hold, or before its countdown has ended.
@@ -509,11 +519,11 @@ pub fn Show.apply(edit self, step: Step, now: Duration) fails Refusal {
       }
     }
     :overdue(place) => @slots[place].phase = :waiting(:overdue)
-    :ended(place, outcome, at) => @end(place, outcome, @show_time(at))
+    :ended(place, outcome, at) => @end(place, outcome, @show_time(max(at, @last_resume else at)))
     :skipped(place) => @slots[place].skip()
     :aborted(target) => @abort(target)
     :held => @held_since = now
-    :resumed => (@time_held, @held_since) = (now - show_time, none)
+    :resumed => (@time_held, @held_since, @last_resume) = (now - show_time, none, now)
   }
 }
 
