@@ -156,6 +156,23 @@ test "aborting an uncertain cue runs its cleanup" {
   })
 }
 
+test "on a full disk, an uncertain cue's cleanup is still seen to end, and isn't repeated" {
+  with_theater(() => {
+    _ = start_daemon()
+    expect call("go night 3") == "ok"
+    wait(1s)
+    reboot()
+    _ = start_daemon()
+    set_disk_fault(:full)
+    for _ in 0..2 {
+      expect call("abort night") == "ok"
+      wait(1s)
+    }
+
+    expect commands_run() == "rain dry" and state_of("3") == "aborted, cleanup done"
+  })
+}
+
 test "an earlier take's ending isn't taken for that of a repeat" {
   with_theater(() => {
     _ = start_daemon()
