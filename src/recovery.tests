@@ -173,6 +173,33 @@ test "on a full disk, an uncertain cue's cleanup is still seen to end, and isn't
   })
 }
 
+test "a daemon that's there when a keeper ends hears how, whenever it came and whatever the disk does" {
+  // The first is still running at the abort, and the second failed.
+  effect = each("thunder", "jam")
+  crash_at = each(none, some(1), some(3), some(4))
+  with_theater(() => {
+    Exec.register("/bin/sh", Script { code: 1 }, ["jam"])
+    Exec.register("/bin/sh", Script { steps: [:sleep(5s)] }, ["unjam"])
+    write_file(
+      "storm.cues",
+      samples.storm.replace("run rain", "run {effect}").replace("dry", "unjam"),
+    )
+    daemon = start_daemon()
+    expect call("go night 3") == "ok"
+    for second in 1..=10 {
+      wait(1s)
+      if second == 2 { expect call("abort night 3") == "ok" }
+      if second == 4 { set_disk_fault(each(:full, :error)) }
+      if second == crash_at {
+        daemon.signal(:kill)
+        _ = start_daemon()
+      }
+    }
+
+    expect state_of("3") == "aborted, cleanup done" and commands_run() == "{effect} unjam"
+  })
+}
+
 test "an earlier take's ending isn't taken for that of a repeat" {
   with_theater(() => {
     _ = start_daemon()
