@@ -68,6 +68,14 @@ fn Line.wait_for_abort(edit self) -> Bool {
   false
 }
 
+// A daemon that connected while no abort could be heard, as during a cleanup, is told too.
+fn Line.tell(edit self, ending: Str) {
+  if @daemon.take() is some(daemon) { _ = Net.write_some(daemon, ending) }
+  tasks.limit_waits(10ms, () => {
+    while take Net.accept(@listener) is :ok(daemon) { _ = Net.write_some(daemon, ending) }
+  })
+}
+
 pub fn run(files: TakeFiles, order: Order) {
   claim never uses shell.start except [carry_out]
   claim carry_out.calls.size <= 1
@@ -86,7 +94,7 @@ pub fn run(files: TakeFiles, order: Order) {
 
     // The daemon is told first, so that a follow-on doesn't wait for the disk. If it's gone, the
     // next one finds the file, which is there before the listener closes.
-    if line.daemon.take() is some(daemon) { _ = Net.write_some(daemon, ending) }
+    line.tell(ending)
     io.save(files.ending(), ending)
     io.remove(files.socket(), durable: false)
   })
