@@ -92,3 +92,20 @@ test "a write that failed leaves nothing, and the next one works" {
   journal.append([entry(:held)])
   expect read("journal") == [opening(), entry(:held)]
 }
+
+// Adds bytes as a daemon does that's killed after its sync has failed, before it can cut them off.
+// They still read back, but no later sync saves them.
+fn add_and_fail_to_sync(bytes: [u8]) {
+  file = io.open_to_write("journal")
+  file.add(bytes)
+  Fs.failing_syncs = 1
+  _ = file.sync() catch _ {}
+}
+
+test "a firing outlasts a power cut, even if the last daemon died just after a sync had failed" {
+  write([opening()])
+  add_and_fail_to_sync(encode(List.filled(100, entry(:skipped(0)))))
+  write([entry(:fired(0, :go))])
+  Disk.restart(each(0..10))
+  expect read("journal").last() == entry(:fired(0, :go))
+}
