@@ -109,3 +109,32 @@ test "a firing outlasts a power cut, even if the last daemon died just after a s
   Disk.restart(each(0..10))
   expect read("journal").last() == entry(:fired(0, :go))
 }
+
+type LineLength = Size where 1 <= it <= 100
+
+// How one daemon's last write went.
+type LastWrite = saved | torn | unsynced | sync_failed | power_cut
+
+test "whatever became of earlier daemons, no write that returned is lost" (
+  lives: List<(LastWrite, LineLength)>,
+  seed: u8,
+) {
+  var promised = List<Entry>()
+  for number, (last_write, length) in lives {
+    firing = entry(:fired(number, :go))
+    write([firing])
+    promised.push(firing)
+    line = encode(List.filled(length, entry(:held)))
+    match last_write {
+      :saved => {}
+      :torn => io.open_to_write("journal").add(line.bytes[..line.size / 2])
+      :unsynced => io.open_to_write("journal").add(line)
+      :sync_failed => add_and_fail_to_sync(line)
+      :power_cut => Disk.restart(seed)
+    }
+  }
+
+  write([entry(:resumed)])
+  Disk.restart(seed)
+  expect read("journal").filter(kept => kept != entry(:held)) == promised + [entry(:resumed)]
+}
