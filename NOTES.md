@@ -59,7 +59,8 @@
   up, every countdown waits.
 - An abort, a hold or a skip that couldn't be journaled is forgotten if the daemon dies before the
   disk recovers. The consoles show a warning for as long as that's so.
-- The daemon restarts even if the disk is full or its syncs fail, so that I can still abort.
+- The daemon restarts even if the disk is full or its syncs fail, so that I can still abort. Nothing
+  fires after a restart until there's room for a copy of the journal.
 - A performance keeps the sheet that it began with. The daemon refuses a changed one, and carries on
   with the original if none is named.
 - The daemon refuses a journal that's damaged before its last line, or has lost a firing. To go on,

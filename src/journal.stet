@@ -7,10 +7,11 @@ import ./failure { Failure }
 import ./performance { Entry }
 
 pub type Journal {
-  file: io.Appender,
-  size: Size,               // of the whole lines
-  is_torn: Bool,            // whether anything may follow them
-  is_synced: Bool = false,  // whether they're known to be on the disk
+  path: Path,
+  found: List<u8>,            // the whole lines that it had when it was opened
+  file: io.Appender? = none,  // none until those have been saved afresh
+  size: Size,                 // of the whole lines
+  is_torn: Bool = false,      // whether anything may follow them
 }
 
 // `size` counts the bytes that hold the entries, and leaves out a torn end.
@@ -51,12 +52,11 @@ fn decode(bytes: [u8]) -> Contents fails Failure {
 // Reads a journal that a daemon may be writing.
 pub fn read(path: Path) -> List<Entry> { decode(io.read(path)).entries }
 
-// Opens a journal to add to, or creates it, and returns the entries that it has.
+// Opens a journal to add to, and returns the entries that it has. Its first write creates it.
 pub fn open(path: Path) -> (Journal, List<Entry>) {
-  file = io.open_appender(path, wait: 0s)
-  Contents { entries, size } = decode(file.file.read_all())
-  is_torn = size < file.size
-  (Journal { file, size, is_torn }, entries)
+  bytes = io.read(path) catch io.Error { reason: :missing, .. } { List<u8>() }
+  Contents { entries, size } = decode(bytes)
+  (Journal { path, found: copy bytes[..size], size }, entries)
 }
 
 // The entries are on the disk when this returns. After a failure, it can be called again.
@@ -66,17 +66,17 @@ pub fn Journal.append(edit self, entries: [Entry]) fails io.Error {
       and after io.Appender.add(_, _) returned _ { io.Appender.sync returned _ }
   }
 
-  if @is_torn { @file.cut_to(@size) }
-  @is_torn = true
-
-  // The last daemon may have died before it synced its last line. If another were added to that, a
-  // power cut could tear the earlier one.
-  if not @is_synced {
-    @file.sync()
-    @is_synced = true
+  // The last daemon may have died before it synced its last line, or just after that failed. Such a
+  // line reads back, but only a new copy is sure to put it on the disk.
+  if @file is none {
+    io.save(@path, @found)
+    @file = io.open_appender(@path, wait: 0s)
   }
 
-  @file.add(encode(entries))
-  @file.sync()
-  (@size, @is_torn) = (@file.size, false)
+  edit file = @file else panic("it has just been opened")
+  if @is_torn { file.cut_to(@size) }
+  @is_torn = true
+  file.add(encode(entries))
+  file.sync()
+  (@size, @is_torn) = (file.size, false)
 }

@@ -57,7 +57,7 @@ test "damage before the last line is refused" {
 
 test "a write that has returned outlasts a power cut" {
   write([opening()])
-  Disk.power_loss_after = each(0..6)
+  Disk.power_loss_after = each(0..16)
   was_saved = {
     write([entry(:held)])
     true
@@ -78,7 +78,7 @@ test "a power cut just after a crash doesn't leave a journal that's refused" {
   unsynced.add(encode(long_write))
   _ = take unsynced
 
-  Disk.power_loss_after = each(0..4)
+  Disk.power_loss_after = each(0..16)
   write([entry(:held)]) catch _ {}
   Disk.restart(each(0..40))
   expect ([opening()] + long_write + [entry(:held)]).starts_with(read("journal"))
@@ -137,4 +137,22 @@ test "whatever became of earlier daemons, no write that returned is lost" (
   write([entry(:resumed)])
   Disk.restart(seed)
   expect read("journal").filter(kept => kept != entry(:held)) == promised + [entry(:resumed)]
+}
+
+test "a first write that fails at any point loses nothing, and the next one works" {
+  write([opening()])
+  var (journal, _) = open("journal")
+  Fs.failing_changes = [each(0..16)]
+  was_saved = {
+    journal.append([entry(:skipped(0))])
+    true
+  } catch _ {
+    false
+  }
+
+  Fs.failing_changes = []
+  journal.append([entry(:held)])
+  Disk.restart(0)
+  expect read("journal").filter(kept => kept != entry(:skipped(0))) == [opening(), entry(:held)]
+  expect read("journal").has(entry(:skipped(0))) == was_saved
 }
