@@ -1,3 +1,4 @@
+import file_details
 import system { FakeDisk }
 import ./performance { Performance }
 import ./show { Step }
@@ -155,4 +156,10 @@ test "a first write that fails at any point loses nothing, and the next one work
   Disk.restart(0)
   expect read("journal").filter(kept => kept != entry(:skipped(0))) == [opening(), entry(:held)]
   expect read("journal").has(entry(:skipped(0))) == was_saved
+}
+
+test "nobody else can write the journal, whatever the umask" {
+  Fs.default_umask = each(0o022, 0o002, 0)
+  write([opening()])
+  expect file_details.metadata("journal", true).map(details => details.mode & 0o022) == 0
 }
