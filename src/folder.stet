@@ -45,7 +45,7 @@ pub fn Folder.create(path: Path) -> Folder {
   folder
 }
 
-// A report runs no commands, so it can be made from anyone's folder.
+// A report runs no commands, so it can be made from any folder whose journal can be read.
 pub fn journal_in(path: Path) -> Path { "{path}/standby.journal" }
 
 pub fn Folder.journal(self) -> Path { journal_in(@path) }

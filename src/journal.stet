@@ -69,7 +69,7 @@ pub fn Journal.append(edit self, entries: [Entry]) fails io.Error {
   // The last daemon may have died before it synced its last line, or just after that failed. Such a
   // line reads back, but only a new copy is sure to put it on the disk.
   if @file is none {
-    io.save(@path, @found)
+    io.save_private(@path, @found)
     @file = io.open_appender(@path, wait: 0s)
   }
 
