@@ -56,6 +56,13 @@ test "damage before the last line is refused" {
   expect decode(bytes) fails Failure { message: "line 1 of the journal is damaged" }
 }
 
+test "two damaged lines at the end aren't taken for one torn write" {
+  damaged = (encode([entry(:aborted(none))]) + encode([entry(:held)])).replace("step", "stop")
+  expect decode(encode([opening()]) + damaged) fails Failure {
+    message: "line 2 of the journal is damaged",
+  }
+}
+
 test "a write that has returned outlasts a power cut" {
   write([opening()])
   Disk.power_loss_after = each(0..16)
