@@ -63,6 +63,35 @@ test "two damaged lines at the end aren't taken for one torn write" {
   }
 }
 
+test "any damage before the last write is refused, once that has begun" (byte: u8, last_kept: u8) {
+  (first, second) = (encode([opening()]), encode([entry(:aborted(none))]))
+  last = encode([entry(:held)])
+  for tail in [
+    encode([]),
+    last,
+    last.replace("held", "hold"),
+    last.first_bytes(16 + last_kept / 4),
+  ] {
+    for at in first.size..first.size + second.size {
+      var bytes = concat([first, second, tail])
+      if bytes[at] == byte { continue }
+      bytes[at] = byte
+      expect decode(bytes) fails Failure { message: "line 2 of the journal is damaged" }
+    }
+  }
+}
+
+test "a last write that's garbled anywhere is only dropped" (byte: u8) {
+  quoting = entry(:ended(0, :ran(:not_started(encode([entry(:held)]))), 0s))
+  (first, last) = (encode([opening()]), encode([entry(:held), quoting]))
+  for at in first.size..first.size + last.size {
+    var bytes = concat([first, last])
+    if bytes[at] == byte { continue }
+    bytes[at] = byte
+    expect decode(bytes) == Contents { entries: [opening()], size: first.size }
+  }
+}
+
 test "a write that has returned outlasts a power cut" {
   write([opening()])
   Disk.power_loss_after = each(0..16)
