@@ -64,7 +64,8 @@
 - A performance keeps the sheet that it began with. The daemon refuses a changed one, and carries on
   with the original if none is named.
 - The daemon refuses a journal that's damaged before its last line, or has lost a firing. To go on,
-  use a new folder and `--from`.
+  use a new folder and `--from`. Damage that wipes out the beginning of every later line looks like one
+  torn write, and is only noticed if it loses a firing.
 - Only the daemon's user may connect, even to watch, and no process that an effect started may.
   Control ends when its console disconnects. After a crash, the console that had it asks again.
 - The console drops keys that are pressed while there's no daemon, and treats a held Space as one Go.

@@ -25,28 +25,31 @@ fn encode(entries: [Entry]) -> Text {
 }
 
 fn decode(bytes: [u8]) -> Contents fails Failure {
-  var contents = Contents { entries: [], size: 0 }, rest = bytes, number = 0
-  var first_bad: Int? = none
-  while rest.cut('\n') is (line, some(after)) {
+  var entries = List<Entry>(), rest = bytes, number = 1
+  while rest.cut('\n') is (line, some(after))
+      and line.cut(' ') is (sum, some(body))
+      and sum == checksum(body).bytes {
+    entries.append(json.decode_saved<List<Entry>>(body) catch e {
+      fail Failure { message: "line {number} of the journal isn't understood: {e}" }
+    })
+
     rest = after
     number += 1
-    if line.cut(' ') is (sum, some(body)) and sum == checksum(body).bytes {
-      // Only the last write can be torn. To skip an earlier one might be to forget a firing.
-      if first_bad is some(bad) {
-        fail Failure { message: "line {bad} of the journal is damaged" }
-      }
-
-      contents.entries.append(json.decode_saved<List<Entry>>(body) catch e {
-        fail Failure { message: "line {number} of the journal isn't understood: {e}" }
-      })
-
-      contents.size = bytes.size - rest.size
-    } else {
-      first_bad = first_bad else number
-    }
   }
 
-  contents
+  // Only the last write can be torn. To skip an earlier one might be to forget a firing.
+  if has_later_write(rest) {
+    fail Failure { message: "line {number} of the journal is damaged" }
+  }
+
+  Contents { entries, size: bytes.size - rest.size }
+}
+
+// Whether a second write begins in these bytes, even if it's damaged or the newline before it is.
+// JSON escapes quotes and newlines, so the way that a write begins can't occur inside one.
+fn has_later_write(bytes: [u8]) -> Bool {
+  after_checksum = bytes.slice("00000000 ".size, bytes.size) else return false
+  after_checksum.contains(` [{"at":`) or after_checksum.contains(" []\n")
 }
 
 // Reads a journal that a daemon may be writing.
