@@ -59,6 +59,28 @@ test "control comes back after a crash, and keys that were pressed meanwhile are
   })
 }
 
+fn hammer_space(console: HostProcess, length: Duration) {
+  for _ in 0..length.ms() / 200 {
+    console.type_text(" ")
+    wait(200ms)
+  }
+}
+
+test "a Space that's held or hammered right through a crash is still one Go" {
+  with_theater(() => {
+    daemon = start_daemon()
+    console = open_console("IN CONTROL")
+    hammer_space(console, 400ms)
+    daemon.signal(:kill)
+    hammer_space(console, 1s)
+    _ = start_command("serve night")
+    hammer_space(console, 2s)
+    expect commands_run() == "thunder lightning"
+    wait(1s)
+    press(console, " ", "No more cues")
+  })
+}
+
 test "a console that comes back after a crash doesn't take control from one that has it now" {
   with_theater(() => {
     daemon = start_daemon()
