@@ -72,6 +72,9 @@ fn Session.run(edit self, window: terminal.Screen) {
 
 // Pasted text is no key, and so does nothing.
 fn Session.action_for(edit self, event: tui.Event, has_daemon: Bool) -> Action? {
+  // The desk hears each Space, even with no daemon, so it can tell one that's held down.
+  claim if event is :key(:char(' '), :plain | :shift) { Desk.press called }
+
   match event {
     :key(:char('c'), :ctrl) => :quit
     :key(key, :plain | :shift) if has_daemon =>

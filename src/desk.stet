@@ -36,6 +36,14 @@ pub fn Desk.press(
   in_control: InControl,
   now: Duration,
 ) -> Action? {
+  // Each Space starts the guard time afresh, whatever comes of it, and none within it is a Go.
+  claim @last_go_key == if key is :char(' ') { some(now) } else { old @last_go_key }
+  claim if key is :char(' ')
+      and old @last_go_key is some(last)
+      and now - last < performance.sheet.guard {
+    result is none
+  }
+
   @notice = ""
 
   // Any key but y dismisses a question, and the ones that stop things still work.
