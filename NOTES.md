@@ -68,6 +68,7 @@
   torn write, and is only noticed if it loses a firing.
 - Only the daemon's user may connect, even to watch, and no process that an effect started may.
   Control ends when its console disconnects. After a crash, the console that had it asks again.
-- The console drops keys that are pressed while there's no daemon, and treats a held Space as one Go.
+- The console drops keys that are pressed while there's no daemon, and treats a held Space as one Go,
+  even through a crash. Any Space starts the guard time afresh, even one that only dismisses a question.
 - A performance's folder has to be writable only by its user, and only that user can read its journal.
   A relative path to the folder can have 56 bytes.

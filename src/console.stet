@@ -75,11 +75,11 @@ fn Session.action_for(edit self, event: tui.Event, has_daemon: Bool) -> Action? 
   // The desk hears each Space, even with no daemon, so it can tell one that's held down.
   claim if event is :key(:char(' '), :plain | :shift) { Desk.press called }
 
+  in_control = if has_daemon { some(@link.status.in_control) } else { none }
   match event {
     :key(:char('c'), :ctrl) => :quit
-    :key(key, :plain | :shift) if has_daemon =>
-      @desk.press(key, @link.performance, @link.status.in_control, @link.performance.now())
-    :key(:char('q'), :plain) => :quit
+    :key(key, :plain | :shift) =>
+      @desk.press(key, @link.performance, in_control, @link.performance.now())
     else => none
   }
 }

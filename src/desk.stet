@@ -29,11 +29,12 @@ pub fn Desk.reset(edit self) {
   (@question, @picked, @shown_standby, @notice) = (none, none, none, "")
 }
 
+// `in_control` is none while there's no daemon, and then she can only quit.
 pub fn Desk.press(
   edit self,
   key: tui.Key,
   performance: Performance,
-  in_control: InControl,
+  in_control: InControl?,
   now: Duration,
 ) -> Action? {
   // Each Space starts the guard time afresh, whatever comes of it, and none within it is a Go.
@@ -45,6 +46,9 @@ pub fn Desk.press(
   }
 
   @notice = ""
+  is_too_soon = @last_go_key is some(last) and now - last < performance.sheet.guard
+  if key is :char(' ') { @last_go_key = now }
+  holder = in_control else return if key is :char('q') { :quit } else { none }
 
   // Any key but y dismisses a question, and the ones that stop things still work.
   if @question.take() is some(question) {
@@ -54,13 +58,14 @@ pub fn Desk.press(
 
   match key {
     :char('q') => return :quit
-    :char('t') => return @take_control(in_control)
+    :char('t') => return @take_control(holder)
     :up => @move(-1, performance)
     :down => @move(1, performance)
     :page_up => @move(-10, performance)
     :page_down => @move(10, performance)
     :escape => @picked = none
-    :char(letter) if in_control is :you => return @call(letter, performance, now)
+    :char(' ') if holder is :you and is_too_soon => @notice = "Ignored a double press."
+    :char(letter) if holder is :you => return @call(letter, performance)
     :char(_) => @notice = "This console is only watching. Press t to take control."
     else => {}
   }
@@ -80,11 +85,11 @@ fn Desk.take_control(edit self, in_control: InControl) -> Action? {
   }
 }
 
-fn Desk.call(edit self, letter: Char, performance: Performance, now: Duration) -> Action? {
+fn Desk.call(edit self, letter: Char, performance: Performance) -> Action? {
   slot = performance.show.slots[@selected(performance)]
   (name, title) = (slot.cue.name, board.title_of(slot))
   match letter {
-    ' ' => @go(performance, now)
+    ' ' => @go(performance)
     '!' => :call(:abort(none))
     'h' => :call(:hold)
     'r' => :call(:resume)
@@ -96,15 +101,7 @@ fn Desk.call(edit self, letter: Char, performance: Performance, now: Duration) -
   }
 }
 
-// Each press starts the guard time afresh, so a key that's held down is one Go.
-fn Desk.go(edit self, performance: Performance, now: Duration) -> Action? {
-  is_repeat = @last_go_key is some(last) and now - last < performance.sheet.guard
-  @last_go_key = now
-  if is_repeat {
-    @notice = "Ignored a double press."
-    return none
-  }
-
+fn Desk.go(edit self, performance: Performance) -> Action? {
   @picked = none
   :call(:go(performance.show.slots[try @shown_standby].cue.name))
 }

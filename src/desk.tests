@@ -1,7 +1,7 @@
 import ./samples { storm_after }
 
 // Types at a console that shows the thunder running and cue 4 on standby. ^ is the Up key.
-fn typed(keys: Str, in_control: InControl = :you, pause: Duration = 30ms) -> List<Action> {
+fn typed(keys: Str, in_control: InControl? = :you, pause: Duration = 30ms) -> List<Action> {
   performance = storm_after([(1s, :fired(0, :go))])
   var desk = Desk { shown_standby: 3 }, now = 2s, actions = List<Action>()
   for letter in keys.chars {
@@ -38,3 +38,5 @@ test "a watcher can only take control" {
   expect typed("t", :nobody) == [:take_control(false)]
   expect typed("t", :process(7)).is_empty() and typed("ty", :process(7)) == [:take_control(true)]
 }
+
+test "with no daemon, she can only quit" { expect typed(" !hragyfysytq", none) == [:quit] }
