@@ -1,4 +1,4 @@
-import server/scenarios { HostProcess, becomes_true, start_command, wait }
+import server/scenarios { HostProcess, becomes_true, main_host, start_command, wait }
 import ./theater { call, commands_run, start_daemon, with_theater }
 
 with scenarios
@@ -78,6 +78,23 @@ test "a Space that's held or hammered right through a crash is still one Go" {
     expect commands_run() == "thunder lightning"
     wait(1s)
     press(console, " ", "No more cues")
+  })
+}
+
+test "the first Go counts when a console that was left open finds a new performance" {
+  with_theater(() => {
+    daemon = start_daemon()
+    console = open_console("IN CONTROL")
+    wait(1m)
+    press(console, " ", "running")
+    press(console, "!", "aborted")
+    daemon.signal(:kill)
+    press(console, "", "NO DAEMON")
+    main_host().run_function(() => io.remove_tree("night"))
+    _ = start_daemon()
+    press(console, "", "IN CONTROL")
+    wait(1s)
+    press(console, " ", "running")
   })
 }
 
