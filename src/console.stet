@@ -78,8 +78,7 @@ fn Session.action_for(edit self, event: tui.Event, has_daemon: Bool) -> Action? 
   in_control = if has_daemon { some(@link.status.in_control) } else { none }
   match event {
     :key(:char('c'), :ctrl) => :quit
-    :key(key, :plain | :shift) =>
-      @desk.press(key, @link.performance, in_control, @link.performance.now())
+    :key(key, :plain | :shift) => @desk.press(key, @link.performance, in_control, Clock.monotonic())
     else => none
   }
 }

@@ -15,7 +15,7 @@ pub type Desk {
   // Go is for the cue that she can see, even if it has just changed.
   pub shown_standby: Size? = none,
   picked: Size? = none,  // none while the selection follows the standby cue
-  last_go_key: Duration? = none,
+  last_go_key: MonotonicTime? = none,
 }
 
 pub fn Desk.new() -> Desk { Desk {} }
@@ -35,7 +35,7 @@ pub fn Desk.press(
   key: tui.Key,
   performance: Performance,
   in_control: InControl?,
-  now: Duration,
+  now: MonotonicTime,
 ) -> Action? {
   // Each Space starts the guard time afresh, whatever comes of it, and none within it is a Go.
   claim @last_go_key == if key is :char(' ') { some(now) } else { old @last_go_key }

@@ -3,7 +3,7 @@ import ./samples { storm_after }
 // Types at a console that shows the thunder running and cue 4 on standby. ^ is the Up key.
 fn typed(keys: Str, in_control: InControl? = :you, pause: Duration = 30ms) -> List<Action> {
   performance = storm_after([(1s, :fired(0, :go))])
-  var desk = Desk { shown_standby: 3 }, now = 2s, actions = List<Action>()
+  var desk = Desk { shown_standby: 3 }, now = Clock.monotonic(), actions = List<Action>()
   for letter in keys.chars {
     key: tui.Key = if letter == '^' { :up } else { :char(letter) }
     if desk.press(key, performance, in_control, now) is some(action) { actions.push(action) }
