@@ -30,7 +30,7 @@ test "firing out of turn, skipping and repeating each take a second key" {
 
 test "an abort or a hold takes one key, even during a question" {
   expect typed("g!y") == [:call(:abort(none))] and typed("sh") == [:call(:hold)]
-  expect typed("^^^a") == [:call(:abort("1"))]
+  expect typed(each("^^^a", "^^^fa")) == [:call(:abort("1"))]
 }
 
 test "a watcher can only take control" {
