@@ -45,6 +45,17 @@ pub fn Desk.press(
     result is none
   }
 
+  // At the console that has control, an abort or a hold takes one key, whatever came before it.
+  claim if in_control is some(:you) {
+    match key {
+      :char('!') => result == :call(:abort(none))
+      :char('a') => result is some(:call(:abort(some(name))))
+        and name == performance.show.slots[(old self).selected(performance)].cue.name
+      :char('h') => result == :call(:hold)
+      else => true
+    }
+  }
+
   @notice = ""
   is_too_soon = @last_go_key is some(last) and now - last < performance.sheet.guard
   if key is :char(' ') { @last_go_key = now }
