@@ -64,7 +64,7 @@ pub fn Desk.press(
   // Any key but y dismisses a question, and the ones that stop things still work.
   if @question.take() is some(question) {
     if key is :char('y') { return question.action }
-    if key is not :char('!' | 'h') { return none }
+    if key is not :char('!' | 'a' | 'h') { return none }
   }
 
   match key {
