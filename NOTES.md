@@ -47,9 +47,9 @@
   killed shows as "cleanup uncertain".
 - An effect counts as running while any process that it started is. Its first MiB of output is kept,
   in takes/CUE-TAKE.log.
-- A keeper that gets SIGTERM stops its effect and cleans up. One that's killed takes its effect with
-  it, and the cue is uncertain. If the process that tracks the effect is killed too, parts of the
-  effect may run on, out of an abort's reach.
+- A keeper that gets SIGTERM, SIGINT or SIGHUP stops its effect and cleans up. One that's killed takes
+  its effect with it, and the cue is uncertain. If the process that tracks the effect is killed too,
+  parts of the effect may run on, out of an abort's reach.
 - Stopping the daemon, by any signal, leaves the effects running. To end the night, abort first.
 - While the daemon is running, a cue may fire up to 1 s late whatever its allowance. After a longer
   stall, the allowance decides.

@@ -152,6 +152,9 @@ fn Daemon.follow_clock(edit self) {
 }
 
 fn Daemon.time_to_sleep(self) -> Duration {
+  // So after a suspend, the daemon looks at the clock again within 1 s.
+  claim result <= 1s
+
   if @journal_trouble is not none { return retry_interval }
   (@performance.show.time_to_next(@performance.now()) else max_sleep).clamp(0s, max_sleep)
 }

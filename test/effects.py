@@ -77,12 +77,13 @@ with running("apart", "cue 1\nrun echo $$ > pid; sleep 50") as stage:
     stage.start()
     assert stage.shows("1", "running") and is_running(stage.pid_in("pid"))
 
-# SIGTERM to a keeper, as at a shutdown, stops its effect and cleans up.
-with running("shutdown", "cue 1\nrun echo $$ > pid; sleep 50\ncleanup echo yes > cleaned") as stage:
-    stage.call("go", "1")
-    os.kill(parent_of(parent_of(stage.pid_in("pid"))), signal.SIGTERM)
-    until(lambda: stage.shows("1", "stopped by a signal, cleanup done"))
-    assert stage.words("cleaned") == ["yes"]
+# A signal to a keeper, as at a shutdown, stops its effect and cleans up.
+for stop in [signal.SIGTERM, signal.SIGINT, signal.SIGHUP]:
+    with running(stop.name, "cue 1\nrun echo $$ > pid; sleep 50\ncleanup echo yes > cleaned") as stage:
+        stage.call("go", "1")
+        os.kill(parent_of(parent_of(stage.pid_in("pid"))), stop)
+        until(lambda: stage.shows("1", "stopped by a signal, cleanup done"))
+        assert stage.words("cleaned") == ["yes"]
 
 # An effect that's reported as ended has left nothing running, even if its tracker was killed.
 with running("untracked", """
