@@ -81,6 +81,21 @@ test "a Space that's held or hammered right through a crash is still one Go" {
   })
 }
 
+test "a double press is one Go, even if the console freezes between the two" {
+  with_theater(() => {
+    _ = start_daemon()
+    console = open_console("IN CONTROL")
+    console.type_text(" ")
+    wait(200ms)
+    console.signal(:stop)
+    console.type_text(" ")
+    wait(1s)
+    console.signal(:cont)
+    wait(500ms)
+    expect commands_run() == "thunder"
+  })
+}
+
 test "the first Go counts when a console that was left open finds a new performance" {
   with_theater(() => {
     daemon = start_daemon()
