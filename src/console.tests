@@ -1,4 +1,4 @@
-import server/scenarios { HostProcess, becomes_true, main_host, start_command, wait }
+import server/scenarios { HostProcess, becomes_true, main_host, start_command, wait, write_file }
 import ./theater { call, commands_run, start_daemon, with_theater }
 
 with scenarios
@@ -93,6 +93,25 @@ test "a double press is one Go, even if the console freezes between the two" {
     console.signal(:cont)
     wait(500ms)
     expect commands_run() == "thunder"
+  })
+}
+
+test "a held Space is one Go whenever either process stalls, and the next real press counts" {
+  is_console_stalled = each(true, false)
+  (lead, stall) = (each(200ms, 1s), each(400ms, 800ms, 1600ms, 3s))
+  with_theater(() => {
+    write_file("storm.cues", "cue 1\nrun thunder\ncue 2\nrun blackout")
+    daemon = start_daemon()
+    console = open_console("IN CONTROL")
+    stalled = if is_console_stalled { console } else { daemon }
+    hammer_space(console, lead)
+    stalled.signal(:stop)
+    hammer_space(console, stall)
+    stalled.signal(:cont)
+    hammer_space(console, 1s)
+    expect commands_run() == "thunder"
+    wait(600ms)
+    press(console, " ", "No more cues")
   })
 }
 
