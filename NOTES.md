@@ -70,5 +70,6 @@
   Control ends when its console disconnects. After a crash, the console that had it asks again.
 - The console drops keys that are pressed while there's no daemon, and treats a held Space as one Go,
   even through a crash. Any Space starts the guard time afresh, even one that only dismisses a question.
+  One that's pressed while the console is frozen is taken to have come as early as it could have.
 - A performance's folder has to be writable only by its user, and only that user can read its journal.
   A relative path to the folder can have 56 bytes.

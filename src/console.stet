@@ -13,6 +13,9 @@ import ./timebase
 // How often the countdowns are redrawn, and how often a missing daemon is looked for.
 const tick = 100ms
 
+// Two rounds of the loop only take longer than this if the console was frozen, or had no daemon.
+const min_freeze = 400ms
+
 type Session {
   folder: Folder,
   link: Link,
@@ -58,8 +61,10 @@ fn Session.run(edit self, window: terminal.Screen) {
       :closed | :failed(_) | :malformed => return
     }
 
+    unheard_for = timebase.uptime() - pressed_at
+    frozen_for = if unheard_for > min_freeze { unheard_for } else { 0s }
     while keys.next_without_alt() is some(event) {
-      if @action_for(event, was_connected and @is_connected) is some(action) {
+      if @action_for(event, was_connected and @is_connected, frozen_for) is some(action) {
         match action {
           :quit => return
           :call(call) => @send(@link.stamped(call, pressed_at))
@@ -71,14 +76,20 @@ fn Session.run(edit self, window: terminal.Screen) {
 }
 
 // Pasted text is no key, and so does nothing.
-fn Session.action_for(edit self, event: tui.Event, has_daemon: Bool) -> Action? {
+fn Session.action_for(
+  edit self,
+  event: tui.Event,
+  has_daemon: Bool,
+  frozen_for: Duration,
+) -> Action? {
   // The desk hears each Space, even with no daemon, so it can tell one that's held down.
   claim if event is :key(:char(' '), :plain | :shift) { Desk.press called }
 
   in_control = if has_daemon { some(@link.status.in_control) } else { none }
   match event {
     :key(:char('c'), :ctrl) => :quit
-    :key(key, :plain | :shift) => @desk.press(key, @link.performance, in_control, Clock.monotonic())
+    :key(key, :plain | :shift) =>
+      @desk.press(key, @link.performance, in_control, Clock.monotonic(), frozen_for)
     else => none
   }
 }

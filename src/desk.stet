@@ -29,19 +29,21 @@ pub fn Desk.reset(edit self) {
   (@question, @picked, @shown_standby, @notice) = (none, none, none, "")
 }
 
-// `in_control` is none while there's no daemon, and then she can only quit.
+// `in_control` is none while there's no daemon, and then she can only quit. If the console has just
+// been frozen, the key may have been pressed as much as `frozen_for` before `now`.
 pub fn Desk.press(
   edit self,
   key: tui.Key,
   performance: Performance,
   in_control: InControl?,
   now: MonotonicTime,
+  frozen_for: Duration,
 ) -> Action? {
   // Each Space starts the guard time afresh, whatever comes of it, and none within it is a Go.
   claim @last_go_key == if key is :char(' ') { some(now) } else { old @last_go_key }
   claim if key is :char(' ')
       and old @last_go_key is some(last)
-      and now - last < performance.sheet.guard {
+      and now - last - frozen_for < performance.sheet.guard {
     result is none
   }
 
@@ -57,7 +59,7 @@ pub fn Desk.press(
   }
 
   @notice = ""
-  is_too_soon = @last_go_key is some(last) and now - last < performance.sheet.guard
+  is_too_soon = @last_go_key is some(last) and now - last - frozen_for < performance.sheet.guard
   if key is :char(' ') { @last_go_key = now }
   holder = in_control else return if key is :char('q') { :quit } else { none }
 

@@ -6,7 +6,7 @@ fn typed(keys: Str, in_control: InControl? = :you, pause: Duration = 30ms) -> Li
   var desk = Desk { shown_standby: 3 }, now = Clock.monotonic(), actions = List<Action>()
   for letter in keys.chars {
     key: tui.Key = if letter == '^' { :up } else { :char(letter) }
-    if desk.press(key, performance, in_control, now) is some(action) { actions.push(action) }
+    if desk.press(key, performance, in_control, now, 0s) is some(action) { actions.push(action) }
     now += pause
   }
 
