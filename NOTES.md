@@ -7,10 +7,20 @@
 - **Does Hold pause the effects that are running?** Here it doesn't. Pausing a program wouldn't stop
   the fog machine that it has switched on.
 - **What if an abort can't be journaled?** Here it goes through anyway, and is written once the disk
-  takes writes again. So does a hold. Nothing fires until then.
+  takes writes again. So does a hold. Nothing fires until then. If the daemon dies first, it's
+  forgotten, and a countdown that I had aborted can still fire within its allowance. The alternative
+  is to start on hold after every crash.
 - **What if the disk hangs, and doesn't fail?** The spec says that every step is journaled first, and
   also that an abort must get through. Here an abort waits for the journal's write to succeed or fail,
-  so a disk that never answers holds it up.
+  so a sync that takes 20 s holds it up for 20 s. A cue that was already being journaled starts first,
+  if it's still on time. The alternative is to stop effects before the abort is journaled, and write the
+  journal from another thread. Meanwhile, SIGTERM to a keeper stops its effect without the daemon.
+- **May an abort be sent while the daemon refuses its journal?** Here it can't, so effects that are
+  running can only be stopped by a signal to their keepers. The alternative is a command that goes to
+  the keepers directly, which would bypass both the journal and the console that has control.
+- **How many cues must be able to fire together?** Here each takes a sync of its own, and those that
+  this makes later than both their allowance and 1 s wait. That's after 10 cues on a disk whose syncs
+  take 100 ms. The alternative is one write for all that are due, with no abort heard between them.
 - **What if the disk is so slow that a firing is late once it's journaled?** Here the effect isn't
   started if that has made a Go over 2 s old, or a countdown later than both its allowance and 1 s. The
   cue shows "didn't start", its follow-ons wait, and I can fire it again. The alternative is to start
@@ -29,8 +39,8 @@
 ## Other rules
 - The cue on standby is the first in the sheet that waits for Go, and hasn't been called or skipped.
   A cue that's overdue or uncertain doesn't block it.
-- Any cue that has never fired can be called by name, even if it was skipped or aborted. A follow-on
-  or an overdue cue that's called by hand fires at once.
+- Any cue that has never fired and isn't counting down can be called by name, even if it was skipped
+  or aborted. A follow-on or an overdue cue that's called by hand fires at once.
 - Skipping a cue leaves its follow-ons with nothing to follow. Skipping an uncertain one settles it,
   and its follow-ons go on waiting.
 - Follow-ons that haven't fired also wait if their leader fails, or is stopped at its limit.
@@ -40,7 +50,8 @@
 - A repeat sets off only those follow-ons that have never fired and weren't skipped. A cue can't be
   repeated while it's running.
 - Aborting a cue that has failed runs its cleanup, but aborting everything doesn't. One that has
-  finished successfully is never cleaned up, even if it finished just as the abort was sent.
+  finished successfully is never cleaned up, even if it finished just as the abort was sent. One that
+  fails, or whose keeper dies, just as it's aborted needs a second abort for its cleanup.
 - A second abort doesn't interrupt or repeat a cleanup. But if a cleanup's own end is lost, the cue
   is uncertain again, and a new abort runs it again.
 - An effect that can't be killed is uncertain, and its cleanup runs anyway. A cleanup that can't be

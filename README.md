@@ -23,7 +23,7 @@ killing it mid-scene, and start it again with the same command. The console reco
 | `!` | Abort everything that's running or counting down |
 | `h`, `r` | Hold, which freezes the countdowns and lets nothing fire, and resume |
 | Up, Down, Esc | Select a cue, or go back to the one on standby |
-| `a` | Abort the selected cue and its follow-ons |
+| `a` | Abort the selected cue and its follow-ons, even if it's still waiting for its leader |
 | `g`, `s`, `f`, and then `y` | Go on the selected cue, skip it, or fire it again |
 | `t`, `q` | Take control, and quit |
 
@@ -100,10 +100,13 @@ tested, and so is the fact that the daemon gets around to each thing promptly.
 - Proved: A performance's record never has a cue firing twice, except by a repeat that names its
   latest take. The daemon takes the step that a call asks for, on the cue that it names, and by itself
   fires only cues whose countdowns have ended. A Go within the guard time of the last one is refused,
-  whichever cue it's for, and so is a Go or a repeat that's stamped over 2 s ago. Each firing starts at
-  most one keeper, which starts the cue's command at most once. The show's rules accept a Go for any
-  cue that hasn't fired and isn't counting down, unless there's a hold or it's a double press.
-- Only tested: that a restarted daemon reads the same record back, or notices that a firing is missing.
+  whichever cue it's for, and so is a Go or a repeat that's stamped over 2 s ago. Nor is its keeper
+  started if it's that old once it has been journaled. The console sends nothing for a Space within the
+  guard time of another. Each firing starts at most one keeper, which starts the cue's command at most
+  once. The show's rules accept a Go for any cue that hasn't fired and isn't counting down, unless
+  there's a hold or it's a double press.
+- Only tested: that a restarted daemon reads the same record back, or notices that a firing is missing,
+  and that a key or a command is timed from when she gave it.
 
 **Nothing fires until it's in the journal.**
 - Proved: A keeper is only started for an effect after a write that ends with its firing has been
@@ -114,12 +117,15 @@ tested, and so is the fact that the daemon gets around to each thing promptly.
 **A follow-on never fires early or during a hold.**
 - Proved: Nothing fires during a hold, and a hold lasts until a resume. The show's clock stands still
   for exactly the length of each hold, in any show that's shorter than 1,000 years. A countdown begins
-  at its cue's trigger and no other time, is for the whole delay, and doesn't fire before it ends.
-  After a restart, no countdown is left that's past its allowance, or none at all if the downtime isn't
-  known, unless there's a hold. While the daemon runs, none fires that's later than both its allowance
-  and 1 s.
-- Only tested: reading the clock, carrying it across a reboot, and the time at which a keeper says
-  that its effect ended.
+  at its cue's trigger, or at the last resume if that came later, and at no other time. It's for the
+  whole delay, and doesn't fire before it ends. After a restart, no countdown is left that's past its
+  allowance, or none at all if the downtime isn't known, unless there's a hold. While the daemon runs,
+  no keeper is started for one that's later than both its allowance and 1 s, by a clock that's read
+  after the journal's write.
+- Only tested: reading the clock, carrying it across a reboot, the time at which a keeper says that its
+  effect ended, and that a cue that's on time does start. A countdown for `with` runs from just before
+  its leader is journaled, so the gap on stage is shorter by however much longer that write took than
+  the follow-on's own.
 
 **An uncertain cue waits.**
 - Proved: After a restart, a cue only counts as running if its keeper answered. One whose keeper left
@@ -129,10 +135,12 @@ tested, and so is the fact that the daemon gets around to each thing promptly.
 
 **An abort gets through.**
 - Proved: The rules never refuse an abort, of everything or of one cue. It cancels each countdown and
-  marks each running effect to be stopped, in that cue's whole chain of follow-ons and nowhere else.
-  The daemon queues an abort for the keeper of each marked effect, even if the call is old or the
-  journal's write fails, and again after a restart. A keeper that stops an effect tries its cleanup
-  once. It reports the effect as stopped only if it saw it end, and otherwise as uncertain.
+  marks each running effect to be stopped, in that cue's whole chain of follow-ons and nowhere else. A
+  follow-on that's aborted by name before it fires stays off until she calls it or repeats its leader.
+  At the console that has control, `!`, `a` and `h` each make their call at once, even during a
+  question. The daemon queues an abort for the keeper of each marked effect, even if the call is old
+  or the journal's write fails, and again after a restart. A keeper that stops an effect tries its
+  cleanup once. It reports the effect as stopped only if it saw it end, and otherwise as uncertain.
 - Only tested: that the keeper hears the abort, that a hung or flooding effect and all that it started
   really die, and that the daemon starts the cleanup of a cue that's uncertain or has failed.
 
@@ -142,7 +150,7 @@ tested, and so is the fact that the daemon gets around to each thing promptly.
   daemon's user, and not from an effect. A folder is only opened for a show if it's that user's, and
   its mode lets nobody else write.
 - Only tested: that each request is put down to the console that sent it, that control ends when its
-  own console leaves, and what a console asks for after a crash.
+  own console leaves, what a console asks for after a crash, and that the journal is private.
 
 **A rehearsal runs no real commands.**
 - Proved: `rehearse` only begins or picks up a rehearsal. Each keeper is given its own cue's command,
@@ -153,5 +161,5 @@ Reading the sheet is only tested, except that each leader is proved to come befo
 console, the commands' output and the report are only tested.
 
 The scripts in test/ run real effects, and kill the real program at random moments. Power cuts,
-reboots, failing disks, a second user and an effect that can't be killed are only simulated. Suspending
+reboots, failing or slow disks, a second user and an effect that can't be killed are only simulated. Suspending
 the machine isn't tested at all.
