@@ -100,11 +100,11 @@ tested, and so is the fact that the daemon gets around to each thing promptly.
 - Proved: A performance's record never has a cue firing twice, except by a repeat that names its
   latest take. The daemon takes the step that a call asks for, on the cue that it names, and by itself
   fires only cues whose countdowns have ended. A Go within the guard time of the last one is refused,
-  whichever cue it's for, and so is a Go or a repeat that's stamped over 2 s ago. Nor is its keeper
-  started if it's that old once it has been journaled. The console sends nothing for a Space within the
-  guard time of another. Each firing starts at most one keeper, which starts the cue's command at most
-  once. The show's rules accept a Go for any cue that hasn't fired and isn't counting down, unless
-  there's a hold or it's a double press.
+  whichever cue it's for, and so is a Go or a repeat that's stamped over 2 s ago. One that's become
+  that old while it was journaled starts no keeper, though a delay's countdown still runs. The console
+  sends nothing for a Space within the guard time of another. Each firing starts at most one keeper,
+  which starts the cue's command at most once. The show's rules accept a Go for any cue that hasn't
+  fired and isn't counting down, unless there's a hold or it's a double press.
 - Only tested: that a restarted daemon reads the same record back, or notices that a firing is missing,
   and that a key or a command is timed from when she gave it.
 
@@ -158,7 +158,7 @@ tested, and so is the fact that the daemon gets around to each thing promptly.
 - Only tested: that the order reaches the keeper unchanged.
 
 Reading the sheet is only tested, except that each leader is proved to come before its follow-ons. The
-console, the commands' output and the report are only tested.
+rest of the console, the commands' output and the report are only tested.
 
 The scripts in test/ run real effects, and kill the real program at random moments. Power cuts,
 reboots, failing or slow disks, a second user and an effect that can't be killed are only simulated. Suspending
