@@ -161,5 +161,5 @@ Reading the sheet is only tested, except that each leader is proved to come befo
 rest of the console, the commands' output and the report are only tested.
 
 The scripts in test/ run real effects, and kill the real program at random moments. Power cuts,
-reboots, failing or slow disks, a second user and an effect that can't be killed are only simulated. Suspending
-the machine isn't tested at all.
+reboots, failing or slow disks, a second user and an effect that can't be killed are only simulated.
+Suspending the machine isn't tested at all.

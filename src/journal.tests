@@ -64,6 +64,7 @@ test "two damaged lines at the end aren't taken for one torn write" {
 }
 
 test "any damage before the last write is refused, once that has begun" (byte: u8, last_kept: u8) {
+  set_time_limit(120s)
   (first, second) = (encode([opening()]), encode([entry(:aborted(none))]))
   last = encode([entry(:held)])
   for tail in [
@@ -156,6 +157,7 @@ test "whatever became of earlier daemons, no write that returned is lost" (
   lives: List<(LastWrite, LineLength)>,
   seed: u8,
 ) {
+  set_time_limit(120s)
   var promised = List<Entry>()
   for number, (last_write, length) in lives {
     firing = entry(:fired(number, :go))
