@@ -1,11 +1,6 @@
 # Notes
 
 ## Open questions
-- **May a watching console abort?** The spec says that one console has control, and also that an
-  abort must get through. Here a watcher can't abort, but it can take control at any time, with two
-  keys, so a console that has frozen can't lock anyone out.
-- **Does Hold pause the effects that are running?** Here it doesn't. Pausing a program wouldn't stop
-  the fog machine that it has switched on.
 - **What if an abort can't be journaled?** Here it goes through anyway, and is written once the disk
   takes writes again. So does a hold. Nothing fires until then. If the daemon dies first, it's
   forgotten, and a countdown that I had aborted can still fire within its allowance. The alternative
@@ -18,13 +13,6 @@
 - **May an abort be sent while the daemon refuses its journal?** Here it can't, so effects that are
   running can only be stopped by a signal to their keepers. The alternative is a command that goes to
   the keepers directly, which would bypass both the journal and the console that has control.
-- **How many cues must be able to fire together?** Here each takes a sync of its own, and those that
-  this makes later than both their allowance and 1 s wait. That's after 10 cues on a disk whose syncs
-  take 100 ms. The alternative is one write for all that are due, with no abort heard between them.
-- **What if the disk is so slow that a firing is late once it's journaled?** Here the effect isn't
-  started if that has made a Go over 2 s old, or a countdown later than both its allowance and 1 s. The
-  cue shows "didn't start", its follow-ons wait, and I can fire it again. The alternative is to start
-  it however late.
 
 ## Rules that must always hold
 1. Nothing fires twice unless I deliberately ask, whether the cause is a crash or a double press.
@@ -44,6 +32,8 @@
 - Skipping a cue leaves its follow-ons with nothing to follow. Skipping an uncertain one settles it,
   and its follow-ons go on waiting.
 - Follow-ons that haven't fired also wait if their leader fails, or is stopped at its limit.
+- A hold doesn't pause the effects that are running.
+- A watcher has to take control before it aborts. It can at any time, with two keys.
 - Aborting a follow-on that hasn't fired calls it off, even if its trigger is still to come. It stays
   off until I call it or repeat its leader. Aborting a cue that's waiting for its first Go does nothing
   to that cue.
@@ -64,6 +54,10 @@
 - Stopping the daemon, by any signal, leaves the effects running. To end the night, abort first.
 - While the daemon is running, a cue may fire up to 1 s late whatever its allowance. After a longer
   stall, the allowance decides.
+- An effect isn't started if the journal's write has made its Go over 2 s old, or its countdown later
+  than both its allowance and 1 s. The cue shows "didn't start", its follow-ons wait, and I can fire it
+  again.
+- Cues that are due together may each take a sync, and those that this makes too late wait for me.
 - A Go or a repeat that took over 2 s to reach the daemon is refused, even if it was my console that
   froze. No other call is too old.
 - After a reboot, the downtime is told by the date. If that shows less time than the machine has been

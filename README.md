@@ -74,6 +74,10 @@ bad command line.
 | `grace TIME` | How long an aborted effect has between SIGTERM and SIGKILL. The default is 1s |
 | `cleanup-limit TIME` | How long a cleanup may run. The default is 30s |
 
+Cues that are due together each take a sync of the journal, so a slow disk limits how many can fire at
+once. With 100 ms syncs, as few as 6 of 12 have fired, and the rest waited for Go. A longer `late`
+lets more of them fire.
+
 A line that begins with `#` is a comment. Commands are run by /bin/sh in the sheet's folder, with
 `STANDBY_CUE` and `STANDBY_TAKE` set. A *take* is one firing of a cue.
 
