@@ -1,25 +1,7 @@
-import server/scenarios { HostProcess, becomes_true, main_host, start_command, wait, write_file }
-import ./theater { call, commands_run, start_daemon, with_theater }
+import server/scenarios { HostProcess, main_host, start_command, wait, write_file }
+import ./theater { call, commands_run, open_console, press, screen_of, start_daemon, with_theater }
 
 with scenarios
-
-fn screen_of(console: HostProcess) -> Text {
-  var pane = tui.Pane.new(80, 24, 0)
-  _ = pane.push(console.terminal_output().bytes)
-  pane.frame(0).text()
-}
-
-// Types the keys, and waits for the screen to show the text.
-fn press(console: HostProcess, keys: Str, expected: Str) {
-  console.type_text(keys)
-  expect becomes_true(2s, () => screen_of(console).contains(expected))
-}
-
-fn open_console(expected: Str) -> HostProcess {
-  console = start_command("console night", has_terminal: true)
-  press(console, "", expected)
-  console
-}
 
 test "the first console calls the show, and the second watches until it takes over" {
   with_theater(() => {

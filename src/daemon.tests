@@ -3,11 +3,14 @@ import sim
 import system
 import tasks
 import server/scenarios {
-  main_host, power_loss, run_command, set_disk_fault, start_command, wait, write_file,
+  becomes_true, main_host, power_loss, run_command, set_disk_fault, start_command, wait, write_file,
 }
 import ./link { Link }
 import ./samples
-import ./theater { call, commands_run, start_daemon, state_of, with_theater }
+import ./theater {
+  call, commands_run, open_console, press, screen_of, start_daemon, state_of, with_fog,
+  with_theater,
+}
 import ./timebase { uptime }
 
 with scenarios
@@ -352,5 +355,58 @@ test "a console that sends nonsense is cut off, and the show goes on" {
     })
 
     expect call("go night 1") == "ok"
+  })
+}
+
+// A simulated sync that's slow stops every thread, so here it's the write that hangs.
+// test/bad_disk.py hangs real syncs.
+fn hang_journal() { set_disk_fault(:stalled("night/standby.journal")) }
+
+fn has_warning() -> Bool { run_command("status night").stdout.contains("WARNING") }
+
+// The report's notes, without their times.
+fn notes() -> List<Text> {
+  (_, section) = run_command("report night").stdout.cut_text("\nNotes\n")
+  (section else "").lines().map(line => copy line["09:00:00  ".size..])
+}
+
+test "an abort gets through while its own write hangs, and is journaled afterward" {
+  with_fog(() => {
+    _ = start_daemon()
+    expect call("go night 1") == "ok"
+    wait(1s)
+    hang_journal()
+    expect start_command("abort night").wait_for_exit(1s) == 0 and Exec.signals.first() == :term
+    wait(5s)
+    expect commands_run() == "fog off" and state_of("1") == "aborted, cleanup done"
+    expect has_warning()
+    wait(10s)
+    set_disk_fault(:ok)
+    wait(1s)
+    expect not has_warning() and notes() == ["Aborted everything", "1 Fog: aborted, cleanup done"]
+  })
+}
+
+test "an abort gets through while a firing's write hangs, and that cue doesn't start" {
+  with_fog(() => {
+    _ = start_daemon()
+    console = open_console("IN CONTROL")
+    press(console, " ", "running")
+    hang_journal()
+    console.type_text(" ")
+    wait(2s)
+    expect screen_of(console).contains("the journal is stuck")
+    console.type_text("!")
+    expect becomes_true(1s, () => Exec.signals.first() == :term)
+    wait(13s)
+    set_disk_fault(:ok)
+    wait(7s)
+    expect commands_run() == "fog off" and state_of("2").starts_with("didn't start")
+
+    press(console, "\u{1b}[Afy", "done (take 2)")
+    wait(2500ms)
+    expect commands_run() == "fog off bell"
+    wait(1s)
+    expect commands_run() == "fog off bell pyro"
   })
 }

@@ -22,6 +22,20 @@ pub const storm = """
     run blackout
   """
 
+pub const fog = """
+  guard 0s
+  cue 1 Fog
+    run fog
+    cleanup off
+  cue 2 Bell
+    run bell
+  cue 3 Pyro
+    with 2
+    delay 3s
+    late 1m
+    run pyro
+  """
+
 // It opened at 19:30 UTC.
 pub fn entry(at: Duration, event: Event) -> Entry {
   Entry { at, wall: Moment.from_seconds(1_799_263_800) + at, event }

@@ -1,6 +1,7 @@
 // A simulated machine that runs the real daemon, keepers and consoles. Scripts play the effects.
 import exec { Script }
-import server/scenarios { HostProcess, becomes_true, run_command, start_command }
+import extra/tui
+import server/scenarios { HostProcess, becomes_true, run_command, start_command, write_file }
 import ./main
 import ./samples
 
@@ -14,6 +15,15 @@ pub fn with_theater(scene: fn()) {
     Exec.register("/bin/sh", Script {})
     Exec.register("/bin/sh", Script { steps: [:sleep(10s)] }, ["thunder"])
     Exec.register("/bin/sh", Script { steps: [:sleep(1h)], ignores_signals: true }, ["rain"])
+    scene()
+  })
+}
+
+// The same, with `samples.fog` as the sheet. The fog lasts a minute.
+pub fn with_fog(scene: fn()) {
+  with_theater(() => {
+    Exec.register("/bin/sh", Script { steps: [:sleep(1m)] }, ["fog"])
+    write_file("storm.cues", samples.fog)
     scene()
   })
 }
@@ -35,9 +45,28 @@ pub fn call(arguments: Str) -> Text {
   if result.exit_code == 0 { "ok" } else { result.stderr.trim() }
 }
 
-// What `status` says about a cue. The sheet's columns are always as wide.
+// What `status` says about a cue.
 pub fn state_of(cue: Str) -> Text {
   table = run_command("status night").stdout
   row = table.lines().first_where(line => line.starts_with("{cue} ")) else panic("no cue {cue}")
-  row.slice(31, row.size) else ""
+  headings = table.lines().first_where(line => line.starts_with("Cue ")) else panic("no headings")
+  row.slice(headings.size - "State".size, row.size) else ""
+}
+
+pub fn screen_of(console: HostProcess) -> Text {
+  var pane = tui.Pane.new(80, 24, 0)
+  _ = pane.push(console.terminal_output().bytes)
+  pane.frame(0).text()
+}
+
+// Types the keys, and waits for the screen to show the text.
+pub fn press(console: HostProcess, keys: Str, expected: Str) {
+  console.type_text(keys)
+  expect becomes_true(2s, () => screen_of(console).contains(expected))
+}
+
+pub fn open_console(expected: Str) -> HostProcess {
+  console = start_command("console night", has_terminal: true)
+  press(console, "", expected)
+  console
 }

@@ -5,6 +5,8 @@ import pathlib
 import subprocess
 import time
 
+from disk import Disk
+
 PROGRAM = os.environ["PROGRAM"]
 
 
@@ -38,16 +40,18 @@ def children_of(pid):
 class Stage:
     """A sheet in a folder of its own, where its effects also run."""
 
-    def __init__(self, name, sheet):
+    def __init__(self, name, sheet, has_faults):
         self.home = pathlib.Path(name)
         self.home.mkdir()
         (self.home / "show.cues").write_text(sheet)
         self.folder = f"{name}/night"
+        self.disk = Disk(self.folder) if has_faults else None
         self.daemon = None
 
     def start(self, output=subprocess.DEVNULL):
         command = [PROGRAM, "serve", self.folder, self.home / "show.cues"]
-        self.daemon = subprocess.Popen(command, stdout=output)
+        with self.disk.attaching() if self.disk else contextlib.nullcontext() as attach:
+            self.daemon = subprocess.Popen(command, stdout=output, preexec_fn=attach)
         until(lambda: self.run("status").returncode == 0)
 
     def crash(self):
@@ -76,11 +80,13 @@ class Stage:
 
 
 @contextlib.contextmanager
-def running(name, sheet):
-    stage = Stage(name, sheet)
+def running(name, sheet, has_faults=False):
+    stage = Stage(name, sheet, has_faults)
     try:
         stage.start()
         yield stage
     finally:
+        if stage.disk:
+            stage.disk.recover()
         stage.run("abort", "--take-over")
         stage.crash()

@@ -1,0 +1,57 @@
+#!/usr/bin/env python3
+"""Aborts and holds the real program while its disk hangs or fails."""
+import subprocess
+import time
+
+from stage import PROGRAM, is_running, running, until
+
+SHEET = """
+guard 0s
+cue 1 Fog
+  run echo $$ > fog; exec sleep 60
+  cleanup echo off >> log
+cue 2 Bell
+  run echo bell >> log
+cue 3 Pyro
+  with 2
+  delay 3s
+  late 1m
+  run echo pyro >> log
+"""
+
+
+def abort_fog_promptly(stage):
+    fog = stage.pid_in("fog")
+    began = time.monotonic()
+    stage.call("abort")
+    until(lambda: not is_running(fog))
+    assert time.monotonic() - began < 1
+    until(lambda: stage.words("log") == ["off"] and stage.shows("1", "aborted, cleanup done"))
+
+
+for fault in ["hung sync", "hung write"]:
+    # It's the abort's own write that hangs.
+    with running(f"{fault} of abort", SHEET, has_faults=True) as stage:
+        stage.call("go", "1")
+        stage.disk.fault = fault
+        abort_fog_promptly(stage)
+        until(lambda: "WARNING" in stage.call("status"), seconds=2)
+        stage.disk.recover()
+        until(lambda: "WARNING" not in stage.call("status"))
+        until(lambda: "Fog: aborted, cleanup done" in stage.call("report"))
+        assert stage.call("report").count("Aborted everything") == 1
+
+    # It's a firing's, and the disk is back while that could still start.
+    with running(f"{fault} of firing", SHEET, has_faults=True) as stage:
+        stage.call("go", "1")
+        stage.pid_in("fog")
+        stage.disk.fault = fault
+        go = subprocess.Popen([PROGRAM, "go", stage.folder, "2"], stderr=subprocess.DEVNULL)
+        until(lambda: stage.disk.hung)
+        abort_fog_promptly(stage)
+        stage.disk.recover()
+        assert go.wait() == 1
+        assert stage.shows("2", "didn't start") and stage.shows("3", "aborted before it fired")
+        assert stage.words("log") == ["off"]
+        stage.call("again", "2", "--after-take", "1")
+        until(lambda: stage.words("log") == ["off", "bell", "pyro"])
