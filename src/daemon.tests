@@ -3,7 +3,8 @@ import sim
 import system
 import tasks
 import server/scenarios {
-  becomes_true, main_host, power_loss, run_command, set_disk_fault, start_command, wait, write_file,
+  HostProcess, becomes_true, main_host, power_loss, run_command, set_disk_fault, start_command,
+  wait, write_file,
 }
 import ./link { Link }
 import ./samples
@@ -408,5 +409,68 @@ test "an abort gets through while a firing's write hangs, and that cue doesn't s
     expect commands_run() == "fog off bell"
     wait(1s)
     expect commands_run() == "fog off bell pyro"
+  })
+}
+
+// What the daemon is writing when the journal hangs.
+type Writing = go | go_with_delay | timer | repeat | skip | end | restart | skip_ahead_of_go
+
+fn hang_while(writing: Writing, daemon: HostProcess) {
+  if writing is :timer | :repeat { expect call("go night 2") == "ok" }
+  if writing is :end { expect call("go night 5") == "ok" }
+  wait(1s)
+  if writing is not :restart { hang_journal() }
+  match writing {
+    :go => _ = start_command("go night 2")
+    :go_with_delay => _ = start_command("go night 4")
+    :timer => wait(2s)
+    :repeat => _ = start_command("again night 2 --after-take 1")
+    :skip => _ = start_command("skip night 4")
+    :end => wait(9s)
+    :skip_ahead_of_go => {
+      _ = start_command("skip night 4")
+      wait(50ms)
+      _ = start_command("go night 2")
+    }
+    :restart => {
+      // It has to read the journal first, so its first write fails and the next one hangs.
+      daemon.signal(:kill)
+      set_disk_fault(:full)
+      _ = start_daemon()
+      hang_journal()
+    }
+  }
+}
+
+test "whichever write hangs, an abort or a hold is answered in 1 s, and then nothing starts" {
+  set_time_limit(120s)
+  writing = each(Writing.all)
+  (words, note) = each(
+    ("abort night", "Aborted everything"),
+    ("abort night --take-over", "Aborted everything"),
+    ("hold night", "Held"),
+  )
+
+  hung_for = each(200ms, 5s)
+  with_fog(() => {
+    more =
+      "cue 4\ndelay 1s\nlate 1m\nrun curtain\ncue 5\nrun thunder\ncue 6\nafter 5\nlate 1m\nrun rain"
+    write_file("storm.cues", "{samples.fog}\n{more}")
+    daemon = start_daemon()
+    expect call("go night 1") == "ok"
+    hang_while(writing, daemon)
+    wait(hung_for)
+    if hung_for > 1s { expect has_warning() }
+
+    is_abort = words.starts_with("abort")
+    expected = commands_run() + if is_abort { " off" } else { "" }
+    expect start_command(words).wait_for_exit(1s) == 0
+    wait(100ms)
+    expect commands_run() == expected
+
+    set_disk_fault(:ok)
+    wait(15s)
+    expect commands_run() == expected and not has_warning()
+    expect notes().count(line => line == note) == 1
   })
 }
