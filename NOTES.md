@@ -5,11 +5,6 @@
   takes writes again. So does a hold. Nothing fires until then. If the daemon dies first, it's
   forgotten, and a countdown that I had aborted can still fire within its allowance. The alternative
   is to start on hold after every crash.
-- **What if the disk hangs, and doesn't fail?** The spec says that every step is journaled first, and
-  also that an abort must get through. Here an abort waits for the journal's write to succeed or fail,
-  so a sync that takes 20 s holds it up for 20 s. A cue that was already being journaled starts first,
-  if it's still on time. The alternative is to stop effects before the abort is journaled, and write the
-  journal from another thread. Meanwhile, SIGTERM to a keeper stops its effect without the daemon.
 - **May an abort be sent while the daemon refuses its journal?** Here it can't, so effects that are
   running can only be stopped by a signal to their keepers. The alternative is a command that goes to
   the keepers directly, which would bypass both the journal and the console that has control.
@@ -20,7 +15,8 @@
 3. A follow-on never fires early or during a hold. After a crash, one that's later than its
    allowance waits for me.
 4. A cue that may or may not have happened waits for me, and so do its follow-ons.
-5. My abort gets through, even if the effect hangs or floods its output, and its cleanup runs.
+5. My abort stops running effects promptly and runs their cleanups, even if an effect hangs or floods
+   its output, and whatever the journal is doing.
 6. While my console has control, nobody else can call cues.
 7. A rehearsal never runs the show's real commands.
 
@@ -62,6 +58,13 @@
   froze. No other call is too old.
 - After a reboot, the downtime is told by the date. If that shows less time than the machine has been
   up, every countdown waits.
+- An abort or a hold doesn't wait for the journal. It's answered within 1 s, and written afterward, in
+  order. Once a write has taken 1 s, the consoles and `status` show a warning.
+- A cue whose firing is being written shows "waiting for the journal". If I abort it or hold the show
+  meanwhile, it shows "didn't start", has no cleanup, and I can fire it again. It shows the same if
+  that write fails after something else has happened.
+- Any other call waits its turn for the journal. It's refused if another console takes control first,
+  or if it would undo an abort or a hold that I've made since.
 - An abort, a hold or a skip that couldn't be journaled is forgotten if the daemon dies before the
   disk recovers. The consoles show a warning for as long as that's so.
 - The daemon restarts even if the disk is full or its syncs fail, so that I can still abort. Nothing

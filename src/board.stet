@@ -85,12 +85,19 @@ pub fn headline(performance: Performance) -> Text {
   parts.join(" | ")
 }
 
-// A row of headings, and then a row for each cue.
-pub fn cue_table(performance: Performance, now: Duration) -> Text {
+// A row of headings, and then a row for each cue. `starting` is one whose firing is being written.
+pub fn cue_table(performance: Performance, now: Duration, starting: Size?) -> Text {
   standby = performance.show.standby()
   var rows: List<List<Text>> = [["Cue", "Effect", "When", "State"]]
   for place, slot in performance.show.slots {
-    state = if place == standby { "STANDBY" } else { describe_slot(performance, slot, now) }
+    state: Text = if place == starting {
+      "waiting for the journal"
+    } else if place == standby {
+      "STANDBY"
+    } else {
+      describe_slot(performance, slot, now)
+    }
+
     label = tui.truncate(slot.cue.label, max_label_columns)
     rows.push([slot.cue.name, label, performance.sheet.describe_trigger(slot.cue), state])
   }
@@ -98,6 +105,6 @@ pub fn cue_table(performance: Performance, now: Duration) -> Text {
   unicode.format_table(rows, [])
 }
 
-pub fn summary(performance: Performance, now: Duration) -> Text {
-  "{performance.title()}\n{headline(performance)}\n\n{cue_table(performance, now)}"
+pub fn summary(performance: Performance, now: Duration, starting: Size? = none) -> Text {
+  "{performance.title()}\n{headline(performance)}\n\n{cue_table(performance, now, starting)}"
 }

@@ -96,7 +96,7 @@ pub fn Consoles.answer(edit self, id: ConsoleId, refusal: Text?) {
 }
 
 // Sends each console whatever it hasn't heard yet.
-pub fn Consoles.publish(edit self, entries: [Entry], journal_trouble: Text?) {
+pub fn Consoles.publish(edit self, entries: [Entry], journal_trouble: Text?, starting: Size?) {
   for id, edit console in @attached {
     in_control: InControl = match @control.holder {
       none => :nobody
@@ -108,6 +108,7 @@ pub fn Consoles.publish(edit self, entries: [Entry], journal_trouble: Text?) {
       answered: console.answered,
       refusal: console.refusal,
       journal_trouble,
+      starting,
     }
 
     is_current = console.entries_sent == entries.size and console.status_sent == status

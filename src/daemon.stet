@@ -1,4 +1,5 @@
-// The daemon's one loop. Nothing in it waits for an effect or a console.
+// The daemon's one loop. Nothing in it waits for an effect or a console, and while it waits for the
+// journal it goes on attending to both.
 //
 // It has no orderly shutdown. However it ends, the effects run on under their keepers.
 import io
@@ -10,11 +11,11 @@ import ./control { Caller }
 import ./effects { Effects }
 import ./failure { Failure }
 import ./folder { Folder }
-import ./journal { Journal }
+import ./journal { Journal, Shelf }
 import ./keeper { Ending, Order }
 import ./opening { Script }
 import ./outcome { Outcome }
-import ./performance { Entry, Mode, Performance }
+import ./performance { Entry, Event, Mode, Performance }
 import ./protocol { Call, Request }
 import ./recovery
 import ./sheet { Sheet }
@@ -31,15 +32,30 @@ const max_call_age = 2s
 // How soon the journal is tried again after a failure.
 const retry_interval = 100ms
 
+// Consoles hear of a step once it's in the journal, or once that has taken this long.
+const max_silence = 150ms
+
+// A write that has taken this long is warned of.
+const stuck_after = 1s
+
+// How often those two are looked at during a write.
+const write_tick = 50ms
+
 // The longest sleep. A timer doesn't count time that the machine is suspended, but the show does.
 const max_sleep = 1s
+
+// A call that has to be journaled before it's carried out, and so waits its turn.
+type Queued { caller: Caller, call: Call, sent_at: Duration }
 
 type Daemon {
   folder: Folder,
   performance: Performance,
-  journal: Journal,
   saved: Size,  // how many of the performance's entries are in the journal
   journal_trouble: Text? = none,
+  coming: Entry? = none,   // one that's being written, and isn't in the performance yet
+  starting: Size? = none,  // the cue whose firing is being written, unless she has stopped it
+  queue: Deque<Queued> = Deque(),
+  silent_since: MonotonicTime? = none,  // when news was first kept back for the journal
   effects: Effects,
   consoles: Consoles,
 }
@@ -52,7 +68,7 @@ pub fn serve(path: Path, mode: Mode, script: Script?) {
 
   // And so those on `handle`, `obey` and `follow_clock` cover every step that's asked for.
   claim never uses Daemon.take_step except [Daemon.obey, Daemon.follow_clock]
-  claim never uses Daemon.obey except [Daemon.handle]
+  claim never uses Daemon.stop except [Daemon.handle]
 
   // It never runs a rehearsal as a performance, or a performance as a rehearsal.
   claim before opening.begin(given, _) { given == mode }
@@ -83,23 +99,24 @@ pub fn serve(path: Path, mode: Mode, script: Script?) {
   var daemon = Daemon {
     folder,
     performance,
-    journal: log,
     saved: entries.size,
     effects: Effects.new(),
     consoles: Consoles.listen(folder.socket()),
   }
 
-  if entries.is_empty() {
-    if daemon.save([]) is some(trouble) { fail Failure { message: trouble } }
-  } else {
-    // This goes ahead even if the journal can't be written, so that she can still abort.
-    recovery.catch_up(edit daemon.performance, folder, edit daemon.effects)
-    announce(daemon.save([]) else "Picking up where the show stands.")
-    daemon.deliver_aborts()
-  }
+  with Shelf = journal.shelve(log) {
+    if entries.is_empty() {
+      if daemon.save() is some(trouble) { fail Failure { message: trouble } }
+    } else {
+      // This goes ahead even if the journal can't be written, so that she can still abort.
+      recovery.catch_up(edit daemon.performance, folder, edit daemon.effects)
+      daemon.deliver_aborts()
+      announce(daemon.save() else "Picking up where the show stands.")
+    }
 
-  announce(board.summary(daemon.performance, daemon.performance.now()))
-  while not tasks.is_canceled() { daemon.run_round() }
+    announce(board.summary(daemon.performance, daemon.performance.now()))
+    while not tasks.is_canceled() { daemon.run_round() }
+  }
 }
 
 // A terminal that's paused or gone mustn't hold up the show. The consoles say all of this too.
@@ -109,22 +126,44 @@ fn announce(text: Str) {
 
 // At most one cue fires by itself in a round, so a hold or an abort is heard between any two.
 fn Daemon.run_round(edit self) {
-  tasks.limit_waits(@time_to_sleep(), () => {
-    tasks.cancel_when_with(edit @effects, () => @consoles.wait(), (edit effects) => effects.wait())
-  })
-
-  while @effects.next_end() is some((place, ending)) { @note_end(place, ending) }
-  for (caller, request) in @consoles.take_requests() {
-    @consoles.answer(caller.id, @handle(caller, request))
+  @wait(@time_to_sleep())
+  @note_ends()
+  @hear_consoles()
+  while @queue.pop_front() is some(queued) {
+    @consoles.answer(queued.caller.id, @obey(queued.caller, queued.call, queued.sent_at))
   }
 
   @follow_clock()
 
   // After a failure this writes even if nothing is owed, to find out when the disk has recovered.
-  if @saved < @performance.entries.size or @journal_trouble is not none { _ = @save([]) }
-  @consoles.publish(@performance.entries, @journal_trouble)
+  if @is_journal_behind() or @journal_trouble is not none { _ = @save() }
+  @publish(is_journal_due: @is_journal_behind() and @journal_trouble is none)
   @effects.reap()
 }
+
+fn Daemon.wait(edit self, limit: Duration) {
+  tasks.limit_waits(limit, () => {
+    tasks.cancel_when_with(edit @effects, () => @consoles.wait(), (edit effects) => effects.wait())
+  })
+}
+
+fn Daemon.note_ends(edit self) {
+  while @effects.next_end() is some((place, ending)) { @note_end(place, ending) }
+}
+
+fn Daemon.hear_consoles(edit self) {
+  for (caller, request) in @consoles.take_requests() { @handle(caller, request) }
+}
+
+// `is_journal_due` says that a write is under way, or is about to be.
+fn Daemon.publish(edit self, is_journal_due: Bool) {
+  now = Clock.monotonic()
+  @silent_since = if is_journal_due { some(@silent_since else now) } else { none }
+  if @silent_since is some(since) and now - since < max_silence { return }
+  @consoles.publish(@performance.entries, @journal_trouble, @starting)
+}
+
+fn Daemon.is_journal_behind(self) -> Bool { @saved < @performance.entries.size }
 
 fn Daemon.follow_clock(edit self) {
   // Left to itself, the daemon only ends countdowns. It fires none that's later than both its
@@ -155,15 +194,17 @@ fn Daemon.time_to_sleep(self) -> Duration {
   // So after a suspend, the daemon looks at the clock again within 1 s.
   claim result <= 1s
 
+  if not @queue.is_empty() { return 0s }
   if @journal_trouble is not none { return retry_interval }
+  if @is_journal_behind() { return 0s }
   (@performance.show.time_to_next(@performance.now()) else max_sleep).clamp(0s, max_sleep)
 }
 
-// Returns why the request was refused, if it was.
-fn Daemon.handle(edit self, caller: Caller, request: Request) -> Text? {
-  // While a console has control, no other caller's request takes a step.
+// Answers a request at once, unless it has to wait for the journal.
+fn Daemon.handle(edit self, caller: Caller, request: Request) {
+  // While a console has control, no other caller's call is taken or queued.
   claim if old @consoles.control.holder is some(other) and other.id != caller.id {
-    Daemon.take_step never called
+    Daemon.stop never called and @queue == old @queue
   }
 
   // And it only loses control to a caller that asks to take it over.
@@ -174,23 +215,113 @@ fn Daemon.handle(edit self, caller: Caller, request: Request) -> Text? {
     @consoles.control.holder == old @consoles.control.holder
   }
 
-  holder = @consoles.control.holder
-  match request {
-    :call(call, sent_at) => if @consoles.control.obeys(caller.id) { return @obey(call, sent_at) }
-    :take_control(is_takeover) => if @consoles.control.grant(caller, is_takeover) {
-      if holder != caller {
-        @performance.add_at(@performance.now(), :control_taken(caller.process, holder?.process))
-      }
+  // A call takes at most one step here, which is the abort or the hold that it asks for.
+  claim Daemon.stop.calls.size <= 1
+  claim before Daemon.stop(_, step) {
+    request is :call(call, _) and asks_for(call, step, old @performance.sheet)
+  }
 
-      return none
+  // An abort or a hold is taken however old it is, and never waits for the journal.
+  claim never uses Journal.append
+  claim if request is :call(call, _) and (old @consoles.control).obeys(caller.id) {
+    if call is :abort(none) | :hold
+        or (call is :abort(some(name))
+          and (old @performance.sheet.cues).any(cue => cue.name == name)) {
+      Daemon.stop called
     }
   }
 
-  other = holder else panic("only a holder keeps another console out")
-  "the console in process {other.process} has control"
+  refusal: Text? = match request {
+    :take_control(is_takeover) => @give_control(caller, is_takeover)
+    :call(_, _) if not @consoles.control.obeys(caller.id) => @who_has_control()
+    :call(call, _) if call is :abort(_) | :hold => if step_for(call, @performance) is some(step) {
+      @stop(step)
+    } else {
+      "there's no such cue"
+    }
+    :call(call, sent_at) => return @queue.push_back(Queued { caller, call, sent_at })
+  }
+
+  @consoles.answer(caller.id, refusal)
 }
 
-fn Daemon.obey(edit self, call: Call, sent_at: Duration) -> Text? {
+fn Daemon.give_control(edit self, caller: Caller, is_takeover: Bool) -> Text? {
+  holder = @consoles.control.holder
+  if not @consoles.control.grant(caller, is_takeover) { return @who_has_control() }
+  if holder != caller {
+    @add(@performance.now(), :control_taken(caller.process, holder?.process))
+  }
+
+  none
+}
+
+fn Daemon.who_has_control(self) -> Text {
+  holder = @consoles.control.holder else panic("only a holder keeps another console out")
+  "the console in process {holder.process} has control"
+}
+
+// Carries out an abort or a hold, which is journaled afterward. Returns why it can't, if it can't.
+fn Daemon.stop(edit self, step: Step) -> Text? {
+  proved require step is :aborted(_) | :held
+
+  // An abort is taken and passed on, whatever the journal is doing.
+  claim if step is :aborted(target) and (target else -1) < old @performance.show.slots.size {
+    result is none and Daemon.deliver_aborts called
+  }
+
+  claim before Daemon.deliver_aborts(_) {
+    any Performance.add(_, added) returned _ { added.event == :step(step) }
+  }
+
+  @add_coming()
+  has_overtaken = @refuse_overtaken(step)
+  now = @performance.now()
+  if @performance.show.refusal(step, now) is some(refusal) {
+    // A hold that has overtaken a resume has done its job.
+    return if has_overtaken and step is :held { none } else { refusal.message }
+  }
+
+  @add(now, :step(step))
+  if @starting is some(place) and not @performance.show.may_start(place) {
+    @starting = none
+    @note_end_now(place, :ran(:not_started(if step is :held { "held" } else { "aborted" })))
+  }
+
+  if step is :aborted(_) { @deliver_aborts() }
+  none
+}
+
+// Refuses each queued call that would undo an abort or a hold that she made after it. Returns
+// whether there were any.
+fn Daemon.refuse_overtaken(edit self, stop: Step) -> Bool {
+  overtaken = @queue.filter(queued => would_undo(queued.call, stop, @performance))
+  @queue.retain(queued => not would_undo(queued.call, stop, @performance))
+  for queued in overtaken {
+    @consoles.answer(queued.caller.id, "a later abort or hold has overtaken that call")
+  }
+
+  not overtaken.is_empty()
+}
+
+fn would_undo(call: Call, stop: Step, performance: Performance) -> Bool {
+  show = performance.show
+  match (step_for(call, performance) else return false, stop) {
+    // A repeat brings back the follow-ons that were aborted.
+    (:fired(place, :again(_)), :aborted(some(target))) =>
+      show.leads_to(target, place) or show.leads_to(place, target)
+    (:called(place) | :fired(place, _), :aborted(some(target))) => show.leads_to(target, place)
+    (:called(_) | :fired(_, _), _) | (:resumed, :held) => true
+    else => false
+  }
+}
+
+// Takes a queued call. Returns why it was refused, if it was.
+fn Daemon.obey(edit self, caller: Caller, call: Call, sent_at: Duration) -> Text? {
+  // Control may have passed to another console while the call was queued.
+  claim if old @consoles.control.holder is some(other) and other.id != caller.id {
+    Daemon.take_step never called
+  }
+
   // No call that's over 2 s old sets a cue off.
   claim before Daemon.take_step(_, step, now, _) {
     last Performance.now returned time
@@ -209,13 +340,7 @@ fn Daemon.obey(edit self, call: Call, sent_at: Duration) -> Text? {
   claim Daemon.take_step.calls.size <= 1
   claim before Daemon.take_step(_, step, _, _) { asks_for(call, step, old @performance.sheet) }
 
-  // An abort or a hold is taken however old it is.
-  claim if call is :abort(none) | :hold { Daemon.take_step called }
-  claim if call is :abort(some(name))
-      and (old @performance.sheet.cues).any(cue => cue.name == name) {
-    Daemon.take_step called
-  }
-
+  if not @consoles.control.obeys(caller.id) { return @who_has_control() }
   now = @performance.now()
   if call is :go(_) | :again(_, _) and now - sent_at > max_call_age {
     return "that call was held up too long on its way, so call it afresh if you still want it"
@@ -260,8 +385,13 @@ fn Daemon.take_step(edit self, step: Step, now: Duration, start_by: Duration) ->
     step.fires(place)
       and last Journal.append(_, written) returned _
       and written.last()?.event == :step(step)
-      and last Performance.add(_, added) returned _
-      and added.event == :step(step)
+      and any Performance.add(_, added) returned _ { added.event == :step(step) }
+  }
+
+  // It doesn't if she has held the show or aborted the cue meanwhile.
+  claim before Daemon.fire(daemon, place) {
+    daemon.performance.show.held_since is none
+      and daemon.performance.show.slots.get(place)?.phase == :running
   }
 
   claim Daemon.fire.calls.size <= 1
@@ -271,51 +401,98 @@ fn Daemon.take_step(edit self, step: Step, now: Duration, start_by: Duration) ->
       and time <= start_by
   }
 
-  // An abort is taken and passed on, whether or not the journal can be written.
-  claim if step is :aborted(target) and (target else -1) < old @performance.show.slots.size {
-    result is none and Daemon.deliver_aborts called
-  }
-
-  claim before Daemon.deliver_aborts(_) {
-    last Performance.add(_, added) returned _ and added.event == :step(step)
-  }
-
-  if @record(step, now) is some(refusal) { return refusal }
-  match step {
-    :fired(place, _) => {
-      if @performance.now() > start_by {
-        @note_end_now(place, :ran(:not_started("the journal was too slow")))
-        return "the journal was too slow, so the cue didn't start. Fire it again if you still want it"
-      }
-
-      @fire(place)
-    }
-    :aborted(_) => @deliver_aborts()
-    :called(_) | :overdue(_) | :ended(_, _, _) | :skipped(_) | :held | :resumed => {}
-  }
-
-  none
-}
-
-// Only a step that sets a cue off needs the journal to work. The others are taken anyway, and
-// written later.
-fn Daemon.record(edit self, step: Step, now: Duration) -> Text? {
   if @performance.show.refusal(step, now) is some(refusal) { return refusal.message }
-  entry = Entry { at: now, wall: Clock.now(), event: :step(step) }
-  if @save([entry]) is some(trouble) and step is :called(_) | :fired(_, _) { return trouble }
-  @performance.add(entry) catch e { panic("a step that was allowed failed: {e}") }
+  @coming = Entry { at: now, wall: Clock.now(), event: :step(step) }
+  if step is :fired(place, _) { @starting = place }
+  trouble = @save()
+  @starting = none
+
+  // Only a step that sets a cue off needs the journal to work. The others are taken anyway, and
+  // written later.
+  if trouble is not none and step is :called(_) | :fired(_, _) and @coming is not none {
+    @coming = none
+    return trouble
+  }
+
+  @add_coming()
+  :fired(place, _) = step else return none
+  if not @performance.show.may_start(place) {
+    return "it was aborted or held before it could start. Fire it again if you still want it"
+  }
+
+  if trouble is not none or @performance.now() > start_by {
+    why = if trouble is none {
+      "the journal was too slow"
+    } else {
+      "the journal couldn't be written"
+    }
+
+    @note_end_now(place, :ran(:not_started(why)))
+    return "{why}, so the cue didn't start. Fire it again if you still want it"
+  }
+
+  @fire(place)
   none
 }
 
-// Writes any entries that are owed, and then these. Returns what went wrong, if anything did.
-fn Daemon.save(edit self, coming: [Entry]) -> Text? {
-  @journal.append(@performance.entries[@saved..] + coming) catch e {
-    @journal_trouble = "nothing can fire, since the journal can't be written: {e.reason}"
-    return @journal_trouble
+// Adds something that has just happened. It's journaled with the next write.
+fn Daemon.add(edit self, now: Duration, event: Event) {
+  @add_coming()
+  @performance.add_at(now, event)
+}
+
+// The entry that's being written comes before whatever happens meanwhile. Once it's added, it
+// stands even if that write fails.
+fn Daemon.add_coming(edit self) {
+  entry = @coming.take() else return
+  @performance.add(entry) catch e { panic("a step that was allowed failed: {e}") }
+}
+
+// Writes any entries that are owed, and then the one that's coming. Returns what went wrong, if
+// anything did.
+fn Daemon.save(edit self) -> Text? {
+  var entries = copy @performance.entries[@saved..]
+  if @coming is some(entry) { entries.push(entry) }
+  failure = tasks.cancel_when_with(
+    edit self,
+    () => journal.append_shelved(entries),
+    (edit daemon) => daemon.attend_during_write(),
+  )
+
+  if failure is some(reason) {
+    @journal_trouble = "nothing can fire, since the journal can't be written: {reason}"
+  } else {
+    (@saved, @journal_trouble) = (@saved + entries.size, none)
   }
 
-  (@saved, @journal_trouble) = (@performance.entries.size + coming.size, none)
-  none
+  @journal_trouble
+}
+
+// This is canceled when the write ends.
+fn Daemon.attend_during_write(edit self) {
+  began = Clock.monotonic()
+  loop {
+    taken = Clock.monotonic() - began
+    if taken >= stuck_after {
+      @journal_trouble = "nothing can fire, since the journal is stuck"
+    }
+
+    @publish(is_journal_due: true)
+
+    // Ends wait a moment, so that a firing whose write fails at once can still be taken back.
+    can_ends_wait = @coming is not none and taken < max_silence
+    if can_ends_wait {
+      tasks.limit_waits(write_tick, () => @consoles.wait())
+    } else {
+      @wait(write_tick)
+    }
+
+    if tasks.is_canceled() { return }
+    tasks.uncanceled(forever, () => {
+      if not can_ends_wait { @note_ends() }
+      @hear_consoles()
+    })
+  }
 }
 
 fn Daemon.deliver_aborts(edit self) {
@@ -415,7 +592,5 @@ fn Daemon.note_end_now(edit self, place: Size, outcome: Outcome) {
 
 fn Daemon.note_end(edit self, place: Size, ending: Ending?) {
   now = @performance.now()
-  if @record(keeper.end_step(place, ending, now), now) is some(why) {
-    panic("an end was refused: {why}")
-  }
+  @add(now, :step(keeper.end_step(place, ending, now)))
 }

@@ -3,8 +3,7 @@ import sim
 import system
 import tasks
 import server/scenarios {
-  HostProcess, becomes_true, main_host, power_loss, run_command, set_disk_fault, start_command,
-  wait, write_file,
+  becomes_true, main_host, power_loss, run_command, set_disk_fault, start_command, wait, write_file,
 }
 import ./link { Link }
 import ./samples
@@ -324,7 +323,7 @@ test "a Go doesn't start its cue if a slow journal has held it up for over 2 s" 
   })
 }
 
-test "a follow-on serves its whole delay if its leader's end is only heard of after a resume" {
+test "a follow-on serves its whole delay if its leader ends while a hold's write hangs" {
   with_theater(() => {
     write_file("echo.cues", "cue 1\nrun thunder\ncue 2\nafter 1\ndelay 5s\nrun echo")
     _ = start_daemon("serve night echo.cues")
@@ -334,11 +333,17 @@ test "a follow-on serves its whole delay if its leader's end is only heard of af
     // The hold is from 8 s to 12 s, and the thunder ends in the middle of it.
     main_host().run_function(() => {
       var link = connect()
-      for step in [Call.hold, :resume] { link.send(link.stamped(step, uptime())) }
-      stall_one_sync(4s)
+      hang_journal()
+      for step in [Call.hold, :resume] {
+        link.send(link.stamped(step, uptime()))
+        wait(100ms)
+      }
+
+      wait(3800ms)
+      set_disk_fault(:ok)
     })
 
-    wait(2500ms)
+    wait(4500ms)
     expect commands_run() == "thunder"
     wait(1s)
     expect commands_run() == "thunder echo"
@@ -413,13 +418,13 @@ test "an abort gets through while a firing's write hangs, and that cue doesn't s
 }
 
 // What the daemon is writing when the journal hangs.
-type Writing = go | go_with_delay | timer | repeat | skip | end | restart | skip_ahead_of_go
+type Writing = go | go_with_delay | timer | repeat | skip | end | skip_ahead_of_go
 
-fn hang_while(writing: Writing, daemon: HostProcess) {
+fn hang_while(writing: Writing) {
   if writing is :timer | :repeat { expect call("go night 2") == "ok" }
   if writing is :end { expect call("go night 5") == "ok" }
   wait(1s)
-  if writing is not :restart { hang_journal() }
+  hang_journal()
   match writing {
     :go => _ = start_command("go night 2")
     :go_with_delay => _ = start_command("go night 4")
@@ -431,13 +436,6 @@ fn hang_while(writing: Writing, daemon: HostProcess) {
       _ = start_command("skip night 4")
       wait(50ms)
       _ = start_command("go night 2")
-    }
-    :restart => {
-      // It has to read the journal first, so its first write fails and the next one hangs.
-      daemon.signal(:kill)
-      set_disk_fault(:full)
-      _ = start_daemon()
-      hang_journal()
     }
   }
 }
@@ -456,9 +454,9 @@ test "whichever write hangs, an abort or a hold is answered in 1 s, and then not
     more =
       "cue 4\ndelay 1s\nlate 1m\nrun curtain\ncue 5\nrun thunder\ncue 6\nafter 5\nlate 1m\nrun rain"
     write_file("storm.cues", "{samples.fog}\n{more}")
-    daemon = start_daemon()
+    _ = start_daemon()
     expect call("go night 1") == "ok"
-    hang_while(writing, daemon)
+    hang_while(writing)
     wait(hung_for)
     if hung_for > 1s { expect has_warning() }
 
@@ -472,5 +470,78 @@ test "whichever write hangs, an abort or a hold is answered in 1 s, and then not
     wait(15s)
     expect commands_run() == expected and not has_warning()
     expect notes().count(line => line == note) == 1
+  })
+}
+
+test "a cue that an abort doesn't cover waits for its write, and then starts" {
+  is_queued = each(false, true)
+  with_fog(() => {
+    _ = start_daemon()
+    expect call("go night 1") == "ok"
+    hang_journal()
+    if is_queued { expect call("abort night 3") == "ok" }
+    go = start_command("go night 2")
+    wait(300ms)
+    expect call("abort night 1") == "ok"
+    wait(100ms)
+    expect commands_run() == "fog off"
+    expect state_of("2") == if is_queued { "STANDBY" } else { "waiting for the journal" }
+    set_disk_fault(:ok)
+    expect go.wait_for_exit(1s) == 0
+    wait(1s)
+    expect commands_run() == "fog off bell"
+  })
+}
+
+test "a cue doesn't start if its write hangs and then fails, even if other things happened meanwhile" {
+  with_fog(() => {
+    _ = start_daemon()
+    expect call("go night 1") == "ok"
+    hang_journal()
+    go = start_command("go night 2")
+    wait(300ms)
+    expect call("abort night 1") == "ok"
+    set_disk_fault(:error)
+    expect go.wait_for_exit(1s) == 1
+    set_disk_fault(:ok)
+    wait(10s)
+    expect commands_run() == "fog off"
+    expect notes().has("2 Bell: didn't start: the journal couldn't be written")
+  })
+}
+
+test "a call that's waiting for the journal doesn't undo a later abort or hold" {
+  (first, overtaken, last) = each(
+    ("hold night", "resume night", "hold night"),
+    ("abort night 1", "again night 2 --after-take 1", "abort night 3"),
+    ("abort night 3", "again night 2 --after-take 1", "abort night 2"),
+    ("abort night 3", "go night 3", "abort night 2"),
+  )
+
+  with_fog(() => {
+    _ = start_daemon()
+    expect call("go night 2") == "ok"
+    wait(1s)
+    hang_journal()
+    expect call(first) == "ok"
+    waiting = start_command(overtaken)
+    wait(300ms)
+    expect call(last) == "ok" and waiting.wait_for_exit(1s) == 1
+    set_disk_fault(:ok)
+    wait(10s)
+    expect commands_run() == "bell"
+  })
+}
+
+test "a call that's waiting for the journal is refused if a console has taken control since" {
+  with_fog(() => {
+    _ = start_daemon()
+    hang_journal()
+    expect call("hold night") == "ok"
+    resume = start_command("resume night")
+    wait(300ms)
+    _ = open_console("IN CONTROL")
+    set_disk_fault(:ok)
+    expect resume.wait_for_exit(1s) == 1 and resume.stderr().contains("has control")
   })
 }

@@ -1,8 +1,10 @@
 // The journal on disk. Each write is one line: a CRC-32 in hex, a space, and a JSON list of
 // entries. So a crash leaves either all of a write or a torn last line, which was never acted on.
+import cores
 import crc
 import io
 import json
+import system
 import ./failure { Failure }
 import ./performance { Entry }
 
@@ -82,4 +84,34 @@ pub fn Journal.append(edit self, entries: [Entry]) fails io.Error {
   file.add(encode(entries))
   file.sync()
   (@size, @is_torn) = (file.size, false)
+}
+
+// Where the daemon's journal is kept between writes, since `cores.without_blocking` can't edit a
+// variable.
+pub locked port Shelf = Shelved { take_down, put_back }
+
+pub type Shelved { journal: Journal? }
+
+pub fn shelve(take journal: Journal) -> Shelved { Shelved { journal } }
+
+fn Shelved.take_down(edit self) -> Journal? { @journal.take() }
+fn Shelved.put_back(edit self, take journal: Journal) { @journal = journal }
+
+// Appends to the journal that's on the shelf. Other tasks run meanwhile, even if the disk hangs.
+// Returns why it failed, if it did.
+pub fn append_shelved(entries: [Entry]) -> system.FsError? {
+  cores.without_blocking(() => {
+    var journal = Shelf.take_down() else panic("there's one write at a time")
+    failure: system.FsError? = {
+      journal.append(entries)
+      none
+    } catch e {
+      e.reason
+    }
+
+    Shelf.put_back(journal)
+    failure
+  }) catch _ {
+    :canceled
+  }
 }

@@ -84,7 +84,7 @@ fn read_script(file: cli.File?, start: Start) -> Script? {
 
 fn status(directory: cli.File) {
   link = Link.connect(Folder.open(directory.path()))
-  io.write_stdout(board.summary(link.performance, link.performance.now()))
+  io.write_stdout(board.summary(link.performance, link.performance.now(), link.status.starting))
   if link.status.journal_trouble is some(trouble) { io.write_stdout("\nWARNING: {trouble}\n") }
 }
 

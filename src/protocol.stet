@@ -25,6 +25,7 @@ pub data Status {
   answered: Int = 0,              // how many of its requests have been dealt with
   refusal: Text? = none,          // why the latest of those was refused
   journal_trouble: Text? = none,  // why the journal can't be written
+  starting: Size? = none,         // the cue that will start once its firing is written
 }
 
 // The first update has all the entries so far, and each later one has those since.

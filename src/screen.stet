@@ -19,7 +19,7 @@ pub fn draw(
   now: Duration,
 ) -> Frame {
   var frame = Frame.new(size)
-  draw_cues(edit frame, desk, performance, now)
+  draw_cues(edit frame, desk, performance, now, status?.starting)
 
   role: Text = match status?.in_control {
     none => "NO DAEMON"
@@ -70,9 +70,15 @@ fn bar(edit frame: Frame, row: Int, text: Str, style: Style) {
 }
 
 // The selected cue is kept near the middle, so both what's running and what's next are in view.
-fn draw_cues(edit frame: Frame, desk: Desk, performance: Performance, now: Duration) {
+fn draw_cues(
+  edit frame: Frame,
+  desk: Desk,
+  performance: Performance,
+  now: Duration,
+  starting: Size?,
+) {
   slots = performance.show.slots
-  table = board.cue_table(performance, now)
+  table = board.cue_table(performance, now, starting)
   lines = table.lines()
   room = max(frame.rows - rows_above_cues - rows_below_cues, 0)
   selected = desk.selected(performance)

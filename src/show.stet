@@ -184,6 +184,24 @@ spec fn Show.is_in_chain(self, first: Size, place: Size) -> Bool {
       and @is_in_chain(first, leader))
 }
 
+pub fn Show.leads_to(self, first: Size, place: Size) -> Bool {
+  claim result == @is_in_chain(first, place)
+
+  var at = place
+  while at != first {
+    invariant @is_in_chain(first, at) == @is_in_chain(first, place)
+
+    at = @slots.get(at)?.cue.leader() else return false
+  }
+
+  true
+}
+
+// Whether nothing has stopped a cue since it fired.
+pub fn Show.may_start(self, place: Size) -> Bool {
+  not @is_held() and @slots[place].phase is :running
+}
+
 // Where a cue stands after an abort, which is of everything if it has no target.
 spec fn Show.phase_after_abort(self, target: Size?, place: Size) -> Phase? {
   slot = try @slots.get(place)

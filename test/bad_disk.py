@@ -55,3 +55,11 @@ for fault in ["hung sync", "hung write"]:
         assert stage.words("log") == ["off"]
         stage.call("again", "2", "--after-take", "1")
         until(lambda: stage.words("log") == ["off", "bell", "pyro"])
+
+    # It's the first write of a daemon that has restarted.
+    with running(f"{fault} of restart", SHEET, has_faults=True) as stage:
+        stage.call("go", "1")
+        stage.crash()
+        stage.disk.fault = fault
+        stage.start()
+        abort_fog_promptly(stage)
