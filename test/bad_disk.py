@@ -63,3 +63,19 @@ for fault in ["hung sync", "hung write"]:
         stage.disk.fault = fault
         stage.start()
         abort_fog_promptly(stage)
+
+# An effect's output goes to the same disk, and so does its cleanup's.
+CHATTY = """
+cue 1 Fog
+  run echo $$ > fog; until [ -e talk ]; do sleep 0.01; done; echo hiss; exec sleep 60
+  cleanup echo venting; echo off >> log
+"""
+
+with running("chatty", CHATTY, has_faults=True) as stage:
+    stage.call("go", "1")
+    stage.disk.fault = "hung write"
+    (stage.home / "talk").touch()
+    until(lambda: stage.disk.hung)
+    abort_fog_promptly(stage)
+    stage.disk.recover()
+    until(lambda: stage.words("night/takes/1-1.log") == ["hiss", "venting"])
