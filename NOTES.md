@@ -43,7 +43,8 @@
 - An effect that can't be killed is uncertain, and its cleanup runs anyway. A cleanup that can't be
   killed shows as "cleanup uncertain".
 - An effect counts as running while any process that it started is. Its first MiB of output is kept,
-  in takes/CUE-TAKE.log.
+  in takes/CUE-TAKE.log. While the disk hangs, one that prints more than a pipe holds has to wait, but
+  can still be aborted.
 - A keeper that gets SIGTERM, SIGINT or SIGHUP stops its effect and cleans up. One that's killed takes
   its effect with it, and the cue is uncertain. If the process that tracks the effect is killed too,
   parts of the effect may run on, out of an abort's reach.

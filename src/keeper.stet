@@ -87,14 +87,15 @@ pub fn run(files: TakeFiles, order: Order) {
   // An effect's processes come to the keeper if the one that tracks them is killed. Without this,
   // the effect still runs, and only that case isn't covered.
   _ = Exec.adopt_orphans()
-  var line = Line { listener }
+  var line = Line { listener }, log = OutputLog.new(files.log())
   sockets.receive_signals([:term, :int, :hup], signals => {
-    outcome = carry_out(order, files, edit line, signals)
+    outcome = carry_out(order, edit log, edit line, signals)
     ending = json.encode(Ending { outcome, at: order.timebase.now() })
 
     // The daemon is told first, so that a follow-on doesn't wait for the disk. If it's gone, the
     // next one finds the file, which is there before the listener closes.
     line.tell(ending)
+    log.save()
     io.save(files.ending(), ending)
     io.remove(files.socket(), durable: false)
   })
@@ -102,7 +103,7 @@ pub fn run(files: TakeFiles, order: Order) {
 
 fn carry_out(
   order: Order,
-  files: TakeFiles,
+  edit log: OutputLog,
   edit line: Line,
   signals: sockets.SignalQueue,
 ) -> Outcome {
@@ -126,7 +127,6 @@ fn carry_out(
   // Only a command that was seen to exit with 0 is a success, and so sets off what comes after it.
   claim if result is :ran(:code(0)) { supervise returned :ran(:code(0)) }
 
-  var log = OutputLog.open(files.log())
   command = order.command else return :stopped(:abort, clean_up(order, edit log))
   child = shell.start(command, order.setting) catch shell.NotStarted(e) {
     return Outcome.of(stop_strays(e.exit, order))

@@ -1,5 +1,7 @@
 // Saves the beginning of what an effect prints, and reads the rest only to throw it away. So an
 // effect that floods its output is never blocked, and can't fill the journal's disk.
+// Another thread does the saving, so a disk that hangs doesn't keep an abort from being heard.
+import cores
 import exec
 import io
 import net
@@ -8,51 +10,69 @@ import tasks
 const max_kept_bytes = 1 << 20
 const chunk_bytes = 1 << 16
 
-// The file is none once it's full or can't be written. The effect matters more than its log.
-pub type OutputLog { file: io.File?, room: Size = max_kept_bytes }
+// `start` is where this keeper's output begins in the file.
+type Opened { file: io.File, start: Size }
 
-pub fn OutputLog.open(path: Path) -> OutputLog {
-  OutputLog { file: io.open_to_write(path, durable: false) catch _ { none } }
+pub type OutputLog {
+  path: Path,
+  opened: Opened? = none,
+  kept: List<u8> = [],
+  saved: Size = 0,           // how much of that is in the file
+  has_failed: Bool = false,  // The effect matters more than its log.
 }
 
+pub fn OutputLog.new(path: Path) -> OutputLog { OutputLog { path } }
+
 fn OutputLog.add(edit self, bytes: [u8]) {
-  file = @file else return
-  kept = bytes.first_items(@room)
-  @room -= kept.size
-  is_cut = kept.size < bytes.size
-  {
-    file.add(kept)
-    if is_cut {
-      file.add("\n[standby: the rest of the output was dropped]\n")
-    }
-  } catch _ {
-    @file = none
-    return
+  room = Size.of(max_kept_bytes - @kept.size) else return
+  @kept.extend(bytes.first_items(room))
+  if bytes.size > room {
+    @kept.extend("\n[standby: the rest of the output was dropped]\n")
+  }
+}
+
+// Saves what's still owed. Canceling it loses nothing.
+pub fn OutputLog.save(edit self) {
+  if @has_failed { return }
+  @write_owed() catch e { @has_failed = e is io.Error(_) }
+}
+
+fn OutputLog.write_owed(edit self) {
+  if @opened is none {
+    @opened = cores.without_blocking(() => {
+      file = io.open_to_write(@path, durable: false)
+      Opened { start: file.size(), file }
+    })
   }
 
-  if is_cut { @file = none }
+  if @opened is some(opened) and @saved < @kept.size {
+    cores.without_blocking(() => opened.file.write_at(opened.start + @saved, @kept[@saved..]))
+    @saved = @kept.size
+  }
 }
 
 // Records the child's output while `watch` runs, which has to see the child to its end.
 pub fn OutputLog.record_while<R>(edit self, child: exec.Child, watch: fn() -> R) -> R {
   output = Exec.stream(child, :output) else panic("the output is a pipe")
   result = tasks.cancel_when_with(edit self, watch, (edit log) => {
-    log.read_to_end(output)
+    log.save()
+    while log.read_more(output) { log.save() }
     _ = tasks.sleep(forever)  // An effect may close its output and run on.
   })
 
   // What's left in the pipe is there already, unless a process that couldn't be killed holds it.
-  tasks.limit_waits(100ms, () => @read_to_end(output))
+  tasks.limit_waits(100ms, () => while @read_more(output) {})
+  tasks.limit_waits(100ms, () => @save())
   result
 }
 
-fn OutputLog.read_to_end(edit self, output: net.ConnId) {
+// Returns false at the end of the output, or if the wait was canceled.
+fn OutputLog.read_more(edit self, output: net.ConnId) -> Bool {
   var chunk = List<u8>()
-  while Net.read(output, edit chunk, chunk_bytes) is :ok(_) {
-    @add(chunk)
-    chunk.clear()
+  if Net.read(output, edit chunk, chunk_bytes) is not :ok(_) { return false }
+  @add(chunk)
 
-    // In a flood the read never waits, so this is what lets an abort be heard.
-    _ = tasks.yield_now()
-  }
+  // In a flood the read never waits, so this is what lets an abort be heard.
+  _ = tasks.yield_now()
+  true
 }
