@@ -126,6 +126,7 @@ fn announce(text: Str) {
 
 // At most one cue fires by itself in a round, so a hold or an abort is heard between any two.
 fn Daemon.run_round(edit self) {
+  @publish(is_journal_due: @is_journal_behind() and @journal_trouble is none)
   @wait(@time_to_sleep())
   @note_ends()
   @hear_consoles()
@@ -137,7 +138,6 @@ fn Daemon.run_round(edit self) {
 
   // After a failure this writes even if nothing is owed, to find out when the disk has recovered.
   if @is_journal_behind() or @journal_trouble is not none { _ = @save() }
-  @publish(is_journal_due: @is_journal_behind() and @journal_trouble is none)
   @effects.reap()
 }
 

@@ -1,5 +1,6 @@
 #!/usr/bin/env python3
 """Aborts and holds the real program while its disk hangs or fails."""
+import socket
 import subprocess
 import time
 
@@ -63,6 +64,17 @@ for fault in ["hung sync", "hung write"]:
         stage.disk.fault = fault
         stage.start()
         abort_fog_promptly(stage)
+
+# A console that connects just before a restart's write ends isn't kept waiting.
+with running("prompt", SHEET, has_faults=True) as stage, socket.socket(socket.AF_UNIX) as console:
+    stage.crash()
+    stage.disk.fault = "hung sync"
+    stage.start(is_ready=lambda: stage.disk.hung)
+    console.connect(f"{stage.folder}/standby.sock")
+    time.sleep(0.02)
+    stage.disk.recover()
+    console.settimeout(0.8)
+    assert console.recv(1)
 
 # An effect's output goes to the same disk, and so does its cleanup's.
 CHATTY = """

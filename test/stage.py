@@ -48,11 +48,11 @@ class Stage:
         self.disk = Disk(self.folder) if has_faults else None
         self.daemon = None
 
-    def start(self, output=subprocess.DEVNULL):
+    def start(self, output=subprocess.DEVNULL, is_ready=None):
         command = [PROGRAM, "serve", self.folder, self.home / "show.cues"]
         with self.disk.attaching() if self.disk else contextlib.nullcontext() as attach:
             self.daemon = subprocess.Popen(command, stdout=output, preexec_fn=attach)
-        until(lambda: self.run("status").returncode == 0)
+        until(is_ready or (lambda: self.run("status").returncode == 0))
 
     def crash(self):
         self.daemon.kill()
