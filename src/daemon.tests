@@ -8,8 +8,8 @@ import server/scenarios {
 import ./link { Link }
 import ./samples
 import ./theater {
-  call, commands_run, open_console, press, screen_of, start_daemon, state_of, with_fog,
-  with_theater,
+  call, commands_run, hang_journal, has_warning, notes, open_console, press, screen_of,
+  start_daemon, state_of, with_fog, with_theater,
 }
 import ./timebase { uptime }
 
@@ -362,18 +362,6 @@ test "a console that sends nonsense is cut off, and the show goes on" {
 
     expect call("go night 1") == "ok"
   })
-}
-
-// A simulated sync that's slow stops every thread, so here it's the write that hangs.
-// test/bad_disk.py hangs real syncs.
-fn hang_journal() { set_disk_fault(:stalled("night/standby.journal")) }
-
-fn has_warning() -> Bool { run_command("status night").stdout.contains("WARNING") }
-
-// The report's notes, without their times.
-fn notes() -> List<Text> {
-  (_, section) = run_command("report night").stdout.cut_text("\nNotes\n")
-  (section else "").lines().map(line => copy line["09:00:00  ".size..])
 }
 
 test "an abort gets through while its own write hangs, and is journaled afterward" {

@@ -6,7 +6,9 @@ import server/scenarios {
 import ./journal
 import ./samples
 import ./show { Step }
-import ./theater { call, commands_run, start_daemon, state_of, with_theater }
+import ./theater {
+  call, commands_run, hang_journal, notes, start_daemon, state_of, with_fog, with_theater,
+}
 import ./timebase { Timebase }
 
 with scenarios
@@ -376,5 +378,54 @@ test "whatever fails during an abort, it's either carried out or left for her to
     expect stop is "aborted" | "stopped by a signal" and cleanup is not none
     expect commands_run().count("rain") == 1
     if cleanup == "done" { expect commands_run().ends_with("dry") }
+  })
+}
+
+type Trouble = failing | full | hung
+
+fn break_disk(trouble: Trouble) {
+  match trouble {
+    :failing => set_disk_fault(:error, optional: true)
+    :full => set_disk_fault(:full, optional: true)
+    :hung => hang_journal()
+  }
+}
+
+// Makes the calls on a bad disk, and then kills the daemon and starts another on a good one.
+fn crash_unjournaled(daemon: HostProcess, calls: [Text]) {
+  break_disk(each(Trouble.all))
+  for words in calls { expect call(words) == "ok" }
+  daemon.signal(:kill)
+  set_disk_fault(:ok)
+  _ = start_daemon()
+}
+
+test "a countdown that was aborted on a bad disk stays off after a crash" {
+  with_fog(() => {
+    daemon = start_daemon()
+    expect call("go night 2") == "ok"
+    wait(1s)
+    crash_unjournaled(daemon, ["abort night"])
+    wait(10s)
+    expect commands_run() == "bell" and state_of("3") == "aborted before it fired"
+    expect notes() == ["Aborted everything", "The daemon restarted"]
+    expect call("go night 3") == "ok"
+    wait(10s)
+    expect commands_run() == "bell pyro"
+  })
+}
+
+test "a countdown that was held on a bad disk has as long left after a crash" {
+  with_fog(() => {
+    daemon = start_daemon()
+    expect call("go night 2") == "ok"
+    wait(1s)
+    crash_unjournaled(daemon, ["hold night"])
+    wait(10s)
+    expect commands_run() == "bell" and call("resume night") == "ok"
+    wait(1800ms)
+    expect commands_run() == "bell"
+    wait(400ms)
+    expect commands_run() == "bell pyro"
   })
 }

@@ -1,7 +1,9 @@
 // A simulated machine that runs the real daemon, keepers and consoles. Scripts play the effects.
 import exec { Script }
 import extra/tui
-import server/scenarios { HostProcess, becomes_true, run_command, start_command, write_file }
+import server/scenarios {
+  HostProcess, becomes_true, run_command, set_disk_fault, start_command, write_file,
+}
 import ./main
 import ./samples
 
@@ -10,7 +12,11 @@ with scenarios
 pub const boot_id_file = "/proc/sys/kernel/random/boot_id"
 
 pub fn with_theater(scene: fn()) {
-  files: [(Str, [u8])] = [("storm.cues", samples.storm), (boot_id_file, "first\n")]
+  files: [(Str, [u8])] = [
+    ("storm.cues", samples.storm),
+    (boot_id_file, "first\n"),
+    ("/dev/shm/other", ""),
+  ]
   scenarios.run(main.main, autostart: false, files: files, other_programs: _ => main.main(), () => {
     Exec.register("/bin/sh", Script {})
     Exec.register("/bin/sh", Script { steps: [:sleep(10s)] }, ["thunder"])
@@ -69,4 +75,16 @@ pub fn open_console(expected: Str) -> HostProcess {
   console = start_command("console night", has_terminal: true)
   press(console, "", expected)
   console
+}
+
+// A simulated sync that's slow stops every thread, so here it's the write that hangs.
+// test/bad_disk.py hangs real syncs.
+pub fn hang_journal() { set_disk_fault(:stalled("night/standby.journal")) }
+
+pub fn has_warning() -> Bool { run_command("status night").stdout.contains("WARNING") }
+
+// The report's notes, without their times.
+pub fn notes() -> List<Text> {
+  (_, section) = run_command("report night").stdout.cut_text("\nNotes\n")
+  (section else "").lines().map(line => copy line["09:00:00  ".size..])
 }

@@ -1,9 +1,11 @@
 #!/usr/bin/env python3
 """Aborts and holds the real program while its disk hangs or fails."""
+import contextlib
 import socket
 import subprocess
 import time
 
+from disk import FAULTS
 from stage import PROGRAM, is_running, running, until
 
 SHEET = """
@@ -91,3 +93,33 @@ with running("chatty", CHATTY, has_faults=True) as stage:
     abort_fog_promptly(stage)
     stage.disk.recover()
     until(lambda: stage.words("night/takes/1-1.log") == ["hiss", "venting"])
+
+# The daemon dies before the journal has her abort or hold. All of these wait out one countdown.
+with contextlib.ExitStack() as stack:
+    stages = {}
+    for fault in FAULTS:
+        for stop in ["abort", "hold"]:
+            stage = stack.enter_context(running(f"{stop} lost to {fault}", SHEET, has_faults=True))
+            stage.call("go", "2")
+            until(lambda: stage.shows("2", "done"))
+            stage.disk.fault = fault
+            stage.call(stop)
+            stage.crash()
+            stage.disk.recover()
+            stage.start()
+            stages[stage] = stop
+
+    # With no abort, it's the allowance that decides.
+    untouched = stack.enter_context(running("untouched", SHEET))
+    untouched.call("go", "2")
+    until(lambda: untouched.shows("2", "done"))
+    untouched.crash()
+    time.sleep(4)
+    untouched.start()
+    until(lambda: untouched.words("log") == ["bell", "pyro"])
+
+    for stage, stop in stages.items():
+        assert stage.words("log") == ["bell"], stage.home
+        assert stage.call("report").count("Held" if stop == "hold" else "Aborted everything") == 1
+        stage.call(*(["resume"] if stop == "hold" else ["go", "3"]))
+    until(lambda: all(stage.words("log") == ["bell", "pyro"] for stage in stages))
