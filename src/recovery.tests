@@ -429,3 +429,118 @@ test "a countdown that was held on a bad disk has as long left after a crash" {
     expect commands_run() == "bell pyro"
   })
 }
+
+type CueNumber = Int where 1 <= it <= 4
+type Tenths = Int where 0 <= it <= 120
+
+// What she does during a night, or what befalls it.
+type Turn =
+  | go(CueNumber)
+  | abort(CueNumber?)
+  | hold
+  | resume
+  | pause(Tenths)
+  | break_disk(Trouble)
+  | mend_disk
+  | crash
+
+type Night = List<Turn> where it.size <= 12
+
+const chained = """
+  guard 0s
+  cue 1
+    run thunder
+  cue 2
+    with 1
+    delay 2s
+    late 1h
+    run flash
+  cue 3
+    after 1
+    delay 1s
+    late 1h
+    run echo
+  cue 4
+    delay 3s
+    late 1h
+    run curtain
+  """
+
+const chained_commands: List<Text> = ["thunder", "flash", "echo", "curtain"]
+
+// What she has stopped, and hasn't asked for since.
+type Wishes { is_held: Bool = false, is_all_aborted: Bool = false, called_off: Set<Int> = Set() }
+
+fn Wishes.forbids(self, command: Str) -> Bool {
+  @is_held or @is_all_aborted or @called_off.any(cue => chained_commands[cue - 1] == command)
+}
+
+// Returns her wishes after the turn.
+fn play(
+  turn: Turn,
+  take wishes: Wishes,
+  edit daemon: HostProcess,
+  edit trouble: Trouble?,
+) -> Wishes {
+  match turn {
+    :go(cue) => {
+      _ = start_command("go night {cue}")
+      wishes.is_all_aborted = false
+      _ = wishes.called_off.swap_remove(cue)
+    }
+    :abort(some(cue)) => {
+      expect call("abort night {cue}") == "ok"
+      _ = wishes.called_off.add(cue)
+    }
+    :abort(none) => {
+      expect call("abort night") == "ok"
+      wishes.is_all_aborted = true
+    }
+    :hold => {
+      expect call("hold night") is "ok" | "standby: refused: the show is on hold"
+      wishes.is_held = true
+    }
+    :resume => {
+      _ = start_command("resume night")
+      wishes.is_held = false
+    }
+    :pause(tenths) => wait(100ms * tenths)
+    :break_disk(how) => {
+      break_disk(how)
+      trouble = how
+    }
+    :mend_disk => {
+      set_disk_fault(:ok)
+      trouble = none
+    }
+    :crash => {
+      daemon.signal(:kill)
+      if trouble is some(:hung) { set_disk_fault(:ok) }  // Or the journal couldn't be read.
+      daemon = start_daemon()
+    }
+  }
+
+  wait(50ms)
+  wishes
+}
+
+test "whatever becomes of the disk and the daemon, nothing that she has stopped fires until she asks" (
+  first_trouble: Trouble,
+  night: Night,
+) {
+  set_time_limit(120s)
+  with_theater(() => {
+    write_file("storm.cues", chained)
+    var daemon = start_daemon(), wishes = Wishes {}, trouble: Trouble? = none
+    prologue: List<Turn> = [:go(1), :go(4), :break_disk(first_trouble)]
+    for turn in prologue + night + [:crash, :mend_disk, :pause(120)] {
+      (before, started) = (copy wishes, commands_run().words().count())
+      wishes = play(turn, wishes, edit daemon, edit trouble)
+      for command in commands_run().words().list()[started..] {
+        expect not (before.forbids(command) and wishes.forbids(command))
+      }
+    }
+
+    expect chained_commands.all(command => commands_run().count(command) <= 1)
+  })
+}

@@ -79,7 +79,9 @@ pub fn open_console(expected: Str) -> HostProcess {
 
 // A simulated sync that's slow stops every thread, so here it's the write that hangs.
 // test/bad_disk.py hangs real syncs.
-pub fn hang_journal() { set_disk_fault(:stalled("night/standby.journal")) }
+pub fn hang_journal() {
+  set_disk_fault(:stalled("night/standby.journal"), optional: true)
+}
 
 pub fn has_warning() -> Bool { run_command("status night").stdout.contains("WARNING") }
 
