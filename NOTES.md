@@ -1,10 +1,9 @@
 # Notes
 
 ## Open questions
-- **What if an abort can't be journaled?** Here it goes through anyway, and is written once the disk
-  takes writes again. So does a hold. Nothing fires until then. If the daemon dies first, it's
-  forgotten, and a countdown that I had aborted can still fire within its allowance. The alternative
-  is to start on hold after every crash.
+- **Should a skip outlast a crash on a bad disk, as an abort does?** The ticket names only aborts and
+  holds. So a skip that couldn't be journaled is still forgotten if the daemon dies first, and a
+  countdown that I had skipped can fire within its allowance. The alternative is a reminder for it too.
 - **May an abort be sent while the daemon refuses its journal?** Here it can't, so effects that are
   running can only be stopped by a signal to their keepers. The alternative is a command that goes to
   the keepers directly, which would bypass both the journal and the console that has control.
@@ -19,6 +18,7 @@
    its output, and whatever the journal is doing.
 6. While my console has control, nobody else can call cues.
 7. A rehearsal never runs the show's real commands.
+8. While the machine stays up, nothing that I've aborted or held fires until I ask.
 
 ## Other rules
 - The cue on standby is the first in the sheet that waits for Go, and hasn't been called or skipped.
@@ -66,8 +66,11 @@
   that write fails after something else has happened.
 - Any other call waits its turn for the journal. It's refused if another console takes control first,
   or if it would undo an abort or a hold that I've made since.
-- An abort, a hold or a skip that couldn't be journaled is forgotten if the daemon dies before the
-  disk recovers. The consoles show a warning for as long as that's so.
+- An abort or a hold that isn't in the journal yet has a reminder in /dev/shm. The next daemon takes
+  it as of the time that I made it, so the report has it in order. If no reminder can be left, the
+  warning says that a crash would undo it.
+- A skip or a resume that couldn't be journaled is taken anyway, but is forgotten if the daemon dies
+  before the disk recovers. The consoles show a warning for as long as that's so.
 - The daemon restarts even if the disk is full or its syncs fail, so that I can still abort. Nothing
   fires after a restart until there's room for a copy of the journal.
 - A performance keeps the sheet that it began with. The daemon refuses a changed one, and carries on

@@ -18,6 +18,7 @@ import ./outcome { Outcome }
 import ./performance { Entry, Event, Mode, Performance }
 import ./protocol { Call, Request }
 import ./recovery
+import ./reminders { Reminder, Reminders }
 import ./sheet { Sheet }
 import ./shell
 import ./show { Slot, Step }
@@ -56,6 +57,8 @@ type Daemon {
   starting: Size? = none,  // the cue whose firing is being written, unless she has stopped it
   queue: Deque<Queued> = Deque(),
   silent_since: MonotonicTime? = none,  // when news was first kept back for the journal
+  reminders: Reminders,
+  is_reminder_missing: Bool = false,  // for an abort or a hold that the journal doesn't have yet
   effects: Effects,
   consoles: Consoles,
 }
@@ -76,7 +79,7 @@ pub fn serve(path: Path, mode: Mode, script: Script?) {
 
   // An abort may have been journaled just before the crash, and never sent.
   claim before Daemon.run_round(_) {
-    after recovery.catch_up(_, _, _) returned _ { Daemon.deliver_aborts called }
+    after recovery.catch_up(_, _, _, _) returned _ { Daemon.deliver_aborts called }
   }
 
   if Descendants.mark() is :failed(e) {
@@ -100,6 +103,7 @@ pub fn serve(path: Path, mode: Mode, script: Script?) {
     folder,
     performance,
     saved: entries.size,
+    reminders: Reminders.open(folder),
     effects: Effects.new(),
     consoles: Consoles.listen(folder.socket()),
   }
@@ -109,7 +113,12 @@ pub fn serve(path: Path, mode: Mode, script: Script?) {
       if daemon.save() is some(trouble) { fail Failure { message: trouble } }
     } else {
       // This goes ahead even if the journal can't be written, so that she can still abort.
-      recovery.catch_up(edit daemon.performance, folder, edit daemon.effects)
+      restart = recovery.restart_of(daemon.performance)
+      for reminder in daemon.reminders.left {
+        recovery.recall(edit daemon.performance, reminder, restart.timebase, folder)
+      }
+
+      recovery.catch_up(edit daemon.performance, restart, folder, edit daemon.effects)
       daemon.deliver_aborts()
       announce(daemon.save() else "Picking up where the show stands.")
     }
@@ -160,7 +169,8 @@ fn Daemon.publish(edit self, is_journal_due: Bool) {
   now = Clock.monotonic()
   @silent_since = if is_journal_due { some(@silent_since else now) } else { none }
   if @silent_since is some(since) and now - since < max_silence { return }
-  @consoles.publish(@performance.entries, @journal_trouble, @starting)
+  risk = if @is_reminder_missing { ", and a crash would undo your abort or hold" } else { "" }
+  @consoles.publish(@performance.entries, @journal_trouble.map(why => "{why}{risk}"), @starting)
 }
 
 fn Daemon.is_journal_behind(self) -> Bool { @saved < @performance.entries.size }
@@ -273,6 +283,17 @@ fn Daemon.stop(edit self, step: Step) -> Text? {
     any Performance.add(_, added) returned _ { added.event == :step(step) }
   }
 
+  // It's only taken once there's a reminder of it for the next daemon, or a warning that there
+  // isn't.
+  claim before Daemon.add(daemon, at, event) {
+    if event == :step(step) {
+      daemon.is_reminder_missing
+        or (last Reminders.leave(_, left) returned _
+          and left.step == step
+          and left.uptime == daemon.performance.timebase.origin + at)
+    }
+  }
+
   @add_coming()
   has_overtaken = @refuse_overtaken(step)
   now = @performance.now()
@@ -281,6 +302,8 @@ fn Daemon.stop(edit self, step: Step) -> Text? {
     return if has_overtaken and step is :held { none } else { refusal.message }
   }
 
+  reminder = Reminder { uptime: @performance.timebase.uptime_at(now), step }
+  @reminders.leave(reminder) catch _ { @is_reminder_missing = true }
   @add(now, :step(step))
   if @starting is some(place) and not @performance.show.may_start(place) {
     @starting = none
@@ -451,6 +474,11 @@ fn Daemon.add_coming(edit self) {
 // Writes any entries that are owed, and then the one that's coming. Returns what went wrong, if
 // anything did.
 fn Daemon.save(edit self) -> Text? {
+  // Reminders are only removed once the journal has every entry.
+  claim before Reminders.clear(_) {
+    Journal.append returned _ and last Daemon.is_journal_behind returned false
+  }
+
   var entries = copy @performance.entries[@saved..]
   if @coming is some(entry) { entries.push(entry) }
   failure = tasks.cancel_when_with(
@@ -463,6 +491,11 @@ fn Daemon.save(edit self) -> Text? {
     @journal_trouble = "nothing can fire, since the journal can't be written: {reason}"
   } else {
     (@saved, @journal_trouble) = (@saved + entries.size, none)
+  }
+
+  if failure is none and not @is_journal_behind() {
+    @reminders.clear()
+    @is_reminder_missing = false
   }
 
   @journal_trouble

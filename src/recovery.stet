@@ -4,15 +4,53 @@ import ./effects { Effects }
 import ./failure { Failure }
 import ./folder { Folder }
 import ./keeper { Ending }
-import ./performance { Event, Performance }
+import ./performance { Entry, Performance }
+import ./reminders { Reminder }
+import ./timebase { Restart, Timebase }
+
+pub fn restart_of(performance: Performance) -> Restart {
+  last = performance.entries.last() else panic("a performance has its opening")
+  performance.timebase.after_restart(last.at, last.wall)
+}
+
+// Adds an abort or a hold as of the time that she made it, unless the journal has it already.
+pub fn recall(edit performance: Performance, reminder: Reminder, clock: Timebase, folder: Folder) {
+  at = clock.at(reminder.uptime)
+  entry = Entry { at, wall: Clock.now() - (clock.now() - at), event: :step(reminder.step) }
+
+  // Entries are written in order, so one that came later means that this one was dealt with.
+  if performance.entries.any(
+    kept => kept.at > at or (kept.at == at and kept.event == entry.event)
+  ) {
+    return
+  }
+
+  // What it did depends on which effects had ended by then.
+  for place in 0..performance.show.slots.size {
+    slot = performance.show.slots[place]
+    if slot.phase.is_live()
+        and effects.saved_ending(folder.files_of(slot)) is some(ending)
+        and ending.at < at {
+      performance.add(Entry { ..entry, event: :step(keeper.end_step(place, ending, at)) })
+    }
+  }
+
+  // A second hold is refused if the resume before it was lost, and then the first still stands.
+  if performance.show.refusal(reminder.step, at) is none { performance.add(entry) }
+}
 
 // Reconnects to the keepers that are still running, and adds an entry for each thing that happened
 // while the daemon was down. They should be saved in one write.
-pub fn catch_up(edit performance: Performance, folder: Folder, edit running: Effects) {
+pub fn catch_up(
+  edit performance: Performance,
+  restart: Restart,
+  folder: Folder,
+  edit running: Effects,
+) {
   // No countdown is left that's later than its allowance, as of the restart that's recorded.
   claim if succeeds {
     performance.entries.get(old performance.entries.size) is some(entry)
-      and entry.event is :restarted(restart)
+      and entry.event == :restarted(restart)
       and every place in 0..performance.show.slots.size {
         not performance.show.is_too_late(place, entry.at, restart.is_gap_known)
       }
@@ -39,8 +77,6 @@ pub fn catch_up(edit performance: Performance, folder: Folder, edit running: Eff
     }
   }
 
-  last = performance.entries.last() else panic("a performance has its opening")
-  restart = performance.timebase.after_restart(last.at, last.wall)
   now = restart.timebase.now()
   performance.add_at(now, :restarted(restart))
   for at, (place, ending) in endings {

@@ -1,7 +1,7 @@
 import exec { Script }
 import server/scenarios {
-  HostProcess, main_host, move_clock, power_loss, read_file, set_disk_fault, start_command, wait,
-  write_file,
+  HostProcess, main_host, move_clock, power_loss, read_file, run_command, set_disk_fault,
+  start_command, wait, write_file,
 }
 import ./journal
 import ./samples
@@ -542,5 +542,40 @@ test "whatever becomes of the disk and the daemon, nothing that she has stopped 
     }
 
     expect chained_commands.all(command => commands_run().count(command) <= 1)
+  })
+}
+
+test "an abort isn't repeated if the daemon dies after writing it, and before it removes the reminder" {
+  with_fog(() => {
+    daemon = start_daemon()
+    set_disk_fault(:error)
+    expect call("abort night") == "ok"
+    reminder = reminder_names()[0]
+    set_disk_fault(:ok)
+    wait(1s)
+    expect reminder_names() == []
+    is_fog_running = each(false, true)
+    if is_fog_running { expect call("go night 1") == "ok" }
+    daemon.signal(:kill)
+    write_file("/dev/shm/{reminder}", "")
+    _ = start_daemon()
+    expect notes() == ["Aborted everything", "The daemon restarted"] and reminder_names() == []
+    expect state_of("1").starts_with("running") == is_fog_running
+  })
+}
+
+fn reminder_names() -> List<Text> {
+  main_host().run_function(() => io.list_names("/dev/shm")).filter(name => name != "other")
+}
+
+test "she's warned if there's nowhere to leave a reminder, and her abort still gets through" {
+  with_fog(() => {
+    main_host().run_function(() => io.remove_tree("/dev/shm"))
+    _ = start_daemon()
+    expect call("go night 1") == "ok"
+    set_disk_fault(:error)
+    expect run_command("abort night").stdout.contains("a crash would undo your abort or hold")
+    wait(1s)
+    expect commands_run() == "fog off"
   })
 }

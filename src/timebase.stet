@@ -11,11 +11,13 @@ pub fn uptime() -> Duration {
   Duration.from_ms(Process.read_clock(:since_boot) / 1_000_000)
 }
 
-fn boot_id() -> Text { io.read_text("/proc/sys/kernel/random/boot_id").trim() }
+pub fn boot_id() -> Text { io.read_text("/proc/sys/kernel/random/boot_id").trim() }
 
 pub fn Timebase.start() -> Timebase { Timebase { boot_id: boot_id(), origin: uptime() } }
 
 pub fn Timebase.at(self, machine_uptime: Duration) -> Duration { machine_uptime - @origin }
+
+pub fn Timebase.uptime_at(self, time: Duration) -> Duration { @origin + time }
 
 pub fn Timebase.now(self) -> Duration { @at(uptime()) }
 
