@@ -31,6 +31,7 @@ test "control comes back after a crash, and keys that were pressed meanwhile are
     second = open_console("has control")
     daemon.signal(:kill)
     press(first, "", "NO DAEMON")
+    expect screen_of(first).lines()[0].contains("standby abort FOLDER --take-over")
     first.type_text(" ")
     wait(1s)
 

@@ -1,7 +1,7 @@
 import exec { Script }
 import server/scenarios {
-  HostProcess, main_host, move_clock, power_loss, read_file, run_command, set_disk_fault,
-  start_command, wait, write_file,
+  CommandResult, HostProcess, main_host, move_clock, power_loss, read_file, remove_file,
+  run_command, set_disk_fault, start_command, wait, write_file,
 }
 import ./journal
 import ./samples
@@ -577,5 +577,56 @@ test "she's warned if there's nowhere to leave a reminder, and her abort still g
     expect run_command("abort night").stdout.contains("a crash would undo your abort or hold")
     wait(1s)
     expect commands_run() == "fog off"
+  })
+}
+
+// The fog is running and the pyro is counting down when the daemon dies.
+fn crash_in_fog() {
+  daemon = start_daemon()
+  expect [call("go night 1"), call("go night 2")] == ["ok", "ok"]
+  wait(1s)
+  daemon.signal(:kill)
+}
+
+test "with no daemon, a takeover aborts what's running, whatever has become of the journal" {
+  with_fog(() => {
+    crash_in_fog()
+    sound = read_file("night/standby.journal") else panic("there's a journal")
+    if each(true, false) {
+      write_file("night/standby.journal", sound.replace("opened", "opined"))
+    } else {
+      remove_file("night/standby.journal")
+    }
+
+    expect call("serve night") != "ok"
+    for words in ["abort night", "abort night 1 --take-over", "hold night --take-over"] {
+      expect call(words).starts_with("standby: no daemon is running")
+    }
+
+    expect Exec.signals.is_empty()
+    expect run_command("abort night --take-over")
+      == CommandResult { stdout: "Told cue 1 to stop.\n" }
+    wait(1s)
+    expect run_command("abort night --take-over")
+      == CommandResult { stdout: "Stopped no cues, as nothing was running.\n" }
+    wait(1s)
+    expect commands_run() == "fog bell off"
+
+    write_file("night/standby.journal", sound)
+    _ = start_daemon()
+    wait(10s)
+    expect commands_run() == "fog bell off"
+  })
+}
+
+test "a daemon that picks the show up finds what was aborted without it" {
+  with_fog(() => {
+    crash_in_fog()
+    expect call("abort night --take-over") == "ok"
+    wait(each(0s, 10s))
+    _ = start_daemon()
+    wait(10s)
+    expect [state_of("1"), state_of("3")] == ["aborted, cleanup done", "aborted before it fired"]
+    expect commands_run() == "fog bell off" and notes()[0] == "Aborted everything"
   })
 }

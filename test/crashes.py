@@ -72,3 +72,39 @@ with running("random", sheet) as stage:
         else:
             assert "UNCERTAIN" in row or "WAITING" in row, row
     print(f"{len(fired)} of {2 * CUES} cues fired, and the rest are waiting")
+
+FOG = """
+guard 0s
+cue 1 Fog
+  run echo $$ > fog; exec sleep 60
+  cleanup echo off >> log
+cue 2 Bell
+  run echo bell >> log
+cue 3 Pyro
+  with 2
+  delay 3s
+  late 1m
+  run echo pyro >> log
+"""
+
+# With no daemon, a takeover aborts the effects itself, and needs no journal for that.
+with running("no_daemon", FOG) as stage:
+    stage.call("go", "1")
+    stage.call("go", "2")
+    until(lambda: stage.shows("2", "done") and not (stage.home / "night/takes/2-1.sock").exists())
+    fog = stage.pid_in("fog")
+    stage.crash()
+    journal = stage.home / "night/standby.journal"
+    sound = journal.read_bytes()
+    journal.write_bytes(b"x" + sound[1:])
+    assert stage.run("serve").returncode == 1
+    assert stage.run("abort").returncode == 1 and is_running(fog)
+
+    assert stage.call("abort", "--take-over") == "Told cue 1 to stop.\n"
+    until(lambda: not (stage.home / "night/takes/1-1.sock").exists())
+    assert "nothing was running" in stage.call("abort", "--take-over")
+    assert not is_running(fog) and stage.words("log") == ["bell", "off"]
+
+    journal.write_bytes(sound)
+    stage.start()
+    assert stage.shows("1", "aborted, cleanup done") and stage.shows("3", "aborted before it fired")
