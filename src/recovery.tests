@@ -1,4 +1,6 @@
 import exec { Script }
+import sim
+import tasks
 import server/scenarios {
   CommandResult, HostProcess, main_host, move_clock, power_loss, read_file, remove_file,
   run_command, set_disk_fault, start_command, wait, write_file,
@@ -443,6 +445,7 @@ type Turn =
   | break_disk(Trouble)
   | mend_disk
   | crash
+  | abort_with_no_daemon(downtime: Tenths)
 
 type Night = List<Turn> where it.size <= 12
 
@@ -513,9 +516,15 @@ fn play(
       set_disk_fault(:ok)
       trouble = none
     }
-    :crash => {
+    :crash | :abort_with_no_daemon(_) => {
       daemon.signal(:kill)
       if trouble is some(:hung) { set_disk_fault(:ok) }  // Or the journal couldn't be read.
+      if turn is :abort_with_no_daemon(downtime) {
+        expect call("abort night --take-over") == "ok"
+        wishes.is_all_aborted = true
+        wait(100ms * downtime)
+      }
+
       daemon = start_daemon()
     }
   }
@@ -628,5 +637,32 @@ test "a daemon that picks the show up finds what was aborted without it" {
     wait(10s)
     expect [state_of("1"), state_of("3")] == ["aborted, cleanup done", "aborted before it fired"]
     expect commands_run() == "fog bell off" and notes()[0] == "Aborted everything"
+  })
+}
+
+test "a takeover aborts everything, even just as a daemon dies or starts, or beside another" {
+  is_dying = each(false, true)
+  with_fog(() => {
+    crash_in_fog()
+    dying = if is_dying { some(start_daemon()) } else { none }
+    sim.set_max_delay(10ms)
+    answers = simulate(only: [], () => tasks.map_index(3, turn => {
+      if turn > 0 { return call("abort night --take-over") }
+      if dying is some(daemon) { daemon.signal(:kill) }
+      _ = start_command("serve night")
+      "ok"
+    }))
+
+    wait(10s)
+    expect answers == ["ok", "ok", "ok"] and commands_run() == "fog bell off"
+    expect state_of("1") == "aborted, cleanup done"
+  })
+}
+
+test "a takeover fails in a folder that holds no performance" {
+  with_fog(() => {
+    expect call("abort night --take-over").ends_with("no such file or folder")
+    expect call("serve night") == "standby: a new performance needs a cue sheet"
+    expect call("abort night --take-over").starts_with("standby: no daemon is running")
   })
 }
