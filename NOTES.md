@@ -4,9 +4,10 @@
 - **Should a skip outlast a crash on a bad disk, as an abort does?** The ticket names only aborts and
   holds. So a skip that couldn't be journaled is still forgotten if the daemon dies first, and a
   countdown that I had skipped can fire within its allowance. The alternative is a reminder for it too.
-- **May an abort be sent while the daemon refuses its journal?** Here it can't, so effects that are
-  running can only be stopped by a signal to their keepers. The alternative is a command that goes to
-  the keepers directly, which would bypass both the journal and the console that has control.
+- **Should `abort --take-over` go around a daemon that's there but doesn't answer?** The ticket only
+  covers there being none, so here it fails after 10 s, and I have to kill that daemon first. One that's
+  killed in a sync that the kernel can't interrupt counts as there until the sync ends. SIGTERM to a
+  keeper still stops its effect.
 
 ## Rules that must always hold
 1. Nothing fires twice unless I deliberately ask, whether the cause is a crash or a double press.
@@ -71,6 +72,10 @@
   warning says that a crash would undo it.
 - A skip or a resume that couldn't be journaled is taken anyway, but is forgotten if the daemon dies
   before the disk recovers. The consoles show a warning for as long as that's so.
+- With no daemon, `abort --take-over` also counts as an abort of everything for the next daemon, which
+  puts it in the report. It doesn't clean up a cue that's uncertain. It exits with 1 if it can't reach
+  a keeper or leave its reminder, after doing all the rest. Any process of mine may run it, even an
+  effect.
 - The daemon restarts even if the disk is full or its syncs fail, so that I can still abort. Nothing
   fires after a restart until there's room for a copy of the journal.
 - A performance keeps the sheet that it began with. The daemon refuses a changed one, and carries on

@@ -87,7 +87,9 @@ pub fn serve(path: Path, mode: Mode, script: Script?) {
   }
 
   folder = Folder.create(path)
-  _lock = io.lock("{folder.path}/", 0s) catch io.Error { reason: :busy, .. } {
+
+  // An abort with no daemon holds this for a moment.
+  _lock = io.lock("{folder.path}/", 500ms) catch io.Error { reason: :busy, .. } {
     fail Failure { message: "a daemon is already running in {path.display()}" }
   }
 

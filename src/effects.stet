@@ -63,14 +63,18 @@ pub fn Effects.launch(edit self, place: Size, files: TakeFiles, order: Order)
   @watch(place, files, line)
 }
 
-// Returns false if the keeper is gone. Fails if that can't be told.
-pub fn Effects.reconnect(edit self, place: Size, files: TakeFiles) -> Bool {
+// Returns none if the keeper is gone. Fails if that can't be told.
+pub fn connect(files: TakeFiles) -> net.Conn? {
   match take Net.connect(net.socket_at(files.socket()), 0) {
-    :ok(line) => @watch(place, files, line)
-    :refused(:not_listening) => return false
+    :ok(line) => line
+    :refused(:not_listening) => none
     else => fail Failure { message: "{files.socket().display()} can't be reached" }
   }
+}
 
+// Returns false if the keeper is gone.
+pub fn Effects.reconnect(edit self, place: Size, files: TakeFiles) -> Bool {
+  @watch(place, files, connect(files) else return false)
   true
 }
 

@@ -61,6 +61,25 @@ pub fn Folder.files_of_next_take(self, slot: Slot) -> TakeFiles {
   TakeFiles { folder: @path, name: "{slot.cue.name}-{slot.takes + 1}" }
 }
 
+fn Folder.names_of_takes(self) -> List<Text> {
+  io.list_names("{@path}/takes") catch io.Error { reason: :missing, .. } { List<Text>() }
+}
+
+// One whose journal has been lost still does.
+pub fn Folder.holds_performance(self) -> Bool {
+  not @names_of_takes().is_empty() or (io.stat(@journal())?.size else 0) > 0
+}
+
+// Each take whose effect may be running, after the name of its cue. That's none of the keepers that
+// only run a cleanup.
+pub fn Folder.takes_with_sockets(self) -> List<(Text, TakeFiles)> {
+  @names_of_takes().filter_map(file => {
+    name = try file.strip_suffix(".sock")
+    if name.ends_with("-cleanup") { return none }
+    (copy name.cut('-').0, TakeFiles { folder: @path, name })
+  })
+}
+
 // The files of one keeper. `folder` is the performance's.
 pub data TakeFiles { folder: Path, name: Text }
 

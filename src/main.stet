@@ -5,6 +5,7 @@ import cli
 import io
 import json
 import system
+import tasks
 import unicode
 import zone
 import ./board
@@ -18,8 +19,12 @@ import ./link { Link }
 import ./opening { Script }
 import ./protocol { Call }
 import ./report
+import ./rescue
 import ./sheet { Sheet }
 import ./timebase
+
+// How long an abort waits for a daemon that has the folder to begin listening.
+const max_startup = 2s
 
 // Fires a stage show's effects from a cue sheet.
 type Command =
@@ -50,7 +55,7 @@ data Again {
 }
 
 data Urgent {
-  take_over: Bool,  // take control from the console that has it
+  take_over: Bool,  // take control from the console that has it, or abort everything with no daemon
 }
 
 Command is cli.Cli
@@ -97,6 +102,30 @@ fn send(directory: cli.File, call: Call, is_takeover: Bool = false) {
   if link.status.journal_trouble is some(trouble) { Console.print("WARNING: {trouble}") }
 }
 
+// This goes through the daemon if there is one, and otherwise straight to the keepers.
+fn abort_everything(directory: cli.File) {
+  folder = Folder.open(directory.path())
+  give_up_at = Clock.monotonic() + max_startup
+  loop {
+    send(directory, :abort(none), is_takeover: true) catch e {
+      if not folder.holds_performance() { fail e }
+      if rescue.abort_everything(folder) is some(done) { return print_rescue(done) }
+
+      // A daemon has the folder, but it may be just starting or just dying.
+      if Clock.monotonic() > give_up_at or tasks.sleep(20ms) is not :woke { fail e }
+      continue
+    }
+
+    return
+  }
+}
+
+fn print_rescue(done: rescue.Rescue) {
+  for cue in done.told { Console.print("Told cue {cue} to stop.") }
+  if not done.problems.is_empty() { fail Failure { message: done.problems.join("; ") } }
+  if done.told.is_empty() { Console.print("Stopped no cues, as nothing was running.") }
+}
+
 fn print_report(directory: cli.File) {
   entries = journal.read(folder.journal_in(directory.path()))
   io.write_stdout(report.write(entries, zone.local(system.time_zone())))
@@ -116,6 +145,7 @@ fn run(command: Command) {
     :go(directory, cue) => send(directory, :go(cue))
     :again(directory, cue, options) => send(directory, :again(cue, options.after_take))
     :skip(directory, cue) => send(directory, :skip(cue))
+    :abort(directory, none, options) if options.take_over => abort_everything(directory)
     :abort(directory, cue, options) => send(directory, :abort(cue), options.take_over)
     :hold(directory, options) => send(directory, :hold, options.take_over)
     :resume(directory) => send(directory, :resume)

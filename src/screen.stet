@@ -22,7 +22,7 @@ pub fn draw(
   draw_cues(edit frame, desk, performance, now, status?.starting)
 
   role: Text = match status?.in_control {
-    none => "NO DAEMON"
+    none => "NO DAEMON (to stop effects: standby abort FOLDER --take-over)"
     some(:you) => "IN CONTROL"
     some(:nobody) => "WATCHING (nobody has control)"
     some(:process(other)) => "WATCHING (process {other} has control)"

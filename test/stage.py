@@ -4,6 +4,7 @@ import os
 import pathlib
 import subprocess
 import time
+import zlib
 
 from disk import Disk
 
@@ -58,6 +59,12 @@ class Stage:
         self.daemon.kill()
         self.daemon.wait()
 
+    def remove_reminders(self):
+        boot_id = pathlib.Path("/proc/sys/kernel/random/boot_id").read_text().strip()
+        key = zlib.crc32(f"{boot_id} {os.path.realpath(self.folder)}".encode())
+        for reminder in pathlib.Path("/dev/shm").glob(f"standby-{key:08x}-*"):
+            reminder.unlink()
+
     def run(self, command, *operands):
         return subprocess.run([PROGRAM, command, self.folder, *operands], capture_output=True, text=True)
 
@@ -90,3 +97,4 @@ def running(name, sheet, has_faults=False):
             stage.disk.recover()
         stage.run("abort", "--take-over")
         stage.crash()
+        stage.remove_reminders()
