@@ -48,7 +48,7 @@ pub fn end_step(place: Size, ending: Ending?, now: Duration) -> Step {
 }
 
 // The keeper's side of its socket. A daemon that restarts connects again.
-type Line { listener: net.Conn, daemon: net.Conn? = none }
+type Line { listener: net.Conn, daemon: net.Conn? = none, told: List<net.Conn> = [] }
 
 // Returns false if the wait was canceled.
 fn Line.wait_for_abort(edit self) -> Bool {
@@ -70,10 +70,18 @@ fn Line.wait_for_abort(edit self) -> Bool {
 
 // A daemon that connected while no abort could be heard, as during a cleanup, is told too.
 fn Line.tell(edit self, ending: Str) {
-  if @daemon.take() is some(daemon) { _ = Net.write_some(daemon, ending) }
+  if @daemon.take() is some(daemon) { @tell_one(daemon, ending) }
   tasks.limit_waits(10ms, () => {
-    while take Net.accept(@listener) is :ok(daemon) { _ = Net.write_some(daemon, ending) }
+    while take Net.accept(@listener) is :ok(daemon) { @tell_one(daemon, ending) }
   })
+}
+
+// The connection stays open until the ending has been saved. If it closed, an abort that crossed
+// with the ending would reset it, and the daemon would have neither.
+fn Line.tell_one(edit self, take daemon: net.Conn, ending: Str) {
+  _ = Net.write_some(daemon, ending)
+  Net.shutdown(daemon)
+  @told.push(daemon)
 }
 
 pub fn run(files: TakeFiles, order: Order) {

@@ -632,7 +632,7 @@ test "a daemon that picks the show up finds what was aborted without it" {
   with_fog(() => {
     crash_in_fog()
     expect call("abort night --take-over") == "ok"
-    wait(each(0s, 10s))
+    wait(each(0ms, 2ms, 5ms, 10ms, 20ms, 10s))
     _ = start_daemon()
     wait(10s)
     expect [state_of("1"), state_of("3")] == ["aborted, cleanup done", "aborted before it fired"]
