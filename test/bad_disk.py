@@ -1,12 +1,13 @@
 #!/usr/bin/env python3
 """Aborts and holds the real program while its disk hangs or fails."""
 import contextlib
+import os
+import signal
 import socket
 import subprocess
 import time
 
-from disk import FAULTS
-from stage import PROGRAM, is_running, running, until
+from stage import PROGRAM, is_running, parent_of, running, until
 
 SHEET = """
 guard 0s
@@ -94,10 +95,23 @@ with running("chatty", CHATTY, has_faults=True) as stage:
     stage.disk.recover()
     until(lambda: stage.words("night/takes/1-1.log") == ["hiss", "venting"])
 
+# The cleanup of an uncertain cue needs a new socket on the disk, and the fog doesn't wait for that.
+with running("doubtful", SHEET + "cue 4\nrun echo $$ > haze; exec sleep 60\ncleanup true", has_faults=True) as stage:
+    stage.call("go", "1")
+    stage.call("go", "4")
+    fog = stage.pid_in("fog")
+    os.kill(parent_of(parent_of(stage.pid_in("haze"))), signal.SIGKILL)  # That's its keeper.
+    until(lambda: stage.shows("4", "UNCERTAIN"))
+    stage.disk.fault = "hung bind"
+    abort = subprocess.Popen([PROGRAM, "abort", stage.folder], stdout=subprocess.DEVNULL)
+    until(lambda: stage.disk.hung and not is_running(fog), seconds=1)
+    stage.disk.recover()
+    assert abort.wait() == 0
+
 # The daemon dies before the journal has her abort or hold. All of these wait out one countdown.
 with contextlib.ExitStack() as stack:
     stages = {}
-    for fault in FAULTS:
+    for fault in ["hung sync", "hung write", "failing", "full"]:
         for stop in ["abort", "hold"]:
             stage = stack.enter_context(running(f"{stop} lost to {fault}", SHEET, has_faults=True))
             stage.call("go", "2")

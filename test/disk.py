@@ -11,10 +11,10 @@ import socket
 import struct
 import threading
 
-# The numbers of seccomp, of write and pwrite64, and of fsync and fdatasync.
-SECCOMP, WRITES, SYNCS = {
-    "x86_64": (317, (1, 18), (74, 75)),
-    "aarch64": (277, (64, 68), (82, 83)),
+# The numbers of seccomp, of write and pwrite64, of fsync and fdatasync, and of bind.
+SECCOMP, WRITES, SYNCS, BIND = {
+    "x86_64": (317, (1, 18), (74, 75), 49),
+    "aarch64": (277, (64, 68), (82, 83), 200),
 }[platform.machine()]
 
 # These come from linux/seccomp.h, linux/filter.h and linux/prctl.h.
@@ -28,6 +28,7 @@ FAULTS = {
     "hung sync": (SYNCS, None),
     "hung write": (WRITES, None),
     "failing": (SYNCS, errno.EIO),
+    "hung bind": ((BIND,), None),
     "full": (WRITES, errno.ENOSPC),
 }
 
@@ -35,7 +36,7 @@ libc = ctypes.CDLL(None, use_errno=True)
 
 
 def install_filter():
-    calls = WRITES + SYNCS
+    calls = (*WRITES, *SYNCS, BIND)
     steps = [(LOAD, 0, 0, 0)]
     steps += [(JUMP_IF_EQUAL, len(calls) - at, 0, call) for at, call in enumerate(calls)]
     steps += [(RETURN, 0, 0, ALLOW), (RETURN, 0, 0, NOTIFY)]
@@ -81,7 +82,7 @@ class Disk:
             path = os.readlink(f"/proc/{pid}/fd/{fd}")
         with self.lock:
             calls, error = FAULTS.get(self.fault, ((), None))
-            if call not in calls or not path.startswith(self.folder):
+            if call not in calls or not (call == BIND or path.startswith(self.folder)):
                 self.answer(listener, notice_id)
             elif error:
                 self.answer(listener, notice_id, error)
