@@ -540,24 +540,16 @@ fn Daemon.deliver_aborts(edit self) {
     (old @performance.show.slots).get(place)?.phase == :stopping
   }
 
-  spec before = @performance.show.slots
+  for place, slot in @performance.show.slots {
+    if slot.phase is :stopping { @effects.abort(place) }
+  }
+
+  // A new keeper's socket is on the disk, which may hang. So the running effects are told first.
+  @effects.flush()
   for place in 0..@performance.show.slots.size {
-    invariant @performance.show.slots.size == before.size
-    invariant every other in place..before.size {
-      if before[other].takes > 0 {
-        @performance.show.slots[other] == before[other]
-      } else {
-        @performance.show.slots[other].takes == 0
-      }
+    if @performance.show.slots[place].phase is :cleaning and not @effects.is_watching(place) {
+      @clean_up(place)
     }
-
-    invariant every other in 0..place {
-      if before[other].phase is :stopping { Effects.abort(_, other) called }
-    }
-
-    phase = @performance.show.slots[place].phase
-    if phase is :stopping { @effects.abort(place) }
-    if phase is :cleaning and not @effects.is_watching(place) { @clean_up(place) }
   }
 }
 

@@ -5,6 +5,7 @@ import io
 import json
 import net
 import system
+import tasks
 import ./failure { Failure }
 import ./folder { TakeFiles }
 import ./keeper { Ending, Order }
@@ -87,6 +88,9 @@ pub fn Effects.is_watching(self, place: Size) -> Bool { @watched.has(place) }
 
 // This can only fail to queue if earlier aborts are still queued, or the keeper has ended.
 pub fn Effects.abort(edit self, place: Size) { _ = @lines.send(place, "!") }
+
+// Sends the aborts that are queued, as `wait` does too.
+pub fn Effects.flush(edit self) { tasks.limit_waits(1ms, () => @lines.wait()) }
 
 // Waits until `next_end` may have something. Canceling it loses nothing.
 pub fn Effects.wait(edit self) { @lines.wait() }
