@@ -73,6 +73,9 @@ pub fn serve(path: Path, mode: Mode, script: Script?) {
   claim never uses Daemon.take_step except [Daemon.obey, Daemon.follow_clock]
   claim never uses Daemon.stop except [Daemon.handle]
 
+  // And so a clock that's read after a `save` is read after the journal's write.
+  claim never uses Journal.append except [Daemon.save]
+
   // It never runs a rehearsal as a performance, or a performance as a rehearsal.
   claim before opening.begin(given, _) { given == mode }
   claim before opening.take_up(_, given, _) { given == mode }
@@ -190,7 +193,7 @@ fn Daemon.follow_clock(edit self) {
 
   // That's still so when the effect starts, however long the journal took.
   claim before Daemon.fire(_, place) {
-    (after Journal.append(_, _) returned _ { Performance.now called })
+    (after Daemon.save(_) returned _ { Performance.now called })
       and last Performance.now returned time
       and (old @performance.show).lateness(place, time) is some(late)
       and late <= max((old @performance.show).slots[place].cue.allowance, 1s)
@@ -281,6 +284,9 @@ fn Daemon.stop(edit self, step: Step) -> Text? {
     result is none and Daemon.deliver_aborts called
   }
 
+  // After a hold, the show is on hold.
+  claim if step is :held { @performance.show.held_since is not none }
+
   claim before Daemon.deliver_aborts(_) {
     any Performance.add(_, added) returned _ { added.event == :step(step) }
   }
@@ -356,7 +362,7 @@ fn Daemon.obey(edit self, caller: Caller, call: Call, sent_at: Duration) -> Text
 
   // Nor does its effect start any later than that, however long the journal took.
   claim before Daemon.fire(_, _) {
-    (after Journal.append(_, _) returned _ { Performance.now called })
+    (after Daemon.save(_) returned _ { Performance.now called })
       and last Performance.now returned time
       and time - sent_at <= 2s
   }
@@ -421,7 +427,7 @@ fn Daemon.take_step(edit self, step: Step, now: Duration, start_by: Duration) ->
 
   claim Daemon.fire.calls.size <= 1
   claim before Daemon.fire(_, _) {
-    (after Journal.append(_, _) returned _ { Performance.now called })
+    (after Daemon.save(_) returned _ { Performance.now called })
       and last Performance.now returned time
       and time <= start_by
   }
@@ -473,6 +479,12 @@ fn Daemon.add_coming(edit self) {
   @performance.add(entry) catch e { panic("a step that was allowed failed: {e}") }
 }
 
+// An entry that was coming either still is, or has been added.
+spec fn Daemon.has_kept(self, coming: Entry?) -> Bool {
+  @coming == coming
+    or (@coming is none and coming is some(entry) and Performance.add(_, entry) returned _)
+}
+
 // Writes any entries that are owed, and then the one that's coming. Returns what went wrong, if
 // anything did.
 fn Daemon.save(edit self) -> Text? {
@@ -505,8 +517,12 @@ fn Daemon.save(edit self) -> Text? {
 
 // This is canceled when the write ends.
 fn Daemon.attend_during_write(edit self) {
+  claim @has_kept(old @coming)
+
   began = Clock.monotonic()
   loop {
+    invariant @has_kept(old @coming)
+
     taken = Clock.monotonic() - began
     if taken >= stuck_after {
       @journal_trouble = "nothing can fire, since the journal is stuck"
