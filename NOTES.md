@@ -8,6 +8,10 @@
   covers there being none, so here it fails after 10 s, and I have to kill that daemon first. One that's
   killed in a sync that the kernel can't interrupt counts as there until the sync ends. SIGTERM to a
   keeper still stops its effect.
+- **What if the whole file system hangs, and not just writes and syncs?** Each keeper's socket is made
+  in the folder. If that hangs, as a cue or the cleanup of an uncertain one starts, the daemon answers
+  nothing until it's back. An abort that it has taken has reached the running effects by then. The
+  alternative is to keep the sockets in /dev/shm too.
 
 ## Rules that must always hold
 1. Nothing fires twice unless I deliberately ask, whether the cause is a crash or a double press.
@@ -60,8 +64,8 @@
   froze. No other call is too old.
 - After a reboot, the downtime is told by the date. If that shows less time than the machine has been
   up, every countdown waits.
-- An abort or a hold doesn't wait for the journal. It's answered within 1 s, and written afterward, in
-  order. Once a write has taken 1 s, the consoles and `status` show a warning.
+- An abort or a hold doesn't wait for the journal. It's answered once it has been written, or after
+  about 150 ms, and the journal has it in order.
 - A cue whose firing is being written shows "waiting for the journal". If I abort it or hold the show
   meanwhile, it shows "didn't start", has no cleanup, and I can fire it again. It shows the same if
   that write fails after something else has happened.

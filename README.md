@@ -32,7 +32,7 @@ no console has control, single commands work too:
 
     ./standby go /tmp/opening-night 1
     ./standby status /tmp/opening-night
-    ./standby abort /tmp/opening-night --take-over    # this works even if a console has control
+    ./standby abort /tmp/opening-night --take-over    # even if a console has control, or no daemon runs
     ./standby report /tmp/opening-night               # the nightly report, which needs no daemon
 
 A rehearsal keeps the timing, but runs each cue's stand-in in place of its command, and no cleanups:
@@ -94,6 +94,22 @@ daemon that restarts finds each effect in one of three states:
 
 A follow-on that's overdue by more than its `late` waits for Go. NOTES.md has the finer rules.
 
+## When the disk or the daemon is in trouble
+
+Nothing fires while the journal can't be written, but an abort or a hold doesn't wait for it. Each is
+answered within 1 s, and written once the disk is back. Consoles and `status` go on working, and warn
+once a write has failed or has been stuck for 1 s. If she stops a cue whose firing is being written, it
+shows "didn't start", and can be fired again.
+
+Until the journal has an abort or a hold, there's a reminder of it in /dev/shm, so the next daemon
+brings the show back as she left it. **That only lasts while the machine stays up.** If it goes down
+too, nothing can know of that abort or hold, and a countdown may fire within its allowance. The same
+goes if /dev/shm is emptied, as systemd's RemoveIPC does when a user's last session ends.
+
+With no daemon running, `standby abort FOLDER --take-over` tells each running effect to stop and clean
+up, and names their cues. It doesn't need the journal. It leaves a reminder too, so a daemon that later
+picks the show up has everything aborted.
+
 ## What's proved, and what's tested
 
 Each rule in NOTES.md is proved in part, for every sheet and every order of events. The proofs are
@@ -110,7 +126,8 @@ tested, and so is the fact that the daemon gets around to each thing promptly.
   which starts the cue's command at most once. The show's rules accept a Go for any cue that hasn't
   fired and isn't counting down, unless there's a hold or it's a double press.
 - Only tested: that a restarted daemon reads the same record back, or notices that a firing is missing,
-  and that a key or a command is timed from when she gave it.
+  that a key or a command is timed from when she gave it, and that a call which waits for the journal
+  comes out of the queue as it went in.
 
 **Nothing fires until it's in the journal.**
 - Proved: A keeper is only started for an effect after a write that ends with its firing has been
@@ -142,17 +159,28 @@ tested, and so is the fact that the daemon gets around to each thing promptly.
   marks each running effect to be stopped, in that cue's whole chain of follow-ons and nowhere else. A
   follow-on that's aborted by name before it fires stays off until she calls it or repeats its leader.
   At the console that has control, `!`, `a` and `h` each make their call at once, even during a
-  question. The daemon queues an abort for the keeper of each marked effect, even if the call is old
-  or the journal's write fails, and again after a restart. A keeper that stops an effect tries its
-  cleanup once. It reports the effect as stopped only if it saw it end, and otherwise as uncertain.
-- Only tested: that the keeper hears the abort, that a hung or flooding effect and all that it started
-  really die, and that the daemon starts the cleanup of a cue that's uncertain or has failed.
+  question. The daemon takes an abort or a hold however old it is, without writing to the journal. It
+  queues an abort for the keeper of each marked effect, and again after a restart. A keeper that stops
+  an effect tries its cleanup once. It reports the effect as stopped only if it saw it end, and
+  otherwise as uncertain.
+- Only tested: that the daemon and the keeper hear the abort within 1 s, even while a write or a sync
+  hangs, that a hung or flooding effect and all that it started really die, that the daemon starts the
+  cleanup of a cue that's uncertain or has failed, and the abort with no daemon.
+
+**Nothing that she has aborted or held fires until she asks.**
+- Proved: After a firing's write, its keeper is only started if the show isn't on hold and the cue is
+  still marked as running. An abort or a hold is only taken once a reminder of that step and time has
+  been left, or the daemon has noted that one is missing. Reminders are only removed just after a
+  write has succeeded.
+- Only tested: that the next daemon finds each reminder and takes it once, the warning that one is
+  missing, and refusing the earlier calls that would undo an abort or a hold.
 
 **One console has control.**
 - Proved: While a console has control, no other caller's call is obeyed. Another's request only takes
   control away if it's a takeover. A connection is only admitted if the kernel says that it's from the
   daemon's user, and not from an effect. A folder is only opened for a show if it's that user's, and
-  its mode lets nobody else write.
+  its mode lets nobody else write. An abort only goes straight to the keepers after it has got the
+  folder's lock.
 - Only tested: that each request is put down to the console that sent it, that control ends when its
   own console leaves, what a console asks for after a crash, and that the journal is private.
 
@@ -164,6 +192,7 @@ tested, and so is the fact that the daemon gets around to each thing promptly.
 Reading the sheet is only tested, except that each leader is proved to come before its follow-ons. The
 rest of the console, the commands' output and the report are only tested.
 
-The scripts in test/ run real effects, and kill the real program at random moments. Power cuts,
-reboots, failing or slow disks, a second user and an effect that can't be killed are only simulated.
+The scripts in test/ run real effects, kill the real program at random moments, and make its writes and
+syncs hang or fail. No real disk is broken. Power cuts, reboots, a second user and an effect that can't
+be killed are only simulated.
 Suspending the machine isn't tested at all.
