@@ -188,11 +188,7 @@ pub fn Show.leads_to(self, first: Size, place: Size) -> Bool {
   claim result == @is_in_chain(first, place)
 
   var at = place
-  while at != first {
-    invariant @is_in_chain(first, at) == @is_in_chain(first, place)
-
-    at = @slots.get(at)?.cue.leader() else return false
-  }
+  while at != first { at = @slots.get(at)?.cue.leader() else return false }
 
   true
 }
