@@ -95,6 +95,11 @@ pub fn Performance.add(edit self, entry: Entry) fails Failure {
   claim Show.apply.calls.size <= 1
   claim if succeeds and entry.event is :step(step) { Show.apply(_, step, entry.at) returned _ }
 
+  // A hold lasts until a resume.
+  claim if succeeds and entry.event is :step(step) and step is not :resumed {
+    @show.is_held() == (step is :held or (old @show).is_held())
+  }
+
   // An effect's end changes no other cue that has fired, and fires none.
   claim if entry.event is :step(:ended(ended, _, _)) {
     every place, slot in old @show.slots {
