@@ -1,17 +1,12 @@
 # Notes
 
 ## Open questions
-- **Should a skip outlast a crash on a bad disk, as an abort does?** The ticket names only aborts and
-  holds. So a skip that couldn't be journaled is still forgotten if the daemon dies first, and a
-  countdown that I had skipped can fire within its allowance. The alternative is a reminder for it too.
-- **Should `abort --take-over` go around a daemon that's there but doesn't answer?** The ticket only
-  covers there being none, so here it fails after 10 s, and I have to kill that daemon first. One that's
-  killed in a sync that the kernel can't interrupt counts as there until the sync ends. SIGTERM to a
-  keeper still stops its effect.
-- **What if the whole file system hangs, and not just writes and syncs?** Each keeper's socket is made
-  in the folder. If that hangs, as a cue or the cleanup of an uncertain one starts, the daemon answers
-  nothing until it's back. An abort that it has taken has reached the running effects by then. The
-  alternative is to keep the sockets in /dev/shm too.
+- **Is a cue that "didn't start" a failed one, to a stop?** I've taken it to be, as it is to an abort
+  that names it, so its cleanup runs. An earlier take may have left the effect on. The alternative is
+  to leave it as it is.
+- **Should a stop clean up a cue whose cleanup has failed?** It counts as "anything else", so neither a
+  stop nor an abort runs that cleanup again, though the fog may still be on. I have to repeat the cue
+  and stop it again.
 
 ## Rules that must always hold
 1. Nothing fires twice unless I deliberately ask, whether the cause is a crash or a double press.
@@ -23,7 +18,11 @@
    its output, and whatever the journal is doing.
 6. While my console has control, nobody else can call cues.
 7. A rehearsal never runs the show's real commands.
-8. While the machine stays up, nothing that I've aborted or held fires until I ask.
+8. While the machine stays up, nothing that I've aborted, held or skipped fires until I ask.
+9. A stop ends only the takes that were running when its cue fired, and never a later one, even across
+   a crash.
+10. In a performance, an effect that was on never shows as done, stopped or aborted until its cleanup
+    has been tried.
 
 ## Other rules
 - The cue on standby is the first in the sheet that waits for Go, and hasn't been called or skipped.
@@ -43,6 +42,25 @@
 - Aborting a cue that has failed runs its cleanup, but aborting everything doesn't. One that has
   finished successfully is never cleaned up, even if it finished just as the abort was sent. One that
   fails, or whose keeper dies, just as it's aborted needs a second abort for its cleanup.
+- A cue that stays on has its limit timed from when its command starts. If that command exits with 0
+  just as it's aborted or stopped, it's still cleaned up.
+- A stop calls off a follow-on that it names even if that one's leader hasn't fired yet. The follow-ons
+  of a cue that's called off have nothing to follow.
+- A cue that finishes just as it's stopped is done, and sets off its `after` follow-ons. One that fails
+  just then is cleaned up, and its follow-ons wait. One that has already reached its limit, or whose
+  keeper has had a signal, ends as it would have without the stop.
+- If a stop's cleanup fails, the stopped cue's `with` follow-ons still carry on. They wait if the cue
+  becomes uncertain.
+- A failed cue that a stop cleans up shows "cleaning up", and then "stopped by cue 5, cleanup done".
+  An abort meanwhile doesn't change that. If it can't be told whether that cleanup ran, as after a
+  reboot, the cue is uncertain.
+- A stop goes ahead even if its own cue's command then fails or can't be started. Aborting that cue
+  doesn't undo it.
+- A firing with a stop that was refused or kept from starting has a reminder too, so the next daemon
+  doesn't finish that stop. Without the reminder, as after a reboot, it does if the firing is in the
+  journal and the rest isn't.
+- A console's headline cuts its own beginning short if that's the only way to say how many cues are
+  live.
 - A second abort doesn't interrupt or repeat a cleanup. But if a cleanup's own end is lost, the cue
   is uncertain again, and a new abort runs it again.
 - An effect that can't be killed is uncertain, and its cleanup runs anyway. A cleanup that can't be
@@ -71,11 +89,13 @@
   that write fails after something else has happened.
 - Any other call waits its turn for the journal. It's refused if another console takes control first,
   or if it would undo an abort or a hold that I've made since.
-- An abort or a hold that isn't in the journal yet has a reminder in /dev/shm. The next daemon takes
-  it as of the time that I made it, so the report has it in order. If no reminder can be left, the
-  warning says that a crash would undo it.
-- A skip or a resume that couldn't be journaled is taken anyway, but is forgotten if the daemon dies
-  before the disk recovers. The consoles show a warning for as long as that's so.
+- An abort, a hold or a skip that isn't in the journal yet has a reminder in /dev/shm. The next daemon
+  takes it as of the time that I made it, so the report has it in order. If no reminder can be left,
+  the warning says that a crash would undo it.
+- A skip counts once its own write begins, even if the daemon dies before it answers. One that's still
+  waiting behind another write is lost with the daemon, and its command fails.
+- A resume that couldn't be journaled is taken anyway, but is forgotten if the daemon dies before the
+  disk recovers. The consoles show a warning for as long as that's so.
 - With no daemon, `abort --take-over` also counts as an abort of everything for the next daemon, which
   puts it in the report. It doesn't clean up a cue that's uncertain. It exits with 1 if it can't reach
   a keeper or leave its reminder, after doing all the rest. Any process of mine may run it, even an
