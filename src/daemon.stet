@@ -58,7 +58,7 @@ type Daemon {
   queue: Deque<Queued> = Deque(),
   silent_since: MonotonicTime? = none,  // when news was first kept back for the journal
   reminders: Reminders,
-  is_reminder_missing: Bool = false,  // for an abort or a hold that the journal doesn't have yet
+  is_reminder_missing: Bool = false,  // for an abort, hold or skip that the journal doesn't have
   effects: Effects,
   consoles: Consoles,
 }
@@ -174,7 +174,12 @@ fn Daemon.publish(edit self, is_journal_due: Bool) {
   now = Clock.monotonic()
   @silent_since = if is_journal_due { some(@silent_since else now) } else { none }
   if @silent_since is some(since) and now - since < max_silence { return }
-  risk = if @is_reminder_missing { ", and a crash would undo your abort or hold" } else { "" }
+  risk = if @is_reminder_missing {
+    ", and a crash would undo your abort or hold, or a skip"
+  } else {
+    ""
+  }
+
   @consoles.publish(@performance.entries, @journal_trouble.map(why => "{why}{risk}"), @starting)
 }
 
@@ -310,8 +315,7 @@ fn Daemon.stop(edit self, step: Step) -> Text? {
     return if has_overtaken and step is :held { none } else { refusal.message }
   }
 
-  reminder = Reminder { uptime: @performance.timebase.uptime_at(now), step }
-  @reminders.leave(reminder) catch _ { @is_reminder_missing = true }
+  @remind(step, now)
   @add(now, :step(step))
   if @starting is some(place) and not @performance.show.may_start(place) {
     @starting = none
@@ -320,6 +324,11 @@ fn Daemon.stop(edit self, step: Step) -> Text? {
 
   if step is :aborted(_) { @deliver_aborts() }
   none
+}
+
+fn Daemon.remind(edit self, step: Step, now: Duration) {
+  reminder = Reminder { uptime: @performance.timebase.uptime_at(now), step }
+  @reminders.leave(reminder) catch _ { @is_reminder_missing = true }
 }
 
 // Refuses each queued call that would undo an abort or a hold that she made after it. Returns
@@ -433,6 +442,10 @@ fn Daemon.take_step(edit self, step: Step, now: Duration, start_by: Duration) ->
   }
 
   if @performance.show.refusal(step, now) is some(refusal) { return refusal.message }
+
+  // A skip may be shown as taken while its write hangs, so its reminder can't wait for that to
+  // fail.
+  if step is :skipped(_) { @remind(step, now) }
   @coming = Entry { at: now, wall: Clock.now(), event: :step(step) }
   if step is :fired(place, _) { @starting = place }
   trouble = @save()

@@ -13,7 +13,7 @@ pub fn restart_of(performance: Performance) -> Restart {
   performance.timebase.after_restart(last.at, last.wall)
 }
 
-// Adds an abort or a hold as of the time that she made it, unless the journal has it already.
+// Adds a reminder's step as of the time that it was taken, unless the journal has it already.
 pub fn recall(edit performance: Performance, reminder: Reminder, clock: Timebase, folder: Folder) {
   at = clock.at(reminder.uptime)
   entry = Entry { at, wall: Clock.now() - (clock.now() - at), event: :step(reminder.step) }
@@ -33,6 +33,13 @@ pub fn recall(edit performance: Performance, reminder: Reminder, clock: Timebase
         and ending.at < at {
       performance.add(Entry { ..entry, event: :step(keeper.end_step(place, ending, at)) })
     }
+  }
+
+  // A cue that has fired can only be skipped once it's uncertain, which the journal may not say.
+  if reminder.step is :skipped(place)
+      and performance.show.slots.get(place) is some(slot)
+      and slot.phase.is_live() {
+    performance.add(Entry { ..entry, event: :step(:ended(place, :lost, at)) })
   }
 
   // A second hold is refused if the resume before it was lost, and then the first still stands.

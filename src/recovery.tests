@@ -432,6 +432,59 @@ test "a countdown that was held on a bad disk has as long left after a crash" {
   })
 }
 
+test "a countdown that was skipped on a bad disk stays skipped, however many crashes follow" {
+  with_fog(() => {
+    var daemon = start_daemon()
+    expect call("go night 2") == "ok"
+    set_disk_fault(each(:full, :error))
+    expect call("skip night 3") == "ok"
+    for is_mended in [false, true, true] {
+      daemon.signal(:kill)
+      if is_mended { set_disk_fault(:ok) }
+      daemon = start_daemon()
+      expect state_of("3") == "skipped"
+    }
+
+    wait(10s)
+    expect commands_run() == "bell" and notes().count(note => note == "Skipped 3 Pyro") == 1
+    expect reminder_names() == []
+  })
+}
+
+test "a skip that's shown while its write hangs outlasts a crash" {
+  with_fog(() => {
+    daemon = start_daemon()
+    expect [call("go night 1"), call("go night 2")] == ["ok", "ok"]
+    wait(1s)
+    hang_journal()
+    _ = start_command("skip night 3")
+    wait(300ms)
+    expect call("abort night 1") == "ok" and state_of("3") == "skipped"
+    daemon.signal(:kill)
+    set_disk_fault(:ok)
+    _ = start_daemon()
+    wait(10s)
+    expect commands_run() == "fog bell off" and state_of("3") == "skipped"
+  })
+}
+
+test "a skip of an uncertain cue outlasts a crash, even if the journal still has that cue running" {
+  with_fog(() => {
+    var daemon = start_daemon()
+    expect call("go night 1") == "ok"
+    wait(1s)
+    reboot()
+    set_disk_fault(:full)
+    daemon = start_daemon()
+    wait(1s)
+    expect state_of("1") == "UNCERTAIN" and call("skip night 1") == "ok"
+    daemon.signal(:kill)
+    set_disk_fault(:ok)
+    _ = start_daemon()
+    expect state_of("1") == "uncertain, and passed over"
+  })
+}
+
 type CueNumber = Int where 1 <= it <= 4
 type Tenths = Int where 0 <= it <= 120
 
@@ -439,6 +492,7 @@ type Tenths = Int where 0 <= it <= 120
 type Turn =
   | go(CueNumber)
   | abort(CueNumber?)
+  | skip(CueNumber)
   | hold
   | resume
   | pause(Tenths)
@@ -478,6 +532,13 @@ fn Wishes.forbids(self, command: Str) -> Bool {
   @is_held or @is_all_aborted or @called_off.any(cue => chained_commands[cue - 1] == command)
 }
 
+// A call that's waiting for the journal hasn't been.
+fn is_accepted(words: Str) -> Bool {
+  command = start_command(words)
+  wait(300ms)
+  command.exit_code() == 0
+}
+
 // Returns her wishes after the turn.
 fn play(
   turn: Turn,
@@ -499,6 +560,7 @@ fn play(
       expect call("abort night") == "ok"
       wishes.is_all_aborted = true
     }
+    :skip(cue) => if is_accepted("skip night {cue}") { _ = wishes.called_off.add(cue) }
     :hold => {
       expect call("hold night") is "ok" | "standby: refused: the show is on hold"
       wishes.is_held = true
@@ -575,6 +637,16 @@ test "an abort isn't repeated if the daemon dies after writing it, and before it
 
 fn reminder_names() -> List<Text> {
   main_host().run_function(() => io.list_names("/dev/shm")).filter(name => name != "other")
+}
+
+test "she's warned if there's nowhere to leave a skip's reminder" {
+  with_fog(() => {
+    main_host().run_function(() => io.remove_tree("/dev/shm"))
+    _ = start_daemon()
+    set_disk_fault(:error)
+    expect run_command("skip night 1").stdout
+      .contains("a crash would undo your abort or hold, or a skip")
+  })
 }
 
 test "she's warned if there's nowhere to leave a reminder, and her abort still gets through" {

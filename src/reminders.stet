@@ -1,4 +1,4 @@
-// Reminders of the aborts and holds that the journal may not have yet, for the next daemon.
+// Reminders of the aborts, holds and skips that the journal may not have yet, for the next daemon.
 //
 // Each is an empty file in /dev/shm, whose name says it all. That's memory, so it works whatever
 // the show's disk is doing, and lasts until the machine goes down.
@@ -11,12 +11,13 @@ import ./show { Step }
 import ./timebase
 
 // `uptime` is the machine's, since a command with no daemon can't read the performance's clock.
-pub data Reminder { uptime: Duration, step: Step } where step is :aborted(_) | :held
+pub data Reminder { uptime: Duration, step: Step } where step is :aborted(_) | :held | :skipped(_)
 
 fn Reminder.name(self) -> Text {
   what: Text = match @step {
     :aborted(some(place)) => "abort{place}"
     :aborted(none) => "abort"
+    :skipped(place) => "skip{place}"
     else => "hold"
   }
 
@@ -28,10 +29,15 @@ fn parse(name: Str) -> Reminder? {
   step: Step = match what {
     "hold" => :held
     "abort" => :aborted(none)
-    else => :aborted(try Size.of(try (try what.strip_prefix("abort")).to_int()))
+    _ if what.starts_with("skip") => :skipped(try place_after("skip", what))
+    else => :aborted(try place_after("abort", what))
   }
 
   Reminder { uptime: Duration.from_ms(try digits.to_int()), step }
+}
+
+fn place_after(word: Str, text: Str) -> Size? {
+  Size.of(try (try text.strip_prefix(word)).to_int())
 }
 
 pub type Reminders {
@@ -54,7 +60,8 @@ pub fn Reminders.open(folder: Folder) -> Reminders fails io.Error {
     if is_own(memory, name) { found.left.push(reminder) }
   }
 
-  found.left.sort_by(reminder => reminder.uptime)
+  // Within a millisecond skips go first, since an abort can make a skip impossible.
+  found.left.sort_by(reminder => (reminder.uptime, reminder.step is not :skipped(_)))
   found
 }
 

@@ -14,6 +14,7 @@ test "reminders are found oldest first, by any name for their folder, until they
   boot("first")
   given: List<Reminder> = [
     Reminder { uptime: 900ms, step: :held },
+    Reminder { uptime: 1s, step: :skipped(7) },
     Reminder { uptime: 1s, step: :aborted(12) },
     Reminder { uptime: 1h, step: :aborted(none) },
   ]
