@@ -3,6 +3,7 @@ import unicode
 import extra/tui
 import ./outcome { Exit, Outcome }
 import ./performance { Performance }
+import ./sheet { CueName }
 import ./show { Slot }
 
 // A longer label would push a cue's state off the screen.
@@ -64,8 +65,8 @@ pub fn describe_slot(performance: Performance, slot: Slot, now: Duration) -> Tex
 
 pub fn title_of(slot: Slot) -> Text { "{slot.cue.name} {slot.cue.label}".trim() }
 
-// The one line that matters most.
-pub fn headline(performance: Performance) -> Text {
+// The one line that matters most. `columns` is the room that a console has for it.
+pub fn headline(performance: Performance, columns: Size? = none) -> Text {
   show = performance.show
   var parts = List<Text>()
   if show.is_held() { parts.push("ON HOLD") }
@@ -82,7 +83,32 @@ pub fn headline(performance: Performance) -> Text {
     parts.push("Waiting for you: {stuck.map(slot => slot.cue.name).join(", ")}")
   }
 
-  parts.join(" | ")
+  start = parts.join(" | ")
+  live = show.slots.filter(slot => slot.phase.is_live()).map(slot => slot.cue.name)
+  if live.is_empty() { return start }
+  if columns is some(room) {
+    fit_live(start, live, room)
+  } else {
+    start + list_live(live, live.size)
+  }
+}
+
+// Names the first few, and counts the rest.
+fn list_live(names: [CueName], shown: Size) -> Text {
+  (listed, more) = (names[..shown].join(", "), names.size - shown)
+  if more == 0 { return " | Live: {listed}" }
+  if shown == 0 { " | Live: {more} more" } else { " | Live: {listed} and {more} more" }
+}
+
+// The start is only cut short if there's no other way to say how many cues are live.
+fn fit_live(start: Str, names: [CueName], columns: Size) -> Text {
+  (all, counted) = (list_live(names, names.size), list_live(names, 0))
+  kept = tui.truncate(start, max(columns - min(all.size, counted.size), 0))
+  room = columns - unicode.display_width(kept)
+  if all.size <= room { return kept + all }
+  var shown = 0
+  while list_live(names, shown + 1).size <= room { shown += 1 }
+  kept + list_live(names, shown)
 }
 
 // A row of headings, and then a row for each cue. `starting` is one whose firing is being written.

@@ -192,3 +192,17 @@ test "a console works at any size" {
     expect console.exit_code() is none and commands_run() == "thunder"
   })
 }
+
+test "a console that can't name all the live cues says how many more there are" {
+  with_theater(() => {
+    followers = List.filled_by(30, n => "cue 1.{n}\nwith 1\nlate 1m\nrun thunder\n")
+    write_file("storm.cues", "cue 1\nrun thunder\n{followers.join("")}")
+    _ = start_daemon()
+    console = open_console("IN CONTROL")
+    press(
+      console,
+      " ",
+      "No more cues to call | Live: 1, 1.0, 1.1, 1.2, 1.3, 1.4, 1.5, 1.6 and 23 more",
+    )
+  })
+}

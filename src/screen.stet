@@ -30,7 +30,8 @@ pub fn draw(
 
   bar(edit frame, 0, " {role} | {performance.title()}", Style { reverse: true })
   color: tui.Color = if performance.show.is_held() { :yellow } else { :green }
-  bar(edit frame, 1, " {board.headline(performance)}", Style { color, bold: true })
+  headline = board.headline(performance, max(frame.columns - 1, 0))
+  bar(edit frame, 1, " {headline}", Style { color, bold: true })
   if status is none {
     bar(
       edit frame,
