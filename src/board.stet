@@ -52,6 +52,7 @@ pub fn describe_slot(performance: Performance, slot: Slot, now: Duration) -> Tex
     :waiting(:leader_in_doubt) => "WAITING: its leader is in doubt"
     :skipped => "skipped"
     :canceled => "aborted before it fired"
+    :running if slot.has_come_on => "on"
     :running => "running {short_time(now - slot.fired_at)}"
     :stopping => "aborting"
     :cleaning => "cleaning up"

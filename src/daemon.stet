@@ -142,7 +142,7 @@ fn announce(text: Str) {
 fn Daemon.run_round(edit self) {
   @publish(is_journal_due: @is_journal_behind() and @journal_trouble is none)
   @wait(@time_to_sleep())
-  @note_ends()
+  @hear_keepers()
   @hear_consoles()
   while @queue.pop_front() is some(queued) {
     @consoles.answer(queued.caller.id, @obey(queued.caller, queued.call, queued.sent_at))
@@ -161,8 +161,15 @@ fn Daemon.wait(edit self, limit: Duration) {
   })
 }
 
-fn Daemon.note_ends(edit self) {
+fn Daemon.hear_keepers(edit self) {
   while @effects.next_end() is some((place, ending)) { @note_end(place, ending) }
+  for place in @effects.take_come_on() {
+    // It may have been stopped meanwhile, or an earlier daemon may have heard this already.
+    slot = @performance.show.slots[place]
+    if slot.phase is :running and not slot.has_come_on {
+      @add(@performance.now(), :step(:came_on(place)))
+    }
+  }
 }
 
 fn Daemon.hear_consoles(edit self) {
@@ -553,7 +560,7 @@ fn Daemon.attend_during_write(edit self) {
 
     if tasks.is_canceled() { return }
     tasks.uncanceled(forever, () => {
-      if not can_ends_wait { @note_ends() }
+      if not can_ends_wait { @hear_keepers() }
       @hear_consoles()
     })
   }
@@ -610,6 +617,7 @@ fn Daemon.clean_up(edit self, place: Size) {
 spec fn is_order_for(order: Order, performance: Performance, place: Size) -> Bool {
   cue = performance.sheet.cues.get(place) else return false
   order.cleanup == cue.cleanup
+    and order.stays_on == cue.stays_on
     and order.limit == cue.limit
     and order.timebase == performance.timebase
     and order.setting.folder == performance.opening.folder
@@ -632,6 +640,7 @@ fn Daemon.launch(edit self, place: Size, command: Text?) {
       take_number: slot.takes,
     },
     command,
+    stays_on: slot.cue.stays_on,
     cleanup: slot.cue.cleanup,
     limit: slot.cue.limit,
     grace: @performance.sheet.grace,

@@ -1,4 +1,4 @@
-// The daemon's side of the keepers: it starts them, passes on aborts, and hears how they end.
+// The daemon's side of the keepers: it starts them, passes on aborts, and hears what they report.
 import conns
 import exec
 import io
@@ -18,6 +18,7 @@ type Watched { files: TakeFiles, received: List<u8> = [] }
 pub type Effects {
   lines: conns.Conns<Size>,
   watched: Map<Size, Watched> = Map(),
+  come_on: List<Size> = [],           // the cues whose keepers have just said that they're on
   children: List<exec.ChildId> = [],  // the keepers that have yet to be reaped
 }
 
@@ -92,14 +93,14 @@ pub fn Effects.abort(edit self, place: Size) { _ = @lines.send(place, "!") }
 // Sends the aborts that are queued, as `wait` does too.
 pub fn Effects.flush(edit self) { tasks.limit_waits(1ms, () => @lines.wait()) }
 
-// Waits until `next_end` may have something. Canceling it loses nothing.
+// Waits until `next_end` or `take_come_on` may have something. Canceling it loses nothing.
 pub fn Effects.wait(edit self) { @lines.wait() }
 
 // Returns a cue whose keeper has ended, and its ending if it left one.
 pub fn Effects.next_end(edit self) -> (Size, Ending?)? {
   while @lines.next() is some(event) {
     match event {
-      :data(place, bytes) => @watched[place].received.extend(bytes)
+      :data(place, bytes) => @receive(place, bytes)
       :read_closed(place) => @lines.abort(place)
       :closed(place, _) => {
         watched = @watched.swap_remove(place) else panic("each line is watched")
@@ -114,6 +115,19 @@ pub fn Effects.next_end(edit self) -> (Size, Ending?)? {
 
   none
 }
+
+fn Effects.receive(edit self, place: Size, bytes: [u8]) {
+  edit received = @watched[place].received
+  if received.is_empty() and bytes.strip_prefix(keeper.on_mark) is some(rest) {
+    @come_on.push(place)
+    received.extend(rest)
+  } else {
+    received.extend(bytes)
+  }
+}
+
+// Returns the cues that `next_end` has heard to be on.
+pub fn Effects.take_come_on(edit self) -> List<Size> { replace(edit @come_on, []) }
 
 // An ending that can't be read, for whatever reason, leaves the cue uncertain.
 pub fn saved_ending(files: TakeFiles) -> Ending? {

@@ -12,6 +12,7 @@ fn order(command: Text?, cleanup: Text? = none, limit: Duration? = none) -> Orde
   Order {
     setting: shell.Setting { folder: "/", cue: "1", take_number: 1 },
     command,
+    stays_on: false,
     cleanup,
     limit,
     grace: 1s,
@@ -95,5 +96,28 @@ test "only the beginning of a flood is kept" {
     expect outcome_of(order("flood")) == :ran(:code(0))
     expect read_file("night/takes/1-1.log")
       == "x".repeat(1 << 20) + "\n[standby: the rest of the output was dropped]\n"
+  })
+}
+
+test "an effect that stays on is cleaned up when it's aborted, unless its command failed" {
+  (command, outcome, log) = each(
+    ("switch", Outcome.stopped(:abort, :code(0)), "tidy\n"),
+    ("hang", Outcome.stopped(:abort, :code(0)), "tidy\n"),
+    ("fail", Outcome.ran(:code(3)), "boom\n"),
+  )
+
+  with_effects(() => {
+    Exec.register("/bin/sh", Script {}, ["switch"])
+    expect outcome_of(Order { ..order(command, "tidy"), stays_on: true }) == outcome
+    expect read_file("night/takes/1-1.log") == log
+  })
+}
+
+test "an abort that comes just as an effect comes on isn't lost" {
+  length = 10s + 1ms * each(-12..=2)
+  with_effects(() => {
+    Exec.register("/bin/sh", Script { steps: [:sleep(length)] }, ["switch"])
+    given = Order { ..order("switch", "tidy", limit: 15s), stays_on: true }
+    expect outcome_of(given) == :stopped(:abort, :code(0))
   })
 }

@@ -4,7 +4,8 @@
 // cleanup.
 //
 // The daemon hands it a listening socket, which is open for exactly as long as the keeper lives.
-// Any byte that arrives there means "abort", and the keeper answers with its Ending.
+// Any byte that arrives there means "abort", and the keeper answers with its Ending. Before that,
+// the keeper of an effect that's on sends `on_mark`, once to each daemon.
 import exec
 import io
 import json { Json }
@@ -20,9 +21,12 @@ import ./shell
 import ./show { Step }
 import ./timebase { Timebase }
 
+pub const on_mark = "+"
+
 pub data Order {
   setting: shell.Setting,
   command: Text?,  // none if there's only the cleanup to run
+  stays_on: Bool,
   cleanup: Text?,
   limit: time.Milliseconds?,
   grace: time.Milliseconds,
@@ -48,7 +52,12 @@ pub fn end_step(place: Size, ending: Ending?, now: Duration) -> Step {
 }
 
 // The keeper's side of its socket. A daemon that restarts connects again.
-type Line { listener: net.Conn, daemon: net.Conn? = none, told: List<net.Conn> = [] }
+type Line {
+  listener: net.Conn,
+  daemon: net.Conn? = none,
+  told: List<net.Conn> = [],
+  is_on: Bool = false,
+}
 
 // Returns false if the wait was canceled.
 fn Line.wait_for_abort(edit self) -> Bool {
@@ -62,10 +71,16 @@ fn Line.wait_for_abort(edit self) -> Bool {
       }
     } else if take Net.accept(@listener) is :ok(daemon) {
       @daemon = daemon
+      if @is_on { @say_on() }
     }
   }
 
   false
+}
+
+fn Line.say_on(edit self) {
+  @is_on = true
+  if @daemon is some(daemon) { _ = Net.write_some(daemon, on_mark) }
 }
 
 // A daemon that connected while no abort could be heard, as during a cleanup, is told too.
@@ -135,6 +150,9 @@ fn carry_out(
   // Only a command that was seen to exit with 0 is a success, and so sets off what comes after it.
   claim if result is :ran(:code(0)) { supervise returned :ran(:code(0)) }
 
+  // An effect that stays on is never done, so it only ends well by being stopped and cleaned up.
+  claim if order.stays_on { result is not :ran(:code(0)) }
+
   command = order.command else return :stopped(:abort, clean_up(order, edit log))
   child = shell.start(command, order.setting) catch shell.NotStarted(e) {
     return Outcome.of(stop_strays(e.exit, order))
@@ -154,12 +172,24 @@ fn supervise(
   edit line: Line,
   signals: sockets.SignalQueue,
 ) -> Outcome {
-  // It only counts as stopped if it was seen to end, and as having run if it ended by itself.
-  claim if result is :stopped(_, _) { exec.stop returned :exited(_) | :killed(_) }
-  claim if result is :ran(_) { exec.stop never called } else { exec.stop called }
+  // It only counts as stopped if it was seen to end, and as having run if it ended by itself. One
+  // that's on has no command left to stop.
+  claim if result is :stopped(_, _) {
+    exec.stop returned :exited(_) | :killed(_)
+      or (order.stays_on and exec.wait_for_end returned :exited(0))
+  }
+
+  claim if result is :ran(_) {
+    exec.stop never called
+  } else {
+    exec.stop called or (order.stays_on and exec.wait_for_end returned :exited(0))
+  }
+
+  claim if order.stays_on { result is not :ran(:code(0)) }
   claim if result is :ran(:code(code)) { exec.wait_for_end returned :exited(code) }
   claim if result is :stopped(_, _) | :ran(:code(_) | :signal(_)) { exec.stop_adopted never failed }
 
+  began = Clock.monotonic()
   (is_aborted, end, signal, _) = tasks.race(
     () => line.wait_for_abort(),
     () => exec.wait_for_end(child),
@@ -167,17 +197,31 @@ fn supervise(
     () => tasks.sleep(order.limit else forever),
   )
 
-  if end is not :timed_out { return :ran(stop_strays(shell.exit_of(end), order)) }
-
-  reason: StopReason = if is_aborted {
-    :abort
-  } else if signal is not none {
-    :signal
-  } else {
-    :limit
+  asked = stop_asked(is_aborted, is_signaled: signal is not none)
+  if end is :timed_out {
+    return if stop(child, order) { :stopped(asked else :limit, none) } else { :lost }
   }
 
-  if stop(child, order) { :stopped(reason, none) } else { :lost }
+  exit = stop_strays(shell.exit_of(end), order)
+  if not order.stays_on or exit is not :code(0) { return :ran(exit) }
+
+  // An abort or a signal may have come just as the command ended, and won't be heard again.
+  time_left = order.limit.map(limit => limit - (Clock.monotonic() - began)) else forever
+  :stopped(asked else stay_on(time_left, edit line, signals), none)
+}
+
+// Waits for a reason to turn the effect off.
+fn stay_on(time_left: Duration, edit line: Line, signals: sockets.SignalQueue) -> StopReason {
+  line.say_on()
+  (is_aborted, signal, _) =
+    tasks.race(() => line.wait_for_abort(), () => signals.next(), () => tasks.sleep(time_left))
+
+  stop_asked(is_aborted, is_signaled: signal is not none) else :limit
+}
+
+fn stop_asked(is_aborted: Bool, is_signaled: Bool) -> StopReason? {
+  if is_aborted { return :abort }
+  if is_signaled { :signal } else { none }
 }
 
 // Returns whether the command has surely ended, with all that it started.

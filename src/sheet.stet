@@ -16,6 +16,7 @@ pub data Cue {
   allowance: Duration = 0s,  // how late it may still fire by itself
   limit: Duration? = none,   // how long it may run
   command: Text = "",
+  stays_on: Bool = false,  // whether the effect outlasts its command
   cleanup: Text? = none,
   stand_in: Text? = none,  // what a rehearsal runs in place of the command
 }
@@ -125,12 +126,19 @@ fn Parser.begin_cue(edit self, heading: Str, line: Int) {
 
 fn Parser.finish_cue(edit self) {
   cue = @cue.take() else return
-  if cue.command.is_empty() {
-    fail Mistake { line: @cue_line, message: "cue {cue.name} has no `run`" }
+  if cue.flaw() is some(flaw) {
+    fail Mistake { line: @cue_line, message: "cue {cue.name} {flaw}" }
   }
 
   @places[cue.name] = @sheet.cues.size
   @sheet.cues.push(cue)
+}
+
+// What's wrong with a cue whose lines are each right by themselves.
+fn Cue.flaw(self) -> Text? {
+  if @command.is_empty() { return "has no `run`" }
+  if @stays_on and @cleanup is none { return "stays on, but has no `cleanup` to turn it off" }
+  none
 }
 
 fn Sheet.set(edit self, keyword: Str, value: Str) {
@@ -146,6 +154,8 @@ fn Sheet.set(edit self, keyword: Str, value: Str) {
 fn Cue.set(edit self, keyword: Str, value: Str, earlier: Map<Text, Size>) {
   match keyword {
     "run" => @command = value
+    "stay" if value == "on" => @stays_on = true
+    "stay" => fail Problem { message: "`stay` has to be followed by `on`" }
     "cleanup" => @cleanup = value
     "rehearse" => @stand_in = value
     "delay" => @delay = parse_time(value)

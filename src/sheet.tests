@@ -61,3 +61,11 @@ test "in a damaged sheet that still parses, cues only follow earlier ones" (at: 
   sheet = parse(source.utf8_lossy()) catch _ { return }
   for place, cue in sheet.cues { expect (cue.leader() else -1) < place }
 }
+
+test "a cue that stays on needs a command and a cleanup" {
+  expect parse("cue 1\nrun x\nstay \t on\ncleanup y").cues[0].stays_on
+  expect mistake_in("cue 1\nrun x\nstay on")
+    == "1: cue 1 stays on, but has no `cleanup` to turn it off"
+  expect mistake_in("cue 1\nstay on\ncleanup y") == "1: cue 1 has no `run`"
+  expect mistake_in("cue 1\nstay off") == "2: `stay` has to be followed by `on`"
+}

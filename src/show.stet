@@ -14,6 +14,7 @@ pub type Step =
   | called(Size)  // Go was pressed for a cue with a delay, so its countdown begins.
   | fired(Size, Cause)
   | overdue(Size)  // It's too late for the cue to fire by itself.
+  | came_on(Size)  // The command of a cue that stays on has exited with 0.
   | ended(place: Size, outcome: Outcome, at: time.Milliseconds)
   | skipped(Size)
   | aborted(Size?)  // One cue and all that follows from it, or else everything.
@@ -29,13 +30,13 @@ pub type Phase =
   | waiting(WaitReason)
   | skipped
   | canceled  // It was aborted before it fired.
-  | running
+  | running   // This includes a cue that's on.
   | stopping  // It was aborted while it ran, and it or its cleanup is still running.
   | cleaning  // It was aborted once it was uncertain or had failed, so only its cleanup is run.
   | uncertain
   | over(Outcome)
 
-// Whether the cue has a process running.
+// Whether the cue has a keeper running.
 pub fn Phase.is_live(self) -> Bool { self is :running | :stopping | :cleaning }
 
 // Whether the cue will stay as it is until the stage manager says what to do.
@@ -60,7 +61,8 @@ pub type Slot {
   pub readonly cue: Cue,
   pub readonly phase: Phase = :ready,
   pub readonly takes: Int = 0,
-  pub readonly fired_at: Duration = 0s,  // when its latest take began
+  pub readonly fired_at: Duration = 0s,    // when its latest take began
+  pub readonly has_come_on: Bool = false,  // whether that take has
 }
   claim @takes >= 0
   claim (@takes == 0) == (@phase is :ready | :counting(_) | :waiting(_) | :skipped | :canceled)
@@ -286,8 +288,8 @@ pub fn Show.too_late(self, now: Duration, is_gap_known: Bool) -> List<Size> {
 // The one cue that a step is about.
 pub fn Step.place(self) -> Size? {
   match self {
-    :called(place) | :fired(place, _) | :overdue(place) | :ended(place, _, _) | :skipped(place) =>
-      place
+    :called(place) | :fired(place, _) | :overdue(place) | :skipped(place) => place
+    :came_on(place) | :ended(place, _, _) => place
     :aborted(target) => target
     :held | :resumed => none
   }
@@ -322,6 +324,7 @@ fn Slot.refusal(self, step: Step, show_time: Duration) -> Refusal? {
     :fired(_, :again(after_take)) if after_take != @takes => :wrong_take
     :fired(_, :again(_)) if @phase.is_live() => :still_running
     :overdue(_) if @phase is not :counting(_) => :not_due
+    :came_on(_) if @phase is not :running or not @cue.stays_on => :not_running
     :ended(_, _, _) if not @phase.is_live() => :not_running
     :skipped(_) if @takes > 0 and @phase is not :uncertain => :already_fired
     else => none
@@ -442,6 +445,7 @@ pub fn Show.apply(edit self, step: Step, now: Duration) fails Refusal {
       :called(_) => @slots[place].phase is :counting(_)
       :fired(_, _) => @slots[place].phase is :running and not (old @slots)[place].phase.is_live()
       :overdue(_) => @slots[place].phase == :waiting(:overdue)
+      :came_on(_) => @slots[place].phase is :running and @slots[place].has_come_on
       :ended(_, outcome, _) => outcome is :lost or @slots[place].phase == :over(outcome)
       :skipped(_) => @slots[place].phase
         == if (old @slots)[place].phase is :uncertain { :over(:lost) } else { :skipped }
@@ -533,6 +537,7 @@ pub fn Show.apply(edit self, step: Step, now: Duration) fails Refusal {
       }
     }
     :overdue(place) => @slots[place].phase = :waiting(:overdue)
+    :came_on(place) => @slots[place].has_come_on = true
     :ended(place, outcome, at) => @end(place, outcome, @show_time(max(at, @last_resume else at)))
     :skipped(place) => @slots[place].skip()
     :aborted(target) => @abort(target)
@@ -612,7 +617,9 @@ fn Slot.count_down(edit self, from: Duration) {
   @phase = :counting(from + @cue.delay)
 }
 
-fn Slot.fire(edit self, now: Duration) { (@phase, @takes, @fired_at) = (:running, @takes + 1, now) }
+fn Slot.fire(edit self, now: Duration) {
+  (@phase, @takes, @fired_at, @has_come_on) = (:running, @takes + 1, now, false)
+}
 
 // Its leader has set it off. That does nothing to a cue that has fired, or has been called off.
 fn Slot.follow(edit self, from: Duration) {
