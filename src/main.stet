@@ -69,8 +69,15 @@ fn parse_sheet(file: cli.File, source: Str) -> Sheet {
 fn check(file: cli.File) {
   parsed = parse_sheet(file, io.read_text(file.path()))
   var rows: List<List<Text>> = [["Cue", "Effect", "When", "May be late by"]]
+  has_stops = parsed.cues.any(cue => not cue.stops.is_empty())
+  if has_stops { rows[0].push("Stops") }
   for cue in parsed.cues {
-    rows.push([cue.name, cue.label, parsed.describe_trigger(cue), "{cue.allowance}"])
+    var row: List<Text> = [cue.name, cue.label, parsed.describe_trigger(cue), "{cue.allowance}"]
+    if has_stops {
+      row.push(cue.stops.map(place => parsed.cues[place].name).join(", "))
+    }
+
+    rows.push(row)
   }
 
   io.write_stdout("{parsed.title}\n{unicode.format_table(rows, [])}")

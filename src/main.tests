@@ -17,3 +17,17 @@ test "check lists a sheet's cues, or its first mistake" with scenarios {
     expect run_command("").exit_code == 2
   })
 }
+
+test "check lists what each cue stops" with scenarios {
+  source = "cue 1 Rain\nrun x\ncue 3 Wind\nrun y\ncue 4 Storm out\nstop 1 3\nrun z"
+  scenarios.run(main, autostart: false, files: [("storm", source)], () => {
+    expect run_command("check storm").stdout == """
+      Untitled show
+      Cue  Effect     When  May be late by  Stops
+      1    Rain       Go    0s
+      3    Wind       Go    0s
+      4    Storm out  Go    0s              1, 3
+
+      """
+  })
+}

@@ -15,6 +15,7 @@ pub data Cue {
   delay: Duration = 0s,
   allowance: Duration = 0s,  // how late it may still fire by itself
   limit: Duration? = none,   // how long it may run
+  stops: List<Size> = [],    // the earlier cues that it stops, by their places
   command: Text = "",
   stays_on: Bool = false,  // whether the effect outlasts its command
   cleanup: Text? = none,
@@ -161,13 +162,22 @@ fn Cue.set(edit self, keyword: Str, value: Str, earlier: Map<Text, Size>) {
     "delay" => @delay = parse_time(value)
     "late" => @allowance = parse_time(value)
     "limit" => @limit = parse_limit(value)
+    "stop" => for name in value.words() {
+      place = find_earlier(name, earlier)
+      if @stops.has(place) { fail Problem { message: "cue {name} is named twice" } }
+      @stops.push(place)
+    }
     "with" | "after" => {
       if @trigger is not :go { fail Problem { message: "a cue can only follow one other" } }
-      leader = earlier.get(value) else fail Problem { message: "there's no cue {value} above" }
+      leader = find_earlier(value, earlier)
       @trigger = if keyword == "with" { :start_of(leader) } else { :end_of(leader) }
     }
     else => fail Problem { message: "`{keyword}` isn't a setting of a cue" }
   }
+}
+
+fn find_earlier(name: Str, earlier: Map<Text, Size>) -> Size {
+  earlier.get(name) else fail Problem { message: "there's no cue {name} above" }
 }
 
 // The journal counts whole milliseconds, so a sheet does too.

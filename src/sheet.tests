@@ -69,3 +69,16 @@ test "a cue that stays on needs a command and a cleanup" {
   expect mistake_in("cue 1\nstay on\ncleanup y") == "1: cue 1 has no `run`"
   expect mistake_in("cue 1\nstay off") == "2: `stay` has to be followed by `on`"
 }
+
+fn with_stop(line: Str) -> Text {
+  "cue 1\nrun x\ncue 2\nrun x\ncue 3\n{line}\nrun x\ncue 4\nrun x"
+}
+
+test "a stop names earlier cues, each once" {
+  expect parse(with_stop("stop 2 \t1")).cues[2].stops == [1, 0]
+  expect mistake_in(with_stop("stop")) == "6: `stop` needs a value"
+  expect mistake_in(with_stop("stop 1 2 1")) == "6: cue 1 is named twice"
+  expect mistake_in(with_stop("stop 1\nstop 2")) == "7: `stop` is given twice"
+  name = each("3", "4", "9")
+  expect mistake_in(with_stop("stop 1 {name}")) == "6: there's no cue {name} above"
+}
