@@ -4,7 +4,7 @@ import extra/tui
 import ./outcome { Exit, Outcome }
 import ./performance { Performance }
 import ./sheet { CueName }
-import ./show { Slot }
+import ./show { Show, Slot }
 
 // A longer label would push a cue's state off the screen.
 const max_label_columns = 24
@@ -28,12 +28,13 @@ fn describe_exit(exit: Exit) -> Text {
   }
 }
 
-pub fn describe_outcome(outcome: Outcome) -> Text {
+// `stopper` is the name of the cue that told the keeper to stop, if that wasn't an abort.
+pub fn describe_outcome(outcome: Outcome, stopper: Str? = none) -> Text {
   match outcome {
     :ran(exit) => describe_exit(exit)
     :stopped(reason, cleanup) => {
-      stop = match reason {
-        :abort => "aborted"
+      stop: Text = match reason {
+        :abort => if stopper is some(name) { "stopped by cue {name}" } else { "aborted" }
         :limit => "stopped at its limit"
         :signal => "stopped by a signal"
       }
@@ -44,21 +45,25 @@ pub fn describe_outcome(outcome: Outcome) -> Text {
   }
 }
 
+pub fn stopper_of(show: Show, slot: Slot) -> Str? { show.slots[try slot.stopped_by].cue.name }
+
 pub fn describe_slot(performance: Performance, slot: Slot, now: Duration) -> Text {
+  stopper = stopper_of(performance.show, slot)
   state: Text = match slot.phase {
     :ready => ""
     :counting(due) => "fires in {short_time(max(due - performance.show.show_time(now), 0s))}"
     :waiting(:overdue) => "WAITING: overdue"
     :waiting(:leader_in_doubt) => "WAITING: its leader is in doubt"
     :skipped => "skipped"
+    :canceled if stopper is some(name) => "called off by cue {name}"
     :canceled => "aborted before it fired"
     :running if slot.has_come_on => "on"
     :running => "running {short_time(now - slot.fired_at)}"
-    :stopping => "aborting"
+    :stopping => if stopper is none { "aborting" } else { "stopping" }
     :cleaning => "cleaning up"
     :uncertain => "UNCERTAIN"
     :over(:lost) => "uncertain, and passed over"
-    :over(outcome) => describe_outcome(outcome)
+    :over(outcome) => describe_outcome(outcome, stopper)
   }
 
   if slot.takes > 1 { "{state} (take {slot.takes})" } else { state }

@@ -66,7 +66,8 @@ type Daemon {
 // Begins a performance in the folder, or picks up the one that's there.
 pub fn serve(path: Path, mode: Mode, script: Script?) {
   // So the claims on `take_step` and `clean_up` cover every keeper that's started.
-  claim never uses Effects.launch except [Daemon.fire, Daemon.clean_up]
+  claim never uses Effects.launch except [Daemon.start_effect, Daemon.clean_up]
+  claim never uses Daemon.start_effect except [Daemon.fire]
   claim never uses Daemon.fire except [Daemon.take_step]
 
   // And so those on `handle`, `obey` and `follow_clock` cover every step that's asked for.
@@ -204,7 +205,7 @@ fn Daemon.follow_clock(edit self) {
   }
 
   // That's still so when the effect starts, however long the journal took.
-  claim before Daemon.fire(_, place) {
+  claim before Daemon.fire(_, place, _) {
     (after Daemon.save(_) returned _ { Performance.now called })
       and last Performance.now returned time
       and (old @performance.show).lateness(place, time) is some(late)
@@ -377,7 +378,7 @@ fn Daemon.obey(edit self, caller: Caller, call: Call, sent_at: Duration) -> Text
   }
 
   // Nor does its effect start any later than that, however long the journal took.
-  claim before Daemon.fire(_, _) {
+  claim before Daemon.fire(_, _, _) {
     (after Daemon.save(_) returned _ { Performance.now called })
       and last Performance.now returned time
       and time - sent_at <= 2s
@@ -428,7 +429,7 @@ fn step_for(call: Call, performance: Performance) -> Step? {
 // in the journal after `start_by` is recorded as one that didn't start.
 fn Daemon.take_step(edit self, step: Step, now: Duration, start_by: Duration) -> Text? {
   // An effect only starts once the journal has taken its firing, and the show has accepted it.
-  claim before Daemon.fire(_, place) {
+  claim before Daemon.fire(_, place, _) {
     step.fires(place)
       and last Journal.append(_, written) returned _
       and written.last()?.event == :step(step)
@@ -436,13 +437,13 @@ fn Daemon.take_step(edit self, step: Step, now: Duration, start_by: Duration) ->
   }
 
   // It doesn't if she has held the show or aborted the cue meanwhile.
-  claim before Daemon.fire(daemon, place) {
+  claim before Daemon.fire(daemon, place, _) {
     daemon.performance.show.held_since is none
       and daemon.performance.show.slots.get(place)?.phase == :running
   }
 
   claim Daemon.fire.calls.size <= 1
-  claim before Daemon.fire(_, _) {
+  claim before Daemon.fire(_, _, _) {
     (after Daemon.save(_) returned _ { Performance.now called })
       and last Performance.now returned time
       and time <= start_by
@@ -471,7 +472,8 @@ fn Daemon.take_step(edit self, step: Step, now: Duration, start_by: Duration) ->
     return "it was aborted or held before it could start. Fire it again if you still want it"
   }
 
-  if trouble is not none or @performance.now() > start_by {
+  written_at = @performance.now()
+  if trouble is not none or written_at > start_by {
     why = if trouble is none {
       "the journal was too slow"
     } else {
@@ -482,7 +484,7 @@ fn Daemon.take_step(edit self, step: Step, now: Duration, start_by: Duration) ->
     return "{why}, so the cue didn't start. Fire it again if you still want it"
   }
 
-  @fire(place)
+  @fire(place, written_at)
   none
 }
 
@@ -589,7 +591,18 @@ fn Daemon.deliver_aborts(edit self) {
   }
 }
 
-fn Daemon.fire(edit self, place: Size) {
+// Carries out a firing. Its own command doesn't wait for the cues that it stops.
+fn Daemon.fire(edit self, place: Size, now: Duration) {
+  claim Daemon.start_effect.calls.size <= 1
+  claim before Daemon.start_effect(_, started) { started == place }
+
+  has_stop = @performance.show.owes_stop == place
+  if has_stop { @add(now, :step(:stop_began(place))) }
+  @start_effect(place)
+  if has_stop { @deliver_aborts() }
+}
+
+fn Daemon.start_effect(edit self, place: Size) {
   // One keeper is started, and it's given that cue's own command.
   claim Effects.launch.calls.size == 1
   claim before Effects.launch(_, launched, _, order) {

@@ -533,3 +533,16 @@ test "a call that's waiting for the journal is refused if a console has taken co
     expect resume.wait_for_exit(1s) == 1 and resume.stderr().contains("has control")
   })
 }
+
+test "a cue that stops another starts at once, and the other has its grace and then its cleanup" {
+  with_theater(() => {
+    write_file("storm.cues", "guard 0s\n{samples.storm}\nstop 3")
+    _ = start_daemon()
+    expect [call("go night 3"), call("go night 4")] == ["ok", "ok"]
+    wait(800ms)
+    expect commands_run() == "rain blackout" and state_of("3") == "stopping"
+    wait(400ms)
+    expect commands_run() == "rain blackout dry"
+      and state_of("3") == "stopped by cue 4, cleanup done"
+  })
+}

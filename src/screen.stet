@@ -4,7 +4,7 @@ import ./board
 import ./desk { Desk }
 import ./performance { Performance }
 import ./protocol { Status }
-import ./show { Phase }
+import ./show { Slot }
 
 const rows_above_cues = 4
 const rows_below_cues = 3
@@ -90,20 +90,20 @@ fn draw_cues(
     style = if place == desk.shown_standby {
       Style { color: :green, bold: true }
     } else {
-      style_of(slots[place].phase)
+      style_of(slots[place])
     }
 
     frame.put(1, rows_above_cues + place - first, "{marker} {lines[place + 1]}", style)
   }
 }
 
-fn style_of(phase: Phase) -> Style {
-  match phase {
+fn style_of(slot: Slot) -> Style {
+  match slot.phase {
     :ready => Style {}
     :counting(_) | :stopping | :cleaning => Style { color: :yellow }
     :running => Style { color: :cyan }
     :waiting(_) | :uncertain => alarm
     :skipped | :canceled => Style { dim: true }
-    :over(outcome) => if outcome.is_success() { Style { dim: true } } else { Style { color: :red } }
+    :over(_) => if slot.has_ended_well() { Style { dim: true } } else { Style { color: :red } }
   }
 }

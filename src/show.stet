@@ -13,6 +13,8 @@ pub type Cause = go | timer | again(after_take: Int)
 pub type Step =
   | called(Size)  // Go was pressed for a cue with a delay, so its countdown begins.
   | fired(Size, Cause)
+  // The cue that has just fired is going ahead, so it stops those that it names.
+  | stop_began(Size)
   | overdue(Size)  // It's too late for the cue to fire by itself.
   | came_on(Size)  // The command of a cue that stays on has exited with 0.
   | ended(place: Size, outcome: Outcome, at: time.Milliseconds)
@@ -29,9 +31,9 @@ pub type Phase =
   | counting(due: Duration)
   | waiting(WaitReason)
   | skipped
-  | canceled  // It was aborted before it fired.
+  | canceled  // It was aborted or called off before it fired.
   | running   // This includes a cue that's on.
-  | stopping  // It was aborted while it ran, and it or its cleanup is still running.
+  | stopping  // It was aborted or stopped while it ran, and it or its cleanup is still running.
   | cleaning  // It was aborted once it was uncertain or had failed, so only its cleanup is run.
   | uncertain
   | over(Outcome)
@@ -54,6 +56,7 @@ pub table Refusal | message: Str {
   wrong_take      | "that isn't the cue's latest take"
   not_due         | "that cue isn't due"
   not_running     | "that cue isn't running"
+  no_stop_owed    | "that cue has no stop to begin"
 }
 
 // One cue, and where it stands. A *take* is one firing of it.
@@ -63,12 +66,23 @@ pub type Slot {
   pub readonly takes: Int = 0,
   pub readonly fired_at: Duration = 0s,    // when its latest take began
   pub readonly has_come_on: Bool = false,  // whether that take has
+  pub readonly stopped_by: Size? = none,   // the cue whose stop put it in this phase
 }
   claim @takes >= 0
   claim (@takes == 0) == (@phase is :ready | :counting(_) | :waiting(_) | :skipped | :canceled)
+  claim @stopped_by is none or @phase is :canceled | :stopping | :over(:stopped(:abort, _))
+
+// Whether it's done, or was stopped by another cue with nothing going wrong.
+pub fn Slot.has_ended_well(self) -> Bool {
+  @phase is :over(:ran(:code(0)))
+    or (@stopped_by is not none and @phase is :over(:stopped(:abort, none | some(:code(0)))))
+}
 
 pub type Show {
   pub readonly slots: List<Slot>,
+  // A firing can still be kept from starting, so its stop is a step of its own. This is the cue
+  // that fired last, while that step is still to come.
+  pub readonly owes_stop: Size? = none,
   pub readonly held_since: Duration? = none,
   guard: Duration,
   time_held: Duration = 0s,  // in the holds that have ended
@@ -289,7 +303,7 @@ pub fn Show.too_late(self, now: Duration, is_gap_known: Bool) -> List<Size> {
 pub fn Step.place(self) -> Size? {
   match self {
     :called(place) | :fired(place, _) | :overdue(place) | :skipped(place) => place
-    :came_on(place) | :ended(place, _, _) => place
+    :stop_began(place) | :came_on(place) | :ended(place, _, _) => place
     :aborted(target) => target
     :held | :resumed => none
   }
@@ -308,6 +322,9 @@ pub fn Show.refusal(self, step: Step, now: Duration) -> Refusal? {
 
   if @is_held() and step is :called(_) | :fired(_, _) | :held { return :on_hold }
   if not @is_held() and step is :resumed { return :not_on_hold }
+  if step is :stop_began(place) and not (@owes_stop == place and @may_start(place)) {
+    return :no_stop_owed
+  }
 
   // By the time of a second press, the console may have moved on to the next cue.
   if step.is_press() and @last_press is some(last) and now - last < @guard { return :double_press }
@@ -531,11 +548,13 @@ pub fn Show.apply(edit self, step: Step, now: Duration) fails Refusal {
     :called(place) => @slots[place].count_down(show_time)
     :fired(place, cause) => {
       @slots[place].fire(now)
+      @owes_stop = if @slots[place].cue.stops.is_empty() { none } else { some(place) }
       for edit slot in @slots {
         if cause is :again(_) and slot.cue.leader() == place { slot.reinstate() }
         if slot.cue.trigger == :start_of(place) { slot.follow(show_time) }
       }
     }
+    :stop_began(place) => @begin_stop(place)
     :overdue(place) => @slots[place].phase = :waiting(:overdue)
     :came_on(place) => @slots[place].has_come_on = true
     :ended(place, outcome, at) => @end(place, outcome, @show_time(max(at, @last_resume else at)))
@@ -549,11 +568,16 @@ pub fn Show.apply(edit self, step: Step, now: Duration) fails Refusal {
 fn Show.end(edit self, place: Size, outcome: Outcome, show_time: Duration) {
   proved require place < @slots.size and @slots[place].phase.is_live()
 
-  was_aborted = @slots[place].phase is not :running
-  @slots[place].phase = if outcome is :lost { :uncertain } else { :over(outcome) }
+  was_aborted = @slots[place].phase is not :running and @slots[place].stopped_by is none
+  @slots[place].end(outcome)
+  if @owes_stop == place { @owes_stop = none }
 
   // An effect may finish just as it's aborted, and that mustn't set off the next.
   if was_aborted and outcome is not :lost { return }
+  ended_well = @slots[place].has_ended_well()
+
+  // A stop only concerns the follow-ons that were waiting for this end, even if its cleanup fails.
+  was_stopped = @slots[place].stopped_by is not none and outcome is :stopped(:abort, _)
   spec before = @slots
   for at, edit slot in @slots {
     invariant every other in 0..at {
@@ -561,9 +585,10 @@ fn Show.end(edit self, place: Size, outcome: Outcome, show_time: Duration) {
         and @slots[other].takes == before[other].takes
         and if before[other].cue.leader() == place and before[other].takes == 0 {
           if @slots[other].phase is :counting(due) {
-            outcome.is_success()
+            (ended_well or was_stopped)
               and (@slots[other].phase == before[other].phase
-                or (before[other].cue.trigger == :end_of(place)
+                or (ended_well
+                  and before[other].cue.trigger == :end_of(place)
                   and due == show_time + before[other].cue.delay))
           }
         } else {
@@ -571,11 +596,21 @@ fn Show.end(edit self, place: Size, outcome: Outcome, show_time: Duration) {
         }
     }
 
-    if not outcome.is_success() {
-      if slot.cue.leader() == place { slot.doubt_leader() }
-    } else if slot.cue.trigger == :end_of(place) {
-      slot.follow(show_time)
+    if slot.cue.trigger == :end_of(place) {
+      if ended_well { slot.follow(show_time) } else { slot.doubt_leader() }
+    } else if slot.cue.trigger == :start_of(place) and not ended_well and not was_stopped {
+      slot.doubt_leader()
     }
+  }
+}
+
+fn Show.begin_stop(edit self, by: Size) {
+  proved require by < @slots.size
+
+  @owes_stop = none
+  named = copy @slots[by].cue.stops
+  for place, edit slot in @slots {
+    if named.has(place) { slot.stop(by) }
   }
 }
 
@@ -604,21 +639,40 @@ fn Slot.abort(edit self, is_named: Bool) {
   awaits_leader = @phase is :ready and @cue.trigger is not :go
   if @phase is :counting(_) | :waiting(_) or (is_named and awaits_leader) {
     @phase = :canceled
-  } else if @phase is :running {
-    @phase = :stopping
+  } else if @phase is :running | :stopping {
+    (@phase, @stopped_by) = (:stopping, none)
   } else if @cue.cleanup is not none and (@phase is :uncertain or (is_named and has_failed)) {
     @phase = :cleaning
   }
 }
 
+fn Slot.stop(edit self, by: Size) {
+  next: Phase = match @phase {
+    :running => :stopping
+    :counting(_) | :waiting(_) => :canceled
+    :ready if @cue.trigger is not :go => :canceled
+    else => return
+  }
+
+  (@phase, @stopped_by) = (next, by)
+}
+
+// A keeper is told of a stop as of an abort. If it ended in any other way, that wasn't the stop.
+fn Slot.end(edit self, outcome: Outcome) {
+  proved require @phase.is_live()
+
+  if outcome is not :stopped(:abort, _) { @stopped_by = none }
+  @phase = if outcome is :lost { :uncertain } else { :over(outcome) }
+}
+
 fn Slot.count_down(edit self, from: Duration) {
   proved require @takes == 0
 
-  @phase = :counting(from + @cue.delay)
+  (@phase, @stopped_by) = (:counting(from + @cue.delay), none)
 }
 
 fn Slot.fire(edit self, now: Duration) {
-  (@phase, @takes, @fired_at, @has_come_on) = (:running, @takes + 1, now, false)
+  self = Slot { cue: @cue, phase: :running, takes: @takes + 1, fired_at: now }
 }
 
 // Its leader has set it off. That does nothing to a cue that has fired, or has been called off.
@@ -627,7 +681,7 @@ fn Slot.follow(edit self, from: Duration) {
 }
 
 fn Slot.reinstate(edit self) {
-  if @phase is :canceled { @phase = :ready }
+  if @phase is :canceled { (@phase, @stopped_by) = (:ready, none) }
 }
 
 fn Slot.doubt_leader(edit self) {
@@ -635,5 +689,6 @@ fn Slot.doubt_leader(edit self) {
 }
 
 fn Slot.skip(edit self) {
+  @stopped_by = none
   @phase = if @takes == 0 { :skipped } else { :over(:lost) }
 }

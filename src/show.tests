@@ -300,3 +300,100 @@ test "an end that's heard of late never cuts a delay short" (
   expect 1s - served <= left <= 1s
   if not since.has(true) { expect left == 1s - served }
 }
+
+// The same storm, with a fifth cue that stops some of the others.
+fn storm_that_stops(names: Str) -> Show {
+  Show.new(sheet.parse("guard 0s\n{source}\ncue 5 Calm\nstop {names}\nrun calm"))
+}
+
+const calm = 4
+
+fn Show.stop(edit self, now: Duration) {
+  takes = @slots[calm].takes
+  @apply(:fired(calm, if takes == 0 { :go } else { :again(takes) }), now)
+  @apply(:stop_began(calm), now)
+  @apply(:ended(calm, success, now), now)
+}
+
+// The thunder was called at 10 s, and told to stop at 11 s.
+fn thunder_stopping() -> Show {
+  var show = storm_that_stops("1")
+  show.go(thunder, 10s)
+  show.stop(11s)
+  show
+}
+
+test "what follows a stop depends on how its cue ends" {
+  (on_time, in_doubt) = (Phase.counting(12s), Phase.waiting(:leader_in_doubt))
+  (outcome, with_it, after_it) = each(
+    (Outcome.stopped(:abort, none), on_time, Phase.counting(12500ms)),
+    (Outcome.stopped(:abort, :code(0)), on_time, Phase.counting(12500ms)),
+    (success, on_time, Phase.counting(12500ms)),
+    (Outcome.stopped(:abort, :code(3)), on_time, in_doubt),
+    (Outcome.stopped(:abort, :unknown), on_time, in_doubt),
+    (Outcome.stopped(:limit, :code(0)), in_doubt, in_doubt),
+    (Outcome.ran(:code(1)), in_doubt, in_doubt),
+    (Outcome.lost, in_doubt, in_doubt),
+  )
+
+  var show = thunder_stopping()
+  expect show.phases()[..4] == [:stopping, on_time, :ready, :ready]
+  show.apply(:ended(thunder, outcome, 11500ms), 11900ms)
+  expect show.phases()[1..3] == [with_it, after_it]
+  expect (show.slots[thunder].stopped_by == calm) == (outcome is :stopped(:abort, _))
+}
+
+test "a cue that's aborted before or during its stop sets nothing off" {
+  var show = storm_that_stops("1")
+  show.go(thunder, 10s)
+  is_aborted_first = each(false, true)
+  if not is_aborted_first { show.stop(11s) }
+  show.apply(:aborted(each(none, some(thunder))), 11s)
+  show.stop(11s)
+  show.apply(:ended(thunder, each(success, :stopped(:abort, none)), 12s), 12s)
+  expect show.slots[thunder].stopped_by is none and show.phases()[1..3] == [:canceled, :ready]
+}
+
+test "a stop calls off what would fire by itself, and leaves what's waiting for its first Go" {
+  var show = storm_that_stops("2 3 4")
+  show.go(thunder, 10s)
+  if each(false, true) { show.apply(:overdue(lightning), 11s) }
+  show.stop(11s)
+  show.apply(:ended(thunder, success, 12s), 12s)
+  expect show.phases()[..4] == [:over(success), :canceled, :canceled, :ready]
+  expect show.slots.map(slot => slot.stopped_by) == [none, calm, calm, none, none]
+
+  // They come back as aborted ones do.
+  show.go(rain, 20s)
+  show.apply(:fired(thunder, :again(1)), 20s)
+  expect show.phases()[1..3] == [:counting(22s), :running]
+  expect show.slots.all(slot => slot.stopped_by is none)
+}
+
+test "a stop leaves a cue that's done, skipped or uncertain as it is" {
+  var show = storm_that_stops("2 3")
+  show.apply(:skipped(lightning), 0s)
+  show.go(rain, 0s)
+  show.apply(:ended(rain, each(success, :lost, :stopped(:abort, :code(1))), 1s), 1s)
+  before = copy show.slots[..4]
+  show.stop(2s)
+  expect show.slots[..4] == before
+}
+
+test "a stop can only begin once, and not after its firing has been held back or overtaken" {
+  var show = storm_that_stops("1")
+  expect show.apply(:stop_began(calm), 0s) fails :no_stop_owed
+  show.go(calm, 0s)
+  show.apply(
+    each(
+      :stop_began(calm),
+      :held,
+      :aborted(calm),
+      :ended(calm, :ran(:not_started("slow")), 0s),
+      :fired(thunder, :go),
+    ),
+    0s,
+  )
+
+  expect show.apply(:stop_began(calm), 0s) fails :no_stop_owed
+}
