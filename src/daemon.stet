@@ -598,7 +598,12 @@ fn Daemon.fire(edit self, place: Size, now: Duration) {
 
   has_stop = @performance.show.owes_stop == place
   if has_stop { @add(now, :step(:stop_began(place))) }
-  @start_effect(place)
+  if @performance.show.slots[place].cue.command is none {
+    @note_end_now(place, :ran(:code(0)))
+  } else {
+    @start_effect(place)
+  }
+
   if has_stop { @deliver_aborts() }
 }
 

@@ -53,7 +53,8 @@ pub type Performance {
   // A rehearsal has nothing to run but stand-ins.
   claim if @opening.mode is :rehearsal {
     every slot in @show.slots {
-      slot.cue.command == (slot.cue.stand_in else "true") and slot.cue.cleanup is none
+      (slot.cue.command is none or slot.cue.command == (slot.cue.stand_in else "true"))
+        and slot.cue.cleanup is none
     }
   }
 

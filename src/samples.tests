@@ -36,6 +36,30 @@ pub const fog = """
     run pyro
   """
 
+pub const weather = """
+  guard 0s
+  cue 1 Rain
+    run pour
+    cleanup rain-off
+  cue 1.1 Drips
+    after 1
+    late 1m
+    run drips
+  cue 2 Fog
+    run fog-on
+    stay on
+    cleanup fog-off
+  cue 3 Wind
+    delay 5s
+    late 1m
+    run wind
+  cue 4 Storm out
+    stop 1 3
+  cue 5 Fog out
+    stop 2
+    run sun
+  """
+
 // It opened at 19:30 UTC.
 pub fn entry(at: Duration, event: Event) -> Entry {
   Entry { at, wall: Moment.from_seconds(1_799_263_800) + at, event }

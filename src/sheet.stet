@@ -16,8 +16,8 @@ pub data Cue {
   allowance: Duration = 0s,  // how late it may still fire by itself
   limit: Duration? = none,   // how long it may run
   stops: List<Size> = [],    // the earlier cues that it stops, by their places
-  command: Text = "",
-  stays_on: Bool = false,  // whether the effect outlasts its command
+  command: Text? = none,     // none if it only stops others
+  stays_on: Bool = false,    // whether the effect outlasts its command
   cleanup: Text? = none,
   stand_in: Text? = none,  // what a rehearsal runs in place of the command
 }
@@ -58,11 +58,15 @@ pub spec fn Sheet.has_leaders_first(self) -> Bool {
 
 pub fn Sheet.find(self, name: Str) -> Size? { @cues.find_where(cue => cue.name == name) }
 
-// The same sheet with none of its real commands. A cue with no stand-in does nothing.
+// The same sheet with none of its real commands. A command with no stand-in does nothing.
 pub fn Sheet.for_rehearsal(self) -> Sheet {
   Sheet {
     ..self,
-    cues: @cues.map(cue => Cue { ..cue, command: cue.stand_in else "true", cleanup: none }),
+    cues: @cues.map(cue => Cue {
+      ..cue,
+      command: if cue.command is none { none } else { cue.stand_in else "true" },
+      cleanup: none,
+    }),
   }
 }
 
@@ -137,7 +141,9 @@ fn Parser.finish_cue(edit self) {
 
 // What's wrong with a cue whose lines are each right by themselves.
 fn Cue.flaw(self) -> Text? {
-  if @command.is_empty() { return "has no `run`" }
+  is_about_command =
+    @stays_on or @cleanup is not none or @limit is not none or @stand_in is not none
+  if @command is none and (is_about_command or @stops.is_empty()) { return "has no `run`" }
   if @stays_on and @cleanup is none { return "stays on, but has no `cleanup` to turn it off" }
   none
 }

@@ -82,3 +82,10 @@ test "a stop names earlier cues, each once" {
   name = each("3", "4", "9")
   expect mistake_in(with_stop("stop 1 {name}")) == "6: there's no cue {name} above"
 }
+
+test "a cue that stops others needs no command, unless it has a line that's about one" {
+  source = "cue 1\nrun x\ncue 2\nstop 1\nafter 1\ndelay 1s\nlate 1s"
+  expect parse(source).for_rehearsal().cues[1].command is none
+  line = each("stay on", "cleanup y", "stay on\ncleanup y", "limit 1s", "rehearse y")
+  expect mistake_in("{source}\n{line}") == "3: cue 2 has no `run`"
+}

@@ -2,7 +2,7 @@
 import exec { Script }
 import extra/tui
 import server/scenarios {
-  HostProcess, becomes_true, run_command, set_disk_fault, start_command, write_file,
+  HostProcess, becomes_true, run_command, set_disk_fault, start_command, wait, write_file,
 }
 import ./main
 import ./samples
@@ -33,6 +33,27 @@ pub fn with_fog(scene: fn()) {
     scene()
   })
 }
+
+// The same, with `samples.weather` or a variation of it as the sheet. It pours for a minute.
+pub fn with_weather(source: Str, scene: fn()) {
+  with_theater(() => {
+    Exec.register("/bin/sh", Script { steps: [:sleep(1m)] }, ["pour"])
+    Exec.register("/bin/sh", Script { steps: [:sleep(2s)] }, ["drain"])
+    Exec.register("/bin/sh", Script { code: 3 }, ["jam"])
+    write_file("storm.cues", source)
+    scene()
+  })
+}
+
+// Calls each cue in turn, and lets it settle.
+pub fn go(cues: Str) {
+  for cue in cues.words() {
+    expect call("go night {cue}") == "ok"
+    wait(200ms)
+  }
+}
+
+pub fn headline() -> Text { run_command("status night").stdout.lines()[1] }
 
 pub fn start_daemon(arguments: Str = "serve night storm.cues") -> HostProcess {
   daemon = start_command(arguments)

@@ -1,0 +1,154 @@
+// Cues that stop others, under the real daemon and keepers.
+import server/scenarios { set_disk_fault, start_command, wait }
+import ./samples { weather }
+import ./theater {
+  call, commands_run, go, hang_journal, headline, start_daemon, state_of, with_weather,
+}
+
+with scenarios
+
+test "later cues take out the rain and the fog" {
+  with_weather(weather, () => {
+    _ = start_daemon()
+    go("1 2")
+    expect state_of("2") == "on" and headline() == "Standby 3 Wind | Live: 1, 2"
+    go("4")
+    expect commands_run() == "pour fog-on rain-off drips"
+    expect [state_of("1"), state_of("3"), state_of("4")]
+      == ["stopped by cue 4, cleanup done", "STANDBY", "done"]
+    go("5")
+    expect commands_run().trim_prefix("pour fog-on rain-off drips ") is "sun fog-off"
+      | "fog-off sun"
+    expect headline() == "Standby 3 Wind"
+  })
+}
+
+test "a countdown that's called off stays off until she calls it" {
+  with_weather(weather, () => {
+    _ = start_daemon()
+    go("3 4")
+    wait(7s)
+    expect [state_of("1"), state_of("3")] == ["STANDBY", "called off by cue 4"]
+    go("3")
+    wait(4500ms)
+    expect commands_run() == ""
+    wait(500ms)
+    expect commands_run() == "wind" and state_of("3") == "done"
+  })
+}
+
+test "a stop does nothing to a cue that has been aborted" {
+  with_weather(weather, () => {
+    _ = start_daemon()
+    go("2")
+    expect call("abort night") == "ok"
+    wait(200ms)
+    go("5")
+    expect commands_run() == "fog-on fog-off sun" and state_of("2") == "aborted, cleanup done"
+  })
+}
+
+test "a cue with no command stops others when its countdown ends, and has follow-ons of its own" {
+  source = weather
+    .replace("stop 1 3", "stop 1 3\nwith 2\ndelay 2s")
+    .replace("stop 2", "stop 2\nafter 4\ndelay 1s")
+  with_weather(source, () => {
+    _ = start_daemon()
+    go("1 2")
+    wait(1500ms)
+    expect headline().ends_with("Live: 1, 2")
+    wait(1s)
+    expect headline().ends_with("Live: 2")
+    wait(1s)
+    expect state_of("2") == "stopped by cue 5, cleanup done"
+  })
+}
+
+test "an abort takes over a stop that has begun, and a hold lets it finish" {
+  (words, state, after_resume) = each(
+    ("abort night", "aborted, cleanup done", ""),
+    ("abort night 1", "aborted, cleanup done", ""),
+    ("abort night 4", "stopped by cue 4, cleanup done", " drips"),
+    ("status night", "stopped by cue 4, cleanup done", " drips"),
+  )
+
+  with_weather(weather.replace("rain-off", "drain"), () => {
+    _ = start_daemon()
+    go("1 4")
+    wait(800ms)
+    expect state_of("1") == "stopping" and headline().ends_with("Live: 1")
+    expect [call("hold night"), call(words)] == ["ok", "ok"]
+    wait(5s)
+    expect state_of("1") == state and commands_run() == "pour drain"
+    expect call("resume night") == "ok"
+    wait(5s)
+    expect commands_run() == "pour drain{after_resume}"
+  })
+}
+
+test "if a stop's cleanup fails, what comes after it waits" {
+  with_weather(weather.replace("rain-off", "jam"), () => {
+    _ = start_daemon()
+    go("1 4")
+    expect state_of("1") == "stopped by cue 4, cleanup failed with exit code 3"
+    expect state_of("1.1") == "WAITING: its leader is in doubt" and commands_run() == "pour jam"
+  })
+}
+
+test "a cue that's being stopped at its limit keeps that cause" {
+  with_weather(weather.replace("rain-off", "drain\nlimit 1s"), () => {
+    _ = start_daemon()
+    go("1")
+    wait(1s)
+    go("4")
+    wait(5s)
+    expect state_of("1") == "stopped at its limit, cleanup done" and commands_run() == "pour drain"
+  })
+}
+
+// What keeps a firing from starting.
+type Obstacle = failed_write | slow_write | hold | abort
+
+// Calls cue 4, which the obstacle keeps from starting. The disk is left as bad as it was.
+fn obstruct(obstacle: Obstacle) {
+  if obstacle is :failed_write { set_disk_fault(:error) } else { hang_journal() }
+  command = start_command("go night 4")
+  wait(300ms)
+  match obstacle {
+    :failed_write => expect command.exit_code() == 1
+    :slow_write => wait(2s)
+    :hold => expect call("hold night") == "ok"
+    :abort => expect call("abort night 4") == "ok"
+  }
+}
+
+test "a firing that's kept from starting stops nothing, until it's fired again" {
+  obstacle = each(Obstacle.all)
+  with_weather(weather, () => {
+    _ = start_daemon()
+    go("1 3")
+    obstruct(obstacle)
+    set_disk_fault(:ok)
+    wait(200ms)
+    if obstacle is :hold { expect call("resume night") == "ok" }
+    wait(6s)
+    expect state_of("1").starts_with("running") and commands_run() == "pour wind"
+    expect state_of("4").starts_with("didn't start") == (obstacle is not :failed_write)
+
+    expect call(
+      if obstacle is :failed_write { "go night 4" } else { "again night 4 --after-take 1" }
+    ) == "ok"
+    wait(200ms)
+    expect commands_run() == "pour wind rain-off drips"
+  })
+}
+
+test "in a rehearsal, cues stay on and are stopped with no cleanups" {
+  with_weather(weather, () => {
+    _ = start_daemon("rehearse night storm.cues")
+    go("2")
+    expect state_of("2") == "on"
+    go("4 5")
+    expect state_of("2") == "stopped by cue 5" and commands_run() == "true true"
+  })
+}
