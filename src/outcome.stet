@@ -11,8 +11,6 @@ pub type Outcome =
   | stopped(reason: StopReason, cleanup: Exit?)
   | lost  // Nothing recorded its end, so it may have run in full, in part or not at all.
 
-pub fn Outcome.is_success(self) -> Bool { self is :ran(:code(0)) }
-
 // The outcome of an effect that nobody stopped.
 pub fn Outcome.of(exit: Exit) -> Outcome {
   if exit is :unknown { :lost } else { :ran(exit) }

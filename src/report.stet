@@ -49,10 +49,11 @@ fn Report.note_take(edit self, step: Step, entry: Entry, before: Show) {
   } else if step is :ended(place, outcome, at) {
     slot = before.slots[place]
     edit firing = @takes[@latest_take[place]]
+    result = board.describe_outcome(outcome, board.stopper_of(before, slot))
     if slot.phase is :cleaning {
-      firing.result += ", then {board.describe_outcome(outcome)}"
+      firing.result += ", then {result}"
     } else {
-      firing.result = board.describe_outcome(outcome)
+      firing.result = result
       if outcome is not :lost { firing.length = at - slot.fired_at }
     }
   }
@@ -83,10 +84,10 @@ fn incident(event: Event, show: Show) -> Text? {
     :control_taken(process, some(from)) => "Process {process} took control from process {from}"
     :step(:called(_) | :fired(_, _) | :stop_began(_) | :came_on(_)) => none
     :step(:overdue(place)) => "Overdue, so it waited: {board.title_of(show.slots[place])}"
-    :step(:ended(place, outcome, _)) => if outcome.is_success() {
-      none
-    } else {
-      "{board.title_of(show.slots[place])}: {board.describe_outcome(outcome)}"
+    :step(:ended(place, outcome, _)) => {
+      slot = show.slots[place]
+      if slot.has_ended_well() { return none }
+      "{board.title_of(slot)}: {board.describe_outcome(outcome, board.stopper_of(show, slot))}"
     }
     :step(:skipped(place)) => "Skipped {board.title_of(show.slots[place])}"
     :step(:aborted(some(place))) => "Aborted {board.title_of(show.slots[place])}"

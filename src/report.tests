@@ -59,3 +59,42 @@ test "the report can be read with or without a daemon" with scenarios {
     expect during.stdout.contains("1 of 4 cues fired") and run_command("report night") == during
   })
 }
+
+test "the report says which cue stopped each take, and only notes a stop that went wrong" {
+  performance = storm_after(
+    [
+      (1s, :fired(0, :go)),
+      (2s, :fired(2, :go)),
+      (3s, :came_on(2)),
+      (9s, :called(3)),
+      (10s, :fired(4, :go)),
+      (10s, :stop_began(4)),
+      (10s, :ended(4, :ran(:code(0)), 10s)),
+      (11s, :ended(0, :stopped(:abort, :code(3)), 11s)),
+      (20s, :fired(5, :go)),
+      (20s, :stop_began(5)),
+      (21s, :ended(2, :stopped(:abort, :code(0)), 21s)),
+    ],
+    samples.weather,
+  )
+
+  expect write(performance.entries, Zone.new_utc()) == """
+    Untitled show
+    Wed 2027-01-06, 19:30 to 19:30 UTC
+    4 of 6 cues fired, with 0 repeats.
+
+    Fired
+    19:30:01  1 Rain       Go  10.0s  stopped by cue 4, cleanup failed with exit code 3
+    19:30:02  2 Fog        Go  19.0s  stopped by cue 5, cleanup done
+    19:30:10  4 Storm out  Go  0.0s   done
+    19:30:20  5 Fog out    Go         no end recorded
+
+    Not fired
+    1.1 Drips  WAITING: its leader is in doubt
+    3 Wind     called off by cue 4
+
+    Notes
+    19:30:11  1 Rain: stopped by cue 4, cleanup failed with exit code 3
+
+    """
+}

@@ -65,10 +65,10 @@ pub fn entry(at: Duration, event: Event) -> Entry {
   Entry { at, wall: Moment.from_seconds(1_799_263_800) + at, event }
 }
 
-pub fn storm_after(steps: [(Duration, Step)]) -> Performance {
+pub fn storm_after(steps: [(Duration, Step)], source: Str = storm) -> Performance {
   timebase = Timebase { boot_id: "first", origin: 0s }
   var entries: List<Entry> = [
-    entry(0s, :opened(Opening { mode: :performance, source: storm, folder: "/", timebase })),
+    entry(0s, :opened(Opening { mode: :performance, source, folder: "/", timebase })),
   ]
   for (at, step) in steps { entries.push(entry(at, :step(step))) }
   Performance.replay(entries)

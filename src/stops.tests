@@ -2,7 +2,7 @@
 import server/scenarios { set_disk_fault, start_command, wait }
 import ./samples { weather }
 import ./theater {
-  call, commands_run, go, hang_journal, headline, start_daemon, state_of, with_weather,
+  call, commands_run, go, hang_journal, headline, notes, start_daemon, state_of, with_weather,
 }
 
 with scenarios
@@ -19,7 +19,7 @@ test "later cues take out the rain and the fog" {
     go("5")
     expect commands_run().trim_prefix("pour fog-on rain-off drips ") is "sun fog-off"
       | "fog-off sun"
-    expect headline() == "Standby 3 Wind"
+    expect headline() == "Standby 3 Wind" and notes() == []
   })
 }
 
@@ -92,6 +92,7 @@ test "if a stop's cleanup fails, what comes after it waits" {
     go("1 4")
     expect state_of("1") == "stopped by cue 4, cleanup failed with exit code 3"
     expect state_of("1.1") == "WAITING: its leader is in doubt" and commands_run() == "pour jam"
+    expect notes() == ["1 Rain: stopped by cue 4, cleanup failed with exit code 3"]
   })
 }
 
