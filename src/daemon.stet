@@ -81,7 +81,7 @@ pub fn serve(path: Path, mode: Mode, script: Script?) {
   claim before opening.begin(given, _) { given == mode }
   claim before opening.take_up(_, given, _) { given == mode }
 
-  // An abort may have been journaled just before the crash, and never sent.
+  // An abort or a stop may have been journaled just before the crash, and never sent.
   claim before Daemon.run_round(_) {
     after recovery.catch_up(_, _, _, _) returned _ { Daemon.deliver_aborts called }
   }
@@ -120,6 +120,7 @@ pub fn serve(path: Path, mode: Mode, script: Script?) {
     } else {
       // This goes ahead even if the journal can't be written, so that she can still abort.
       restart = recovery.restart_of(daemon.performance)
+      recovery.finish_stop(edit daemon.performance)
       for reminder in daemon.reminders.left {
         recovery.recall(edit daemon.performance, reminder, restart.timebase, folder)
       }

@@ -13,6 +13,18 @@ pub fn restart_of(performance: Performance) -> Restart {
   performance.timebase.after_restart(last.at, last.wall)
 }
 
+// Carries on with a firing that the journal ends with, if its stop is still to begin. That's as of
+// the firing itself, since the last daemon may have begun it then.
+pub fn finish_stop(edit performance: Performance) {
+  place = performance.show.owes_stop else return
+  last = performance.entries.last() else panic("a performance has its opening")
+  if performance.show.refusal(:stop_began(place), last.at) is not none { return }
+  performance.add(Entry { ..last, event: :step(:stop_began(place)) })
+  if performance.show.slots[place].cue.command is none {
+    performance.add(Entry { ..last, event: :step(:ended(place, :ran(:code(0)), last.at)) })
+  }
+}
+
 // Adds a reminder's step as of the time that it was taken, unless the journal has it already.
 pub fn recall(edit performance: Performance, reminder: Reminder, clock: Timebase, folder: Folder) {
   at = clock.at(reminder.uptime)

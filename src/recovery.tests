@@ -5,11 +5,10 @@ import server/scenarios {
   CommandResult, HostProcess, main_host, move_clock, power_loss, read_file, remove_file,
   run_command, set_disk_fault, start_command, wait, write_file,
 }
-import ./journal
 import ./samples
-import ./show { Step }
 import ./theater {
-  call, commands_run, hang_journal, notes, start_daemon, state_of, with_fog, with_theater,
+  call, commands_run, hang_journal, journal_only, notes, reboot, start_daemon, state_of, with_fog,
+  with_theater,
 }
 import ./timebase { Timebase }
 
@@ -83,14 +82,6 @@ test "an effect from before the crash can be aborted, and a hold outlasts one" {
   })
 }
 
-// Adds a step to the journal, as a daemon does just before it carries that step out.
-fn journal_only(step: Step) {
-  main_host().run_function(() => {
-    var (log, entries) = journal.open("night/standby.journal")
-    log.append([samples.entry(Performance.replay(entries).now(), :step(step))])
-  })
-}
-
 test "an abort that was journaled just before a crash still reaches its effect" {
   with_theater(() => {
     daemon = start_daemon()
@@ -126,11 +117,6 @@ test "a cue that was journaled just before a crash is uncertain, and isn't start
     wait(1m)
     expect state_of("1") == "UNCERTAIN" and commands_run() == ""
   })
-}
-
-fn reboot() {
-  power_loss()
-  write_file(theater.boot_id_file, "second\n")
 }
 
 test "after a power cut, what was running is uncertain, and waits with its follow-ons" {

@@ -2,7 +2,8 @@
 import server/scenarios { set_disk_fault, start_command, wait }
 import ./samples { weather }
 import ./theater {
-  call, commands_run, go, hang_journal, headline, notes, start_daemon, state_of, with_weather,
+  call, commands_run, go, hang_journal, headline, journal_only, notes, reboot, start_daemon,
+  state_of, with_weather,
 }
 
 with scenarios
@@ -151,5 +152,84 @@ test "in a rehearsal, cues stay on and are stopped with no cleanups" {
     expect state_of("2") == "on"
     go("4 5")
     expect state_of("2") == "stopped by cue 5" and commands_run() == "true true"
+  })
+}
+
+const storm_out = 4
+const fog_out = 5
+
+test "a stop that's in the journal is finished by the next daemon" {
+  with_weather(weather, () => {
+    daemon = start_daemon()
+    go("1 3")
+    daemon.signal(:kill)
+    journal_only(:fired(storm_out, :go))
+    wait(each(0s, 10s))
+    _ = start_daemon()
+    wait(10s)
+    expect commands_run() == "pour rain-off drips"
+    expect [state_of("1"), state_of("3"), state_of("4")]
+      == ["stopped by cue 4, cleanup done", "called off by cue 4", "done"]
+  })
+}
+
+test "the next daemon finishes a stop even if that cue's own command is uncertain" {
+  is_rebooted = each(false, true)
+  with_weather(weather, () => {
+    daemon = start_daemon()
+    go("2")
+    daemon.signal(:kill)
+    journal_only(:fired(fog_out, :go))
+    if is_rebooted { reboot() }
+    _ = start_daemon()
+    wait(1s)
+    expect state_of("5") == "UNCERTAIN"
+    expect (state_of("2"), commands_run())
+      == if is_rebooted {
+        ("UNCERTAIN", "fog-on")
+      } else {
+        ("stopped by cue 5, cleanup done", "fog-on fog-off")
+      }
+  })
+}
+
+test "an abort with no daemon takes over a stop that was left unfinished" {
+  with_weather(weather, () => {
+    daemon = start_daemon()
+    go("1")
+    daemon.signal(:kill)
+    journal_only(:fired(storm_out, :go))
+    expect call("abort night --take-over") == "ok"
+    wait(1s)
+    _ = start_daemon()
+    wait(1s)
+    expect state_of("1") == "aborted, cleanup done" and commands_run() == "pour rain-off"
+  })
+}
+
+test "a stop doesn't end a later take after a crash, and its repeat does" {
+  with_weather(weather, () => {
+    daemon = start_daemon()
+    go("1 4")
+    expect call("again night 1 --after-take 1") == "ok"
+    daemon.signal(:kill)
+    _ = start_daemon()
+    wait(5s)
+    expect state_of("1").starts_with("running") and commands_run() == "pour rain-off drips pour"
+    expect call("again night 4 --after-take 1") == "ok"
+    wait(1s)
+    expect state_of("1") == "stopped by cue 4, cleanup done (take 2)"
+    expect commands_run() == "pour rain-off drips pour rain-off"
+  })
+}
+
+test "a cue that's uncertain isn't touched by a stop" {
+  with_weather(weather, () => {
+    _ = start_daemon()
+    go("2")
+    reboot()
+    _ = start_daemon()
+    go("5")
+    expect state_of("2") == "UNCERTAIN" and commands_run() == "fog-on sun"
   })
 }

@@ -2,10 +2,14 @@
 import exec { Script }
 import extra/tui
 import server/scenarios {
-  HostProcess, becomes_true, run_command, set_disk_fault, start_command, wait, write_file,
+  HostProcess, becomes_true, main_host, power_loss, run_command, set_disk_fault, start_command,
+  wait, write_file,
 }
+import ./journal
 import ./main
+import ./performance { Performance }
 import ./samples
+import ./show { Step }
 
 with scenarios
 
@@ -102,6 +106,19 @@ pub fn open_console(expected: Str) -> HostProcess {
 // test/bad_disk.py hangs real syncs.
 pub fn hang_journal() {
   set_disk_fault(:stalled("night/standby.journal"), optional: true)
+}
+
+// Adds a step to the journal, as a daemon does just before it carries that step out.
+pub fn journal_only(step: Step) {
+  main_host().run_function(() => {
+    var (log, entries) = journal.open("night/standby.journal")
+    log.append([samples.entry(Performance.replay(entries).now(), :step(step))])
+  })
+}
+
+pub fn reboot() {
+  power_loss()
+  write_file(boot_id_file, "second\n")
 }
 
 pub fn has_warning() -> Bool { run_command("status night").stdout.contains("WARNING") }
