@@ -45,6 +45,8 @@ const write_tick = 50ms
 // The longest sleep. A timer doesn't count time that the machine is suspended, but the show does.
 const max_sleep = 1s
 
+const unwritable = "the journal couldn't be written"
+
 // A call that has to be journaled before it's carried out, and so waits its turn.
 type Queued { caller: Caller, call: Call, sent_at: Duration }
 
@@ -120,11 +122,7 @@ pub fn serve(path: Path, mode: Mode, script: Script?) {
     } else {
       // This goes ahead even if the journal can't be written, so that she can still abort.
       restart = recovery.restart_of(daemon.performance)
-      recovery.finish_stop(edit daemon.performance)
-      for reminder in daemon.reminders.left {
-        recovery.recall(edit daemon.performance, reminder, restart.timebase, folder)
-      }
-
+      recovery.recall_all(edit daemon.performance, daemon.reminders.left, restart.timebase, folder)
       recovery.catch_up(edit daemon.performance, restart, folder, edit daemon.effects)
       daemon.deliver_aborts()
       announce(daemon.save() else "Picking up where the show stands.")
@@ -311,7 +309,7 @@ fn Daemon.stop(edit self, step: Step) -> Text? {
     if event == :step(step) {
       daemon.is_reminder_missing
         or (last Reminders.leave(_, left) returned _
-          and left.step == step
+          and left.matter == :taken(step)
           and left.uptime == daemon.performance.timebase.origin + at)
     }
   }
@@ -328,7 +326,7 @@ fn Daemon.stop(edit self, step: Step) -> Text? {
   @add(now, :step(step))
   if @starting is some(place) and not @performance.show.may_start(place) {
     @starting = none
-    @note_end_now(place, :ran(:not_started(if step is :held { "held" } else { "aborted" })))
+    @withhold(place, if step is :held { "held" } else { "aborted" })
   }
 
   if step is :aborted(_) { @deliver_aborts() }
@@ -336,8 +334,22 @@ fn Daemon.stop(edit self, step: Step) -> Text? {
 }
 
 fn Daemon.remind(edit self, step: Step, now: Duration) {
-  reminder = Reminder { uptime: @performance.timebase.uptime_at(now), step }
+  reminder = Reminder { uptime: @performance.timebase.uptime_at(now), matter: :taken(step) }
   @reminders.leave(reminder) catch _ { @is_reminder_missing = true }
+}
+
+// Records that the cue which has just fired didn't start.
+fn Daemon.withhold(edit self, place: Size, why: Str) {
+  @remind_withheld(place, @performance.show.slots[place].takes, why)
+  @note_end_now(place, :ran(:not_started(why)))
+}
+
+fn Daemon.remind_withheld(edit self, place: Size, take_number: Int, why: Str) {
+  if @performance.show.slots[place].cue.stops.is_empty() { return }
+  uptime = @performance.timebase.uptime_at(@performance.now())
+
+  // Without it, the next daemon can only go by the journal.
+  @reminders.leave(Reminder { uptime, matter: :withheld(place, take_number, why) }) catch _ {}
 }
 
 // Refuses each queued call that would undo an abort or a hold that she made after it. Returns
@@ -464,6 +476,12 @@ fn Daemon.take_step(edit self, step: Step, now: Duration, start_by: Duration) ->
   // written later.
   if trouble is not none and step is :called(_) | :fired(_, _) and @coming is not none {
     @coming = none
+
+    // A line whose sync failed can still be read back.
+    if step is :fired(place, _) {
+      @remind_withheld(place, @performance.show.slots[place].takes + 1, unwritable)
+    }
+
     return trouble
   }
 
@@ -475,13 +493,9 @@ fn Daemon.take_step(edit self, step: Step, now: Duration, start_by: Duration) ->
 
   written_at = @performance.now()
   if trouble is not none or written_at > start_by {
-    why = if trouble is none {
-      "the journal was too slow"
-    } else {
-      "the journal couldn't be written"
-    }
+    why = if trouble is none { "the journal was too slow" } else { unwritable }
 
-    @note_end_now(place, :ran(:not_started(why)))
+    @withhold(place, why)
     return "{why}, so the cue didn't start. Fire it again if you still want it"
   }
 

@@ -6,6 +6,7 @@ import ./folder { Folder }
 import ./keeper { Ending }
 import ./performance { Entry, Performance }
 import ./reminders { Reminder }
+import ./show { Show, Step }
 import ./timebase { Restart, Timebase }
 
 pub fn restart_of(performance: Performance) -> Restart {
@@ -13,9 +14,31 @@ pub fn restart_of(performance: Performance) -> Restart {
   performance.timebase.after_restart(last.at, last.wall)
 }
 
+// Adds what the last daemon did, or would have done, and didn't get into the journal.
+pub fn recall_all(
+  edit performance: Performance,
+  left: [Reminder],
+  clock: Timebase,
+  folder: Folder,
+) {
+  if not left.any(reminder => withholds_stop(reminder, performance.show, clock)) {
+    finish_stop(edit performance)
+  }
+
+  for reminder in left { recall(edit performance, reminder, clock, folder) }
+}
+
+// Whether it says that the firing whose stop is still to begin didn't start.
+fn withholds_stop(reminder: Reminder, show: Show, clock: Timebase) -> Bool {
+  reminder.matter is :withheld(place, take_number, _)
+    and show.owes_stop == place
+    and show.slots[place].takes == take_number
+    and show.slots[place].fired_at <= clock.at(reminder.uptime)
+}
+
 // Carries on with a firing that the journal ends with, if its stop is still to begin. That's as of
 // the firing itself, since the last daemon may have begun it then.
-pub fn finish_stop(edit performance: Performance) {
+fn finish_stop(edit performance: Performance) {
   place = performance.show.owes_stop else return
   last = performance.entries.last() else panic("a performance has its opening")
   if performance.show.refusal(:stop_began(place), last.at) is not none { return }
@@ -26,9 +49,15 @@ pub fn finish_stop(edit performance: Performance) {
 }
 
 // Adds a reminder's step as of the time that it was taken, unless the journal has it already.
-pub fn recall(edit performance: Performance, reminder: Reminder, clock: Timebase, folder: Folder) {
+fn recall(edit performance: Performance, reminder: Reminder, clock: Timebase, folder: Folder) {
   at = clock.at(reminder.uptime)
-  entry = Entry { at, wall: Clock.now() - (clock.now() - at), event: :step(reminder.step) }
+  step: Step = match reminder.matter {
+    :taken(taken) => taken
+    :withheld(_, _, _) if not withholds_stop(reminder, performance.show, clock) => return
+    :withheld(place, _, why) => :ended(place, :ran(:not_started(why)), at)
+  }
+
+  entry = Entry { at, wall: Clock.now() - (clock.now() - at), event: :step(step) }
 
   // Entries are written in order, so one that came later means that this one was dealt with.
   if performance.entries.any(
@@ -48,14 +77,14 @@ pub fn recall(edit performance: Performance, reminder: Reminder, clock: Timebase
   }
 
   // A cue that has fired can only be skipped once it's uncertain, which the journal may not say.
-  if reminder.step is :skipped(place)
+  if step is :skipped(place)
       and performance.show.slots.get(place) is some(slot)
       and slot.phase.is_live() {
     performance.add(Entry { ..entry, event: :step(:ended(place, :lost, at)) })
   }
 
   // A second hold is refused if the resume before it was lost, and then the first still stands.
-  if performance.show.refusal(reminder.step, at) is none { performance.add(entry) }
+  if performance.show.refusal(step, at) is none { performance.add(entry) }
 }
 
 // Reconnects to the keepers that are still running, and adds an entry for each thing that happened

@@ -7,8 +7,8 @@ import server/scenarios {
 }
 import ./samples
 import ./theater {
-  call, commands_run, hang_journal, journal_only, notes, reboot, start_daemon, state_of, with_fog,
-  with_theater,
+  call, commands_run, hang_journal, journal_only, notes, reboot, reminder_names, start_daemon,
+  state_of, with_fog, with_theater,
 }
 import ./timebase { Timebase }
 
@@ -619,10 +619,6 @@ test "an abort isn't repeated if the daemon dies after writing it, and before it
     expect notes() == ["Aborted everything", "The daemon restarted"] and reminder_names() == []
     expect state_of("1").starts_with("running") == is_fog_running
   })
-}
-
-fn reminder_names() -> List<Text> {
-  main_host().run_function(() => io.list_names("/dev/shm")).filter(name => name != "other")
 }
 
 test "she's warned if there's nowhere to leave a skip's reminder" {

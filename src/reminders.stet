@@ -1,4 +1,4 @@
-// Reminders of the aborts, holds and skips that the journal may not have yet, for the next daemon.
+// Reminders for the next daemon of what it has to know, and the journal may not have yet.
 //
 // Each is an empty file in /dev/shm, whose name says it all. That's memory, so it works whatever
 // the show's disk is doing, and lasts until the machine goes down.
@@ -10,15 +10,23 @@ import ./folder { Folder }
 import ./show { Step }
 import ./timebase
 
+pub type KeptStep = Step where it is :aborted(_) | :held | :skipped(_)
+
+pub type Matter =
+  | taken(KeptStep)
+  // A firing didn't start. The journal may have it even so, and then its stop mustn't be finished.
+  | withheld(place: Size, take_number: Int, why: Text)
+
 // `uptime` is the machine's, since a command with no daemon can't read the performance's clock.
-pub data Reminder { uptime: Duration, step: Step } where step is :aborted(_) | :held | :skipped(_)
+pub data Reminder { uptime: Duration, matter: Matter }
 
 fn Reminder.name(self) -> Text {
-  what: Text = match @step {
-    :aborted(some(place)) => "abort{place}"
-    :aborted(none) => "abort"
-    :skipped(place) => "skip{place}"
-    else => "hold"
+  what: Text = match @matter {
+    :taken(:aborted(some(place))) => "abort{place}"
+    :taken(:aborted(none)) => "abort"
+    :taken(:skipped(place)) => "skip{place}"
+    :taken(_) => "hold"
+    :withheld(place, take_number, why) => "withheld{place}-{take_number}-{why}"
   }
 
   "{@uptime.ms()}-{what}"
@@ -26,14 +34,25 @@ fn Reminder.name(self) -> Text {
 
 fn parse(name: Str) -> Reminder? {
   (digits, some(what)) = name.cut('-') else return none
-  step: Step = match what {
-    "hold" => :held
-    "abort" => :aborted(none)
-    _ if what.starts_with("skip") => :skipped(try place_after("skip", what))
-    else => :aborted(try place_after("abort", what))
+  matter: Matter = match what.split('-').list() {
+    ["hold"] => :taken(:held)
+    ["abort"] => :taken(:aborted(none))
+    [word] if word.starts_with("skip") => :taken(:skipped(try place_after("skip", word)))
+    [word] => :taken(:aborted(try place_after("abort", word)))
+    [word, number, why] => :withheld(try place_after("withheld", word), try number.to_int(), why)
+    else => return none
   }
 
-  Reminder { uptime: Duration.from_ms(try digits.to_int()), step }
+  Reminder { uptime: Duration.from_ms(try digits.to_int()), matter }
+}
+
+// The order in which things have to have happened, if they did within one millisecond.
+fn Matter.rank(self) -> Int {
+  match self {
+    :taken(:skipped(_)) => 0
+    :taken(_) => 1
+    :withheld(_, _, _) => 2
+  }
 }
 
 fn place_after(word: Str, text: Str) -> Size? {
@@ -60,8 +79,7 @@ pub fn Reminders.open(folder: Folder) -> Reminders fails io.Error {
     if is_own(memory, name) { found.left.push(reminder) }
   }
 
-  // Within a millisecond skips go first, since an abort can make a skip impossible.
-  found.left.sort_by(reminder => (reminder.uptime, reminder.step is not :skipped(_)))
+  found.left.sort_by(reminder => (reminder.uptime, reminder.matter.rank()))
   found
 }
 
@@ -80,14 +98,22 @@ pub fn Reminders.leave(edit self, reminder: Reminder) fails io.Error {
     if not is_own(memory, name) { fail e }  // She may have made two such calls in a millisecond.
   }
 
+  // A countdown's firing is tried again and again on a bad disk, and the latest covers them all.
+  if reminder.matter is :withheld(_, _, _)
+      and @left.find_where(earlier => earlier.matter == reminder.matter) is some(at) {
+    earlier = @left.remove(at)
+    if earlier != reminder { @remove_file(earlier) }
+  }
+
   @left.push(reminder)
 }
 
-// One that can't be removed does no harm, since the journal shows that it has been dealt with.
 pub fn Reminders.clear(edit self) {
-  for reminder in @left {
-    open_memory().remove(@name_of(reminder), durable: false) catch _ {}
-  }
-
+  for reminder in @left { @remove_file(reminder) }
   @left.clear()
+}
+
+// One that can't be removed does no harm, since the journal shows that it has been dealt with.
+fn Reminders.remove_file(self, reminder: Reminder) {
+  open_memory().remove(@name_of(reminder), durable: false) catch _ {}
 }

@@ -13,10 +13,11 @@ fn boot(id: Str) {
 test "reminders are found oldest first, by any name for their folder, until they're cleared" {
   boot("first")
   given: List<Reminder> = [
-    Reminder { uptime: 900ms, step: :held },
-    Reminder { uptime: 1s, step: :skipped(7) },
-    Reminder { uptime: 1s, step: :aborted(12) },
-    Reminder { uptime: 1h, step: :aborted(none) },
+    Reminder { uptime: 900ms, matter: :taken(:held) },
+    Reminder { uptime: 1s, matter: :taken(:skipped(7)) },
+    Reminder { uptime: 1s, matter: :taken(:aborted(12)) },
+    Reminder { uptime: 1s, matter: :withheld(12, 2, "the journal couldn't be written") },
+    Reminder { uptime: 1h, matter: :taken(:aborted(none)) },
   ]
 
   var reminders = open_in("night")
@@ -29,7 +30,7 @@ test "reminders are found oldest first, by any name for their folder, until they
 test "a reminder doesn't count if it's another user's, or from before a reboot" {
   boot("first")
   var reminders = open_in("night")
-  reminder = Reminder { uptime: 1s, step: :held }
+  reminder = Reminder { uptime: 1s, matter: :taken(:held) }
   reminders.leave(reminder)
   if each(true, false) {
     file_details.chown("/dev/shm/{reminders.name_of(reminder)}", 1000, none)

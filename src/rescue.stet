@@ -41,7 +41,7 @@ pub fn abort_everything(folder: Folder) -> Rescue? {
 
 fn leave_reminder(folder: Folder) {
   var found = Reminders.open(folder)
-  found.leave(Reminder { uptime: timebase.uptime(), step: :aborted(none) })
+  found.leave(Reminder { uptime: timebase.uptime(), matter: :taken(:aborted(none)) })
 }
 
 // Returns false if the keeper is gone.

@@ -1,9 +1,11 @@
 // Cues that stop others, under the real daemon and keepers.
-import server/scenarios { set_disk_fault, start_command, wait }
+import server/scenarios { main_host, read_file, set_disk_fault, start_command, wait, write_file }
+import ./journal
+import ./performance { Performance }
 import ./samples { weather }
 import ./theater {
-  call, commands_run, go, hang_journal, headline, journal_only, notes, reboot, start_daemon,
-  state_of, with_weather,
+  call, commands_run, go, hang_journal, headline, journal_only, notes, reboot, reminder_names,
+  start_daemon, state_of, with_weather,
 }
 
 with scenarios
@@ -231,5 +233,72 @@ test "a cue that's uncertain isn't touched by a stop" {
     _ = start_daemon()
     go("5")
     expect state_of("2") == "UNCERTAIN" and commands_run() == "fog-on sun"
+  })
+}
+
+// A write that hung or failed may have reached the disk all the same.
+fn journal_firing(at: Duration) {
+  main_host().run_function(() => {
+    var (log, _) = journal.open("night/standby.journal")
+    log.append([samples.entry(at, :step(:fired(storm_out, :go)))])
+  })
+}
+
+fn show_clock() -> Duration {
+  main_host().run_function(() => Performance.replay(journal.read("night/standby.journal")).now())
+}
+
+test "a firing that was kept from starting stops nothing after a crash, even if the journal has it" {
+  (obstacle, why) = each(
+    (Obstacle.failed_write, "the journal couldn't be written"),
+    (Obstacle.hold, "held"),
+    (Obstacle.abort, "aborted"),
+  )
+
+  is_on_disk = each(false, true)
+  with_weather(weather, () => {
+    daemon = start_daemon()
+    go("1")
+    fired_at = show_clock()
+    before = read_file("night/standby.journal") else panic("there's a journal")
+    obstruct(obstacle)
+    daemon.signal(:kill)
+    set_disk_fault(:ok)
+    write_file("night/standby.journal", before)
+    if is_on_disk { journal_firing(fired_at) }
+    _ = start_daemon()
+    wait(5s)
+    expect state_of("1").starts_with("running") and commands_run() == "pour"
+    expect state_of("4") == if is_on_disk { "didn't start: {why}" } else { "" }
+  })
+}
+
+test "a refused repeat doesn't keep the next daemon from finishing the stop before it" {
+  with_weather(weather, () => {
+    var daemon = start_daemon()
+    go("3")
+    daemon.signal(:kill)
+    journal_only(:fired(storm_out, :go))
+    set_disk_fault(:full)
+    daemon = start_daemon()
+    expect call("again night 4 --after-take 1").contains("the journal can't be written")
+    daemon.signal(:kill)
+    set_disk_fault(:ok)
+    _ = start_daemon()
+    wait(10s)
+    expect commands_run() == "" and state_of("4") == "done"
+  })
+}
+
+test "a countdown's stop waits out a bad disk, and leaves just one reminder meanwhile" {
+  with_weather(weather.replace("stop 1 3", "stop 1 3\ndelay 1s\nlate 1m"), () => {
+    _ = start_daemon()
+    go("1 4")
+    set_disk_fault(:full)
+    wait(10s)
+    expect commands_run() == "pour" and reminder_names().size == 1
+    set_disk_fault(:ok)
+    wait(1s)
+    expect commands_run() == "pour rain-off drips" and reminder_names() == []
   })
 }

@@ -1,5 +1,6 @@
 // A simulated machine that runs the real daemon, keepers and consoles. Scripts play the effects.
 import exec { Script }
+import io
 import extra/tui
 import server/scenarios {
   HostProcess, becomes_true, main_host, power_loss, run_command, set_disk_fault, start_command,
@@ -119,6 +120,10 @@ pub fn journal_only(step: Step) {
 pub fn reboot() {
   power_loss()
   write_file(boot_id_file, "second\n")
+}
+
+pub fn reminder_names() -> List<Text> {
+  main_host().run_function(() => io.list_names("/dev/shm")).filter(name => name != "other")
 }
 
 pub fn has_warning() -> Bool { run_command("status night").stdout.contains("WARNING") }
