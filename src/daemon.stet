@@ -162,7 +162,13 @@ fn Daemon.wait(edit self, limit: Duration) {
 }
 
 fn Daemon.hear_keepers(edit self) {
-  while @effects.next_end() is some((place, ending)) { @note_end(place, ending) }
+  while @effects.next_end() is some((place, ending)) {
+    @note_end(place, ending)
+
+    // It has failed just as it was stopped.
+    if @performance.show.slots[place].is_cleaning_for_stop() { @see_to_cleanup(place) }
+  }
+
   for place in @effects.take_come_on() {
     // It may have been stopped meanwhile, or an earlier daemon may have heard this already.
     slot = @performance.show.slots[place]
@@ -601,9 +607,20 @@ fn Daemon.deliver_aborts(edit self) {
   @effects.flush()
   for place in 0..@performance.show.slots.size {
     if @performance.show.slots[place].phase is :cleaning and not @effects.is_watching(place) {
-      @clean_up(place)
+      @see_to_cleanup(place)
     }
   }
+}
+
+// A stop's cleanup is only run once, and an earlier daemon may have started it.
+fn Daemon.see_to_cleanup(edit self, place: Size) {
+  slot = @performance.show.slots[place]
+  if not slot.is_cleaning_for_stop() { return @clean_up(place) }
+  files = @folder.files_of(slot)
+  may_have_started = files.may_have_started() catch _ { true }
+  if not may_have_started { return @clean_up(place) }
+  is_running = @effects.reconnect(place, files) catch _ { false }
+  if not is_running { @note_end(place, effects.saved_ending(files)) }
 }
 
 // Carries out a firing. Its own command doesn't wait for the cues that it stops.

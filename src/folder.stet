@@ -86,3 +86,8 @@ pub data TakeFiles { folder: Path, name: Text }
 pub fn TakeFiles.socket(self) -> Path { "{@folder}/takes/{@name}.sock" }
 pub fn TakeFiles.log(self) -> Path { "{@folder}/takes/{@name}.log" }
 pub fn TakeFiles.ending(self) -> Path { "{@folder}/takes/{@name}.end" }
+
+// The socket is made before the keeper, and only removed once the ending is there.
+pub fn TakeFiles.may_have_started(self) -> Bool {
+  io.exists(@socket()) or io.exists(@log()) or io.exists(@ending())
+}

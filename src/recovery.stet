@@ -1,5 +1,4 @@
 // Works out where a show stands when its daemon starts again. Nothing here starts a command.
-import io
 import ./effects { Effects }
 import ./failure { Failure }
 import ./folder { Folder }
@@ -120,11 +119,14 @@ pub fn catch_up(
     }
 
     files = folder.files_of(slot)
-    if slot.phase.is_live() and not running.reconnect(place, files) {
+    if slot.phase.is_live()
+        and not slot.is_cleaning_for_stop()
+        and not running.reconnect(place, files) {
       endings.push((place, effects.saved_ending(files)))
     }
   }
 
+  is_rebooted = restart.timebase.boot_id != performance.timebase.boot_id
   now = restart.timebase.now()
   performance.add_at(now, :restarted(restart))
   for at, (place, ending) in endings {
@@ -138,7 +140,20 @@ pub fn catch_up(
     performance.add_at(now, :step(keeper.end_step(place, ending, now)))
   }
 
+  if is_rebooted { end_stops_cleanups(edit performance, now, folder) }
   hold_back_overdue(edit performance, now, restart.is_gap_known)
+}
+
+// The daemon starts or finds the cleanups that a stop calls for. But a power cut may have wiped out
+// all trace of one that had begun.
+fn end_stops_cleanups(edit performance: Performance, now: Duration, folder: Folder) {
+  for place in 0..performance.show.slots.size {
+    slot = performance.show.slots[place]
+    if slot.is_cleaning_for_stop() {
+      ending = effects.saved_ending(folder.files_of(slot))
+      performance.add_at(now, :step(keeper.end_step(place, ending, now)))
+    }
+  }
 }
 
 fn hold_back_overdue(edit performance: Performance, now: Duration, is_gap_known: Bool) {
@@ -168,8 +183,7 @@ fn hold_back_overdue(edit performance: Performance, now: Duration, is_gap_known:
 // the journal has been cut short or replaced, and carrying on from it would fire that cue again.
 pub fn check_nothing_is_forgotten(performance: Performance, folder: Folder) {
   for slot in performance.show.slots {
-    files = folder.files_of_next_take(slot)
-    if io.exists(files.socket()) or io.exists(files.log()) or io.exists(files.ending()) {
+    if folder.files_of_next_take(slot).may_have_started() {
       fail Failure { message: "the journal has lost its record of cue {slot.cue.name} firing" }
     }
   }

@@ -1,4 +1,5 @@
 import exec { Script }
+import io
 import sim
 import tasks
 import server/scenarios {

@@ -34,7 +34,7 @@ pub type Phase =
   | canceled  // It was aborted or called off before it fired.
   | running   // This includes a cue that's on.
   | stopping  // It was aborted or stopped while it ran, and it or its cleanup is still running.
-  | cleaning  // It was aborted once it was uncertain or had failed, so only its cleanup is run.
+  | cleaning  // It was uncertain or had failed, and only its cleanup is being run.
   | uncertain
   | over(Outcome)
 
@@ -70,13 +70,19 @@ pub type Slot {
 }
   claim @takes >= 0
   claim (@takes == 0) == (@phase is :ready | :counting(_) | :waiting(_) | :skipped | :canceled)
-  claim @stopped_by is none or @phase is :canceled | :stopping | :over(:stopped(:abort, _))
+  claim @stopped_by is none
+    or @phase is :canceled | :stopping | :cleaning | :over(:stopped(:abort, _))
 
 // Whether it's done, or was stopped by another cue with nothing going wrong.
 pub fn Slot.has_ended_well(self) -> Bool {
   @phase is :over(:ran(:code(0)))
     or (@stopped_by is not none and @phase is :over(:stopped(:abort, none | some(:code(0)))))
 }
+
+// Whether it had failed, and another cue's stop is cleaning it up.
+pub fn Slot.is_cleaning_for_stop(self) -> Bool { @phase is :cleaning and @stopped_by is not none }
+
+fn Slot.has_failed(self) -> Bool { @phase is :over(:ran(exit)) and exit is not :code(0) }
 
 pub type Show {
   pub readonly slots: List<Slot>,
@@ -568,7 +574,10 @@ pub fn Show.apply(edit self, step: Step, now: Duration) fails Refusal {
 fn Show.end(edit self, place: Size, outcome: Outcome, show_time: Duration) {
   proved require place < @slots.size and @slots[place].phase.is_live()
 
-  was_aborted = @slots[place].phase is not :running and @slots[place].stopped_by is none
+  // A stop's cleanup of a cue that has failed counts too, as it leaves the follow-ons alone.
+  was_aborted = @slots[place].phase is :cleaning
+    or (@slots[place].phase is :stopping and @slots[place].stopped_by is none)
+
   @slots[place].end(outcome)
   if @owes_stop == place { @owes_stop = none }
 
@@ -635,13 +644,12 @@ fn Show.abort(edit self, target: Size?) {
 
 // A cue that failed long ago is left alone unless it's named, as its cleanup might undo later cues.
 fn Slot.abort(edit self, is_named: Bool) {
-  has_failed = @phase is :over(:ran(exit)) and exit is not :code(0)
   awaits_leader = @phase is :ready and @cue.trigger is not :go
   if @phase is :counting(_) | :waiting(_) or (is_named and awaits_leader) {
     @phase = :canceled
   } else if @phase is :running | :stopping {
     (@phase, @stopped_by) = (:stopping, none)
-  } else if @cue.cleanup is not none and (@phase is :uncertain or (is_named and has_failed)) {
+  } else if @cue.cleanup is not none and (@phase is :uncertain or (is_named and @has_failed())) {
     @phase = :cleaning
   }
 }
@@ -651,18 +659,24 @@ fn Slot.stop(edit self, by: Size) {
     :running => :stopping
     :counting(_) | :waiting(_) => :canceled
     :ready if @cue.trigger is not :go => :canceled
+    :over(_) if @has_failed() and @cue.cleanup is not none => :cleaning
     else => return
   }
 
   (@phase, @stopped_by) = (next, by)
 }
 
-// A keeper is told of a stop as of an abort. If it ended in any other way, that wasn't the stop.
 fn Slot.end(edit self, outcome: Outcome) {
   proved require @phase.is_live()
 
-  if outcome is not :stopped(:abort, _) { @stopped_by = none }
+  stopper = @stopped_by.take()
+  was_stopping = @phase is :stopping
   @phase = if outcome is :lost { :uncertain } else { :over(outcome) }
+  if outcome is :stopped(:abort, _) {
+    @stopped_by = stopper  // A keeper is told of a stop as it is of an abort.
+  } else if was_stopping and stopper is some(by) {
+    @stop(by)  // It ended before the stop reached it, and may have failed.
+  }
 }
 
 fn Slot.count_down(edit self, from: Duration) {

@@ -397,3 +397,19 @@ test "a stop can only begin once, and not after its firing has been held back or
 
   expect show.apply(:stop_began(calm), 0s) fails :no_stop_owed
 }
+
+test "a cue that fails before or during its stop is cleaned up once, and its follow-ons wait" {
+  cues = "guard 0s\ncue 1\nrun a\ncleanup b\ncue 2\nafter 1\nrun c\ncue 3\nwith 1\ndelay 1m\nrun d"
+  var show = Show.new(sheet.parse("{cues}\ncue 4\nrun e\ncue 5\nstop 1"))
+  show.go(0, 0s)
+  if each(false, true) { show.stop(1s) }
+  show.apply(:ended(0, :ran(each(:code(1), :signal(9))), 1s), 1s)
+  if show.slots[calm].takes == 0 { show.stop(1s) }
+  expect show.slots[0].is_cleaning_for_stop()
+
+  cleaned: Outcome = :stopped(:abort, :code(each(0, 1)))
+  show.apply(:ended(0, cleaned, 2s), 2s)
+  show.stop(3s)
+  expect show.phases()[..3]
+    == [:over(cleaned), :waiting(:leader_in_doubt), :waiting(:leader_in_doubt)]
+}

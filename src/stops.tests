@@ -1,4 +1,5 @@
 // Cues that stop others, under the real daemon and keepers.
+import exec { Script }
 import server/scenarios { main_host, read_file, set_disk_fault, start_command, wait, write_file }
 import ./journal
 import ./performance { Performance }
@@ -300,5 +301,96 @@ test "a countdown's stop waits out a bad disk, and leaves just one reminder mean
     set_disk_fault(:ok)
     wait(1s)
     expect commands_run() == "pour rain-off drips" and reminder_names() == []
+  })
+}
+
+test "a stop cleans up a cue that has failed, and its repeat doesn't" {
+  with_weather(weather.replace("fog-on", "jam"), () => {
+    _ = start_daemon()
+    go("2")
+    expect state_of("2") == "failed with exit code 3"
+    go("5")
+    expect call("again night 5 --after-take 1") == "ok"
+    wait(1s)
+    expect commands_run() is "jam sun fog-off sun" | "jam fog-off sun sun"
+    expect state_of("2") == "stopped by cue 5, cleanup done"
+    expect notes() == ["2 Fog: failed with exit code 3"]
+  })
+}
+
+// The rain fails after a second, and its cleanup takes two.
+fn with_failing_rain(scene: fn()) {
+  with_weather(weather.replace("rain-off", "drain"), () => {
+    Exec.register("/bin/sh", Script { steps: [:sleep(1s)], code: 3 }, ["pour"])
+    scene()
+  })
+}
+
+test "a failed cue's cleanup is run once, wherever in its stop the daemon dies" {
+  // The failure may come after the firing's write, and so be news to the next daemon.
+  (crash_after, downtime) = (each(500ms, 2s), each(1s, 1m))
+  with_failing_rain(() => {
+    var daemon = start_daemon()
+    go("1")
+    wait(crash_after)
+    daemon.signal(:kill)
+    journal_only(:fired(storm_out, :go))
+    wait(1s)
+
+    // This one starts the cleanup, and may not get any of that into the journal.
+    before = read_file("night/standby.journal") else panic("there's a journal")
+    daemon = start_daemon()
+    expect state_of("1") == "cleaning up" and headline().ends_with("Live: 1")
+    daemon.signal(:kill)
+    if each(false, true) { write_file("night/standby.journal", before) }
+    wait(downtime)
+    _ = start_daemon()
+    wait(3s)
+    expect commands_run() == "pour drain" and state_of("1") == "stopped by cue 4, cleanup done"
+    expect state_of("1.1") == "WAITING: its leader is in doubt"
+  })
+}
+
+test "a cue that fails just as it's stopped is cleaned up once" {
+  with_failing_rain(() => {
+    _ = start_daemon()
+    expect call("go night 1") == "ok"
+    wait(985ms + 1ms * each(0..20))
+    go("4")
+    wait(3s)
+    has_failed = notes() == ["1 Rain: failed with exit code 3"]
+    expect commands_run() == if has_failed { "pour drain" } else { "pour drain drips" }
+    expect state_of("1") == "stopped by cue 4, cleanup done"
+  })
+}
+
+test "after a power cut, a stop's cleanup that may have begun is uncertain" {
+  with_failing_rain(() => {
+    _ = start_daemon()
+    go("1")
+    wait(1s)
+    go("4")
+    reboot()
+    _ = start_daemon()
+    wait(3s)
+    expect commands_run() == "pour drain" and state_of("1") == "UNCERTAIN"
+  })
+}
+
+test "a cue that fails while its stop is being written, or has yet to be heard, is cleaned up once" {
+  is_daemon_frozen = each(false, true)
+  with_failing_rain(() => {
+    daemon = start_daemon()
+    go("1")
+    wait(700ms)
+    hang_journal()
+    _ = start_command("go night 4")
+    wait(20ms)
+    if is_daemon_frozen { daemon.signal(:stop) }
+    wait(if is_daemon_frozen { 500ms } else { 100ms })
+    set_disk_fault(:ok)
+    daemon.signal(:cont)
+    wait(3s)
+    expect commands_run() == "pour drain" and state_of("1") == "stopped by cue 4, cleanup done"
   })
 }
