@@ -1,7 +1,11 @@
 // Cues that stop others, under the real daemon and keepers.
 import exec { Script }
-import server/scenarios { main_host, read_file, set_disk_fault, start_command, wait, write_file }
+import server/scenarios {
+  HostProcess, main_host, read_file, set_disk_fault, start_command, wait, write_file,
+}
+import ./folder { Folder }
 import ./journal
+import ./link { Link }
 import ./performance { Performance }
 import ./samples { weather }
 import ./theater {
@@ -392,5 +396,100 @@ test "a cue that fails while its stop is being written, or has yet to be heard, 
     daemon.signal(:cont)
     wait(3s)
     expect commands_run() == "pour drain" and state_of("1") == "stopped by cue 4, cleanup done"
+  })
+}
+
+table Weather | cue: Str | stopper: Str | command: Str | cleanup: Str {
+  rain        | "1"      | "4"          | "pour"       | "rain-off"
+  fog         | "2"      | "5"          | "fog-on"     | "fog-off"
+}
+
+type Tenths = Int where 0 <= it <= 30
+
+// What she does during a night, or what befalls it.
+type Turn =
+  | put_on(Weather)
+  | take_out(Weather)
+  | abort(Weather)
+  | hold
+  | resume
+  | pause(Tenths)
+  | fill_disk
+  | hang_disk
+  | mend_disk
+  | crash
+
+type Night = List<Turn> where it.size <= 14
+
+// Sends a Go or a repeat, whichever the cue needs, and doesn't wait for the answer.
+fn fire(cue: Str) {
+  takes = main_host().run_function(() => {
+    link = Link.connect(Folder.open("night"))
+    performance = link.performance
+    performance.show.slots[performance.sheet.find(cue) else panic("it's in the sheet")].takes
+  })
+
+  _ = start_command(
+    if takes == 0 { "go night {cue}" } else { "again night {cue} --after-take {takes}" }
+  )
+}
+
+// The takes that she has asked to have stopped, as how many there had been when she last did.
+type Asked = Map<Text, Int>
+
+fn play(turn: Turn, edit daemon: HostProcess, edit asked: Asked, edit is_hung: Bool) {
+  match turn {
+    :put_on(effect) => {
+      fire(effect.cue)
+      if is_hung { wait(2100ms) }  // So it can't still start after her next call.
+    }
+    :take_out(effect) => fire(effect.stopper)
+    :abort(effect) => expect call("abort night {effect.cue}") == "ok"
+    :hold => _ = call("hold night")
+    :resume => _ = start_command("resume night")
+    :pause(tenths) => wait(100ms * tenths)
+    :fill_disk => set_disk_fault(:full, optional: true)
+    :hang_disk => hang_journal()
+    :mend_disk => set_disk_fault(:ok)
+    :crash => {
+      daemon.signal(:kill)
+      if is_hung { set_disk_fault(:ok) }  // Or the journal couldn't be read.
+      daemon = start_daemon()
+    }
+  }
+
+  if turn is :fill_disk | :hang_disk | :mend_disk | :crash { is_hung = turn is :hang_disk }
+  if turn is :take_out(effect) | :abort(effect) { asked[effect.cue] = runs_of(effect.command) }
+  wait(200ms)
+}
+
+fn runs_of(command: Str) -> Int { commands_run().count(command) }
+
+test "whatever happens, no take is stopped unasked, and none shows as over until it's cleaned up" (
+  night: Night,
+) {
+  set_time_limit(120s)
+  with_weather(weather, () => {
+    Exec.register("/bin/sh", Script { steps: [:sleep(1h)] }, ["pour"])
+    var daemon = start_daemon(), asked: Asked = Map(), is_hung = false
+    prologue: List<Turn> = [:put_on(:rain), :put_on(:fog)]
+    for turn in prologue + night + [:crash, :mend_disk] {
+      before = Weather.all.map(effect => runs_of(effect.cleanup))
+      play(turn, edit daemon, edit asked, edit is_hung)
+      for at, effect in Weather.all {
+        state = state_of(effect.cue)
+        if runs_of(effect.cleanup) > before[at] {
+          expect asked.get(effect.cue) == runs_of(effect.command)
+        }
+
+        if ["done", "stopped", "aborted,"].any(word => state.starts_with(word)) {
+          expect commands_run()
+              .words()
+              .list()
+              .last_where(word => word == effect.command or word == effect.cleanup)
+            == effect.cleanup
+        }
+      }
+    }
   })
 }
