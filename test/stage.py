@@ -41,16 +41,17 @@ def children_of(pid):
 class Stage:
     """A sheet in a folder of its own, where its effects also run."""
 
-    def __init__(self, name, sheet, has_faults):
+    def __init__(self, name, sheet, has_faults, mode):
         self.home = pathlib.Path(name)
         self.home.mkdir()
         (self.home / "show.cues").write_text(sheet)
         self.folder = f"{name}/night"
         self.disk = Disk(self.folder) if has_faults else None
+        self.mode = mode
         self.daemon = None
 
     def start(self, output=subprocess.DEVNULL, is_ready=None):
-        command = [PROGRAM, "serve", self.folder, self.home / "show.cues"]
+        command = [PROGRAM, self.mode, self.folder, self.home / "show.cues"]
         with self.disk.attaching() if self.disk else contextlib.nullcontext() as attach:
             self.daemon = subprocess.Popen(command, stdout=output, preexec_fn=attach)
         until(is_ready or (lambda: self.run("status").returncode == 0))
@@ -77,6 +78,13 @@ class Stage:
         rows = self.call("status").splitlines()[4:]
         return any(row.startswith(f"{cue} ") and state in row for row in rows)
 
+    def state(self, cue):
+        headings, *rows = self.call("status").splitlines()[3:]
+        return next(row[headings.index("State"):] for row in rows if row.startswith(f"{cue} "))
+
+    def headline(self):
+        return self.call("status").splitlines()[1]
+
     def words(self, name):
         path = self.home / name
         return path.read_text().split() if path.exists() else []
@@ -87,8 +95,8 @@ class Stage:
 
 
 @contextlib.contextmanager
-def running(name, sheet, has_faults=False):
-    stage = Stage(name, sheet, has_faults)
+def running(name, sheet, has_faults=False, mode="serve"):
+    stage = Stage(name, sheet, has_faults, mode)
     try:
         stage.start()
         yield stage
