@@ -614,6 +614,13 @@ fn Daemon.deliver_aborts(edit self) {
 
 // A stop's cleanup is only run once, and an earlier daemon may have started it.
 fn Daemon.see_to_cleanup(edit self, place: Size) {
+  claim before Daemon.clean_up(_, cleaned) {
+    cleaned == place
+      and if (old @performance.show.slots)[place].is_cleaning_for_stop() {
+        folder.TakeFiles.may_have_started returned false
+      }
+  }
+
   slot = @performance.show.slots[place]
   if not slot.is_cleaning_for_stop() { return @clean_up(place) }
   files = @folder.files_of(slot)
@@ -627,6 +634,11 @@ fn Daemon.see_to_cleanup(edit self, place: Size) {
 fn Daemon.fire(edit self, place: Size, now: Duration) {
   claim Daemon.start_effect.calls.size <= 1
   claim before Daemon.start_effect(_, started) { started == place }
+
+  // If it has a stop, that begins and is passed on.
+  claim if old @performance.show.owes_stop == place {
+    Daemon.add(_, now, :step(:stop_began(place))) called and Daemon.deliver_aborts called
+  }
 
   has_stop = @performance.show.owes_stop == place
   if has_stop { @add(now, :step(:stop_began(place))) }

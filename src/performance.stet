@@ -110,7 +110,8 @@ pub fn Performance.add(edit self, entry: Entry) fails Failure {
   }
 
   claim if succeeds and entry.event is :step(:ended(ended, _, _)) {
-    ended < @show.slots.size and not @show.slots[ended].phase.is_live()
+    ended < @show.slots.size
+      and (not @show.slots[ended].phase.is_live() or @show.slots[ended].is_cleaning_for_stop())
   }
 
   claim if succeeds and entry.event is :step(:overdue(late)) {

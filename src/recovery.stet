@@ -103,17 +103,20 @@ pub fn catch_up(
       }
   }
 
-  // A cue only counts as running if its keeper answered.
+  // A cue only counts as running if its keeper answered. A stop's cleanup may have none yet.
   claim if succeeds {
     every place, slot in performance.show.slots {
-      if slot.phase.is_live() { Effects.reconnect(_, place, _) returned true }
+      if slot.phase.is_live() and not slot.is_cleaning_for_stop() {
+        Effects.reconnect(_, place, _) returned true
+      }
     }
   }
 
   var endings = List<(Size, Ending?)>()
   for place, slot in performance.show.slots {
     invariant every other in 0..place {
-      if performance.show.slots[other].phase.is_live() {
+      if performance.show.slots[other].phase.is_live()
+          and not performance.show.slots[other].is_cleaning_for_stop() {
         Effects.reconnect(_, other, _) returned true or any (ended, _) in endings { ended == other }
       }
     }
@@ -131,7 +134,7 @@ pub fn catch_up(
   performance.add_at(now, :restarted(restart))
   for at, (place, ending) in endings {
     invariant every other, slot in performance.show.slots {
-      if slot.phase.is_live() {
+      if slot.phase.is_live() and not slot.is_cleaning_for_stop() {
         Effects.reconnect(_, other, _) returned true
           or any i in at..endings.size { endings[i].0 == other }
       }

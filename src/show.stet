@@ -178,6 +178,34 @@ pub spec fn Show.is_too_late(self, place: Size, now: Duration, is_gap_known: Boo
   @lateness(place, now) is some(by) and (by > @slots[place].cue.allowance or not is_gap_known)
 }
 
+// Whether an end is a successful one: the cue is done, or another's stop has ended it and no
+// cleanup has failed.
+spec fn Show.is_success(self, place: Size, outcome: Outcome) -> Bool {
+  outcome is :ran(:code(0))
+    or (@is_ended_by_stop(place, outcome) and outcome is :stopped(_, none | some(:code(0))))
+}
+
+spec fn Show.is_ended_by_stop(self, place: Size, outcome: Outcome) -> Bool {
+  @is_being_stopped(place) and outcome is :stopped(:abort, _)
+}
+
+spec fn Show.is_being_stopped(self, place: Size) -> Bool {
+  @slots.get(place) is some(slot) and slot.phase is :stopping and slot.stopped_by is not none
+}
+
+// Whether a cue that has a cleanup has failed before its stop could reach it.
+spec fn Show.is_cleanup_owed(self, place: Size, outcome: Outcome) -> Bool {
+  @is_being_stopped(place)
+    and @slots[place].cue.cleanup is not none
+    and outcome is :ran(exit)
+    and exit != :code(0)
+}
+
+// Whether a cue has been running, and hasn't been aborted.
+spec fn Show.is_playing_out(self, place: Size) -> Bool {
+  @slots.get(place)?.phase is some(:running) or @is_being_stopped(place)
+}
+
 // When a cue's trigger came, if this step is that trigger. An end that's only heard of after a
 // resume counts from that resume.
 spec fn Show.triggered_at(self, place: Size, step: Step, now: Duration) -> Duration? {
@@ -185,13 +213,14 @@ spec fn Show.triggered_at(self, place: Size, step: Step, now: Duration) -> Durat
   match step {
     :called(called) if called == place and trigger is :go => now
     :fired(leader, _) if trigger == :start_of(leader) => now
-    :ended(leader, :ran(:code(0)), at) if trigger == :end_of(leader) => if @last_resume
-          is some(resumed)
-        and at < resumed {
-      resumed
-    } else {
-      at
-    }
+    :ended(leader, outcome, at)
+      if trigger == :end_of(leader) and @is_success(leader, outcome) => if @last_resume
+            is some(resumed)
+          and at < resumed {
+            resumed
+          } else {
+            at
+          }
     else => none
   }
 }
@@ -232,6 +261,17 @@ spec fn Show.phase_after_abort(self, target: Size?, place: Size) -> Phase? {
     :uncertain if has_cleanup => :cleaning
     :over(:ran(exit)) if has_cleanup and target == place and exit != :code(0) => :cleaning
     else => slot.phase
+  }
+}
+
+// Where a cue stands after a stop that names it.
+spec fn Slot.phase_after_stop(self) -> Phase {
+  match @phase {
+    :running => :stopping
+    :counting(_) | :waiting(_) => :canceled
+    :ready if @cue.trigger is not :go => :canceled
+    :over(:ran(exit)) if exit != :code(0) and @cue.cleanup is not none => :cleaning
+    else => @phase
   }
 }
 
@@ -426,7 +466,8 @@ pub fn Show.apply(edit self, step: Step, now: Duration) fails Refusal {
   // A countdown begins only at the cue's own trigger, and is for its whole delay.
   claim every place, slot in @slots {
     if slot.phase is :counting(due) and slot.phase != (old @slots)[place].phase {
-      @triggered_at(place, step, now) is some(at) and due == @show_time(at) + slot.cue.delay
+      (old self).triggered_at(place, step, now) is some(at)
+        and due == @show_time(at) + slot.cue.delay
     }
   }
 
@@ -434,11 +475,11 @@ pub fn Show.apply(edit self, step: Step, now: Duration) fails Refusal {
   // But an effect that was aborted sets nothing off.
   claim if succeeds {
     every place, slot in old @slots {
-      if @triggered_at(place, step, now) is not none
+      if (old self).triggered_at(place, step, now) is not none
           and (slot.phase is :ready | :waiting(_)
             or (slot.phase is :canceled and step is :called(_) | :fired(_, :again(_)))) {
         (@slots[place].phase is :counting(_))
-          == not (step is :ended(leader, _, _) and (old @slots)[leader].phase is not :running)
+          == not (step is :ended(leader, _, _) and not (old self).is_playing_out(leader))
       }
     }
   }
@@ -450,11 +491,13 @@ pub fn Show.apply(edit self, step: Step, now: Duration) fails Refusal {
     succeeds
   }
 
-  // A step leaves alone every cue but its own and that one's follow-ons, unless it's an abort. Only
-  // a firing or an end affects the follow-ons, and only those that have never fired or been
-  // skipped.
+  // A step leaves alone every cue but its own and that one's follow-ons, unless it's an abort or a
+  // stop. Only a firing or an end affects the follow-ons, and only those that have never fired or
+  // been skipped.
   claim every place, slot in old @slots {
-    if step is not :aborted(_) and step.place() != place and @slots[place] != slot {
+    if step is not :aborted(_) | :stop_began(_)
+        and step.place() != place
+        and @slots[place] != slot {
       step is :fired(leader, _) | :ended(leader, _, _)
         and slot.cue.leader() == leader
         and slot.takes == 0
@@ -469,7 +512,9 @@ pub fn Show.apply(edit self, step: Step, now: Duration) fails Refusal {
       :fired(_, _) => @slots[place].phase is :running and not (old @slots)[place].phase.is_live()
       :overdue(_) => @slots[place].phase == :waiting(:overdue)
       :came_on(_) => @slots[place].phase is :running and @slots[place].has_come_on
-      :ended(_, outcome, _) => outcome is :lost or @slots[place].phase == :over(outcome)
+      :ended(_, outcome, _) => outcome is :lost
+        or @slots[place].phase
+          == if (old self).is_cleanup_owed(place, outcome) { :cleaning } else { :over(outcome) }
       :skipped(_) => @slots[place].phase
         == if (old @slots)[place].phase is :uncertain { :over(:lost) } else { :skipped }
       else => true
@@ -477,14 +522,87 @@ pub fn Show.apply(edit self, step: Step, now: Duration) fails Refusal {
   }
 
   // The follow-ons that haven't fired wait if their leader fails, or is stopped at its limit.
-  claim if succeeds and step is :ended(leader, outcome, _) and outcome != :ran(:code(0)) {
+  // If it's a stop's cleanup that fails, only those that come after it do.
+  claim if succeeds
+      and step is :ended(leader, outcome, _)
+      and not (old self).is_success(leader, outcome) {
     every place, slot in old @slots {
       if slot.cue.leader() == leader
-          and (old @slots)[leader].phase is :running
+          and (old self).is_playing_out(leader)
+          and (slot.cue.trigger is :end_of(_) or not (old self).is_ended_by_stop(leader, outcome))
           and slot.phase is :ready | :counting(_) {
         @slots[place].phase == :waiting(:leader_in_doubt)
       }
     }
+  }
+
+  // The other follow-ons of a cue that's stopped carry on, and those of one that had failed wait
+  // on.
+  claim if step is :ended(leader, outcome, _) {
+    every place, slot in old @slots {
+      if slot.cue.leader() == leader
+          and ((slot.cue.trigger is :start_of(_) and (old self).is_ended_by_stop(leader, outcome))
+            or ((old @slots)[leader].phase is :cleaning and outcome is not :lost)) {
+        @slots[place] == slot
+      }
+    }
+  }
+
+  // A stop is owed from its cue's firing until it begins, that cue ends, or any other cue fires. So
+  // it begins at most once, and no take can have begun since its cue fired.
+  claim if succeeds {
+    @owes_stop == match step {
+      :fired(place, _) => if @slots[place].cue.stops.is_empty() { none } else { some(place) }
+      :stop_began(_) => none
+      :ended(place, _, _) if old @owes_stop == place => none
+      else => old @owes_stop
+    }
+  }
+
+  claim if step is :stop_began(by) {
+    succeeds
+      == (old @owes_stop == by
+        and old @held_since is none
+        and (old @slots).get(by)?.phase == :running)
+  }
+
+  // It reaches each cue that it names and no other, and one that it leaves alone keeps its cause.
+  claim if succeeds and step is :stop_began(by) {
+    every place, slot in old @slots {
+      if @slots[by].cue.stops.has(place) and slot.phase_after_stop() != slot.phase {
+        @slots[place].phase == slot.phase_after_stop() and @slots[place].stopped_by == by
+      } else {
+        @slots[place] == slot
+      }
+    }
+  }
+
+  // Only a firing sets a cue running. Only its end, an abort or a stop takes it out of that, and
+  // only its end makes it look over.
+  claim every place, slot in old @slots {
+    (if @slots[place].phase is :running { slot.phase is :running or step.fires(place) })
+      and (if slot.phase is :running and @slots[place].phase is :stopping {
+        step is :aborted(_) | :stop_began(_)
+      })
+      and if slot.phase.is_live() and not @slots[place].phase.is_live() {
+        step is :ended(ended, _, _) and ended == place
+      }
+  }
+
+  // A cue that's aborted while it's being stopped counts as aborted.
+  claim if succeeds and step is :aborted(target) {
+    every place, slot in @slots {
+      if slot.phase is :stopping
+          and (target is none or (target is some(first) and (old self).is_in_chain(first, place))) {
+        slot.stopped_by is none
+      }
+    }
+  }
+
+  // After its end, a cue is only live if a stop has yet to clean it up.
+  claim if succeeds and step is :ended(place, _, _) {
+    place < @slots.size
+      and (not @slots[place].phase.is_live() or @slots[place].is_cleaning_for_stop())
   }
 
   // Only the stage manager moves an uncertain cue on.
@@ -555,10 +673,7 @@ pub fn Show.apply(edit self, step: Step, now: Duration) fails Refusal {
     :fired(place, cause) => {
       @slots[place].fire(now)
       @owes_stop = if @slots[place].cue.stops.is_empty() { none } else { some(place) }
-      for edit slot in @slots {
-        if cause is :again(_) and slot.cue.leader() == place { slot.reinstate() }
-        if slot.cue.trigger == :start_of(place) { slot.follow(show_time) }
-      }
+      @set_off_by_start(place, cause is :again(_), show_time)
     }
     :stop_began(place) => @begin_stop(place)
     :overdue(place) => @slots[place].phase = :waiting(:overdue)
@@ -571,8 +686,84 @@ pub fn Show.apply(edit self, step: Step, now: Duration) fails Refusal {
   }
 }
 
+fn Show.set_off_by_start(edit self, leader: Size, is_repeat: Bool, show_time: Duration) {
+  proved require leader < @slots.size and @slots[leader].phase is :running
+  claim @has_only_new_slots(old self) and @owes_stop == old @owes_stop
+  claim every place, slot in old @slots {
+    @slots[place].is_moved(slot, slot.phase_after_start(leader, is_repeat, show_time))
+  }
+
+  for at, edit slot in @slots {
+    invariant every other in 0..at {
+      @slots[other].is_moved(
+        (old @slots)[other],
+        (old @slots)[other].phase_after_start(leader, is_repeat, show_time),
+      )
+    }
+
+    if is_repeat and slot.cue.leader() == leader { slot.reinstate() }
+    if slot.cue.trigger == :start_of(leader) { slot.follow(show_time) }
+  }
+}
+
+spec fn Slot.phase_after_start(self, leader: Size, is_repeat: Bool, show_time: Duration) -> Phase {
+  is_back = is_repeat and @cue.leader() == leader and @phase is :canceled
+  if @cue.trigger == :start_of(leader) and (is_back or @phase is :ready | :waiting(_)) {
+    return :counting(show_time + @cue.delay)
+  }
+
+  if is_back { :ready } else { @phase }
+}
+
+spec fn Show.has_only_new_slots(self, before: Show) -> Bool {
+  @slots.size == before.slots.size
+    and @held_since == before.held_since
+    and @guard == before.guard
+    and @time_held == before.time_held
+    and @last_resume == before.last_resume
+    and @last_press == before.last_press
+}
+
+// It's the same take of the same cue, in this phase. If that's no change, nothing has changed.
+spec fn Slot.is_moved(self, before: Slot, phase: Phase) -> Bool {
+  @cue == before.cue
+    and @takes == before.takes
+    and @phase == phase
+    and if phase == before.phase { self == before }
+}
+
 fn Show.end(edit self, place: Size, outcome: Outcome, show_time: Duration) {
   proved require place < @slots.size and @slots[place].phase.is_live()
+  claim @has_only_new_slots(old self)
+  claim @owes_stop == if old @owes_stop == place { none } else { old @owes_stop }
+  claim @slots[place].cue == (old @slots)[place].cue
+    and @slots[place].takes == (old @slots)[place].takes
+  claim if outcome is :lost {
+    @slots[place].phase is :uncertain
+  } else if (old self).is_cleanup_owed(place, outcome) {
+    @slots[place].is_cleaning_for_stop()
+  } else {
+    @slots[place].phase == :over(outcome)
+  }
+
+  claim every other, slot in old @slots {
+    if other != place {
+      if outcome is :lost or (old self).is_playing_out(place) {
+        @slots[other].is_moved(
+          slot,
+          slot.phase_after_end(
+            place,
+            (old self).is_success(place, outcome),
+            not (old self).is_success(place, outcome)
+              and not (old self).is_ended_by_stop(place, outcome),
+            show_time,
+          ),
+        )
+      } else {
+        @slots[other] == slot
+      }
+    }
+  }
 
   // A stop's cleanup of a cue that has failed counts too, as it leaves the follow-ons alone.
   was_aborted = @slots[place].phase is :cleaning
@@ -586,44 +777,69 @@ fn Show.end(edit self, place: Size, outcome: Outcome, show_time: Duration) {
   ended_well = @slots[place].has_ended_well()
 
   // A stop only concerns the follow-ons that were waiting for this end, even if its cleanup fails.
-  was_stopped = @slots[place].stopped_by is not none and outcome is :stopped(:abort, _)
+  is_start_in_doubt =
+    not ended_well and not (@slots[place].stopped_by is not none and outcome is :stopped(:abort, _))
   spec before = @slots
   for at, edit slot in @slots {
     invariant every other in 0..at {
-      @slots[other].cue == before[other].cue
-        and @slots[other].takes == before[other].takes
-        and if before[other].cue.leader() == place and before[other].takes == 0 {
-          if @slots[other].phase is :counting(due) {
-            (ended_well or was_stopped)
-              and (@slots[other].phase == before[other].phase
-                or (ended_well
-                  and before[other].cue.trigger == :end_of(place)
-                  and due == show_time + before[other].cue.delay))
-          }
-        } else {
-          @slots[other] == before[other]
-        }
+      @slots[other].is_moved(
+        before[other],
+        before[other].phase_after_end(place, ended_well, is_start_in_doubt, show_time),
+      )
     }
 
     if slot.cue.trigger == :end_of(place) {
       if ended_well { slot.follow(show_time) } else { slot.doubt_leader() }
-    } else if slot.cue.trigger == :start_of(place) and not ended_well and not was_stopped {
+    } else if slot.cue.trigger == :start_of(place) and is_start_in_doubt {
       slot.doubt_leader()
     }
   }
 }
 
+spec fn Slot.phase_after_end(
+  self,
+  leader: Size,
+  ended_well: Bool,
+  is_start_in_doubt: Bool,
+  show_time: Duration,
+) -> Phase {
+  is_after = @cue.trigger == :end_of(leader)
+  if is_after and ended_well and @phase is :ready | :waiting(_) {
+    return :counting(show_time + @cue.delay)
+  }
+
+  is_in_doubt =
+    (is_after and not ended_well) or (@cue.trigger == :start_of(leader) and is_start_in_doubt)
+  if is_in_doubt and @phase is :ready | :counting(_) { :waiting(:leader_in_doubt) } else { @phase }
+}
+
 fn Show.begin_stop(edit self, by: Size) {
   proved require by < @slots.size
+  claim @has_only_new_slots(old self) and @owes_stop is none
+  claim every place, slot in old @slots {
+    @slots[place].is_after_stop(slot, by, (old @slots)[by].cue.stops.has(place))
+  }
 
   @owes_stop = none
   named = copy @slots[by].cue.stops
   for place, edit slot in @slots {
+    invariant every other in 0..place {
+      @slots[other].is_after_stop((old @slots)[other], by, named.has(other))
+    }
+
     if named.has(place) { slot.stop(by) }
   }
 }
 
+spec fn Slot.is_after_stop(self, before: Slot, by: Size, is_named: Bool) -> Bool {
+  @is_moved(before, if is_named { before.phase_after_stop() } else { before.phase })
+    and if @phase != before.phase { @stopped_by == by }
+}
+
 fn Show.abort(edit self, target: Size?) {
+  claim @has_only_new_slots(old self) and @owes_stop == old @owes_stop
+  claim every place, slot in @slots { slot.is_after_abort(old self, target, place) }
+
   // A leader comes before its follow-ons, so one pass finds the whole chain.
   var chain = Set<Size>()
   spec before = self
@@ -634,12 +850,23 @@ fn Show.abort(edit self, target: Size?) {
       }
     }
 
+    invariant every other in 0..place { @slots[other].is_after_abort(before, target, other) }
+
     is_follow_on = slot.cue.leader() is some(leader) and chain.has(leader)
     if target is none or target == place or is_follow_on {
       chain.add(place)
       slot.abort(is_named: target == place)
     }
   }
+}
+
+spec fn Slot.is_after_abort(self, before: Show, target: Size?, place: Size) -> Bool {
+  slot = before.slots.get(place) else return false
+  is_reached = if target is some(first) { before.is_in_chain(first, place) } else { true }
+  @cue == slot.cue
+    and @takes == slot.takes
+    and @phase == before.phase_after_abort(target, place)
+    and if is_reached and @phase is :stopping { @stopped_by is none }
 }
 
 // A cue that failed long ago is left alone unless it's named, as its cleanup might undo later cues.
