@@ -59,12 +59,14 @@ bad command line.
 | In a cue | Meaning |
 |-|-|
 | `cue NAME LABEL` | Begins a cue. Its name has up to 16 letters, digits or dots |
-| `run COMMAND` | The effect. It's the only line that a cue needs |
+| `run COMMAND` | The effect. A cue needs this or a `stop` |
+| `stay on` | The effect outlasts its command. Once that exits with 0 the cue is "on", which counts as running. It needs a `cleanup` |
+| `stop CUE CUE ...` | Stops these earlier cues when this one fires |
 | `with CUE`, `after CUE` | Makes it a follow-on, set off when an earlier cue starts, or ends successfully. Without either, it waits for Go |
 | `delay TIME` | How long after that it fires |
 | `late TIME` | How overdue it may be after a crash and still fire. The default is 0s |
 | `limit TIME` | Stops it and cleans up if it runs this long |
-| `cleanup COMMAND` | What to run if it's aborted |
+| `cleanup COMMAND` | What to run if it's aborted or stopped |
 | `rehearse COMMAND` | Its stand-in. Without one, it does nothing in a rehearsal |
 
 | Before the first cue | Meaning |
@@ -80,6 +82,34 @@ lets more of them fire.
 
 A line that begins with `#` is a comment. Commands are run by /bin/sh in the sheet's folder, with
 `STANDBY_CUE` and `STANDBY_TAKE` set. A *take* is one firing of a cue.
+
+## Taking an effect out
+
+    cue 2 Fog
+      run ./fogger on
+      stay on
+      cleanup ./fogger off
+
+    cue 5 Fog out
+      stop 2
+
+A cue's own command doesn't wait for those that it stops. With no `run` it's done as soon as it has
+fired, and can't have `stay on`, `cleanup`, `limit` or `rehearse`. `check` lists what each cue stops.
+
+| If the cue that's named is | The stop |
+|-|-|
+| running or on | Ends it as an abort does, with the grace and then its cleanup. It shows "stopping", and then "stopped by cue 5, cleanup done". Its `after` follow-ons are timed from then, or wait if the cleanup fails. The others carry on |
+| counting down, overdue or waiting on its leader | Calls it off, and it stays off as an aborted one does |
+| failed | Runs its cleanup, once. Its follow-ons go on waiting |
+| anything else | Leaves it as it is |
+
+A firing that's refused, or that an abort, a hold or a slow journal keeps from starting, stops nothing.
+Once a stop has begun, a hold lets it finish, and aborting the cue that's being stopped makes it an
+abort. If the daemon dies once the firing is in the journal, the next one finishes the stop. The report
+says which cue stopped each take, and only has a note of a stop that went wrong.
+
+The headline ends with the cues that are running, on, or being stopped or cleaned up, as in
+`Live: 1, 2`. A console that can't fit them all says how many more there are.
 
 ## After a crash
 
@@ -101,14 +131,22 @@ answered within 1 s, and written once the disk is back. Consoles and `status` go
 once a write has failed or has been stuck for 1 s. If she stops a cue whose firing is being written, it
 shows "didn't start", and can be fired again.
 
-Until the journal has an abort or a hold, there's a reminder of it in /dev/shm, so the next daemon
+Until the journal has an abort, a hold or a skip, there's a reminder of it in /dev/shm, so the next daemon
 brings the show back as she left it. **That only lasts while the machine stays up.** If it goes down
-too, nothing can know of that abort or hold, and a countdown may fire within its allowance. The same
+too, nothing can know of that call, and a countdown may fire within its allowance. The same
 goes if /dev/shm is emptied, as systemd's RemoveIPC does when a user's last session ends.
 
 With no daemon running, `standby abort FOLDER --take-over` tells each running effect to stop and clean
 up, and names their cues. It doesn't need the journal. It leaves a reminder too, so a daemon that later
 picks the show up has everything aborted.
+
+There are two limits:
+- `--take-over` doesn't go around a daemon that's there but frozen, or that was killed in a sync which
+  the kernel can't interrupt. It fails after 10 s, and that daemon has to be gone first. SIGTERM to a
+  keeper still stops its effect.
+- Each keeper's socket is made in the folder. If the whole file system hangs just as a cue or a cleanup
+  starts, the daemon answers nothing until it's back. An abort that it has taken has reached the running
+  effects by then.
 
 ## What's proved, and what's tested
 
@@ -150,7 +188,8 @@ tested, and so is the fact that the daemon gets around to each thing promptly.
 
 **An uncertain cue waits.**
 - Proved: After a restart, a cue only counts as running if its keeper answered. One whose keeper left
-  no ending is uncertain. It stays so until a skip, an abort or a repeat, and none of its follow-ons
+  no ending is uncertain. (A stop's cleanup of a failed cue is found afterward, which is only tested.)
+  It stays so until a skip, an abort or a repeat, and none of its follow-ons
   counts down meanwhile. A keeper only reports success for a command that it saw exit with 0.
 - Only tested: finding the right keeper and its ending, and passing that to the daemon.
 
@@ -167,13 +206,30 @@ tested, and so is the fact that the daemon gets around to each thing promptly.
   hangs, that a hung or flooding effect and all that it started really die, that the daemon starts the
   cleanup of a cue that's uncertain or has failed, and the abort with no daemon.
 
-**Nothing that she has aborted or held fires until she asks.**
+**Nothing that she has aborted, held or skipped fires until she asks.**
 - Proved: After a firing's write, its keeper is only started if the show isn't on hold and the cue is
   still marked as running. An abort or a hold is only taken once a reminder of that step and time has
   been left, or the daemon has noted that one is missing. Reminders are only removed just after a
   write has succeeded.
-- Only tested: that the next daemon finds each reminder and takes it once, the warning that one is
-  missing, and refusing the earlier calls that would undo an abort or a hold.
+- Only tested: a skip's reminder, that the next daemon finds each reminder and takes it once, the
+  warning that one is missing, and refusing the earlier calls that would undo an abort or a hold.
+
+**A stop ends only the takes that were running when its cue fired.**
+- Proved: The rules let a stop begin at most once for each firing, and only if no other cue has fired
+  since, there's no hold, and its own cue is still marked as running. Only a firing sets a cue running,
+  so there can be no later take. The stop does to each cue that it names what the table above says, and
+  changes no other. A stopped cue's `after` follow-ons count down from its end, or wait if its cleanup
+  failed. One that's aborted meanwhile sets nothing off. Only the keepers of cues that are marked to be
+  stopped are told to.
+- Only tested: that the next daemon finishes a stop, that it doesn't if that firing didn't start, and
+  that a failed cue's cleanup runs once across a crash.
+
+**An effect that was on isn't shown as over until its cleanup has been tried.**
+- Proved: Each keeper is told whether its cue stays on. One that is never reports its effect as done,
+  and only reports it as stopped after trying its cleanup. In the show's rules, only an end takes a cue
+  out of those that are live.
+- Only tested: that the keeper says when it's on, that the daemon passes on the ending that it was
+  given, the cleanup of a cue that was on and is now uncertain, and the words that are shown.
 
 **One console has control.**
 - Proved: While a console has control, no other caller's call is obeyed. Another's request only takes
