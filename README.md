@@ -78,7 +78,8 @@ bad command line.
 
 Cues that are due together each take a sync of the journal, so a slow disk limits how many can fire at
 once. With 100 ms syncs, as few as 6 of 12 have fired, and the rest waited for Go. A longer `late`
-lets more of them fire.
+lets more of them fire. A stop starts the cleanups of failed cues one after another, and an abort waits
+for that. For 500 of them it has taken 0.55 s.
 
 A line that begins with `#` is a comment. Commands are run by /bin/sh in the sheet's folder, with
 `STANDBY_CUE` and `STANDBY_TAKE` set. A *take* is one firing of a cue.
@@ -188,10 +189,10 @@ tested, and so is the fact that the daemon gets around to each thing promptly.
 
 **An uncertain cue waits.**
 - Proved: After a restart, a cue only counts as running if its keeper answered. One whose keeper left
-  no ending is uncertain. (A stop's cleanup of a failed cue is found afterward, which is only tested.)
-  It stays so until a skip, an abort or a repeat, and none of its follow-ons
+  no ending is uncertain. It stays so until a skip, an abort or a repeat, and none of its follow-ons
   counts down meanwhile. A keeper only reports success for a command that it saw exit with 0.
-- Only tested: finding the right keeper and its ending, and passing that to the daemon.
+- Only tested: finding the right keeper and its ending, and passing that to the daemon, and what a
+  restart makes of a stop's cleanup of a failed cue.
 
 **An abort gets through.**
 - Proved: The rules never refuse an abort, of everything or of one cue. It cancels each countdown and
@@ -217,12 +218,12 @@ tested, and so is the fact that the daemon gets around to each thing promptly.
 **A stop ends only the takes that were running when its cue fired.**
 - Proved: The rules let a stop begin at most once for each firing, and only if no other cue has fired
   since, there's no hold, and its own cue is still marked as running. Only a firing sets a cue running,
-  so there can be no later take. The stop does to each cue that it names what the table above says, and
+  so there can be no later take. The stop marks each cue that it names as the table above says, and
   changes no other. A stopped cue's `after` follow-ons count down from its end, or wait if its cleanup
   failed. One that's aborted meanwhile sets nothing off. Only the keepers of cues that are marked to be
   stopped are told to.
 - Only tested: that the next daemon finishes a stop, that it doesn't if that firing didn't start, and
-  that a failed cue's cleanup runs once across a crash.
+  that a failed cue's cleanup is started, and only once across a crash.
 
 **An effect that was on isn't shown as over until its cleanup has been tried.**
 - Proved: Each keeper is told whether its cue stays on. One that is never reports its effect as done,
