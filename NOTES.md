@@ -1,12 +1,10 @@
 # Notes
 
 ## Open questions
-- **Is a cue that "didn't start" a failed one, to a stop?** I've taken it to be, as it is to an abort
-  that names it, so its cleanup runs. An earlier take may have left the effect on. The alternative is
-  to leave it as it is.
-- **Should a stop clean up a cue whose cleanup has failed?** It counts as "anything else", so neither a
-  stop nor an abort runs that cleanup again, though the fog may still be on. I have to repeat the cue
-  and stop it again.
+- **Should a jump back bring back a cue that I skipped by hand?** I've taken "what was passed over" to
+  mean by a jump or by `--from`. What I've skipped or aborted by name stays off, as rule 8 asks, unless
+  it's the very cue that I jump to. Both kinds show "skipped". The alternative is to bring back those
+  that wait for a Go, since they can't fire by themselves.
 
 ## Rules that must always hold
 1. Nothing fires twice unless I deliberately ask, whether the cause is a crash or a double press.
@@ -23,6 +21,8 @@
    a crash.
 10. In a performance, an effect that was on never shows as done, stopped or aborted until its cleanup
     has been tried.
+11. A jump never starts or stops an effect.
+12. Once a jump is accepted, that cue is on standby, even if the daemon dies straight afterward.
 
 ## Other rules
 - The cue on standby is the first in the sheet that waits for Go, and hasn't been called or skipped.
@@ -31,6 +31,14 @@
   or aborted. A follow-on or an overdue cue that's called by hand fires at once.
 - Skipping a cue leaves its follow-ons with nothing to follow. Skipping an uncertain one settles it,
   and its follow-ons go on waiting.
+- A jump to a cue that was skipped, aborted, called off or overdue makes it ready, so its next Go serves
+  its whole delay. A jump past one leaves it as it is.
+- In a jump, a follow-on goes with the cue whose Go sets it off, wherever it is in the sheet. A jump back
+  leaves it skipped if a cue that it follows from is live or counting down, as it might fire with no Go.
+- Calling a passed-over cue by name leaves its follow-ons skipped. Skipping one, or aborting a
+  passed-over follow-on by name, keeps a jump back from bringing it back.
+- A Space that's pressed before the console has heard the answer to a jump is for the cue that I jumped
+  to. If that's a follow-on, it does nothing.
 - Follow-ons that haven't fired also wait if their leader fails, or is stopped at its limit.
 - A hold doesn't pause the effects that are running.
 - A watcher has to take control before it aborts. It can at any time, with two keys.
@@ -39,6 +47,7 @@
   to that cue.
 - A repeat sets off only those follow-ons that have never fired and weren't skipped. A cue can't be
   repeated while it's running.
+- A cue that "didn't start" counts as failed, to an abort and to a stop.
 - Aborting a cue that has failed runs its cleanup, but aborting everything doesn't. One that has
   finished successfully is never cleaned up, even if it finished just as the abort was sent. One that
   fails, or whose keeper dies, just as it's aborted needs a second abort for its cleanup.
@@ -61,8 +70,10 @@
   journal and the rest isn't.
 - A console's headline cuts its own beginning short if that's the only way to say how many cues are
   live.
-- A second abort doesn't interrupt or repeat a cleanup. But if a cleanup's own end is lost, the cue
-  is uncertain again, and a new abort runs it again.
+- A second abort doesn't interrupt a cleanup, or repeat one that has succeeded. If one has ended in any
+  other way, each abort that names that very cue runs it once more, with its output in
+  takes/CUE-TAKE-cleanup-N.log. If a cleanup's own end is lost, the cue is uncertain again, and any new
+  abort runs it again.
 - An effect that can't be killed is uncertain, and its cleanup runs anyway. A cleanup that can't be
   killed shows as "cleanup uncertain".
 - An effect counts as running while any process that it started is. Its first MiB of output is kept,
@@ -89,11 +100,12 @@
   that write fails after something else has happened.
 - Any other call waits its turn for the journal. It's refused if another console takes control first,
   or if it would undo an abort or a hold that I've made since.
-- An abort, a hold or a skip that isn't in the journal yet has a reminder in /dev/shm. The next daemon
-  takes it as of the time that I made it, so the report has it in order. If no reminder can be left,
-  the warning says that a crash would undo it.
-- A skip counts once its own write begins, even if the daemon dies before it answers. One that's still
-  waiting behind another write is lost with the daemon, and its command fails.
+- An abort, a hold, a skip or a jump that isn't in the journal yet has a reminder in /dev/shm. The next
+  daemon takes it as of the time that I made it, so the report has it in order. If no reminder can be
+  left, the warning says that a crash would undo it, except that a jump is then refused. If something
+  else happened during that jump's write, it stands, and its answer says that a crash would undo it.
+- A skip or a jump counts once its own write begins, even if the daemon dies before it answers. One
+  that's still waiting behind another write is lost with the daemon, and its command fails.
 - A resume that couldn't be journaled is taken anyway, but is forgotten if the daemon dies before the
   disk recovers. The consoles show a warning for as long as that's so.
 - With no daemon, `abort --take-over` also counts as an abort of everything for the next daemon, which
