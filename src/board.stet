@@ -54,7 +54,7 @@ pub fn describe_slot(performance: Performance, slot: Slot, now: Duration) -> Tex
     :counting(due) => "fires in {short_time(max(due - performance.show.show_time(now), 0s))}"
     :waiting(:overdue) => "WAITING: overdue"
     :waiting(:leader_in_doubt) => "WAITING: its leader is in doubt"
-    :skipped => "skipped"
+    :skipped | :passed_over => "skipped"
     :canceled if stopper is some(name) => "called off by cue {name}"
     :canceled => "aborted before it fired"
     :running if slot.has_come_on => "on"

@@ -424,6 +424,7 @@ spec fn asks_for(call: Call, step: Step, sheet: Sheet) -> Bool {
     :again(cue, after_take) =>
       step is :fired(_, :again(latest)) and latest == after_take and name == cue
     :skip(cue) => step is :skipped(_) and name == cue
+    :jump(cue) => step is :jumped(_) and name == cue
     :abort(some(cue)) => step is :aborted(_) and name == cue
     :abort(none) => step is :aborted(none)
     :hold => step is :held
@@ -437,6 +438,7 @@ fn step_for(call: Call, performance: Performance) -> Step? {
     :go(cue) => performance.show.go_step(try sheet.find(cue))
     :again(cue, after_take) => :fired(try sheet.find(cue), :again(after_take))
     :skip(cue) => :skipped(try sheet.find(cue))
+    :jump(cue) => :jumped(try sheet.find(cue))
     :abort(some(cue)) => :aborted(try sheet.find(cue))
     :abort(none) => :aborted(none)
     :hold => :held

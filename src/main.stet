@@ -36,6 +36,7 @@ type Command =
   | go(folder: cli.File, cue: Text)  // call a cue that hasn't fired
   | again(folder: cli.File, cue: Text, Again)  // deliberately fire a cue once more
   | skip(folder: cli.File, cue: Text)  // pass over a cue
+  | jump(folder: cli.File, cue: Text)  // put a cue on standby, forward or back
   | abort(folder: cli.File, cue: Text?, Urgent)  // stop a cue and its follow-ons, or everything
   | hold(folder: cli.File, Urgent)  // freeze the countdowns, and fire nothing
   | resume(folder: cli.File)  // end a hold
@@ -152,6 +153,7 @@ fn run(command: Command) {
     :go(directory, cue) => send(directory, :go(cue))
     :again(directory, cue, options) => send(directory, :again(cue, options.after_take))
     :skip(directory, cue) => send(directory, :skip(cue))
+    :jump(directory, cue) => send(directory, :jump(cue))
     :abort(directory, none, options) if options.take_over => abort_everything(directory)
     :abort(directory, cue, options) => send(directory, :abort(cue), options.take_over)
     :hold(directory, options) => send(directory, :hold, options.take_over)

@@ -8,6 +8,7 @@ pub type Call =
   | go(cue: Text)
   | again(cue: Text, after_take: Int)
   | skip(cue: Text)
+  | jump(cue: Text)
   | abort(cue: Text?)
   | hold
   | resume

@@ -28,8 +28,9 @@ pub fn write(entries: [Entry], local: Zone) -> Text {
       report.note_take(step, entry, performance.show)
     }
 
+    is_empty_jump = entry.event is :step(:jumped(place)) and performance.show.standby() == place
     performance.add(entry)
-    if incident(entry.event, performance.show) is some(text) {
+    if not is_empty_jump and incident(entry.event, performance.show) is some(text) {
       report.incidents.push((entry.wall, text))
     }
   }
@@ -90,6 +91,7 @@ fn incident(event: Event, show: Show) -> Text? {
       "{board.title_of(slot)}: {board.describe_outcome(outcome, board.stopper_of(show, slot))}"
     }
     :step(:skipped(place)) => "Skipped {board.title_of(show.slots[place])}"
+    :step(:jumped(place)) => "Jumped to {board.title_of(show.slots[place])}"
     :step(:aborted(some(place))) => "Aborted {board.title_of(show.slots[place])}"
     :step(:aborted(none)) => "Aborted everything"
     :step(:held) => "Held"

@@ -60,6 +60,31 @@ pub const weather = """
     run sun
   """
 
+pub const scenes = """
+  guard 0s
+  cue 1 Fog
+    run fog-on
+    stay on
+    cleanup fog-off
+  cue 1.1 Wind
+    with 1
+    delay 3s
+    run wind
+  cue 2 Thunder
+    run roll
+  cue 2.1 Lightning
+    with 2
+    delay 1s
+    run flash
+  cue 3 Fog out
+    stop 1
+  cue 4 Bell
+    run bell
+  cue 5 Dawn
+    delay 5s
+    run dawn
+  """
+
 // It opened at 19:30 UTC.
 pub fn entry(at: Duration, event: Event) -> Entry {
   Entry { at, wall: Moment.from_seconds(1_799_263_800) + at, event }

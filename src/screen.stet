@@ -103,7 +103,7 @@ fn style_of(slot: Slot) -> Style {
     :counting(_) | :stopping | :cleaning => Style { color: :yellow }
     :running => Style { color: :cyan }
     :waiting(_) | :uncertain => alarm
-    :skipped | :canceled => Style { dim: true }
+    :skipped | :passed_over | :canceled => Style { dim: true }
     :over(_) => if slot.has_ended_well() { Style { dim: true } } else { Style { color: :red } }
   }
 }

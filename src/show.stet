@@ -19,6 +19,7 @@ pub type Step =
   | came_on(Size)  // The command of a cue that stays on has exited with 0.
   | ended(place: Size, outcome: Outcome, at: time.Milliseconds)
   | skipped(Size)
+  | jumped(Size)    // That cue is put on standby.
   | aborted(Size?)  // One cue and all that follows from it, or else everything.
   | held
   | resumed
@@ -31,15 +32,19 @@ pub type Phase =
   | counting(due: Duration)
   | waiting(WaitReason)
   | skipped
-  | canceled  // It was aborted or called off before it fired.
-  | running   // This includes a cue that's on.
-  | stopping  // It was aborted or stopped while it ran, and it or its cleanup is still running.
-  | cleaning  // It was uncertain or had failed, and only its cleanup is being run.
+  | passed_over  // A jump has skipped it.
+  | canceled     // It was aborted or called off before it fired.
+  | running      // This includes a cue that's on.
+  | stopping     // It was aborted or stopped while it ran, and it or its cleanup is still running.
+  | cleaning     // It was uncertain or had failed, and only its cleanup is being run.
   | uncertain
   | over(Outcome)
 
 // Whether the cue has a keeper running.
 pub fn Phase.is_live(self) -> Bool { self is :running | :stopping | :cleaning }
+
+// Whether the cue hasn't been called or set off, or has been called off since.
+fn Phase.is_idle(self) -> Bool { self is :ready | :skipped | :passed_over | :canceled }
 
 // Whether the cue will stay as it is until the stage manager says what to do.
 pub fn Phase.needs_decision(self) -> Bool { self is :waiting(_) | :uncertain }
@@ -51,6 +56,7 @@ pub table Refusal | message: Str {
   double_press    | "that came too soon after the last Go, so it was taken for a double press"
   already_called  | "that cue is already counting down"
   already_fired   | "that cue has already fired"
+  follow_on       | "that cue is a follow-on, so it can't be on standby"
   not_fired       | "that cue hasn't fired yet"
   still_running   | "that cue is still running"
   wrong_take      | "that isn't the cue's latest take"
@@ -69,7 +75,8 @@ pub type Slot {
   pub readonly stopped_by: Size? = none,   // the cue whose stop put it in this phase
 }
   claim @takes >= 0
-  claim (@takes == 0) == (@phase is :ready | :counting(_) | :waiting(_) | :skipped | :canceled)
+  claim (@takes == 0)
+    == (@phase is :ready | :counting(_) | :waiting(_) | :skipped | :passed_over | :canceled)
   claim @stopped_by is none
     or @phase is :canceled | :stopping | :cleaning | :over(:stopped(:abort, _))
 
@@ -348,7 +355,7 @@ pub fn Show.too_late(self, now: Duration, is_gap_known: Bool) -> List<Size> {
 // The one cue that a step is about.
 pub fn Step.place(self) -> Size? {
   match self {
-    :called(place) | :fired(place, _) | :overdue(place) | :skipped(place) => place
+    :called(place) | :fired(place, _) | :overdue(place) | :skipped(place) | :jumped(place) => place
     :stop_began(place) | :came_on(place) | :ended(place, _, _) => place
     :aborted(target) => target
     :held | :resumed => none
@@ -379,8 +386,9 @@ pub fn Show.refusal(self, step: Step, now: Duration) -> Refusal? {
 
 fn Slot.refusal(self, step: Step, show_time: Duration) -> Refusal? {
   match step {
-    :called(_) | :fired(_, :go) if @takes > 0 => :already_fired
-    :called(_) | :fired(_, :go) if @phase is :counting(_) => :already_called
+    :jumped(_) if @cue.trigger is not :go => :follow_on
+    :called(_) | :fired(_, :go) | :jumped(_) if @takes > 0 => :already_fired
+    :called(_) | :fired(_, :go) | :jumped(_) if @phase is :counting(_) => :already_called
     :called(_) if @cue.trigger is not :go => :not_due
     :fired(_, :timer) if not (@phase is :counting(due) and due <= show_time) => :not_due
     :fired(_, :again(_)) if @takes == 0 => :not_fired
@@ -680,6 +688,7 @@ pub fn Show.apply(edit self, step: Step, now: Duration) fails Refusal {
     :came_on(place) => @slots[place].has_come_on = true
     :ended(place, outcome, at) => @end(place, outcome, @show_time(max(at, @last_resume else at)))
     :skipped(place) => @slots[place].skip()
+    :jumped(place) => @jump(place)
     :aborted(target) => @abort(target)
     :held => @held_since = now
     :resumed => (@time_held, @held_since, @last_resume) = (now - show_time, none, now)
@@ -867,6 +876,29 @@ spec fn Slot.is_after_abort(self, before: Show, target: Size?, place: Size) -> B
     and @takes == slot.takes
     and @phase == before.phase_after_abort(target, place)
     and if is_reached and @phase is :stopping { @stopped_by is none }
+}
+
+fn Show.jump(edit self, target: Size) {
+  proved require target < @slots.size and @slots[target].takes == 0
+
+  if @standby() == target { return }
+
+  // As in an abort, one pass finds each whole chain.
+  var left_behind = Set<Size>()
+  for place, edit slot in @slots {
+    is_left_behind = if slot.cue.leader() is some(leader) {
+      left_behind.has(leader) and slot.phase.is_idle()
+    } else {
+      place < target and slot.phase is :ready
+    }
+
+    if is_left_behind {
+      left_behind.add(place)
+      if slot.phase is :ready { slot.phase = :passed_over }
+    } else if place == target {
+      (slot.phase, slot.stopped_by) = (:ready, none)
+    }
+  }
 }
 
 // A cue that failed long ago is left alone unless it's named, as its cleanup might undo later cues.

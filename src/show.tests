@@ -413,3 +413,25 @@ test "a cue that fails before or during its stop is cleaned up once, and its fol
   expect show.phases()[..3]
     == [:over(cleaned), :waiting(:leader_in_doubt), :waiting(:leader_in_doubt)]
 }
+
+// Cue 1 leads a chain that goes on past cue 2.
+fn long_chain() -> Show {
+  cues = ["1", "1.1\nafter 1", "2", "1.2\nafter 1.1\ndelay 1s", "1.3\nwith 1.2", "3"]
+  Show.new(sheet.parse("guard 0s\n" + cues.map(cue => "cue {cue}\nrun x\n").join("")))
+}
+
+test "a jump passes over a cue's whole chain, even beyond a follow-on that's off" {
+  var show = long_chain()
+  show.apply(:aborted(1), 1s)
+  show.apply(:jumped(2), 2s)
+  expect show.phases() == [:passed_over, :canceled, :ready, :passed_over, :passed_over, :ready]
+}
+
+test "a jump leaves the chain of a follow-on that she has called by hand" {
+  var show = long_chain()
+  show.go(1, 1s)
+  show.apply(:jumped(5), 2s)
+  show.apply(:ended(1, success, 3s), 3s)
+  expect show.phases()
+    == [:passed_over, :over(success), :passed_over, :counting(4s), :ready, :ready]
+}
