@@ -65,3 +65,59 @@ test "a cue that was skipped or aborted goes on standby, and serves its whole de
     expect commands_run() == "dawn"
   })
 }
+
+test "after a jump back, the show plays on from there" {
+  with_weather(scenes, () => {
+    _ = start_daemon()
+    jump("5 2")
+    expect headline() == "Standby 2 Thunder" and skipped() == "1 1.1" and commands_run() == ""
+    go("2")
+    wait(2s)
+    expect commands_run() == "roll flash" and state_of("3") == "STANDBY"
+  })
+}
+
+test "a jump back brings back what `--from` passed over" {
+  with_weather(scenes, () => {
+    _ = start_daemon("rehearse night storm.cues --from 5")
+    jump("2")
+    go("2")
+    wait(2s)
+    expect [state_of("2"), state_of("2.1"), state_of("3")] == ["done", "done", "STANDBY"]
+    expect commands_run() == "true true"
+  })
+}
+
+test "after a jump back, the standby moves past the cues that have fired" {
+  with_weather(scenes, () => {
+    _ = start_daemon()
+    jump("4")
+    go("4")
+    jump("2")
+    expect state_of("4") == "done"
+    go("2 3")
+    expect state_of("5") == "STANDBY" and commands_run() == "bell roll"
+  })
+}
+
+test "a follow-on that she has skipped or aborted stays off, before or after it's passed over" {
+  (before, after) = each(("", "4 2"), ("4", "2"))
+  with_weather(scenes, () => {
+    _ = start_daemon()
+    jump(before)
+    expect call("{each("skip", "abort")} night 2.1") == "ok"
+    jump(after)
+    go("2")
+    wait(5s)
+    expect commands_run() == "roll"
+  })
+}
+
+test "a jump back leaves a later cue that she has skipped by hand" {
+  with_weather(scenes, () => {
+    _ = start_daemon()
+    expect call("skip night 3") == "ok"
+    jump("5 1")
+    expect skipped() == "3"
+  })
+}

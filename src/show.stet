@@ -32,7 +32,7 @@ pub type Phase =
   | counting(due: Duration)
   | waiting(WaitReason)
   | skipped
-  | passed_over  // A jump has skipped it.
+  | passed_over  // A jump or `--from` has skipped it, and a jump back can undo that.
   | canceled     // It was aborted or called off before it fired.
   | running      // This includes a cue that's on.
   | stopping     // It was aborted or stopped while it ran, and it or its cleanup is still running.
@@ -42,6 +42,8 @@ pub type Phase =
 
 // Whether the cue has a keeper running.
 pub fn Phase.is_live(self) -> Bool { self is :running | :stopping | :cleaning }
+
+fn Phase.is_under_way(self) -> Bool { @is_live() or self is :counting(_) }
 
 // Whether the cue hasn't been called or set off, or has been called off since.
 fn Phase.is_idle(self) -> Bool { self is :ready | :skipped | :passed_over | :canceled }
@@ -687,7 +689,8 @@ pub fn Show.apply(edit self, step: Step, now: Duration) fails Refusal {
     :overdue(place) => @slots[place].phase = :waiting(:overdue)
     :came_on(place) => @slots[place].has_come_on = true
     :ended(place, outcome, at) => @end(place, outcome, @show_time(max(at, @last_resume else at)))
-    :skipped(place) => @slots[place].skip()
+    // The journal has `--from` as skips at the very opening, before she could make any by hand.
+    :skipped(place) => @slots[place].skip(is_by_hand: now > 0s)
     :jumped(place) => @jump(place)
     :aborted(target) => @abort(target)
     :held => @held_since = now
@@ -884,18 +887,20 @@ fn Show.jump(edit self, target: Size) {
   if @standby() == target { return }
 
   // As in an abort, one pass finds each whole chain.
-  var left_behind = Set<Size>()
+  var left_behind = Set<Size>(), ahead = Set<Size>()
   for place, edit slot in @slots {
-    is_left_behind = if slot.cue.leader() is some(leader) {
-      left_behind.has(leader) and slot.phase.is_idle()
+    (is_left_behind, is_ahead) = if slot.cue.leader() is some(leader) {
+      (left_behind.has(leader) and slot.phase.is_idle(), ahead.has(leader))
     } else {
-      place < target and slot.phase is :ready
+      (place < target and slot.phase is :ready, place >= target)
     }
 
-    if is_left_behind {
-      left_behind.add(place)
-      if slot.phase is :ready { slot.phase = :passed_over }
-    } else if place == target {
+    // To bring back what follows from a cue that's under way might fire it with no Go.
+    if is_ahead and not slot.phase.is_under_way() { ahead.add(place) }
+    if is_left_behind { left_behind.add(place) }
+    if is_left_behind and slot.phase is :ready {
+      slot.phase = :passed_over
+    } else if place == target or (is_ahead and slot.phase is :passed_over) {
       (slot.phase, slot.stopped_by) = (:ready, none)
     }
   }
@@ -906,6 +911,8 @@ fn Slot.abort(edit self, is_named: Bool) {
   awaits_leader = @phase is :ready and @cue.trigger is not :go
   if @phase is :counting(_) | :waiting(_) or (is_named and awaits_leader) {
     @phase = :canceled
+  } else if is_named and @phase is :passed_over and @cue.trigger is not :go {
+    @phase = :skipped  // So it stays off after a jump back.
   } else if @phase is :running | :stopping {
     (@phase, @stopped_by) = (:stopping, none)
   } else if @cue.cleanup is not none and (@phase is :uncertain or (is_named and @has_failed())) {
@@ -961,7 +968,7 @@ fn Slot.doubt_leader(edit self) {
   if @phase is :ready | :counting(_) { @phase = :waiting(:leader_in_doubt) }
 }
 
-fn Slot.skip(edit self) {
+fn Slot.skip(edit self, is_by_hand: Bool) {
   @stopped_by = none
-  @phase = if @takes == 0 { :skipped } else { :over(:lost) }
+  @phase = if @takes > 0 { :over(:lost) } else if is_by_hand { :skipped } else { :passed_over }
 }

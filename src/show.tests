@@ -124,7 +124,7 @@ test "follow-ons wait if their leader failed or is uncertain" {
 
 test "a skipped follow-on doesn't follow, but can still be called" {
   var show = storm()
-  show.apply(:skipped(lightning), 0s)
+  show.apply(:skipped(lightning), 1s)
   show.go(thunder, 1s)
   expect show.slots[lightning].phase is :skipped
   expect show.apply(:skipped(thunder), 2s) fails :already_fired
@@ -434,4 +434,86 @@ test "a jump leaves the chain of a follow-on that she has called by hand" {
   show.apply(:ended(1, success, 3s), 3s)
   expect show.phases()
     == [:passed_over, :over(success), :passed_over, :counting(4s), :ready, :ready]
+}
+
+test "a jump back to a cue leaves the show as a jump straight to it does" {
+  target = each(0, 2, 5)
+  var direct = long_chain(), show = long_chain()
+  direct.apply(:jumped(target), 1s)
+  for place in [5, target] { show.apply(:jumped(place), 1s) }
+  expect show.slots == direct.slots and show.standby() == target
+}
+
+test "a jump back doesn't bring back a follow-on that might then fire with no Go" {
+  var show = long_chain()
+  show.apply(:jumped(5), 1s)
+  show.go(1, 2s)
+  show.apply(:jumped(0), 3s)
+  show.apply(:ended(1, success, 4s), 4s)
+  expect show.phases() == [:ready, :over(success), :ready, :passed_over, :passed_over, :ready]
+
+  // Nor does a jump to the cue on standby. Once nothing can set it off, a real jump does.
+  show.apply(:jumped(0), 5s)
+  expect show.slots[3].phase is :passed_over
+  for place in [2, 0] { show.apply(:jumped(place), 6s) }
+  expect show.phases() == [:ready, :over(success), :ready, :ready, :ready, :ready]
+}
+
+// Lets every countdown and effect run to its end, and returns each firing's cue and time.
+fn play_out(take show: Show, from: Duration) -> List<(Size, Duration)> {
+  var firings = List<(Size, Duration)>()
+  for second in 0..20 {
+    now = from + 1s * second
+    while show.due_step(now, 1h) is some(step) {
+      show.apply(step, now)
+      if step is :fired(place, _) { firings.push((place, now)) }
+    }
+
+    for place in 0..show.slots.size {
+      if show.slots[place].phase.is_live() { show.apply(:ended(place, success, now), now) }
+    }
+  }
+
+  firings
+}
+
+type Spot = Size where it < 6
+type Tie = go | at_start(Spot) | at_end(Spot)
+type Move = go(Spot) | skip(Spot) | abort(Spot) | finish(Spot) | vanish(Spot) | tick | jump(Spot)
+
+fn sheet_of(ties: [Tie; 6]) -> Sheet {
+  var text = "guard 0s\n"
+  for place, tie in ties {
+    text += "cue {place}\nrun x\ndelay {place % 2}s\n"
+    if place > 0 and tie is :at_start(leader) { text += "with {leader % place}\n" }
+    if place > 0 and tie is :at_end(leader) { text += "after {leader % place}\n" }
+  }
+
+  sheet.parse(text)
+}
+
+test "with no further Go, the same effects fire at the same times after a jump as without it" (
+  ties: [Tie; 6],
+  moves: List<Move>,
+) {
+  var show = Show.new(sheet_of(ties)), now = 0s
+  for move in moves {
+    now += 500ms
+    step: Step = match move {
+      :go(place) => show.go_step(place)
+      :skip(place) => :skipped(place)
+      :abort(place) => :aborted(place)
+      :finish(place) => :ended(place, success, now)
+      :vanish(place) => :ended(place, :lost, now)
+      :tick => show.due_step(now, 0s) else continue
+      :jump(place) => :jumped(place)
+    }
+
+    show.apply(step, now) catch _ { continue }
+    for target in 0..6 {
+      var jumped = copy show
+      jumped.apply(:jumped(target), now) catch _ { continue }
+      expect jumped.standby() == target and play_out(jumped, now) == play_out(show, now)
+    }
+  }
 }
