@@ -4,7 +4,7 @@ stet 55 sha384:26ddffcae810c9e652173bd82c143449b901fbec22662ef3d37be99e9c436ea6b
 limits src/main.stet
   // Effects run in the folder of their sheet, which can be anywhere.
   may read anything
-  // /dev/shm has the reminders of aborts, holds and skips, which mustn't depend on the show's disk.
+  // /dev/shm has the reminders of aborts, holds, skips and jumps, which can't depend on the disk.
   may edit $1, /dev/shm
   // A keeper inherits its socket, which no list can name. All sockets are in the show's folder.
   may listen on anything

@@ -340,8 +340,14 @@ fn Daemon.stop(edit self, step: Step) -> Text? {
 }
 
 fn Daemon.remind(edit self, step: Step, now: Duration) {
+  if not @leave_reminder(step, now) { @is_reminder_missing = true }
+}
+
+// Returns whether it could.
+fn Daemon.leave_reminder(edit self, step: Step, now: Duration) -> Bool {
   reminder = Reminder { uptime: @performance.timebase.uptime_at(now), matter: :taken(step) }
-  @reminders.leave(reminder) catch _ { @is_reminder_missing = true }
+  @reminders.leave(reminder) catch _ { return false }
+  true
 }
 
 // Records that the cue which has just fired didn't start.
@@ -378,6 +384,8 @@ fn would_undo(call: Call, stop: Step, performance: Performance) -> Bool {
       show.leads_to(target, place) or show.leads_to(place, target)
     (:called(place) | :fired(place, _), :aborted(some(target))) => show.leads_to(target, place)
     (:called(_) | :fired(_, _), _) | (:resumed, :held) => true
+    (:jumped(place), :aborted(target)) =>
+      (target else place) == place and show.slots[place].phase is :counting(_)
     else => false
   }
 }
@@ -408,6 +416,9 @@ fn Daemon.obey(edit self, caller: Caller, call: Call, sent_at: Duration) -> Text
   claim before Daemon.take_step(_, step, _, _) { asks_for(call, step, old @performance.sheet) }
 
   if not @consoles.control.obeys(caller.id) { return @who_has_control() }
+
+  // Reminders are put in order by their times, so a jump has to be the first in its millisecond.
+  if call is :jump(_) { _ = tasks.sleep(1ms) }
   now = @performance.now()
   if call is :go(_) | :again(_, _) and now - sent_at > max_call_age {
     return "that call was held up too long on its way, so call it afresh if you still want it"
@@ -475,14 +486,17 @@ fn Daemon.take_step(edit self, step: Step, now: Duration, start_by: Duration) ->
   // A skip may be shown as taken while its write hangs, so its reminder can't wait for that to
   // fail.
   if step is :skipped(_) { @remind(step, now) }
+  needs_journal =
+    step is :called(_) | :fired(_, _) or (step is :jumped(_) and not @leave_reminder(step, now))
+
   @coming = Entry { at: now, wall: Clock.now(), event: :step(step) }
   if step is :fired(place, _) { @starting = place }
   trouble = @save()
   @starting = none
 
-  // Only a step that sets a cue off needs the journal to work. The others are taken anyway, and
-  // written later.
-  if trouble is not none and step is :called(_) | :fired(_, _) and @coming is not none {
+  // Only a step that sets a cue off, or a jump with no reminder, needs the journal to work. The
+  // others are taken anyway, and written later.
+  if trouble is not none and needs_journal and @coming is not none {
     @coming = none
 
     // A line whose sync failed can still be read back.
@@ -494,6 +508,10 @@ fn Daemon.take_step(edit self, step: Step, now: Duration, start_by: Duration) ->
   }
 
   @add_coming()
+  if trouble is not none and needs_journal and step is :jumped(_) {
+    return "{unwritable}, so the standby has moved, but a crash would undo that"
+  }
+
   :fired(place, _) = step else return none
   if not @performance.show.may_start(place) {
     return "it was aborted or held before it could start. Fire it again if you still want it"

@@ -1,7 +1,17 @@
 // Moving the standby, under the real daemon and keepers.
-import server/scenarios { run_command, wait }
+import io
+import server/scenarios {
+  HostProcess, main_host, power_loss, run_command, set_disk_fault, start_command, wait,
+}
+import ./folder { Folder }
+import ./link { Link }
+import ./protocol { Call }
 import ./samples { scenes }
-import ./theater { call, commands_run, go, headline, notes, start_daemon, state_of, with_weather }
+import ./timebase
+import ./theater {
+  hang_journal, reminder_names, call, commands_run, go, headline, notes, start_daemon, state_of,
+  with_weather,
+}
 
 with scenarios
 
@@ -119,5 +129,126 @@ test "a jump back leaves a later cue that she has skipped by hand" {
     expect call("skip night 3") == "ok"
     jump("5 1")
     expect skipped() == "3"
+  })
+}
+
+// Kills the daemon, and starts another on a good disk.
+fn restart(daemon: HostProcess) {
+  daemon.signal(:kill)
+  set_disk_fault(:ok)
+  _ = start_daemon()
+}
+
+test "a jump during a hold outlasts a crash on a bad disk, and is in the report once" {
+  with_weather(scenes, () => {
+    var daemon = start_daemon()
+    expect call("hold night") == "ok"
+    jump("4")
+    expect headline() == "ON HOLD | Standby 4 Bell"
+    set_disk_fault(each(:full, :error))
+    jump("2")
+    if each(false, true) {
+      daemon.signal(:kill)
+      daemon = start_daemon()
+    }
+
+    restart(daemon)
+    expect headline() == "ON HOLD | Standby 2 Thunder" and reminder_names() == []
+    expect notes() == ["Held", "Jumped to 4 Bell", "Jumped to 2 Thunder", "The daemon restarted"]
+  })
+}
+
+test "jumps and skips that come all at once are picked up in order" {
+  calls = each(
+    [Call.jump("4"), :jump("2"), :jump("4")],
+    [Call.jump("5"), :jump("3"), :jump("2")],
+    [Call.jump("5"), :skip("2"), :jump("2")],
+    [Call.jump("5"), :jump("2"), :skip("2")],
+  )
+
+  with_weather(scenes, () => {
+    daemon = start_daemon()
+    set_disk_fault(:full)
+    main_host().run_function(() => {
+      var link = Link.connect(Folder.open("night"))
+      for next in calls { link.send(link.stamped(next, timebase.uptime())) }
+      while not link.is_answered() { link.receive() }
+    })
+
+    before = (headline(), skipped())
+    restart(daemon)
+    expect (headline(), skipped()) == before and notes().size == calls.size + 1
+  })
+}
+
+test "a jump to an overdue cue outlasts a crash, even if the journal has that cue counting down" {
+  with_weather(scenes, () => {
+    daemon = start_daemon()
+    go("5")
+    set_disk_fault(:full)
+    wait(7s)
+    expect state_of("5") == "WAITING: overdue"
+    jump("5")
+    restart(daemon)
+    expect headline() == "Standby 5 Dawn" and commands_run() == ""
+  })
+}
+
+test "a jump to the cue on standby outlasts a crash, even if the journal has an earlier one there" {
+  with_weather(scenes, () => {
+    daemon = start_daemon()
+    hang_journal()
+    command = start_command("go night 1")
+    wait(300ms)
+    expect call("abort night") == "ok"
+    set_disk_fault(:error)
+    expect command.wait_for_exit(1s) == 1 and headline() == "Standby 2 Thunder"
+    jump("2")
+    restart(daemon)
+    expect headline() == "Standby 2 Thunder"
+  })
+}
+
+test "with nowhere to leave a reminder, a jump is only accepted once it's in the journal" {
+  with_weather(scenes, () => {
+    main_host().run_function(() => io.remove_tree("/dev/shm"))
+    _ = start_daemon()
+    jump("2")
+    set_disk_fault(:full)
+    expect call("jump night 4").contains("the journal can't be written")
+    expect headline() == "Standby 2 Thunder"
+    set_disk_fault(:ok)
+    power_loss()
+    _ = start_daemon()
+    expect headline() == "Standby 2 Thunder"
+  })
+}
+
+test "a jump that has been shown, and then can't be kept anywhere, says so" {
+  with_weather(scenes, () => {
+    main_host().run_function(() => io.remove_tree("/dev/shm"))
+    _ = start_daemon()
+    hang_journal()
+    command = start_command("jump night 4")
+    wait(300ms)
+    expect call("hold night") == "ok"
+    set_disk_fault(:error)
+    expect command.wait_for_exit(1s) == 1 and command.stderr().contains("a crash would undo that")
+    expect headline() == "ON HOLD | Standby 4 Bell"
+  })
+}
+
+test "a jump that's waiting for the journal doesn't undo a later abort" {
+  (cue, exit_code) = each(("5", 1), ("4", 0))
+  with_weather(scenes, () => {
+    _ = start_daemon()
+    go("5")
+    hang_journal()
+    expect call("hold night") == "ok"
+    command = start_command("jump night {cue}")
+    wait(300ms)
+    expect call(each("abort night", "abort night 5")) == "ok"
+    set_disk_fault(:ok)
+    expect command.wait_for_exit(1s) == exit_code and state_of("5") == "aborted before it fired"
   })
 }

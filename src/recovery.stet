@@ -82,6 +82,11 @@ fn recall(edit performance: Performance, reminder: Reminder, clock: Timebase, fo
     performance.add(Entry { ..entry, event: :step(:ended(place, :lost, at)) })
   }
 
+  // Nor may it say that a countdown had become overdue, as it must have for a jump to that cue.
+  if step is :jumped(place) and performance.show.refusal(:overdue(place), at) is none {
+    performance.add(Entry { ..entry, event: :step(:overdue(place)) })
+  }
+
   // A second hold is refused if the resume before it was lost, and then the first still stands.
   if performance.show.refusal(step, at) is none { performance.add(entry) }
 }

@@ -480,6 +480,7 @@ type Turn =
   | go(CueNumber)
   | abort(CueNumber?)
   | skip(CueNumber)
+  | jump(CueNumber)
   | hold
   | resume
   | pause(Tenths)
@@ -548,6 +549,10 @@ fn play(
       wishes.is_all_aborted = true
     }
     :skip(cue) => if is_accepted("skip night {cue}") { _ = wishes.called_off.add(cue) }
+    :jump(cue) => if is_accepted("jump night {cue}") {
+      wishes = play(:crash, wishes, edit daemon, edit trouble)
+      expect state_of("{cue}") == "STANDBY"
+    }
     :hold => {
       expect call("hold night") is "ok" | "standby: refused: the show is on hold"
       wishes.is_held = true

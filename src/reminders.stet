@@ -10,7 +10,7 @@ import ./folder { Folder }
 import ./show { Step }
 import ./timebase
 
-pub type KeptStep = Step where it is :aborted(_) | :held | :skipped(_)
+pub type KeptStep = Step where it is :aborted(_) | :held | :skipped(_) | :jumped(_)
 
 pub type Matter =
   | taken(KeptStep)
@@ -25,6 +25,7 @@ fn Reminder.name(self) -> Text {
     :taken(:aborted(some(place))) => "abort{place}"
     :taken(:aborted(none)) => "abort"
     :taken(:skipped(place)) => "skip{place}"
+    :taken(:jumped(place)) => "jump{place}"
     :taken(_) => "hold"
     :withheld(place, take_number, why) => "withheld{place}-{take_number}-{why}"
   }
@@ -38,6 +39,7 @@ fn parse(name: Str) -> Reminder? {
     ["hold"] => :taken(:held)
     ["abort"] => :taken(:aborted(none))
     [word] if word.starts_with("skip") => :taken(:skipped(try place_after("skip", word)))
+    [word] if word.starts_with("jump") => :taken(:jumped(try place_after("jump", word)))
     [word] => :taken(:aborted(try place_after("abort", word)))
     [word, number, why] => :withheld(try place_after("withheld", word), try number.to_int(), why)
     else => return none
@@ -49,9 +51,10 @@ fn parse(name: Str) -> Reminder? {
 // The order in which things have to have happened, if they did within one millisecond.
 fn Matter.rank(self) -> Int {
   match self {
-    :taken(:skipped(_)) => 0
-    :taken(_) => 1
-    :withheld(_, _, _) => 2
+    :taken(:jumped(_)) => 0
+    :taken(:skipped(_)) => 1
+    :taken(_) => 2
+    :withheld(_, _, _) => 3
   }
 }
 

@@ -14,6 +14,7 @@ test "reminders are found oldest first, by any name for their folder, until they
   boot("first")
   given: List<Reminder> = [
     Reminder { uptime: 900ms, matter: :taken(:held) },
+    Reminder { uptime: 1s, matter: :taken(:jumped(3)) },
     Reminder { uptime: 1s, matter: :taken(:skipped(7)) },
     Reminder { uptime: 1s, matter: :taken(:aborted(12)) },
     Reminder { uptime: 1s, matter: :withheld(12, 2, "the journal couldn't be written") },
