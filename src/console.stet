@@ -39,6 +39,7 @@ fn Session.run(edit self, window: terminal.Screen) {
     // If the console has been frozen, a key may have been waiting ever since the last round began.
     pressed_at = replace(edit round_began, timebase.uptime())
     @desk.shown_standby = @link.performance.show.standby()
+    if @link.is_answered() { @desk.jumping_to = none }
     status = if @is_connected { some(@link.status) } else { none }
     frame = screen.draw(window.size(), @desk, @link.performance, status, @link.performance.now())
     io.write_stdout(display.draw(frame))

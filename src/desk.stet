@@ -14,6 +14,8 @@ pub type Desk {
   pub notice: Text = "",
   // Go is for the cue that she can see, even if it has just changed.
   pub shown_standby: Size? = none,
+  // But once she has confirmed a jump, it's for that cue, until the daemon's answer is shown.
+  pub jumping_to: Size? = none,
   picked: Size? = none,  // none while the selection follows the standby cue
   last_go_key: MonotonicTime? = none,
 }
@@ -26,7 +28,7 @@ pub fn Desk.selected(self, performance: Performance) -> Size {
 
 // For when the daemon is gone: what she was asked, or had picked, may mean nothing to the next one.
 pub fn Desk.reset(edit self) {
-  (@question, @picked, @shown_standby, @notice) = (none, none, none, "")
+  (@question, @picked, @shown_standby, @jumping_to, @notice) = (none, none, none, none, "")
 }
 
 // `in_control` is none while there's no daemon, and then she can only quit. If the console has just
@@ -65,7 +67,11 @@ pub fn Desk.press(
 
   // Any key but y dismisses a question, and the ones that stop things still work.
   if @question.take() is some(question) {
-    if key is :char('y') { return question.action }
+    if key is :char('y') {
+      if question.action is :call(:jump(name)) { @jumping_to = performance.sheet.find(name) }
+      return question.action
+    }
+
     if key is not :char('!' | 'a' | 'h') { return none }
   }
 
@@ -108,6 +114,7 @@ fn Desk.call(edit self, letter: Char, performance: Performance) -> Action? {
     'r' => :call(:resume)
     'a' => :call(:abort(name))
     'g' => @ask("Go on {title}?", :call(:go(name)))
+    'j' => @ask("Jump to {title}?", :call(:jump(name)))
     's' => @ask("Skip {title}?", :call(:skip(name)))
     'f' => @ask("Fire {title} AGAIN?", :call(:again(name, slot.takes)))
     else => none
@@ -116,7 +123,10 @@ fn Desk.call(edit self, letter: Char, performance: Performance) -> Action? {
 
 fn Desk.go(edit self, performance: Performance) -> Action? {
   @picked = none
-  :call(:go(performance.show.slots[try @shown_standby].cue.name))
+  cue = performance.show.slots[try (@jumping_to else @shown_standby)].cue
+
+  // A jump to a follow-on will be refused, but a Go on one wouldn't be.
+  if cue.trigger is :go { :call(:go(cue.name)) } else { none }
 }
 
 fn Desk.ask(edit self, text: Str, action: Action) -> Action? {

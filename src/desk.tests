@@ -28,15 +28,20 @@ test "firing out of turn, skipping and repeating each take a second key" {
   expect typed(each("gg", "ff", "s ", "fny")).is_empty()
 }
 
+test "a jump takes a second key, and a Space straight after it is for that cue or for none" {
+  expect typed("^^^jy ") == [:call(:jump("1")), :call(:go("1"))]
+  expect typed("^jy ") == [:call(:jump("3"))] and typed("^^^jn ") == [:call(:go("4"))]
+}
+
 test "an abort or a hold takes one key, even during a question" {
   expect typed("g!y") == [:call(:abort(none))] and typed("sh") == [:call(:hold)]
   expect typed(each("^^^a", "^^^fa")) == [:call(:abort("1"))]
 }
 
 test "a watcher can only take control" {
-  expect typed(" !hragyfysy", each(:nobody, :process(7))).is_empty()
+  expect typed(" !hragyfysyjy", each(:nobody, :process(7))).is_empty()
   expect typed("t", :nobody) == [:take_control(false)]
   expect typed("t", :process(7)).is_empty() and typed("ty", :process(7)) == [:take_control(true)]
 }
 
-test "with no daemon, she can only quit" { expect typed(" !hragyfysytq", none) == [:quit] }
+test "with no daemon, she can only quit" { expect typed(" !hragyfysyjytq", none) == [:quit] }

@@ -9,8 +9,8 @@ import ./protocol { Call }
 import ./samples { scenes }
 import ./timebase
 import ./theater {
-  hang_journal, reminder_names, call, commands_run, go, headline, notes, start_daemon, state_of,
-  with_weather,
+  hang_journal, open_console, press, screen_of, reminder_names, call, commands_run, go, headline,
+  notes, start_daemon, state_of, with_weather,
 }
 
 with scenarios
@@ -250,5 +250,42 @@ test "a jump that's waiting for the journal doesn't undo a later abort" {
     expect call(each("abort night", "abort night 5")) == "ok"
     set_disk_fault(:ok)
     expect command.wait_for_exit(1s) == exit_code and state_of("5") == "aborted before it fired"
+  })
+}
+
+const down_to_bell = "\u{1b}[B".repeat(5)
+
+test "the console that has control jumps by j and y, and nobody else can" {
+  with_weather(scenes, () => {
+    _ = start_daemon()
+    console = open_console("IN CONTROL")
+    watcher = open_console("has control")
+    expect screen_of(console).contains("j jump  s skip  a abort  f fire again")
+    press(console, "{down_to_bell}j", "Jump to 4 Bell?")
+    press(watcher, "{down_to_bell}jy", "only watching")
+    console.type_text("n")
+    wait(1s)
+    expect call("jump night 4").ends_with("has control") and headline() == "Standby 1 Fog"
+
+    press(console, "jy", "Standby 4 Bell")
+    press(console, " ", "Standby 5 Dawn")
+    expect commands_run() == "bell"
+    wait(1s)
+    press(console, " ", "fires in")
+  })
+}
+
+test "a Space that comes before a jump's answer doesn't fire the cue that she has left" {
+  with_weather(scenes, () => {
+    _ = start_daemon()
+    console = open_console("IN CONTROL")
+    hang_journal()
+    console.type_text("{down_to_bell}jy")
+    wait(each(0ms, 500ms))
+    console.type_text(" ")
+    wait(200ms)
+    set_disk_fault(:ok)
+    wait(5s)
+    expect commands_run() == "bell"
   })
 }

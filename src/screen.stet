@@ -59,7 +59,7 @@ pub fn draw(
   bar(
     edit frame,
     frame.rows - 1,
-    " Up/Down select a cue:  g go  s skip  a abort  f fire again",
+    " Up/Down select a cue:  g go  j jump  s skip  a abort  f fire again",
     Style { dim: true },
   )
   frame
