@@ -335,8 +335,16 @@ fn Daemon.stop(edit self, step: Step) -> Text? {
     @withhold(place, if step is :held { "held" } else { "aborted" })
   }
 
+  if step is :aborted(some(named)) { @retry_failed_cleanup(named, now) }
   if step is :aborted(_) { @deliver_aborts() }
   none
+}
+
+fn Daemon.retry_failed_cleanup(edit self, place: Size, now: Duration) {
+  step: Step = :cleanup_retried(place)
+  if @performance.show.refusal(step, now) is not none { return }
+  @remind(step, now)
+  @add(now, :step(step))
 }
 
 fn Daemon.remind(edit self, step: Step, now: Duration) {

@@ -53,7 +53,9 @@ pub fn Folder.socket(self) -> Path { "{@path}/standby.sock" }
 
 // The files of the keeper that a cue has now.
 pub fn Folder.files_of(self, slot: Slot) -> TakeFiles {
-  suffix = if slot.phase is :cleaning { "-cleanup" } else { "" }
+  // A retry has new ones, or the last try's ending could be taken for its own.
+  retry = if slot.retries > 0 { "-{slot.retries}" } else { "" }
+  suffix = if slot.phase is :cleaning { "-cleanup{retry}" } else { "" }
   TakeFiles { folder: @path, name: "{slot.cue.name}-{slot.takes}{suffix}" }
 }
 
@@ -75,7 +77,7 @@ pub fn Folder.holds_performance(self) -> Bool {
 pub fn Folder.takes_with_sockets(self) -> List<(Text, TakeFiles)> {
   @names_of_takes().filter_map(file => {
     name = try file.strip_suffix(".sock")
-    if name.ends_with("-cleanup") { return none }
+    if name.contains("-cleanup") { return none }
     (copy name.cut('-').0, TakeFiles { folder: @path, name })
   })
 }

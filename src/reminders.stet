@@ -10,7 +10,8 @@ import ./folder { Folder }
 import ./show { Step }
 import ./timebase
 
-pub type KeptStep = Step where it is :aborted(_) | :held | :skipped(_) | :jumped(_)
+pub type KeptStep = Step
+  where it is :aborted(_) | :cleanup_retried(_) | :held | :skipped(_) | :jumped(_)
 
 pub type Matter =
   | taken(KeptStep)
@@ -26,6 +27,7 @@ fn Reminder.name(self) -> Text {
     :taken(:aborted(none)) => "abort"
     :taken(:skipped(place)) => "skip{place}"
     :taken(:jumped(place)) => "jump{place}"
+    :taken(:cleanup_retried(place)) => "retry{place}"
     :taken(_) => "hold"
     :withheld(place, take_number, why) => "withheld{place}-{take_number}-{why}"
   }
@@ -40,6 +42,7 @@ fn parse(name: Str) -> Reminder? {
     ["abort"] => :taken(:aborted(none))
     [word] if word.starts_with("skip") => :taken(:skipped(try place_after("skip", word)))
     [word] if word.starts_with("jump") => :taken(:jumped(try place_after("jump", word)))
+    [word] if word.starts_with("retry") => :taken(:cleanup_retried(try place_after("retry", word)))
     [word] => :taken(:aborted(try place_after("abort", word)))
     [word, number, why] => :withheld(try place_after("withheld", word), try number.to_int(), why)
     else => return none
@@ -53,8 +56,9 @@ fn Matter.rank(self) -> Int {
   match self {
     :taken(:jumped(_)) => 0
     :taken(:skipped(_)) => 1
-    :taken(_) => 2
-    :withheld(_, _, _) => 3
+    :taken(:aborted(_) | :held) => 2
+    :taken(_) => 3
+    :withheld(_, _, _) => 4
   }
 }
 

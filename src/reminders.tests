@@ -17,6 +17,7 @@ test "reminders are found oldest first, by any name for their folder, until they
     Reminder { uptime: 1s, matter: :taken(:jumped(3)) },
     Reminder { uptime: 1s, matter: :taken(:skipped(7)) },
     Reminder { uptime: 1s, matter: :taken(:aborted(12)) },
+    Reminder { uptime: 1s, matter: :taken(:cleanup_retried(12)) },
     Reminder { uptime: 1s, matter: :withheld(12, 2, "the journal couldn't be written") },
     Reminder { uptime: 1h, matter: :taken(:aborted(none)) },
   ]

@@ -21,6 +21,9 @@ pub type Step =
   | skipped(Size)
   | jumped(Size)    // That cue is put on standby.
   | aborted(Size?)  // One cue and all that follows from it, or else everything.
+  // An abort has named a cue whose cleanup had failed. It's a step of its own, since older journals
+  // have such aborts, and they ran nothing.
+  | cleanup_retried(Size)
   | held
   | resumed
 
@@ -33,10 +36,10 @@ pub type Phase =
   | waiting(WaitReason)
   | skipped
   | passed_over  // A jump or `--from` has skipped it, and a jump back can undo that.
-  | canceled     // It was aborted or called off before it fired.
-  | running      // This includes a cue that's on.
-  | stopping     // It was aborted or stopped while it ran, and it or its cleanup is still running.
-  | cleaning     // It was uncertain or had failed, and only its cleanup is being run.
+  | canceled  // It was aborted or called off before it fired.
+  | running  // This includes a cue that's on.
+  | stopping  // It was aborted or stopped while it ran, and it or its cleanup is still running.
+  | cleaning  // It was uncertain, or it or its cleanup had failed. Only its cleanup is being run.
   | uncertain
   | over(Outcome)
 
@@ -51,20 +54,21 @@ fn Phase.is_idle(self) -> Bool { self is :ready | :skipped | :passed_over | :can
 // Whether the cue will stay as it is until the stage manager says what to do.
 pub fn Phase.needs_decision(self) -> Bool { self is :waiting(_) | :uncertain }
 
-pub table Refusal | message: Str {
-  no_such_cue     | "there's no such cue"
-  on_hold         | "the show is on hold"
-  not_on_hold     | "the show isn't on hold"
-  double_press    | "that came too soon after the last Go, so it was taken for a double press"
-  already_called  | "that cue is already counting down"
-  already_fired   | "that cue has already fired"
-  follow_on       | "that cue is a follow-on, so it can't be on standby"
-  not_fired       | "that cue hasn't fired yet"
-  still_running   | "that cue is still running"
-  wrong_take      | "that isn't the cue's latest take"
-  not_due         | "that cue isn't due"
-  not_running     | "that cue isn't running"
-  no_stop_owed    | "that cue has no stop to begin"
+pub table Refusal  | message: Str {
+  no_such_cue      | "there's no such cue"
+  on_hold          | "the show is on hold"
+  not_on_hold      | "the show isn't on hold"
+  double_press     | "that came too soon after the last Go, so it was taken for a double press"
+  already_called   | "that cue is already counting down"
+  already_fired    | "that cue has already fired"
+  follow_on        | "that cue is a follow-on, so it can't be on standby"
+  not_fired        | "that cue hasn't fired yet"
+  still_running    | "that cue is still running"
+  wrong_take       | "that isn't the cue's latest take"
+  not_due          | "that cue isn't due"
+  not_running      | "that cue isn't running"
+  nothing_to_retry | "that cue has no cleanup that has failed"
+  no_stop_owed     | "that cue has no stop to begin"
 }
 
 // One cue, and where it stands. A *take* is one firing of it.
@@ -74,6 +78,7 @@ pub type Slot {
   pub readonly takes: Int = 0,
   pub readonly fired_at: Duration = 0s,    // when its latest take began
   pub readonly has_come_on: Bool = false,  // whether that take has
+  pub readonly retries: Int = 0,           // how many times its failed cleanup has been run again
   pub readonly stopped_by: Size? = none,   // the cue whose stop put it in this phase
 }
   claim @takes >= 0
@@ -92,6 +97,10 @@ pub fn Slot.has_ended_well(self) -> Bool {
 pub fn Slot.is_cleaning_for_stop(self) -> Bool { @phase is :cleaning and @stopped_by is not none }
 
 fn Slot.has_failed(self) -> Bool { @phase is :over(:ran(exit)) and exit is not :code(0) }
+
+fn Slot.has_failed_cleanup(self) -> Bool {
+  @phase is :over(:stopped(_, some(exit))) and exit is not :code(0)
+}
 
 pub type Show {
   pub readonly slots: List<Slot>,
@@ -358,7 +367,7 @@ pub fn Show.too_late(self, now: Duration, is_gap_known: Bool) -> List<Size> {
 pub fn Step.place(self) -> Size? {
   match self {
     :called(place) | :fired(place, _) | :overdue(place) | :skipped(place) | :jumped(place) => place
-    :stop_began(place) | :came_on(place) | :ended(place, _, _) => place
+    :stop_began(place) | :came_on(place) | :ended(place, _, _) | :cleanup_retried(place) => place
     :aborted(target) => target
     :held | :resumed => none
   }
@@ -399,6 +408,7 @@ fn Slot.refusal(self, step: Step, show_time: Duration) -> Refusal? {
     :overdue(_) if @phase is not :counting(_) => :not_due
     :came_on(_) if @phase is not :running or not @cue.stays_on => :not_running
     :ended(_, _, _) if not @phase.is_live() => :not_running
+    :cleanup_retried(_) if not @has_failed_cleanup() => :nothing_to_retry
     :skipped(_) if @takes > 0 and @phase is not :uncertain => :already_fired
     else => none
   }
@@ -693,6 +703,7 @@ pub fn Show.apply(edit self, step: Step, now: Duration) fails Refusal {
     :skipped(place) => @slots[place].skip(is_by_hand: now > 0s)
     :jumped(place) => @jump(place)
     :aborted(target) => @abort(target)
+    :cleanup_retried(place) => @slots[place].retry_cleanup()
     :held => @held_since = now
     :resumed => (@time_held, @held_since, @last_resume) = (now - show_time, none, now)
   }
@@ -918,6 +929,12 @@ fn Slot.abort(edit self, is_named: Bool) {
   } else if @cue.cleanup is not none and (@phase is :uncertain or (is_named and @has_failed())) {
     @phase = :cleaning
   }
+}
+
+fn Slot.retry_cleanup(edit self) {
+  proved require @takes > 0
+
+  (@phase, @stopped_by, @retries) = (:cleaning, none, @retries + 1)
 }
 
 fn Slot.stop(edit self, by: Size) {
