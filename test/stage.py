@@ -41,17 +41,18 @@ def children_of(pid):
 class Stage:
     """A sheet in a folder of its own, where its effects also run."""
 
-    def __init__(self, name, sheet, has_faults, mode):
+    def __init__(self, name, sheet, has_faults, mode, options):
         self.home = pathlib.Path(name)
         self.home.mkdir()
         (self.home / "show.cues").write_text(sheet)
         self.folder = f"{name}/night"
         self.disk = Disk(self.folder) if has_faults else None
         self.mode = mode
+        self.options = options
         self.daemon = None
 
     def start(self, output=subprocess.DEVNULL, is_ready=None):
-        command = [PROGRAM, self.mode, self.folder, self.home / "show.cues"]
+        command = [PROGRAM, self.mode, self.folder, self.home / "show.cues", *self.options]
         with self.disk.attaching() if self.disk else contextlib.nullcontext() as attach:
             self.daemon = subprocess.Popen(command, stdout=output, preexec_fn=attach)
         until(is_ready or (lambda: self.run("status").returncode == 0))
@@ -95,8 +96,8 @@ class Stage:
 
 
 @contextlib.contextmanager
-def running(name, sheet, has_faults=False, mode="serve"):
-    stage = Stage(name, sheet, has_faults, mode)
+def running(name, sheet, has_faults=False, mode="serve", options=()):
+    stage = Stage(name, sheet, has_faults, mode, options)
     try:
         stage.start()
         yield stage
