@@ -75,6 +75,7 @@ pub fn serve(path: Path, mode: Mode, script: Script?) {
   // And so those on `handle`, `obey` and `follow_clock` cover every step that's asked for.
   claim never uses Daemon.take_step except [Daemon.obey, Daemon.follow_clock]
   claim never uses Daemon.stop except [Daemon.handle]
+  claim never uses Daemon.retry_failed_cleanup except [Daemon.stop]
 
   // And so a clock that's read after a `save` is read after the journal's write.
   claim never uses Journal.append except [Daemon.save]
@@ -162,6 +163,8 @@ fn Daemon.wait(edit self, limit: Duration) {
 }
 
 fn Daemon.hear_keepers(edit self) {
+  claim @has_kept(old @coming)
+
   while @effects.next_end() is some((place, ending)) {
     @note_end(place, ending)
 
@@ -179,6 +182,8 @@ fn Daemon.hear_keepers(edit self) {
 }
 
 fn Daemon.hear_consoles(edit self) {
+  claim @has_kept(old @coming)
+
   for (caller, request) in @consoles.take_requests() { @handle(caller, request) }
 }
 
@@ -301,6 +306,9 @@ fn Daemon.stop(edit self, step: Step) -> Text? {
   claim if step is :aborted(target) and (target else -1) < old @performance.show.slots.size {
     result is none and Daemon.deliver_aborts called
   }
+
+  // A failed cleanup is only tried again for an abort that names its cue.
+  claim before Daemon.retry_failed_cleanup(_, place, _) { step == :aborted(place) }
 
   // After a hold, the show is on hold.
   claim if step is :held { @performance.show.held_since is not none }
@@ -487,6 +495,15 @@ fn Daemon.take_step(edit self, step: Step, now: Duration, start_by: Duration) ->
     (after Daemon.save(_) returned _ { Performance.now called })
       and last Performance.now returned time
       and time <= start_by
+  }
+
+  // A jump is only accepted once it has a reminder, or the journal has it.
+  claim if step is :jumped(_) and result is none {
+    (Reminders.leave(_, Reminder {
+      uptime: (old @performance).timebase.origin + now,
+      matter: :taken(step),
+    }) returned _)
+      or (any Journal.append(_, written) returned _ { written.last()?.event == :step(step) })
   }
 
   if @performance.show.refusal(step, now) is some(refusal) { return refusal.message }

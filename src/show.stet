@@ -275,10 +275,54 @@ spec fn Show.phase_after_abort(self, target: Size?, place: Size) -> Phase? {
   match slot.phase {
     :counting(_) | :waiting(_) => :canceled
     :ready if target == place and slot.cue.trigger is not :go => :canceled
+    :passed_over if target == place and slot.cue.trigger is not :go => :skipped
     :running => :stopping
     :uncertain if has_cleanup => :cleaning
     :over(:ran(exit)) if has_cleanup and target == place and exit != :code(0) => :cleaning
     else => slot.phase
+  }
+}
+
+// Whether a cue hangs on an earlier Go than the target's, with nothing called or set off between.
+spec fn Show.is_left_behind(self, target: Size, place: Size) -> Bool {
+  decreases place
+
+  slot = @slots.get(place) else return false
+  leader = slot.cue.leader() else return place < target and slot.phase is :ready
+  slot.phase is :ready | :skipped | :passed_over | :canceled
+    and leader < place
+    and @is_left_behind(target, leader)
+}
+
+// Whether a cue hangs on the target's Go or a later one, and none that it follows is under way.
+spec fn Show.is_ahead(self, target: Size, place: Size) -> Bool {
+  decreases place
+
+  slot = @slots.get(place) else return false
+  leader = slot.cue.leader() else return place >= target
+  leader < place
+    and @slots[leader].phase is not :counting(_) | :running | :stopping | :cleaning
+    and @is_ahead(target, leader)
+}
+
+// Whether this is where a cue stands after a jump that moves the standby.
+spec fn Slot.is_after_jump(self, before: Show, target: Size, place: Size) -> Bool {
+  slot = before.slots.get(place) else return false
+  phase: Phase = match slot.phase {
+    _ if place == target => :ready
+    :ready if before.is_left_behind(target, place) => :passed_over
+    :passed_over if before.is_ahead(target, place) => :ready
+    else => slot.phase
+  }
+
+  @is_moved(slot, phase)
+}
+
+spec fn Show.is_on_standby(self, target: Size) -> Bool {
+  target < @slots.size and every place, slot in @slots {
+    if place <= target {
+      (place == target) == (slot.phase is :ready and slot.cue.trigger is :go)
+    }
   }
 }
 
@@ -472,7 +516,7 @@ pub fn Show.apply(edit self, step: Step, now: Duration) fails Refusal {
   claim if step.place() is some(place)
       and place < @slots.size
       and (step is :fired(_, :go) or (step is :called(_) and @slots[place].cue.trigger is :go))
-      and (old @slots)[place].phase is :ready | :waiting(_) | :skipped | :canceled {
+      and (old @slots)[place].phase is :ready | :waiting(_) | :skipped | :passed_over | :canceled {
     succeeds
       or old @held_since is not none
       or (old @last_press is some(last) and now - last < @guard)
@@ -511,17 +555,17 @@ pub fn Show.apply(edit self, step: Step, now: Duration) fails Refusal {
     succeeds
   }
 
-  // A step leaves alone every cue but its own and that one's follow-ons, unless it's an abort or a
-  // stop. Only a firing or an end affects the follow-ons, and only those that have never fired or
-  // been skipped.
+  // A step leaves alone every cue but its own and that one's follow-ons, unless it's an abort, a
+  // stop or a jump. Only a firing or an end affects the follow-ons, and only those that have never
+  // fired or been skipped.
   claim every place, slot in old @slots {
-    if step is not :aborted(_) | :stop_began(_)
+    if step is not :aborted(_) | :stop_began(_) | :jumped(_)
         and step.place() != place
         and @slots[place] != slot {
       step is :fired(leader, _) | :ended(leader, _, _)
         and slot.cue.leader() == leader
         and slot.takes == 0
-        and slot.phase is not :skipped
+        and slot.phase is not :skipped | :passed_over
     }
   }
 
@@ -536,8 +580,66 @@ pub fn Show.apply(edit self, step: Step, now: Duration) fails Refusal {
         or @slots[place].phase
           == if (old self).is_cleanup_owed(place, outcome) { :cleaning } else { :over(outcome) }
       :skipped(_) => @slots[place].phase
-        == if (old @slots)[place].phase is :uncertain { :over(:lost) } else { :skipped }
+        == if (old @slots)[place].phase is :uncertain {
+          :over(:lost)
+        } else if now == 0s and (old @slots)[place].phase is :ready {
+          :passed_over
+        } else {
+          :skipped
+        }
+      :cleanup_retried(_) => @slots[place].phase is :cleaning and @slots[place].stopped_by is none
       else => true
+    }
+  }
+
+  // A jump is accepted for any cue that takes a Go, and hasn't fired and isn't counting down. Then
+  // that cue is on standby.
+  claim if step is :jumped(target) {
+    succeeds
+      == ((old @slots).get(target) is some(slot)
+        and slot.cue.trigger is :go
+        and slot.takes == 0
+        and slot.phase is not :counting(_))
+  }
+
+  claim if succeeds and step is :jumped(target) { @is_on_standby(target) }
+
+  // It passes over the cues that it leaves behind and brings back those ahead, or does nothing if
+  // that cue was on standby already.
+  claim if succeeds and step is :jumped(target) {
+    if (old self).is_on_standby(target) {
+      @slots == old @slots
+    } else {
+      every place, slot in @slots { slot.is_after_jump(old self, target, place) }
+    }
+  }
+
+  // It starts and stops nothing: it changes no cue that has fired or is counting down, and no
+  // follow-on of one that's live or counting down.
+  claim if step is :jumped(_) {
+    every place, slot in old @slots {
+      if @slots[place] != slot {
+        @slots[place].phase is :ready | :passed_over
+          and slot.takes == 0
+          and slot.phase is not :counting(_)
+          and if slot.cue.leader() is some(leader) {
+            (old @slots)[leader].phase is not :counting(_) | :running | :stopping | :cleaning
+          }
+      }
+    }
+  }
+
+  // A cleanup can be retried if and only if it has ended in any way but success. Nothing else but a
+  // repeat moves on a cue that has been cleaned up, whether or not that worked.
+  claim if step is :cleanup_retried(place) {
+    succeeds
+      == ((old @slots).get(place)?.phase is some(:over(:stopped(_, some(exit))))
+        and exit != :code(0))
+  }
+
+  claim every place, slot in old @slots {
+    if slot.phase is :over(:stopped(_, _)) and @slots[place].phase != slot.phase {
+      step is :cleanup_retried(_) | :fired(_, :again(_)) and step.place() == place
     }
   }
 
@@ -667,14 +769,22 @@ pub fn Show.apply(edit self, step: Step, now: Duration) fails Refusal {
     }
   }
 
-  // A cue that's called off stays off, until she calls it or repeats its leader.
+  // A cue that's called off stays off, until she calls it, jumps to it or repeats its leader.
   claim every place, slot in old @slots {
     if slot.phase is :canceled | :skipped and @slots[place].phase is not :canceled | :skipped {
       match step {
         :called(called) | :fired(called, :go) => called == place
         :fired(leader, :again(_)) => slot.cue.leader() == leader
+        :jumped(target) => target == place
         else => false
       }
+    }
+  }
+
+  // One that's passed over stays off, until she calls it or jumps.
+  claim every place, slot in old @slots {
+    if slot.phase is :passed_over and @slots[place].phase is not :passed_over | :skipped {
+      step is :jumped(_) or (step is :called(_) | :fired(_, :go) and step.place() == place)
     }
   }
 
@@ -700,7 +810,7 @@ pub fn Show.apply(edit self, step: Step, now: Duration) fails Refusal {
     :came_on(place) => @slots[place].has_come_on = true
     :ended(place, outcome, at) => @end(place, outcome, @show_time(max(at, @last_resume else at)))
     // The journal has `--from` as skips at the very opening, before she could make any by hand.
-    :skipped(place) => @slots[place].skip(is_by_hand: now > 0s)
+    :skipped(place) => @slots[place].skip(is_at_opening: now == 0s)
     :jumped(place) => @jump(place)
     :aborted(target) => @abort(target)
     :cleanup_retried(place) => @slots[place].retry_cleanup()
@@ -893,13 +1003,35 @@ spec fn Slot.is_after_abort(self, before: Show, target: Size?, place: Size) -> B
 }
 
 fn Show.jump(edit self, target: Size) {
-  proved require target < @slots.size and @slots[target].takes == 0
+  proved require target < @slots.size
+    and @slots[target].takes == 0
+    and @slots[target].cue.trigger is :go
+  claim @has_only_new_slots(old self) and @owes_stop == old @owes_stop
+  claim if (old self).is_on_standby(target) {
+    @slots == old @slots
+  } else {
+    every place, slot in @slots { slot.is_after_jump(old self, target, place) }
+  }
 
   if @standby() == target { return }
 
   // As in an abort, one pass finds each whole chain.
   var left_behind = Set<Size>(), ahead = Set<Size>()
+  spec before = self
   for place, edit slot in @slots {
+    invariant every other: Size {
+      left_behind.has(other) == (other < place and before.is_left_behind(target, other))
+    }
+
+    invariant every other: Size {
+      ahead.has(other)
+        == (other < place
+          and before.is_ahead(target, other)
+          and not before.slots[other].phase.is_under_way())
+    }
+
+    invariant every other in 0..place { @slots[other].is_after_jump(before, target, other) }
+
     (is_left_behind, is_ahead) = if slot.cue.leader() is some(leader) {
       (left_behind.has(leader) and slot.phase.is_idle(), ahead.has(leader))
     } else {
@@ -985,7 +1117,8 @@ fn Slot.doubt_leader(edit self) {
   if @phase is :ready | :counting(_) { @phase = :waiting(:leader_in_doubt) }
 }
 
-fn Slot.skip(edit self, is_by_hand: Bool) {
+fn Slot.skip(edit self, is_at_opening: Bool) {
   @stopped_by = none
-  @phase = if @takes > 0 { :over(:lost) } else if is_by_hand { :skipped } else { :passed_over }
+  is_passed_over = is_at_opening and @phase is :ready
+  @phase = if @takes > 0 { :over(:lost) } else if is_passed_over { :passed_over } else { :skipped }
 }
