@@ -106,6 +106,10 @@
   else happened during that jump's write, it stands, and its answer says that a crash would undo it.
 - A skip or a jump counts once its own write begins, even if the daemon dies before it answers. One
   that's still waiting behind another write is lost with the daemon, and its command fails.
+- If a Go was refused because its sync failed, and the disk wouldn't let its line be taken out, a crash
+  leaves that cue uncertain. Rule 4 then outranks a jump that I've made to it since.
+- If a bad disk kept no record that a cleanup failed, the next daemon doesn't know of its retry either.
+  The cue shows as uncertain or as that failure, and I can abort it again.
 - A resume that couldn't be journaled is taken anyway, but is forgotten if the daemon dies before the
   disk recovers. The consoles show a warning for as long as that's so.
 - With no daemon, `abort --take-over` also counts as an abort of everything for the next daemon, which

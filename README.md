@@ -24,13 +24,14 @@ killing it mid-scene, and start it again with the same command. The console reco
 | `h`, `r` | Hold, which freezes the countdowns and lets nothing fire, and resume |
 | Up, Down, Esc | Select a cue, or go back to the one on standby |
 | `a` | Abort the selected cue and its follow-ons, even if it's still waiting for its leader |
-| `g`, `s`, `f`, and then `y` | Go on the selected cue, skip it, or fire it again |
+| `g`, `j`, `s`, `f`, and then `y` | Go on the selected cue, jump to it, skip it, or fire it again |
 | `t`, `q` | Take control, and quit |
 
 The first console has control, and the others watch, as does one that's opened with `--watch`. While
 no console has control, single commands work too:
 
     ./standby go /tmp/opening-night 1
+    ./standby jump /tmp/opening-night 4               # put cue 4 on standby
     ./standby status /tmp/opening-night
     ./standby abort /tmp/opening-night --take-over    # even if a console has control, or no daemon runs
     ./standby report /tmp/opening-night               # the nightly report, which needs no daemon
@@ -84,6 +85,16 @@ for that. For 500 of them it has taken 0.55 s.
 A line that begins with `#` is a comment. Commands are run by /bin/sh in the sheet's folder, with
 `STANDBY_CUE` and `STANDBY_TAKE` set. A *take* is one firing of a cue.
 
+## Moving the standby
+
+A jump puts a cue on standby, even during a hold. It's refused if the cue is a follow-on, has fired or
+is counting down. The report has one note of it, unless that cue was on standby already.
+
+- **Forward,** it passes over each earlier cue that's still waiting for its Go, with its follow-ons.
+  They show "skipped", and stop nothing. What's under way carries on.
+- **Back,** it makes ready again what a jump or `--from` passed over, from that cue on. Cues that have
+  fired stay as they are, and so do any others that she has skipped or aborted by name.
+
 ## Taking an effect out
 
     cue 2 Fog
@@ -109,6 +120,9 @@ Once a stop has begun, a hold lets it finish, and aborting the cue that's being 
 abort. If the daemon dies once the firing is in the journal, the next one finishes the stop. The report
 says which cue stopped each take, and only has a note of a stop that went wrong.
 
+If a cleanup has ended in any way but success, aborting that cue by name runs it once more. A stop or an
+abort of everything doesn't.
+
 The headline ends with the cues that are running, on, or being stopped or cleaned up, as in
 `Live: 1, 2`. A console that can't fit them all says how many more there are.
 
@@ -132,9 +146,9 @@ answered within 1 s, and written once the disk is back. Consoles and `status` go
 once a write has failed or has been stuck for 1 s. If she stops a cue whose firing is being written, it
 shows "didn't start", and can be fired again.
 
-Until the journal has an abort, a hold or a skip, there's a reminder of it in /dev/shm, so the next daemon
-brings the show back as she left it. **That only lasts while the machine stays up.** If it goes down
-too, nothing can know of that call, and a countdown may fire within its allowance. The same
+Until the journal has an abort, a hold, a skip or a jump, there's a reminder of it in /dev/shm, so the
+next daemon brings the show back as she left it. **That only lasts while the machine stays up.** If it
+goes down too, nothing can know of that call, and a countdown may fire within its allowance. The same
 goes if /dev/shm is emptied, as systemd's RemoveIPC does when a user's last session ends.
 
 With no daemon running, `standby abort FOLDER --take-over` tells each running effect to stop and clean
@@ -231,6 +245,25 @@ tested, and so is the fact that the daemon gets around to each thing promptly.
   out of those that are live.
 - Only tested: that the keeper says when it's on, that the daemon passes on the ending that it was
   given, the cleanup of a cue that was on and is now uncertain, and the words that are shown.
+
+**A jump never starts or stops an effect.**
+- Proved: A jump changes no cue that has fired or is counting down, and no follow-on of one that's live
+  or counting down. It passes over and brings back just the cues that NOTES.md says. One that's passed
+  over stays off until she calls it or jumps, and a jump to another cue never brings back one that she
+  skipped or aborted. The daemon starts no cue's command for a jump.
+- Only tested: that with no further Go, the same cues fire at the same times as without the jump.
+
+**Once a jump is accepted, that cue is on standby.**
+- Proved: The rules accept a jump to any cue that takes a Go, hasn't fired and isn't counting down, and
+  to no other. It's then the first cue that's waiting for Go. The daemon only says that it's accepted
+  once it has left a reminder of it, or the journal has it.
+- Only tested: that the next daemon takes it once and in order, and the console's keys.
+
+**A failed cleanup is run again only when she names its cue.**
+- Proved: The rules allow a retry just when a cue's cleanup has ended in any way but success. No stop
+  or abort of everything changes a cue whose cleanup has ended.
+- Only tested: that the daemon starts the retry, that only an abort by name leads to one, and finding it
+  after a crash.
 
 **One console has control.**
 - Proved: While a console has control, no other caller's call is obeyed. Another's request only takes
