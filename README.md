@@ -261,7 +261,7 @@ tested, and so is the fact that the daemon gets around to each thing promptly.
 
 **A failed cleanup is run again only when she names its cue.**
 - Proved: The rules allow a retry just when a cue's cleanup has ended in any way but success. No stop
-  or abort of everything changes a cue whose cleanup has ended.
+  or abort of everything changes a cue that shows how its cleanup ended.
 - Only tested: that the daemon starts the retry, that only an abort by name leads to one, and finding it
   after a crash.
 
