@@ -93,7 +93,8 @@ is counting down. The report has one note of it, unless that cue was on standby 
 - **Forward,** it passes over each earlier cue that's still waiting for its Go, with its follow-ons.
   They show "skipped", and stop nothing. What's under way carries on.
 - **Back,** it makes ready again what a jump or `--from` passed over, from that cue on. Cues that have
-  fired stay as they are, and so do any others that she has skipped or aborted by name.
+  fired stay as they are, and so do any others that she has skipped by hand or that an abort called off.
+  An abort doesn't call off a cue that still needs its Go.
 
 ## Taking an effect out
 
@@ -165,22 +166,29 @@ There are two limits:
 
 ## What's proved, and what's tested
 
-Each rule in NOTES.md is proved in part, for every sheet and every order of events. The proofs are
-about what the program decides and which calls it makes. What the kernel and the disk then do is only
-tested, and so is the fact that the daemon gets around to each thing promptly.
+Each of the twelve numbered rules in NOTES.md is proved in part, for every sheet and every order of
+events. The proofs are about what the program decides, and what it asks the system to do. Below, "the
+rules" are the part of the program that accepts or refuses each step, and says where each cue stands.
+
+For all twelve, these are only tested:
+- what the kernel and the disk then do
+- that the daemon carries out each Go, skip, jump and resume that the rules accept, and is prompt
+- that a restarted daemon rebuilds the same show from the journal and the reminders.
+
+REVIEWS.md has the cases in which the unproved parts are known to go wrong.
 
 **Nothing fires twice.**
 - Proved: A performance's record never has a cue firing twice, except by a repeat that names its
-  latest take. The daemon takes the step that a call asks for, on the cue that it names, and by itself
-  fires only cues whose countdowns have ended. A Go within the guard time of the last one is refused,
-  whichever cue it's for, and so is a Go or a repeat that's stamped over 2 s ago. One that's become
-  that old while it was journaled starts no keeper, though a delay's countdown still runs. The console
-  sends nothing for a Space within the guard time of another. Each firing starts at most one keeper,
-  which starts the cue's command at most once. The show's rules accept a Go for any cue that hasn't
-  fired and isn't counting down, unless there's a hold or it's a double press.
-- Only tested: that a restarted daemon reads the same record back, or notices that a firing is missing,
-  that a key or a command is timed from when she gave it, and that a call which waits for the journal
-  comes out of the queue as it went in.
+  latest take. The daemon fires only a cue that a call names, or one whose countdown has ended. Each
+  firing starts at most one keeper, which starts the cue's command at most once.
+- Proved of a double press: The console sends nothing for a Space within the guard time of another.
+  The rules refuse a Go within the guard time of the last one, whichever cue it's for. That's timed from
+  when the daemon gets to each Go, not from when she gave it, so a slow disk can let both through.
+- Proved of any other Go: The rules accept it if there's no hold, and its cue hasn't fired and isn't
+  counting down. The daemon refuses a Go or a repeat that's over 2 s old. One that gets that old while
+  it's being journaled starts no keeper, though a delay's countdown still runs.
+- Only tested: that a restarted daemon notices that a firing is missing, that a call's age is counted
+  from when she gave it, and that a call isn't changed while it waits its turn for the journal.
 
 **Nothing fires until it's in the journal.**
 - Proved: A keeper is only started for an effect after a write that ends with its firing has been
@@ -194,8 +202,8 @@ tested, and so is the fact that the daemon gets around to each thing promptly.
   at its cue's trigger, or at the last resume if that came later, and at no other time. It's for the
   whole delay, and doesn't fire before it ends. After a restart, no countdown is left that's past its
   allowance, or none at all if the downtime isn't known, unless there's a hold. While the daemon runs,
-  no keeper is started for one that's later than both its allowance and 1 s, by a clock that's read
-  after the journal's write.
+  no keeper is started for one that's later than both its allowance and 1 s. That's checked just after
+  the journal's write, as a Go's age is. If the file system hangs after that, the cue starts late.
 - Only tested: reading the clock, carrying it across a reboot, the time at which a keeper says that its
   effect ended, and that a cue that's on time does start. A countdown for `with` runs from just before
   its leader is journaled, so the gap on stage is shorter by however much longer that write took than
@@ -224,10 +232,11 @@ tested, and so is the fact that the daemon gets around to each thing promptly.
 **Nothing that she has aborted, held or skipped fires until she asks.**
 - Proved: After a firing's write, its keeper is only started if the show isn't on hold and the cue is
   still marked as running. An abort or a hold is only taken once a reminder of that step and time has
-  been left, or the daemon has noted that one is missing. Reminders are only removed just after a
-  write has succeeded.
-- Only tested: a skip's reminder, that the next daemon finds each reminder and takes it once, the
-  warning that one is missing, and refusing the earlier calls that would undo an abort or a hold.
+  been left, or the daemon has noted that one is missing. A write that fails doesn't clear the reminders.
+- Only tested: a skip's reminder, that each reminder is kept until the journal has its step, that the
+  next daemon takes it once, the warning that one is missing, and refusing the earlier calls that would
+  undo an abort or a hold.
+- Not proved: which cue a Space asks for. Until the console has heard of a skip, it's the skipped cue.
 
 **A stop ends only the takes that were running when its cue fired.**
 - Proved: The rules let a stop begin at most once for each firing, and only if no other cue has fired
@@ -248,9 +257,10 @@ tested, and so is the fact that the daemon gets around to each thing promptly.
 
 **A jump never starts or stops an effect.**
 - Proved: A jump changes no cue that has fired or is counting down, and no follow-on of one that's live
-  or counting down. It passes over and brings back just the cues that NOTES.md says. One that's passed
-  over stays off until she calls it or jumps, and a jump to another cue never brings back one that she
-  skipped or aborted. The daemon starts no cue's command for a jump.
+  or counting down. It passes over and brings back just the cues that "Moving the standby" and NOTES.md
+  say. One that's passed over stays off until she calls it or jumps. A jump to another cue never brings
+  back one that she skipped by hand, or that an abort called off. The daemon starts no cue's command for
+  a jump.
 - Only tested: that with no further Go, the same cues fire at the same times as without the jump.
 
 **Once a jump is accepted, that cue is on standby.**
