@@ -1,7 +1,7 @@
 // Beginning a new performance at the path of one whose effects are still running.
 import exec { Script }
 import io
-import server/scenarios { main_host, wait, write_file }
+import server/scenarios { main_host, run_command, wait, write_file }
 import ./theater { call, commands_run, start_daemon, state_of, with_theater }
 
 with scenarios
@@ -36,10 +36,7 @@ fn abandon(riddance: Riddance, verb: Str = "serve") {
   daemon.signal(:kill)
   main_host().run_function(() => match riddance {
     :removed => io.remove_tree("night")
-    :moved => {
-      io.remove_tree("aside")
-      io.rename("night", "aside")
-    }
+    :moved => io.rename("night", "aside")
   })
 }
 
@@ -66,5 +63,64 @@ test "after she starts over, the last performance's ending isn't taken for a los
     daemon.signal(:kill)
     _ = start_daemon()
     expect state_of("1") == "STANDBY"
+  })
+}
+
+type Seconds = Int where 0 <= it <= 7
+type Turn = go | abort | pause(Seconds) | crash(downtime: Seconds) | abort_with_no_daemon
+type Night = List<Turn> where it.size <= 6
+
+// Plays a new performance, and returns all that she's told.
+fn play(night: [Turn], verb: Str) -> List<Text> {
+  var daemon = start_daemon("{verb} night storm.cues"), told = List<Text>()
+  for turn in night {
+    match turn {
+      :go => told.push(call("go night 1"))
+      :abort => told.push(call("abort night"))
+      :pause(seconds) => wait(1s * seconds)
+      :crash(downtime) => {
+        daemon.signal(:kill)
+        wait(1s * downtime)
+        daemon = start_daemon("{verb} night")
+      }
+      :abort_with_no_daemon => {
+        daemon.signal(:kill)
+        told.push(run_command("abort night --take-over").stdout)
+        daemon = start_daemon("{verb} night")
+      }
+    }
+
+    wait(100ms)
+    told.extend([state_of("1"), state_of("1.1")])
+  }
+
+  daemon.signal(:kill)
+  told
+}
+
+test "a night goes just the same, whatever an earlier one at that path has left running" (
+  night: Night,
+  lead: Seconds,
+  riddance: Riddance,
+  are_rehearsals: [Bool; 2],
+  stays_on: Bool,
+) {
+  set_time_limit(120s)
+  verbs = are_rehearsals.map(is_rehearsal => if is_rehearsal { "rehearse" } else { "serve" })
+  turns = night + [:crash(3), :crash(3)]
+  source = if stays_on {
+    lift.replace("run lift", "run lift\nstay on\nlimit 7s")
+  } else {
+    copy lift
+  }
+
+  with_lift(source, () => {
+    undisturbed = play(turns, verbs[0])
+    wait(1m)
+    main_host().run_function(() => io.remove_tree("night"))
+
+    abandon(riddance, verbs[1])
+    wait(1s * lead)
+    expect play(turns, verbs[0]) == undisturbed
   })
 }
