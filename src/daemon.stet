@@ -10,7 +10,7 @@ import ./consoles { Consoles }
 import ./control { Caller }
 import ./effects { Effects }
 import ./failure { Failure }
-import ./folder { Folder }
+import ./folder { Folder, Takes }
 import ./journal { Journal, Shelf }
 import ./keeper { Ending, Order }
 import ./opening { Script }
@@ -51,7 +51,7 @@ const unwritable = "the journal couldn't be written"
 type Queued { caller: Caller, call: Call, sent_at: Duration }
 
 type Daemon {
-  folder: Folder,
+  takes: Takes,
   performance: Performance,
   saved: Size,  // how many of the performance's entries are in the journal
   journal_trouble: Text? = none,
@@ -107,9 +107,11 @@ pub fn serve(path: Path, mode: Mode, script: Script?) {
     opening.take_up(entries, mode, script)
   }
 
-  recovery.check_nothing_is_forgotten(performance, folder)
+  var takes = folder.takes()
+  recovery.check_nothing_is_forgotten(performance, takes)
+  if entries.is_empty() { takes.give_id() }
   var daemon = Daemon {
-    folder,
+    takes,
     performance,
     saved: entries.size,
     reminders: Reminders.open(folder),
@@ -123,8 +125,8 @@ pub fn serve(path: Path, mode: Mode, script: Script?) {
     } else {
       // This goes ahead even if the journal can't be written, so that she can still abort.
       restart = recovery.restart_of(daemon.performance)
-      recovery.recall_all(edit daemon.performance, daemon.reminders.left, restart.timebase, folder)
-      recovery.catch_up(edit daemon.performance, restart, folder, edit daemon.effects)
+      recovery.recall_all(edit daemon.performance, daemon.reminders.left, restart.timebase, takes)
+      recovery.catch_up(edit daemon.performance, restart, takes, edit daemon.effects)
       daemon.deliver_aborts()
       announce(daemon.save() else "Picking up where the show stands.")
     }
@@ -668,7 +670,7 @@ fn Daemon.see_to_cleanup(edit self, place: Size) {
 
   slot = @performance.show.slots[place]
   if not slot.is_cleaning_for_stop() { return @clean_up(place) }
-  files = @folder.files_of(slot)
+  files = @takes.files_of(slot)
   may_have_started = files.may_have_started() catch _ { true }
   if not may_have_started { return @clean_up(place) }
   is_running = @effects.reconnect(place, files) catch _ { false }
@@ -755,7 +757,7 @@ fn Daemon.launch(edit self, place: Size, command: Text?) {
     timebase: @performance.timebase,
   }
 
-  @effects.launch(place, @folder.files_of(slot), order)
+  @effects.launch(place, @takes.files_of(slot), order)
 }
 
 fn Daemon.note_end_now(edit self, place: Size, outcome: Outcome) {

@@ -54,7 +54,12 @@ pub fn Effects.launch(edit self, place: Size, files: TakeFiles, order: Order)
     argv0: "standby",
   }
 
-  operands: List<Text> = [exec.path_argument(files.folder), files.name, json.encode(order)]
+  var operands: List<Text> = [
+    exec.path_argument(files.takes.folder),
+    files.name,
+    json.encode(order),
+  ]
+  if files.takes.id is some(id) { operands.push(id) }
   command: Command = "/proc/self/exe keep -- {exec.any_argument(operands)}"
   match exec.start_detached(command, options) {
     :started(child) => @children.push(child)

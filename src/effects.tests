@@ -2,6 +2,7 @@
 import exec { Script }
 import tasks
 import server/scenarios { main_host, read_file }
+import ./folder { Takes }
 import ./main
 import ./outcome { Outcome }
 import ./timebase { Timebase }
@@ -24,9 +25,10 @@ fn order(command: Text?, cleanup: Text? = none, limit: Duration? = none) -> Orde
 // Runs one keeper to its end, and aborts it every 10 s until then.
 fn outcome_of(given: Order) -> Outcome? {
   main_host().run_function(() => {
-    io.make_folders("night/takes") catch _ { return none }
+    var takes = Takes { folder: "night", id: none }
+    takes.give_id() catch _ { return none }
     var effects = Effects.new()
-    effects.launch(0, TakeFiles { folder: "night", name: "1-1" }, given) catch _ { return none }
+    effects.launch(0, TakeFiles { takes, name: "1-1" }, given) catch _ { return none }
     loop {
       tasks.limit_waits(10s, () => effects.wait())
       if effects.next_end() is some((_, ending)) { return copy ending?.outcome }

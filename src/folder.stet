@@ -1,4 +1,5 @@
 // The files of one performance.
+import clock
 import file_details
 import io
 import system
@@ -8,6 +9,8 @@ import ./show { Slot }
 
 // A socket's relative path can have 103 bytes, and the rest are for the names in the folder.
 const max_relative_bytes = 56
+
+const id_digits = 6
 
 pub type Folder { pub readonly path: Path }
 
@@ -51,20 +54,10 @@ pub fn journal_in(path: Path) -> Path { "{path}/standby.journal" }
 pub fn Folder.journal(self) -> Path { journal_in(@path) }
 pub fn Folder.socket(self) -> Path { "{@path}/standby.sock" }
 
-// The files of the keeper that a cue has now.
-pub fn Folder.files_of(self, slot: Slot) -> TakeFiles {
-  // A retry has new ones, or the last try's ending could be taken for its own.
-  retry = if slot.retries > 0 { "-{slot.retries}" } else { "" }
-  suffix = if slot.phase is :cleaning { "-cleanup{retry}" } else { "" }
-  TakeFiles { folder: @path, name: "{slot.cue.name}-{slot.takes}{suffix}" }
-}
+fn Folder.names_of_takes(self) -> List<Text> { names_in("{@path}/takes") }
 
-pub fn Folder.files_of_next_take(self, slot: Slot) -> TakeFiles {
-  TakeFiles { folder: @path, name: "{slot.cue.name}-{slot.takes + 1}" }
-}
-
-fn Folder.names_of_takes(self) -> List<Text> {
-  io.list_names("{@path}/takes") catch io.Error { reason: :missing, .. } { List<Text>() }
+fn names_in(path: Path) -> List<Text> {
+  io.list_names(path) catch io.Error { reason: :missing, .. } { List<Text>() }
 }
 
 // One whose journal has been lost still does.
@@ -72,22 +65,82 @@ pub fn Folder.holds_performance(self) -> Bool {
   not @names_of_takes().is_empty() or (io.stat(@journal())?.size else 0) > 0
 }
 
+// Where a performance's keepers have their files. A keeper may outlive its folder, and another
+// performance may then have that path. So it only reaches its files by way of takes/ID, which has a
+// random name. That isn't kept in the journal, since an abort with no daemon has to find it too.
+pub data Takes {
+  folder: Path,
+  id: Text?,  // none if the performance was begun by a version that had no IDs
+}
+
+// A new performance has no ID until `Takes.give_id`.
+pub fn Folder.takes(self) -> Takes {
+  for name in @names_of_takes() {
+    if name.size == id_digits
+        and name.parse_digits(36) is not none
+        and io.stat("{@path}/takes/{name}")?.kind == :folder {
+      return Takes { folder: @path, id: name }
+    }
+  }
+
+  Takes { folder: @path, id: none }
+}
+
+pub fn Takes.give_id(edit self) {
+  if @id is none {
+    @id = clock.random_id(36.pow(id_digits)).to_radix(36, id_digits)
+  }
+
+  io.make_private_folders(@home())
+}
+
+fn Takes.home(self) -> Path {
+  if @id is some(id) { "{@folder}/takes/{id}" } else { "{@folder}/takes" }
+}
+
+// The files of the keeper that a cue has now.
+pub fn Takes.files_of(self, slot: Slot) -> TakeFiles {
+  // A retry has new ones, or the last try's ending could be taken for its own.
+  retry = if slot.retries > 0 { "-{slot.retries}" } else { "" }
+  suffix = if slot.phase is :cleaning { "-cleanup{retry}" } else { "" }
+  TakeFiles { takes: self, name: "{slot.cue.name}-{slot.takes}{suffix}" }
+}
+
+pub fn Takes.files_of_next(self, slot: Slot) -> TakeFiles {
+  TakeFiles { takes: self, name: "{slot.cue.name}-{slot.takes + 1}" }
+}
+
 // Each take whose effect may be running, after the name of its cue. That's none of the keepers that
 // only run a cleanup.
-pub fn Folder.takes_with_sockets(self) -> List<(Text, TakeFiles)> {
-  @names_of_takes().filter_map(file => {
+pub fn Takes.with_sockets(self) -> List<(Text, TakeFiles)> {
+  names_in(@home()).filter_map(file => {
     name = try file.strip_suffix(".sock")
-    if name.contains("-cleanup") { return none }
-    (copy name.cut('-').0, TakeFiles { folder: @path, name })
+    (cue, take_number) = name.cut('-')
+    if take_number?.to_int() is none { return none }
+    (copy cue, TakeFiles { takes: self, name })
   })
 }
 
-// The files of one keeper. `folder` is the performance's.
-pub data TakeFiles { folder: Path, name: Text }
+// The files of one keeper.
+pub data TakeFiles { takes: Takes, name: Text }
 
-pub fn TakeFiles.socket(self) -> Path { "{@folder}/takes/{@name}.sock" }
-pub fn TakeFiles.log(self) -> Path { "{@folder}/takes/{@name}.log" }
-pub fn TakeFiles.ending(self) -> Path { "{@folder}/takes/{@name}.end" }
+pub fn TakeFiles.socket(self) -> Path {
+  // This leaves the ID its room in the path.
+  name = if @takes.id is none { @name } else { @name.replace("-cleanup", "c") }
+  "{@takes.home()}/{name}.sock"
+}
+
+// She reads the logs, so they're in takes/ itself.
+fn TakeFiles.log(self) -> Path { "{@takes.folder}/takes/{@name}.log" }
+
+// This fails if another performance has the path by now.
+pub fn TakeFiles.open_log(self) -> io.File {
+  logs = io.Folder.open_to_edit("{@takes.folder}/takes")
+  if @takes.id is some(id) and not logs.exists(id) { fail logs.error(id, :missing) }
+  logs.open_to_write("{@name}.log", durable: false)
+}
+
+pub fn TakeFiles.ending(self) -> Path { "{@takes.home()}/{@name}.end" }
 
 // The socket is made before the keeper, and only removed once the ending is there.
 pub fn TakeFiles.may_have_started(self) -> Bool {

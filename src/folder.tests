@@ -31,3 +31,16 @@ test "nobody else can reach the keepers' sockets" {
   _ = Folder.create("night")
   expect file_details.metadata("night/takes", true).map(details => details.mode & 0o777) == 0o700
 }
+
+test "a keeper that's slow to start leaves no log in the next performance's folder" {
+  var earlier = Folder.create("night").takes()
+  earlier.give_id()
+  files = TakeFiles { takes: earlier, name: "1-1" }
+  expect files.open_log() succeeds
+  io.rename("night", "aside")
+
+  var later = Folder.create("night").takes()
+  later.give_id()
+  expect files.open_log() fails io.Error { reason: :missing, .. }
+  expect not io.exists(files.log()) and Folder.open("night").takes().id == later.id
+}

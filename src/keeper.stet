@@ -110,7 +110,7 @@ pub fn run(files: TakeFiles, order: Order) {
   // An effect's processes come to the keeper if the one that tracks them is killed. Without this,
   // the effect still runs, and only that case isn't covered.
   _ = Exec.adopt_orphans()
-  var line = Line { listener }, log = OutputLog.new(files.log())
+  var line = Line { listener }, log = OutputLog.new(files)
   sockets.receive_signals([:term, :int, :hup], signals => {
     outcome = carry_out(order, edit log, edit line, signals)
     ending = json.encode(Ending { outcome, at: order.timebase.now() })

@@ -41,7 +41,8 @@ type Command =
   | hold(folder: cli.File, Urgent)  // freeze the countdowns, and fire nothing
   | resume(folder: cli.File)  // end a hold
   | report(folder: cli.File)  // print the nightly report
-  | keep(folder: cli.File, name: Text, order: Text)  // (the daemon runs this for each effect)
+  // (the daemon runs this for each effect)
+  | keep(folder: cli.File, name: Text, order: Text, id: Text?)
 
 data Start {
   from: Text?,  // begin at this cue, and skip those before it
@@ -159,8 +160,8 @@ fn run(command: Command) {
     :hold(directory, options) => send(directory, :hold, options.take_over)
     :resume(directory) => send(directory, :resume)
     :report(directory) => print_report(directory)
-    :keep(directory, name, order) => keeper.run(
-      folder.TakeFiles { folder: directory.path(), name },
+    :keep(directory, name, order, id) => keeper.run(
+      folder.TakeFiles { takes: folder.Takes { folder: directory.path(), id }, name },
       json.decode<keeper.Order>(order),
     )
   }

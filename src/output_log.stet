@@ -6,6 +6,7 @@ import exec
 import io
 import net
 import tasks
+import ./folder { TakeFiles }
 
 const max_kept_bytes = 1 << 20
 const chunk_bytes = 1 << 16
@@ -14,14 +15,14 @@ const chunk_bytes = 1 << 16
 type Opened { file: io.File, start: Size }
 
 pub type OutputLog {
-  path: Path,
+  files: TakeFiles,
   opened: Opened? = none,
   kept: List<u8> = [],
   saved: Size = 0,           // how much of that is in the file
   has_failed: Bool = false,  // The effect matters more than its log.
 }
 
-pub fn OutputLog.new(path: Path) -> OutputLog { OutputLog { path } }
+pub fn OutputLog.new(files: TakeFiles) -> OutputLog { OutputLog { files } }
 
 fn OutputLog.add(edit self, bytes: [u8]) {
   room = Size.of(max_kept_bytes - @kept.size) else return
@@ -40,7 +41,7 @@ pub fn OutputLog.save(edit self) {
 fn OutputLog.write_owed(edit self) {
   if @opened is none {
     @opened = cores.without_blocking(() => {
-      file = io.open_to_write(@path, durable: false)
+      file = @files.open_log()
       Opened { start: file.size(), file }
     })
   }

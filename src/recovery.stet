@@ -1,7 +1,7 @@
 // Works out where a show stands when its daemon starts again. Nothing here starts a command.
 import ./effects { Effects }
 import ./failure { Failure }
-import ./folder { Folder }
+import ./folder { Takes }
 import ./keeper { Ending }
 import ./performance { Entry, Performance }
 import ./reminders { Reminder }
@@ -14,17 +14,12 @@ pub fn restart_of(performance: Performance) -> Restart {
 }
 
 // Adds what the last daemon did, or would have done, and didn't get into the journal.
-pub fn recall_all(
-  edit performance: Performance,
-  left: [Reminder],
-  clock: Timebase,
-  folder: Folder,
-) {
+pub fn recall_all(edit performance: Performance, left: [Reminder], clock: Timebase, takes: Takes) {
   if not left.any(reminder => withholds_stop(reminder, performance.show, clock)) {
     finish_stop(edit performance)
   }
 
-  for reminder in left { recall(edit performance, reminder, clock, folder) }
+  for reminder in left { recall(edit performance, reminder, clock, takes) }
 }
 
 // Whether it says that the firing whose stop is still to begin didn't start.
@@ -48,7 +43,7 @@ fn finish_stop(edit performance: Performance) {
 }
 
 // Adds a reminder's step as of the time that it was taken, unless the journal has it already.
-fn recall(edit performance: Performance, reminder: Reminder, clock: Timebase, folder: Folder) {
+fn recall(edit performance: Performance, reminder: Reminder, clock: Timebase, takes: Takes) {
   at = clock.at(reminder.uptime)
   step: Step = match reminder.matter {
     :taken(taken) => taken
@@ -69,7 +64,7 @@ fn recall(edit performance: Performance, reminder: Reminder, clock: Timebase, fo
   for place in 0..performance.show.slots.size {
     slot = performance.show.slots[place]
     if slot.phase.is_live()
-        and effects.saved_ending(folder.files_of(slot)) is some(ending)
+        and effects.saved_ending(takes.files_of(slot)) is some(ending)
         and ending.at < at {
       performance.add(Entry { ..entry, event: :step(keeper.end_step(place, ending, at)) })
     }
@@ -96,7 +91,7 @@ fn recall(edit performance: Performance, reminder: Reminder, clock: Timebase, fo
 pub fn catch_up(
   edit performance: Performance,
   restart: Restart,
-  folder: Folder,
+  takes: Takes,
   edit running: Effects,
 ) {
   // No countdown is left that's later than its allowance, as of the restart that's recorded.
@@ -126,7 +121,7 @@ pub fn catch_up(
       }
     }
 
-    files = folder.files_of(slot)
+    files = takes.files_of(slot)
     if slot.phase.is_live()
         and not slot.is_cleaning_for_stop()
         and not running.reconnect(place, files) {
@@ -148,17 +143,17 @@ pub fn catch_up(
     performance.add_at(now, :step(keeper.end_step(place, ending, now)))
   }
 
-  if is_rebooted { end_stops_cleanups(edit performance, now, folder) }
+  if is_rebooted { end_stops_cleanups(edit performance, now, takes) }
   hold_back_overdue(edit performance, now, restart.is_gap_known)
 }
 
 // The daemon starts or finds the cleanups that a stop calls for. But a power cut may have wiped out
 // all trace of one that had begun.
-fn end_stops_cleanups(edit performance: Performance, now: Duration, folder: Folder) {
+fn end_stops_cleanups(edit performance: Performance, now: Duration, takes: Takes) {
   for place in 0..performance.show.slots.size {
     slot = performance.show.slots[place]
     if slot.is_cleaning_for_stop() {
-      ending = effects.saved_ending(folder.files_of(slot))
+      ending = effects.saved_ending(takes.files_of(slot))
       performance.add_at(now, :step(keeper.end_step(place, ending, now)))
     }
   }
@@ -189,9 +184,9 @@ fn hold_back_overdue(edit performance: Performance, now: Duration, is_gap_known:
 
 // A take's files are only made once it's in the journal. So if they're there and its record isn't,
 // the journal has been cut short or replaced, and carrying on from it would fire that cue again.
-pub fn check_nothing_is_forgotten(performance: Performance, folder: Folder) {
+pub fn check_nothing_is_forgotten(performance: Performance, takes: Takes) {
   for slot in performance.show.slots {
-    if folder.files_of_next_take(slot).may_have_started() {
+    if takes.files_of_next(slot).may_have_started() {
       fail Failure { message: "the journal has lost its record of cue {slot.cue.name} firing" }
     }
   }

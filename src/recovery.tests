@@ -8,8 +8,8 @@ import server/scenarios {
 }
 import ./samples
 import ./theater {
-  call, commands_run, hang_journal, journal_only, notes, reboot, reminder_names, start_daemon,
-  state_of, with_fog, with_theater,
+  call, commands_run, hang_journal, journal_only, keepers_folder, notes, reboot, reminder_names,
+  start_daemon, state_of, with_fog, with_theater,
 }
 import ./timebase { Timebase }
 
@@ -227,7 +227,7 @@ test "a keeper that can't be reached isn't taken for one that's gone" {
   with_theater(() => {
     crash_mid_scene()
     Net.connect.answer_next(:timed_out)
-    expect call("serve night") == "standby: night/takes/1-1.sock can't be reached"
+    expect call("serve night") == "standby: {keepers_folder()}/1-1.sock can't be reached"
     _ = start_daemon()
     expect state_of("1").starts_with("running")
   })
@@ -307,7 +307,8 @@ test "a journal that has lost a firing isn't trusted" {
 test "any one file of a take shows that the journal has lost it" {
   with_theater(() => {
     start_daemon().signal(:kill)
-    write_file("night/takes/4-1.{each("sock", "log", "end")}", "")
+    home = keepers_folder()
+    write_file(each("{home}/4-1.sock", "night/takes/4-1.log", "{home}/4-1.end"), "")
     expect call("serve night") == "standby: the journal has lost its record of cue 4 firing"
   })
 }

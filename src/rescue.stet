@@ -27,7 +27,7 @@ pub fn abort_everything(folder: Folder) -> Rescue? {
     rescue.problems.push("the next daemon won't know of this abort, so countdowns may fire: {e}")
   }
 
-  for (cue, files) in folder.takes_with_sockets() {
+  for (cue, files) in folder.takes().with_sockets() {
     was_running = tasks.limit_waits(patience, () => tell_to_stop(files)) catch e {
       rescue.problems.push("cue {cue} couldn't be told to stop: {e}")
       continue

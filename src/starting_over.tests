@@ -66,6 +66,23 @@ test "after she starts over, the last performance's ending isn't taken for a los
   })
 }
 
+test "a performance that was begun with no ID is picked up, and has no bearing on the next" {
+  with_lift(lift, () => {
+    start_daemon().signal(:kill)
+    main_host().run_function(() => io.remove_tree("night/takes"))
+    var daemon = start_daemon()
+    expect call("go night 1") == "ok"
+    daemon.signal(:kill)
+    daemon = start_daemon()
+    expect state_of("1").starts_with("running")
+    expect main_host().run_function(() => io.list_names("night/takes")) == ["1-1.log", "1-1.sock"]
+
+    daemon.signal(:kill)
+    main_host().run_function(() => io.remove_tree("night"))
+    expect play([:crash(7)], "serve") == ["STANDBY", ""]
+  })
+}
+
 type Seconds = Int where 0 <= it <= 7
 type Turn = go | abort | pause(Seconds) | crash(downtime: Seconds) | abort_with_no_daemon
 type Night = List<Turn> where it.size <= 6

@@ -6,6 +6,7 @@ import server/scenarios {
   HostProcess, becomes_true, main_host, power_loss, run_command, set_disk_fault, start_command,
   wait, write_file,
 }
+import ./folder { Folder }
 import ./journal
 import ./main
 import ./performance { Performance }
@@ -115,6 +116,12 @@ pub fn journal_only(step: Step) {
     var (log, entries) = journal.open("night/standby.journal")
     log.append([samples.entry(Performance.replay(entries).now(), :step(step))])
   })
+}
+
+// Where the keepers have their sockets and endings.
+pub fn keepers_folder() -> Text {
+  id = main_host().run_function(() => Folder.open("night").takes().id)
+  "night/takes/{id else panic("the performance has begun")}"
 }
 
 pub fn reboot() {

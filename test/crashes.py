@@ -2,6 +2,7 @@
 """Kills the real daemon, and checks what the next one makes of it."""
 import os
 import random
+import shutil
 import signal
 import subprocess
 import time
@@ -33,7 +34,7 @@ cue lost
     stage.crash()
     os.kill(parent_of(parent_of(victim)), signal.SIGKILL)  # That's its keeper.
     (stage.home / "down").touch()
-    until(lambda: (stage.home / "night/takes/finished-1.end").exists() and not is_running(victim))
+    until(lambda: stage.has_keeper_file("finished-1.end") and not is_running(victim))
     time.sleep(0.3)
 
     stage.start()
@@ -91,7 +92,7 @@ cue 3 Pyro
 with running("no_daemon", FOG) as stage:
     stage.call("go", "1")
     stage.call("go", "2")
-    until(lambda: stage.shows("2", "done") and not (stage.home / "night/takes/2-1.sock").exists())
+    until(lambda: stage.shows("2", "done") and not stage.has_keeper_file("2-1.sock"))
     fog = stage.pid_in("fog")
     stage.crash()
     journal = stage.home / "night/standby.journal"
@@ -101,10 +102,56 @@ with running("no_daemon", FOG) as stage:
     assert stage.run("abort").returncode == 1 and is_running(fog)
 
     assert stage.call("abort", "--take-over") == "Told cue 1 to stop.\n"
-    until(lambda: not (stage.home / "night/takes/1-1.sock").exists())
+    until(lambda: not stage.has_keeper_file("1-1.sock"))
     assert "nothing was running" in stage.call("abort", "--take-over")
     assert not is_running(fog) and stage.words("log") == ["bell", "off"]
 
     journal.write_bytes(sound)
     stage.start()
     assert stage.shows("1", "aborted, cleanup done") and stage.shows("3", "aborted before it fired")
+
+LIFT = """
+cue 1 Lift
+  run echo $$ >> lifts; exec sleep 60
+  cleanup echo off >> log
+cue 1.1 Pyro
+  after 1
+  late 5s
+  run echo pyro >> log
+"""
+
+# She starts over at the same path, and then an effect of the last performance ends.
+for is_moved in [False, True]:
+    with running(f"over_{is_moved}", LIFT) as stage:
+        stage.call("go", "1")
+        old_lift = stage.pid_in("lifts")
+        old_keeper = parent_of(parent_of(old_lift))
+        stage.crash()
+        if is_moved:
+            os.rename(stage.folder, stage.home / "aside")
+        else:
+            until((stage.home / "night/takes/1-1.log").exists)
+            shutil.rmtree(stage.folder)
+        stage.start()
+        if not is_moved:
+            stage.call("go", "1")
+        os.kill(old_lift, signal.SIGTERM)
+        until(lambda: not is_running(old_keeper))
+        stage.crash()
+        stage.start()
+        if is_moved:
+            assert stage.state("1") == "STANDBY"
+        else:
+            assert stage.state("1").startswith("running")
+            stage.call("abort")
+            until(lambda: stage.state("1") == "aborted, cleanup done")
+            assert stage.words("log") == ["off"]
+
+# The longest folder and the longest cue still leave room for a cleanup's socket.
+NAME = "n" * 16
+with running("f" * (56 - len("/night")), f"cue {NAME}\nrun false\ncleanup echo try >> log; false") as stage:
+    stage.call("go", NAME)
+    for _ in range(2):
+        until(lambda: "failed" in stage.state(NAME))
+        stage.call("abort", NAME)
+    until(lambda: stage.words("log") == ["try", "try"])

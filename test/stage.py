@@ -90,6 +90,9 @@ class Stage:
         path = self.home / name
         return path.read_text().split() if path.exists() else []
 
+    def has_keeper_file(self, name):
+        return any(self.home.glob(f"night/takes/*/{name}"))
+
     def pid_in(self, name):
         until(lambda: self.words(name))
         return int(self.words(name)[0])
