@@ -124,6 +124,13 @@ pub fn keepers_folder() -> Text {
   "night/takes/{id else panic("the performance has begun")}"
 }
 
+// The keeper of a take that has started, such as "1-1". Processes are numbered in order.
+pub fn keeper_of(take_name: Str) -> HostProcess {
+  var process = HostProcess { n: 0 }
+  while not process.words().has(take_name) { process.n += 1 }
+  process
+}
+
 pub fn reboot() {
   power_loss()
   write_file(boot_id_file, "second\n")
