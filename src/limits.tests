@@ -1,7 +1,9 @@
 // Effects that their keepers stop unasked, at a limit or on a signal.
 import exec { Script }
-import server/scenarios { wait, write_file }
-import ./theater { call, commands_run, headline, keeper_of, start_daemon, state_of, with_theater }
+import server/scenarios { set_disk_fault, start_command, wait, write_file }
+import ./theater {
+  call, commands_run, hang_journal, headline, keeper_of, start_daemon, state_of, with_theater,
+}
 
 with scenarios
 
@@ -52,5 +54,65 @@ test "a follow-on waits from the moment that its leader reaches its limit or is 
     expect call("go night 1.1") == "ok"
     wait(1s)
     expect commands_run() == "lift lower pyro"
+  })
+}
+
+type Quarters = Int where 1 <= it <= 16
+
+// How the lift spends its time once it's being stopped.
+table Kind | lines: Str {
+  bare     | "run lift"
+  cleaned  | "run lift\ncleanup lower"
+  stubborn | "run rain\ncleanup lower"
+  on       | "run switch\nstay on\ncleanup lower"
+}
+
+// A mishap is drawn with its start and its length, in quarters of a second.
+type Mishap = crash | frozen_daemon | hung_journal | full_disk
+
+test "whatever befalls the daemon, no follow-on starts once its leader is being stopped" (
+  cause: Cause,
+  kind: Kind,
+  stop_at: Quarters,
+  due_at: Quarters,
+  mishap: (Mishap, Quarters, Quarters)?,
+) {
+  set_time_limit(120s)
+  limit = if cause is :limit { "limit {250 * stop_at}ms" } else { "" }
+  pyro = "cue 1.1\nwith 1\ndelay {250 * due_at - 125}ms\nlate 1m\nrun pyro"
+  with_lift("grace 2s\ncue 1\n{kind.lines}\n{limit}\n{pyro}", () => {
+    var daemon = start_daemon(), had_fired = false
+    expect call("go night 1") == "ok"
+    began = Clock.monotonic()
+    for quarter in 1..=32 {
+      wait(began + 250ms * quarter - Clock.monotonic())
+      if quarter == stop_at {
+        if cause is :signal { keeper_of("1-1").signal(:term) }
+        had_fired = commands_run().contains("pyro")
+        wait(20ms)
+        if mishap is none { expect state_of("1").starts_with("stop") }
+      }
+
+      (what, from, length) = mishap else continue
+      if quarter == from {
+        match what {
+          :crash => daemon.signal(:kill)
+          :frozen_daemon => daemon.signal(:stop)
+          :hung_journal => hang_journal()
+          :full_disk => set_disk_fault(:full, optional: true)
+        }
+      } else if quarter == from + length {
+        match what {
+          :crash => daemon = start_command("serve night")
+          :frozen_daemon => daemon.signal(:cont)
+          :hung_journal | :full_disk => set_disk_fault(:ok)
+        }
+      }
+    }
+
+    wait(5s)
+    expect commands_run().contains("pyro") == had_fired
+    expect cause.ending.starts_with(state_of("1"))
+    if mishap is none { expect had_fired == (due_at <= stop_at) }
   })
 }
