@@ -23,6 +23,7 @@
     has been tried.
 11. A jump never starts or stops an effect.
 12. Once a jump is accepted, that cue is on standby, even if the daemon dies straight afterward.
+13. No follow-on fires by itself once its leader has begun to be stopped at its limit or by a signal.
 
 ## Other rules
 - The cue on standby is the first in the sheet that waits for Go, and hasn't been called or skipped.
@@ -39,7 +40,12 @@
   passed-over follow-on by name, keeps a jump back from bringing it back.
 - A Space that's pressed before the console has heard the answer to a jump is for the cue that I jumped
   to. If that's a follow-on, it does nothing.
-- Follow-ons that haven't fired also wait if their leader fails, or is stopped at its limit.
+- Follow-ons that haven't fired also wait if their leader fails. They wait, and it shows "stopping",
+  from the moment that it reaches its limit or its keeper has a signal, even if it then turns out to be
+  done. One whose firing is being written just then shows "didn't start".
+- A limit or a signal changes nothing once the keeper has taken up an abort or a stop.
+- A restarted daemon waits up to 250 ms for the keepers to answer. A follow-on that comes due while its
+  leader's keeper still hasn't waits for me, as overdue.
 - A hold doesn't pause the effects that are running.
 - A watcher has to take control before it aborts. It can at any time, with two keys.
 - Aborting a follow-on that hasn't fired calls it off, even if its trigger is still to come. It stays

@@ -57,6 +57,7 @@ pub fn describe_slot(performance: Performance, slot: Slot, now: Duration) -> Tex
     :skipped | :passed_over => "skipped"
     :canceled if stopper is some(name) => "called off by cue {name}"
     :canceled => "aborted before it fired"
+    :running if slot.is_cut_short => "stopping"
     :running if slot.has_come_on => "on"
     :running => "running {short_time(now - slot.fired_at)}"
     :stopping => if stopper is none { "aborting" } else { "stopping" }

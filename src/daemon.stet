@@ -12,7 +12,7 @@ import ./effects { Effects }
 import ./failure { Failure }
 import ./folder { Folder, Takes }
 import ./journal { Journal, Shelf }
-import ./keeper { Ending, Order }
+import ./keeper { Ending, Order, Progress }
 import ./opening { Script }
 import ./outcome { Outcome }
 import ./performance { Entry, Event, Mode, Performance }
@@ -41,6 +41,9 @@ const stuck_after = 1s
 
 // How often those two are looked at during a write.
 const write_tick = 50ms
+
+// How long a restarted daemon waits for the keepers that it has found to say how they stand.
+const max_greeting = 250ms
 
 // The longest sleep. A timer doesn't count time that the machine is suspended, but the show does.
 const max_sleep = 1s
@@ -128,6 +131,7 @@ pub fn serve(path: Path, mode: Mode, script: Script?) {
       recovery.recall_all(edit daemon.performance, daemon.reminders.left, restart.timebase, takes)
       recovery.catch_up(edit daemon.performance, restart, takes, edit daemon.effects)
       daemon.deliver_aborts()
+      daemon.await_keepers()
       announce(daemon.save() else "Picking up where the show stands.")
     }
 
@@ -164,7 +168,20 @@ fn Daemon.wait(edit self, limit: Duration) {
   })
 }
 
-fn Daemon.hear_keepers(edit self) {
+// A keeper may have begun to stop its effect while there was no daemon.
+fn Daemon.await_keepers(edit self) {
+  give_up_at = Clock.monotonic() + max_greeting
+  while @effects.places().any(place => @effects.is_silent(place)) {
+    left = give_up_at - Clock.monotonic()
+    if left <= 0s or tasks.is_canceled() { break }
+    tasks.limit_waits(left, () => @effects.wait())
+    @hear_ends()
+  }
+
+  @hear_keepers()
+}
+
+fn Daemon.hear_ends(edit self) {
   claim @has_kept(old @coming)
 
   while @effects.next_end() is some((place, ending)) {
@@ -172,6 +189,21 @@ fn Daemon.hear_keepers(edit self) {
 
     // It has failed just as it was stopped.
     if @performance.show.slots[place].is_cleaning_for_stop() { @see_to_cleanup(place) }
+  }
+}
+
+fn Daemon.hear_keepers(edit self) {
+  claim @has_kept(old @coming)
+
+  // The daemon may have stalled since it last waited, so it looks again for all news up to now.
+  @hear_ends()
+  now = @performance.now()
+  tasks.limit_waits(0s, () => @effects.wait())
+  @hear_ends()
+  for place in @effects.places() {
+    if @is_cut_short(place, now) and @performance.show.refusal(:cut_short(place), now) is none {
+      @add(@performance.now(), :step(:cut_short(place)))
+    }
   }
 
   for place in @effects.take_come_on() {
@@ -181,6 +213,24 @@ fn Daemon.hear_keepers(edit self) {
       @add(@performance.now(), :step(:came_on(place)))
     }
   }
+}
+
+// The clock tells of a limit too, since the keeper may be frozen, or be an earlier version's.
+fn Daemon.is_cut_short(self, place: Size, now: Duration) -> Bool {
+  slot = @performance.show.slots[place]
+  progress = @effects.progress_of(place)
+    else Progress { limit_at: slot.cue.limit.map(limit => slot.fired_at + limit) }
+
+  progress.stopping is some(:limit | :signal)
+    or (slot.phase is :running and progress.limit_at is some(at) and at <= now)
+}
+
+// Whether a cue's leader may have been cut short without its keeper's saying so. In a performance
+// with no ID, it may be a keeper that never answers.
+fn Daemon.is_leader_silent(self, place: Size) -> Bool {
+  @takes.id is not none
+    and @performance.show.slots[place].cue.leader() is some(leader)
+    and @effects.is_silent(leader)
 }
 
 fn Daemon.hear_consoles(edit self) {
@@ -225,8 +275,9 @@ fn Daemon.follow_clock(edit self) {
   }
 
   now = @performance.now()
-  step = @performance.show.due_step(now, jitter) else return
-  place = step.place() else panic("a countdown belongs to a cue")
+  due = @performance.show.due_step(now, jitter) else return
+  place = due.place() else panic("a countdown belongs to a cue")
+  step: Step = if @is_leader_silent(place) { :overdue(place) } else { due }
   _ = @take_step(step, now, @performance.show.last_chance(place, jitter))
 }
 
@@ -492,6 +543,11 @@ fn Daemon.take_step(edit self, step: Step, now: Duration, start_by: Duration) ->
       and daemon.performance.show.slots.get(place)?.phase == :running
   }
 
+  // Nor does one start by itself if its leader has been cut short meanwhile.
+  claim before Daemon.fire(daemon, place, _) {
+    if step is :fired(_, :timer) { not daemon.performance.show.is_leader_cut_short(place) }
+  }
+
   claim Daemon.fire.calls.size <= 1
   claim before Daemon.fire(_, _, _) {
     (after Daemon.save(_) returned _ { Performance.now called })
@@ -539,21 +595,26 @@ fn Daemon.take_step(edit self, step: Step, now: Duration, start_by: Duration) ->
     return "{unwritable}, so the standby has moved, but a crash would undo that"
   }
 
-  :fired(place, _) = step else return none
+  :fired(place, cause) = step else return none
+  if cause is :timer { @hear_keepers() }
   if not @performance.show.may_start(place) {
     return "it was aborted or held before it could start. Fire it again if you still want it"
   }
 
   written_at = @performance.now()
-  if trouble is not none or written_at > start_by {
-    why = if trouble is none { "the journal was too slow" } else { unwritable }
-
-    @withhold(place, why)
-    return "{why}, so the cue didn't start. Fire it again if you still want it"
+  why = if trouble is not none {
+    unwritable
+  } else if written_at > start_by {
+    "the journal was too slow"
+  } else if cause is :timer and @performance.show.is_leader_cut_short(place) {
+    "its leader was being stopped"
+  } else {
+    @fire(place, written_at)
+    return none
   }
 
-  @fire(place, written_at)
-  none
+  @withhold(place, why)
+  "{why}, so the cue didn't start. Fire it again if you still want it"
 }
 
 // Adds something that has just happened. It's journaled with the next write.

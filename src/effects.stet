@@ -8,11 +8,15 @@ import system
 import tasks
 import ./failure { Failure }
 import ./folder { TakeFiles }
-import ./keeper { Ending, Order }
+import ./keeper { Ending, Order, Progress }
 import ./shell
 
-// A keeper that the daemon is connected to, and what it has sent so far.
-type Watched { files: TakeFiles, received: List<u8> = [] }
+// A keeper that the daemon is connected to.
+type Watched {
+  files: TakeFiles,
+  progress: Progress?,      // none if an earlier daemon started it, and it hasn't answered this one
+  received: List<u8> = [],  // the beginning of a message
+}
 
 // A cue has at most one keeper at a time, so its place in the sheet is the key.
 pub type Effects {
@@ -67,7 +71,7 @@ pub fn Effects.launch(edit self, place: Size, files: TakeFiles, order: Order)
     :failed(error) => fail shell.NotStarted { exit: shell.failed_start(error) }
   }
 
-  @watch(place, files, line)
+  @watch(place, Watched { files, progress: Progress {} }, line)
 }
 
 // Returns none if the keeper is gone. Fails if that can't be told.
@@ -81,16 +85,28 @@ pub fn connect(files: TakeFiles) -> net.Conn? {
 
 // Returns false if the keeper is gone.
 pub fn Effects.reconnect(edit self, place: Size, files: TakeFiles) -> Bool {
-  @watch(place, files, connect(files) else return false)
+  @watch(place, Watched { files, progress: none }, connect(files) else return false)
   true
 }
 
-fn Effects.watch(edit self, place: Size, files: TakeFiles, take line: net.Conn) {
+fn Effects.watch(edit self, place: Size, take watched: Watched, take line: net.Conn) {
   if not @lines.add(place, line) { panic("a cue has only one keeper at a time") }
-  @watched[place] = Watched { files }
+  @watched[place] = watched
 }
 
 pub fn Effects.is_watching(self, place: Size) -> Bool { @watched.has(place) }
+
+// The cues that have keepers, apart from any whose news has only partly arrived.
+pub fn Effects.places(self) -> List<Size> {
+  @watched.filter_map((place, watched) => if watched.received.is_empty() { place } else { none })
+}
+
+pub fn Effects.progress_of(self, place: Size) -> Progress? { try @watched.get(place)?.progress }
+
+// Whether a keeper that was found after a restart has yet to answer.
+pub fn Effects.is_silent(self, place: Size) -> Bool {
+  @is_watching(place) and @progress_of(place) is none
+}
 
 // This can only fail to queue if earlier aborts are still queued, or the keeper has ended.
 pub fn Effects.abort(edit self, place: Size) { _ = @lines.send(place, "!") }
@@ -122,12 +138,16 @@ pub fn Effects.next_end(edit self) -> (Size, Ending?)? {
 }
 
 fn Effects.receive(edit self, place: Size, bytes: [u8]) {
-  edit received = @watched[place].received
-  if received.is_empty() and bytes.strip_prefix(keeper.on_mark) is some(rest) {
-    @come_on.push(place)
-    received.extend(rest)
-  } else {
-    received.extend(bytes)
+  edit watched = @watched[place]
+  for byte in bytes {
+    if watched.received.is_empty() and byte == keeper.on_mark.bytes[0] {
+      @come_on.push(place)
+    } else if byte == '\n' {
+      watched.progress = json.decode<Progress>(watched.received) catch _ { none }
+      watched.received.clear()
+    } else {
+      watched.received.push(byte)
+    }
   }
 }
 

@@ -30,8 +30,12 @@ fn outcome_of(given: Order) -> Outcome? {
     var effects = Effects.new()
     effects.launch(0, TakeFiles { takes, name: "1-1" }, given) catch _ { return none }
     loop {
-      tasks.limit_waits(10s, () => effects.wait())
-      if effects.next_end() is some((_, ending)) { return copy ending?.outcome }
+      abort_at = Clock.monotonic() + 10s
+      while Clock.monotonic() < abort_at {
+        tasks.limit_waits(abort_at - Clock.monotonic(), () => effects.wait())
+        if effects.next_end() is some((_, ending)) { return copy ending?.outcome }
+      }
+
       effects.abort(0)
     }
   })

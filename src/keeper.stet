@@ -4,8 +4,9 @@
 // cleanup.
 //
 // The daemon hands it a listening socket, which is open for exactly as long as the keeper lives.
-// Any byte that arrives there means "abort", and the keeper answers with its Ending. Before that,
-// the keeper of an effect that's on sends `on_mark`, once to each daemon.
+// Any byte that arrives there means "abort", and the keeper's last word is its Ending. Before that,
+// it sends each daemon its Progress, as a line on connecting and another if that changes. The
+// keeper of an effect that's on also sends `on_mark`, once to each daemon.
 import exec
 import io
 import json { Json }
@@ -36,6 +37,14 @@ pub data Order {
 
 pub Order is Json
 
+// The keepers of earlier versions don't send this.
+pub data Progress {
+  limit_at: time.Milliseconds? = none,  // when the effect reaches its limit
+  stopping: StopReason? = none,         // why the keeper has begun to stop it
+}
+
+pub Progress is Json
+
 pub data Ending { outcome: Outcome, at: time.Milliseconds }
 
 pub Ending is Json { is_saved = true }
@@ -56,6 +65,7 @@ type Line {
   listener: net.Conn,
   daemon: net.Conn? = none,
   told: List<net.Conn> = [],
+  progress: Progress = Progress {},
   is_on: Bool = false,
 }
 
@@ -71,6 +81,7 @@ fn Line.wait_for_abort(edit self) -> Bool {
       }
     } else if take Net.accept(@listener) is :ok(daemon) {
       @daemon = daemon
+      @say_progress()
       if @is_on { @say_on() }
     }
   }
@@ -78,12 +89,26 @@ fn Line.wait_for_abort(edit self) -> Bool {
   false
 }
 
+fn Line.say_progress(self) {
+  if @daemon is some(daemon) { _ = Net.write_some(daemon, "{json.encode(@progress)}\n") }
+}
+
+fn Line.say_stopping(edit self, reason: StopReason) {
+  @progress.stopping = reason
+  @say_progress()
+}
+
+// Answers any daemon that starts during the grace or the cleanup. A further abort changes nothing.
+fn Line.attend_while<R>(edit self, work: fn() -> R) -> R {
+  tasks.cancel_when_with(edit self, work, (edit line) => while line.wait_for_abort() {})
+}
+
 fn Line.say_on(edit self) {
   @is_on = true
   if @daemon is some(daemon) { _ = Net.write_some(daemon, on_mark) }
 }
 
-// A daemon that connected while no abort could be heard, as during a cleanup, is told too.
+// A daemon that has only just connected is told too.
 fn Line.tell(edit self, ending: Str) {
   if @daemon.take() is some(daemon) { @tell_one(daemon, ending) }
   tasks.limit_waits(10ms, () => {
@@ -153,7 +178,11 @@ fn carry_out(
   // An effect that stays on is never done, so it only ends well by being stopped and cleaned up.
   claim if order.stays_on { result is not :ran(:code(0)) }
 
-  command = order.command else return :stopped(:abort, clean_up(order, edit log))
+  command = order.command else {
+    line.say_stopping(:abort)
+    return :stopped(:abort, line.attend_while(() => clean_up(order, edit log)))
+  }
+
   child = shell.start(command, order.setting) catch shell.NotStarted(e) {
     return Outcome.of(stop_strays(e.exit, order))
   }
@@ -161,7 +190,7 @@ fn carry_out(
   outcome = log.record_while(child, () => supervise(child, order, edit line, signals))
   if outcome is :ran(exit) { return Outcome.of(exit) }
 
-  cleanup = clean_up(order, edit log)
+  cleanup = line.attend_while(() => clean_up(order, edit log))
   if outcome is :stopped(reason, _) { :stopped(reason, cleanup) } else { outcome }
 }
 
@@ -185,11 +214,16 @@ fn supervise(
     exec.stop called or (order.stays_on and exec.wait_for_end returned :exited(0))
   }
 
+  // It says that it's stopping the effect before it does, and before any cleanup.
+  claim before exec.stop(_, _, _) { Line.say_stopping called }
+  claim if result is :stopped(reason, _) { Line.say_stopping(_, reason) called }
+
   claim if order.stays_on { result is not :ran(:code(0)) }
   claim if result is :ran(:code(code)) { exec.wait_for_end returned :exited(code) }
   claim if result is :stopped(_, _) | :ran(:code(_) | :signal(_)) { exec.stop_adopted never failed }
 
   began = Clock.monotonic()
+  line.progress.limit_at = order.limit.map(limit => order.timebase.now() + limit)
   (is_aborted, end, signal, _) = tasks.race(
     () => line.wait_for_abort(),
     () => exec.wait_for_end(child),
@@ -199,7 +233,9 @@ fn supervise(
 
   asked = stop_asked(is_aborted, is_signaled: signal is not none)
   if end is :timed_out {
-    return if stop(child, order) { :stopped(asked else :limit, none) } else { :lost }
+    reason = asked else :limit
+    line.say_stopping(reason)
+    return if line.attend_while(() => stop(child, order)) { :stopped(reason, none) } else { :lost }
   }
 
   exit = stop_strays(shell.exit_of(end), order)
@@ -207,7 +243,9 @@ fn supervise(
 
   // An abort or a signal may have come just as the command ended, and won't be heard again.
   time_left = order.limit.map(limit => limit - (Clock.monotonic() - began)) else forever
-  :stopped(asked else stay_on(time_left, edit line, signals), none)
+  reason = asked else stay_on(time_left, edit line, signals)
+  line.say_stopping(reason)
+  :stopped(reason, none)
 }
 
 // Waits for a reason to turn the effect off.

@@ -116,3 +116,80 @@ test "whatever befalls the daemon, no follow-on starts once its leader is being 
     if mishap is none { expect had_fired == (due_at <= stop_at) }
   })
 }
+
+test "a follow-on doesn't start if its leader is stopped while its firing is being written" {
+  with_lift(
+    lift.replace("limit 1s", "limit 3200ms").replace("lower", each("lower", "true")),
+    () => {
+      _ = start_daemon()
+      expect call("go night 1") == "ok"
+      hang_journal()
+      wait(3500ms)
+      set_disk_fault(:ok)
+      wait(5s)
+      expect state_of("1.1") == "didn't start: its leader was being stopped"
+      expect not commands_run().contains("pyro")
+    },
+  )
+}
+
+test "a follow-on waits if its leader's keeper is frozen at the limit" {
+  has_crash = each(false, true)
+  with_lift(lift, () => {
+    daemon = start_daemon()
+    expect call("go night 1") == "ok"
+    wait(500ms)
+    keeper_of("1-1").signal(:stop)
+    if has_crash {
+      daemon.signal(:kill)
+      _ = start_daemon()
+    }
+
+    wait(1s)
+    expect [state_of("1"), state_of("1.1")] == ["stopping", in_doubt]
+    keeper_of("1-1").signal(:cont)
+    wait(5s)
+    expect state_of("1") == Cause.limit.ending and commands_run() == "lift lower"
+  })
+}
+
+test "a follow-on waits if its leader's keeper hasn't answered since a restart" {
+  with_lift(lift.replace("limit 1s", ""), () => {
+    daemon = start_daemon()
+    expect call("go night 1") == "ok"
+    wait(500ms)
+    daemon.signal(:kill)
+    keeper_of("1-1").signal(:term)
+    wait(500ms)
+    keeper_of("1-1").signal(:stop)
+    _ = start_daemon()
+    wait(5s)
+    expect state_of("1.1") == "WAITING: overdue" and commands_run() == "lift lower"
+  })
+}
+
+test "a stop lets a follow-on carry on, even if the limit passes or a signal comes in its cleanup" {
+  with_lift("guard 0s\n{lift}\ncue 2\nstop 1", () => {
+    _ = start_daemon()
+    expect call("go night 1") == "ok"
+    wait(500ms)
+    expect call("go night 2") == "ok"
+    wait(1s)
+    keeper_of("1-1").signal(:term)
+    wait(5s)
+    expect state_of("1") == "stopped by cue 2, cleanup done" and commands_run() == "lift lower pyro"
+  })
+}
+
+test "an effect that ends in time isn't cut short, even if the daemon only hears after its limit" {
+  with_lift("cue 1\nrun lower\nlimit 4s\ncue 1.1\nafter 1\nlate 1m\nrun pyro", () => {
+    daemon = start_daemon()
+    expect call("go night 1") == "ok"
+    wait(500ms)
+    daemon.signal(:stop)
+    wait(5s)
+    daemon.signal(:cont)
+    wait(1s)
+    expect state_of("1") == "done" and commands_run() == "lower pyro"
+  })
+}

@@ -84,6 +84,7 @@ fn incident(event: Event, show: Show) -> Text? {
     :control_taken(process, none) => "Process {process} took control"
     :control_taken(process, some(from)) => "Process {process} took control from process {from}"
     :step(:called(_) | :fired(_, _) | :stop_began(_) | :came_on(_) | :cleanup_retried(_)) => none
+    :step(:cut_short(_)) => none  // Its end has the note.
     :step(:overdue(place)) => "Overdue, so it waited: {board.title_of(show.slots[place])}"
     :step(:ended(place, outcome, _)) => {
       slot = show.slots[place]

@@ -101,7 +101,7 @@ fn style_of(slot: Slot) -> Style {
   match slot.phase {
     :ready => Style {}
     :counting(_) | :stopping | :cleaning => Style { color: :yellow }
-    :running => Style { color: :cyan }
+    :running => Style { color: if slot.is_cut_short { :yellow } else { :cyan } }
     :waiting(_) | :uncertain => alarm
     :skipped | :passed_over | :canceled => Style { dim: true }
     :over(_) => if slot.has_ended_well() { Style { dim: true } } else { Style { color: :red } }

@@ -17,6 +17,8 @@ pub type Step =
   | stop_began(Size)
   | overdue(Size)  // It's too late for the cue to fire by itself.
   | came_on(Size)  // The command of a cue that stays on has exited with 0.
+  // The effect has reached its limit, or its keeper has had a signal. Its end is still to come.
+  | cut_short(Size)
   | ended(place: Size, outcome: Outcome, at: time.Milliseconds)
   | skipped(Size)
   | jumped(Size)    // That cue is put on standby.
@@ -37,7 +39,7 @@ pub type Phase =
   | skipped
   | passed_over  // A jump or `--from` has skipped it, and a jump back can undo that.
   | canceled  // It was aborted or called off before it fired.
-  | running  // This includes a cue that's on.
+  | running  // This includes a cue that's on, and one that's cut short.
   | stopping  // It was aborted or stopped while it ran, and it or its cleanup is still running.
   | cleaning  // It was uncertain, or it or its cleanup had failed. Only its cleanup is being run.
   | uncertain
@@ -76,14 +78,16 @@ pub type Slot {
   pub readonly cue: Cue,
   pub readonly phase: Phase = :ready,
   pub readonly takes: Int = 0,
-  pub readonly fired_at: Duration = 0s,    // when its latest take began
-  pub readonly has_come_on: Bool = false,  // whether that take has
-  pub readonly retries: Int = 0,           // how many times its failed cleanup has been run again
-  pub readonly stopped_by: Size? = none,   // the cue whose stop put it in this phase
+  pub readonly fired_at: Duration = 0s,     // when its latest take began
+  pub readonly has_come_on: Bool = false,   // whether that take has
+  pub readonly is_cut_short: Bool = false,  // by its limit, or by a signal to its keeper
+  pub readonly retries: Int = 0,            // how many times its failed cleanup has been run again
+  pub readonly stopped_by: Size? = none,    // the cue whose stop put it in this phase
 }
   claim @takes >= 0
   claim (@takes == 0)
     == (@phase is :ready | :counting(_) | :waiting(_) | :skipped | :passed_over | :canceled)
+  claim if @is_cut_short { @takes > 0 }
   claim @stopped_by is none
     or @phase is :canceled | :stopping | :cleaning | :over(:stopped(:abort, _))
 
@@ -95,6 +99,11 @@ pub fn Slot.has_ended_well(self) -> Bool {
 
 // Whether it had failed, and another cue's stop is cleaning it up.
 pub fn Slot.is_cleaning_for_stop(self) -> Bool { @phase is :cleaning and @stopped_by is not none }
+
+// A stop's cleanup of a cue that has failed counts too, as it leaves the follow-ons alone.
+fn Slot.was_aborted(self) -> Bool {
+  @phase is :cleaning or (@phase is :stopping and @stopped_by is none)
+}
 
 fn Slot.has_failed(self) -> Bool { @phase is :over(:ran(exit)) and exit is not :code(0) }
 
@@ -123,6 +132,13 @@ pub type Show {
     if slot.cue.leader() is some(leader)
         and leader < @slots.size
         and @slots[leader].phase is :uncertain {
+      slot.phase is not :counting(_)
+    }
+  }
+
+  // Nor is any of a cue that has been cut short, so none can fire by itself.
+  claim every slot in @slots {
+    if slot.cue.leader() is some(leader) and leader < @slots.size and @slots[leader].is_cut_short {
       slot.phase is not :counting(_)
     }
   }
@@ -219,9 +235,11 @@ spec fn Show.is_cleanup_owed(self, place: Size, outcome: Outcome) -> Bool {
     and exit != :code(0)
 }
 
-// Whether a cue has been running, and hasn't been aborted.
+// Whether a cue has been running, and hasn't been aborted or cut short.
 spec fn Show.is_playing_out(self, place: Size) -> Bool {
-  @slots.get(place)?.phase is some(:running) or @is_being_stopped(place)
+  @slots.get(place) is some(slot)
+    and not slot.is_cut_short
+    and (slot.phase is :running or @is_being_stopped(place))
 }
 
 // When a cue's trigger came, if this step is that trigger. An end that's only heard of after a
@@ -265,6 +283,12 @@ pub fn Show.leads_to(self, first: Size, place: Size) -> Bool {
 // Whether nothing has stopped a cue since it fired.
 pub fn Show.may_start(self, place: Size) -> Bool {
   not @is_held() and @slots[place].phase is :running
+}
+
+// Whether a cue's leader has reached its limit, or been stopped by a signal, in its latest take.
+pub fn Show.is_leader_cut_short(self, place: Size) -> Bool {
+  leader = @slots[@slots[place].cue.leader() else return false]
+  leader.is_cut_short or leader.phase is :over(:stopped(:limit | :signal, _))
 }
 
 // Where a cue stands after an abort, which is of everything if it has no target.
@@ -412,6 +436,7 @@ pub fn Step.place(self) -> Size? {
   match self {
     :called(place) | :fired(place, _) | :overdue(place) | :skipped(place) | :jumped(place) => place
     :stop_began(place) | :came_on(place) | :ended(place, _, _) | :cleanup_retried(place) => place
+    :cut_short(place) => place
     :aborted(target) => target
     :held | :resumed => none
   }
@@ -451,6 +476,7 @@ fn Slot.refusal(self, step: Step, show_time: Duration) -> Refusal? {
     :fired(_, :again(_)) if @phase.is_live() => :still_running
     :overdue(_) if @phase is not :counting(_) => :not_due
     :came_on(_) if @phase is not :running or not @cue.stays_on => :not_running
+    :cut_short(_) if @is_cut_short or not @phase.is_live() or @was_aborted() => :not_running
     :ended(_, _, _) if not @phase.is_live() => :not_running
     :cleanup_retried(_) if not @has_failed_cleanup() => :nothing_to_retry
     :skipped(_) if @takes > 0 and @phase is not :uncertain => :already_fired
@@ -536,7 +562,7 @@ pub fn Show.apply(edit self, step: Step, now: Duration) fails Refusal {
   }
 
   // The trigger does begin it, for each cue that hasn't fired, been called off or begun already.
-  // But an effect that was aborted sets nothing off.
+  // But an effect that was aborted or cut short sets nothing off.
   claim if succeeds {
     every place, slot in old @slots {
       if (old self).triggered_at(place, step, now) is not none
@@ -556,13 +582,13 @@ pub fn Show.apply(edit self, step: Step, now: Duration) fails Refusal {
   }
 
   // A step leaves alone every cue but its own and that one's follow-ons, unless it's an abort, a
-  // stop or a jump. Only a firing or an end affects the follow-ons, and only those that have never
-  // fired or been skipped.
+  // stop or a jump. Only a firing, an end or being cut short affects the follow-ons, and only those
+  // that have never fired or been skipped.
   claim every place, slot in old @slots {
     if step is not :aborted(_) | :stop_began(_) | :jumped(_)
         and step.place() != place
         and @slots[place] != slot {
-      step is :fired(leader, _) | :ended(leader, _, _)
+      step is :fired(leader, _) | :cut_short(leader) | :ended(leader, _, _)
         and slot.cue.leader() == leader
         and slot.takes == 0
         and slot.phase is not :skipped | :passed_over
@@ -655,6 +681,23 @@ pub fn Show.apply(edit self, step: Step, now: Duration) fails Refusal {
           and slot.phase is :ready | :counting(_) {
         @slots[place].phase == :waiting(:leader_in_doubt)
       }
+    }
+  }
+
+  // They wait from the moment that it's cut short, which it can be until it's aborted or has ended.
+  // That changes no other cue's phase, and lasts until it's fired again.
+  claim if step is :cut_short(leader) {
+    succeeds == (old self).is_playing_out(leader)
+      and if succeeds {
+        every place, slot in old @slots { @slots[place].phase == slot.phase_in_doubt(leader) }
+      }
+  }
+
+  claim if succeeds {
+    every place, slot in @slots {
+      slot.is_cut_short
+        == (step == :cut_short(place)
+          or ((old @slots)[place].is_cut_short and not step.fires(place)))
     }
   }
 
@@ -808,6 +851,7 @@ pub fn Show.apply(edit self, step: Step, now: Duration) fails Refusal {
     :stop_began(place) => @begin_stop(place)
     :overdue(place) => @slots[place].phase = :waiting(:overdue)
     :came_on(place) => @slots[place].has_come_on = true
+    :cut_short(place) => @cut_short(place)
     :ended(place, outcome, at) => @end(place, outcome, @show_time(max(at, @last_resume else at)))
     // The journal has `--from` as skips at the very opening, before she could make any by hand.
     :skipped(place) => @slots[place].skip(is_at_opening: now == 0s)
@@ -861,8 +905,36 @@ spec fn Show.has_only_new_slots(self, before: Show) -> Bool {
 spec fn Slot.is_moved(self, before: Slot, phase: Phase) -> Bool {
   @cue == before.cue
     and @takes == before.takes
+    and @is_cut_short == before.is_cut_short
     and @phase == phase
     and if phase == before.phase { self == before }
+}
+
+fn Show.cut_short(edit self, leader: Size) {
+  proved require leader < @slots.size and @slots[leader].phase.is_live()
+  claim @has_only_new_slots(old self) and @owes_stop == old @owes_stop
+  claim @slots[leader] == Slot { ..(old @slots)[leader], is_cut_short: true }
+  claim every place, slot in old @slots {
+    if place != leader { @slots[place].is_moved(slot, slot.phase_in_doubt(leader)) }
+  }
+
+  for at, edit slot in @slots {
+    invariant every other in 0..at {
+      @slots[other].is_moved((old @slots)[other], (old @slots)[other].phase_in_doubt(leader))
+    }
+
+    if slot.cue.leader() == leader { slot.doubt_leader() }
+  }
+
+  @slots[leader].is_cut_short = true
+}
+
+spec fn Slot.phase_in_doubt(self, leader: Size) -> Phase {
+  if @cue.leader() == leader and @phase is :ready | :counting(_) {
+    :waiting(:leader_in_doubt)
+  } else {
+    @phase
+  }
 }
 
 fn Show.end(edit self, place: Size, outcome: Outcome, show_time: Duration) {
@@ -871,6 +943,7 @@ fn Show.end(edit self, place: Size, outcome: Outcome, show_time: Duration) {
   claim @owes_stop == if old @owes_stop == place { none } else { old @owes_stop }
   claim @slots[place].cue == (old @slots)[place].cue
     and @slots[place].takes == (old @slots)[place].takes
+    and @slots[place].is_cut_short == (old @slots)[place].is_cut_short
   claim if outcome is :lost {
     @slots[place].phase is :uncertain
   } else if (old self).is_cleanup_owed(place, outcome) {
@@ -898,15 +971,12 @@ fn Show.end(edit self, place: Size, outcome: Outcome, show_time: Duration) {
     }
   }
 
-  // A stop's cleanup of a cue that has failed counts too, as it leaves the follow-ons alone.
-  was_aborted = @slots[place].phase is :cleaning
-    or (@slots[place].phase is :stopping and @slots[place].stopped_by is none)
-
+  was_cut_off = @slots[place].was_aborted() or @slots[place].is_cut_short
   @slots[place].end(outcome)
   if @owes_stop == place { @owes_stop = none }
 
-  // An effect may finish just as it's aborted, and that mustn't set off the next.
-  if was_aborted and outcome is not :lost { return }
+  // An effect may finish just as it's aborted or cut short, and that mustn't set off the next.
+  if was_cut_off and outcome is not :lost { return }
   ended_well = @slots[place].has_ended_well()
 
   // A stop only concerns the follow-ons that were waiting for this end, even if its cleanup fails.
@@ -998,6 +1068,7 @@ spec fn Slot.is_after_abort(self, before: Show, target: Size?, place: Size) -> B
   is_reached = if target is some(first) { before.is_in_chain(first, place) } else { true }
   @cue == slot.cue
     and @takes == slot.takes
+    and @is_cut_short == slot.is_cut_short
     and @phase == before.phase_after_abort(target, place)
     and if is_reached and @phase is :stopping { @stopped_by is none }
 }

@@ -122,6 +122,19 @@ test "follow-ons wait if their leader failed or is uncertain" {
   expect show.go(thunder, 1m) fails :already_fired
 }
 
+test "follow-ons wait once their leader is cut short, however it then ends, until it's repeated" {
+  var show = thundering()
+  in_doubt = Phase.waiting(:leader_in_doubt)
+  show.apply(:cut_short(thunder), 11s)
+  expect show.phases()[..3] == [:running, in_doubt, in_doubt]
+  outcome: Outcome = each(success, :stopped(:limit, none))
+  show.apply(:ended(thunder, outcome, 12s), 12s)
+  expect show.phases()[..3] == [:over(outcome), in_doubt, in_doubt]
+  show.apply(:fired(thunder, :again(1)), 20s)
+  show.apply(:ended(thunder, success, 21s), 21s)
+  expect show.phases()[1..3] == [:counting(22s), :counting(22s)]
+}
+
 test "a skipped follow-on doesn't follow, but can still be called" {
   var show = storm()
   show.apply(:skipped(lightning), 1s)
