@@ -1,5 +1,8 @@
-import server/scenarios { HostProcess, main_host, start_command, wait, write_file }
-import ./theater { call, commands_run, open_console, press, screen_of, start_daemon, with_theater }
+import server/scenarios { HostProcess, main_host, set_disk_fault, start_command, wait, write_file }
+import ./theater {
+  call, commands_run, hang_journal, open_console, plain_cues, press, screen_of, start_daemon,
+  state_of, with_theater,
+}
 
 with scenarios
 
@@ -204,5 +207,32 @@ test "a console that can't name all the live cues says how many more there are" 
       " ",
       "No more cues to call | Live: 1, 1.0, 1.1, 1.2, 1.3, 1.4, 1.5, 1.6 and 23 more",
     )
+  })
+}
+
+test "a Space just after a skip is for the cue that the skip leaves on standby, if there's one" {
+  (count, fired) = each((3, "q2"), (1, ""))
+  is_slow = each(false, true)
+  with_theater(() => {
+    write_file("storm.cues", plain_cues(count))
+    _ = start_daemon()
+    console = open_console("IN CONTROL")
+    if is_slow {
+      hang_journal()
+      console.type_text("sy")
+      wait(300ms)
+      console.type_text(" ")
+      wait(200ms)
+      set_disk_fault(:ok)
+    } else {
+      console.type_text("sy ")
+    }
+
+    wait(1s)
+    expect commands_run() == fired and state_of("1") == "skipped"
+    if count == 3 { expect state_of("3") == "STANDBY" }
+    press(console, "{"\u{1b}[A".repeat(2)}gy", "done")
+    wait(1s)
+    expect commands_run().ends_with("q1")
   })
 }

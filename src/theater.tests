@@ -51,6 +51,11 @@ pub fn with_weather(source: Str, scene: fn()) {
   })
 }
 
+// A sheet of cues from 1 up, whose commands are q1, q2 and so on.
+pub fn plain_cues(count: Size) -> Text {
+  List.filled_by(count, n => "cue {n + 1}\nrun q{n + 1}\n").join("")
+}
+
 // Calls each cue in turn, and lets it settle.
 pub fn go(cues: Str) {
   for cue in cues.words() {
