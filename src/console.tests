@@ -1,4 +1,6 @@
-import server/scenarios { HostProcess, main_host, set_disk_fault, start_command, wait, write_file }
+import server/scenarios {
+  HostProcess, main_host, run_command, set_disk_fault, start_command, wait, write_file,
+}
 import ./theater {
   call, commands_run, hang_journal, open_console, plain_cues, press, screen_of, start_daemon,
   state_of, with_theater,
@@ -234,5 +236,45 @@ test "a Space just after a skip is for the cue that the skip leaves on standby, 
     press(console, "{"\u{1b}[A".repeat(2)}gy", "done")
     wait(1s)
     expect commands_run().ends_with("q1")
+  })
+}
+
+table Move      | keys: Str {
+  skip          | "sy"
+  space         | " "
+  up            | "\u{1b}[A"
+  down          | "\u{1b}[B"
+  go            | "gy"
+  jump_and_skip | "jy\u{1b}[Bsy"
+}
+
+type Moves = List<Move> where it.size <= 8
+type Pace = answered | all_at_once | on_hung_disk
+
+// Makes the moves in a new performance, and returns where it then stands.
+fn outcome_of(moves: [Move], pace: Pace) -> Text {
+  main_host().run_function(() => io.remove_tree("night"))
+  daemon = start_daemon()
+  console = open_console("IN CONTROL")
+  if pace is :on_hung_disk { hang_journal() }
+  for move in moves {
+    console.type_text(move.keys)
+    if pace is not :all_at_once { wait(150ms) }
+  }
+
+  set_disk_fault(:ok)
+  wait(1s)
+  status = run_command("status night").stdout
+  for process in [console, daemon] { process.signal(:kill) }
+  status
+}
+
+test "the keys that follow a skip do the same, however long its answer takes" (moves: Moves) {
+  set_time_limit(120s)
+  keys = [Move.skip] + moves
+  with_theater(() => {
+    write_file("storm.cues", "guard 0s\n{plain_cues(5)}")
+    expected = outcome_of(keys, :answered)
+    for pace in [Pace.all_at_once, :on_hung_disk] { expect outcome_of(keys, pace) == expected }
   })
 }
