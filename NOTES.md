@@ -1,10 +1,7 @@
 # Notes
 
 ## Open questions
-- **Should a jump back bring back a cue that I skipped by hand?** I've taken "what was passed over" to
-  mean by a jump or by `--from`. What I've skipped or aborted by name stays off, as rule 8 asks, unless
-  it's the very cue that I jump to. Both kinds show "skipped". The alternative is to bring back those
-  that wait for a Go, since they can't fire by themselves.
+None.
 
 ## Rules that must always hold
 1. Nothing fires twice unless I deliberately ask, whether the cause is a crash or a double press.
@@ -24,6 +21,7 @@
 11. A jump never starts or stops an effect.
 12. Once a jump is accepted, that cue is on standby, even if the daemon dies straight afterward.
 13. No follow-on fires by itself once its leader has begun to be stopped at its limit or by a signal.
+14. Which cue a Space asks for after a skip never depends on the disk's speed.
 
 ## Other rules
 - The cue on standby is the first in the sheet that waits for Go, and hasn't been called or skipped.
@@ -37,9 +35,14 @@
 - In a jump, a follow-on goes with the cue whose Go sets it off, wherever it is in the sheet. A jump back
   leaves it skipped if a cue that it follows from is live or counting down, as it might fire with no Go.
 - Calling a passed-over cue by name leaves its follow-ons skipped. Skipping one, or aborting a
-  passed-over follow-on by name, keeps a jump back from bringing it back.
+  passed-over follow-on by name, keeps a jump back from bringing it back. Aborting a passed-over cue
+  that takes a Go does nothing to it.
+- A cue that I skipped by hand stays skipped after a jump back, unless it's the very cue that I jump to.
 - A Space that's pressed before the console has heard the answer to a jump is for the cue that I jumped
   to. If that's a follow-on, it does nothing.
+- A Space after a skip is for the cue that the skip leaves on standby, and does nothing if there's none.
+  Until all my calls have been answered, both Space and the selection go by where they'll leave the
+  standby. If one of those calls then fails, a Space whose cue isn't on standby is refused.
 - Follow-ons that haven't fired also wait if their leader fails. They wait, and it shows "stopping",
   from the moment that it reaches its limit or its keeper has a signal, even if it then turns out to be
   done. One whose firing is being written just then shows "didn't start".

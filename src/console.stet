@@ -38,8 +38,7 @@ fn Session.run(edit self, window: terminal.Screen) {
   while not tasks.is_canceled() {
     // If the console has been frozen, a key may have been waiting ever since the last round began.
     pressed_at = replace(edit round_began, timebase.uptime())
-    @desk.shown_standby = @link.performance.show.standby()
-    if @link.is_answered() { @desk.jumping_to = none }
+    @desk.show(@link.performance.show.standby(), @link.is_answered())
     status = if @is_connected { some(@link.status) } else { none }
     frame = screen.draw(window.size(), @desk, @link.performance, status, @link.performance.now())
     io.write_stdout(display.draw(frame))
@@ -68,7 +67,10 @@ fn Session.run(edit self, window: terminal.Screen) {
       if @action_for(event, was_connected and @is_connected, frozen_for) is some(action) {
         match action {
           :quit => return
-          :call(call) => @send(@link.stamped(call, pressed_at))
+          :call(call) => {
+            @send(@link.stamped(call, pressed_at))
+            @desk.foresee(call, @link.performance, @link.performance.now())
+          }
           :take_control(is_takeover) => @send(:take_control(is_takeover))
         }
       }

@@ -278,3 +278,19 @@ test "the keys that follow a skip do the same, however long its answer takes" (m
     for pace in [Pace.all_at_once, :on_hung_disk] { expect outcome_of(keys, pace) == expected }
   })
 }
+
+test "a Space after a skip fires nothing out of turn, if the Go before it was held up too long" {
+  with_theater(() => {
+    write_file("storm.cues", plain_cues(3))
+    _ = start_daemon()
+    console = open_console("IN CONTROL")
+    hang_journal()
+    console.type_text("sy ")
+    wait(3s)
+    console.type_text(" ")
+    wait(100ms)
+    set_disk_fault(:ok)
+    press(console, "", "cue 3 isn't on standby")
+    expect commands_run() == "" and state_of("2") == "STANDBY"
+  })
+}

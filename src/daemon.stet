@@ -484,23 +484,32 @@ fn Daemon.obey(edit self, caller: Caller, call: Call, sent_at: Duration) -> Text
   claim Daemon.take_step.calls.size <= 1
   claim before Daemon.take_step(_, step, _, _) { asks_for(call, step, old @performance.sheet) }
 
+  // A Space that comes before a skip's answer never sets off a skipped cue, or one out of turn.
+  claim before Daemon.take_step(_, step, _, _) {
+    if call is :go_if_standby(_) { step.place() == (old @performance.show).standby() }
+  }
+
   if not @consoles.control.obeys(caller.id) { return @who_has_control() }
 
   // Reminders are put in order by their times, so a jump has to be the first in its millisecond.
   if call is :jump(_) { _ = tasks.sleep(1ms) }
   now = @performance.now()
-  if call is :go(_) | :again(_, _) and now - sent_at > max_call_age {
+  if call is :go(_) | :go_if_standby(_) | :again(_, _) and now - sent_at > max_call_age {
     return "that call was held up too long on its way, so call it afresh if you still want it"
   }
 
   step = step_for(call, @performance) else return "there's no such cue"
+  if call is :go_if_standby(cue) and step.place() != @performance.show.standby() {
+    return "cue {cue} isn't on standby, as an earlier call didn't go through"
+  }
+
   @take_step(step, now, sent_at + max_call_age)
 }
 
 spec fn asks_for(call: Call, step: Step, sheet: Sheet) -> Bool {
   name = sheet.cues.get(step.place() else -1)?.name
   match call {
-    :go(cue) => step is :called(_) | :fired(_, :go) and name == cue
+    :go(cue) | :go_if_standby(cue) => step is :called(_) | :fired(_, :go) and name == cue
     :again(cue, after_take) =>
       step is :fired(_, :again(latest)) and latest == after_take and name == cue
     :skip(cue) => step is :skipped(_) and name == cue
@@ -513,17 +522,7 @@ spec fn asks_for(call: Call, step: Step, sheet: Sheet) -> Bool {
 }
 
 fn step_for(call: Call, performance: Performance) -> Step? {
-  sheet = performance.sheet
-  match call {
-    :go(cue) => performance.show.go_step(try sheet.find(cue))
-    :again(cue, after_take) => :fired(try sheet.find(cue), :again(after_take))
-    :skip(cue) => :skipped(try sheet.find(cue))
-    :jump(cue) => :jumped(try sheet.find(cue))
-    :abort(some(cue)) => :aborted(try sheet.find(cue))
-    :abort(none) => :aborted(none)
-    :hold => :held
-    :resume => :resumed
-  }
+  call.step(performance.sheet, performance.show)
 }
 
 // Journals a step and then carries it out, or else returns why it can't be. A firing that's only

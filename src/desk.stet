@@ -3,6 +3,7 @@ import extra/tui
 import ./board
 import ./performance { Performance }
 import ./protocol { Call, InControl }
+import ./show { Show }
 
 pub type Action = call(Call) | take_control(is_takeover: Bool) | quit
 
@@ -13,22 +14,47 @@ pub type Desk {
   pub readonly question: Question? = none,
   pub notice: Text = "",
   // Go is for the cue that she can see, even if it has just changed.
-  pub shown_standby: Size? = none,
-  // But once she has confirmed a jump, it's for that cue, until the daemon's answer is shown.
-  pub jumping_to: Size? = none,
-  picked: Size? = none,  // none while the selection follows the standby cue
+  pub readonly shown_standby: Size? = none,
+  // But until the daemon's answers are shown, it's for the cue that she has jumped to, or that her
+  // skip leaves on standby.
+  jumping_to: Size? = none,
+  is_skipping: Bool = false,
+  foreseen: Show? = none,  // as her unanswered calls will leave it
+  picked: Size? = none,    // none while the selection follows the standby cue
   last_go_key: MonotonicTime? = none,
 }
 
 pub fn Desk.new() -> Desk { Desk {} }
 
 pub fn Desk.selected(self, performance: Performance) -> Size {
-  @picked else @shown_standby else performance.show.slots.size - 1
+  @picked else @standby() else performance.show.slots.size - 1
+}
+
+fn Desk.standby(self) -> Size? {
+  if @is_skipping and @foreseen is some(show) { show.standby() } else { @shown_standby }
+}
+
+// For each frame, just before it's drawn.
+pub fn Desk.show(edit self, standby: Size?, is_all_answered: Bool) {
+  @shown_standby = standby
+  if is_all_answered { (@jumping_to, @is_skipping, @foreseen) = (none, false, none) }
+}
+
+// Takes note of a call that has just been sent. `now` is by the performance's clock.
+pub fn Desk.foresee(edit self, call: Call, performance: Performance, now: Duration) {
+  var show = @foreseen.take() else performance.show
+  if call.step(performance.sheet, show) is some(step) {
+    show.apply(step, now) catch _ {}
+  }
+
+  @foreseen = show
+  if call is :skip(_) { (@jumping_to, @is_skipping) = (none, true) }
 }
 
 // For when the daemon is gone: what she was asked, or had picked, may mean nothing to the next one.
 pub fn Desk.reset(edit self) {
-  (@question, @picked, @shown_standby, @jumping_to, @notice) = (none, none, none, none, "")
+  (@question, @picked, @notice) = (none, none, "")
+  @show(none, is_all_answered: true)
 }
 
 // `in_control` is none while there's no daemon, and then she can only quit. If the console has just
@@ -123,10 +149,11 @@ fn Desk.call(edit self, letter: Char, performance: Performance) -> Action? {
 
 fn Desk.go(edit self, performance: Performance) -> Action? {
   @picked = none
-  cue = performance.show.slots[try (@jumping_to else @shown_standby)].cue
+  cue = performance.show.slots[try (@jumping_to else @standby())].cue
 
   // A jump to a follow-on will be refused, but a Go on one wouldn't be.
-  if cue.trigger is :go { :call(:go(cue.name)) } else { none }
+  if cue.trigger is not :go { return none }
+  :call(if @is_skipping { :go_if_standby(cue.name) } else { :go(cue.name) })
 }
 
 fn Desk.ask(edit self, text: Str, action: Action) -> Action? {

@@ -2,16 +2,33 @@
 import json { Json }
 import time
 import ./performance { Entry }
+import ./sheet { Sheet }
+import ./show { Show, Step }
 
 // A call always names its cue, so one that's sent twice can't mean two different things.
 pub type Call =
   | go(cue: Text)
+  | go_if_standby(cue: Text)  // from a console that has only foreseen which cue that will be
   | again(cue: Text, after_take: Int)
   | skip(cue: Text)
   | jump(cue: Text)
   | abort(cue: Text?)
   | hold
   | resume
+
+// Returns none if there's no such cue.
+pub fn Call.step(self, sheet: Sheet, show: Show) -> Step? {
+  match self {
+    :go(cue) | :go_if_standby(cue) => show.go_step(try sheet.find(cue))
+    :again(cue, after_take) => :fired(try sheet.find(cue), :again(after_take))
+    :skip(cue) => :skipped(try sheet.find(cue))
+    :jump(cue) => :jumped(try sheet.find(cue))
+    :abort(some(cue)) => :aborted(try sheet.find(cue))
+    :abort(none) => :aborted(none)
+    :hold => :held
+    :resume => :resumed
+  }
+}
 
 // `sent_at` is by the performance's clock.
 pub type Request = call(call: Call, sent_at: time.Milliseconds) | take_control(is_takeover: Bool)
