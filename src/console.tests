@@ -294,3 +294,30 @@ test "a Space after a skip fires nothing out of turn, if the Go before it was he
     expect commands_run() == "" and state_of("2") == "STANDBY"
   })
 }
+
+// As a keyboard does, once a key has been down for 500 ms.
+fn repeat_key(console: HostProcess, key: Str, length: Duration) {
+  for _ in 0..length.ms() / 35 {
+    console.type_text(key)
+    wait(35ms)
+  }
+}
+
+test "an abort key that's held through a restart aborts everything" {
+  with_theater(() => {
+    write_file(
+      "storm.cues",
+      "cue 1\nrun on\nstay on\ncleanup off\ncue 1.1\nwith 1\ndelay 4s\nrun pyro",
+    )
+    daemon = start_daemon()
+    console = open_console("IN CONTROL")
+    press(console, " ", "fires in")
+    daemon.signal(:kill)
+    console.type_text("!")
+    wait(500ms)
+    repeat_key(console, "!", 500ms)
+    _ = start_command("serve night")
+    repeat_key(console, "!", 4500ms)
+    expect commands_run() == "on off" and state_of("1") == "aborted, cleanup done"
+  })
+}
