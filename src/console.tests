@@ -321,3 +321,44 @@ test "an abort key that's held through a restart aborts everything" {
     expect commands_run() == "on off" and state_of("1") == "aborted, cleanup done"
   })
 }
+
+table Typing | keys: Str {
+  space      | " "
+  abort      | "!"
+  arrow      | "\u{1b}[B"
+  escape     | "\u{1b}"
+  paste      | "\u{1b}[200~x\u{1b}[201~"
+  resize     | ""
+}
+
+type Milliseconds = Int where 1 <= it <= 250
+
+test "whatever she's pressing, a console has control within 1 s of a daemon, and fires nothing" (
+  typing: Typing,
+  interval: Milliseconds,
+  downtime: Milliseconds,
+) {
+  set_time_limit(120s)
+  with_theater(() => {
+    daemon = start_daemon()
+    console = open_console("IN CONTROL")
+    daemon.signal(:kill)
+    press(console, "", "NO DAEMON")
+    type_for(console, typing, interval, 1ms * downtime)
+    _ = start_command("serve night")
+    type_for(console, typing, interval, 1s)
+    expect screen_of(console).contains("IN CONTROL") and commands_run() == ""
+  })
+}
+
+fn type_for(console: HostProcess, typing: Typing, interval: Milliseconds, length: Duration) {
+  for count in 0..max(length.ms() / interval, 1) {
+    if typing is :resize {
+      console.resize(80, 23 + count % 2)
+    } else {
+      console.type_text(typing.keys)
+    }
+
+    wait(1ms * interval)
+  }
+}
