@@ -134,6 +134,7 @@ None.
   torn write, and is only noticed if it loses a firing.
 - Only the daemon's user may connect, even to watch, and no process that an effect started may.
   Control ends when its console disconnects. After a crash, the console that had it asks again.
+- A console reconnects within 1 s of the daemon being ready, whatever I'm pressing.
 - The console drops keys that are pressed while there's no daemon, and treats a held Space as one Go,
   even through a crash. Any Space starts the guard time afresh, even one that only dismisses a question.
   One that's pressed while the console is frozen is taken to have come as early as it could have.

@@ -5,7 +5,7 @@ import terminal
 import extra/tui
 import ./desk { Action, Desk }
 import ./folder { Folder }
-import ./link { Link }
+import ./link { Dialed, Link }
 import ./protocol { Request }
 import ./screen
 import ./timebase
@@ -20,7 +20,8 @@ type Session {
   folder: Folder,
   link: Link,
   is_connected: Bool = true,
-  wants_control: Bool,  // So after a crash, control goes back to the console that had it.
+  dialed: Dialed? = none,  // the next daemon, until it has answered
+  wants_control: Bool,     // So after a crash, control goes back to the console that had it.
   desk: Desk = Desk.new(),
 }
 
@@ -47,14 +48,13 @@ fn Session.run(edit self, window: terminal.Screen) {
     was_connected = @is_connected
     pause = keys.next_timeout() else if was_connected { tick } else { forever }
     (_, input, slept, was_resized) = tasks.race(
-      () => if was_connected { @receive() } else { @reconnect() },
+      () => @hear_daemon(),
       () => Stdin.read(4096),
       () => tasks.sleep(pause),
       () => window.wait_for_resize(),
     )
 
     if was_resized { display.invalidate() }
-    if @is_connected and not was_connected and @wants_control { @send(:take_control(false)) }
     match input {
       :ok(bytes) => keys.push(bytes)
       :timed_out | :canceled => if slept is :woke { keys.flush() }
@@ -74,6 +74,11 @@ fn Session.run(edit self, window: terminal.Screen) {
           :take_control(is_takeover) => @send(:take_control(is_takeover))
         }
       }
+    }
+
+    // Input that keeps coming would win every race, so the daemon gets a turn of its own.
+    if input is :ok(_) or was_resized {
+      tasks.limit_waits(if @is_connected { 1ms } else { tick / 2 }, () => @hear_daemon())
     }
   }
 }
@@ -101,6 +106,20 @@ fn Session.send(edit self, request: Request) {
   @link.send(request) catch _ { @disconnect() }
 }
 
+// Canceling it loses nothing.
+fn Session.hear_daemon(edit self) {
+  if @is_connected { return @receive() }
+  loop {
+    @reconnect() catch _ {
+      if tasks.is_canceled() { return }
+      @dialed = none
+      if tasks.sleep(tick) is :woke { continue }
+    }
+
+    return
+  }
+}
+
 fn Session.receive(edit self) {
   answered = @link.status.answered
   @link.receive() catch _ {
@@ -120,10 +139,11 @@ fn Session.disconnect(edit self) {
 }
 
 fn Session.reconnect(edit self) {
-  while tasks.sleep(tick) is :woke {
-    @link = Link.connect(@folder) catch _ { continue }
-    @is_connected = true
-    @desk.reset()
-    return
-  }
+  if @dialed is none { @dialed = link.dial(@folder) }
+  edit dialed = @dialed else panic("it has just been dialed")
+  first = dialed.first_update()
+  @link = Link.new(@dialed.take() else panic("it has just answered"), first)
+  @is_connected = true
+  @desk.reset()
+  if @wants_control { tasks.uncanceled(forever, () => @send(:take_control(false))) }
 }

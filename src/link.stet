@@ -21,19 +21,34 @@ pub type Link {
   sent: Int = 0,
 }
 
+// A connection whose first update is still to come.
+pub type Dialed { line: net.Conn, updates: streams.LineReader }
+
+pub fn dial(folder: Folder) -> Dialed fails Failure {
+  line = net.connect_at(folder.socket()) catch e {
+    fail Failure { message: "no daemon is running in {folder.path.display()} ({e})" }
+  }
+
+  if control.own_process(line) is none {
+    fail Failure { message: "the daemon in {folder.path.display()} isn't yours" }
+  }
+
+  Dialed { line, updates: streams.LineReader.new(system.no_limit) }
+}
+
+// Canceling it loses nothing.
+pub fn Dialed.first_update(edit self) -> Update fails Failure { next_update(@line, edit @updates) }
+
+pub fn Link.new(take dialed: Dialed, first: Update) -> Link fails Failure {
+  Dialed { line, updates } = take dialed
+  Link { line, updates, performance: Performance.replay(first.entries), status: first.status }
+}
+
 pub fn Link.connect(folder: Folder) -> Link fails Failure {
   tasks.limit_waits(patience, () => {
-    line = net.connect_at(folder.socket()) catch e {
-      fail Failure { message: "no daemon is running in {folder.path.display()} ({e})" }
-    }
-
-    if control.own_process(line) is none {
-      fail Failure { message: "the daemon in {folder.path.display()} isn't yours" }
-    }
-
-    var updates = streams.LineReader.new(system.no_limit)
-    first = next_update(line, edit updates)
-    Link { line, updates, performance: Performance.replay(first.entries), status: first.status }
+    var dialed = dial(folder)
+    first = dialed.first_update()
+    Link.new(dialed, first)
   })
 }
 

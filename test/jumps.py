@@ -1,16 +1,8 @@
 #!/usr/bin/env python3
 """Moves the real program's standby about, and has it run a failed cleanup again."""
-import fcntl
-import os
-import pty
-import re
-import select
-import struct
-import subprocess
-import termios
 import time
 
-from stage import PROGRAM, running, until
+from stage import Console, running, until
 
 SHEET = """
 guard 0s
@@ -53,38 +45,6 @@ def skipped(rows):
 
 def shown_skipped(stage):
     return skipped(stage.call("status").splitlines())
-
-
-class Console:
-    """A console on a terminal of 80 columns."""
-
-    def __init__(self, stage, *options):
-        self.terminal, theirs = pty.openpty()
-        fcntl.ioctl(theirs, termios.TIOCSWINSZ, struct.pack("HHHH", 24, 80, 0, 0))
-        self.process = subprocess.Popen(
-            [PROGRAM, "console", stage.folder, *options],
-            stdin=theirs,
-            stdout=theirs,
-            env={**os.environ, "TERM": "xterm"},
-        )
-        os.close(theirs)
-
-    def __enter__(self):
-        return self
-
-    def __exit__(self, *_):
-        self.process.kill()
-        self.process.wait()
-        os.close(self.terminal)
-
-    def press(self, keys, expected):
-        """Only what has changed is drawn, so `expected` has to be new to the screen.
-        A space may be drawn as a move of the cursor."""
-        os.write(self.terminal, keys.encode())
-        drawn = b""
-        while expected.encode() not in re.sub(rb"(\x1b\[[0-9;?]*[A-Za-z]| )+", b" ", drawn):
-            assert select.select([self.terminal], [], [], 20)[0], drawn
-            drawn += os.read(self.terminal, 65536)
 
 
 with running("forward", SHEET) as stage:

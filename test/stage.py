@@ -1,8 +1,15 @@
 """Helpers for the scripts that run the built program with real effects."""
 import contextlib
+import fcntl
 import os
 import pathlib
+import pty
+import re
+import select
+import struct
 import subprocess
+import termios
+import threading
 import time
 import zlib
 
@@ -96,6 +103,56 @@ class Stage:
     def pid_in(self, name):
         until(lambda: self.words(name))
         return int(self.words(name)[0])
+
+
+class Console:
+    """A console on a terminal of 80 columns."""
+
+    def __init__(self, stage, *options):
+        self.terminal, theirs = pty.openpty()
+        fcntl.ioctl(theirs, termios.TIOCSWINSZ, struct.pack("HHHH", 24, 80, 0, 0))
+        self.process = subprocess.Popen(
+            [PROGRAM, "console", stage.folder, *options],
+            stdin=theirs,
+            stdout=theirs,
+            env={**os.environ, "TERM": "xterm"},
+        )
+        os.close(theirs)
+
+    def __enter__(self):
+        return self
+
+    def __exit__(self, *_):
+        self.process.kill()
+        self.process.wait()
+        os.close(self.terminal)
+
+    def press(self, keys, expected):
+        """Only what has changed is drawn, so `expected` has to be new to the screen.
+        A space may be drawn as a move of the cursor."""
+        os.write(self.terminal, keys.encode())
+        drawn = b""
+        while expected.encode() not in re.sub(rb"(\x1b\[[0-9;?]*[A-Za-z]| )+", b" ", drawn):
+            assert select.select([self.terminal], [], [], 20)[0], drawn
+            drawn += os.read(self.terminal, 65536)
+
+    @contextlib.contextmanager
+    def holding(self, key, interval):
+        released = threading.Event()
+
+        def repeat():
+            while not released.wait(interval):
+                os.write(self.terminal, key.encode())
+                while select.select([self.terminal], [], [], 0)[0]:
+                    os.read(self.terminal, 65536)
+
+        thread = threading.Thread(target=repeat)
+        thread.start()
+        try:
+            yield
+        finally:
+            released.set()
+            thread.join()
 
 
 @contextlib.contextmanager
