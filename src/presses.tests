@@ -1,5 +1,5 @@
 // The guard against a double press, when Gos have to wait for the journal.
-import server/scenarios { set_disk_fault, start_command, wait, write_file }
+import server/scenarios { HostProcess, set_disk_fault, start_command, wait, write_file }
 import ./theater {
   call, commands_run, hang_journal, open_console, plain_cues, press, start_daemon, with_theater,
 }
@@ -57,5 +57,55 @@ test "two Gos that she gave 1 s apart both fire, even if they wait behind the sa
     set_disk_fault(:ok)
     wait(1s)
     expect commands_run() == "q1 q2"
+  })
+}
+
+type Tenths = Int where 1 <= it <= 12
+
+// Each comes so many tenths of a second after the one before.
+type Turn = go | hang | mend | abort | crash
+type Night = List<(Tenths, Turn)> where it.size <= 12
+
+test "whatever the disk does, a double press is a Go within the guard time of the last real one" (
+  night: Night,
+) {
+  set_time_limit(120s)
+  with_plain_cues(plain_cues(13), () => {
+    var daemon = start_daemon(), gos = List<(HostProcess, Bool)>(), last_real: Duration? = none
+    var now = 0s, is_hung = true
+    hang_journal()
+    began = Clock.monotonic()
+    for (pause, turn) in [(Tenths(1), Turn.go)] + night {
+      now += 100ms * pause
+      wait(began + now - Clock.monotonic())
+      match turn {
+        :go => {
+          is_double = last_real is some(last) and now - last < 750ms
+          if not is_double { last_real = now }
+          gos.push((start_command("go night {gos.size + 1}"), is_double))
+        }
+        :hang | :mend => {
+          is_hung = turn is :hang
+          if is_hung { hang_journal() } else { set_disk_fault(:ok) }
+        }
+        :abort => _ = start_command("abort night")
+        // Only a Go that's in the journal can be known after a crash.
+        :crash => if not is_hung
+            and gos.all(((go, is_double)) => is_double or go.exit_code() == 0) {
+          daemon.signal(:kill)
+          daemon = start_command("serve night")
+        }
+      }
+    }
+
+    set_disk_fault(:ok)
+    wait(2s)
+    for at, (go, is_double) in gos {
+      if is_double {
+        expect go.exit_code() == 1 and not commands_run().words().has("q{at + 1}")
+      } else {
+        expect not go.stderr().contains("double press")
+      }
+    }
   })
 }
