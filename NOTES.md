@@ -21,7 +21,8 @@ None.
 11. A jump never starts or stops an effect.
 12. Once a jump is accepted, that cue is on standby, even if the daemon dies straight afterward.
 13. No follow-on fires by itself once its leader has begun to be stopped at its limit or by a signal.
-14. Which cue a Space asks for after a skip never depends on the disk's speed.
+14. Which cue a Space asks for after a skip, and whether a Go is a double press, never depend on the
+    disk's speed.
 
 ## Other rules
 - The cue on standby is the first in the sheet that waits for Go, and hasn't been called or skipped.
@@ -98,6 +99,9 @@ None.
   than both its allowance and 1 s. The cue shows "didn't start", its follow-ons wait, and I can fire it
   again.
 - Cues that are due together may each take a sync, and those that this makes too late wait for me.
+- The guard is the time between when I gave two Gos or repeats, however long either waits for the
+  journal, and across a crash. One that's only refused for having waited still starts the guard time,
+  though a crash forgets that.
 - A Go or a repeat that took over 2 s to reach the daemon is refused, even if it was my console that
   froze. No other call is too old.
 - After a reboot, the downtime is told by the date. If that shows less time than the machine has been

@@ -6,7 +6,7 @@ import extra/tui
 import ./desk { Action, Desk }
 import ./folder { Folder }
 import ./link { Dialed, Link }
-import ./protocol { Request }
+import ./protocol { Given, Request }
 import ./screen
 import ./timebase
 
@@ -61,15 +61,17 @@ fn Session.run(edit self, window: terminal.Screen) {
       :closed | :failed(_) | :malformed => return
     }
 
-    unheard_for = timebase.uptime() - pressed_at
+    read_at = timebase.uptime()
+    unheard_for = read_at - pressed_at
     frozen_for = if unheard_for > min_freeze { unheard_for } else { 0s }
     while keys.next_without_alt() is some(event) {
       if @action_for(event, was_connected and @is_connected, frozen_for) is some(action) {
         match action {
           :quit => return
           :call(call) => {
-            @send(@link.stamped(call, pressed_at))
-            @desk.foresee(call, @link.performance, @link.performance.now())
+            latest = @link.performance.timebase.at(read_at)
+            @send(@link.stamped(call, pressed_at, Given { earliest: latest - frozen_for, latest }))
+            @desk.foresee(call, @link.performance, latest)
           }
           :take_control(is_takeover) => @send(:take_control(is_takeover))
         }

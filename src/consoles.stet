@@ -57,7 +57,7 @@ pub fn Consoles.take_requests(edit self) -> List<(Caller, Request)> {
         @control.release(id)
 
         // Nobody is left to hear the answer, and a departed console mustn't be given control.
-        requests.retain(((caller, request)) => caller.id != id or request is :call(_, _))
+        requests.retain(((caller, request)) => caller.id != id or request is :call(_, _, _))
       }
     }
   }

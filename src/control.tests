@@ -70,7 +70,7 @@ test "a console that's cut off just after it asks doesn't get control, but its a
   with_theater(() => {
     _ = start_daemon()
     expect call("go night 1") == "ok"
-    requests: List<Request> = [:take_control(true), :call(:abort(none), 0s)]
+    requests: List<Request> = [:take_control(true), :call(:abort(none), 0s, none)]
     main_host().run_function(() => {
       line = net.connect_at("night/standby.sock")
       line.add("{requests.map(request => json.encode(request)).join("\n")}\nnonsense\n")

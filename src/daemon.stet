@@ -16,12 +16,12 @@ import ./keeper { Ending, Order, Progress }
 import ./opening { Script }
 import ./outcome { Outcome }
 import ./performance { Entry, Event, Mode, Performance }
-import ./protocol { Call, Request }
+import ./protocol { Call, Given, Request }
 import ./recovery
 import ./reminders { Reminder, Reminders }
 import ./sheet { Sheet }
 import ./shell
-import ./show { Slot, Step }
+import ./show { Refusal, Slot, Step }
 
 // While the daemon is running, any cue may be this late, whatever its allowance. More than that
 // means that the machine has stalled, which is treated as a crash is.
@@ -51,7 +51,7 @@ const max_sleep = 1s
 const unwritable = "the journal couldn't be written"
 
 // A call that has to be journaled before it's carried out, and so waits its turn.
-type Queued { caller: Caller, call: Call, sent_at: Duration }
+type Queued { caller: Caller, call: Call, sent_at: Duration, given: Given }
 
 type Daemon {
   takes: Takes,
@@ -61,6 +61,7 @@ type Daemon {
   coming: Entry? = none,   // one that's being written, and isn't in the performance yet
   starting: Size? = none,  // the cue whose firing is being written, unless she has stopped it
   queue: Deque<Queued> = Deque(),
+  lapsed: List<Duration> = [],  // when she gave each Go that was only refused for having waited
   silent_since: MonotonicTime? = none,  // when news was first kept back for the journal
   reminders: Reminders,
   is_reminder_missing: Bool = false,  // for an abort, hold or skip that the journal doesn't have
@@ -152,7 +153,10 @@ fn Daemon.run_round(edit self) {
   @hear_keepers()
   @hear_consoles()
   while @queue.pop_front() is some(queued) {
-    @consoles.answer(queued.caller.id, @obey(queued.caller, queued.call, queued.sent_at))
+    @consoles.answer(
+      queued.caller.id,
+      @obey(queued.caller, queued.call, queued.sent_at, queued.given),
+    )
   }
 
   @follow_clock()
@@ -258,7 +262,7 @@ fn Daemon.is_journal_behind(self) -> Bool { @saved < @performance.entries.size }
 fn Daemon.follow_clock(edit self) {
   // Left to itself, the daemon only ends countdowns. It fires none that's later than both its
   // allowance and 1 s.
-  claim before Daemon.take_step(_, step, now, _) {
+  claim before Daemon.take_step(_, step, now, _, _) {
     last Performance.now returned time and time == now and match step {
       :fired(place, :timer) => (old @performance.show).lateness(place, now) is some(late)
         and late <= max((old @performance.show).slots[place].cue.allowance, 1s)
@@ -278,7 +282,7 @@ fn Daemon.follow_clock(edit self) {
   due = @performance.show.due_step(now, jitter) else return
   place = due.place() else panic("a countdown belongs to a cue")
   step: Step = if @is_leader_silent(place) { :overdue(place) } else { due }
-  _ = @take_step(step, now, @performance.show.last_chance(place, jitter))
+  _ = @take_step(step, now, @performance.show.last_chance(place, jitter), none)
 }
 
 fn Daemon.time_to_sleep(self) -> Duration {
@@ -309,12 +313,12 @@ fn Daemon.handle(edit self, caller: Caller, request: Request) {
   // A call takes at most one step here, which is the abort or the hold that it asks for.
   claim Daemon.stop.calls.size <= 1
   claim before Daemon.stop(_, step) {
-    request is :call(call, _) and asks_for(call, step, old @performance.sheet)
+    request is :call(call, _, _) and asks_for(call, step, old @performance.sheet)
   }
 
   // An abort or a hold is taken however old it is, and never waits for the journal.
   claim never uses Journal.append
-  claim if request is :call(call, _) and (old @consoles.control).obeys(caller.id) {
+  claim if request is :call(call, _, _) and (old @consoles.control).obeys(caller.id) {
     if call is :abort(none) | :hold
         or (call is :abort(some(name))
           and (old @performance.sheet.cues).any(cue => cue.name == name)) {
@@ -324,13 +328,17 @@ fn Daemon.handle(edit self, caller: Caller, request: Request) {
 
   refusal: Text? = match request {
     :take_control(is_takeover) => @give_control(caller, is_takeover)
-    :call(_, _) if not @consoles.control.obeys(caller.id) => @who_has_control()
-    :call(call, _) if call is :abort(_) | :hold => if step_for(call, @performance) is some(step) {
+    :call(_, _, _) if not @consoles.control.obeys(caller.id) => @who_has_control()
+    :call(call, _, _) if call is :abort(_) | :hold => if step_for(call, @performance)
+        is some(step) {
       @stop(step)
     } else {
       "there's no such cue"
     }
-    :call(call, sent_at) => return @queue.push_back(Queued { caller, call, sent_at })
+    :call(call, sent_at, at_console) => {
+      given = at_console else Given { earliest: sent_at, latest: sent_at }
+      return @queue.push_back(Queued { caller, call, sent_at, given })
+    }
   }
 
   @consoles.answer(caller.id, refusal)
@@ -439,6 +447,7 @@ fn Daemon.refuse_overtaken(edit self, stop: Step) -> Bool {
   overtaken = @queue.filter(queued => would_undo(queued.call, stop, @performance))
   @queue.retain(queued => not would_undo(queued.call, stop, @performance))
   for queued in overtaken {
+    @lapse(queued.call, queued.given)
     @consoles.answer(queued.caller.id, "a later abort or hold has overtaken that call")
   }
 
@@ -459,15 +468,35 @@ fn would_undo(call: Call, stop: Step, performance: Performance) -> Bool {
   }
 }
 
+// A Go that's refused for having waited would have been accepted on a faster disk, so one that
+// comes just after it is still a double press.
+fn Daemon.lapse(edit self, call: Call, given: Given) {
+  step = step_for(call, @performance) else return
+  if step.is_press() and @refusal_of_press(step, @performance.now(), given) is none {
+    @lapsed.push(given.latest)
+  }
+}
+
+// The show's rules go by the latest that she can have given it, and know nothing of a lapsed Go.
+fn Daemon.refusal_of_press(self, step: Step, now: Duration, given: Given) -> Refusal? {
+  show = @performance.show
+  if show.refusal(step, now, given.latest) is some(refusal) { return refusal }
+  guard = @performance.sheet.guard
+  is_double = show.is_double_press(given.earliest)
+    or @lapsed.any(at => at <= given.latest and max(given.earliest - at, 0s) < guard)
+
+  if is_double { :double_press } else { none }
+}
+
 // Takes a queued call. Returns why it was refused, if it was.
-fn Daemon.obey(edit self, caller: Caller, call: Call, sent_at: Duration) -> Text? {
+fn Daemon.obey(edit self, caller: Caller, call: Call, sent_at: Duration, given: Given) -> Text? {
   // Control may have passed to another console while the call was queued.
   claim if old @consoles.control.holder is some(other) and other.id != caller.id {
     Daemon.take_step never called
   }
 
   // No call that's over 2 s old sets a cue off.
-  claim before Daemon.take_step(_, step, now, _) {
+  claim before Daemon.take_step(_, step, now, _, _) {
     last Performance.now returned time
       and time == now
       and if step is :called(_) | :fired(_, _) { now - sent_at <= 2s }
@@ -482,28 +511,42 @@ fn Daemon.obey(edit self, caller: Caller, call: Call, sent_at: Duration) -> Text
 
   // A call takes at most one step, which is the one that it asks for.
   claim Daemon.take_step.calls.size <= 1
-  claim before Daemon.take_step(_, step, _, _) { asks_for(call, step, old @performance.sheet) }
+  claim before Daemon.take_step(_, step, _, _, _) { asks_for(call, step, old @performance.sheet) }
+
+  // The guard goes by when she gave a Go, and not by when its turn came.
+  claim before Daemon.take_step(_, step, _, _, given_at) {
+    if step is :called(_) | :fired(_, _) { given_at == given.latest }
+  }
 
   // A Space that comes before a skip's answer never sets off a skipped cue, or one out of turn.
-  claim before Daemon.take_step(_, step, _, _) {
+  claim before Daemon.take_step(_, step, _, _, _) {
     if call is :go_if_standby(_) { step.place() == (old @performance.show).standby() }
   }
 
-  if not @consoles.control.obeys(caller.id) { return @who_has_control() }
+  if not @consoles.control.obeys(caller.id) {
+    @lapse(call, given)
+    return @who_has_control()
+  }
 
   // Reminders are put in order by their times, so a jump has to be the first in its millisecond.
   if call is :jump(_) { _ = tasks.sleep(1ms) }
   now = @performance.now()
   if call is :go(_) | :go_if_standby(_) | :again(_, _) and now - sent_at > max_call_age {
+    @lapse(call, given)
     return "that call was held up too long on its way, so call it afresh if you still want it"
   }
 
   step = step_for(call, @performance) else return "there's no such cue"
   if call is :go_if_standby(cue) and step.place() != @performance.show.standby() {
+    @lapse(call, given)
     return "cue {cue} isn't on standby, as an earlier call didn't go through"
   }
 
-  @take_step(step, now, sent_at + max_call_age)
+  if step.is_press() and @refusal_of_press(step, now, given) is some(refusal) {
+    return refusal.message
+  }
+
+  @take_step(step, now, sent_at + max_call_age, if step.is_press() { given.latest } else { none })
 }
 
 spec fn asks_for(call: Call, step: Step, sheet: Sheet) -> Bool {
@@ -527,7 +570,13 @@ fn step_for(call: Call, performance: Performance) -> Step? {
 
 // Journals a step and then carries it out, or else returns why it can't be. A firing that's only
 // in the journal after `start_by` is recorded as one that didn't start.
-fn Daemon.take_step(edit self, step: Step, now: Duration, start_by: Duration) -> Text? {
+fn Daemon.take_step(
+  edit self,
+  step: Step,
+  now: Duration,
+  start_by: Duration,
+  given_at: Duration?,
+) -> Text? {
   // An effect only starts once the journal has taken its firing, and the show has accepted it.
   claim before Daemon.fire(_, place, _) {
     step.fires(place)
@@ -563,7 +612,7 @@ fn Daemon.take_step(edit self, step: Step, now: Duration, start_by: Duration) ->
       or (any Journal.append(_, written) returned _ { written.last()?.event == :step(step) })
   }
 
-  if @performance.show.refusal(step, now) is some(refusal) { return refusal.message }
+  if @performance.show.refusal(step, now, given_at) is some(refusal) { return refusal.message }
 
   // A skip may be shown as taken while its write hangs, so its reminder can't wait for that to
   // fail.
@@ -571,7 +620,7 @@ fn Daemon.take_step(edit self, step: Step, now: Duration, start_by: Duration) ->
   needs_journal =
     step is :called(_) | :fired(_, _) or (step is :jumped(_) and not @leave_reminder(step, now))
 
-  @coming = Entry { at: now, wall: Clock.now(), event: :step(step) }
+  @coming = Entry { at: now, wall: Clock.now(), event: :step(step), given_at }
   if step is :fired(place, _) { @starting = place }
   trouble = @save()
   @starting = none

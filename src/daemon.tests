@@ -245,6 +245,7 @@ test "a Go or a repeat may be held up for 2 s, and no longer" {
   with_theater(() => {
     _ = start_daemon()
     expect call("go night 4") == "ok"
+    wait(1s)
     main_host().run_function(() => {
       var link = connect()
       request = link.stamped(late_call, uptime())

@@ -9,7 +9,7 @@ import ./control
 import ./failure { Failure }
 import ./folder { Folder }
 import ./performance { Performance }
-import ./protocol { Call, Request, Status, Update }
+import ./protocol { Call, Given, Request, Status, Update }
 
 const patience = 10s
 
@@ -84,8 +84,8 @@ pub fn Link.send(edit self, request: Request) fails Failure {
 pub fn Link.is_answered(self) -> Bool { @status.answered == @sent }
 
 // `called_at` is the machine's uptime when she made the call, which may be well before it's sent.
-pub fn Link.stamped(self, call: Call, called_at: Duration) -> Request {
-  :call(call, @performance.timebase.at(called_at))
+pub fn Link.stamped(self, call: Call, called_at: Duration, given: Given? = none) -> Request {
+  :call(call, @performance.timebase.at(called_at), given)
 }
 
 // Sends a request, and fails unless the daemon carries it out.

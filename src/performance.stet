@@ -30,7 +30,12 @@ pub type Event =
   | step(Step)
 
 // `at` is the time since the opening. `wall` is only for reports, and for bridging a reboot.
-pub data Entry { at: time.Milliseconds, wall: Moment, event: Event }
+pub data Entry {
+  at: time.Milliseconds,
+  wall: Moment,
+  event: Event,
+  given_at: time.Milliseconds? = none,  // when she gave a Go or a repeat, which older journals lack
+}
 
 pub Entry is Json { is_saved = true }
 
@@ -94,7 +99,9 @@ pub fn Performance.add(edit self, entry: Entry) fails Failure {
   // Each step goes through the show's rules, once and at its own time.
   claim if entry.event is not :step(_) { @show == old @show }
   claim Show.apply.calls.size <= 1
-  claim if succeeds and entry.event is :step(step) { Show.apply(_, step, entry.at) returned _ }
+  claim if succeeds and entry.event is :step(step) {
+    Show.apply(_, step, entry.at, entry.given_at) returned _
+  }
 
   // A hold lasts until a resume.
   claim if succeeds and entry.event is :step(step) and step is not :resumed {
@@ -124,7 +131,7 @@ pub fn Performance.add(edit self, entry: Entry) fails Failure {
     :opened(_) => fail Failure { message: "the journal has two openings" }
     :restarted(restart) => @timebase = restart.timebase
     :control_taken(_, _) => {}
-    :step(step) => @show.apply(step, entry.at) catch refusal {
+    :step(step) => @show.apply(step, entry.at, entry.given_at) catch refusal {
       fail Failure { message: "the journal has a step that can't be taken: {refusal.message}" }
     }
   }

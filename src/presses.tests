@@ -60,6 +60,64 @@ test "two Gos that she gave 1 s apart both fire, even if they wait behind the sa
   })
 }
 
+test "the guard goes by when she gave a Go, even after a crash" {
+  (gap, fired) = each((4900ms, "q1"), (5100ms, "q1 q2"))
+  with_plain_cues("guard 5s\n{plain_cues(3)}", () => {
+    daemon = start_daemon()
+    hang_journal()
+    _ = start_command("skip night 3")
+    wait(100ms)
+    given_at = Clock.monotonic()
+    _ = start_command("go night 1")
+    wait(1500ms)
+    set_disk_fault(:ok)
+    wait(400ms)
+    daemon.signal(:kill)
+    _ = start_daemon()
+    wait(given_at + gap - Clock.monotonic())
+    _ = call("go night 2")
+    wait(1s)
+    expect commands_run() == fired
+  })
+}
+
+test "a Go is a double press even if the one just before it has waited too long to fire" {
+  with_plain_cues(plain_cues(3), () => {
+    _ = start_daemon()
+    hang_journal()
+    _ = start_command("skip night 3")
+    wait(100ms)
+    first = start_command("go night 1")
+    wait(500ms)
+    second = start_command("go night 2")
+    wait(1700ms)
+    set_disk_fault(:ok)
+    wait(1s)
+    expect first.stderr().contains("held up") and second.stderr().contains("double press")
+    expect commands_run() == "" and call("go night 1") == "ok"
+  })
+}
+
+test "at the console, the guard is timed from each key, even if it freezes between the two" {
+  (gap, fired) = each((730ms, "q3"), (770ms, "q3 q1"))
+  (lead, is_frozen) = (each(0ms, 50ms, 90ms), each(false, true))
+  with_plain_cues(plain_cues(3), () => {
+    _ = start_daemon()
+    console = open_console("IN CONTROL")
+    press(console, "\u{1b}[B\u{1b}[Bg", "Go on 3?")
+    wait(lead)
+    console.type_text("y")
+    wait(100ms)
+    if is_frozen { console.signal(:stop) }
+    wait(gap - 100ms)
+    console.type_text(" ")
+    wait(500ms)
+    console.signal(:cont)
+    wait(1s)
+    expect commands_run() == if is_frozen { "q3" } else { fired }
+  })
+}
+
 type Tenths = Int where 1 <= it <= 12
 
 // Each comes so many tenths of a second after the one before.

@@ -30,8 +30,14 @@ pub fn Call.step(self, sheet: Sheet, show: Show) -> Step? {
   }
 }
 
-// `sent_at` is by the performance's clock.
-pub type Request = call(call: Call, sent_at: time.Milliseconds) | take_control(is_takeover: Bool)
+// When she gave a call. The two only differ for a key that was pressed at a frozen console.
+pub data Given { earliest: time.Milliseconds, latest: time.Milliseconds }
+
+// The times are by the performance's clock. `sent_at` tells a call's age, and at a console it errs
+// on the early side, so a console also sends a closer time for the guard.
+pub type Request =
+  | call(call: Call, sent_at: time.Milliseconds, given: Given?)
+  | take_control(is_takeover: Bool)
 
 pub Request is Json
 

@@ -36,9 +36,13 @@ fn finish_stop(edit performance: Performance) {
   place = performance.show.owes_stop else return
   last = performance.entries.last() else panic("a performance has its opening")
   if performance.show.refusal(:stop_began(place), last.at) is not none { return }
-  performance.add(Entry { ..last, event: :step(:stop_began(place)) })
+  performance.add(Entry { ..last, event: :step(:stop_began(place)), given_at: none })
   if performance.show.slots[place].cue.command is none {
-    performance.add(Entry { ..last, event: :step(:ended(place, :ran(:code(0)), last.at)) })
+    performance.add(Entry {
+      ..last,
+      event: :step(:ended(place, :ran(:code(0)), last.at)),
+      given_at: none,
+    })
   }
 }
 

@@ -24,7 +24,8 @@ pub fn write(entries: [Entry], local: Zone) -> Text {
   var performance = Performance.replay(entries.first_items(1)), report = Report {}
   for entry in entries[1..] {
     // A note needs the show as it stood just before, which is only safe to read for a valid step.
-    if entry.event is :step(step) and performance.show.refusal(step, entry.at) is none {
+    if entry.event is :step(step)
+        and performance.show.refusal(step, entry.at, entry.given_at) is none {
       report.note_take(step, entry, performance.show)
     }
 

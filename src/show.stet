@@ -120,7 +120,7 @@ pub type Show {
   guard: Duration,
   time_held: Duration = 0s,  // in the holds that have ended
   last_resume: Duration? = none,
-  last_press: Duration? = none,
+  presses: List<Duration> = [],  // when she gave each Go or repeat that was accepted
 }
   // A leader comes before its follow-ons.
   claim every place, slot in @slots {
@@ -148,7 +148,7 @@ pub fn Show.new(sheet: Sheet) -> Show {
   claim result.slots.size == sheet.cues.size
   claim every place, slot in result.slots { slot.cue == sheet.cues[place] and slot.takes == 0 }
   claim result.held_since is none and result.time_held == 0s and result.last_resume is none
-  claim result.guard == sheet.guard and result.last_press is none
+  claim result.guard == sheet.guard and result.presses.is_empty()
 
   Show { slots: sheet.cues.map(cue => Slot { cue }), guard: sheet.guard }
 }
@@ -444,10 +444,21 @@ pub fn Step.place(self) -> Size? {
 
 pub spec fn Step.fires(self, place: Int) -> Bool { self is :fired(fired, _) and fired == place }
 
-fn Step.is_press(self) -> Bool { self is :called(_) | :fired(_, :go | :again(_)) }
+pub fn Step.is_press(self) -> Bool { self is :called(_) | :fired(_, :go | :again(_)) }
 
-// Why a step can't be taken now, or none if it can.
-pub fn Show.refusal(self, step: Step, now: Duration) -> Refusal? {
+// Gos needn't reach the daemon in the order that she gave them, so it isn't just the last that
+// counts.
+pub fn Show.is_double_press(self, given_at: Duration) -> Bool {
+  @presses.any(other => (given_at - other).abs() < @guard)
+}
+
+spec fn Show.has_press_near(self, time: Duration) -> Bool {
+  any other in @presses { -@guard < time - other < @guard }
+}
+
+// Why a step can't be taken now, or none if it can. `given_at` is when she gave a Go or a repeat,
+// if that wasn't now.
+pub fn Show.refusal(self, step: Step, now: Duration, given_at: Duration? = none) -> Refusal? {
   if step.place() is some(place) {
     slot = @slots.get(place) else return :no_such_cue
     if slot.refusal(step, @show_time(now)) is some(reason) { return reason }
@@ -460,7 +471,7 @@ pub fn Show.refusal(self, step: Step, now: Duration) -> Refusal? {
   }
 
   // By the time of a second press, the console may have moved on to the next cue.
-  if step.is_press() and @last_press is some(last) and now - last < @guard { return :double_press }
+  if step.is_press() and @is_double_press(given_at else now) { return :double_press }
   none
 }
 
@@ -484,7 +495,7 @@ fn Slot.refusal(self, step: Step, show_time: Duration) -> Refusal? {
   }
 }
 
-pub fn Show.apply(edit self, step: Step, now: Duration) fails Refusal {
+pub fn Show.apply(edit self, step: Step, now: Duration, given_at: Duration? = none) fails Refusal {
   claim if fails { identical(self, old self) }
   claim @slots.size == old @slots.size and @guard == old @guard
   claim every place, slot in @slots { slot.cue == (old @slots)[place].cue }
@@ -531,11 +542,12 @@ pub fn Show.apply(edit self, step: Step, now: Duration) fails Refusal {
     (old self).lateness(place, now) is some(late) and late >= 0s
   }
 
-  // A second press within the guard time does nothing, whichever cue it's for.
+  // A press that she gave within the guard time of another does nothing, whichever cue it's for.
   claim if succeeds and step is :called(_) | :fired(_, :go | :again(_)) {
-    @last_press == now and not (old @last_press is some(last) and now - last < @guard)
+    @presses == old @presses + [given_at else now]
+      and not (old self).has_press_near(given_at else now)
   } else {
-    @last_press == old @last_press
+    @presses == old @presses
   }
 
   // A Go for a cue that hasn't fired is obeyed, unless there's a hold or it's a double press.
@@ -543,9 +555,7 @@ pub fn Show.apply(edit self, step: Step, now: Duration) fails Refusal {
       and place < @slots.size
       and (step is :fired(_, :go) or (step is :called(_) and @slots[place].cue.trigger is :go))
       and (old @slots)[place].phase is :ready | :waiting(_) | :skipped | :passed_over | :canceled {
-    succeeds
-      or old @held_since is not none
-      or (old @last_press is some(last) and now - last < @guard)
+    succeeds or old @held_since is not none or (old self).has_press_near(given_at else now)
   }
 
   // A second Go neither cuts a countdown short nor starts it again.
@@ -838,8 +848,8 @@ pub fn Show.apply(edit self, step: Step, now: Duration) fails Refusal {
     }
   }
 
-  if @refusal(step, now) is some(reason) { fail reason }
-  if step.is_press() { @last_press = now }
+  if @refusal(step, now, given_at) is some(reason) { fail reason }
+  if step.is_press() { @presses.push(given_at else now) }
   show_time = @show_time(now)
   match step {
     :called(place) => @slots[place].count_down(show_time)
@@ -898,7 +908,7 @@ spec fn Show.has_only_new_slots(self, before: Show) -> Bool {
     and @guard == before.guard
     and @time_held == before.time_held
     and @last_resume == before.last_resume
-    and @last_press == before.last_press
+    and @presses == before.presses
 }
 
 // It's the same take of the same cue, in this phase. If that's no change, nothing has changed.

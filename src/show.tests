@@ -57,6 +57,13 @@ test "a double press fires neither the same cue nor the next" {
   expect show.go(blackout, 12s) fails :already_called
 }
 
+test "a Go that arrives out of order is only a double press if she gave it near another" {
+  var show = thundering()
+  show.apply(:called(blackout), 11s)
+  expect show.apply(:fired(rain, :go), 11500ms, each(9251ms, 10100ms)) fails :double_press
+  show.apply(:fired(rain, :go), 11500ms, 9250ms)
+}
+
 test "a hold keeps what's left of each countdown" {
   var show = thundering()
   show.apply(:held, 11s)

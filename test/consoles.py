@@ -1,8 +1,9 @@
 #!/usr/bin/env python3
-"""Works the real console faster than the daemon answers it."""
+"""Calls cues faster than the real daemon answers, by the console and by commands."""
+import subprocess
 import time
 
-from stage import Console, running, until
+from stage import PROGRAM, Console, running, until
 
 PLAIN = "".join(f"cue {n}\nrun echo {n} >> log\n" for n in [1, 2, 3])
 
@@ -28,6 +29,46 @@ for is_slow in [False, True]:
             console.press("sy ", "")
         until(lambda: [stage.state(cue) for cue in "123"] == ["skipped", "done", "STANDBY"])
         assert stage.words("log") == ["2"]
+
+
+def start(stage, command, cue):
+    return subprocess.Popen([PROGRAM, command, stage.folder, cue], stdout=subprocess.DEVNULL, stderr=subprocess.PIPE, text=True)
+
+
+# A double press waits for a slow sync.
+with running("double", PLAIN, has_faults=True) as stage:
+    stage.disk.fault = "hung sync"
+    first = start(stage, "go", "1")
+    until(lambda: stage.disk.hung)
+    second = start(stage, "go", "2")
+    time.sleep(0.9)
+    stage.disk.recover()
+    assert first.wait() == 0 and "double press" in second.communicate()[1]
+    until(lambda: stage.words("log") == ["1"])
+
+with running("double keys", PLAIN, has_faults=True) as stage, Console(stage) as console:
+    take_control(stage, console)
+    stage.disk.fault = "hung sync"
+    console.press("\x1b[B\x1b[Bgy", "")
+    time.sleep(0.1)
+    console.press(" ", "")
+    time.sleep(0.8)
+    stage.disk.recover()
+    console.press("", "came too soon")
+    until(lambda: stage.state("3") == "done")
+    assert stage.state("1") == "STANDBY" and stage.words("log") == ["3"]
+
+# Two Gos that are 1 s apart wait for the same one.
+with running("apart", PLAIN, has_faults=True) as stage:
+    stage.disk.fault = "hung sync"
+    calls = [start(stage, "skip", "3")]
+    until(lambda: stage.disk.hung)
+    for cue, pause in [("1", 1), ("2", 0.1)]:
+        calls.append(start(stage, "go", cue))
+        time.sleep(pause)
+    stage.disk.recover()
+    assert [call.communicate()[1] for call in calls] == ["", "", ""]
+    until(lambda: sorted(stage.words("log")) == ["1", "2"])
 
 FOG = """
 cue 1 Fog
