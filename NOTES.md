@@ -89,6 +89,8 @@ None.
 - An effect counts as running while any process that it started is. Its first MiB of output is kept,
   in takes/CUE-TAKE.log. While the disk hangs, one that prints more than a pipe holds has to wait, but
   can still be aborted.
+- The warning that a cue may still be running also covers a keeper that hasn't acted on its limit
+  within 2 s. After a restart it comes at once, for a cue that's being stopped and whose keeper is silent.
 - A keeper that gets SIGTERM, SIGINT or SIGHUP stops its effect and cleans up. One that's killed takes
   its effect with it, and the cue is uncertain. If the process that tracks the effect is killed too,
   parts of the effect may run on, out of an abort's reach.

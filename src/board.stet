@@ -3,6 +3,7 @@ import unicode
 import extra/tui
 import ./outcome { Exit, Outcome }
 import ./performance { Performance }
+import ./protocol { Status }
 import ./sheet { CueName }
 import ./show { Show, Slot }
 
@@ -71,6 +72,22 @@ pub fn describe_slot(performance: Performance, slot: Slot, now: Duration) -> Tex
 }
 
 pub fn title_of(slot: Slot) -> Text { "{slot.cue.name} {slot.cue.label}".trim() }
+
+// What she has to know besides where the cues stand. A long list of names comes last.
+pub fn warnings(show: Show, status: Status) -> List<Text> {
+  var lines = List<Text>()
+  if status.journal_trouble is some(trouble) { lines.push("WARNING: {trouble}") }
+  names = status.unheeded.map(place => show.slots[place].cue.name).join(", ")
+  if status.unheeded.size == 1 {
+    lines.push("WARNING: cue {names} may still be running, as its keeper isn't answering")
+  } else if status.unheeded.size > 1 {
+    lines.push(
+      "WARNING: these cues may still be running, as their keepers aren't answering: {names}"
+    )
+  }
+
+  lines
+}
 
 // The one line that matters most. `columns` is the room that a console has for it.
 pub fn headline(performance: Performance, columns: Size? = none) -> Text {

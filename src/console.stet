@@ -6,7 +6,7 @@ import extra/tui
 import ./desk { Action, Desk }
 import ./folder { Folder }
 import ./link { Dialed, Link }
-import ./protocol { Given, Request }
+import ./protocol { Given, Request, Status }
 import ./screen
 import ./timebase
 
@@ -40,7 +40,7 @@ fn Session.run(edit self, window: terminal.Screen) {
     // If the console has been frozen, a key may have been waiting ever since the last round began.
     pressed_at = replace(edit round_began, timebase.uptime())
     @desk.show(@link.performance.show.standby(), @link.is_answered())
-    status = if @is_connected { some(@link.status) } else { none }
+    status: read Status? = if @is_connected { @link.status } else { none }
     frame = screen.draw(window.size(), @desk, @link.performance, status, @link.performance.now())
     io.write_stdout(display.draw(frame))
 

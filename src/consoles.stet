@@ -96,7 +96,13 @@ pub fn Consoles.answer(edit self, id: ConsoleId, refusal: Text?) {
 }
 
 // Sends each console whatever it hasn't heard yet.
-pub fn Consoles.publish(edit self, entries: [Entry], journal_trouble: Text?, starting: Size?) {
+pub fn Consoles.publish(
+  edit self,
+  entries: [Entry],
+  journal_trouble: Text?,
+  starting: Size?,
+  unheeded: [Size],
+) {
   for id, edit console in @attached {
     in_control: InControl = match @control.holder {
       none => :nobody
@@ -109,6 +115,7 @@ pub fn Consoles.publish(edit self, entries: [Entry], journal_trouble: Text?, sta
       refusal: console.refusal,
       journal_trouble,
       starting,
+      unheeded,
     }
 
     is_current = console.entries_sent == entries.size and console.status_sent == status

@@ -45,6 +45,9 @@ const write_tick = 50ms
 // How long a restarted daemon waits for the keepers that it has found to say how they stand.
 const max_greeting = 250ms
 
+// A keeper that takes this long to take up an abort or a stop is warned of.
+const max_heed = 2s
+
 // The longest sleep. A timer doesn't count time that the machine is suspended, but the show does.
 const max_sleep = 1s
 
@@ -183,6 +186,17 @@ fn Daemon.await_keepers(edit self) {
   }
 
   @hear_keepers()
+
+  // One that's still silent may have left her abort unheeded for any length of time.
+  for place in @effects.places() {
+    if @effects.is_silent(place) { @expect_stop(place, 0s) }
+  }
+}
+
+fn Daemon.expect_stop(edit self, place: Size, time_left: Duration) {
+  if @performance.show.slots[place].is_winding_down() {
+    @effects.expect_stop(place, @performance.now() + time_left)
+  }
 }
 
 fn Daemon.hear_ends(edit self) {
@@ -245,6 +259,7 @@ fn Daemon.hear_consoles(edit self) {
 
 // `is_journal_due` says that a write is under way, or is about to be.
 fn Daemon.publish(edit self, is_journal_due: Bool) {
+  for place in @effects.places() { @expect_stop(place, max_heed) }
   now = Clock.monotonic()
   @silent_since = if is_journal_due { some(@silent_since else now) } else { none }
   if @silent_since is some(since) and now - since < max_silence { return }
@@ -254,7 +269,12 @@ fn Daemon.publish(edit self, is_journal_due: Bool) {
     ""
   }
 
-  @consoles.publish(@performance.entries, @journal_trouble.map(why => "{why}{risk}"), @starting)
+  @consoles.publish(
+    @performance.entries,
+    @journal_trouble.map(why => "{why}{risk}"),
+    @starting,
+    @effects.unheeded(@performance.now()),
+  )
 }
 
 fn Daemon.is_journal_behind(self) -> Bool { @saved < @performance.entries.size }
@@ -292,7 +312,10 @@ fn Daemon.time_to_sleep(self) -> Duration {
   if not @queue.is_empty() { return 0s }
   if @journal_trouble is not none { return retry_interval }
   if @is_journal_behind() { return 0s }
-  (@performance.show.time_to_next(@performance.now()) else max_sleep).clamp(0s, max_sleep)
+
+  // While a keeper has yet to take up a stop, a warning may soon be due.
+  longest = if @effects.unheeded(forever).is_empty() { max_sleep } else { write_tick }
+  (@performance.show.time_to_next(@performance.now()) else longest).clamp(0s, longest)
 }
 
 // Answers a request at once, unless it has to wait for the journal.

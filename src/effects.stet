@@ -14,7 +14,8 @@ import ./shell
 // A keeper that the daemon is connected to.
 type Watched {
   files: TakeFiles,
-  progress: Progress?,      // none if an earlier daemon started it, and it hasn't answered this one
+  progress: Progress?,  // none if an earlier daemon started it, and it hasn't answered this one
+  stop_due: Duration? = none,  // by when it should have begun to stop its effect
   received: List<u8> = [],  // the beginning of a message
 }
 
@@ -106,6 +107,21 @@ pub fn Effects.progress_of(self, place: Size) -> Progress? { try @watched.get(pl
 // Whether a keeper that was found after a restart has yet to answer.
 pub fn Effects.is_silent(self, place: Size) -> Bool {
   @is_watching(place) and @progress_of(place) is none
+}
+
+// Notes that a keeper should begin to stop its effect by then, unless it's due to already.
+pub fn Effects.expect_stop(edit self, place: Size, due: Duration) {
+  edit watched = @watched[place]
+  watched.stop_due = watched.stop_due else due
+}
+
+// The cues whose keepers should have said by then that they're stopping, and haven't yet.
+pub fn Effects.unheeded(self, by: Duration) -> List<Size> {
+  @watched
+    .filter_map((place, watched) => {
+      if (try watched.stop_due) <= by and watched.progress?.stopping is none { place } else { none }
+    })
+    .sorted()
 }
 
 // This can only fail to queue if earlier aborts are still queued, or the keeper has ended.

@@ -99,7 +99,9 @@ fn read_script(file: cli.File?, start: Start) -> Script? {
 fn status(directory: cli.File) {
   link = Link.connect(Folder.open(directory.path()))
   io.write_stdout(board.summary(link.performance, link.performance.now(), link.status.starting))
-  if link.status.journal_trouble is some(trouble) { io.write_stdout("\nWARNING: {trouble}\n") }
+  for warning in board.warnings(link.performance.show, link.status) {
+    io.write_stdout("\n{warning}\n")
+  }
 }
 
 fn send(directory: cli.File, call: Call, is_takeover: Bool = false) {
@@ -108,7 +110,7 @@ fn send(directory: cli.File, call: Call, is_takeover: Bool = false) {
   if is_takeover { link.ask(:take_control(true)) }
   link.ask(link.stamped(call, called_at))
   Console.print(board.headline(link.performance))
-  if link.status.journal_trouble is some(trouble) { Console.print("WARNING: {trouble}") }
+  for warning in board.warnings(link.performance.show, link.status) { Console.print(warning) }
 }
 
 // This goes through the daemon if there is one, and otherwise straight to the keepers.

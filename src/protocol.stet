@@ -46,10 +46,11 @@ pub type InControl = nobody | you | process(Int)
 // What a console needs to know besides the journal.
 pub data Status {
   in_control: InControl = :nobody,
-  answered: Int = 0,              // how many of its requests have been dealt with
-  refusal: Text? = none,          // why the latest of those was refused
+  answered: Int = 0,  // how many of its requests have been dealt with
+  refusal: Text? = none,  // why the latest of those was refused
   journal_trouble: Text? = none,  // why the journal can't be written
-  starting: Size? = none,         // the cue that will start once its firing is written
+  starting: Size? = none,  // the cue that will start once its firing is written
+  unheeded: List<Size> = [],  // the cues whose keepers haven't taken up an abort or a stop in time
 }
 
 // The first update has all the entries so far, and each later one has those since.

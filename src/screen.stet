@@ -6,7 +6,7 @@ import ./performance { Performance }
 import ./protocol { Status }
 import ./show { Slot }
 
-const rows_above_cues = 4
+const first_alarm_row = 2
 const rows_below_cues = 3
 const alarm = Style { color: :white, background: :red, bold: true }
 
@@ -15,11 +15,18 @@ pub fn draw(
   size: (Int, Int),
   desk: Desk,
   performance: Performance,
-  status: Status?,
+  status: read Status?,
   now: Duration,
 ) -> Frame {
   var frame = Frame.new(size)
-  draw_cues(edit frame, desk, performance, now, status?.starting)
+  alarms: List<Text> = if status is some(latest) {
+    board.warnings(performance.show, latest)
+  } else {
+    ["The daemon is gone, and this is the last that it said. Reconnecting."]
+  }
+
+  headings_row = first_alarm_row + max(alarms.size, 1)
+  draw_cues(edit frame, headings_row, desk, performance, now, status?.starting)
 
   role: Text = match status?.in_control {
     none => "NO DAEMON (to stop effects: standby abort FOLDER --take-over)"
@@ -32,16 +39,7 @@ pub fn draw(
   color: tui.Color = if performance.show.is_held() { :yellow } else { :green }
   headline = board.headline(performance, max(frame.columns - 1, 0))
   bar(edit frame, 1, " {headline}", Style { color, bold: true })
-  if status is none {
-    bar(
-      edit frame,
-      2,
-      " The daemon is gone, and this is the last that it said. Reconnecting.",
-      alarm,
-    )
-  } else if status?.journal_trouble is some(trouble) {
-    bar(edit frame, 2, " {trouble}", alarm)
-  }
+  for at, text in alarms { bar(edit frame, first_alarm_row + at, " {text}", alarm) }
 
   if desk.question is some(question) {
     style = Style { color: :black, background: :yellow }
@@ -73,6 +71,7 @@ fn bar(edit frame: Frame, row: Int, text: Str, style: Style) {
 // The selected cue is kept near the middle, so both what's running and what's next are in view.
 fn draw_cues(
   edit frame: Frame,
+  headings_row: Int,
   desk: Desk,
   performance: Performance,
   now: Duration,
@@ -81,10 +80,10 @@ fn draw_cues(
   slots = performance.show.slots
   table = board.cue_table(performance, now, starting)
   lines = table.lines()
-  room = max(frame.rows - rows_above_cues - rows_below_cues, 0)
+  room = max(frame.rows - headings_row - 1 - rows_below_cues, 0)
   selected = desk.selected(performance)
   first = (selected - room / 2).clamp(0, max(slots.size - room, 0))
-  frame.put(3, rows_above_cues - 1, lines[0], Style { dim: true })
+  frame.put(3, headings_row, lines[0], Style { dim: true })
   for place in first..min(first + room, slots.size) {
     marker = if place == selected { ">" } else { " " }
     style = if place == desk.shown_standby {
@@ -93,7 +92,7 @@ fn draw_cues(
       style_of(slots[place])
     }
 
-    frame.put(1, rows_above_cues + place - first, "{marker} {lines[place + 1]}", style)
+    frame.put(1, headings_row + 1 + place - first, "{marker} {lines[place + 1]}", style)
   }
 }
 

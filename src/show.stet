@@ -97,6 +97,11 @@ pub fn Slot.has_ended_well(self) -> Bool {
     or (@stopped_by is not none and @phase is :over(:stopped(:abort, none | some(:code(0)))))
 }
 
+// Whether its keeper is to stop the effect, or clean it up.
+pub fn Slot.is_winding_down(self) -> Bool {
+  @phase is :stopping | :cleaning or (@phase is :running and @is_cut_short)
+}
+
 // Whether it had failed, and another cue's stop is cleaning it up.
 pub fn Slot.is_cleaning_for_stop(self) -> Bool { @phase is :cleaning and @stopped_by is not none }
 

@@ -2,7 +2,7 @@
 import exec { Script }
 import server/scenarios { run_command, set_disk_fault, start_command, wait, write_file }
 import ./theater {
-  call, commands_run, hang_journal, has_warning, keeper_of, open_console, press, screen_of,
+  call, commands_run, go, hang_journal, has_warning, keeper_of, open_console, press, screen_of,
   start_daemon, state_of, with_fog,
 }
 
@@ -28,6 +28,22 @@ test "she's warned of a cue whose frozen keeper hasn't taken up her abort, until
     wait(1s)
     expect state_of("1") == "aborted, cleanup done" and commands_run() == "fog off"
     expect not has_warning() and not screen_of(console).contains("WARNING")
+  })
+}
+
+test "each such cue is named, beside a warning of the journal" {
+  with_fog(() => {
+    write_file("storm.cues", "guard 0s\ncue 1\nrun fog\ncue 2\nrun fog\nlimit 5s\ncue 3\nrun fog")
+    _ = start_daemon()
+    go("1 2 3")
+    for name in ["1-1", "2-1"] { keeper_of(name).signal(:stop) }
+    hang_journal()
+    expect [call("abort night 1"), call("abort night 3")] == ["ok", "ok"]
+    wait(8s)
+    expect status().lines().filter(line => line.starts_with("WARNING")) == [
+      "WARNING: nothing can fire, since the journal is stuck",
+      "WARNING: these cues may still be running, as their keepers aren't answering: 1, 2",
+    ]
   })
 }
 

@@ -1,10 +1,10 @@
 #!/usr/bin/env python3
-"""Has real keepers stop their effects unasked, at a limit or on a signal."""
+"""Has real keepers stop their effects unasked, at a limit or on a signal, and freezes one."""
 import os
 import signal
 import time
 
-from stage import parent_of, running, until
+from stage import Console, is_running, parent_of, running, until
 
 LIFT = """
 cue 1 Lift
@@ -40,3 +40,26 @@ for limit, ending in [("limit 1s", "stopped at its limit"), ("", "stopped by a s
             assert stage.words("log") == ["off"]
             stage.call("go", "1.1")
             until(lambda: stage.words("log") == ["off", "pyro"])
+
+# A frozen keeper doesn't take up her abort. The long cleanup that follows gives no warning.
+with running("frozen", LIFT.format(limit="")) as stage:
+    stage.call("go", "1")
+    lift = stage.pid_in("lift")
+    keeper = parent_of(parent_of(lift))
+    os.kill(keeper, signal.SIGSTOP)
+    try:
+        stage.call("abort")
+        with Console(stage) as console:
+            console.press("", "cue 1 may still be running")
+        assert "cue 1 may still be running" in stage.call("status") and is_running(lift)
+    finally:
+        os.kill(keeper, signal.SIGCONT)
+    until(lambda: stage.words("log") == ["off"])
+    assert not is_running(lift) and "WARNING" not in stage.call("status")
+    stage.crash()
+    stage.start()
+    time.sleep(2.2)
+    assert "WARNING" not in stage.call("status")
+    (stage.home / "lowered").touch()
+    until(lambda: stage.state("1") == "aborted, cleanup done")
+    assert stage.words("log") == ["off"]
