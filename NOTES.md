@@ -78,8 +78,11 @@ None.
 - A firing with a stop that was refused or kept from starting has a reminder too, so the next daemon
   doesn't finish that stop. Without the reminder, as after a reboot, it does if the firing is in the
   journal and the rest isn't.
-- A console's headline cuts its own beginning short if that's the only way to say how many cues are
-  live.
+- At 80 columns I can read where each cue stands, whether its cleanup failed, and all of a refusal.
+  "When" gives way first, then labels, and then the end of a long state. Whatever is cut ends in "…".
+  Refusals and warnings take more rows, and warnings up to a third of the screen.
+- In a console's headline the label gives way first, then the names of live cues, and then those of
+  waiting ones, which are both counted instead. It only cuts its own beginning short to fit those counts.
 - A second abort doesn't interrupt a cleanup, or repeat one that has succeeded. If one has ended in any
   other way, each abort that names that very cue runs it once more, with its output in
   takes/CUE-TAKE-cleanup-N.log. If a cleanup's own end is lost, the cue is uncertain again, and any new

@@ -7,8 +7,11 @@ import ./protocol { Status }
 import ./sheet { CueName }
 import ./show { Show, Slot }
 
-// A longer label would push a cue's state off the screen.
+// The most that a label takes up in the table of cues.
 const max_label_columns = 24
+
+// What `unicode.format_table` leaves between columns.
+const column_gap = 2
 
 // A length of time to a tenth of a second, as in "2.5s" or "3m07.0s".
 pub fn short_time(length: Duration) -> Text {
@@ -92,54 +95,71 @@ pub fn warnings(show: Show, status: Status) -> List<Text> {
 // The one line that matters most. `columns` is the room that a console has for it.
 pub fn headline(performance: Performance, columns: Size? = none) -> Text {
   show = performance.show
-  var parts = List<Text>()
-  if show.is_held() { parts.push("ON HOLD") }
-  parts.push(
-    if show.standby() is some(place) {
-      "Standby {title_of(show.slots[place])}"
-    } else {
-      "No more cues to call"
-    }
-  )
-
-  stuck = show.slots.filter(slot => slot.phase.needs_decision())
-  if not stuck.is_empty() {
-    parts.push("Waiting for you: {stuck.map(slot => slot.cue.name).join(", ")}")
-  }
-
-  start = parts.join(" | ")
-  live = show.slots.filter(slot => slot.phase.is_live()).map(slot => slot.cue.name)
-  if live.is_empty() { return start }
-  if columns is some(room) {
-    fit_live(start, live, room)
+  hold = if show.is_held() { "ON HOLD | " } else { "" }
+  (start, label) = if show.standby() is some(place) {
+    ("{hold}Standby {show.slots[place].cue.name}", copy show.slots[place].cue.label)
   } else {
-    start + list_live(live, live.size)
+    ("{hold}No more cues to call", "")
   }
+
+  waiting = Roll.of("Waiting for you", show.slots, slot => slot.phase.needs_decision())
+  live = Roll.of("Live", show.slots, slot => slot.phase.is_live())
+  rolls = waiting.in_full() + live.in_full()
+  room = columns else return "{start} {label}".trim_end() + rolls
+
+  // The label gives way first.
+  kept = tui.truncate(label, max(room - start.size - rolls.size - 1, 1))
+  fit_rolls("{start} {kept}".trim_end(), waiting, live, room)
+}
+
+// A part of the headline that lists cues. It's left out if there are none.
+type Roll { title: Text, names: List<CueName> }
+
+fn Roll.of(title: Str, slots: [Slot], is_on_it: fn(Slot) -> Bool) -> Roll {
+  Roll { title, names: slots.filter_map(slot => if is_on_it(slot) { slot.cue.name } else { none }) }
 }
 
 // Names the first few, and counts the rest.
-fn list_live(names: [CueName], shown: Size) -> Text {
-  (listed, more) = (names[..shown].join(", "), names.size - shown)
-  if more == 0 { return " | Live: {listed}" }
-  if shown == 0 { " | Live: {more} more" } else { " | Live: {listed} and {more} more" }
+fn Roll.naming(self, shown: Size) -> Text {
+  if @names.is_empty() { return "" }
+  (listed, more) = (@names[..shown].join(", "), @names.size - shown)
+  if more == 0 { return " | {@title}: {listed}" }
+  if shown == 0 { " | {@title}: {more} more" } else { " | {@title}: {listed} and {more} more" }
 }
 
-// The start is only cut short if there's no other way to say how many cues are live.
-fn fit_live(start: Str, names: [CueName], columns: Size) -> Text {
-  (all, counted) = (list_live(names, names.size), list_live(names, 0))
-  kept = tui.truncate(start, max(columns - min(all.size, counted.size), 0))
-  room = columns - unicode.display_width(kept)
-  if all.size <= room { return kept + all }
+fn Roll.in_full(self) -> Text { @naming(@names.size) }
+
+fn Roll.min_columns(self) -> Int { min(@in_full().size, @naming(0).size) }
+
+fn Roll.fit(self, columns: Int) -> Text {
+  if @in_full().size <= columns { return @in_full() }
   var shown = 0
-  while list_live(names, shown + 1).size <= room { shown += 1 }
-  kept + list_live(names, shown)
+  while shown < @names.size and @naming(shown + 1).size <= columns { shown += 1 }
+  @naming(shown)
 }
 
-// A row of headings, and then a row for each cue. `starting` is one whose firing is being written.
-pub fn cue_table(performance: Performance, now: Duration, starting: Size?) -> Text {
+// The start is only cut short if there's no other way to say how many cues are waiting and live.
+fn fit_rolls(start: Str, waiting: Roll, live: Roll, columns: Size) -> Text {
+  var line = tui.truncate(start, max(columns - waiting.min_columns() - live.min_columns(), 0))
+  line += waiting.fit(columns - unicode.display_width(line) - live.min_columns())
+  line + live.fit(columns - unicode.display_width(line))
+}
+
+data Row { name: Text, label: Text, trigger: Text, state: Text }
+
+// A row of headings, and then a row for each cue from `first` up to `end`. `starting` is one whose
+// firing is being written.
+fn rows_of(
+  performance: Performance,
+  now: Duration,
+  starting: Size?,
+  first: Size,
+  end: Size,
+) -> List<Row> {
   standby = performance.show.standby()
-  var rows: List<List<Text>> = [["Cue", "Effect", "When", "State"]]
-  for place, slot in performance.show.slots {
+  var rows: List<Row> = [Row { name: "Cue", label: "Effect", trigger: "When", state: "State" }]
+  for place in first..end {
+    slot = performance.show.slots[place]
     state: Text = if place == starting {
       "waiting for the journal"
     } else if place == standby {
@@ -148,13 +168,45 @@ pub fn cue_table(performance: Performance, now: Duration, starting: Size?) -> Te
       describe_slot(performance, slot, now)
     }
 
-    label = tui.truncate(slot.cue.label, max_label_columns)
-    rows.push([slot.cue.name, label, performance.sheet.describe_trigger(slot.cue), state])
+    rows.push(Row {
+      name: slot.cue.name,
+      label: tui.truncate(slot.cue.label, max_label_columns),
+      trigger: performance.sheet.describe_trigger(slot.cue),
+      state,
+    })
   }
 
-  unicode.format_table(rows, [])
+  rows
+}
+
+// The same rows for a console. The triggers and then the labels give way to the states.
+pub fn fitted_table(
+  performance: Performance,
+  now: Duration,
+  starting: Size?,
+  first: Size,
+  end: Size,
+  columns: Size,
+) -> Text {
+  rows = rows_of(performance, now, starting, first, end)
+  var (names_width, states_width) = (0, 0)
+  for row in rows {
+    names_width = max(names_width, row.name.size)
+    states_width = max(states_width, unicode.display_width(row.state))
+  }
+
+  room = max(columns - names_width - states_width - 2 * column_gap, 1)
+  middles = unicode.format_table(rows.map(row => [row.label, row.trigger]), [])
+  var cells = List<List<Text>>()
+  for at, middle in middles.lines() {
+    cells.push([rows[at].name, tui.truncate(middle, room), rows[at].state])
+  }
+
+  unicode.format_table(cells, [])
 }
 
 pub fn summary(performance: Performance, now: Duration, starting: Size? = none) -> Text {
-  "{performance.title()}\n{headline(performance)}\n\n{cue_table(performance, now, starting)}"
+  rows = rows_of(performance, now, starting, 0, performance.show.slots.size)
+  table = unicode.format_table(rows.map(row => [row.name, row.label, row.trigger, row.state]), [])
+  "{performance.title()}\n{headline(performance)}\n\n{table}"
 }

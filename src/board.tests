@@ -35,6 +35,21 @@ test "the headline ends with the cues that are running, being stopped or being c
   expect headline(performance) == "ON HOLD | Standby 4 Blackout | Live: 1, 2, 3"
 }
 
+fn fit_live(start: Str, names: [CueName], columns: Size) -> Text {
+  fit_rolls(start, Roll { title: "", names: [] }, Roll { title: "Live", names }, columns)
+}
+
+test "a headline's label gives way first, and then its lists" {
+  source = samples.storm.replace("Blackout", "Blackout and curtain")
+  performance =
+    storm_after([(1s, :fired(2, :go)), (2s, :fired(0, :go)), (2s, :ended(0, :lost, 2s))], source)
+  expect headline(performance, 64)
+    == "Standby 4 Blackout and curtain | Waiting for you: 1, 2 | Live: 3"
+  expect headline(performance, 63)
+    == "Standby 4 Blackout and curta… | Waiting for you: 1, 2 | Live: 3"
+  expect headline(performance, 45) == "Standby 4 … | Waiting for you: 1, 2 | Live: 3"
+}
+
 test "a headline that doesn't fit says how many more cues are live" {
   names: List<CueName> = ["rain", "fog", "thunder", "wind"]
   expect fit_live("Standby 9", names, 42) == "Standby 9 | Live: rain, fog, thunder, wind"

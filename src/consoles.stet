@@ -92,7 +92,13 @@ fn Consoles.read(edit self, id: ConsoleId, bytes: [u8], edit requests: List<(Cal
 
 pub fn Consoles.answer(edit self, id: ConsoleId, refusal: Text?) {
   edit console = @attached.get(id) else return
-  (console.answered, console.refusal) = (console.answered + 1, refusal)
+
+  // A refusal that it hasn't been sent yet isn't wiped out by the answer to another call.
+  if refusal is not none or console.status_sent?.answered == console.answered {
+    console.refusal = refusal
+  }
+
+  console.answered += 1
 }
 
 // Sends each console whatever it hasn't heard yet.

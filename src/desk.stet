@@ -8,7 +8,8 @@ import ./show { Show }
 pub type Action = call(Call) | take_control(is_takeover: Bool) | quit
 
 // The action is fixed when the question is asked, so the answer can't come to mean something else.
-pub data Question { text: Text, action: Action }
+// `opening` may end in a label, and so is what's cut if there isn't room.
+pub data Question { opening: Text, closing: Text, action: Action }
 
 pub type Desk {
   pub readonly question: Question? = none,
@@ -126,7 +127,7 @@ fn Desk.take_control(edit self, in_control: InControl) -> Action? {
   match in_control {
     :nobody => :take_control(false)
     :you => none
-    :process(other) => @ask("Take control from process {other}?", :take_control(true))
+    :process(other) => @ask("Take control from process {other}", :take_control(true))
   }
 }
 
@@ -139,10 +140,10 @@ fn Desk.call(edit self, letter: Char, performance: Performance) -> Action? {
     'h' => :call(:hold)
     'r' => :call(:resume)
     'a' => :call(:abort(name))
-    'g' => @ask("Go on {title}?", :call(:go(name)))
-    'j' => @ask("Jump to {title}?", :call(:jump(name)))
-    's' => @ask("Skip {title}?", :call(:skip(name)))
-    'f' => @ask("Fire {title} AGAIN?", :call(:again(name, slot.takes)))
+    'g' => @ask("Go on {title}", :call(:go(name)))
+    'j' => @ask("Jump to {title}", :call(:jump(name)))
+    's' => @ask("Skip {title}", :call(:skip(name)))
+    'f' => @ask("Fire {title}", :call(:again(name, slot.takes)), " AGAIN?")
     else => none
   }
 }
@@ -156,7 +157,7 @@ fn Desk.go(edit self, performance: Performance) -> Action? {
   :call(if @is_skipping { :go_if_standby(cue.name) } else { :go(cue.name) })
 }
 
-fn Desk.ask(edit self, text: Str, action: Action) -> Action? {
-  @question = Question { text, action }
+fn Desk.ask(edit self, opening: Str, action: Action, closing: Str = "?") -> Action? {
+  @question = Question { opening, closing, action }
   none
 }

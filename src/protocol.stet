@@ -47,7 +47,7 @@ pub type InControl = nobody | you | process(Int)
 pub data Status {
   in_control: InControl = :nobody,
   answered: Int = 0,  // how many of its requests have been dealt with
-  refusal: Text? = none,  // why the latest of those was refused
+  refusal: Text? = none,  // the latest, among those that were last answered together
   journal_trouble: Text? = none,  // why the journal can't be written
   starting: Size? = none,  // the cue that will start once its firing is written
   unheeded: List<Size> = [],  // the cues whose keepers haven't taken up an abort or a stop in time

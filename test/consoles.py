@@ -1,5 +1,5 @@
 #!/usr/bin/env python3
-"""Calls cues faster than the real daemon answers, by the console and by commands."""
+"""Calls cues faster than the real daemon answers, and reads bad news on a real console."""
 import subprocess
 import time
 
@@ -95,3 +95,28 @@ for spare_cues, interval in [(0, 0.035), (10_000, 0.002)]:
             until(lambda: "off" in stage.words("log"), seconds=1)
         until(lambda: stage.state("1") == "aborted, cleanup done")
         assert stage.state("1.1") == "aborted before it fired" and stage.words("log") == ["on", "off"]
+
+CLEANUPS = """
+cue act2.sc1.thunder Fog rolls in from upstage left
+  run true
+  stay on
+  cleanup false
+cue 14.1
+  with act2.sc1.thunder
+  delay 500ms
+  run true
+  stay on
+  cleanup true
+cue 15
+  stop act2.sc1.thunder 14.1
+"""
+
+with running("narrow", CLEANUPS) as stage:
+    stage.call("go", "act2.sc1.thunder")
+    until(lambda: stage.state("14.1") == "on")
+    time.sleep(0.5)
+    stage.call("go", "15")
+    until(lambda: "Live" not in stage.headline())
+    for state in ["stopped by cue 15, cleanup failed with exit code 1", "stopped by cue 15, cleanup done"]:
+        with Console(stage, "--watch") as console:
+            console.press("", state)
