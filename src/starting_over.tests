@@ -2,7 +2,7 @@
 import exec { Script }
 import io
 import server/scenarios { main_host, run_command, wait, write_file }
-import ./theater { call, commands_run, start_daemon, state_of, with_theater }
+import ./theater { call, commands_run, keeper_of, start_daemon, state_of, with_theater }
 
 with scenarios
 
@@ -80,6 +80,25 @@ test "a performance that was begun with no ID is picked up, and has no bearing o
     daemon.signal(:kill)
     main_host().run_function(() => io.remove_tree("night"))
     expect play([:crash(7)], "serve") == ["STANDBY", ""]
+  })
+}
+
+// A frozen keeper stands in for an earlier version's, which says nothing until its end.
+test "in a performance with no ID, a silent keeper's follow-on fires unless its limit has passed" {
+  (limit, fired) = each(("5s", "lift pyro"), ("2s", "lift"))
+  source =
+    lift.replace("after 1", "with 1\ndelay 3s").replace("run lift", "run lift\nlimit {limit}")
+  with_lift(source, () => {
+    start_daemon().signal(:kill)
+    main_host().run_function(() => io.remove_tree("night/takes"))
+    daemon = start_daemon()
+    expect call("go night 1") == "ok"
+    wait(100ms)
+    daemon.signal(:kill)
+    keeper_of("1-1").signal(:stop)
+    _ = start_daemon()
+    wait(4s)
+    expect commands_run() == fired
   })
 }
 
