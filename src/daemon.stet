@@ -616,7 +616,11 @@ fn Daemon.take_step(
 
   // Nor does one start by itself if its leader has been cut short meanwhile.
   claim before Daemon.fire(daemon, place, _) {
-    if step is :fired(_, :timer) { not daemon.performance.show.is_leader_cut_short(place) }
+    if step is :fired(_, :timer)
+        and daemon.performance.show.slots.get(place)?.cue.leader() is some(at)
+        and daemon.performance.show.slots.get(at) is some(leader) {
+      not leader.is_cut_short and leader.phase is not :over(:stopped(:limit | :signal, _))
+    }
   }
 
   claim Daemon.fire.calls.size <= 1
@@ -667,6 +671,10 @@ fn Daemon.take_step(
   }
 
   :fired(place, cause) = step else return none
+  prove if trouble is none {
+    any Performance.add(_, added) returned _ { added.event == :step(step) }
+  }
+
   if cause is :timer { @hear_keepers() }
   if not @performance.show.may_start(place) {
     return "it was aborted or held before it could start. Fire it again if you still want it"

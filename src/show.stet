@@ -879,7 +879,9 @@ pub fn Show.apply(edit self, step: Step, now: Duration, given_at: Duration? = no
 }
 
 fn Show.set_off_by_start(edit self, leader: Size, is_repeat: Bool, show_time: Duration) {
-  proved require leader < @slots.size and @slots[leader].phase is :running
+  proved require leader < @slots.size
+    and @slots[leader].phase is :running
+    and not @slots[leader].is_cut_short
   claim @has_only_new_slots(old self) and @owes_stop == old @owes_stop
   claim every place, slot in old @slots {
     @slots[place].is_moved(slot, slot.phase_after_start(leader, is_repeat, show_time))
