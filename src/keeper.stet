@@ -94,6 +94,8 @@ fn Line.say_progress(self) {
 }
 
 fn Line.say_stopping(edit self, reason: StopReason) {
+  claim @progress.stopping == reason and if @daemon is not none { Net.write_some called }
+
   @progress.stopping = reason
   @say_progress()
 }
