@@ -23,6 +23,9 @@ None.
 13. No follow-on fires by itself once its leader has begun to be stopped at its limit or by a signal.
 14. Which cue a Space asks for after a skip, and whether a Go is a double press, never depend on the
     disk's speed.
+15. A performance never takes another's effect, or its ending, for its own.
+
+The known limits in README.md are the only exceptions.
 
 ## Other rules
 - The cue on standby is the first in the sheet that waits for Go, and hasn't been called or skipped.
@@ -93,13 +96,14 @@ None.
   in takes/CUE-TAKE.log. While the disk hangs, one that prints more than a pipe holds has to wait, but
   can still be aborted.
 - The warning that a cue may still be running also covers a keeper that hasn't acted on its limit
-  within 2 s. After a restart it comes at once, for a cue that's being stopped and whose keeper is silent.
+  within 2 s. After a restart it comes at once, for a cue that's being stopped and whose keeper is
+  silent.
 - A keeper that gets SIGTERM, SIGINT or SIGHUP stops its effect and cleans up. One that's killed takes
   its effect with it, and the cue is uncertain. If the process that tracks the effect is killed too,
   parts of the effect may run on, out of an abort's reach.
 - Stopping the daemon, by any signal, leaves the effects running. To end the night, abort first.
 - While the daemon is running, a cue may fire up to 1 s late whatever its allowance. After a longer
-  stall, the allowance decides.
+  stall, the allowance decides, unless it's the file system that hangs just as the cue starts.
 - An effect isn't started if the journal's write has made its Go over 2 s old, or its countdown later
   than both its allowance and 1 s. The cue shows "didn't start", its follow-ons wait, and I can fire it
   again.
@@ -125,7 +129,8 @@ None.
 - A skip or a jump counts once its own write begins, even if the daemon dies before it answers. One
   that's still waiting behind another write is lost with the daemon, and its command fails.
 - If a Go was refused because its sync failed, and the disk wouldn't let its line be taken out, a crash
-  leaves that cue uncertain. Rule 4 then outranks a jump that I've made to it since.
+  leaves that cue uncertain. Rule 4 then outranks a jump that I've made to it since. If the cue has a
+  delay, it counts down instead and may fire, which is a known limit.
 - If a bad disk kept no record that a cleanup failed, the next daemon doesn't know of its retry either.
   The cue shows as uncertain or as that failure, and I can abort it again.
 - A resume that couldn't be journaled is taken anyway, but is forgotten if the daemon dies before the
@@ -138,14 +143,18 @@ None.
   fires after a restart until there's room for a copy of the journal.
 - A performance keeps the sheet that it began with. The daemon refuses a changed one, and carries on
   with the original if none is named.
-- The daemon refuses a journal that's damaged before its last line, or has lost a firing. To go on,
-  use a new folder and `--from`. Damage that wipes out the beginning of every later line looks like one
-  torn write, and is only noticed if it loses a firing.
+- The daemon refuses a journal that's damaged before its last line, or has lost the firing that
+  was a cue's next, if that take started. To go on, use a new folder and `--from`. Damage that wipes out
+  the beginning of every later line looks like one torn write, and is only noticed if it loses such a
+  firing.
 - Only the daemon's user may connect, even to watch, and no process that an effect started may.
   Control ends when its console disconnects. After a crash, the console that had it asks again.
 - A console reconnects within 1 s of the daemon being ready, whatever I'm pressing.
 - The console drops keys that are pressed while there's no daemon, and treats a held Space as one Go,
-  even through a crash. Any Space starts the guard time afresh, even one that only dismisses a question.
-  One that's pressed while the console is frozen is taken to have come as early as it could have.
+  even through a crash, so long as the guard is longer than the keyboard's delay before it repeats. Any
+  Space starts the guard time afresh, even one that only dismisses a question. A Go that's given while
+  the console is frozen is taken to have come as close to another as it could have.
 - A performance's folder has to be writable only by its user, and only that user can read its journal.
-  A relative path to the folder can have 56 bytes.
+  A relative path to the folder can have 56 bytes, and can't begin with `@`.
+- To start over at the same path, I remove or move the old folder. Its effects run on, and have no
+  bearing on the new performance or rehearsal, whose aborts don't reach them.

@@ -27,6 +27,9 @@ killing it mid-scene, and start it again with the same command. The console reco
 | `g`, `j`, `s`, `f`, and then `y` | Go on the selected cue, jump to it, skip it, or fire it again |
 | `t`, `q` | Take control, and quit |
 
+A Space just after a skip is for the cue that the skip leaves on standby. A console needs 80 columns to
+show every cue's state. Labels and "When" give way first, and "…" marks what's cut.
+
 The first console has control, and the others watch, as does one that's opened with `--watch`. While
 no console has control, single commands work too:
 
@@ -66,14 +69,14 @@ bad command line.
 | `with CUE`, `after CUE` | Makes it a follow-on, set off when an earlier cue starts, or ends successfully. Without either, it waits for Go |
 | `delay TIME` | How long after that it fires |
 | `late TIME` | How overdue it may be after a crash and still fire. The default is 0s |
-| `limit TIME` | Stops it and cleans up if it runs this long |
+| `limit TIME` | Stops it and cleans up if it runs this long. From that moment it shows "stopping", and its follow-ons wait |
 | `cleanup COMMAND` | What to run if it's aborted or stopped |
 | `rehearse COMMAND` | Its stand-in. Without one, it does nothing in a rehearsal |
 
 | Before the first cue | Meaning |
 |-|-|
 | `show TITLE` | The show's name |
-| `guard TIME` | A Go this soon after another is a double press. The default is 750ms |
+| `guard TIME` | A Go that she gives this soon after another is a double press. The default is 750ms |
 | `grace TIME` | How long an aborted effect has between SIGTERM and SIGKILL. The default is 1s |
 | `cleanup-limit TIME` | How long a cleanup may run. The default is 30s |
 
@@ -127,18 +130,26 @@ abort of everything doesn't.
 The headline ends with the cues that are running, on, or being stopped or cleaned up, as in
 `Live: 1, 2`. A console that can't fit them all says how many more there are.
 
+If a cue's keeper hasn't taken up an abort or a stop within 2 s, as when it's frozen, consoles and
+`status` warn that the cue may still be running, until the keeper does. Nothing else can stop that
+effect meanwhile. A long grace or cleanup gives no warning.
+
 ## After a crash
 
 A firing is synced to the journal, and only then does the daemon start a *keeper*: a small process
 that runs the effect in its own process group, drains its output, and records how it ended. So a
 daemon that restarts finds each effect in one of three states:
 
-- **Running:** its keeper still answers, and it can be aborted as usual.
+- **Running:** its keeper is still there, and it can be aborted as usual.
 - **Finished:** its keeper left the result, and follow-ons are timed from the real end.
 - **Uncertain:** neither, as after a power cut. It waits, and so do its follow-ons. Fire it again,
   abort it to run its cleanup, or skip it.
 
 A follow-on that's overdue by more than its `late` waits for Go. NOTES.md has the finer rules.
+
+Keepers have their sockets and results in a folder with a random name, under takes/. So if she removes
+or moves a performance's folder and starts over at that path, what's left running has no bearing on the
+new one. The new one's aborts don't reach it either, so abort first.
 
 ## When the disk or the daemon is in trouble
 
@@ -156,39 +167,58 @@ With no daemon running, `standby abort FOLDER --take-over` tells each running ef
 up, and names their cues. It doesn't need the journal. It leaves a reminder too, so a daemon that later
 picks the show up has everything aborted.
 
-There are two limits:
+## Known limits
+
+These are exceptions to what's said above, and to the rules in NOTES.md. The numbers are of bugs in
+REVIEWS.md, which has their inputs. Its other six are fixed.
+
 - `--take-over` doesn't go around a daemon that's there but frozen, or that was killed in a sync which
   the kernel can't interrupt. It fails after 10 s, and that daemon has to be gone first. SIGTERM to a
-  keeper still stops its effect.
+  keeper still stops its effect. With no daemon, nothing warns of a keeper that's frozen.
 - Each keeper's socket is made in the folder. If the whole file system hangs just as a cue or a cleanup
   starts, the daemon answers nothing until it's back. An abort that it has taken has reached the running
-  effects by then.
+  effects by then. **That cue then starts late, however late, and despite a hold** or an abort that she
+  made meanwhile, or its leader's being stopped.
+- **A Go that was refused can fire after a crash** (1). That takes a cue with a delay, a sync that fails,
+  and a disk that won't let the Go's line be taken out. The next daemon then counts it down, even if she
+  has jumped past it.
+- **A held Space is two Gos** if the guard is shorter than the keyboard's delay before it repeats (5).
+- **A journal that has lost a firing isn't always noticed** (9), as when that cue's first take didn't
+  start and a repeat ran it. Its next Go then runs the effect again.
+- **Nothing can fire in a folder whose relative path begins with `@`** (10). Give `serve` and the other
+  commands `./@name`, or an absolute path.
+- A performance that an earlier version began is picked up, but the keepers which that version started
+  say nothing until they end. So a signal to one only holds its follow-ons back once its cleanup is over,
+  and a grace or a cleanup of over 2 s does give the warning. In such a performance, a follow-on doesn't
+  wait for a keeper that has been silent since a restart.
 
 ## What's proved, and what's tested
 
-Each of the twelve numbered rules in NOTES.md is proved in part, for every sheet and every order of
-events. The proofs are about what the program decides, and what it asks the system to do. Below, "the
+Each of the first fourteen numbered rules in NOTES.md is proved in part, for every sheet and every order
+of events. The proofs are about what the program decides, and what it asks the system to do. Below, "the
 rules" are the part of the program that accepts or refuses each step, and says where each cue stands.
 
-For all twelve, these are only tested:
+For all of them, these are only tested:
 - what the kernel and the disk then do
 - that the daemon carries out each Go, skip, jump and resume that the rules accept, and is prompt
 - that a restarted daemon rebuilds the same show from the journal and the reminders.
 
-REVIEWS.md has the cases in which the unproved parts are known to go wrong.
+The known limits above, and the lists for the owner in REVIEWS.md, are where the unproved parts are
+known to go wrong.
 
 **Nothing fires twice.**
 - Proved: A performance's record never has a cue firing twice, except by a repeat that names its
   latest take. The daemon fires only a cue that a call names, or one whose countdown has ended. Each
   firing starts at most one keeper, which starts the cue's command at most once.
 - Proved of a double press: The console sends nothing for a Space within the guard time of another.
-  The rules refuse a Go within the guard time of the last one, whichever cue it's for. That's timed from
-  when the daemon gets to each Go, not from when she gave it, so a slow disk can let both through.
+  The rules refuse a Go that she gave within the guard time of any that they've accepted, whichever cue
+  it's for. The daemon asks them with the time that came with the Go, however long it waited.
 - Proved of any other Go: The rules accept it if there's no hold, and its cue hasn't fired and isn't
   counting down. The daemon refuses a Go or a repeat that's over 2 s old. One that gets that old while
   it's being journaled starts no keeper, though a delay's countdown still runs.
-- Only tested: that a restarted daemon notices that a firing is missing, that a call's age is counted
-  from when she gave it, and that a call isn't changed while it waits its turn for the journal.
+- Only tested: that a restarted daemon notices that a firing is missing, where it does, that a call's
+  times are those at which she gave it, that the journal keeps them for the guard, that a Go which waited
+  too long still starts the guard time, and that a call isn't changed while it waits its turn.
 
 **Nothing fires until it's in the journal.**
 - Proved: A keeper is only started for an effect after a write that ends with its firing has been
@@ -197,20 +227,21 @@ REVIEWS.md has the cases in which the unproved parts are known to go wrong.
   written at once.
 
 **A follow-on never fires early or during a hold.**
-- Proved: Nothing fires during a hold, and a hold lasts until a resume. The show's clock stands still
-  for exactly the length of each hold, in any show that's shorter than 1,000 years. A countdown begins
-  at its cue's trigger, or at the last resume if that came later, and at no other time. It's for the
-  whole delay, and doesn't fire before it ends. After a restart, no countdown is left that's past its
-  allowance, or none at all if the downtime isn't known, unless there's a hold. While the daemon runs,
-  no keeper is started for one that's later than both its allowance and 1 s. That's checked just after
-  the journal's write, as a Go's age is. If the file system hangs after that, the cue starts late.
+- Proved: The rules allow no firing during a hold, and a hold lasts until a resume. The show's clock
+  stands still for exactly the length of each hold, in any show that's shorter than 1,000 years. A
+  countdown begins at its cue's trigger, or at the last resume if that came later, and at no other time.
+  It's for the whole delay, and doesn't fire before it ends. After a restart, no countdown is left
+  that's past its allowance, or none at all if the downtime isn't known, unless there's a hold. While
+  the daemon runs, no keeper is started for one that's later than both its allowance and 1 s. That's
+  checked just after the journal's write, as a Go's age is. If the file system hangs after that, the cue
+  starts late, even in a hold.
 - Only tested: reading the clock, carrying it across a reboot, the time at which a keeper says that its
   effect ended, and that a cue that's on time does start. A countdown for `with` runs from just before
   its leader is journaled, so the gap on stage is shorter by however much longer that write took than
   the follow-on's own.
 
 **An uncertain cue waits.**
-- Proved: After a restart, a cue only counts as running if its keeper answered. One whose keeper left
+- Proved: After a restart, a cue only counts as running if its keeper was reached. One whose keeper left
   no ending is uncertain. It stays so until a skip, an abort or a repeat, and none of its follow-ons
   counts down meanwhile. A keeper only reports success for a command that it saw exit with 0.
 - Only tested: finding the right keeper and its ending, and passing that to the daemon, and what a
@@ -227,7 +258,8 @@ REVIEWS.md has the cases in which the unproved parts are known to go wrong.
   otherwise as uncertain.
 - Only tested: that the daemon and the keeper hear the abort within 1 s, even while a write or a sync
   hangs, that a hung or flooding effect and all that it started really die, that the daemon starts the
-  cleanup of a cue that's uncertain or has failed, and the abort with no daemon.
+  cleanup of a cue that's uncertain or has failed, the abort with no daemon, the warning of a keeper that
+  hasn't taken an abort up, and that a console reconnects.
 
 **Nothing that she has aborted, held or skipped fires until she asks.**
 - Proved: After a firing's write, its keeper is only started if the show isn't on hold and the cue is
@@ -236,15 +268,26 @@ REVIEWS.md has the cases in which the unproved parts are known to go wrong.
 - Only tested: a skip's reminder, that each reminder is kept until the journal has its step, that the
   next daemon takes it once, the warning that one is missing, and refusing the earlier calls that would
   undo an abort or a hold.
-- Not proved: which cue a Space asks for. Until the console has heard of a skip, it's the skipped cue.
+
+**A Space after a skip is for the cue that the skip leaves on standby.**
+- Proved: The daemon only obeys a Go that's marked as coming before a skip's answer if its cue is on
+  standby.
+- Only tested: that the console marks it so, and which cue it asks for.
+
+**No follow-on fires by itself once its leader is being stopped at its limit or by a signal.**
+- Proved: A keeper doesn't begin to stop its effect without first trying to tell the daemon. Once the
+  rules have been told, none of that cue's follow-ons counts down until it's fired again. A follow-on
+  whose countdown had ended gets no keeper if they've been told by the end of its write.
+- Only tested: that the daemon hears in time and tells the rules, that it goes by the clock for a keeper
+  that's frozen, and what it does after a restart.
 
 **A stop ends only the takes that were running when its cue fired.**
 - Proved: The rules let a stop begin at most once for each firing, and only if no other cue has fired
   since, there's no hold, and its own cue is still marked as running. Only a firing sets a cue running,
   so there can be no later take. The stop marks each cue that it names as the table above says, and
   changes no other. A stopped cue's `after` follow-ons count down from its end, or wait if its cleanup
-  failed. One that's aborted meanwhile sets nothing off. Only the keepers of cues that are marked to be
-  stopped are told to.
+  failed. One that's aborted meanwhile, or had reached its limit or had a signal, sets nothing off. Only
+  the keepers of cues that are marked to be stopped are told to.
 - Only tested: that the next daemon finishes a stop, that it doesn't if that firing didn't start, and
   that a failed cue's cleanup is started, and only once across a crash.
 
@@ -288,6 +331,8 @@ REVIEWS.md has the cases in which the unproved parts are known to go wrong.
 - Proved: `rehearse` only begins or picks up a rehearsal. Each keeper is given its own cue's command,
   cleanup and limits, and in a rehearsal only the stand-in. It starts nothing else.
 - Only tested: that the order reaches the keeper unchanged.
+
+**A performance never takes another's effect for its own.** This is only tested.
 
 Reading the sheet is only tested, except that each leader is proved to come before its follow-ons. The
 rest of the console, the commands' output and the report are only tested.
