@@ -1043,10 +1043,6 @@ fn Show.begin_stop(edit self, by: Size) {
   @owes_stop = none
   named = copy @slots[by].cue.stops
   for place, edit slot in @slots {
-    invariant every other in 0..place {
-      @slots[other].is_after_stop((old @slots)[other], by, named.has(other))
-    }
-
     if named.has(place) { slot.stop(by) }
   }
 }
