@@ -25,7 +25,7 @@ None.
     disk's speed.
 15. A performance never takes another's effect, or its ending, for its own.
 
-The known limits in README.md are the only exceptions.
+README.md has the known limits, where some of these fall short.
 
 ## Other rules
 - The cue on standby is the first in the sheet that waits for Go, and hasn't been called or skipped.
