@@ -7,15 +7,10 @@ from stage import PROGRAM, Console, running, until
 
 PLAIN = "".join(f"cue {n}\nrun echo {n} >> log\n" for n in [1, 2, 3])
 
-
-def await_control(console):
-    console.press("", "ONTROL")  # The C is there already, from WATCHING.
-
-
 # A Space comes before a skip's answer.
 for is_slow in [False, True]:
     with running(f"skip {is_slow}", PLAIN, has_faults=True) as stage, Console(stage) as console:
-        await_control(console)
+        console.await_control()
         if is_slow:
             stage.disk.fault = "hung sync"
             console.press("sy", "")
@@ -45,7 +40,7 @@ with running("double", PLAIN, has_faults=True) as stage:
     until(lambda: stage.words("log") == ["1"])
 
 with running("double keys", PLAIN, has_faults=True) as stage, Console(stage) as console:
-    await_control(console)
+    console.await_control()
     stage.disk.fault = "hung sync"
     console.press("\x1b[B\x1b[Bgy", "")
     time.sleep(0.1)
@@ -83,7 +78,7 @@ cue 1.1 Pyro
 for spare_cues, interval in [(0, 0.035), (10_000, 0.002)]:
     sheet = FOG + "".join(f"cue x{n}\nrun true\n" for n in range(spare_cues))
     with running(f"held {spare_cues}", sheet) as stage, Console(stage) as console:
-        await_control(console)
+        console.await_control()
         console.press(" ", "")
         until(lambda: stage.words("log") == ["on"])
         stage.crash()

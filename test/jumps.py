@@ -104,7 +104,7 @@ for fault in ["full", "failing"]:
 TO_BELL = "\x1b[B" * 5
 
 with running("console", SHEET) as stage, Console(stage) as console:
-    console.press("", "j jump")
+    assert b"j jump" in console.await_control()
     until(lambda: "took control" in stage.call("report"))
     console.press(f"{TO_BELL}j", "Jump to 4 Bell?")
     console.press("n", "")

@@ -129,12 +129,16 @@ class Console:
 
     def press(self, keys, expected):
         """Only what has changed is drawn, so `expected` has to be new to the screen.
-        A space may be drawn as a move of the cursor."""
+        A space may be drawn as a move of the cursor. Returns the words that were drawn."""
         os.write(self.terminal, keys.encode())
         drawn = b""
-        while expected.encode() not in re.sub(rb"(\x1b\[[0-9;?]*[A-Za-z]| )+", b" ", drawn):
+        while expected.encode() not in (words := re.sub(rb"(\x1b\[[0-9;?]*[A-Za-z]| )+", b" ", drawn)):
             assert select.select([self.terminal], [], [], 20)[0], drawn
             drawn += os.read(self.terminal, 65536)
+        return words
+
+    def await_control(self):
+        return self.press("", "ONTROL")  # The C is there already, from WATCHING.
 
     @contextlib.contextmanager
     def holding(self, key, interval):
