@@ -187,6 +187,37 @@ test "wherever a Go or a repeat is held up, it fires within 2 s of her call or n
   })
 }
 
+test "Page Down and Page Up move the selection by ten cues, and Esc goes back to the standby" {
+  (page_up, page_down) = ("\u{1b}[5~", "\u{1b}[6~")
+  with_theater(() => {
+    write_file("storm.cues", plain_cues(15))
+    _ = start_daemon()
+    console = open_console("IN CONTROL")
+    press(console, page_down, "> 11 ")
+    press(console, page_down, "> 15 ")
+    press(console, page_up, "> 5 ")
+    press(console, page_up, "> 1 ")
+    press(console, page_down, "> 11 ")
+    press(console, "\u{1b}", "> 1 ")
+  })
+}
+
+test "a hold that takes over leaves the console watching, and the countdown unfinished" {
+  with_theater(() => {
+    write_file("storm.cues", plain_cues(2).replace("run q1", "delay 3s\nrun q1"))
+    _ = start_daemon()
+    console = open_console("IN CONTROL")
+    press(console, " ", "fires in")
+    expect call("hold night").ends_with("has control") and call("hold night --take-over") == "ok"
+    press(console, "", "WATCHING (nobody has control)")
+    press(console, "", "ON HOLD | Standby 2")
+
+    report = run_command("report night").stdout
+    expect report.contains("0 of 2 cues fired")
+    expect report.contains("1  still counting down\n2  never called\n")
+  })
+}
+
 test "a console works at any size" {
   with_theater(() => {
     _ = start_daemon()

@@ -113,3 +113,12 @@ with running("narrow", CLEANUPS) as stage:
     for state in ["stopped by cue 15, cleanup failed with exit code 1", "stopped by cue 15, cleanup done"]:
         with Console(stage, "--watch") as console:
             console.press("", state)
+
+# The report names the processes that have had control, which a simulation can't tell apart.
+with running("taken over", PLAIN) as stage, Console(stage) as console:
+    console.await_control()
+    command = start(stage, "hold", "--take-over")
+    assert command.wait() == 0
+    notes = [line.split(None, 1)[1] for line in stage.call("report").split("\nNotes\n")[1].splitlines()]
+    first, second = console.process.pid, command.pid
+    assert notes == [f"Process {first} took control", f"Process {second} took control from process {first}", "Held"]

@@ -155,3 +155,23 @@ with running("f" * (56 - len("/night")), f"cue {NAME}\nrun false\ncleanup echo t
         until(lambda: "failed" in stage.state(NAME))
         stage.call("abort", NAME)
     until(lambda: stage.words("log") == ["try", "try"])
+
+# One byte more is refused before anything is made.
+with open("long.cues", "w") as file:
+    file.write("cue 1\nrun true")
+result = subprocess.run([PROGRAM, "serve", "g" * 57, "long.cues"], capture_output=True, text=True)
+assert result.returncode == 1 and not os.path.exists("g" * 57)
+assert "a folder with such a long name has to be given by its absolute path" in result.stderr
+
+# The first cleanup shares its effect's log, and a retry has its own.
+NAME = "act2.sc1.thunder"
+with running("h" * (56 - len("/night")), f"cue {NAME}\nrun true\nstay on\ncleanup echo try; test -e ok") as stage:
+    stage.call("go", NAME)
+    until(lambda: stage.state(NAME) == "on")
+    stage.call("abort")
+    until(lambda: stage.state(NAME) == "aborted, cleanup failed with exit code 1")
+    (stage.home / "ok").touch()
+    stage.call("abort", NAME)
+    until(lambda: stage.state(NAME) == "aborted, cleanup done")
+    logs = {log.name for log in stage.home.glob("night/takes/*.log")}
+    assert logs == {f"{NAME}-1.log", f"{NAME}-1-cleanup-1.log"}

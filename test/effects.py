@@ -128,3 +128,22 @@ cue 2
     os.kill(parent_of(parent_of(cleaner)), signal.SIGKILL)
     until(lambda: stage.shows("2", "aborted, cleanup killed by signal 9"))
     assert not is_running(cleaner)
+
+# One that a signal kills has failed, so only an abort by name cleans it up.
+with running("killed", """
+cue 1
+  run kill -KILL $$
+  cleanup echo off >> log
+cue 1.1
+  after 1
+  run echo 1.1 >> log
+""") as stage:
+    stage.call("go", "1")
+    until(lambda: stage.state("1") == "killed by signal 9")
+    assert stage.state("1.1").startswith("WAITING")
+    stage.call("abort")
+    assert [stage.state("1"), stage.state("1.1")] == ["killed by signal 9", "aborted before it fired"]
+    assert stage.words("log") == []
+    stage.call("abort", "1")
+    until(lambda: "killed by signal 9, then aborted, cleanup done" in stage.call("report"))
+    assert stage.words("log") == ["off"]
