@@ -1,0 +1,90 @@
+// Adding entries to the performance, and writing them to the journal.
+part of daemon
+
+// A write that has taken this long is warned of.
+const stuck_after = 1s
+
+// How often those two are looked at during a write.
+const write_tick = 50ms
+
+// Adds something that has just happened. It's journaled with the next write.
+fn Daemon.add(edit self, now: Duration, event: Event) {
+  @add_coming()
+  @performance.add_at(now, event)
+}
+
+// The entry that's being written comes before whatever happens meanwhile. Once it's added, it
+// stands even if that write fails.
+fn Daemon.add_coming(edit self) {
+  entry = @coming.take() else return
+  @performance.add(entry) catch e { panic("a step that was allowed failed: {e}") }
+}
+
+// An entry that was coming either still is, or has been added.
+spec fn Daemon.has_kept(self, coming: Entry?) -> Bool {
+  @coming == coming
+    or (@coming is none and coming is some(entry) and Performance.add(_, entry) returned _)
+}
+
+fn Daemon.is_journal_behind(self) -> Bool { @saved < @performance.entries.size }
+
+// Writes any entries that are owed, and then the one that's coming. Returns what went wrong, if
+// anything did.
+fn Daemon.save(edit self) -> Text? {
+  // Reminders are only removed once the journal has every entry.
+  claim before Reminders.clear(_) {
+    Journal.append returned _ and last Daemon.is_journal_behind returned false
+  }
+
+  var entries = copy @performance.entries[@saved..]
+  if @coming is some(entry) { entries.push(entry) }
+  failure = tasks.cancel_when_with(
+    edit self,
+    () => journal.append_shelved(entries),
+    (edit daemon) => daemon.attend_during_write(),
+  )
+
+  if failure is some(reason) {
+    @journal_trouble = "nothing can fire, since the journal can't be written: {reason}"
+  } else {
+    (@saved, @journal_trouble) = (@saved + entries.size, none)
+  }
+
+  if failure is none and not @is_journal_behind() {
+    @reminders.clear()
+    @is_reminder_missing = false
+  }
+
+  @journal_trouble
+}
+
+// This is canceled when the write ends.
+fn Daemon.attend_during_write(edit self) {
+  claim @has_kept(old @coming)
+
+  began = Clock.monotonic()
+  loop {
+    invariant @has_kept(old @coming)
+
+    taken = Clock.monotonic() - began
+    if taken >= stuck_after {
+      @journal_trouble = "nothing can fire, since the journal is stuck"
+    }
+
+    @publish(is_journal_due: true)
+
+    // Ends wait a moment, so that a firing whose write fails at once can still be taken back.
+    can_ends_wait = @coming is not none and taken < max_silence
+    if can_ends_wait {
+      tasks.limit_waits(write_tick, () => @consoles.wait())
+    } else {
+      @wait(write_tick)
+    }
+
+    if tasks.is_canceled() { return }
+    tasks.uncanceled(forever, () => {
+      if not can_ends_wait { @hear_keepers() }
+      @hear_consoles()
+    })
+  }
+}
