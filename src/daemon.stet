@@ -35,6 +35,9 @@ const retry_interval = 100ms
 // Consoles hear of a step once it's in the journal, or once that has taken this long.
 const max_silence = 150ms
 
+// How often the daemon wakes while a keeper has yet to take up a stop, to see if a warning is due.
+const heed_tick = 50ms
+
 // The longest sleep. A timer doesn't count time that the machine is suspended, but the show does.
 const max_sleep = 1s
 
@@ -63,8 +66,8 @@ pub fn serve(path: Path, mode: Mode, script: Script?) {
 
   // And so those on `handle`, `obey` and `follow_clock` cover every step that's asked for.
   claim never uses Daemon.take_step except [Daemon.obey, Daemon.follow_clock]
-  claim never uses Daemon.stop except [Daemon.handle]
-  claim never uses Daemon.retry_failed_cleanup except [Daemon.stop]
+  claim never uses Daemon.abort_or_hold except [Daemon.handle]
+  claim never uses Daemon.retry_failed_cleanup except [Daemon.abort_or_hold]
 
   // And so a clock that's read after a `save` is read after the journal's write.
   claim never uses Journal.append except [Daemon.save]
@@ -75,7 +78,7 @@ pub fn serve(path: Path, mode: Mode, script: Script?) {
 
   // An abort or a stop may have been journaled just before the crash, and never sent.
   claim before Daemon.run_round(_) {
-    after recovery.catch_up(_, _, _, _) returned _ { Daemon.deliver_aborts called }
+    after recovery.catch_up(_, _, _, _) returned _ { Daemon.deliver_aborts_and_stops called }
   }
 
   if Descendants.mark() is :failed(e) {
@@ -116,7 +119,7 @@ pub fn serve(path: Path, mode: Mode, script: Script?) {
       restart = recovery.restart_of(daemon.performance)
       recovery.recall_all(edit daemon.performance, daemon.reminders.left, restart.timebase, takes)
       recovery.catch_up(edit daemon.performance, restart, takes, edit daemon.effects)
-      daemon.deliver_aborts()
+      daemon.deliver_aborts_and_stops()
       daemon.await_keepers()
       announce(daemon.save() else "Picking up where the show stands.")
     }
@@ -211,7 +214,6 @@ fn Daemon.time_to_sleep(self) -> Duration {
   if @journal_trouble is not none { return retry_interval }
   if @is_journal_behind() { return 0s }
 
-  // While a keeper has yet to take up a stop, a warning may soon be due.
-  longest = if @effects.unheeded(forever).is_empty() { max_sleep } else { write_tick }
+  longest = if @effects.unheeded(forever).is_empty() { max_sleep } else { heed_tick }
   (@performance.show.time_to_next(@performance.now()) else longest).clamp(0s, longest)
 }

@@ -1,4 +1,4 @@
-// The daemon's side of the keepers: it starts them, passes on aborts, and hears what they report.
+// The daemon's side of the keepers: it starts them, tells them to stop, and hears what they report.
 import conns
 import exec
 import io
@@ -124,10 +124,11 @@ pub fn Effects.unheeded(self, by: Duration) -> List<Size> {
     .sorted()
 }
 
-// This can only fail to queue if earlier aborts are still queued, or the keeper has ended.
-pub fn Effects.abort(edit self, place: Size) { _ = @lines.send(place, "!") }
+// For an abort or a stop. It can only fail to queue if the keeper has ended, or if earlier ones are
+// still queued.
+pub fn Effects.tell_to_stop(edit self, place: Size) { _ = @lines.send(place, "!") }
 
-// Sends the aborts that are queued, as `wait` does too.
+// Sends what `tell_to_stop` has queued, as `wait` does too.
 pub fn Effects.flush(edit self) { tasks.limit_waits(1ms, () => @lines.wait()) }
 
 // Waits until `next_end` or `take_come_on` may have something. Canceling it loses nothing.

@@ -36,7 +36,7 @@ fn outcome_of(given: Order) -> Outcome? {
         if effects.next_end() is some((_, ending)) { return copy ending?.outcome }
       }
 
-      effects.abort(0)
+      effects.tell_to_stop(0)
     }
   })
 }

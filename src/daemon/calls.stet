@@ -17,7 +17,7 @@ fn Daemon.hear_consoles(edit self) {
 fn Daemon.handle(edit self, caller: Caller, request: Request) {
   // While a console has control, no other caller's call is taken or queued.
   claim if old @consoles.control.holder is some(other) and other.id != caller.id {
-    Daemon.stop never called and @queue == old @queue
+    Daemon.abort_or_hold never called and @queue == old @queue
   }
 
   // And it only loses control to a caller that asks to take it over.
@@ -29,8 +29,8 @@ fn Daemon.handle(edit self, caller: Caller, request: Request) {
   }
 
   // A call takes at most one step here, which is the abort or the hold that it asks for.
-  claim Daemon.stop.calls.size <= 1
-  claim before Daemon.stop(_, step) {
+  claim Daemon.abort_or_hold.calls.size <= 1
+  claim before Daemon.abort_or_hold(_, step) {
     request is :call(call, _, _) and asks_for(call, step, old @performance.sheet)
   }
 
@@ -40,7 +40,7 @@ fn Daemon.handle(edit self, caller: Caller, request: Request) {
     if call is :abort(none) | :hold
         or (call is :abort(some(name))
           and (old @performance.sheet.cues).any(cue => cue.name == name)) {
-      Daemon.stop called
+      Daemon.abort_or_hold called
     }
   }
 
@@ -49,7 +49,7 @@ fn Daemon.handle(edit self, caller: Caller, request: Request) {
     :call(_, _, _) if not @consoles.control.obeys(caller.id) => @who_has_control()
     :call(call, _, _) if call is :abort(_) | :hold => if step_for(call, @performance)
         is some(step) {
-      @stop(step)
+      @abort_or_hold(step)
     } else {
       "there's no such cue"
     }
@@ -78,12 +78,12 @@ fn Daemon.who_has_control(self) -> Text {
 }
 
 // Carries out an abort or a hold, which is journaled afterward. Returns why it can't, if it can't.
-fn Daemon.stop(edit self, step: Step) -> Text? {
+fn Daemon.abort_or_hold(edit self, step: Step) -> Text? {
   proved require step is :aborted(_) | :held
 
   // An abort is taken and passed on, whatever the journal is doing.
   claim if step is :aborted(target) and (target else -1) < old @performance.show.slots.size {
-    result is none and Daemon.deliver_aborts called
+    result is none and Daemon.deliver_aborts_and_stops called
   }
 
   // A failed cleanup is only tried again for an abort that names its cue.
@@ -92,7 +92,7 @@ fn Daemon.stop(edit self, step: Step) -> Text? {
   // After a hold, the show is on hold.
   claim if step is :held { @performance.show.held_since is not none }
 
-  claim before Daemon.deliver_aborts(_) {
+  claim before Daemon.deliver_aborts_and_stops(_) {
     any Performance.add(_, added) returned _ { added.event == :step(step) }
   }
 
@@ -123,7 +123,7 @@ fn Daemon.stop(edit self, step: Step) -> Text? {
   }
 
   if step is :aborted(some(named)) { @retry_failed_cleanup(named, now) }
-  if step is :aborted(_) { @deliver_aborts() }
+  if step is :aborted(_) { @deliver_aborts_and_stops() }
   none
 }
 
@@ -136,9 +136,9 @@ fn Daemon.retry_failed_cleanup(edit self, place: Size, now: Duration) {
 
 // Refuses each queued call that would undo an abort or a hold that she made after it. Returns
 // whether there were any.
-fn Daemon.refuse_overtaken(edit self, stop: Step) -> Bool {
-  overtaken = @queue.filter(queued => would_undo(queued.call, stop, @performance))
-  @queue.retain(queued => not would_undo(queued.call, stop, @performance))
+fn Daemon.refuse_overtaken(edit self, later: Step) -> Bool {
+  overtaken = @queue.filter(queued => would_undo(queued.call, later, @performance))
+  @queue.retain(queued => not would_undo(queued.call, later, @performance))
   for queued in overtaken {
     @lapse(queued.call, queued.given)
     @consoles.answer(queued.caller.id, "a later abort or hold has overtaken that call")
@@ -147,9 +147,9 @@ fn Daemon.refuse_overtaken(edit self, stop: Step) -> Bool {
   not overtaken.is_empty()
 }
 
-fn would_undo(call: Call, stop: Step, performance: Performance) -> Bool {
+fn would_undo(call: Call, later: Step, performance: Performance) -> Bool {
   show = performance.show
-  match (step_for(call, performance) else return false, stop) {
+  match (step_for(call, performance) else return false, later) {
     // A repeat brings back the follow-ons that were aborted.
     (:fired(place, :again(_)), :aborted(some(target))) =>
       show.leads_to(target, place) or show.leads_to(place, target)

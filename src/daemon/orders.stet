@@ -1,18 +1,18 @@
 // Starts keepers, and tells them to stop.
 part of daemon
 
-fn Daemon.deliver_aborts(edit self) {
+fn Daemon.deliver_aborts_and_stops(edit self) {
   // Each effect that's marked to be stopped is told to, and no other is.
   claim every place, slot in old @performance.show.slots {
-    if slot.phase is :stopping { Effects.abort(_, place) called }
+    if slot.phase is :stopping { Effects.tell_to_stop(_, place) called }
   }
 
-  claim before Effects.abort(_, place) {
+  claim before Effects.tell_to_stop(_, place) {
     (old @performance.show.slots).get(place)?.phase == :stopping
   }
 
   for place, slot in @performance.show.slots {
-    if slot.phase is :stopping { @effects.abort(place) }
+    if slot.phase is :stopping { @effects.tell_to_stop(place) }
   }
 
   // A new keeper's socket is on the disk, which may hang. So the running effects are told first.

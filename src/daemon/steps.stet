@@ -121,7 +121,7 @@ fn Daemon.fire(edit self, place: Size, now: Duration) {
 
   // If it has a stop, that begins and is passed on.
   claim if old @performance.show.owes_stop == place {
-    Daemon.add(_, now, :step(:stop_began(place))) called and Daemon.deliver_aborts called
+    Daemon.add(_, now, :step(:stop_began(place))) called and Daemon.deliver_aborts_and_stops called
   }
 
   has_stop = @performance.show.owes_stop == place
@@ -132,7 +132,7 @@ fn Daemon.fire(edit self, place: Size, now: Duration) {
     @start_effect(place)
   }
 
-  if has_stop { @deliver_aborts() }
+  if has_stop { @deliver_aborts_and_stops() }
 }
 
 fn Daemon.remind(edit self, step: Step, now: Duration) {

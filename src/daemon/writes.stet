@@ -4,7 +4,11 @@ part of daemon
 // A write that has taken this long is warned of.
 const stuck_after = 1s
 
-// How often those two are looked at during a write.
+// The keepers aren't heard for this long at the start of a step's write. Their news would make that
+// step stand, and one whose write fails at once should be taken back.
+const take_back_window = 150ms
+
+// How often the daemon wakes during a write, to see if it's stuck or if any news has waited enough.
 const write_tick = 50ms
 
 // Adds something that has just happened. It's journaled with the next write.
@@ -73,9 +77,8 @@ fn Daemon.attend_during_write(edit self) {
 
     @publish(is_journal_due: true)
 
-    // Ends wait a moment, so that a firing whose write fails at once can still be taken back.
-    can_ends_wait = @coming is not none and taken < max_silence
-    if can_ends_wait {
+    can_keepers_wait = @coming is not none and taken < take_back_window
+    if can_keepers_wait {
       tasks.limit_waits(write_tick, () => @consoles.wait())
     } else {
       @wait(write_tick)
@@ -83,7 +86,7 @@ fn Daemon.attend_during_write(edit self) {
 
     if tasks.is_canceled() { return }
     tasks.uncanceled(forever, () => {
-      if not can_ends_wait { @hear_keepers() }
+      if not can_keepers_wait { @hear_keepers() }
       @hear_consoles()
     })
   }
