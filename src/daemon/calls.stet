@@ -117,11 +117,7 @@ fn Daemon.abort_or_hold(edit self, step: Step) -> Text? {
 
   @remind(step, now)
   @add(now, :step(step))
-  if @starting is some(place) and not @performance.show.may_start(place) {
-    @starting = none
-    @withhold(place, if step is :held { "held" } else { "aborted" })
-  }
-
+  @withhold_if_overtaken(if step is :held { "held" } else { "aborted" })
   if step is :aborted(some(named)) { @retry_failed_cleanup(named, now) }
   if step is :aborted(_) { @deliver_aborts_and_stops() }
   none

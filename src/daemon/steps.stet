@@ -52,48 +52,57 @@ fn Daemon.take_step(
   }
 
   if @performance.show.refusal(step, now, given_at) is some(refusal) { return refusal.message }
+  if step is :skipped(_) {
+    // It may be shown as taken while its write hangs, so its reminder can't wait for that to fail.
+    @remind(step, now)
+  }
 
-  // A skip may be shown as taken while its write hangs, so its reminder can't wait for that to
-  // fail.
-  if step is :skipped(_) { @remind(step, now) }
-  needs_journal =
-    step is :called(_) | :fired(_, _) or (step is :jumped(_) and not @leave_reminder(step, now))
+  entry = Entry { at: now, wall: Clock.now(), event: :step(step), given_at }
+  match step {
+    :fired(place, cause) => return @take_firing(entry, place, cause, start_by)
+    :jumped(_) if not @leave_reminder(step, now) => return @take_unreminded_jump(entry)
+    :called(_) => if @write_or_take_back(entry) is :taken_back(trouble) { return trouble }
+    // The rest set nothing off, so they're taken even if they can only be written later.
+    else => @write_and_keep(entry)
+  }
 
-  @coming = Entry { at: now, wall: Clock.now(), event: :step(step), given_at }
-  if step is :fired(place, _) { @starting = place }
-  trouble = @save()
+  none
+}
+
+// With no reminder, only the journal can carry a jump through a crash.
+fn Daemon.take_unreminded_jump(edit self, entry: Entry) -> Text? {
+  match @write_or_take_back(entry) {
+    :saved => none
+    :taken_back(trouble) => trouble
+    :unsaved => "{unwritable}, so the standby has moved, but a crash would undo that"
+  }
+}
+
+// Writes a firing, and then either starts its cue or records that it didn't start.
+fn Daemon.take_firing(
+  edit self,
+  entry: Entry,
+  place: Size,
+  cause: Cause,
+  start_by: Duration,
+) -> Text? {
+  @starting = place
+  written = @write_or_take_back(entry)
   @starting = none
-
-  // Only a step that sets a cue off, or a jump with no reminder, needs the journal to work. The
-  // others are taken anyway, and written later.
-  if trouble is not none and needs_journal and @coming is not none {
-    @coming = none
-
+  if written is :taken_back(trouble) {
     // A line whose sync failed can still be read back.
-    if step is :fired(place, _) {
-      @remind_withheld(place, @performance.show.slots[place].takes + 1, unwritable)
-    }
-
+    @remind_withheld(place, @performance.show.slots[place].takes + 1, unwritable)
     return trouble
-  }
-
-  @add_coming()
-  if trouble is not none and needs_journal and step is :jumped(_) {
-    return "{unwritable}, so the standby has moved, but a crash would undo that"
-  }
-
-  :fired(place, cause) = step else return none
-  prove if trouble is none {
-    any Performance.add(_, added) returned _ { added.event == :step(step) }
   }
 
   if cause is :timer { @hear_keepers() }
   if not @performance.show.may_start(place) {
+    // `withhold_if_overtaken` has recorded that already.
     return "it was aborted or held before it could start. Fire it again if you still want it"
   }
 
   written_at = @performance.now()
-  why = if trouble is not none {
+  why = if written is :unsaved {
     unwritable
   } else if written_at > start_by {
     "the journal was too slow"
@@ -106,6 +115,14 @@ fn Daemon.take_step(
 
   @withhold(place, why)
   "{why}, so the cue didn't start. Fire it again if you still want it"
+}
+
+// For just after an abort or a hold, which may have overtaken a firing that's being written.
+fn Daemon.withhold_if_overtaken(edit self, why: Str) {
+  if @starting is some(place) and not @performance.show.may_start(place) {
+    @starting = none
+    @withhold(place, why)
+  }
 }
 
 // Records that the cue which has just fired didn't start.

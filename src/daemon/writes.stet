@@ -1,4 +1,7 @@
 // Adding entries to the performance, and writing them to the journal.
+//
+// What has already happened is added at once by `add`, and is owed to the journal until the next
+// write. A step that's still to happen is written first, and is `coming` meanwhile.
 part of daemon
 
 // A write that has taken this long is warned of.
@@ -10,6 +13,29 @@ const take_back_window = 150ms
 
 // How often the daemon wakes during a write, to see if it's stuck or if any news has waited enough.
 const write_tick = 50ms
+
+// What came of a step that needs the journal.
+type Written =
+  | saved
+  | taken_back(trouble: Text)  // Its write failed, so it never happened.
+  | unsaved  // Its write failed, but it stands, since something else had happened meanwhile.
+
+fn Daemon.write_or_take_back(edit self, entry: Entry) -> Written {
+  @coming = entry
+  trouble = @save() else {
+    @add_coming()
+    return :saved
+  }
+
+  if @coming.take() is none { :unsaved } else { :taken_back(trouble) }
+}
+
+// The step stands even if its write fails, and is then owed to the journal.
+fn Daemon.write_and_keep(edit self, entry: Entry) {
+  @coming = entry
+  _ = @save()
+  @add_coming()
+}
 
 // Adds something that has just happened. It's journaled with the next write.
 fn Daemon.add(edit self, now: Duration, event: Event) {
