@@ -5,16 +5,14 @@ import terminal
 import extra/tui
 import ./desk { Action, Desk }
 import ./folder { Folder }
+import ./guard { Given }
 import ./link { Dialed, Link }
-import ./protocol { Given, Request, Status }
+import ./protocol { Request, Status }
 import ./screen
 import ./timebase
 
 // How often the countdowns are redrawn, and how often a missing daemon is looked for.
 const tick = 100ms
-
-// Two rounds of the loop only take longer than this if the console was frozen, or had no daemon.
-const min_freeze = 400ms
 
 type Session {
   folder: Folder,
@@ -38,7 +36,7 @@ fn Session.run(edit self, window: terminal.Screen) {
   var round_began = timebase.uptime()
   while not tasks.is_canceled() {
     // If the console has been frozen, a key may have been waiting ever since the last round began.
-    pressed_at = replace(edit round_began, timebase.uptime())
+    last_round_began = replace(edit round_began, timebase.uptime())
     @desk.show(@link.performance.show.standby(), @link.is_answered())
     status: read Status? = if @is_connected { @link.status } else { none }
     frame = screen.draw(window.size(), @desk, @link.performance, status, @link.performance.now())
@@ -61,17 +59,15 @@ fn Session.run(edit self, window: terminal.Screen) {
       :closed | :failed(_) | :malformed => return
     }
 
-    read_at = timebase.uptime()
-    unheard_for = read_at - pressed_at
-    frozen_for = if unheard_for > min_freeze { unheard_for } else { 0s }
+    clock = @link.performance.timebase
+    given = Given.between(clock.at(last_round_began), clock.now())
     while keys.next_without_alt() is some(event) {
-      if @action_for(event, was_connected and @is_connected, frozen_for) is some(action) {
+      if @action_for(event, was_connected and @is_connected, given.frozen_for) is some(action) {
         match action {
           :quit => return
           :call(call) => {
-            latest = @link.performance.timebase.at(read_at)
-            @send(@link.stamped(call, pressed_at, Given { earliest: latest - frozen_for, latest }))
-            @desk.foresee(call, @link.performance, latest)
+            @send(:call(call, given))
+            @desk.foresee(call, @link.performance, given.latest)
           }
           :take_control(is_takeover) => @send(:take_control(is_takeover))
         }

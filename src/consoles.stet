@@ -57,7 +57,7 @@ pub fn Consoles.take_requests(edit self) -> List<(Caller, Request)> {
         @control.release(id)
 
         // Nobody is left to hear the answer, and a departed console mustn't be given control.
-        requests.retain(((caller, request)) => caller.id != id or request is :call(_, _, _))
+        requests.retain(((caller, request)) => caller.id != id or request is :call(_, _))
       }
     }
   }
@@ -80,7 +80,7 @@ fn Consoles.read(edit self, id: ConsoleId, bytes: [u8], edit requests: List<(Cal
   edit unread = @attached[id].unread
   for byte in bytes {
     if byte == '\n' {
-      requests.push((caller, json.decode<Request>(unread) catch _ { return @lines.abort(id) }))
+      requests.push((caller, Request.parse(unread) else return @lines.abort(id)))
       unread.clear()
     } else if unread.size < max_request_bytes {
       unread.push(byte)

@@ -1,6 +1,6 @@
-import json
 import server/scenarios { main_host, wait }
 import ./folder { Folder }
+import ./guard { Given }
 import ./link { Link }
 import ./protocol { Request }
 import ./theater { call, commands_run, start_daemon, state_of, with_theater }
@@ -70,10 +70,10 @@ test "a console that's cut off just after it asks doesn't get control, but its a
   with_theater(() => {
     _ = start_daemon()
     expect call("go night 1") == "ok"
-    requests: List<Request> = [:take_control(true), :call(:abort(none), 0s, none)]
+    requests: List<Request> = [:take_control(true), :call(:abort(none), Given.exactly(0s))]
     main_host().run_function(() => {
       line = net.connect_at("night/standby.sock")
-      line.add("{requests.map(request => json.encode(request)).join("\n")}\nnonsense\n")
+      line.add("{requests.map(request => request.line()).join("")}nonsense\n")
       wait(1s)
     })
 

@@ -13,12 +13,13 @@ import ./control { Caller }
 import ./effects { Effects }
 import ./failure { Failure }
 import ./folder { Folder, Takes }
+import ./guard { Given, Lapsed }
 import ./journal { Journal, Shelf }
 import ./keeper { Ending, Order, Progress }
 import ./opening { Script }
 import ./outcome { Outcome }
 import ./performance { Entry, Event, Mode, Performance }
-import ./protocol { Call, Given, Request }
+import ./protocol { Call, Request }
 import ./recovery
 import ./reminders { Reminder, Reminders }
 import ./sheet { Sheet }
@@ -49,7 +50,7 @@ type Daemon {
   coming: Entry? = none,   // one that's being written, and isn't in the performance yet
   starting: Size? = none,  // the cue whose firing is being written, unless she has stopped it
   queue: Deque<Queued> = Deque(),
-  lapsed: List<Duration> = [],  // when she gave each Go that was only refused for having waited
+  lapsed: Lapsed = Lapsed.new(),
   silent_since: MonotonicTime? = none,  // when news was first kept back for the journal
   reminders: Reminders,
   is_reminder_missing: Bool = false,  // for an abort, hold or skip that the journal doesn't have
@@ -140,12 +141,7 @@ fn Daemon.run_round(edit self) {
   @wait(@time_to_sleep())
   @hear_keepers()
   @hear_consoles()
-  while @queue.pop_front() is some(queued) {
-    @consoles.answer(
-      queued.caller.id,
-      @obey(queued.caller, queued.call, queued.sent_at, queued.given),
-    )
-  }
+  while @queue.pop_front() is some(queued) { @consoles.answer(queued.caller.id, @obey(queued)) }
 
   @follow_clock()
 

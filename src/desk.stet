@@ -1,6 +1,7 @@
 // What each key of the console does. Nothing here draws, or talks to the daemon.
 import extra/tui
 import ./board
+import ./guard { Spaces }
 import ./performance { Performance }
 import ./protocol { Call, InControl }
 import ./show { Show }
@@ -22,7 +23,7 @@ pub type Desk {
   is_skipping: Bool = false,
   foreseen: Show? = none,  // as her unanswered calls will leave it
   picked: Size? = none,    // none while the selection follows the standby cue
-  last_go_key: MonotonicTime? = none,
+  spaces: Spaces = Spaces.new(),
 }
 
 pub fn Desk.new() -> Desk { Desk {} }
@@ -69,9 +70,9 @@ pub fn Desk.press(
   frozen_for: Duration,
 ) -> Action? {
   // Each Space starts the guard time afresh, whatever comes of it, and none within it is a Go.
-  claim @last_go_key == if key is :char(' ') { some(now) } else { old @last_go_key }
+  claim @spaces.last == if key is :char(' ') { some(now) } else { old @spaces.last }
   claim if key is :char(' ')
-      and old @last_go_key is some(last)
+      and old @spaces.last is some(last)
       and now - last - frozen_for < performance.sheet.guard {
     result is none
   }
@@ -88,8 +89,7 @@ pub fn Desk.press(
   }
 
   @notice = ""
-  is_too_soon = @last_go_key is some(last) and now - last - frozen_for < performance.sheet.guard
-  if key is :char(' ') { @last_go_key = now }
+  is_too_soon = key is :char(' ') and @spaces.press(now, frozen_for, performance.sheet.guard)
   holder = in_control else return if key is :char('q') { :quit } else { none }
 
   // Any key but y dismisses a question, and the ones that stop things still work.

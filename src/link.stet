@@ -8,8 +8,9 @@ import tasks
 import ./control
 import ./failure { Failure }
 import ./folder { Folder }
+import ./guard { Given }
 import ./performance { Performance }
-import ./protocol { Call, Given, Request, Status, Update }
+import ./protocol { Call, Request, Status, Update }
 
 const patience = 10s
 
@@ -74,7 +75,7 @@ pub fn Link.receive(edit self) fails Failure {
 }
 
 pub fn Link.send(edit self, request: Request) fails Failure {
-  tasks.limit_waits(patience, () => @line.add("{json.encode(request)}\n")) catch e {
+  tasks.limit_waits(patience, () => @line.add(request.line())) catch e {
     fail Failure { message: "the daemon can't be reached: {e}" }
   }
 
@@ -83,9 +84,9 @@ pub fn Link.send(edit self, request: Request) fails Failure {
 
 pub fn Link.is_answered(self) -> Bool { @status.answered == @sent }
 
-// `called_at` is the machine's uptime when she made the call, which may be well before it's sent.
-pub fn Link.stamped(self, call: Call, called_at: Duration, given: Given? = none) -> Request {
-  :call(call, @performance.timebase.at(called_at), given)
+// A call that she gave when the machine's uptime was this, which may be well before it's sent.
+pub fn Link.stamped(self, call: Call, uptime: Duration) -> Request {
+  :call(call, Given.exactly(@performance.timebase.at(uptime)))
 }
 
 // Sends a request, and fails unless the daemon carries it out.

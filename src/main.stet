@@ -105,10 +105,10 @@ fn status(directory: cli.File) {
 }
 
 fn send(directory: cli.File, call: Call, is_takeover: Bool = false) {
-  called_at = timebase.uptime()
+  uptime = timebase.uptime()
   var link = Link.connect(Folder.open(directory.path()))
   if is_takeover { link.ask(:take_control(true)) }
-  link.ask(link.stamped(call, called_at))
+  link.ask(link.stamped(call, uptime))
   Console.print(board.headline(link.performance))
   for warning in board.warnings(link.performance.show, link.status) { Console.print(warning) }
 }

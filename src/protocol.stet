@@ -1,6 +1,7 @@
 // What a console and the daemon send each other, as one line of JSON for each message.
 import json { Json }
 import time
+import ./guard { Given }
 import ./performance { Entry }
 import ./sheet { Sheet }
 import ./show { Show, Step }
@@ -30,16 +31,38 @@ pub fn Call.step(self, sheet: Sheet, show: Show) -> Step? {
   }
 }
 
-// When she gave a call. The two only differ for a key that was pressed at a frozen console.
-pub data Given { earliest: time.Milliseconds, latest: time.Milliseconds }
+pub type Request = call(Call, Given) | take_control(is_takeover: Bool)
 
-// The times are by the performance's clock. `sent_at` tells a call's age, and at a console it errs
-// on the early side, so a console also sends a closer time for the guard.
-pub type Request =
-  | call(call: Call, sent_at: time.Milliseconds, given: Given?)
-  | take_control(is_takeover: Bool)
+// A request as it's sent. A console may outlast an upgrade of its daemon, so this keeps its shape.
+// A call has the earliest time that she can have given it, and perhaps a closer one for the guard.
+type SentRequest = call(Call, time.Milliseconds, Span?) | take_control(Bool)
 
-pub Request is Json
+data Span { earliest: time.Milliseconds, latest: time.Milliseconds }
+
+SentRequest is Json
+
+pub fn Request.line(self) -> Text {
+  sent: SentRequest = match self {
+    :call(call, given) => :call(call, given.earliest, Span {
+      earliest: given.latest - given.frozen_for,
+      latest: given.latest,
+    })
+    :take_control(is_takeover) => :take_control(is_takeover)
+  }
+
+  "{json.encode(sent)}\n"
+}
+
+// Returns none if the line isn't a request.
+pub fn Request.parse(line: [u8]) -> Request? {
+  sent = json.decode<SentRequest>(line) catch _ { return none }
+  match take sent {
+    :call(call, at, none) => :call(call, Given.exactly(at))
+    :call(call, earliest, some(span)) =>
+      :call(call, Given { earliest, latest: span.latest, frozen_for: span.latest - span.earliest })
+    :take_control(is_takeover) => :take_control(is_takeover)
+  }
+}
 
 pub type InControl = nobody | you | process(Int)
 

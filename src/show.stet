@@ -4,6 +4,7 @@
 // A cue is given by its place in the sheet. `now` is the time since the performance opened.
 // Countdowns run on show time, which is the same but for standing still during a hold.
 import time
+import ./guard { Accepted }
 import ./outcome { Outcome }
 import ./sheet { Cue, Sheet }
 
@@ -122,10 +123,9 @@ pub type Show {
   // that fired last, while that step is still to come.
   pub readonly owes_stop: Size? = none,
   pub readonly held_since: Duration? = none,
-  guard: Duration,
+  pub readonly presses: Accepted,
   time_held: Duration = 0s,  // in the holds that have ended
   last_resume: Duration? = none,
-  presses: List<Duration> = [],  // when she gave each Go or repeat that was accepted
 }
   // A leader comes before its follow-ons.
   claim every place, slot in @slots {
@@ -153,9 +153,9 @@ pub fn Show.new(sheet: Sheet) -> Show {
   claim result.slots.size == sheet.cues.size
   claim every place, slot in result.slots { slot.cue == sheet.cues[place] and slot.takes == 0 }
   claim result.held_since is none and result.time_held == 0s and result.last_resume is none
-  claim result.guard == sheet.guard and result.presses.is_empty()
+  claim result.presses.guard == sheet.guard and result.presses.times.is_empty()
 
-  Show { slots: sheet.cues.map(cue => Slot { cue }), guard: sheet.guard }
+  Show { slots: sheet.cues.map(cue => Slot { cue }), presses: Accepted.new(sheet.guard) }
 }
 
 pub fn Show.is_held(self) -> Bool { @held_since is not none }
@@ -451,14 +451,8 @@ pub spec fn Step.fires(self, place: Int) -> Bool { self is :fired(fired, _) and 
 
 pub fn Step.is_press(self) -> Bool { self is :called(_) | :fired(_, :go | :again(_)) }
 
-// Gos needn't reach the daemon in the order that she gave them, so it isn't just the last that
-// counts.
-pub fn Show.is_double_press(self, given_at: Duration) -> Bool {
-  @presses.any(other => (given_at - other).abs() < @guard)
-}
-
 spec fn Show.has_press_near(self, time: Duration) -> Bool {
-  any other in @presses { -@guard < time - other < @guard }
+  any other in @presses.times { -@presses.guard < time - other < @presses.guard }
 }
 
 // Why a step can't be taken now, or none if it can. `given_at` is when she gave a Go or a repeat,
@@ -476,7 +470,7 @@ pub fn Show.refusal(self, step: Step, now: Duration, given_at: Duration? = none)
   }
 
   // By the time of a second press, the console may have moved on to the next cue.
-  if step.is_press() and @is_double_press(given_at else now) { return :double_press }
+  if step.is_press() and @presses.has_one_near(given_at else now) { return :double_press }
   none
 }
 
@@ -502,7 +496,7 @@ fn Slot.refusal(self, step: Step, show_time: Duration) -> Refusal? {
 
 pub fn Show.apply(edit self, step: Step, now: Duration, given_at: Duration? = none) fails Refusal {
   claim if fails { identical(self, old self) }
-  claim @slots.size == old @slots.size and @guard == old @guard
+  claim @slots.size == old @slots.size and @presses.guard == old @presses.guard
   claim every place, slot in @slots { slot.cue == (old @slots)[place].cue }
 
   // Each firing is counted, and a cue that has fired only fires again by a repeat of its latest
@@ -549,7 +543,7 @@ pub fn Show.apply(edit self, step: Step, now: Duration, given_at: Duration? = no
 
   // A press that she gave within the guard time of another does nothing, whichever cue it's for.
   claim if succeeds and step is :called(_) | :fired(_, :go | :again(_)) {
-    @presses == old @presses + [given_at else now]
+    @presses.times == old @presses.times + [given_at else now]
       and not (old self).has_press_near(given_at else now)
   } else {
     @presses == old @presses
@@ -854,7 +848,7 @@ pub fn Show.apply(edit self, step: Step, now: Duration, given_at: Duration? = no
   }
 
   if @refusal(step, now, given_at) is some(reason) { fail reason }
-  if step.is_press() { @presses.push(given_at else now) }
+  if step.is_press() { @presses.add(given_at else now) }
   show_time = @show_time(now)
   match step {
     :called(place) => @slots[place].count_down(show_time)
@@ -912,7 +906,6 @@ spec fn Slot.phase_after_start(self, leader: Size, is_repeat: Bool, show_time: D
 spec fn Show.has_only_new_slots(self, before: Show) -> Bool {
   @slots.size == before.slots.size
     and @held_since == before.held_since
-    and @guard == before.guard
     and @time_held == before.time_held
     and @last_resume == before.last_resume
     and @presses == before.presses

@@ -5,7 +5,7 @@ part of daemon
 const max_call_age = 2s
 
 // A call that has to be journaled before it's carried out, and so waits its turn.
-type Queued { caller: Caller, call: Call, sent_at: Duration, given: Given }
+type Queued { caller: Caller, call: Call, given: Given }
 
 fn Daemon.hear_consoles(edit self) {
   claim @has_kept(old @coming)
@@ -31,12 +31,12 @@ fn Daemon.handle(edit self, caller: Caller, request: Request) {
   // A call takes at most one step here, which is the abort or the hold that it asks for.
   claim Daemon.abort_or_hold.calls.size <= 1
   claim before Daemon.abort_or_hold(_, step) {
-    request is :call(call, _, _) and asks_for(call, step, old @performance.sheet)
+    request is :call(call, _) and asks_for(call, step, old @performance.sheet)
   }
 
   // An abort or a hold is taken however old it is, and never waits for the journal.
   claim never uses Journal.append
-  claim if request is :call(call, _, _) and (old @consoles.control).obeys(caller.id) {
+  claim if request is :call(call, _) and (old @consoles.control).obeys(caller.id) {
     if call is :abort(none) | :hold
         or (call is :abort(some(name))
           and (old @performance.sheet.cues).any(cue => cue.name == name)) {
@@ -46,17 +46,13 @@ fn Daemon.handle(edit self, caller: Caller, request: Request) {
 
   refusal: Text? = match request {
     :take_control(is_takeover) => @give_control(caller, is_takeover)
-    :call(_, _, _) if not @consoles.control.obeys(caller.id) => @who_has_control()
-    :call(call, _, _) if call is :abort(_) | :hold => if step_for(call, @performance)
-        is some(step) {
+    :call(_, _) if not @consoles.control.obeys(caller.id) => @who_has_control()
+    :call(call, _) if call is :abort(_) | :hold => if step_for(call, @performance) is some(step) {
       @abort_or_hold(step)
     } else {
       "there's no such cue"
     }
-    :call(call, sent_at, at_console) => {
-      given = at_console else Given { earliest: sent_at, latest: sent_at }
-      return @queue.push_back(Queued { caller, call, sent_at, given })
-    }
+    :call(call, given) => return @queue.push_back(Queued { caller, call, given })
   }
 
   @consoles.answer(caller.id, refusal)
@@ -136,7 +132,7 @@ fn Daemon.refuse_overtaken(edit self, later: Step) -> Bool {
   overtaken = @queue.filter(queued => would_undo(queued.call, later, @performance))
   @queue.retain(queued => not would_undo(queued.call, later, @performance))
   for queued in overtaken {
-    @lapse(queued.call, queued.given)
+    @lapse(queued)
     @consoles.answer(queued.caller.id, "a later abort or hold has overtaken that call")
   }
 
@@ -157,30 +153,26 @@ fn would_undo(call: Call, later: Step, performance: Performance) -> Bool {
   }
 }
 
-// A Go that's refused for having waited would have been accepted on a faster disk, so one that
-// comes just after it is still a double press.
-fn Daemon.lapse(edit self, call: Call, given: Given) {
-  step = step_for(call, @performance) else return
-  if step.is_press() and @refusal_of_press(step, @performance.now(), given) is none {
-    @lapsed.push(given.latest)
+// For a call that's refused for having waited. A Go still starts the guard time, if that's all that
+// was wrong with it.
+fn Daemon.lapse(edit self, queued: Queued) {
+  step = step_for(queued.call, @performance) else return
+  if step.is_press() and @refusal_of_press(step, @performance.now(), queued.given) is none {
+    @lapsed.add(queued.given)
   }
 }
 
-// The show's rules go by the latest that she can have given it, and know nothing of a lapsed Go.
+// Asks the show's rules, and then makes the daemon's own check, which is the guard's third.
 fn Daemon.refusal_of_press(self, step: Step, now: Duration, given: Given) -> Refusal? {
   show = @performance.show
   if show.refusal(step, now, given.latest) is some(refusal) { return refusal }
-  guard = @performance.sheet.guard
-  is_double = show.is_double_press(given.earliest)
-    or @lapsed.any(at => at <= given.latest and max(given.earliest - at, 0s) < guard)
-
-  if is_double { :double_press } else { none }
+  if @lapsed.is_double_press(given, show.presses) { :double_press } else { none }
 }
 
 // Takes a queued call. Returns why it was refused, if it was.
-fn Daemon.obey(edit self, caller: Caller, call: Call, sent_at: Duration, given: Given) -> Text? {
+fn Daemon.obey(edit self, queued: Queued) -> Text? {
   // Control may have passed to another console while the call was queued.
-  claim if old @consoles.control.holder is some(other) and other.id != caller.id {
+  claim if old @consoles.control.holder is some(other) and other.id != queued.caller.id {
     Daemon.take_step never called
   }
 
@@ -188,54 +180,64 @@ fn Daemon.obey(edit self, caller: Caller, call: Call, sent_at: Duration, given: 
   claim before Daemon.take_step(_, step, now, _, _) {
     last Performance.now returned time
       and time == now
-      and if step is :called(_) | :fired(_, _) { now - sent_at <= 2s }
+      and if step is :called(_) | :fired(_, _) { now - queued.given.earliest <= 2s }
   }
 
   // Nor does its effect start any later than that, however long the journal took.
   claim before Daemon.fire(_, _, _) {
     (after Daemon.save(_) returned _ { Performance.now called })
       and last Performance.now returned time
-      and time - sent_at <= 2s
+      and time - queued.given.earliest <= 2s
   }
 
   // A call takes at most one step, which is the one that it asks for.
   claim Daemon.take_step.calls.size <= 1
-  claim before Daemon.take_step(_, step, _, _, _) { asks_for(call, step, old @performance.sheet) }
+  claim before Daemon.take_step(_, step, _, _, _) {
+    asks_for(queued.call, step, old @performance.sheet)
+  }
 
   // The guard goes by when she gave a Go, and not by when its turn came.
   claim before Daemon.take_step(_, step, _, _, given_at) {
-    if step is :called(_) | :fired(_, _) { given_at == given.latest }
+    if step is :called(_) | :fired(_, _) { given_at == queued.given.latest }
   }
 
   // A Space that comes before a skip's answer never sets off a skipped cue, or one out of turn.
   claim before Daemon.take_step(_, step, _, _, _) {
-    if call is :go_if_standby(_) { step.place() == (old @performance.show).standby() }
-  }
-
-  if not @consoles.control.obeys(caller.id) {
-    @lapse(call, given)
-    return @who_has_control()
+    if queued.call is :go_if_standby(_) { step.place() == (old @performance.show).standby() }
   }
 
   // Reminders are put in order by their times, so a jump has to be the first in its millisecond.
-  if call is :jump(_) { _ = tasks.sleep(1ms) }
+  if queued.call is :jump(_) { _ = tasks.sleep(1ms) }
   now = @performance.now()
-  if call is :go(_) | :go_if_standby(_) | :again(_, _) and now - sent_at > max_call_age {
-    @lapse(call, given)
-    return "that call was held up too long on its way, so call it afresh if you still want it"
+  if @why_lapsed(queued, now) is some(why) {
+    @lapse(queued)
+    return why
   }
 
-  step = step_for(call, @performance) else return "there's no such cue"
-  if call is :go_if_standby(cue) and step.place() != @performance.show.standby() {
-    @lapse(call, given)
-    return "cue {cue} isn't on standby, as an earlier call didn't go through"
-  }
-
-  if step.is_press() and @refusal_of_press(step, now, given) is some(refusal) {
+  step = step_for(queued.call, @performance) else return "there's no such cue"
+  if step.is_press() and @refusal_of_press(step, now, queued.given) is some(refusal) {
     return refusal.message
   }
 
-  @take_step(step, now, sent_at + max_call_age, if step.is_press() { given.latest } else { none })
+  given_at = if step.is_press() { some(queued.given.latest) } else { none }
+  @take_step(step, now, queued.given.earliest + max_call_age, given_at)
+}
+
+// What has changed while a call waited its turn, if that's a reason to refuse it.
+fn Daemon.why_lapsed(self, queued: Queued, now: Duration) -> Text? {
+  if not @consoles.control.obeys(queued.caller.id) { return @who_has_control() }
+  if queued.call is :go(_) | :go_if_standby(_) | :again(_, _)
+      and now - queued.given.earliest > max_call_age {
+    return "that call was held up too long on its way, so call it afresh if you still want it"
+  }
+
+  if queued.call is :go_if_standby(cue)
+      and @performance.sheet.find(cue) is some(place)
+      and @performance.show.standby() != place {
+    return "cue {cue} isn't on standby, as an earlier call didn't go through"
+  }
+
+  none
 }
 
 spec fn asks_for(call: Call, step: Step, sheet: Sheet) -> Bool {
