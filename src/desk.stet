@@ -4,7 +4,7 @@ import ./board
 import ./guard { Spaces }
 import ./performance { Performance }
 import ./protocol { Call, InControl }
-import ./show { Show }
+import ./show { Show, Step }
 
 pub type Action = call(Call) | take_control(is_takeover: Bool) | quit
 
@@ -12,17 +12,20 @@ pub type Action = call(Call) | take_control(is_takeover: Bool) | quit
 // `opening` may end in a label, and so is what's cut if there isn't room.
 pub data Question { opening: Text, closing: Text, action: Action }
 
+// Where her unanswered calls will leave the standby.
+type Foresight {
+  show: Show,              // as all of those calls will leave it
+  moves: List<Step> = [],  // the skips and jumps among them
+}
+
+fn Foresight.has_skip(self) -> Bool { @moves.any(move => move is :skipped(_)) }
+
 pub type Desk {
   pub readonly question: Question? = none,
   pub notice: Text = "",
-  // Go is for the cue that she can see, even if it has just changed.
   pub readonly shown_standby: Size? = none,
-  // But until the daemon's answers are shown, it's for the cue that she has jumped to, or that her
-  // skip leaves on standby.
-  jumping_to: Size? = none,
-  is_skipping: Bool = false,
-  foreseen: Show? = none,  // as her unanswered calls will leave it
-  picked: Size? = none,    // none while the selection follows the standby cue
+  foresight: Foresight? = none,  // none while all her calls have been answered
+  picked: Size? = none,          // none while the selection follows the standby cue
   spaces: Spaces = Spaces.new(),
 }
 
@@ -32,25 +35,31 @@ pub fn Desk.selected(self, performance: Performance) -> Size {
   @picked else @standby() else performance.show.slots.size - 1
 }
 
+// This is the cue that she can see, even if it has just changed, unless a skip is unanswered.
 fn Desk.standby(self) -> Size? {
-  if @is_skipping and @foreseen is some(show) { show.standby() } else { @shown_standby }
+  if @foresight is some(ahead) and ahead.has_skip() { ahead.show.standby() } else { @shown_standby }
+}
+
+// After a jump it's the cue that she named, so no other fires if the jump is refused.
+fn Desk.cue_for_space(self) -> Size? {
+  if @foresight?.moves.last() is some(:jumped(target)) { target } else { @standby() }
 }
 
 // For each frame, just before it's drawn.
 pub fn Desk.show(edit self, standby: Size?, is_all_answered: Bool) {
   @shown_standby = standby
-  if is_all_answered { (@jumping_to, @is_skipping, @foreseen) = (none, false, none) }
+  if is_all_answered { @foresight = none }
 }
 
 // Takes note of a call that has just been sent. `now` is by the performance's clock.
 pub fn Desk.foresee(edit self, call: Call, performance: Performance, now: Duration) {
-  var show = @foreseen.take() else performance.show
-  if call.step(performance.sheet, show) is some(step) {
-    show.apply(step, now) catch _ {}
+  var ahead = @foresight.take() else Foresight { show: performance.show }
+  if call.step(performance.sheet, ahead.show) is some(step) {
+    ahead.show.apply(step, now) catch _ {}
+    if step is :skipped(_) | :jumped(_) { ahead.moves.push(step) }
   }
 
-  @foreseen = show
-  if call is :skip(_) { (@jumping_to, @is_skipping) = (none, true) }
+  @foresight = ahead
 }
 
 // For when the daemon is gone: what she was asked, or had picked, may mean nothing to the next one.
@@ -94,11 +103,7 @@ pub fn Desk.press(
 
   // Any key but y dismisses a question, and the ones that stop things still work.
   if @question.take() is some(question) {
-    if key is :char('y') {
-      if question.action is :call(:jump(name)) { @jumping_to = performance.sheet.find(name) }
-      return question.action
-    }
-
+    if key is :char('y') { return question.action }
     if key is not :char('!' | 'a' | 'h') { return none }
   }
 
@@ -150,11 +155,12 @@ fn Desk.call(edit self, letter: Char, performance: Performance) -> Action? {
 
 fn Desk.go(edit self, performance: Performance) -> Action? {
   @picked = none
-  cue = performance.show.slots[try (@jumping_to else @standby())].cue
+  cue = performance.show.slots[try @cue_for_space()].cue
 
   // A jump to a follow-on will be refused, but a Go on one wouldn't be.
   if cue.trigger is not :go { return none }
-  :call(if @is_skipping { :go_if_standby(cue.name) } else { :go(cue.name) })
+  is_foreseen = @foresight is some(ahead) and ahead.has_skip()
+  :call(if is_foreseen { :go_if_standby(cue.name) } else { :go(cue.name) })
 }
 
 fn Desk.ask(edit self, opening: Str, action: Action, closing: Str = "?") -> Action? {

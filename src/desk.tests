@@ -1,12 +1,17 @@
 import ./samples { storm_after }
 
-// Types at a console that shows the thunder running and cue 4 on standby. ^ is the Up key.
+// Types at a console that shows the thunder running and cue 4 on standby, and hears no answers. ^
+// is the Up key.
 fn typed(keys: Str, in_control: InControl? = :you, pause: Duration = 30ms) -> List<Action> {
   performance = storm_after([(1s, :fired(0, :go))])
   var desk = Desk { shown_standby: 3 }, now = Clock.monotonic(), actions = List<Action>()
   for letter in keys.chars {
     key: tui.Key = if letter == '^' { :up } else { :char(letter) }
-    if desk.press(key, performance, in_control, now, 0s) is some(action) { actions.push(action) }
+    if desk.press(key, performance, in_control, now, 0s) is some(action) {
+      if action is :call(call) { desk.foresee(call, performance, 2s) }
+      actions.push(action)
+    }
+
     now += pause
   }
 
@@ -31,6 +36,11 @@ test "firing out of turn, skipping and repeating each take a second key" {
 test "a jump takes a second key, and a Space straight after it is for that cue or for none" {
   expect typed("^^^jy ") == [:call(:jump("1")), :call(:go("1"))]
   expect typed("^jy ") == [:call(:jump("3"))] and typed("^^^jn ") == [:call(:go("4"))]
+}
+
+test "after both a skip and a jump, a Space goes by the later, and only fires a cue on standby" {
+  expect typed("sy^^^jy ")[2..] == [:call(:go_if_standby("1"))]
+  expect typed("^^^jy^sy ")[2..] == [:call(:go_if_standby("4"))]
 }
 
 test "an abort or a hold takes one key, even during a question" {
