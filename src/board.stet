@@ -67,7 +67,7 @@ pub fn describe_slot(performance: Performance, slot: Slot, now: Duration) -> Tex
     :stopping => if stopper is none { "aborting" } else { "stopping" }
     :cleaning => "cleaning up"
     :uncertain => "UNCERTAIN"
-    :over(:lost) => "uncertain, and passed over"
+    :settled => "uncertain, and passed over"
     :over(outcome) => describe_outcome(outcome, stopper)
   }
 

@@ -2,6 +2,7 @@
 import ./failure { Failure }
 import ./performance { Entry, Mode, Opening, Performance }
 import ./sheet { Sheet }
+import ./show { from_option_time }
 import ./timebase { Timebase }
 
 // A cue sheet that was named on the command line, and the cue to begin at.
@@ -15,7 +16,7 @@ pub fn begin(mode: Mode, script: Script?) -> Performance {
   var performance = Performance.open(Entry { at: 0s, wall: Clock.now(), event: :opened(opening) })
   if given.first_cue is some(name) {
     first = given.sheet.find(name) else fail Failure { message: "there's no cue {name}" }
-    for place in 0..first { performance.add_at(0s, :step(:skipped(place))) }
+    for place in 0..first { performance.add_at(from_option_time, :step(:skipped(place))) }
   }
 
   performance

@@ -148,6 +148,7 @@ fn style_of(slot: Slot) -> Style {
     :running => Style { color: if slot.is_cut_short { :yellow } else { :cyan } }
     :waiting(_) | :uncertain => alarm
     :skipped | :passed_over | :canceled => Style { dim: true }
+    :settled => Style { color: :red }
     :over(_) => if slot.has_ended_well() { Style { dim: true } } else { Style { color: :red } }
   }
 }

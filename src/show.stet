@@ -44,6 +44,7 @@ pub type Phase =
   | stopping  // It was aborted or stopped while it ran, and it or its cleanup is still running.
   | cleaning  // It was uncertain, or it or its cleanup had failed. Only its cleanup is being run.
   | uncertain
+  | settled  // It was uncertain, and she has skipped it.
   | over(Outcome)
 
 // Whether the cue has a keeper running.
@@ -106,9 +107,10 @@ pub fn Slot.is_winding_down(self) -> Bool {
 // Whether it had failed, and another cue's stop is cleaning it up.
 pub fn Slot.is_cleaning_for_stop(self) -> Bool { @phase is :cleaning and @stopped_by is not none }
 
-// A stop's cleanup of a cue that has failed counts too, as it leaves the follow-ons alone.
-fn Slot.was_aborted(self) -> Bool {
-  @phase is :cleaning or (@phase is :stopping and @stopped_by is none)
+// Whether it's live, and its end will decide what its follow-ons do. That isn't so once it has been
+// aborted or cut short, or if only its cleanup is being run.
+fn Slot.is_leading(self) -> Bool {
+  not @is_cut_short and (@phase is :running or (@phase is :stopping and @stopped_by is not none))
 }
 
 fn Slot.has_failed(self) -> Bool { @phase is :over(:ran(exit)) and exit is not :code(0) }
@@ -486,7 +488,7 @@ fn Slot.refusal(self, step: Step, show_time: Duration) -> Refusal? {
     :fired(_, :again(_)) if @phase.is_live() => :still_running
     :overdue(_) if @phase is not :counting(_) => :not_due
     :came_on(_) if @phase is not :running or not @cue.stays_on => :not_running
-    :cut_short(_) if @is_cut_short or not @phase.is_live() or @was_aborted() => :not_running
+    :cut_short(_) if not @is_leading() => :not_running
     :ended(_, _, _) if not @phase.is_live() => :not_running
     :cleanup_retried(_) if not @has_failed_cleanup() => :nothing_to_retry
     :skipped(_) if @takes > 0 and @phase is not :uncertain => :already_fired
@@ -616,7 +618,7 @@ pub fn Show.apply(edit self, step: Step, now: Duration, given_at: Duration? = no
           == if (old self).is_cleanup_owed(place, outcome) { :cleaning } else { :over(outcome) }
       :skipped(_) => @slots[place].phase
         == if (old @slots)[place].phase is :uncertain {
-          :over(:lost)
+          :settled
         } else if now == 0s and (old @slots)[place].phase is :ready {
           :passed_over
         } else {
@@ -862,8 +864,8 @@ pub fn Show.apply(edit self, step: Step, now: Duration, given_at: Duration? = no
     :came_on(place) => @slots[place].has_come_on = true
     :cut_short(place) => @cut_short(place)
     :ended(place, outcome, at) => @end(place, outcome, @show_time(max(at, @last_resume else at)))
-    // The journal has `--from` as skips at the very opening, before she could make any by hand.
-    :skipped(place) => @slots[place].skip(is_at_opening: now == 0s)
+    :skipped(place) if @slots[place].is_left_out_by_from(now) => @slots[place].phase = :passed_over
+    :skipped(place) => @slots[place].skip()
     :jumped(place) => @jump(place)
     :aborted(target) => @abort(target)
     :cleanup_retried(place) => @slots[place].retry_cleanup()
@@ -981,12 +983,12 @@ fn Show.end(edit self, place: Size, outcome: Outcome, show_time: Duration) {
     }
   }
 
-  was_cut_off = @slots[place].was_aborted() or @slots[place].is_cut_short
+  was_leading = @slots[place].is_leading()
   @slots[place].end(outcome)
   if @owes_stop == place { @owes_stop = none }
 
   // An effect may finish just as it's aborted or cut short, and that mustn't set off the next.
-  if was_cut_off and outcome is not :lost { return }
+  if not was_leading and outcome is not :lost { return }
   ended_well = @slots[place].has_ended_well()
 
   // A stop only concerns the follow-ons that were waiting for this end, even if its cleanup fails.
@@ -1194,8 +1196,14 @@ fn Slot.doubt_leader(edit self) {
   if @phase is :ready | :counting(_) { @phase = :waiting(:leader_in_doubt) }
 }
 
-fn Slot.skip(edit self, is_at_opening: Bool) {
-  @stopped_by = none
-  is_passed_over = is_at_opening and @phase is :ready
-  @phase = if @takes > 0 { :over(:lost) } else if is_passed_over { :passed_over } else { :skipped }
+// `--from` has no step of its own. The journal has it as skips at this time, which is before she
+// could make any by hand.
+pub const from_option_time = 0s
+
+fn Slot.is_left_out_by_from(self, skipped_at: Duration) -> Bool {
+  skipped_at == from_option_time and @phase is :ready
+}
+
+fn Slot.skip(edit self) {
+  (@phase, @stopped_by) = (if @takes > 0 { :settled } else { :skipped }, none)
 }

@@ -156,7 +156,7 @@ test "skipping an uncertain cue settles it, and doesn't let it fire" {
   var show = thundering()
   show.apply(:ended(thunder, :lost, 11s), 11s)
   show.apply(:skipped(thunder), 12s)
-  expect show.slots[thunder].phase == :over(:lost)
+  expect show.slots[thunder].phase == :settled
   expect show.go(thunder, 1m) fails :already_fired
 }
 
