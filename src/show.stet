@@ -3,6 +3,8 @@
 //
 // A cue is given by its place in the sheet. `now` is the time since the performance opened.
 // Countdowns run on show time, which is the same but for standing still during a hold.
+part show/aborts, show/stops
+
 import time
 import ./guard { Accepted }
 import ./outcome { Outcome }
@@ -114,10 +116,6 @@ fn Slot.is_leading(self) -> Bool {
 }
 
 fn Slot.has_failed(self) -> Bool { @phase is :over(:ran(exit)) and exit is not :code(0) }
-
-fn Slot.has_failed_cleanup(self) -> Bool {
-  @phase is :over(:stopped(_, some(exit))) and exit is not :code(0)
-}
 
 pub type Show {
   pub readonly slots: List<Slot>,
@@ -268,25 +266,6 @@ spec fn Show.triggered_at(self, place: Size, step: Step, now: Duration) -> Durat
   }
 }
 
-// Whether a cue is `first`, or follows from it through any number of leaders.
-spec fn Show.is_in_chain(self, first: Size, place: Size) -> Bool {
-  decreases place
-
-  place == first
-    or (@slots.get(place)?.cue.leader() is some(leader)
-      and leader < place
-      and @is_in_chain(first, leader))
-}
-
-pub fn Show.leads_to(self, first: Size, place: Size) -> Bool {
-  claim result == @is_in_chain(first, place)
-
-  var at = place
-  while at != first { at = @slots.get(at)?.cue.leader() else return false }
-
-  true
-}
-
 // Whether nothing has stopped a cue since it fired.
 pub fn Show.may_start(self, place: Size) -> Bool {
   not @is_held() and @slots[place].phase is :running
@@ -296,22 +275,6 @@ pub fn Show.may_start(self, place: Size) -> Bool {
 pub fn Show.is_leader_cut_short(self, place: Size) -> Bool {
   leader = @slots[@slots[place].cue.leader() else return false]
   leader.is_cut_short or leader.phase is :over(:stopped(:limit | :signal, _))
-}
-
-// Where a cue stands after an abort, which is of everything if it has no target.
-spec fn Show.phase_after_abort(self, target: Size?, place: Size) -> Phase? {
-  slot = try @slots.get(place)
-  if target is some(first) and not @is_in_chain(first, place) { return slot.phase }
-  has_cleanup = slot.cue.cleanup is not none
-  match slot.phase {
-    :counting(_) | :waiting(_) => :canceled
-    :ready if target == place and slot.cue.trigger is not :go => :canceled
-    :passed_over if target == place and slot.cue.trigger is not :go => :skipped
-    :running => :stopping
-    :uncertain if has_cleanup => :cleaning
-    :over(:ran(exit)) if has_cleanup and target == place and exit != :code(0) => :cleaning
-    else => slot.phase
-  }
 }
 
 // Whether a cue hangs on an earlier Go than the target's, with nothing called or set off between.
@@ -354,17 +317,6 @@ spec fn Show.is_on_standby(self, target: Size) -> Bool {
     if place <= target {
       (place == target) == (slot.phase is :ready and slot.cue.trigger is :go)
     }
-  }
-}
-
-// Where a cue stands after a stop that names it.
-spec fn Slot.phase_after_stop(self) -> Phase {
-  match @phase {
-    :running => :stopping
-    :counting(_) | :waiting(_) => :canceled
-    :ready if @cue.trigger is not :go => :canceled
-    :over(:ran(exit)) if exit != :code(0) and @cue.cleanup is not none => :cleaning
-    else => @phase
   }
 }
 
@@ -497,6 +449,7 @@ fn Slot.refusal(self, step: Step, show_time: Duration) -> Refusal? {
 }
 
 pub fn Show.apply(edit self, step: Step, now: Duration, given_at: Duration? = none) fails Refusal {
+  claim succeeds == ((old self).refusal(step, now, given_at) is none)
   claim if fails { identical(self, old self) }
   claim @slots.size == old @slots.size and @presses.guard == old @presses.guard
   claim every place, slot in @slots { slot.cue == (old @slots)[place].cue }
@@ -624,7 +577,6 @@ pub fn Show.apply(edit self, step: Step, now: Duration, given_at: Duration? = no
         } else {
           :skipped
         }
-      :cleanup_retried(_) => @slots[place].phase is :cleaning and @slots[place].stopped_by is none
       else => true
     }
   }
@@ -663,20 +615,6 @@ pub fn Show.apply(edit self, step: Step, now: Duration, given_at: Duration? = no
             (old @slots)[leader].phase is not :counting(_) | :running | :stopping | :cleaning
           }
       }
-    }
-  }
-
-  // A cleanup can be retried if and only if it has ended in any way but success. Nothing else but a
-  // repeat moves on a cue that has been cleaned up, whether or not that worked.
-  claim if step is :cleanup_retried(place) {
-    succeeds
-      == ((old @slots).get(place)?.phase is some(:over(:stopped(_, some(exit))))
-        and exit != :code(0))
-  }
-
-  claim every place, slot in old @slots {
-    if slot.phase is :over(:stopped(_, _)) and @slots[place].phase != slot.phase {
-      step is :cleanup_retried(_) | :fired(_, :again(_)) and step.place() == place
     }
   }
 
@@ -724,35 +662,6 @@ pub fn Show.apply(edit self, step: Step, now: Duration, given_at: Duration? = no
     }
   }
 
-  // A stop is owed from its cue's firing until it begins, that cue ends, or any other cue fires. So
-  // it begins at most once, and no take can have begun since its cue fired.
-  claim if succeeds {
-    @owes_stop == match step {
-      :fired(place, _) => if @slots[place].cue.stops.is_empty() { none } else { some(place) }
-      :stop_began(_) => none
-      :ended(place, _, _) if old @owes_stop == place => none
-      else => old @owes_stop
-    }
-  }
-
-  claim if step is :stop_began(by) {
-    succeeds
-      == (old @owes_stop == by
-        and old @held_since is none
-        and (old @slots).get(by)?.phase == :running)
-  }
-
-  // It reaches each cue that it names and no other, and one that it leaves alone keeps its cause.
-  claim if succeeds and step is :stop_began(by) {
-    every place, slot in old @slots {
-      if @slots[by].cue.stops.has(place) and slot.phase_after_stop() != slot.phase {
-        @slots[place].phase == slot.phase_after_stop() and @slots[place].stopped_by == by
-      } else {
-        @slots[place] == slot
-      }
-    }
-  }
-
   // Only a firing sets a cue running. Only its end, an abort or a stop takes it out of that, and
   // only its end makes it look over.
   claim every place, slot in old @slots {
@@ -763,16 +672,6 @@ pub fn Show.apply(edit self, step: Step, now: Duration, given_at: Duration? = no
       and if slot.phase.is_live() and not @slots[place].phase.is_live() {
         step is :ended(ended, _, _) and ended == place
       }
-  }
-
-  // A cue that's aborted while it's being stopped counts as aborted.
-  claim if succeeds and step is :aborted(target) {
-    every place, slot in @slots {
-      if slot.phase is :stopping
-          and (target is none or (target is some(first) and (old self).is_in_chain(first, place))) {
-        slot.stopped_by is none
-      }
-    }
   }
 
   // After its end, a cue is only live if a stop has yet to clean it up.
@@ -792,60 +691,10 @@ pub fn Show.apply(edit self, step: Step, now: Duration, given_at: Duration? = no
     }
   }
 
-  // An abort of everything is never refused, and leaves nothing counting down or running on.
-  claim if step is :aborted(none) {
-    succeeds and every place, slot in @slots {
-      slot.phase is not :counting(_) | :running
-        and if (old @slots)[place].phase is :running { slot.phase is :stopping }
-    }
-  }
-
-  // Nor is the abort of any one cue. An abort reaches that cue's whole chain, and no other cue.
-  claim if step is :aborted(some(first)) { succeeds == (first < @slots.size) }
-  claim if succeeds and step is :aborted(target) {
-    every place, slot in @slots { slot.phase == (old self).phase_after_abort(target, place) }
-  }
-
-  // After it, neither that cue nor a follow-on of it is counting down or running on.
-  claim if succeeds and step is :aborted(some(first)) {
-    every place, slot in @slots {
-      if place == first or slot.cue.leader() == first { slot.phase is not :counting(_) | :running }
-    }
-  }
-
-  // A follow-on that she aborts before it fires is called off, even if its trigger is still to
-  // come.
-  claim if succeeds and step is :aborted(some(first)) {
-    every place, slot in @slots {
-      if place == first and slot.takes == 0 and slot.cue.trigger is not :go {
-        slot.phase is :canceled | :skipped
-      }
-    }
-  }
-
-  // A cue that's called off stays off, until she calls it, jumps to it or repeats its leader.
-  claim every place, slot in old @slots {
-    if slot.phase is :canceled | :skipped and @slots[place].phase is not :canceled | :skipped {
-      match step {
-        :called(called) | :fired(called, :go) => called == place
-        :fired(leader, :again(_)) => slot.cue.leader() == leader
-        :jumped(target) => target == place
-        else => false
-      }
-    }
-  }
-
   // One that's passed over stays off, until she calls it or jumps.
   claim every place, slot in old @slots {
     if slot.phase is :passed_over and @slots[place].phase is not :passed_over | :skipped {
       step is :jumped(_) or (step is :called(_) | :fired(_, :go) and step.place() == place)
-    }
-  }
-
-  // A repeat does bring back the follow-ons that were aborted.
-  claim if succeeds and step is :fired(leader, :again(_)) {
-    every slot in @slots {
-      if slot.cue.leader() == leader { slot.phase is not :canceled }
     }
   }
 
@@ -872,6 +721,14 @@ pub fn Show.apply(edit self, step: Step, now: Duration, given_at: Duration? = no
     :held => @held_since = now
     :resumed => (@time_held, @held_since, @last_resume) = (now - show_time, none, now)
   }
+}
+
+// The show as `apply` leaves it, whether or not the step is refused. It's for the lemmas in show/,
+// since a claim can't make a call that edits.
+fn Show.after(self, step: Step, now: Duration, given_at: Duration?) -> Show {
+  var show = copy self
+  show.apply(step, now, given_at) catch _ {}
+  show
 }
 
 fn Show.set_off_by_start(edit self, leader: Size, is_repeat: Bool, show_time: Duration) {
@@ -1028,59 +885,6 @@ spec fn Slot.phase_after_end(
   if is_in_doubt and @phase is :ready | :counting(_) { :waiting(:leader_in_doubt) } else { @phase }
 }
 
-fn Show.begin_stop(edit self, by: Size) {
-  proved require by < @slots.size
-  claim @has_only_new_slots(old self) and @owes_stop is none
-  claim every place, slot in old @slots {
-    @slots[place].is_after_stop(slot, by, (old @slots)[by].cue.stops.has(place))
-  }
-
-  @owes_stop = none
-  named = copy @slots[by].cue.stops
-  for place, edit slot in @slots {
-    if named.has(place) { slot.stop(by) }
-  }
-}
-
-spec fn Slot.is_after_stop(self, before: Slot, by: Size, is_named: Bool) -> Bool {
-  @is_moved(before, if is_named { before.phase_after_stop() } else { before.phase })
-    and if @phase != before.phase { @stopped_by == by }
-}
-
-fn Show.abort(edit self, target: Size?) {
-  claim @has_only_new_slots(old self) and @owes_stop == old @owes_stop
-  claim every place, slot in @slots { slot.is_after_abort(old self, target, place) }
-
-  // A leader comes before its follow-ons, so one pass finds the whole chain.
-  var chain = Set<Size>()
-  spec before = self
-  for place, edit slot in @slots {
-    invariant if target is some(first) {
-      every other: Size {
-        chain.has(other) == (other < place and before.is_in_chain(first, other))
-      }
-    }
-
-    invariant every other in 0..place { @slots[other].is_after_abort(before, target, other) }
-
-    is_follow_on = slot.cue.leader() is some(leader) and chain.has(leader)
-    if target is none or target == place or is_follow_on {
-      chain.add(place)
-      slot.abort(is_named: target == place)
-    }
-  }
-}
-
-spec fn Slot.is_after_abort(self, before: Show, target: Size?, place: Size) -> Bool {
-  slot = before.slots.get(place) else return false
-  is_reached = if target is some(first) { before.is_in_chain(first, place) } else { true }
-  @cue == slot.cue
-    and @takes == slot.takes
-    and @is_cut_short == slot.is_cut_short
-    and @phase == before.phase_after_abort(target, place)
-    and if is_reached and @phase is :stopping { @stopped_by is none }
-}
-
 fn Show.jump(edit self, target: Size) {
   proved require target < @slots.size
     and @slots[target].takes == 0
@@ -1126,38 +930,6 @@ fn Show.jump(edit self, target: Size) {
       (slot.phase, slot.stopped_by) = (:ready, none)
     }
   }
-}
-
-// A cue that failed long ago is left alone unless it's named, as its cleanup might undo later cues.
-fn Slot.abort(edit self, is_named: Bool) {
-  awaits_leader = @phase is :ready and @cue.trigger is not :go
-  if @phase is :counting(_) | :waiting(_) or (is_named and awaits_leader) {
-    @phase = :canceled
-  } else if is_named and @phase is :passed_over and @cue.trigger is not :go {
-    @phase = :skipped  // So it stays off after a jump back.
-  } else if @phase is :running | :stopping {
-    (@phase, @stopped_by) = (:stopping, none)
-  } else if @cue.cleanup is not none and (@phase is :uncertain or (is_named and @has_failed())) {
-    @phase = :cleaning
-  }
-}
-
-fn Slot.retry_cleanup(edit self) {
-  proved require @takes > 0
-
-  (@phase, @stopped_by, @retries) = (:cleaning, none, @retries + 1)
-}
-
-fn Slot.stop(edit self, by: Size) {
-  next: Phase = match @phase {
-    :running => :stopping
-    :counting(_) | :waiting(_) => :canceled
-    :ready if @cue.trigger is not :go => :canceled
-    :over(_) if @has_failed() and @cue.cleanup is not none => :cleaning
-    else => return
-  }
-
-  (@phase, @stopped_by) = (next, by)
 }
 
 fn Slot.end(edit self, outcome: Outcome) {
