@@ -3,7 +3,7 @@
 //
 // A cue is given by its place in the sheet. `now` is the time since the performance opened.
 // Countdowns run on show time, which is the same but for standing still during a hold.
-part show/aborts, show/stops
+part show/aborts, show/stops, show/jumps
 
 import time
 import ./guard { Accepted }
@@ -51,11 +51,6 @@ pub type Phase =
 
 // Whether the cue has a keeper running.
 pub fn Phase.is_live(self) -> Bool { self is :running | :stopping | :cleaning }
-
-fn Phase.is_under_way(self) -> Bool { @is_live() or self is :counting(_) }
-
-// Whether the cue hasn't been called or set off, or has been called off since.
-fn Phase.is_idle(self) -> Bool { self is :ready | :skipped | :passed_over | :canceled }
 
 // Whether the cue will stay as it is until the stage manager says what to do.
 pub fn Phase.needs_decision(self) -> Bool { self is :waiting(_) | :uncertain }
@@ -176,17 +171,6 @@ spec fn Show.is_clock_exact(self, now: Duration) -> Bool {
     and (@held_since else 0s).abs() <= millennium
 }
 
-// The cue that the next Go is for.
-pub fn Show.standby(self) -> Size? {
-  claim every place, slot in @slots {
-    if place <= (result else @slots.size) {
-      (result == place) == (slot.phase is :ready and slot.cue.trigger is :go)
-    }
-  }
-
-  @slots.find_where(slot => slot.phase is :ready and slot.cue.trigger is :go)
-}
-
 // What pressing Go for a cue asks for. One that has waited already doesn't serve its delay again.
 pub fn Show.go_step(self, place: Size) -> Step {
   // A Go is never a repeat, and it's never for another cue.
@@ -275,49 +259,6 @@ pub fn Show.may_start(self, place: Size) -> Bool {
 pub fn Show.is_leader_cut_short(self, place: Size) -> Bool {
   leader = @slots[@slots[place].cue.leader() else return false]
   leader.is_cut_short or leader.phase is :over(:stopped(:limit | :signal, _))
-}
-
-// Whether a cue hangs on an earlier Go than the target's, with nothing called or set off between.
-spec fn Show.is_left_behind(self, target: Size, place: Size) -> Bool {
-  decreases place
-
-  slot = @slots.get(place) else return false
-  leader = slot.cue.leader() else return place < target and slot.phase is :ready
-  slot.phase is :ready | :skipped | :passed_over | :canceled
-    and leader < place
-    and @is_left_behind(target, leader)
-}
-
-// Whether a cue hangs on the target's Go or a later one, and none that it follows is under way.
-spec fn Show.is_ahead(self, target: Size, place: Size) -> Bool {
-  decreases place
-
-  slot = @slots.get(place) else return false
-  leader = slot.cue.leader() else return place >= target
-  leader < place
-    and @slots[leader].phase is not :counting(_) | :running | :stopping | :cleaning
-    and @is_ahead(target, leader)
-}
-
-// Whether this is where a cue stands after a jump that moves the standby.
-spec fn Slot.is_after_jump(self, before: Show, target: Size, place: Size) -> Bool {
-  slot = before.slots.get(place) else return false
-  phase: Phase = match slot.phase {
-    _ if place == target => :ready
-    :ready if before.is_left_behind(target, place) => :passed_over
-    :passed_over if before.is_ahead(target, place) => :ready
-    else => slot.phase
-  }
-
-  @is_moved(slot, phase)
-}
-
-spec fn Show.is_on_standby(self, target: Size) -> Bool {
-  target < @slots.size and every place, slot in @slots {
-    if place <= target {
-      (place == target) == (slot.phase is :ready and slot.cue.trigger is :go)
-    }
-  }
 }
 
 // The countdown that ends first, as its cue and the show time at which it's due.
@@ -566,55 +507,7 @@ pub fn Show.apply(edit self, step: Step, now: Duration, given_at: Duration? = no
       :fired(_, _) => @slots[place].phase is :running and not (old @slots)[place].phase.is_live()
       :overdue(_) => @slots[place].phase == :waiting(:overdue)
       :came_on(_) => @slots[place].phase is :running and @slots[place].has_come_on
-      :ended(_, outcome, _) => outcome is :lost
-        or @slots[place].phase
-          == if (old self).is_cleanup_owed(place, outcome) { :cleaning } else { :over(outcome) }
-      :skipped(_) => @slots[place].phase
-        == if (old @slots)[place].phase is :uncertain {
-          :settled
-        } else if now == 0s and (old @slots)[place].phase is :ready {
-          :passed_over
-        } else {
-          :skipped
-        }
       else => true
-    }
-  }
-
-  // A jump is accepted for any cue that takes a Go, and hasn't fired and isn't counting down. Then
-  // that cue is on standby.
-  claim if step is :jumped(target) {
-    succeeds
-      == ((old @slots).get(target) is some(slot)
-        and slot.cue.trigger is :go
-        and slot.takes == 0
-        and slot.phase is not :counting(_))
-  }
-
-  claim if succeeds and step is :jumped(target) { @is_on_standby(target) }
-
-  // It passes over the cues that it leaves behind and brings back those ahead, or does nothing if
-  // that cue was on standby already.
-  claim if succeeds and step is :jumped(target) {
-    if (old self).is_on_standby(target) {
-      @slots == old @slots
-    } else {
-      every place, slot in @slots { slot.is_after_jump(old self, target, place) }
-    }
-  }
-
-  // It starts and stops nothing: it changes no cue that has fired or is counting down, and no
-  // follow-on of one that's live or counting down.
-  claim if step is :jumped(_) {
-    every place, slot in old @slots {
-      if @slots[place] != slot {
-        @slots[place].phase is :ready | :passed_over
-          and slot.takes == 0
-          and slot.phase is not :counting(_)
-          and if slot.cue.leader() is some(leader) {
-            (old @slots)[leader].phase is not :counting(_) | :running | :stopping | :cleaning
-          }
-      }
     }
   }
 
@@ -688,13 +581,6 @@ pub fn Show.apply(edit self, step: Step, now: Duration, given_at: Duration? = no
   claim every place, slot in old @slots {
     if slot.phase is :uncertain and step is not :skipped(_) | :aborted(_) | :fired(_, :again(_)) {
       @slots[place].phase is :uncertain
-    }
-  }
-
-  // One that's passed over stays off, until she calls it or jumps.
-  claim every place, slot in old @slots {
-    if slot.phase is :passed_over and @slots[place].phase is not :passed_over | :skipped {
-      step is :jumped(_) or (step is :called(_) | :fired(_, :go) and step.place() == place)
     }
   }
 
@@ -885,53 +771,6 @@ spec fn Slot.phase_after_end(
   if is_in_doubt and @phase is :ready | :counting(_) { :waiting(:leader_in_doubt) } else { @phase }
 }
 
-fn Show.jump(edit self, target: Size) {
-  proved require target < @slots.size
-    and @slots[target].takes == 0
-    and @slots[target].cue.trigger is :go
-  claim @has_only_new_slots(old self) and @owes_stop == old @owes_stop
-  claim if (old self).is_on_standby(target) {
-    @slots == old @slots
-  } else {
-    every place, slot in @slots { slot.is_after_jump(old self, target, place) }
-  }
-
-  if @standby() == target { return }
-
-  // As in an abort, one pass finds each whole chain.
-  var left_behind = Set<Size>(), ahead = Set<Size>()
-  spec before = self
-  for place, edit slot in @slots {
-    invariant every other: Size {
-      left_behind.has(other) == (other < place and before.is_left_behind(target, other))
-    }
-
-    invariant every other: Size {
-      ahead.has(other)
-        == (other < place
-          and before.is_ahead(target, other)
-          and not before.slots[other].phase.is_under_way())
-    }
-
-    invariant every other in 0..place { @slots[other].is_after_jump(before, target, other) }
-
-    (is_left_behind, is_ahead) = if slot.cue.leader() is some(leader) {
-      (left_behind.has(leader) and slot.phase.is_idle(), ahead.has(leader))
-    } else {
-      (place < target and slot.phase is :ready, place >= target)
-    }
-
-    // To bring back what follows from a cue that's under way might fire it with no Go.
-    if is_ahead and not slot.phase.is_under_way() { ahead.add(place) }
-    if is_left_behind { left_behind.add(place) }
-    if is_left_behind and slot.phase is :ready {
-      slot.phase = :passed_over
-    } else if place == target or (is_ahead and slot.phase is :passed_over) {
-      (slot.phase, slot.stopped_by) = (:ready, none)
-    }
-  }
-}
-
 fn Slot.end(edit self, outcome: Outcome) {
   proved require @phase.is_live()
 
@@ -966,16 +805,4 @@ fn Slot.reinstate(edit self) {
 
 fn Slot.doubt_leader(edit self) {
   if @phase is :ready | :counting(_) { @phase = :waiting(:leader_in_doubt) }
-}
-
-// `--from` has no step of its own. The journal has it as skips at this time, which is before she
-// could make any by hand.
-pub const from_option_time = 0s
-
-fn Slot.is_left_out_by_from(self, skipped_at: Duration) -> Bool {
-  skipped_at == from_option_time and @phase is :ready
-}
-
-fn Slot.skip(edit self) {
-  (@phase, @stopped_by) = (if @takes > 0 { :settled } else { :skipped }, none)
 }
