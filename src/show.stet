@@ -3,7 +3,11 @@
 //
 // A cue is given by its place in the sheet. `now` is the time since the performance opened.
 // Countdowns run on show time, which is the same but for standing still during a hold.
-part show/aborts, show/stops, show/jumps, show/ends
+//
+// This file has the state, `refusal` and `apply`, with what's claimed of every step. Each part has
+// one subject: first a lemma with all that's claimed of `apply` on that subject, then the spec
+// functions that it uses, and then the code.
+part show/firing, show/holds, show/countdowns, show/ends, show/aborts, show/stops, show/jumps
 
 import time
 import ./guard { Accepted }
@@ -147,148 +151,6 @@ pub fn Show.new(sheet: Sheet) -> Show {
   Show { slots: sheet.cues.map(cue => Slot { cue }), presses: Accepted.new(sheet.guard) }
 }
 
-pub fn Show.is_held(self) -> Bool { @held_since is not none }
-
-// This is only right for a time since the last resume.
-pub fn Show.show_time(self, now: Duration) -> Duration {
-  // It stands still during a hold, and otherwise keeps pace with the clock.
-  claim result == if @held_since is some(since) { since - @time_held } else { now - @time_held }
-
-  (@held_since else now) - @time_held
-}
-
-// A Duration stops growing at 36,000 years, so sums of times are only exact well short of that.
-spec fn Show.is_clock_exact(self, now: Duration) -> Bool {
-  millennium = 24h * 365_000
-  now.abs() <= millennium
-    and @time_held.abs() <= millennium
-    and (@held_since else 0s).abs() <= millennium
-}
-
-// What pressing Go for a cue asks for. One that has waited already doesn't serve its delay again.
-pub fn Show.go_step(self, place: Size) -> Step {
-  // A Go is never a repeat, and it's never for another cue.
-  claim result == :called(place) or result == :fired(place, :go)
-
-  // A cue that waits for Go serves its delay, unless it has waited already.
-  claim (result is :called(_))
-    == (@slots[place].cue.trigger is :go
-      and @slots[place].cue.delay > 0s
-      and @slots[place].phase is not :waiting(_))
-
-  slot = @slots[place]
-  has_countdown = slot.cue.trigger is :go and slot.cue.delay > 0s and slot.phase is not :waiting(_)
-  if has_countdown { :called(place) } else { :fired(place, :go) }
-}
-
-// How far past its time a cue is, if it's counting down and the show isn't on hold.
-pub spec fn Show.lateness(self, place: Size, now: Duration) -> Duration? {
-  if @held_since is none and @slots.get(place)?.phase is some(:counting(due)) {
-    now - @time_held - due
-  } else {
-    none
-  }
-}
-
-// Whether a cue has to wait after a restart. See `too_late`.
-pub spec fn Show.is_too_late(self, place: Size, now: Duration, is_gap_known: Bool) -> Bool {
-  @lateness(place, now) is some(by) and (by > @slots[place].cue.allowance or not is_gap_known)
-}
-
-// When a cue's trigger came, if this step is that trigger. An end that's only heard of after a
-// resume counts from that resume.
-spec fn Show.triggered_at(self, place: Size, step: Step, now: Duration) -> Duration? {
-  trigger = (try @slots.get(place)).cue.trigger
-  match step {
-    :called(called) if called == place and trigger is :go => now
-    :fired(leader, _) if trigger == :start_of(leader) => now
-    :ended(leader, outcome, at)
-      if trigger == :end_of(leader) and @is_success(leader, outcome) => if @last_resume
-            is some(resumed)
-          and at < resumed {
-            resumed
-          } else {
-            at
-          }
-    else => none
-  }
-}
-
-// Whether nothing has stopped a cue since it fired.
-pub fn Show.may_start(self, place: Size) -> Bool {
-  not @is_held() and @slots[place].phase is :running
-}
-
-// The countdown that ends first, as its cue and the show time at which it's due.
-fn Show.first_due(self) -> (Size, Duration)? {
-  var first: (Size, Duration)? = none
-  for place, slot in @slots {
-    if slot.phase is :counting(due) {
-      if first is some((_, earliest)) and earliest <= due { continue }
-      first = (place, due)
-    }
-  }
-
-  first
-}
-
-// How long it is until `due_step` has something to do, if nothing else happens.
-pub fn Show.time_to_next(self, now: Duration) -> Duration? {
-  // So the daemon can't sleep through a countdown's end.
-  claim every place in 0..@slots.size {
-    if @lateness(place, now) is some(late) { result is some(left) and left <= -late }
-  }
-
-  if @is_held() { return none }
-  (_, due) = try @first_due()
-  due - @show_time(now)
-}
-
-// What the clock calls for now. A cue may be late by its allowance or by `slack`, whichever is
-// more.
-pub fn Show.due_step(self, now: Duration, slack: Duration) -> Step? {
-  claim match result {
-    some(:fired(place, :timer)) =>
-      @lateness(place, now) is some(late) and 0s <= late <= max(@slots[place].cue.allowance, slack)
-    some(:overdue(place)) =>
-      @lateness(place, now) is some(late) and late > max(@slots[place].cue.allowance, slack)
-    some(_) => false
-    none => every place in 0..@slots.size {
-      not (@lateness(place, now) is some(late) and late >= 0s)
-    }
-  }
-
-  if @is_held() { return none }
-  (place, due) = try @first_due()
-  if @show_time(now) < due { return none }
-  is_in_time = @show_time(now) - due <= max(@slots[place].cue.allowance, slack)
-  if is_in_time { :fired(place, :timer) } else { :overdue(place) }
-}
-
-// The latest time at which a cue that's counting down may fire, with `slack` as in `due_step`.
-pub fn Show.last_chance(self, place: Size, slack: Duration) -> Duration {
-  :counting(due) = @slots[place].phase else panic("the cue is counting down")
-  due + max(@slots[place].cue.allowance, slack) + @time_held
-}
-
-// The cues that have to wait after a restart. If it isn't known how long the daemon was down, any
-// countdown may have run out long ago.
-pub fn Show.too_late(self, now: Duration, is_gap_known: Bool) -> List<Size> {
-  claim every place in 0..@slots.size {
-    result.has(place) == @is_too_late(place, now, is_gap_known)
-  }
-
-  var late = List<Size>()
-  if @is_held() { return late }
-  for place, slot in @slots {
-    if slot.phase is :counting(due) {
-      if not is_gap_known or @show_time(now) - due > slot.cue.allowance { late.push(place) }
-    }
-  }
-
-  late
-}
-
 // The one cue that a step is about.
 pub fn Step.place(self) -> Size? {
   match self {
@@ -298,14 +160,6 @@ pub fn Step.place(self) -> Size? {
     :aborted(target) => target
     :held | :resumed => none
   }
-}
-
-pub spec fn Step.fires(self, place: Int) -> Bool { self is :fired(fired, _) and fired == place }
-
-pub fn Step.is_press(self) -> Bool { self is :called(_) | :fired(_, :go | :again(_)) }
-
-spec fn Show.has_press_near(self, time: Duration) -> Bool {
-  any other in @presses.times { -@presses.guard < time - other < @presses.guard }
 }
 
 // Why a step can't be taken now, or none if it can. `given_at` is when she gave a Go or a repeat,
@@ -352,97 +206,6 @@ pub fn Show.apply(edit self, step: Step, now: Duration, given_at: Duration? = no
   claim if fails { identical(self, old self) }
   claim @slots.size == old @slots.size and @presses.guard == old @presses.guard
   claim every place, slot in @slots { slot.cue == (old @slots)[place].cue }
-
-  // Each firing is counted, and a cue that has fired only fires again by a repeat of its latest
-  // take.
-  claim if succeeds {
-    every place, slot in @slots {
-      slot.takes == (old @slots)[place].takes + if step.fires(place) { 1 } else { 0 }
-    }
-  }
-
-  claim if succeeds and step is :fired(place, cause) {
-    place < @slots.size
-      and if cause is :again(after_take) {
-        (old @slots)[place].takes == after_take > 0
-      } else {
-        (old @slots)[place].takes == 0
-      }
-  }
-
-  // A hold is never refused unless there's one already, and it lasts until a resume.
-  claim @held_since == match step {
-    :held => some(old @held_since else now)
-    :resumed => none
-    else => old @held_since
-  }
-
-  // Each hold is added to the time held, once and in full. So no step makes show time jump.
-  claim if step is not :resumed { @time_held == old @time_held }
-  claim if (old self).is_clock_exact(now) {
-    @show_time(now) == (old self).show_time(now)
-      and if step is :resumed {
-        @time_held == old @time_held + (now - (old @held_since else now))
-      }
-  }
-
-  claim @last_resume == if succeeds and step is :resumed { some(now) } else { old @last_resume }
-  claim if step is :held | :resumed { @slots == old @slots }
-
-  // Nothing fires during a hold, or before its countdown has ended.
-  claim if succeeds and step is :called(_) | :fired(_, _) { old @held_since is none }
-  claim if succeeds and step is :fired(place, :timer) {
-    (old self).lateness(place, now) is some(late) and late >= 0s
-  }
-
-  // A press that she gave within the guard time of another does nothing, whichever cue it's for.
-  claim if succeeds and step is :called(_) | :fired(_, :go | :again(_)) {
-    @presses.times == old @presses.times + [given_at else now]
-      and not (old self).has_press_near(given_at else now)
-  } else {
-    @presses == old @presses
-  }
-
-  // A Go for a cue that hasn't fired is obeyed, unless there's a hold or it's a double press.
-  claim if step.place() is some(place)
-      and place < @slots.size
-      and (step is :fired(_, :go) or (step is :called(_) and @slots[place].cue.trigger is :go))
-      and (old @slots)[place].phase is :ready | :waiting(_) | :skipped | :passed_over | :canceled {
-    succeeds or old @held_since is not none or (old self).has_press_near(given_at else now)
-  }
-
-  // A second Go neither cuts a countdown short nor starts it again.
-  claim if succeeds and step is :called(place) | :fired(place, :go) {
-    place < @slots.size and (old @slots)[place].phase is not :counting(_)
-  }
-
-  // A countdown begins only at the cue's own trigger, and is for its whole delay.
-  claim every place, slot in @slots {
-    if slot.phase is :counting(due) and slot.phase != (old @slots)[place].phase {
-      (old self).triggered_at(place, step, now) is some(at)
-        and due == @show_time(at) + slot.cue.delay
-    }
-  }
-
-  // The trigger does begin it, for each cue that hasn't fired, been called off or begun already.
-  // But an effect that was aborted or cut short sets nothing off.
-  claim if succeeds {
-    every place, slot in old @slots {
-      if (old self).triggered_at(place, step, now) is not none
-          and (slot.phase is :ready | :waiting(_)
-            or (slot.phase is :canceled and step is :called(_) | :fired(_, :again(_)))) {
-        (@slots[place].phase is :counting(_))
-          == not (step is :ended(leader, _, _) and not (old self).is_playing_out(leader))
-      }
-    }
-  }
-
-  // What the clock calls for is never refused.
-  claim if step is :fired(place, :timer) | :overdue(place)
-      and (old self).lateness(place, now) is some(late)
-      and late >= 0s {
-    succeeds
-  }
 
   // A step leaves alone every cue but its own and that one's follow-ons, unless it's an abort, a
   // stop or a jump. Only a firing, an end or being cut short affects the follow-ons, and only those
@@ -514,37 +277,6 @@ fn Show.after(self, step: Step, now: Duration, given_at: Duration?) -> Show {
   show
 }
 
-fn Show.set_off_by_start(edit self, leader: Size, is_repeat: Bool, show_time: Duration) {
-  proved require leader < @slots.size
-    and @slots[leader].phase is :running
-    and not @slots[leader].is_cut_short
-  claim @has_only_new_slots(old self) and @owes_stop == old @owes_stop
-  claim every place, slot in old @slots {
-    @slots[place].is_moved(slot, slot.phase_after_start(leader, is_repeat, show_time))
-  }
-
-  for at, edit slot in @slots {
-    invariant every other in 0..at {
-      @slots[other].is_moved(
-        (old @slots)[other],
-        (old @slots)[other].phase_after_start(leader, is_repeat, show_time),
-      )
-    }
-
-    if is_repeat and slot.cue.leader() == leader { slot.reinstate() }
-    if slot.cue.trigger == :start_of(leader) { slot.follow(show_time) }
-  }
-}
-
-spec fn Slot.phase_after_start(self, leader: Size, is_repeat: Bool, show_time: Duration) -> Phase {
-  is_back = is_repeat and @cue.leader() == leader and @phase is :canceled
-  if @cue.trigger == :start_of(leader) and (is_back or @phase is :ready | :waiting(_)) {
-    return :counting(show_time + @cue.delay)
-  }
-
-  if is_back { :ready } else { @phase }
-}
-
 spec fn Show.has_only_new_slots(self, before: Show) -> Bool {
   @slots.size == before.slots.size
     and @held_since == before.held_since
@@ -560,23 +292,4 @@ spec fn Slot.is_moved(self, before: Slot, phase: Phase) -> Bool {
     and @is_cut_short == before.is_cut_short
     and @phase == phase
     and if phase == before.phase { self == before }
-}
-
-fn Slot.count_down(edit self, from: Duration) {
-  proved require @takes == 0
-
-  (@phase, @stopped_by) = (:counting(from + @cue.delay), none)
-}
-
-fn Slot.fire(edit self, now: Duration) {
-  self = Slot { cue: @cue, phase: :running, takes: @takes + 1, fired_at: now }
-}
-
-// Its leader has set it off. That does nothing to a cue that has fired, or has been called off.
-fn Slot.follow(edit self, from: Duration) {
-  if @phase is :ready | :waiting(_) { @count_down(from) }
-}
-
-fn Slot.reinstate(edit self) {
-  if @phase is :canceled { (@phase, @stopped_by) = (:ready, none) }
 }
