@@ -15,7 +15,8 @@ import ./failure { Failure }
 import ./folder { Folder, Takes }
 import ./guard { Given, Lapsed }
 import ./journal { Journal, Shelf }
-import ./keeper { Ending, Order, Progress }
+import ./keeper { Order }
+import ./news { Ending, Progress }
 import ./opening { Script }
 import ./outcome { Outcome }
 import ./performance { Entry, Event, Mode, Performance }
@@ -158,7 +159,7 @@ fn Daemon.wait(edit self, limit: Duration) {
 
 // `is_journal_due` says that a write is under way, or is about to be.
 fn Daemon.publish(edit self, is_journal_due: Bool) {
-  for place in @effects.places() { @expect_stop(place, max_heed) }
+  for place in @effects.fully_heard() { @expect_stop(place, max_heed) }
   now = Clock.monotonic()
   @silent_since = if is_journal_due { some(@silent_since else now) } else { none }
   if @silent_since is some(since) and now - since < max_silence { return }
@@ -210,6 +211,6 @@ fn Daemon.time_to_sleep(self) -> Duration {
   if @journal_trouble is not none { return retry_interval }
   if @is_journal_behind() { return 0s }
 
-  longest = if @effects.unheeded(forever).is_empty() { max_sleep } else { heed_tick }
+  longest = if @effects.is_any_stop_pending() { heed_tick } else { max_sleep }
   (@performance.show.time_to_next(@performance.now()) else longest).clamp(0s, longest)
 }

@@ -8,15 +8,20 @@ import system
 import tasks
 import ./failure { Failure }
 import ./folder { TakeFiles }
-import ./keeper { Ending, Order, Progress }
+import ./keeper { Order }
+import ./news { Ending, Heard, Progress }
 import ./shell
 
 // A keeper that the daemon is connected to.
 type Watched {
   files: TakeFiles,
-  progress: Progress?,  // none if an earlier daemon started it, and it hasn't answered this one
+  heard: Heard,
   stop_due: Duration? = none,  // by when it should have begun to stop its effect
-  received: List<u8> = [],  // the beginning of a message
+}
+
+// When it should have said that it's stopping its effect, if it has yet to.
+fn Watched.pending_stop(self) -> Duration? {
+  if @heard.progress?.stopping is none { @stop_due } else { none }
 }
 
 // A cue has at most one keeper at a time, so its place in the sheet is the key.
@@ -72,7 +77,7 @@ pub fn Effects.launch(edit self, place: Size, files: TakeFiles, order: Order)
     :failed(error) => fail shell.NotStarted { exit: shell.failed_start(error) }
   }
 
-  @watch(place, Watched { files, progress: Progress {} }, line)
+  @watch(place, Watched { files, heard: Heard.of_new_keeper() }, line)
 }
 
 // Returns none if the keeper is gone. Fails if that can't be told.
@@ -86,7 +91,7 @@ pub fn connect(files: TakeFiles) -> net.Conn? {
 
 // Returns false if the keeper is gone.
 pub fn Effects.reconnect(edit self, place: Size, files: TakeFiles) -> Bool {
-  @watch(place, Watched { files, progress: none }, connect(files) else return false)
+  @watch(place, Watched { files, heard: Heard.of_found_keeper() }, connect(files) else return false)
   true
 }
 
@@ -97,12 +102,15 @@ fn Effects.watch(edit self, place: Size, take watched: Watched, take line: net.C
 
 pub fn Effects.is_watching(self, place: Size) -> Bool { @watched.has(place) }
 
-// The cues that have keepers, apart from any whose news has only partly arrived.
-pub fn Effects.places(self) -> List<Size> {
-  @watched.filter_map((place, watched) => if watched.received.is_empty() { place } else { none })
+// The cues whose keepers can be judged by what they've said so far. One that's in the middle of its
+// news has most likely ended, and mustn't be taken to have passed its limit or to be silent.
+pub fn Effects.fully_heard(self) -> List<Size> {
+  @watched.filter_map((place, watched) => if watched.heard.is_unfinished() { none } else { place })
 }
 
-pub fn Effects.progress_of(self, place: Size) -> Progress? { try @watched.get(place)?.progress }
+pub fn Effects.progress_of(self, place: Size) -> Progress? {
+  try @watched.get(place)?.heard.progress
+}
 
 // Whether a keeper that was found after a restart has yet to answer.
 pub fn Effects.is_silent(self, place: Size) -> Bool {
@@ -115,18 +123,20 @@ pub fn Effects.expect_stop(edit self, place: Size, due: Duration) {
   watched.stop_due = watched.stop_due else due
 }
 
-// The cues whose keepers should have said by then that they're stopping, and haven't yet.
-pub fn Effects.unheeded(self, by: Duration) -> List<Size> {
+pub fn Effects.is_any_stop_pending(self) -> Bool {
+  @watched.any((_, watched) => watched.pending_stop() is not none)
+}
+
+// The cues whose keepers should have said by now that they're stopping, and haven't.
+pub fn Effects.unheeded(self, now: Duration) -> List<Size> {
   @watched
-    .filter_map((place, watched) => {
-      if (try watched.stop_due) <= by and watched.progress?.stopping is none { place } else { none }
-    })
+    .filter_map((place, watched) => if (try watched.pending_stop()) <= now { place } else { none })
     .sorted()
 }
 
 // For an abort or a stop. It can only fail to queue if the keeper has ended, or if earlier ones are
 // still queued.
-pub fn Effects.tell_to_stop(edit self, place: Size) { _ = @lines.send(place, "!") }
+pub fn Effects.tell_to_stop(edit self, place: Size) { _ = @lines.send(place, news.stop_request) }
 
 // Sends what `tell_to_stop` has queued, as `wait` does too.
 pub fn Effects.flush(edit self) { tasks.limit_waits(1ms, () => @lines.wait()) }
@@ -138,34 +148,17 @@ pub fn Effects.wait(edit self) { @lines.wait() }
 pub fn Effects.next_end(edit self) -> (Size, Ending?)? {
   while @lines.next() is some(event) {
     match event {
-      :data(place, bytes) => @receive(place, bytes)
+      :data(place, bytes) => if @watched[place].heard.add(bytes) { @come_on.push(place) }
       :read_closed(place) => @lines.abort(place)
       :closed(place, _) => {
         watched = @watched.swap_remove(place) else panic("each line is watched")
-        return (
-          place,
-          json.decode<Ending>(watched.received) catch _ { saved_ending(watched.files) },
-        )
+        return (place, watched.heard.ending() else saved_ending(watched.files))
       }
       :accepted(_, _) | :writable(_) => {}
     }
   }
 
   none
-}
-
-fn Effects.receive(edit self, place: Size, bytes: [u8]) {
-  edit watched = @watched[place]
-  for byte in bytes {
-    if watched.received.is_empty() and byte == keeper.on_mark.bytes[0] {
-      @come_on.push(place)
-    } else if byte == '\n' {
-      watched.progress = json.decode<Progress>(watched.received) catch _ { none }
-      watched.received.clear()
-    } else {
-      watched.received.push(byte)
-    }
-  }
 }
 
 // Returns the cues that `next_end` has heard to be on.

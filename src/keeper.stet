@@ -4,9 +4,7 @@
 // cleanup.
 //
 // The daemon hands it a listening socket, which is open for exactly as long as the keeper lives.
-// Any byte that arrives there means "abort", and the keeper's last word is its Ending. Before that,
-// it sends each daemon its Progress, as a line on connecting and another if that changes. The
-// keeper of an effect that's on also sends `on_mark`, once to each daemon.
+// news.stet has what the two say there.
 import exec
 import io
 import json { Json }
@@ -16,13 +14,11 @@ import tasks
 import time
 import ./failure { Failure }
 import ./folder { TakeFiles }
+import ./news { Ending, News, Progress }
 import ./outcome { Exit, Outcome, StopReason }
 import ./output_log { OutputLog }
 import ./shell
-import ./show { Step }
 import ./timebase { Timebase }
-
-pub const on_mark = "+"
 
 pub data Order {
   setting: shell.Setting,
@@ -36,29 +32,6 @@ pub data Order {
 }
 
 pub Order is Json
-
-// The keepers of earlier versions don't send this.
-pub data Progress {
-  limit_at: time.Milliseconds? = none,  // when the effect reaches its limit
-  stopping: StopReason? = none,         // why the keeper has begun to stop it
-}
-
-pub Progress is Json
-
-pub data Ending { outcome: Outcome, at: time.Milliseconds }
-
-pub Ending is Json { is_saved = true }
-
-// A keeper that left no ending leaves its cue uncertain.
-pub fn end_step(place: Size, ending: Ending?, now: Duration) -> Step {
-  claim result == :ended(place, ending?.outcome else :lost, ending?.at else now)
-
-  if ending is some(known) {
-    :ended(place, known.outcome, known.at)
-  } else {
-    :ended(place, :lost, now)
-  }
-}
 
 // The keeper's side of its socket. A daemon that restarts connects again.
 type Line {
@@ -81,23 +54,23 @@ fn Line.wait_for_abort(edit self) -> Bool {
       }
     } else if take Net.accept(@listener) is :ok(daemon) {
       @daemon = daemon
-      @say_progress()
-      if @is_on { @say_on() }
+      @say(:progress(@progress))
+      if @is_on { @say(:on) }
     }
   }
 
   false
 }
 
-fn Line.say_progress(self) {
-  if @daemon is some(daemon) { _ = Net.write_some(daemon, "{json.encode(@progress)}\n") }
+fn Line.say(self, news: News) {
+  if @daemon is some(daemon) { _ = Net.write_some(daemon, news.text()) }
 }
 
 fn Line.say_stopping(edit self, reason: StopReason) {
   claim @progress.stopping == reason and if @daemon is not none { Net.write_some called }
 
   @progress.stopping = reason
-  @say_progress()
+  @say(:progress(@progress))
 }
 
 // Answers any daemon that starts during the grace or the cleanup. A further abort changes nothing.
@@ -107,11 +80,11 @@ fn Line.attend_while<R>(edit self, work: fn() -> R) -> R {
 
 fn Line.say_on(edit self) {
   @is_on = true
-  if @daemon is some(daemon) { _ = Net.write_some(daemon, on_mark) }
+  @say(:on)
 }
 
 // A daemon that has only just connected is told too.
-fn Line.tell(edit self, ending: Str) {
+fn Line.tell(edit self, ending: Ending) {
   if @daemon.take() is some(daemon) { @tell_one(daemon, ending) }
   tasks.limit_waits(10ms, () => {
     while take Net.accept(@listener) is :ok(daemon) { @tell_one(daemon, ending) }
@@ -120,8 +93,8 @@ fn Line.tell(edit self, ending: Str) {
 
 // The connection stays open until the ending has been saved. If it closed, an abort that crossed
 // with the ending would reset it, and the daemon would have neither.
-fn Line.tell_one(edit self, take daemon: net.Conn, ending: Str) {
-  _ = Net.write_some(daemon, ending)
+fn Line.tell_one(edit self, take daemon: net.Conn, ending: Ending) {
+  _ = Net.write_some(daemon, News.ending(ending).text())
   Net.shutdown(daemon)
   @told.push(daemon)
 }
@@ -140,13 +113,13 @@ pub fn run(files: TakeFiles, order: Order) {
   var line = Line { listener }, log = OutputLog.new(files)
   sockets.receive_signals([:term, :int, :hup], signals => {
     outcome = carry_out(order, edit log, edit line, signals)
-    ending = json.encode(Ending { outcome, at: order.timebase.now() })
+    ending = Ending { outcome, at: order.timebase.now() }
 
     // The daemon is told first, so that a follow-on doesn't wait for the disk. If it's gone, the
     // next one finds the file, which is there before the listener closes.
     line.tell(ending)
     log.save()
-    io.save(files.ending(), ending)
+    io.save(files.ending(), json.encode(ending))
     io.remove(files.socket(), durable: false)
   })
 }

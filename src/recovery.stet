@@ -2,7 +2,7 @@
 import ./effects { Effects }
 import ./failure { Failure }
 import ./folder { Takes }
-import ./keeper { Ending }
+import ./news { Ending }
 import ./performance { Entry, Performance }
 import ./reminders { Reminder }
 import ./show { Show, Step }
@@ -70,7 +70,7 @@ fn recall(edit performance: Performance, reminder: Reminder, clock: Timebase, ta
     if slot.phase.is_live()
         and effects.saved_ending(takes.files_of(slot)) is some(ending)
         and ending.at < at {
-      performance.add(Entry { ..entry, event: :step(keeper.end_step(place, ending, at)) })
+      performance.add(Entry { ..entry, event: :step(news.end_step(place, ending, at)) })
     }
   }
 
@@ -144,7 +144,7 @@ pub fn catch_up(
       }
     }
 
-    performance.add_at(now, :step(keeper.end_step(place, ending, now)))
+    performance.add_at(now, :step(news.end_step(place, ending, now)))
   }
 
   if is_rebooted { end_stops_cleanups(edit performance, now, takes) }
@@ -158,7 +158,7 @@ fn end_stops_cleanups(edit performance: Performance, now: Duration, takes: Takes
     slot = performance.show.slots[place]
     if slot.is_cleaning_for_stop() {
       ending = effects.saved_ending(takes.files_of(slot))
-      performance.add_at(now, :step(keeper.end_step(place, ending, now)))
+      performance.add_at(now, :step(news.end_step(place, ending, now)))
     }
   }
 }

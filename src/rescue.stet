@@ -3,6 +3,7 @@ import io
 import tasks
 import ./effects
 import ./folder { Folder, TakeFiles }
+import ./news
 import ./reminders { Reminder, Reminders }
 import ./timebase
 
@@ -49,7 +50,7 @@ fn tell_to_stop(files: TakeFiles) -> Bool {
   line = effects.connect(files) else return false
 
   // A keeper only hangs up when it has ended.
-  line.add("!") catch e {
+  line.add(news.stop_request) catch e {
     if tasks.is_canceled() { fail e } else { return false }
   }
 

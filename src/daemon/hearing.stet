@@ -10,7 +10,7 @@ const max_heed = 2s
 // A keeper may have begun to stop its effect while there was no daemon.
 fn Daemon.await_keepers(edit self) {
   give_up_at = Clock.monotonic() + max_greeting
-  while @effects.places().any(place => @effects.is_silent(place)) {
+  while @effects.fully_heard().any(place => @effects.is_silent(place)) {
     left = give_up_at - Clock.monotonic()
     if left <= 0s or tasks.is_canceled() { break }
     tasks.limit_waits(left, () => @effects.wait())
@@ -20,7 +20,7 @@ fn Daemon.await_keepers(edit self) {
   @hear_keepers()
 
   // One that's still silent may have left her abort unheeded for any length of time.
-  for place in @effects.places() {
+  for place in @effects.fully_heard() {
     if @effects.is_silent(place) { @expect_stop(place, 0s) }
   }
 }
@@ -39,7 +39,7 @@ fn Daemon.hear_keepers(edit self) {
   now = @performance.now()
   tasks.limit_waits(0s, () => @effects.wait())
   @hear_ends()
-  for place in @effects.places() {
+  for place in @effects.fully_heard() {
     if @is_cut_short(place, now) and @performance.show.refusal(:cut_short(place), now) is none {
       @add(@performance.now(), :step(:cut_short(place)))
     }
@@ -89,5 +89,5 @@ fn Daemon.note_end_now(edit self, place: Size, outcome: Outcome) {
 
 fn Daemon.note_end(edit self, place: Size, ending: Ending?) {
   now = @performance.now()
-  @add(now, :step(keeper.end_step(place, ending, now)))
+  @add(now, :step(news.end_step(place, ending, now)))
 }
