@@ -25,7 +25,7 @@ import ./recovery
 import ./reminders { Reminder, Reminders }
 import ./sheet { Sheet }
 import ./shell
-import ./show { Cause, Refusal, Step }
+import ./show { Cause, Refusal, Slot, Step }
 
 // While the daemon is running, any cue may be this late, whatever its allowance. More than that
 // means that the machine has stalled, which is treated as a crash is.

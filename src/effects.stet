@@ -69,7 +69,7 @@ pub fn Effects.launch(edit self, place: Size, files: TakeFiles, order: Order)
     files.name,
     json.encode(order),
   ]
-  if files.takes.id is some(id) { operands.push(id) }
+  if files.takes.layout is :with_id(id) { operands.push(id) }
   command: Command = "/proc/self/exe keep -- {exec.any_argument(operands)}"
   match exec.start_detached(command, options) {
     :started(child) => @children.push(child)

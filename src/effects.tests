@@ -25,7 +25,7 @@ fn order(command: Text?, cleanup: Text? = none, limit: Duration? = none) -> Orde
 // Runs one keeper to its end, and aborts it every 10 s until then.
 fn outcome_of(given: Order) -> Outcome? {
   main_host().run_function(() => {
-    var takes = Takes { folder: "night", id: none }
+    var takes = Takes { folder: "night", layout: :older }
     takes.give_id() catch _ { return none }
     var effects = Effects.new()
     effects.launch(0, TakeFiles { takes, name: "1-1" }, given) catch _ { return none }

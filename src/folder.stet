@@ -65,37 +65,49 @@ pub fn Folder.holds_performance(self) -> Bool {
   not @names_of_takes().is_empty() or (io.stat(@journal())?.size else 0) > 0
 }
 
-// Where a performance's keepers have their files. A keeper may outlive its folder, and another
-// performance may then have that path. So it only reaches its files by way of takes/ID, which has a
-// random name. That isn't kept in the journal, since an abort with no daemon has to find it too.
-pub data Takes {
-  folder: Path,
-  id: Text?,  // none if the performance was begun by a version that had no IDs
+// How a performance's keepers have their files.
+pub type Layout =
+  // A keeper may outlive its folder, and another performance may then have that path. So it only
+  // reaches its files by way of takes/ID, which has a random name. That isn't kept in the journal,
+  // since an abort with no daemon has to find it too.
+  | with_id(Text)
+  // This is only for picking up a performance that was begun before there were IDs. Its files are
+  // in takes/ itself, and the keepers which that version started never say their progress.
+  | older
+
+pub fn Layout.of(id: Text?) -> Layout {
+  if id is some(name) { :with_id(name) } else { :older }
 }
 
-// A new performance has no ID until `Takes.give_id`.
+// The files of all of a performance's keepers.
+pub data Takes { folder: Path, layout: Layout }
+
+// A new performance looks like an older one until `Takes.give_id`.
 pub fn Folder.takes(self) -> Takes {
   for name in @names_of_takes() {
     if name.size == id_digits
         and name.parse_digits(36) is not none
         and io.stat("{@path}/takes/{name}")?.kind == :folder {
-      return Takes { folder: @path, id: name }
+      return Takes { folder: @path, layout: :with_id(name) }
     }
   }
 
-  Takes { folder: @path, id: none }
+  Takes { folder: @path, layout: :older }
 }
 
 pub fn Takes.give_id(edit self) {
-  if @id is none {
-    @id = clock.random_id(36.pow(id_digits)).to_radix(36, id_digits)
+  if @layout is :older {
+    @layout = :with_id(clock.random_id(36.pow(id_digits)).to_radix(36, id_digits))
   }
 
   io.make_private_folders(@home())
 }
 
 fn Takes.home(self) -> Path {
-  if @id is some(id) { "{@folder}/takes/{id}" } else { "{@folder}/takes" }
+  match @layout {
+    :with_id(id) => "{@folder}/takes/{id}"
+    :older => "{@folder}/takes"
+  }
 }
 
 // The files of the keeper that a cue has now.
@@ -125,8 +137,11 @@ pub fn Takes.with_sockets(self) -> List<(Text, TakeFiles)> {
 pub data TakeFiles { takes: Takes, name: Text }
 
 pub fn TakeFiles.socket(self) -> Path {
-  // This leaves the ID its room in the path.
-  name = if @takes.id is none { @name } else { @name.replace("-cleanup", "c") }
+  name: Text = match @takes.layout {
+    :with_id(_) => @name.replace("-cleanup", "c")  // This leaves the ID its room in the path.
+    :older => @name
+  }
+
   "{@takes.home()}/{name}.sock"
 }
 
@@ -136,7 +151,7 @@ fn TakeFiles.log(self) -> Path { "{@takes.folder}/takes/{@name}.log" }
 // This fails if another performance has the path by now.
 pub fn TakeFiles.open_log(self) -> io.File {
   logs = io.Folder.open_to_edit("{@takes.folder}/takes")
-  if @takes.id is some(id) and not logs.exists(id) { fail logs.error(id, :missing) }
+  if @takes.layout is :with_id(id) and not logs.exists(id) { fail logs.error(id, :missing) }
   logs.open_to_write("{@name}.log", durable: false)
 }
 

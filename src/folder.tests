@@ -42,5 +42,5 @@ test "a keeper that's slow to start leaves no log in the next performance's fold
   var later = Folder.create("night").takes()
   later.give_id()
   expect files.open_log() fails io.Error { reason: :missing, .. }
-  expect not io.exists(files.log()) and Folder.open("night").takes().id == later.id
+  expect not io.exists(files.log()) and Folder.open("night").takes().layout == later.layout
 }

@@ -12,7 +12,7 @@ import ./board
 import ./console
 import ./daemon
 import ./failure { Failure }
-import ./folder { Folder }
+import ./folder { Folder, Layout, TakeFiles, Takes }
 import ./journal
 import ./keeper
 import ./link { Link }
@@ -162,10 +162,10 @@ fn run(command: Command) {
     :hold(directory, options) => send(directory, :hold, options.take_over)
     :resume(directory) => send(directory, :resume)
     :report(directory) => print_report(directory)
-    :keep(directory, name, order, id) => keeper.run(
-      folder.TakeFiles { takes: folder.Takes { folder: directory.path(), id }, name },
-      json.decode<keeper.Order>(order),
-    )
+    :keep(directory, name, order, id) => {
+      takes = Takes { folder: directory.path(), layout: Layout.of(id) }
+      keeper.run(TakeFiles { takes, name }, json.decode<keeper.Order>(order))
+    }
   }
 }
 

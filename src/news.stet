@@ -8,7 +8,8 @@ import ./show { Step }
 // This is all that a keeper is ever told, for an abort or a stop. Any other byte would do as well.
 pub const stop_request = "!"
 
-// All that a keeper says. Each daemon that connects is told afresh.
+// All that a keeper says. Each daemon that connects is told afresh. A keeper of an older
+// performance may never say its progress, and so stays silent (see `folder.Layout`).
 pub type News =
   | progress(Progress)  // This comes first, and again when the keeper begins to stop its effect.
   | on                  // The command of an effect that stays on has exited with 0.

@@ -125,8 +125,9 @@ pub fn journal_only(step: Step) {
 
 // Where the keepers have their sockets and endings.
 pub fn keepers_folder() -> Text {
-  id = main_host().run_function(() => Folder.open("night").takes().id)
-  "night/takes/{id else panic("the performance has begun")}"
+  layout = main_host().run_function(() => Folder.open("night").takes().layout)
+  :with_id(id) = layout else panic("the performance has begun")
+  "night/takes/{id}"
 }
 
 // The keeper of a take that has started, such as "1-1". Processes are numbered in order.

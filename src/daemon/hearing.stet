@@ -65,22 +65,26 @@ fn Daemon.hear_ends(edit self) {
   }
 }
 
-// The clock tells of a limit too, since the keeper may be frozen, or be an earlier version's.
+// The clock tells of a limit too, since the keeper may be frozen.
 fn Daemon.is_cut_short(self, place: Size, now: Duration) -> Bool {
   slot = @performance.show.slots[place]
-  progress = @effects.progress_of(place)
-    else Progress { limit_at: slot.cue.limit.map(limit => slot.fired_at + limit) }
-
+  progress = @effects.progress_of(place) else assumed_progress(slot)
   progress.stopping is some(:limit | :signal)
     or (slot.phase is :running and progress.limit_at is some(at) and at <= now)
 }
 
-// Whether a cue's leader may have been cut short without its keeper's saying so. In a performance
-// with no ID, it may be a keeper that never answers.
+// A silent keeper is taken to have started its effect just as the cue fired.
+fn assumed_progress(slot: Slot) -> Progress {
+  Progress { limit_at: slot.cue.limit.map(limit => slot.fired_at + limit) }
+}
+
+// Whether a cue's leader may have been cut short without its keeper's saying so.
 fn Daemon.is_leader_silent(self, place: Size) -> Bool {
-  @takes.id is not none
-    and @performance.show.slots[place].cue.leader() is some(leader)
-    and @effects.is_silent(leader)
+  match @takes.layout {
+    :with_id(_) =>
+      @performance.show.slots[place].cue.leader() is some(leader) and @effects.is_silent(leader)
+    :older => false  // Its keepers may be silent however well they're doing.
+  }
 }
 
 fn Daemon.note_end_now(edit self, place: Size, outcome: Outcome) {
