@@ -22,7 +22,7 @@ import ./outcome { Outcome }
 import ./performance { Entry, Event, Mode, Performance }
 import ./protocol { Call, Request }
 import ./recovery
-import ./reminders { Reminder, Reminders }
+import ./reminders { Matter, Reminder, Reminders }
 import ./sheet { Sheet }
 import ./shell
 import ./show { Cause, Refusal, Slot, Step }
@@ -54,7 +54,6 @@ type Daemon {
   lapsed: Lapsed = Lapsed.new(),
   silent_since: MonotonicTime? = none,  // when news was first kept back for the journal
   reminders: Reminders,
-  is_reminder_missing: Bool = false,  // for an abort, hold or skip that the journal doesn't have
   effects: Effects,
   consoles: Consoles,
 }
@@ -163,7 +162,7 @@ fn Daemon.publish(edit self, is_journal_due: Bool) {
   now = Clock.monotonic()
   @silent_since = if is_journal_due { some(@silent_since else now) } else { none }
   if @silent_since is some(since) and now - since < max_silence { return }
-  risk = if @is_reminder_missing {
+  risk = if @reminders.is_any_missing {
     ", and a crash would undo your abort or hold, or a skip"
   } else {
     ""

@@ -5,8 +5,10 @@
 import crc
 import file_details
 import io
+import tasks
 import unix
 import ./folder { Folder }
+import ./performance { Performance }
 import ./show { Step }
 import ./timebase
 
@@ -21,54 +23,72 @@ pub type Matter =
 // `uptime` is the machine's, since a command with no daemon can't read the performance's clock.
 pub data Reminder { uptime: Duration, matter: Matter }
 
+// A file's name has its kind's. Reminders are put in order by their times, and within a millisecond
+// by `rank`. She's warned if one can't be left, except that a jump then waits for the journal, and
+// for a withheld firing the next daemon has to go by the journal.
+table Kind | rank: Int | is_warned_of: Bool {
+  jump     | 0         | false
+  skip     | 1         | true
+  abort    | 2         | true
+  hold     | 2         | true
+  retry    | 3         | true
+  withheld | 4         | false
+}
+
+// A jump ranks first, so it has to be the first thing to happen in its millisecond. This waits for
+// a new one, and returns it.
+pub fn time_for_jump(performance: Performance) -> Duration {
+  _ = tasks.sleep(1ms)
+  performance.now()
+}
+
+// The step of this kind that's about that cue, or about none, if there is such a step.
+fn Kind.step(self, place: Size?) -> Step? {
+  match self {
+    :jump => :jumped(try place)
+    :skip => :skipped(try place)
+    :abort => :aborted(place)
+    :hold => if place is none { :held } else { none }
+    :retry => :cleanup_retried(try place)
+    :withheld => none
+  }
+}
+
+fn Matter.kind(self) -> Kind {
+  :taken(step) = self else return :withheld
+  Kind.all.first_where(kind => kind.step(step.place()) == step) else panic("it's a KeptStep")
+}
+
+// The names are like "900-hold", "900-abort12" and "900-withheld12-2-held".
 fn Reminder.name(self) -> Text {
-  what: Text = match @matter {
-    :taken(:aborted(some(place))) => "abort{place}"
-    :taken(:aborted(none)) => "abort"
-    :taken(:skipped(place)) => "skip{place}"
-    :taken(:jumped(place)) => "jump{place}"
-    :taken(:cleanup_retried(place)) => "retry{place}"
-    :taken(_) => "hold"
-    :withheld(place, take_number, why) => "withheld{place}-{take_number}-{why}"
+  details: Text = match @matter {
+    :taken(step) => if step.place() is some(place) { "{place}" } else { "" }
+    :withheld(place, take_number, why) => "{place}-{take_number}-{why}"
   }
 
-  "{@uptime.ms()}-{what}"
+  "{@uptime.ms()}-{@matter.kind().name}{details}"
 }
 
 fn parse(name: Str) -> Reminder? {
   (digits, some(what)) = name.cut('-') else return none
-  matter: Matter = match what.split('-').list() {
-    ["hold"] => :taken(:held)
-    ["abort"] => :taken(:aborted(none))
-    [word] if word.starts_with("skip") => :taken(:skipped(try place_after("skip", word)))
-    [word] if word.starts_with("jump") => :taken(:jumped(try place_after("jump", word)))
-    [word] if word.starts_with("retry") => :taken(:cleanup_retried(try place_after("retry", word)))
-    [word] => :taken(:aborted(try place_after("abort", word)))
-    [word, number, why] => :withheld(try place_after("withheld", word), try number.to_int(), why)
+  kind = try Kind.all.first_where(each_kind => what.starts_with(each_kind.name))
+  matter: Matter = match what.trim_prefix(kind.name).split('-').list() {
+    [""] => :taken(try kind.step(none))
+    [place] => :taken(try kind.step(try parse_place(place)))
+    [place, number, why] if kind is :withheld =>
+      :withheld(try parse_place(place), try number.to_int(), why)
     else => return none
   }
 
   Reminder { uptime: Duration.from_ms(try digits.to_int()), matter }
 }
 
-// The order in which things have to have happened, if they did within one millisecond.
-fn Matter.rank(self) -> Int {
-  match self {
-    :taken(:jumped(_)) => 0
-    :taken(:skipped(_)) => 1
-    :taken(:aborted(_) | :held) => 2
-    :taken(_) => 3
-    :withheld(_, _, _) => 4
-  }
-}
-
-fn place_after(word: Str, text: Str) -> Size? {
-  Size.of(try (try text.strip_prefix(word)).to_int())
-}
+fn parse_place(digits: Str) -> Size? { Size.of(try digits.to_int()) }
 
 pub type Reminders {
-  prefix: Text,                            // of their names, which sets this folder's apart
-  pub readonly left: List<Reminder> = [],  // oldest first
+  prefix: Text,                               // of their names, which sets this folder's apart
+  pub readonly left: List<Reminder> = [],     // oldest first
+  pub readonly is_any_missing: Bool = false,  // that she's to be warned of
 }
 
 // Finds those that have been left for a folder.
@@ -86,7 +106,7 @@ pub fn Reminders.open(folder: Folder) -> Reminders fails io.Error {
     if is_own(memory, name) { found.left.push(reminder) }
   }
 
-  found.left.sort_by(reminder => (reminder.uptime, reminder.matter.rank()))
+  found.left.sort_by(reminder => (reminder.uptime, reminder.matter.kind().rank))
   found
 }
 
@@ -99,7 +119,32 @@ fn is_own(memory: io.Folder, name: Str) -> Bool {
 
 fn Reminders.name_of(self, reminder: Reminder) -> Text { "{@prefix}{reminder.name()}" }
 
-pub fn Reminders.leave(edit self, reminder: Reminder) fails io.Error {
+// Leaves a reminder of what the daemon has just done. Returns false if that can't be done.
+pub fn Reminders.remind(
+  edit self,
+  matter: Matter,
+  now: Duration,
+  performance: Performance,
+) -> Bool {
+  if matter is :withheld(place, _, _) and performance.show.slots[place].cue.stops.is_empty() {
+    return true  // It has no stop for the next daemon to finish.
+  }
+
+  @leave(Reminder { uptime: performance.timebase.uptime_at(now), matter }) catch _ {
+    if matter.kind().is_warned_of { @is_any_missing = true }
+    return false
+  }
+
+  true
+}
+
+// For an abort of everything that's made while there's no daemon.
+pub fn remind_of_abort(folder: Folder) fails io.Error {
+  var found = Reminders.open(folder)
+  found.leave(Reminder { uptime: timebase.uptime(), matter: :taken(:aborted(none)) })
+}
+
+fn Reminders.leave(edit self, reminder: Reminder) fails io.Error {
   (memory, name) = (open_memory(), @name_of(reminder))
   _ = memory.create_new(name, none) catch e {
     if not is_own(memory, name) { fail e }  // She may have made two such calls in a millisecond.
@@ -115,9 +160,11 @@ pub fn Reminders.leave(edit self, reminder: Reminder) fails io.Error {
   @left.push(reminder)
 }
 
+// For when the journal has every entry.
 pub fn Reminders.clear(edit self) {
   for reminder in @left { @remove_file(reminder) }
   @left.clear()
+  @is_any_missing = false
 }
 
 // One that can't be removed does no harm, since the journal shows that it has been dealt with.

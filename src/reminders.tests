@@ -42,3 +42,23 @@ test "a reminder doesn't count if it's another user's, or from before a reboot" 
 
   expect open_in("night").left == []
 }
+
+test "a reminder has the name that earlier versions gave it" {
+  (name, matter) = each(
+    ("900-jump3", Matter.taken(:jumped(3))),
+    ("900-skip7", Matter.taken(:skipped(7))),
+    ("900-abort", Matter.taken(:aborted(none))),
+    ("900-abort12", Matter.taken(:aborted(12))),
+    ("900-hold", Matter.taken(:held)),
+    ("900-retry0", Matter.taken(:cleanup_retried(0))),
+    ("900-withheld12-2-held", Matter.withheld(12, 2, "held")),
+  )
+
+  reminder = Reminder { uptime: 900ms, matter }
+  expect reminder.name() == name and parse(name) == reminder
+}
+
+test "no other name is taken for a reminder" {
+  expect parse(each("hold", "900-", "900-hold1", "900-skip", "900-withheld1", "900-skip1-2-x"))
+    is none
+}

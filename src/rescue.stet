@@ -4,8 +4,7 @@ import tasks
 import ./effects
 import ./folder { Folder, TakeFiles }
 import ./news
-import ./reminders { Reminder, Reminders }
-import ./timebase
+import ./reminders
 
 // A keeper's socket takes the abort at once, even if the keeper is frozen, until its queue is full.
 const patience = 1s
@@ -24,7 +23,7 @@ pub fn abort_everything(folder: Folder) -> Rescue? {
   }
 
   var rescue = Rescue {}
-  leave_reminder(folder) catch e {
+  reminders.remind_of_abort(folder) catch e {
     rescue.problems.push("the next daemon won't know of this abort, so countdowns may fire: {e}")
   }
 
@@ -38,11 +37,6 @@ pub fn abort_everything(folder: Folder) -> Rescue? {
   }
 
   rescue
-}
-
-fn leave_reminder(folder: Folder) {
-  var found = Reminders.open(folder)
-  found.leave(Reminder { uptime: timebase.uptime(), matter: :taken(:aborted(none)) })
 }
 
 // Returns false if the keeper is gone.

@@ -96,7 +96,7 @@ fn Daemon.abort_or_hold(edit self, step: Step) -> Text? {
   // isn't.
   claim before Daemon.add(daemon, at, event) {
     if event == :step(step) {
-      daemon.is_reminder_missing
+      daemon.reminders.is_any_missing
         or (last Reminders.leave(_, left) returned _
           and left.matter == :taken(step)
           and left.uptime == daemon.performance.timebase.origin + at)
@@ -111,7 +111,7 @@ fn Daemon.abort_or_hold(edit self, step: Step) -> Text? {
     return if has_overtaken and step is :held { none } else { refusal.message }
   }
 
-  @remind(step, now)
+  _ = @reminders.remind(:taken(step), now, @performance)
   @add(now, :step(step))
   @withhold_if_overtaken(if step is :held { "held" } else { "aborted" })
   if step is :aborted(some(named)) { @retry_failed_cleanup(named, now) }
@@ -122,7 +122,7 @@ fn Daemon.abort_or_hold(edit self, step: Step) -> Text? {
 fn Daemon.retry_failed_cleanup(edit self, place: Size, now: Duration) {
   step: Step = :cleanup_retried(place)
   if @performance.show.refusal(step, now) is not none { return }
-  @remind(step, now)
+  _ = @reminders.remind(:taken(step), now, @performance)
   @add(now, :step(step))
 }
 
@@ -206,8 +206,6 @@ fn Daemon.obey(edit self, queued: Queued) -> Text? {
     if queued.call is :go_if_standby(_) { step.place() == (old @performance.show).standby() }
   }
 
-  // Reminders are put in order by their times, so a jump has to be the first in its millisecond.
-  if queued.call is :jump(_) { _ = tasks.sleep(1ms) }
   now = @performance.now()
   if @why_lapsed(queued, now) is some(why) {
     @lapse(queued)

@@ -44,33 +44,42 @@ fn Daemon.take_step(
 
   // A jump is only accepted once it has a reminder, or the journal has it.
   claim if step is :jumped(_) and result is none {
-    (Reminders.leave(_, Reminder {
-      uptime: (old @performance).timebase.origin + now,
-      matter: :taken(step),
-    }) returned _)
+    (last reminders.time_for_jump returned time
+        and Reminders.leave(_, Reminder {
+          uptime: (old @performance).timebase.origin + time,
+          matter: :taken(step),
+        }) returned _)
       or (any Journal.append(_, written) returned _ { written.last()?.event == :step(step) })
   }
 
   if @performance.show.refusal(step, now, given_at) is some(refusal) { return refusal.message }
-  if step is :skipped(_) {
-    // It may be shown as taken while its write hangs, so its reminder can't wait for that to fail.
-    @remind(step, now)
-  }
-
+  if step is :jumped(_) { return @take_jump(step) }
   entry = Entry { at: now, wall: Clock.now(), event: :step(step), given_at }
   match step {
     :fired(place, cause) => return @take_firing(entry, place, cause, start_by)
-    :jumped(_) if not @leave_reminder(step, now) => return @take_unreminded_jump(entry)
     :called(_) => if @write_or_take_back(entry) is :taken_back(trouble) { return trouble }
-    // The rest set nothing off, so they're taken even if they can only be written later.
+    :skipped(_) => {
+      // It may be shown as taken while its write hangs, so its reminder can't wait for that to
+      // fail.
+      _ = @reminders.remind(:taken(step), now, @performance)
+      @write_and_keep(entry)
+    }
+    // A resume or an overdue cue sets nothing off, so it too may be written later.
     else => @write_and_keep(entry)
   }
 
   none
 }
 
-// With no reminder, only the journal can carry a jump through a crash.
-fn Daemon.take_unreminded_jump(edit self, entry: Entry) -> Text? {
+// A jump has to outlast a crash, by its reminder or else by the journal.
+fn Daemon.take_jump(edit self, step: Step) -> Text? {
+  now = reminders.time_for_jump(@performance)
+  entry = Entry { at: now, wall: Clock.now(), event: :step(step) }
+  if @reminders.remind(:taken(step), now, @performance) {
+    @write_and_keep(entry)
+    return none
+  }
+
   match @write_or_take_back(entry) {
     :saved => none
     :taken_back(trouble) => trouble
@@ -91,7 +100,8 @@ fn Daemon.take_firing(
   @starting = none
   if written is :taken_back(trouble) {
     // A line whose sync failed can still be read back.
-    @remind_withheld(place, @performance.show.slots[place].takes + 1, unwritable)
+    matter: Matter = :withheld(place, @performance.show.slots[place].takes + 1, unwritable)
+    _ = @reminders.remind(matter, @performance.now(), @performance)
     return trouble
   }
 
@@ -127,7 +137,8 @@ fn Daemon.withhold_if_overtaken(edit self, why: Str) {
 
 // Records that the cue which has just fired didn't start.
 fn Daemon.withhold(edit self, place: Size, why: Str) {
-  @remind_withheld(place, @performance.show.slots[place].takes, why)
+  matter: Matter = :withheld(place, @performance.show.slots[place].takes, why)
+  _ = @reminders.remind(matter, @performance.now(), @performance)
   @note_end_now(place, :ran(:not_started(why)))
 }
 
@@ -150,23 +161,4 @@ fn Daemon.fire(edit self, place: Size, now: Duration) {
   }
 
   if has_stop { @deliver_aborts_and_stops() }
-}
-
-fn Daemon.remind(edit self, step: Step, now: Duration) {
-  if not @leave_reminder(step, now) { @is_reminder_missing = true }
-}
-
-// Returns whether it could.
-fn Daemon.leave_reminder(edit self, step: Step, now: Duration) -> Bool {
-  reminder = Reminder { uptime: @performance.timebase.uptime_at(now), matter: :taken(step) }
-  @reminders.leave(reminder) catch _ { return false }
-  true
-}
-
-fn Daemon.remind_withheld(edit self, place: Size, take_number: Int, why: Str) {
-  if @performance.show.slots[place].cue.stops.is_empty() { return }
-  uptime = @performance.timebase.uptime_at(@performance.now())
-
-  // Without it, the next daemon can only go by the journal.
-  @reminders.leave(Reminder { uptime, matter: :withheld(place, take_number, why) }) catch _ {}
 }

@@ -80,11 +80,7 @@ fn Daemon.save(edit self) -> Text? {
     (@saved, @journal_trouble) = (@saved + entries.size, none)
   }
 
-  if failure is none and not @is_journal_behind() {
-    @reminders.clear()
-    @is_reminder_missing = false
-  }
-
+  if failure is none and not @is_journal_behind() { @reminders.clear() }
   @journal_trouble
 }
 
