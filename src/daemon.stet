@@ -21,6 +21,7 @@ import ./opening { Script }
 import ./outcome { Outcome }
 import ./performance { Entry, Event, Mode, Performance }
 import ./protocol { Call, Request }
+import ./recall
 import ./recovery
 import ./reminders { Matter, Reminder, Reminders }
 import ./sheet { Sheet }
@@ -118,7 +119,7 @@ pub fn serve(path: Path, mode: Mode, script: Script?) {
     } else {
       // This goes ahead even if the journal can't be written, so that she can still abort.
       restart = recovery.restart_of(daemon.performance)
-      recovery.recall_all(edit daemon.performance, daemon.reminders.left, restart.timebase, takes)
+      recall.recall_all(edit daemon.performance, daemon.reminders.left, restart.timebase, takes)
       recovery.catch_up(edit daemon.performance, restart, takes, edit daemon.effects)
       daemon.deliver_aborts_and_stops()
       daemon.await_keepers()

@@ -3,91 +3,12 @@ import ./effects { Effects }
 import ./failure { Failure }
 import ./folder { Takes }
 import ./news { Ending }
-import ./performance { Entry, Performance }
-import ./reminders { Reminder }
-import ./show { Show, Step }
-import ./timebase { Restart, Timebase }
+import ./performance { Performance }
+import ./timebase { Restart }
 
 pub fn restart_of(performance: Performance) -> Restart {
   last = performance.entries.last() else panic("a performance has its opening")
   performance.timebase.after_restart(last.at, last.wall)
-}
-
-// Adds what the last daemon did, or would have done, and didn't get into the journal.
-pub fn recall_all(edit performance: Performance, left: [Reminder], clock: Timebase, takes: Takes) {
-  if not left.any(reminder => withholds_stop(reminder, performance.show, clock)) {
-    finish_stop(edit performance)
-  }
-
-  for reminder in left { recall(edit performance, reminder, clock, takes) }
-}
-
-// Whether it says that the firing whose stop is still to begin didn't start.
-fn withholds_stop(reminder: Reminder, show: Show, clock: Timebase) -> Bool {
-  reminder.matter is :withheld(place, take_number, _)
-    and show.owes_stop == place
-    and show.slots[place].takes == take_number
-    and show.slots[place].fired_at <= clock.at(reminder.uptime)
-}
-
-// Carries on with a firing that the journal ends with, if its stop is still to begin. That's as of
-// the firing itself, since the last daemon may have begun it then.
-fn finish_stop(edit performance: Performance) {
-  place = performance.show.owes_stop else return
-  last = performance.entries.last() else panic("a performance has its opening")
-  if performance.show.refusal(:stop_began(place), last.at) is not none { return }
-  performance.add(Entry { ..last, event: :step(:stop_began(place)), given_at: none })
-  if performance.show.slots[place].cue.command is none {
-    performance.add(Entry {
-      ..last,
-      event: :step(:ended(place, :ran(:code(0)), last.at)),
-      given_at: none,
-    })
-  }
-}
-
-// Adds a reminder's step as of the time that it was taken, unless the journal has it already.
-fn recall(edit performance: Performance, reminder: Reminder, clock: Timebase, takes: Takes) {
-  at = clock.at(reminder.uptime)
-  step: Step = match reminder.matter {
-    :taken(taken) => taken
-    :withheld(_, _, _) if not withholds_stop(reminder, performance.show, clock) => return
-    :withheld(place, _, why) => :ended(place, :ran(:not_started(why)), at)
-  }
-
-  entry = Entry { at, wall: Clock.now() - (clock.now() - at), event: :step(step) }
-
-  // Entries are written in order, so one that came later means that this one was dealt with.
-  if performance.entries.any(
-    kept => kept.at > at or (kept.at == at and kept.event == entry.event)
-  ) {
-    return
-  }
-
-  // What it did depends on which effects had ended by then.
-  for place in 0..performance.show.slots.size {
-    slot = performance.show.slots[place]
-    if slot.phase.is_live()
-        and effects.saved_ending(takes.files_of(slot)) is some(ending)
-        and ending.at < at {
-      performance.add(Entry { ..entry, event: :step(news.end_step(place, ending, at)) })
-    }
-  }
-
-  // A cue that has fired can only be skipped once it's uncertain, which the journal may not say.
-  if step is :skipped(place)
-      and performance.show.slots.get(place) is some(slot)
-      and slot.phase.is_live() {
-    performance.add(Entry { ..entry, event: :step(:ended(place, :lost, at)) })
-  }
-
-  // Nor may it say that a countdown had become overdue, as it must have for a jump to that cue.
-  if step is :jumped(place) and performance.show.refusal(:overdue(place), at) is none {
-    performance.add(Entry { ..entry, event: :step(:overdue(place)) })
-  }
-
-  // A second hold is refused if the resume before it was lost, and then the first still stands.
-  if performance.show.refusal(step, at) is none { performance.add(entry) }
 }
 
 // Reconnects to the keepers that are still running, and adds an entry for each thing that happened
