@@ -141,6 +141,9 @@ pub fn Performance.add(edit self, entry: Entry) fails Failure {
 
 // Adds an event that has just happened, and that the caller knows to be allowed.
 pub fn Performance.add_at(edit self, now: Duration, event: Event) {
+  claim @entries.size == old @entries.size + 1 and @entries.starts_with(old @entries)
+  claim @entries.last() is some(entry) and entry.at == now and entry.event == event
+
   @add(Entry { at: now, wall: Clock.now(), event }) catch e { panic("{e}") }
 }
 

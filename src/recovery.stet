@@ -57,7 +57,9 @@ pub fn catch_up(
   is_rebooted = restart.timebase.boot_id != performance.timebase.boot_id
   now = restart.timebase.now()
   performance.add_at(now, :restarted(restart))
+  spec with_restart = performance.entries
   for at, (place, ending) in endings {
+    invariant performance.entries.starts_with(with_restart)
     invariant every other, slot in performance.show.slots {
       if slot.phase.is_live() and not slot.is_cleaning_for_stop() {
         Effects.reconnect(_, other, _) returned true
@@ -70,11 +72,15 @@ pub fn catch_up(
 
   if is_rebooted { end_stops_cleanups(edit performance, now, takes) }
   hold_back_overdue(edit performance, now, restart.is_gap_known)
+  prove performance.entries.starts_with(with_restart)
+  prove performance.entries.get(old performance.entries.size) == with_restart.last()
 }
 
 // The daemon starts or finds the cleanups that a stop calls for. But a power cut may have wiped out
 // all trace of one that had begun.
 fn end_stops_cleanups(edit performance: Performance, now: Duration, takes: Takes) {
+  claim performance.entries.starts_with(old performance.entries)
+
   for place in 0..performance.show.slots.size {
     slot = performance.show.slots[place]
     if slot.is_cleaning_for_stop() {
@@ -85,6 +91,11 @@ fn end_stops_cleanups(edit performance: Performance, now: Duration, takes: Takes
 }
 
 fn hold_back_overdue(edit performance: Performance, now: Duration, is_gap_known: Bool) {
+  claim performance.entries.starts_with(old performance.entries)
+  claim every place in 0..performance.show.slots.size {
+    not performance.show.is_too_late(place, now, is_gap_known)
+  }
+
   // The cues that are too late wait, and the others are left as they were.
   claim performance.show.slots.size == old performance.show.slots.size
   claim every place, slot in old performance.show.slots {

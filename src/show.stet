@@ -206,6 +206,9 @@ pub fn Show.apply(edit self, step: Step, now: Duration, given_at: Duration? = no
   claim if fails { identical(self, old self) }
   claim @slots.size == old @slots.size and @presses.guard == old @presses.guard
   claim every place, slot in @slots { slot.cue == (old @slots)[place].cue }
+  claim if step is not :held | :resumed {
+    @held_since == old @held_since and @time_held == old @time_held
+  }
 
   // A step leaves alone every cue but its own and that one's follow-ons, unless it's an abort, a
   // stop or a jump. Only a firing, an end or being cut short affects the follow-ons, and only those

@@ -21,6 +21,12 @@ type Written =
   | unsaved  // Its write failed, but it stands, since something else had happened meanwhile.
 
 fn Daemon.write_or_take_back(edit self, entry: Entry) -> Written {
+  claim if result is :saved {
+    is_last_written(entry) and Performance.add(_, entry) returned _
+  }
+
+  claim Daemon.save returned _
+
   @coming = entry
   trouble = @save() else {
     @add_coming()
@@ -28,6 +34,10 @@ fn Daemon.write_or_take_back(edit self, entry: Entry) -> Written {
   }
 
   if @coming.take() is none { :unsaved } else { :taken_back(trouble) }
+}
+
+spec fn is_last_written(entry: Entry) -> Bool {
+  last Journal.append(_, written) returned _ and written.last() == entry
 }
 
 // The step stands even if its write fails, and is then owed to the journal.
@@ -61,6 +71,9 @@ fn Daemon.is_journal_behind(self) -> Bool { @saved < @performance.entries.size }
 // Writes any entries that are owed, and then the one that's coming. Returns what went wrong, if
 // anything did.
 fn Daemon.save(edit self) -> Text? {
+  claim @has_kept(old @coming)
+  claim if result is none and old @coming is some(entry) { is_last_written(entry) }
+
   // Reminders are only removed once the journal has every entry.
   claim before Reminders.clear(_) {
     Journal.append returned _ and last Daemon.is_journal_behind returned false
