@@ -4,7 +4,7 @@ import server/scenarios { run_command, set_disk_fault, wait }
 import ./samples { scenes }
 import ./theater {
   call, commands_run, go, hang_journal, journal_only, notes, reboot, start_daemon, state_of,
-  with_weather,
+  with_sheet,
 }
 
 with scenarios
@@ -30,7 +30,7 @@ fn jam_fog() {
 }
 
 test "only an abort by name runs a failed cleanup again, and only until it has succeeded" {
-  with_weather(scenes, () => {
+  with_sheet(scenes, () => {
     _ = start_daemon()
     jam_fog()
     abort("")
@@ -52,7 +52,7 @@ test "only an abort by name runs a failed cleanup again, and only until it has s
 }
 
 test "a cleanup that ran out of time is run again, even for a cue that was stopped at its limit" {
-  with_weather("cleanup-limit 2s\n" + scenes.replace("stay on", "stay on\nlimit 1s"), () => {
+  with_sheet("cleanup-limit 2s\n" + scenes.replace("stay on", "stay on\nlimit 1s"), () => {
     Exec.register("/bin/sh", Script { steps: [:sleep(1h)] }, ["fog-off"])
     _ = start_daemon()
     go("1")
@@ -66,7 +66,7 @@ test "a cleanup that ran out of time is run again, even for a cue that was stopp
 
 test "the next daemon finds a cleanup that's being run again, even if the journal doesn't have it" {
   (fault, downtime) = (each("none", "full", "hung"), each(0s, 5s))
-  with_weather(scenes, () => {
+  with_sheet(scenes, () => {
     daemon = start_daemon()
     jam_fog()
     abort("1")
@@ -86,7 +86,7 @@ test "the next daemon finds a cleanup that's being run again, even if the journa
 }
 
 test "a retry that's cut short is uncertain, and doesn't take the ending of the try before" {
-  with_weather(scenes, () => {
+  with_sheet(scenes, () => {
     _ = start_daemon()
     jam_fog()
     abort("1")
@@ -99,7 +99,7 @@ test "a retry that's cut short is uncertain, and doesn't take the ending of the 
 }
 
 test "an abort with no daemon leaves a retry alone" {
-  with_weather(scenes, () => {
+  with_sheet(scenes, () => {
     daemon = start_daemon()
     jam_fog()
     expect call("abort night 1") == "ok"
@@ -109,7 +109,7 @@ test "an abort with no daemon leaves a retry alone" {
 }
 
 test "in an older journal, an abort of a cue whose cleanup had failed still ran nothing" {
-  with_weather(scenes, () => {
+  with_sheet(scenes, () => {
     daemon = start_daemon()
     jam_fog()
     daemon.signal(:kill)

@@ -1,15 +1,14 @@
-import server/scenarios {
-  HostProcess, main_host, run_command, set_disk_fault, start_command, wait, write_file,
-}
+import server/scenarios { HostProcess, main_host, run_command, set_disk_fault, start_command, wait }
+import ./samples
 import ./theater {
   call, commands_run, hang_journal, open_console, plain_cues, press, screen_of, start_daemon,
-  state_of, with_theater,
+  state_of, with_sheet,
 }
 
 with scenarios
 
 test "the first console calls the show, and the second watches until it takes over" {
-  with_theater(() => {
+  with_sheet(samples.storm, () => {
     _ = start_daemon()
     first = open_console("IN CONTROL")
     second = open_console("has control")
@@ -30,7 +29,7 @@ test "the first console calls the show, and the second watches until it takes ov
 }
 
 test "control comes back after a crash, and keys that were pressed meanwhile are dropped" {
-  with_theater(() => {
+  with_sheet(samples.storm, () => {
     daemon = start_daemon()
     first = open_console("IN CONTROL")
     second = open_console("has control")
@@ -55,7 +54,7 @@ fn hammer_space(console: HostProcess, length: Duration) {
 }
 
 test "a Space that's held or hammered right through a crash is still one Go" {
-  with_theater(() => {
+  with_sheet(samples.storm, () => {
     daemon = start_daemon()
     console = open_console("IN CONTROL")
     hammer_space(console, 400ms)
@@ -70,7 +69,7 @@ test "a Space that's held or hammered right through a crash is still one Go" {
 }
 
 test "a double press is one Go, even if the console freezes between the two" {
-  with_theater(() => {
+  with_sheet(samples.storm, () => {
     _ = start_daemon()
     console = open_console("IN CONTROL")
     console.type_text(" ")
@@ -87,8 +86,7 @@ test "a double press is one Go, even if the console freezes between the two" {
 test "a held Space is one Go whenever either process stalls, and the next real press counts" {
   is_console_stalled = each(true, false)
   (lead, stall) = (each(200ms, 1s), each(400ms, 800ms, 1600ms, 3s))
-  with_theater(() => {
-    write_file("storm.cues", "cue 1\nrun thunder\ncue 2\nrun blackout")
+  with_sheet("cue 1\nrun thunder\ncue 2\nrun blackout", () => {
     daemon = start_daemon()
     console = open_console("IN CONTROL")
     stalled = if is_console_stalled { console } else { daemon }
@@ -104,7 +102,7 @@ test "a held Space is one Go whenever either process stalls, and the next real p
 }
 
 test "the first Go counts when a console that was left open finds a new performance" {
-  with_theater(() => {
+  with_sheet(samples.storm, () => {
     daemon = start_daemon()
     console = open_console("IN CONTROL")
     wait(1m)
@@ -121,7 +119,7 @@ test "the first Go counts when a console that was left open finds a new performa
 }
 
 test "a console that comes back after a crash doesn't take control from one that has it now" {
-  with_theater(() => {
+  with_sheet(samples.storm, () => {
     daemon = start_daemon()
     first = open_console("IN CONTROL")
     first.signal(:stop)
@@ -135,7 +133,7 @@ test "a console that comes back after a crash doesn't take control from one that
 }
 
 test "a question that was asked before a crash can't be answered after it" {
-  with_theater(() => {
+  with_sheet(samples.storm, () => {
     daemon = start_daemon()
     console = open_console("IN CONTROL")
     press(console, "g", "Go on 1 Thunder?")
@@ -150,7 +148,7 @@ test "a question that was asked before a crash can't be answered after it" {
 }
 
 test "a console that's opened to watch doesn't take control, even if nobody has it" {
-  with_theater(() => {
+  with_sheet(samples.storm, () => {
     _ = start_daemon()
     watcher = start_command("console night --watch", has_terminal: true)
     press(watcher, "", "WATCHING")
@@ -170,7 +168,7 @@ test "wherever a Go or a repeat is held up, it fires within 2 s of her call or n
 
   holdup = each(Holdup.all)
   (stall, is_obeyed) = each((1600ms, true), (2100ms, false), (8s, false))
-  with_theater(() => {
+  with_sheet(samples.storm, () => {
     daemon = start_daemon()
     expect [call("skip night 1"), call("go night 2")] == ["ok", "ok"]
     console = if holdup is :command_by_daemon { none } else { some(open_console("IN CONTROL")) }
@@ -189,8 +187,7 @@ test "wherever a Go or a repeat is held up, it fires within 2 s of her call or n
 
 test "Page Down and Page Up move the selection by ten cues, and Esc goes back to the standby" {
   (page_up, page_down) = ("\u{1b}[5~", "\u{1b}[6~")
-  with_theater(() => {
-    write_file("storm.cues", plain_cues(15))
+  with_sheet(plain_cues(15), () => {
     _ = start_daemon()
     console = open_console("IN CONTROL")
     press(console, page_down, "> 11 ")
@@ -203,8 +200,7 @@ test "Page Down and Page Up move the selection by ten cues, and Esc goes back to
 }
 
 test "a hold that takes over leaves the console watching, and the countdown unfinished" {
-  with_theater(() => {
-    write_file("storm.cues", plain_cues(2).replace("run q1", "delay 3s\nrun q1"))
+  with_sheet(plain_cues(2).replace("run q1", "delay 3s\nrun q1"), () => {
     _ = start_daemon()
     console = open_console("IN CONTROL")
     press(console, " ", "fires in")
@@ -219,7 +215,7 @@ test "a hold that takes over leaves the console watching, and the countdown unfi
 }
 
 test "a console works at any size" {
-  with_theater(() => {
+  with_sheet(samples.storm, () => {
     _ = start_daemon()
     console = open_console("IN CONTROL")
     console.resize(each(1, 30, 200), each(1, 8, 60))
@@ -230,9 +226,8 @@ test "a console works at any size" {
 }
 
 test "a console that can't name all the live cues says how many more there are" {
-  with_theater(() => {
-    followers = List.filled_by(30, n => "cue 1.{n}\nwith 1\nlate 1m\nrun thunder\n")
-    write_file("storm.cues", "cue 1\nrun thunder\n{followers.join("")}")
+  followers = List.filled_by(30, n => "cue 1.{n}\nwith 1\nlate 1m\nrun thunder\n")
+  with_sheet("cue 1\nrun thunder\n{followers.join("")}", () => {
     _ = start_daemon()
     console = open_console("IN CONTROL")
     press(
@@ -246,8 +241,7 @@ test "a console that can't name all the live cues says how many more there are" 
 test "a Space just after a skip is for the cue that the skip leaves on standby, if there's one" {
   (count, fired) = each((3, "q2"), (1, ""))
   is_slow = each(false, true)
-  with_theater(() => {
-    write_file("storm.cues", plain_cues(count))
+  with_sheet(plain_cues(count), () => {
     _ = start_daemon()
     console = open_console("IN CONTROL")
     if is_slow {
@@ -303,16 +297,14 @@ fn outcome_of(moves: [Move], pace: Pace) -> Text {
 test "the keys that follow a skip do the same, however long its answer takes" (moves: Moves) {
   set_time_limit(120s)
   keys = [Move.skip] + moves
-  with_theater(() => {
-    write_file("storm.cues", "guard 0s\n{plain_cues(5)}")
+  with_sheet("guard 0s\n{plain_cues(5)}", () => {
     expected = outcome_of(keys, :answered)
     for pace in [Pace.all_at_once, :on_hung_disk] { expect outcome_of(keys, pace) == expected }
   })
 }
 
 test "a Space after a skip fires nothing out of turn, if the Go before it was held up too long" {
-  with_theater(() => {
-    write_file("storm.cues", plain_cues(3))
+  with_sheet(plain_cues(3), () => {
     _ = start_daemon()
     console = open_console("IN CONTROL")
     hang_journal()
@@ -335,11 +327,7 @@ fn repeat_key(console: HostProcess, key: Str, length: Duration) {
 }
 
 test "an abort key that's held through a restart aborts everything" {
-  with_theater(() => {
-    write_file(
-      "storm.cues",
-      "cue 1\nrun on\nstay on\ncleanup off\ncue 1.1\nwith 1\ndelay 4s\nrun pyro",
-    )
+  with_sheet("cue 1\nrun on\nstay on\ncleanup off\ncue 1.1\nwith 1\ndelay 4s\nrun pyro", () => {
     daemon = start_daemon()
     console = open_console("IN CONTROL")
     press(console, " ", "fires in")
@@ -370,7 +358,7 @@ test "whatever she's pressing, a console has control within 1 s of a daemon, and
   downtime: Milliseconds,
 ) {
   set_time_limit(120s)
-  with_theater(() => {
+  with_sheet(samples.storm, () => {
     daemon = start_daemon()
     console = open_console("IN CONTROL")
     daemon.signal(:kill)

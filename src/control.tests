@@ -3,7 +3,8 @@ import ./folder { Folder }
 import ./guard { Given }
 import ./link { Link }
 import ./protocol { Request }
-import ./theater { call, commands_run, start_daemon, state_of, with_theater }
+import ./samples
+import ./theater { call, commands_run, start_daemon, state_of, with_sheet }
 import ./timebase { uptime }
 
 with scenarios
@@ -14,7 +15,7 @@ fn credentials_of(user: Int) -> Sockets.peer_credentials {
 
 // Both ends of a connection ask who's at the other, and the console is the first to.
 test "the daemon turns away another user, or a caller that it can't identify" {
-  with_theater(() => {
+  with_sheet(samples.storm, () => {
     _ = start_daemon()
     Sockets.peer_credentials.answer_next(credentials_of(0))
     Sockets.peer_credentials.answer_next(each(credentials_of(1000), :unknown))
@@ -24,7 +25,7 @@ test "the daemon turns away another user, or a caller that it can't identify" {
 }
 
 test "a console doesn't trust another user's daemon" {
-  with_theater(() => {
+  with_sheet(samples.storm, () => {
     _ = start_daemon()
     Sockets.peer_credentials.answer_next(credentials_of(1000))
     expect call("go night 1") == "standby: the daemon in night isn't yours"
@@ -33,7 +34,7 @@ test "a console doesn't trust another user's daemon" {
 }
 
 test "the daemon turns away a caller that is or may be an effect" {
-  with_theater(() => {
+  with_sheet(samples.storm, () => {
     _ = start_daemon()
     Descendants.caller.answer_next(each(:marked, :unknown))
     expect call("go night 1").ends_with("doesn't serve this process")
@@ -42,14 +43,14 @@ test "the daemon turns away a caller that is or may be an effect" {
 }
 
 test "a daemon that couldn't tell effects from consoles doesn't start" {
-  with_theater(() => {
+  with_sheet(samples.storm, () => {
     Descendants.mark.answer_next(:failed(:unsupported))
-    expect call("serve night storm.cues").contains("effects couldn't be told from consoles")
+    expect call("serve night show.cues").contains("effects couldn't be told from consoles")
   })
 }
 
 test "a console that leaves before it's heard doesn't keep control, and its abort is obeyed" {
-  with_theater(() => {
+  with_sheet(samples.storm, () => {
     daemon = start_daemon()
     expect call("go night 1") == "ok"
     main_host().run_function(() => {
@@ -67,7 +68,7 @@ test "a console that leaves before it's heard doesn't keep control, and its abor
 }
 
 test "a console that's cut off just after it asks doesn't get control, but its abort is obeyed" {
-  with_theater(() => {
+  with_sheet(samples.storm, () => {
     _ = start_daemon()
     expect call("go night 1") == "ok"
     requests: List<Request> = [:take_control(true), :call(:abort(none), Given.exactly(0s))]
@@ -82,7 +83,7 @@ test "a console that's cut off just after it asks doesn't get control, but its a
 }
 
 test "no command gets past the console that has control, and nor does a watcher that leaves" {
-  with_theater(() => {
+  with_sheet(samples.storm, () => {
     _ = start_daemon()
     main_host().run_function(() => {
       var holder = Link.connect(Folder.open("night"))

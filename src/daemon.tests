@@ -3,20 +3,20 @@ import sim
 import system
 import tasks
 import server/scenarios {
-  becomes_true, main_host, power_loss, run_command, set_disk_fault, start_command, wait, write_file,
+  becomes_true, main_host, power_loss, run_command, set_disk_fault, start_command, wait,
 }
 import ./link { Link }
 import ./samples
 import ./theater {
   call, commands_run, hang_journal, has_warning, notes, open_console, press, screen_of,
-  start_daemon, state_of, with_fog, with_theater,
+  start_daemon, state_of, with_sheet,
 }
 import ./timebase { uptime }
 
 with scenarios
 
 test "thunder rolls, lightning follows, and the rain is aborted and cleaned up" {
-  with_theater(() => {
+  with_sheet(samples.storm, () => {
     _ = start_daemon()
     expect state_of("1") == "STANDBY" and call("go night 1") == "ok"
     wait(1800ms)
@@ -33,9 +33,8 @@ test "thunder rolls, lightning follows, and the rain is aborted and cleaned up" 
 }
 
 test "a follow-on serves its whole delay after its leader's real end" {
-  with_theater(() => {
-    write_file("echo.cues", "cue 1\nrun thunder\ncue 2\nafter 1\ndelay 2s\nrun echo")
-    _ = start_daemon("serve night echo.cues")
+  with_sheet("cue 1\nrun thunder\ncue 2\nafter 1\ndelay 2s\nrun echo", () => {
+    _ = start_daemon()
     expect call("go night 1") == "ok"
     wait(11900ms)
     expect commands_run() == "thunder"
@@ -45,7 +44,7 @@ test "a follow-on serves its whole delay after its leader's real end" {
 }
 
 test "a follow-on that's aborted while its leader runs doesn't fire when that ends" {
-  with_theater(() => {
+  with_sheet(samples.storm, () => {
     _ = start_daemon()
     expect [call("go night 1"), call("abort night 3")] == ["ok", "ok"]
     wait(1m)
@@ -55,8 +54,7 @@ test "a follow-on that's aborted while its leader runs doesn't fire when that en
 }
 
 test "an aborted effect is asked to stop, and only killed once its grace is over" {
-  with_theater(() => {
-    write_file("storm.cues", "grace 5s\n{samples.storm}")
+  with_sheet("grace 5s\n{samples.storm}", () => {
     _ = start_daemon()
     expect call("go night 3") == "ok"
     wait(1s)
@@ -74,7 +72,7 @@ test "a keeper that may have started leaves its cue uncertain, and one that didn
     (system.FsError.busy, "UNCERTAIN"),
     (system.FsError.denied, "didn't start"),
   )
-  with_theater(() => {
+  with_sheet(samples.storm, () => {
     _ = start_daemon()
     Exec.spawn.answer_next(:failed(error))
     expect call("go night 1") == "ok"
@@ -85,7 +83,7 @@ test "a keeper that may have started leaves its cue uncertain, and one that didn
 }
 
 test "hold, resume, skip and again" {
-  with_theater(() => {
+  with_sheet(samples.storm, () => {
     _ = start_daemon()
     expect [call("skip night 3"), call("go night 1"), call("hold night")] == ["ok", "ok", "ok"]
     wait(1m)
@@ -102,7 +100,7 @@ test "hold, resume, skip and again" {
 }
 
 test "of several Gos at once, one fires" {
-  with_theater(() => {
+  with_sheet(samples.storm, () => {
     _ = start_daemon()
     sim.set_max_delay(10ms)
     answers = simulate(only: [], () => tasks.map(["1", "4", "1"], cue => call("go night {cue}")))
@@ -113,7 +111,7 @@ test "of several Gos at once, one fires" {
 }
 
 test "while the journal can't be written, nothing fires, but an abort gets through" {
-  with_theater(() => {
+  with_sheet(samples.storm, () => {
     _ = start_daemon()
     expect call("go night 3") == "ok"
     wait(1s)
@@ -133,7 +131,7 @@ test "while the journal can't be written, nothing fires, but an abort gets throu
 }
 
 test "a hold, a skip and an abort that couldn't be journaled are written once the disk recovers" {
-  with_theater(() => {
+  with_sheet(samples.storm, () => {
     daemon = start_daemon()
     expect call("go night 1") == "ok"
     wait(1s)
@@ -151,9 +149,8 @@ test "a hold, a skip and an abort that couldn't be journaled are written once th
 }
 
 test "a Go that couldn't be journaled is forgotten, and doesn't begin a countdown" {
-  with_theater(() => {
-    write_file("slow.cues", "cue 1\ndelay 2s\nlate 1h\nrun curtain")
-    daemon = start_daemon("serve night slow.cues")
+  with_sheet("cue 1\ndelay 2s\nlate 1h\nrun curtain", () => {
+    daemon = start_daemon()
     set_disk_fault(each(:full, :error))
     expect call("go night 1").contains("the journal can't be written")
     set_disk_fault(:ok)
@@ -167,9 +164,9 @@ test "a Go that couldn't be journaled is forgotten, and doesn't begin a countdow
 }
 
 test "a second daemon is turned away, and so is a call with no daemon" {
-  with_theater(() => {
+  with_sheet(samples.storm, () => {
     daemon = start_daemon()
-    expect call("serve night storm.cues") == "standby: a daemon is already running in night"
+    expect call("serve night show.cues") == "standby: a daemon is already running in night"
     daemon.signal(:kill)
     expect call("go night 1").starts_with("standby: no daemon is running")
   })
@@ -178,7 +175,7 @@ test "a second daemon is turned away, and so is a call with no daemon" {
 fn connect() -> Link { Link.connect(Folder.open("night")) }
 
 test "one console has control, until it leaves or another takes over" {
-  with_theater(() => {
+  with_sheet(samples.storm, () => {
     _ = start_daemon()
     main_host().run_function(() => {
       var first = connect(), second = connect()
@@ -204,7 +201,7 @@ test "one console has control, until it leaves or another takes over" {
 }
 
 test "of several consoles that ask for control at once, one gets it" {
-  with_theater(() => {
+  with_sheet(samples.storm, () => {
     _ = start_daemon()
     sim.set_max_delay(10ms)
     granted = simulate(only: [], () => main_host().run_function(() => tasks.map_index(3, _ => {
@@ -225,7 +222,7 @@ test "of several consoles that ask for control at once, one gets it" {
 }
 
 test "a Go that was held up is refused, and an abort never is" {
-  with_theater(() => {
+  with_sheet(samples.storm, () => {
     _ = start_daemon()
     main_host().run_function(() => {
       var link = connect()
@@ -242,7 +239,7 @@ test "a Go that was held up is refused, and an abort never is" {
 test "a Go or a repeat may be held up for 2 s, and no longer" {
   (late_call, command) = each((Call.go("2"), "lightning"), (Call.again("4", 1), "blackout"))
   (delay, is_obeyed) = each((1900ms, true), (2100ms, false))
-  with_theater(() => {
+  with_sheet(samples.storm, () => {
     _ = start_daemon()
     expect call("go night 4") == "ok"
     wait(1s)
@@ -259,7 +256,7 @@ test "a Go or a repeat may be held up for 2 s, and no longer" {
 }
 
 test "a `go` command that had to wait for a stalled daemon is refused" {
-  with_theater(() => {
+  with_sheet(samples.storm, () => {
     daemon = start_daemon()
     daemon.signal(:stop)
     command = start_command("go night 1")
@@ -272,9 +269,8 @@ test "a `go` command that had to wait for a stalled daemon is refused" {
 
 test "a daemon that stalls may fire a cue up to 1 s late, and after that it waits" {
   (stall, expected) = each((2800ms, "thunder flash"), (3200ms, "thunder"))
-  with_theater(() => {
-    write_file("prompt.cues", "cue 1\nrun thunder\ncue 2\nwith 1\ndelay 2s\nrun flash")
-    daemon = start_daemon("serve night prompt.cues")
+  with_sheet("cue 1\nrun thunder\ncue 2\nwith 1\ndelay 2s\nrun flash", () => {
+    daemon = start_daemon()
     expect call("go night 1") == "ok"
     daemon.signal(:stop)
     wait(stall)
@@ -296,8 +292,7 @@ test "a follow-on doesn't start if a slow journal has made it later than it may 
   (allowance, stall, is_started) =
     each((0s, 900ms, true), (0s, 1100ms, false), (5s, 4900ms, true), (5s, 5100ms, false))
 
-  with_theater(() => {
-    write_file("storm.cues", samples.storm.replace("late 1s", "late {allowance}"))
+  with_sheet(samples.storm.replace("late 1s", "late {allowance}"), () => {
     _ = start_daemon()
     expect call("go night 1") == "ok"
     wait(1500ms)
@@ -309,7 +304,7 @@ test "a follow-on doesn't start if a slow journal has made it later than it may 
 
 test "a Go doesn't start its cue if a slow journal has held it up for over 2 s" {
   (stall, is_started) = each((1900ms, true), (2100ms, false), (1m, false))
-  with_theater(() => {
+  with_sheet(samples.storm, () => {
     _ = start_daemon()
     command = start_command("go night 1")
     stall_one_sync(stall)
@@ -325,9 +320,8 @@ test "a Go doesn't start its cue if a slow journal has held it up for over 2 s" 
 }
 
 test "a follow-on serves its whole delay if its leader ends while a hold's write hangs" {
-  with_theater(() => {
-    write_file("echo.cues", "cue 1\nrun thunder\ncue 2\nafter 1\ndelay 5s\nrun echo")
-    _ = start_daemon("serve night echo.cues")
+  with_sheet("cue 1\nrun thunder\ncue 2\nafter 1\ndelay 5s\nrun echo", () => {
+    _ = start_daemon()
     expect call("go night 1") == "ok"
     wait(8s)
 
@@ -352,7 +346,7 @@ test "a follow-on serves its whole delay if its leader ends while a hold's write
 }
 
 test "a console that sends nonsense is cut off, and the show goes on" {
-  with_theater(() => {
+  with_sheet(samples.storm, () => {
     _ = start_daemon()
     nonsense = each("go 1\n", "x".repeat(5000))
     main_host().run_function(() => {
@@ -366,7 +360,7 @@ test "a console that sends nonsense is cut off, and the show goes on" {
 }
 
 test "an abort gets through while its own write hangs, and is journaled afterward" {
-  with_fog(() => {
+  with_sheet(samples.fog, () => {
     _ = start_daemon()
     expect call("go night 1") == "ok"
     wait(1s)
@@ -383,7 +377,7 @@ test "an abort gets through while its own write hangs, and is journaled afterwar
 }
 
 test "an abort gets through while a firing's write hangs, and that cue doesn't start" {
-  with_fog(() => {
+  with_sheet(samples.fog, () => {
     _ = start_daemon()
     console = open_console("IN CONTROL")
     press(console, " ", "running")
@@ -439,10 +433,9 @@ test "whichever write hangs, an abort or a hold is answered in 1 s, and then not
   )
 
   hung_for = each(200ms, 5s)
-  with_fog(() => {
-    more =
-      "cue 4\ndelay 1s\nlate 1m\nrun curtain\ncue 5\nrun thunder\ncue 6\nafter 5\nlate 1m\nrun rain"
-    write_file("storm.cues", "{samples.fog}\n{more}")
+  more =
+    "cue 4\ndelay 1s\nlate 1m\nrun curtain\ncue 5\nrun thunder\ncue 6\nafter 5\nlate 1m\nrun rain"
+  with_sheet("{samples.fog}\n{more}", () => {
     _ = start_daemon()
     expect call("go night 1") == "ok"
     hang_while(writing)
@@ -464,7 +457,7 @@ test "whichever write hangs, an abort or a hold is answered in 1 s, and then not
 
 test "a cue that an abort doesn't cover waits for its write, and then starts" {
   is_queued = each(false, true)
-  with_fog(() => {
+  with_sheet(samples.fog, () => {
     _ = start_daemon()
     expect call("go night 1") == "ok"
     hang_journal()
@@ -483,7 +476,7 @@ test "a cue that an abort doesn't cover waits for its write, and then starts" {
 }
 
 test "a cue doesn't start if its write hangs and then fails, even if other things happened meanwhile" {
-  with_fog(() => {
+  with_sheet(samples.fog, () => {
     _ = start_daemon()
     expect call("go night 1") == "ok"
     hang_journal()
@@ -507,7 +500,7 @@ test "a call that's waiting for the journal doesn't undo a later abort or hold" 
     ("abort night 3", "go night 3", "abort night 2"),
   )
 
-  with_fog(() => {
+  with_sheet(samples.fog, () => {
     _ = start_daemon()
     expect call("go night 2") == "ok"
     wait(1s)
@@ -523,7 +516,7 @@ test "a call that's waiting for the journal doesn't undo a later abort or hold" 
 }
 
 test "a call that's waiting for the journal is refused if a console has taken control since" {
-  with_fog(() => {
+  with_sheet(samples.fog, () => {
     _ = start_daemon()
     hang_journal()
     expect call("hold night") == "ok"
@@ -536,8 +529,7 @@ test "a call that's waiting for the journal is refused if a console has taken co
 }
 
 test "a cue that stops another starts at once, and the other has its grace and then its cleanup" {
-  with_theater(() => {
-    write_file("storm.cues", "guard 0s\n{samples.storm}\nstop 3")
+  with_sheet("guard 0s\n{samples.storm}\nstop 3", () => {
     _ = start_daemon()
     expect [call("go night 3"), call("go night 4")] == ["ok", "ok"]
     wait(800ms)

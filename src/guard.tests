@@ -1,20 +1,13 @@
 // The guard against a double press, when Gos have to wait for the journal.
-import server/scenarios { HostProcess, set_disk_fault, start_command, wait, write_file }
+import server/scenarios { HostProcess, set_disk_fault, start_command, wait }
 import ./theater {
-  call, commands_run, hang_journal, open_console, plain_cues, press, start_daemon, with_theater,
+  call, commands_run, hang_journal, open_console, plain_cues, press, start_daemon, with_sheet,
 }
 
 with scenarios
 
-fn with_plain_cues(source: Str, scene: fn()) {
-  with_theater(() => {
-    write_file("storm.cues", source)
-    scene()
-  })
-}
-
 test "a double press is refused, however long the first Go's write takes" {
-  with_plain_cues(plain_cues(3), () => {
+  with_sheet(plain_cues(3), () => {
     _ = start_daemon()
     hang_journal()
     first = start_command("go night 1")
@@ -29,7 +22,7 @@ test "a double press is refused, however long the first Go's write takes" {
 }
 
 test "a Space just after a Go by name is a double press, however long that one's write takes" {
-  with_plain_cues(plain_cues(3), () => {
+  with_sheet(plain_cues(3), () => {
     _ = start_daemon()
     console = open_console("IN CONTROL")
     hang_journal()
@@ -45,7 +38,7 @@ test "a Space just after a Go by name is a double press, however long that one's
 }
 
 test "two Gos that she gave 1 s apart both fire, even if they wait behind the same write" {
-  with_plain_cues(plain_cues(3), () => {
+  with_sheet(plain_cues(3), () => {
     _ = start_daemon()
     hang_journal()
     _ = start_command("skip night 3")
@@ -62,7 +55,7 @@ test "two Gos that she gave 1 s apart both fire, even if they wait behind the sa
 
 test "the guard goes by when she gave a Go, even after a crash" {
   (gap, fired) = each((4900ms, "q1"), (5100ms, "q1 q2"))
-  with_plain_cues("guard 5s\n{plain_cues(3)}", () => {
+  with_sheet("guard 5s\n{plain_cues(3)}", () => {
     daemon = start_daemon()
     hang_journal()
     _ = start_command("skip night 3")
@@ -82,7 +75,7 @@ test "the guard goes by when she gave a Go, even after a crash" {
 }
 
 test "a Go is a double press even if the one just before it has waited too long to fire" {
-  with_plain_cues(plain_cues(3), () => {
+  with_sheet(plain_cues(3), () => {
     _ = start_daemon()
     hang_journal()
     _ = start_command("skip night 3")
@@ -101,7 +94,7 @@ test "a Go is a double press even if the one just before it has waited too long 
 test "at the console, the guard is timed from each key, even if it freezes between the two" {
   (gap, fired) = each((730ms, "q3"), (770ms, "q3 q1"))
   (lead, is_frozen) = (each(0ms, 50ms, 90ms), each(false, true))
-  with_plain_cues(plain_cues(3), () => {
+  with_sheet(plain_cues(3), () => {
     _ = start_daemon()
     console = open_console("IN CONTROL")
     press(console, "\u{1b}[B\u{1b}[Bg", "Go on 3?")
@@ -128,7 +121,7 @@ test "whatever the disk does, a double press is a Go within the guard time of th
   night: Night,
 ) {
   set_time_limit(120s)
-  with_plain_cues(plain_cues(13), () => {
+  with_sheet(plain_cues(13), () => {
     var daemon = start_daemon(), gos = List<(HostProcess, Bool)>(), last_real: Duration? = none
     var now = 0s, is_hung = true
     hang_journal()

@@ -9,8 +9,8 @@ import ./protocol { Call }
 import ./samples { scenes }
 import ./timebase
 import ./theater {
-  hang_journal, open_console, press, screen_of, reminder_names, call, commands_run, go, headline,
-  notes, start_daemon, state_of, with_weather,
+  call, commands_run, go, hang_journal, headline, notes, open_console, press, reminder_names,
+  screen_of, start_daemon, state_of, with_sheet,
 }
 
 with scenarios
@@ -26,7 +26,7 @@ fn skipped() -> Text {
 }
 
 test "a jump forward passes over the cues that wait for Go, and what's under way carries on" {
-  with_weather(scenes, () => {
+  with_sheet(scenes, () => {
     _ = start_daemon()
     go("1")
     jump("4")
@@ -43,7 +43,7 @@ test "a jump forward passes over the cues that wait for Go, and what's under way
 }
 
 test "a jump that's refused, or is to the cue on standby, changes nothing" {
-  with_weather(scenes, () => {
+  with_sheet(scenes, () => {
     _ = start_daemon()
     go("4 5")
     for (cue, why) in [
@@ -61,7 +61,7 @@ test "a jump that's refused, or is to the cue on standby, changes nothing" {
 }
 
 test "a cue that was skipped or aborted goes on standby, and serves its whole delay" {
-  with_weather(scenes, () => {
+  with_sheet(scenes, () => {
     _ = start_daemon()
     go("5")
     expect call("{each("skip", "abort")} night 5") == "ok"
@@ -77,7 +77,7 @@ test "a cue that was skipped or aborted goes on standby, and serves its whole de
 }
 
 test "after a jump back, the show plays on from there" {
-  with_weather(scenes, () => {
+  with_sheet(scenes, () => {
     _ = start_daemon()
     jump("5 2")
     expect headline() == "Standby 2 Thunder" and skipped() == "1 1.1" and commands_run() == ""
@@ -88,8 +88,8 @@ test "after a jump back, the show plays on from there" {
 }
 
 test "a jump back brings back what `--from` passed over" {
-  with_weather(scenes, () => {
-    _ = start_daemon("rehearse night storm.cues --from 5")
+  with_sheet(scenes, () => {
+    _ = start_daemon("rehearse night show.cues --from 5")
     jump("2")
     go("2")
     wait(2s)
@@ -99,7 +99,7 @@ test "a jump back brings back what `--from` passed over" {
 }
 
 test "after a jump back, the standby moves past the cues that have fired" {
-  with_weather(scenes, () => {
+  with_sheet(scenes, () => {
     _ = start_daemon()
     jump("4")
     go("4")
@@ -112,7 +112,7 @@ test "after a jump back, the standby moves past the cues that have fired" {
 
 test "a follow-on that she has skipped or aborted stays off, before or after it's passed over" {
   (before, after) = each(("", "4 2"), ("4", "2"))
-  with_weather(scenes, () => {
+  with_sheet(scenes, () => {
     _ = start_daemon()
     jump(before)
     expect call("{each("skip", "abort")} night 2.1") == "ok"
@@ -124,7 +124,7 @@ test "a follow-on that she has skipped or aborted stays off, before or after it'
 }
 
 test "a jump back leaves a later cue that she has skipped by hand" {
-  with_weather(scenes, () => {
+  with_sheet(scenes, () => {
     _ = start_daemon()
     expect call("skip night 3") == "ok"
     jump("5 1")
@@ -140,7 +140,7 @@ fn restart(daemon: HostProcess) {
 }
 
 test "a jump during a hold outlasts a crash on a bad disk, and is in the report once" {
-  with_weather(scenes, () => {
+  with_sheet(scenes, () => {
     var daemon = start_daemon()
     expect call("hold night") == "ok"
     jump("4")
@@ -166,7 +166,7 @@ test "jumps and skips that come all at once are picked up in order" {
     [Call.jump("5"), :jump("2"), :skip("2")],
   )
 
-  with_weather(scenes, () => {
+  with_sheet(scenes, () => {
     daemon = start_daemon()
     set_disk_fault(:full)
     main_host().run_function(() => {
@@ -182,7 +182,7 @@ test "jumps and skips that come all at once are picked up in order" {
 }
 
 test "a jump to an overdue cue outlasts a crash, even if the journal has that cue counting down" {
-  with_weather(scenes, () => {
+  with_sheet(scenes, () => {
     daemon = start_daemon()
     go("5")
     set_disk_fault(:full)
@@ -195,7 +195,7 @@ test "a jump to an overdue cue outlasts a crash, even if the journal has that cu
 }
 
 test "a jump to the cue on standby outlasts a crash, even if the journal has an earlier one there" {
-  with_weather(scenes, () => {
+  with_sheet(scenes, () => {
     daemon = start_daemon()
     hang_journal()
     command = start_command("go night 1")
@@ -210,7 +210,7 @@ test "a jump to the cue on standby outlasts a crash, even if the journal has an 
 }
 
 test "with nowhere to leave a reminder, a jump is only accepted once it's in the journal" {
-  with_weather(scenes, () => {
+  with_sheet(scenes, () => {
     main_host().run_function(() => io.remove_tree("/dev/shm"))
     _ = start_daemon()
     jump("2")
@@ -225,7 +225,7 @@ test "with nowhere to leave a reminder, a jump is only accepted once it's in the
 }
 
 test "a jump that has been shown, and then can't be kept anywhere, says so" {
-  with_weather(scenes, () => {
+  with_sheet(scenes, () => {
     main_host().run_function(() => io.remove_tree("/dev/shm"))
     _ = start_daemon()
     hang_journal()
@@ -240,7 +240,7 @@ test "a jump that has been shown, and then can't be kept anywhere, says so" {
 
 test "a jump that's waiting for the journal doesn't undo a later abort" {
   (cue, exit_code) = each(("5", 1), ("4", 0))
-  with_weather(scenes, () => {
+  with_sheet(scenes, () => {
     _ = start_daemon()
     go("5")
     hang_journal()
@@ -256,7 +256,7 @@ test "a jump that's waiting for the journal doesn't undo a later abort" {
 const down_to_bell = "\u{1b}[B".repeat(5)
 
 test "the console that has control jumps by j and y, and nobody else can" {
-  with_weather(scenes, () => {
+  with_sheet(scenes, () => {
     _ = start_daemon()
     console = open_console("IN CONTROL")
     watcher = open_console("has control")
@@ -276,7 +276,7 @@ test "the console that has control jumps by j and y, and nobody else can" {
 }
 
 test "a Space that comes before a jump's answer doesn't fire the cue that she has left" {
-  with_weather(scenes, () => {
+  with_sheet(scenes, () => {
     _ = start_daemon()
     console = open_console("IN CONTROL")
     hang_journal()

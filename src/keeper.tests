@@ -1,14 +1,14 @@
 // Effects that stay on, under the real daemon and keepers.
-import exec { Script }
-import server/scenarios { power_loss, run_command, wait, write_file }
-import ./theater { call, commands_run, start_daemon, state_of, with_theater }
+import server/scenarios { power_loss, run_command, wait }
+import ./theater { call, commands_run, start_daemon, state_of, with_sheet }
 
 with scenarios
 
+// The fog's command takes 2 s.
 const misty = """
   guard 0s
   cue 1 Fog
-    run fog-on
+    run warm-up
     stay on
     cleanup fog-off
   cue 2 Sun
@@ -17,19 +17,10 @@ const misty = """
     run sun
   """
 
-// The fog's command takes 2 s.
-fn with_mist(source: Str, scene: fn()) {
-  with_theater(() => {
-    Exec.register("/bin/sh", Script { steps: [:sleep(2s)] }, ["fog-on"])
-    write_file("storm.cues", source)
-    scene()
-  })
-}
-
 test "a cue that's on counts as running, through any crash, until it's aborted" {
   crash_after = each(none, some(1s), some(3s))
   abort = each("abort night", "abort night 1")
-  with_mist(misty, () => {
+  with_sheet(misty, () => {
     daemon = start_daemon()
     expect call("go night 1") == "ok" and state_of("1").starts_with("running")
     if crash_after is some(pause) {
@@ -42,9 +33,9 @@ test "a cue that's on counts as running, through any crash, until it's aborted" 
     wait(1h)
     expect state_of("1") == "on" and run_command("status night").stdout.contains(" | Live: 1\n")
     expect call("again night 1 --after-take 1").ends_with("still running")
-    expect commands_run() == "fog-on" and call(abort) == "ok"
+    expect commands_run() == "warm-up" and call(abort) == "ok"
     wait(1s)
-    expect state_of("1") == "aborted, cleanup done" and commands_run() == "fog-on fog-off"
+    expect state_of("1") == "aborted, cleanup done" and commands_run() == "warm-up fog-off"
 
     expect call("again night 1 --after-take 1") == "ok" and state_of("1").starts_with("running")
     wait(3s)
@@ -53,33 +44,34 @@ test "a cue that's on counts as running, through any crash, until it's aborted" 
 }
 
 test "an abort with no daemon turns off a cue that's on" {
-  with_mist(misty, () => {
+  with_sheet(misty, () => {
     daemon = start_daemon()
     expect call("go night 1") == "ok"
     wait(3s)
     daemon.signal(:kill)
     expect run_command("abort night --take-over").stdout == "Told cue 1 to stop.\n"
     wait(1s)
-    expect commands_run() == "fog-on fog-off"
+    expect commands_run() == "warm-up fog-off"
     _ = start_daemon()
     expect state_of("1") == "aborted, cleanup done"
   })
 }
 
 test "a cue that's on is stopped at its limit, which counts its command's time too" {
-  with_mist(misty.replace("stay on", "stay on\nlimit 3s"), () => {
+  with_sheet(misty.replace("stay on", "stay on\nlimit 3s"), () => {
     _ = start_daemon()
     expect call("go night 1") == "ok"
     wait(2800ms)
     expect state_of("1") == "on"
     wait(400ms)
     expect state_of("1") == "stopped at its limit, cleanup done"
-    expect state_of("2") == "WAITING: its leader is in doubt" and commands_run() == "fog-on fog-off"
+    expect state_of("2") == "WAITING: its leader is in doubt"
+      and commands_run() == "warm-up fog-off"
   })
 }
 
 test "a cue that was on is uncertain once its keeper is gone, and an abort then cleans it up" {
-  with_mist(misty, () => {
+  with_sheet(misty, () => {
     _ = start_daemon()
     expect call("go night 1") == "ok"
     wait(3s)
@@ -87,6 +79,6 @@ test "a cue that was on is uncertain once its keeper is gone, and an abort then 
     _ = start_daemon()
     expect state_of("1") == "UNCERTAIN" and call("abort night") == "ok"
     wait(1s)
-    expect state_of("1") == "aborted, cleanup done" and commands_run() == "fog-on fog-off"
+    expect state_of("1") == "aborted, cleanup done" and commands_run() == "warm-up fog-off"
   })
 }

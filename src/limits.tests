@@ -1,12 +1,12 @@
 // Effects that their keepers stop unasked, at a limit or on a signal.
-import exec { Script }
-import server/scenarios { set_disk_fault, start_command, wait, write_file }
+import server/scenarios { set_disk_fault, start_command, wait }
 import ./theater {
-  call, commands_run, hang_journal, headline, keeper_of, start_daemon, state_of, with_theater,
+  call, commands_run, hang_journal, headline, keeper_of, start_daemon, state_of, with_sheet,
 }
 
 with scenarios
 
+// The lift would run for a minute, and its cleanup takes 3 s.
 const lift = """
   cue 1 Lift
     run lift
@@ -20,16 +20,6 @@ const lift = """
 
 const in_doubt = "WAITING: its leader is in doubt"
 
-// The lift would run for a minute, and its cleanup takes 3 s.
-fn with_lift(source: Str, scene: fn()) {
-  with_theater(() => {
-    Exec.register("/bin/sh", Script { steps: [:sleep(1m)] }, ["lift"])
-    Exec.register("/bin/sh", Script { steps: [:sleep(3s)] }, ["lower"])
-    write_file("storm.cues", source)
-    scene()
-  })
-}
-
 table Cause | ending: Str {
   limit     | "stopped at its limit, cleanup done"
   signal    | "stopped by a signal, cleanup done"
@@ -37,7 +27,7 @@ table Cause | ending: Str {
 
 test "a follow-on waits from the moment that its leader reaches its limit or is signalled" {
   (cause, has_crash) = (each(Cause.all), each(false, true))
-  with_lift(lift.replace("limit 1s", if cause is :limit { "limit 1s" } else { "" }), () => {
+  with_sheet(lift.replace("limit 1s", if cause is :limit { "limit 1s" } else { "" }), () => {
     daemon = start_daemon()
     expect call("go night 1") == "ok"
     keeper = keeper_of("1-1")
@@ -80,7 +70,7 @@ test "whatever befalls the daemon, no follow-on starts once its leader is being 
   set_time_limit(120s)
   limit = if cause is :limit { "limit {250 * stop_at}ms" } else { "" }
   pyro = "cue 1.1\nwith 1\ndelay {250 * due_at - 125}ms\nlate 1m\nrun pyro"
-  with_lift("grace 2s\ncue 1\n{kind.lines}\n{limit}\n{pyro}", () => {
+  with_sheet("grace 2s\ncue 1\n{kind.lines}\n{limit}\n{pyro}", () => {
     var daemon = start_daemon(), had_fired = false
     expect call("go night 1") == "ok"
     began = Clock.monotonic()
@@ -118,7 +108,7 @@ test "whatever befalls the daemon, no follow-on starts once its leader is being 
 }
 
 test "a follow-on doesn't start if its leader is stopped while its firing is being written" {
-  with_lift(
+  with_sheet(
     lift.replace("limit 1s", "limit 3200ms").replace("lower", each("lower", "true")),
     () => {
       _ = start_daemon()
@@ -135,7 +125,7 @@ test "a follow-on doesn't start if its leader is stopped while its firing is bei
 
 test "a follow-on waits if its leader's keeper is frozen at the limit" {
   has_crash = each(false, true)
-  with_lift(lift, () => {
+  with_sheet(lift, () => {
     daemon = start_daemon()
     expect call("go night 1") == "ok"
     wait(500ms)
@@ -154,7 +144,7 @@ test "a follow-on waits if its leader's keeper is frozen at the limit" {
 }
 
 test "a follow-on waits if its leader's keeper hasn't answered since a restart" {
-  with_lift(lift.replace("limit 1s", ""), () => {
+  with_sheet(lift.replace("limit 1s", ""), () => {
     daemon = start_daemon()
     expect call("go night 1") == "ok"
     wait(500ms)
@@ -169,7 +159,7 @@ test "a follow-on waits if its leader's keeper hasn't answered since a restart" 
 }
 
 test "a stop lets a follow-on carry on, even if the limit passes or a signal comes in its cleanup" {
-  with_lift("guard 0s\n{lift}\ncue 2\nstop 1", () => {
+  with_sheet("guard 0s\n{lift}\ncue 2\nstop 1", () => {
     _ = start_daemon()
     expect call("go night 1") == "ok"
     wait(500ms)
@@ -182,7 +172,7 @@ test "a stop lets a follow-on carry on, even if the limit passes or a signal com
 }
 
 test "an effect that ends in time isn't cut short, even if the daemon only hears after its limit" {
-  with_lift("cue 1\nrun lower\nlimit 4s\ncue 1.1\nafter 1\nlate 1m\nrun pyro", () => {
+  with_sheet("cue 1\nrun lower\nlimit 4s\ncue 1.1\nafter 1\nlate 1m\nrun pyro", () => {
     daemon = start_daemon()
     expect call("go night 1") == "ok"
     wait(500ms)

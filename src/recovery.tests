@@ -8,8 +8,8 @@ import server/scenarios {
 }
 import ./samples
 import ./theater {
-  call, commands_run, hang_journal, journal_only, keepers_folder, notes, reboot, reminder_names,
-  start_daemon, state_of, with_fog, with_theater,
+  call, commands_run, go, hang_journal, journal_only, keepers_folder, notes, reboot, reminder_names,
+  start_daemon, state_of, with_sheet,
 }
 import ./timebase { Timebase }
 
@@ -24,7 +24,7 @@ fn crash_mid_scene() {
 }
 
 test "after a short crash, the thunder is still running and the lightning is on time" {
-  with_theater(() => {
+  with_sheet(samples.storm, () => {
     crash_mid_scene()
     _ = start_daemon()
     expect state_of("1").starts_with("running") and state_of("2").starts_with("fires in")
@@ -40,7 +40,7 @@ test "each overdue follow-on fires or waits by its own allowance, whatever the d
   (downtime, expected) =
     each((1500ms, "thunder lightning"), (2100ms, "thunder"), (20s, "thunder rain"), (1m, "thunder"))
 
-  with_theater(() => {
+  with_sheet(samples.storm, () => {
     crash_mid_scene()
     move_clock(each(-1h, 1h))
     wait(downtime)
@@ -57,9 +57,8 @@ test "each overdue follow-on fires or waits by its own allowance, whatever the d
 
 test "after a crash, a cue gets no more than its allowance, however short that is" {
   (downtime, expected) = each((2050ms, "thunder flash"), (2400ms, "thunder"))
-  with_theater(() => {
-    write_file("brief.cues", "cue 1\nrun thunder\ncue 2\nwith 1\ndelay 2s\nlate 300ms\nrun flash")
-    daemon = start_daemon("serve night brief.cues")
+  with_sheet("cue 1\nrun thunder\ncue 2\nwith 1\ndelay 2s\nlate 300ms\nrun flash", () => {
+    daemon = start_daemon()
     expect call("go night 1") == "ok"
     daemon.signal(:kill)
     wait(downtime)
@@ -70,7 +69,7 @@ test "after a crash, a cue gets no more than its allowance, however short that i
 }
 
 test "an effect from before the crash can be aborted, and a hold outlasts one" {
-  with_theater(() => {
+  with_sheet(samples.storm, () => {
     crash_mid_scene()
     daemon = start_daemon()
     expect call("hold night") == "ok"
@@ -84,7 +83,7 @@ test "an effect from before the crash can be aborted, and a hold outlasts one" {
 }
 
 test "an abort that was journaled just before a crash still reaches its effect" {
-  with_theater(() => {
+  with_sheet(samples.storm, () => {
     daemon = start_daemon()
     expect call("go night 3") == "ok"
     wait(1s)
@@ -97,7 +96,7 @@ test "an abort that was journaled just before a crash still reaches its effect" 
 }
 
 test "a daemon that restarts on a failing disk still takes an abort" {
-  with_theater(() => {
+  with_sheet(samples.storm, () => {
     daemon = start_daemon()
     expect call("go night 3") == "ok"
     wait(1s)
@@ -111,7 +110,7 @@ test "a daemon that restarts on a failing disk still takes an abort" {
 }
 
 test "a cue that was journaled just before a crash is uncertain, and isn't started" {
-  with_theater(() => {
+  with_sheet(samples.storm, () => {
     start_daemon().signal(:kill)
     journal_only(:fired(0, :go))
     expect start_daemon().stdout().contains("Waiting for you: 1, 2, 3")
@@ -121,7 +120,7 @@ test "a cue that was journaled just before a crash is uncertain, and isn't start
 }
 
 test "after a power cut, what was running is uncertain, and waits with its follow-ons" {
-  with_theater(() => {
+  with_sheet(samples.storm, () => {
     crash_mid_scene()
     reboot()
     expect start_daemon().stdout().contains("Waiting for you: 1, 2, 3")
@@ -135,7 +134,7 @@ test "after a power cut, what was running is uncertain, and waits with its follo
 }
 
 test "aborting an uncertain cue runs its cleanup" {
-  with_theater(() => {
+  with_sheet(samples.storm, () => {
     _ = start_daemon()
     expect call("go night 3") == "ok"
     wait(1s)
@@ -148,7 +147,7 @@ test "aborting an uncertain cue runs its cleanup" {
 }
 
 test "on a full disk, an uncertain cue's cleanup is still seen to end, and isn't repeated" {
-  with_theater(() => {
+  with_sheet(samples.storm, () => {
     _ = start_daemon()
     expect call("go night 3") == "ok"
     wait(1s)
@@ -168,13 +167,9 @@ test "a daemon that's there when a keeper ends hears how, whenever it came and w
   // The first is still running at the abort, and the second failed.
   effect = each("thunder", "jam")
   crash_at = each(none, some(1), some(3), some(4))
-  with_theater(() => {
+  with_sheet(samples.storm.replace("run rain", "run {effect}").replace("dry", "unjam"), () => {
     Exec.register("/bin/sh", Script { code: 1 }, ["jam"])
     Exec.register("/bin/sh", Script { steps: [:sleep(5s)] }, ["unjam"])
-    write_file(
-      "storm.cues",
-      samples.storm.replace("run rain", "run {effect}").replace("dry", "unjam"),
-    )
     daemon = start_daemon()
     expect call("go night 3") == "ok"
     for second in 1..=10 {
@@ -192,7 +187,7 @@ test "a daemon that's there when a keeper ends hears how, whenever it came and w
 }
 
 test "an earlier take's ending isn't taken for that of a repeat" {
-  with_theater(() => {
+  with_sheet(samples.storm, () => {
     _ = start_daemon()
     expect call("go night 1") == "ok"
     wait(15s)
@@ -205,11 +200,10 @@ test "an earlier take's ending isn't taken for that of a repeat" {
 }
 
 test "a cleanup that's cut short leaves its cue uncertain, and a new abort runs it again" {
-  with_theater(() => {
+  with_sheet(samples.storm.replace("run rain", "run jam").replace("dry", "unjam"), () => {
     Exec.register("/bin/sh", Script { code: 1 }, ["jam"])
     Exec.register("/bin/sh", Script { steps: [:sleep(5s)] }, ["unjam"])
-    write_file("jam.cues", samples.storm.replace("run rain", "run jam").replace("dry", "unjam"))
-    _ = start_daemon("serve night jam.cues")
+    _ = start_daemon()
     expect call("go night 3") == "ok"
     wait(1s)
     expect call("abort night 3") == "ok"
@@ -224,7 +218,7 @@ test "a cleanup that's cut short leaves its cue uncertain, and a new abort runs 
 }
 
 test "a keeper that can't be reached isn't taken for one that's gone" {
-  with_theater(() => {
+  with_sheet(samples.storm, () => {
     crash_mid_scene()
     Net.connect.answer_next(:timed_out)
     expect call("serve night") == "standby: {keepers_folder()}/1-1.sock can't be reached"
@@ -234,10 +228,9 @@ test "a keeper that can't be reached isn't taken for one that's gone" {
 }
 
 test "after a reboot a countdown goes on by the date, unless that has gone backward" {
-  with_theater(() => {
-    write_file("slow.cues", "cue 1\ndelay 5m\nlate 1h\nrun curtain")
+  with_sheet("cue 1\ndelay 5m\nlate 1h\nrun curtain", () => {
     wait(1s)
-    _ = start_daemon("serve night slow.cues")
+    _ = start_daemon()
     expect call("go night 1") == "ok"
     reboot()
     is_date_wrong = each(false, true)
@@ -253,7 +246,7 @@ test "after a reboot a countdown goes on by the date, unless that has gone backw
 }
 
 test "a date that shows less downtime than the machine has been up isn't believed" {
-  with_theater(() => {
+  with_sheet(samples.storm, () => {
     wait(10m)
     main_host().run_function(() => {
       before = Timebase { boot_id: "an earlier boot", origin: 0s }
@@ -266,10 +259,9 @@ test "a date that shows less downtime than the machine has been up isn't believe
 }
 
 test "a crash after a reboot goes on by the new boot's clock" {
-  with_theater(() => {
-    write_file("slow.cues", "cue 1\ndelay 5m\nrun curtain")
+  with_sheet("cue 1\ndelay 5m\nrun curtain", () => {
     wait(1s)
-    _ = start_daemon("serve night slow.cues")
+    _ = start_daemon()
     expect call("go night 1") == "ok"
     reboot()
     move_clock(1m)
@@ -284,28 +276,28 @@ test "a crash after a reboot goes on by the new boot's clock" {
 }
 
 test "a changed sheet is refused, but a changed comment isn't" {
-  with_theater(() => {
+  with_sheet(samples.storm, () => {
     expect call("serve night") == "standby: a new performance needs a cue sheet"
     crash_mid_scene()
-    write_file("storm.cues", samples.storm.replace("run rain", "run snow"))
-    expect call("serve night storm.cues").contains("began with a different sheet")
-    write_file("storm.cues", "# Act 1\n{samples.storm}")
+    write_file("show.cues", samples.storm.replace("run rain", "run snow"))
+    expect call("serve night show.cues").contains("began with a different sheet")
+    write_file("show.cues", "# Act 1\n{samples.storm}")
     _ = start_daemon()
   })
 }
 
 test "a journal that has lost a firing isn't trusted" {
-  with_theater(() => {
+  with_sheet(samples.storm, () => {
     crash_mid_scene()
     saved = read_file("night/standby.journal") else panic("there's a journal")
     write_file("night/standby.journal", each("", saved.replace("fired", "fyred")))
-    expect call("serve night storm.cues")
+    expect call("serve night show.cues")
       == "standby: the journal has lost its record of cue 1 firing"
   })
 }
 
 test "any one file of a take shows that the journal has lost it" {
-  with_theater(() => {
+  with_sheet(samples.storm, () => {
     start_daemon().signal(:kill)
     home = keepers_folder()
     write_file(each("{home}/4-1.sock", "night/takes/4-1.log", "{home}/4-1.end"), "")
@@ -316,14 +308,14 @@ test "any one file of a take shows that the journal has lost it" {
 // Presses Go for the same cues every second, and restarts the daemon whenever it's down.
 fn press_nervously(edit daemon: HostProcess) {
   for cue in ["1", "1", "4", "4"] {
-    if daemon.exit_code() is not none { daemon = start_command("serve night storm.cues") }
+    if daemon.exit_code() is not none { daemon = start_command("serve night show.cues") }
     wait(1s)
     _ = call("go night {cue}")
   }
 }
 
 test "whatever fails, and whenever, nothing fires twice or unrecorded" {
-  with_theater(() => {
+  with_sheet(samples.storm, () => {
     var daemon = start_daemon()
     simulate(() => press_nervously(edit daemon))
     press_nervously(edit daemon)
@@ -345,7 +337,7 @@ fn restart_if_down(edit daemon: HostProcess) {
 }
 
 test "whatever fails during an abort, it's either carried out or left for her to repeat" {
-  with_theater(() => {
+  with_sheet(samples.storm, () => {
     var daemon = start_daemon()
     expect call("go night 3") == "ok"
     wait(1s)
@@ -391,7 +383,7 @@ fn crash_unjournaled(daemon: HostProcess, calls: [Text]) {
 }
 
 test "a countdown that was aborted on a bad disk stays off after a crash" {
-  with_fog(() => {
+  with_sheet(samples.fog, () => {
     daemon = start_daemon()
     expect call("go night 2") == "ok"
     wait(1s)
@@ -406,7 +398,7 @@ test "a countdown that was aborted on a bad disk stays off after a crash" {
 }
 
 test "a countdown that was held on a bad disk has as long left after a crash" {
-  with_fog(() => {
+  with_sheet(samples.fog, () => {
     daemon = start_daemon()
     expect call("go night 2") == "ok"
     wait(1s)
@@ -421,7 +413,7 @@ test "a countdown that was held on a bad disk has as long left after a crash" {
 }
 
 test "a countdown that was skipped on a bad disk stays skipped, however many crashes follow" {
-  with_fog(() => {
+  with_sheet(samples.fog, () => {
     var daemon = start_daemon()
     expect call("go night 2") == "ok"
     set_disk_fault(each(:full, :error))
@@ -440,7 +432,7 @@ test "a countdown that was skipped on a bad disk stays skipped, however many cra
 }
 
 test "a skip that's shown while its write hangs outlasts a crash" {
-  with_fog(() => {
+  with_sheet(samples.fog, () => {
     daemon = start_daemon()
     expect [call("go night 1"), call("go night 2")] == ["ok", "ok"]
     wait(1s)
@@ -457,7 +449,7 @@ test "a skip that's shown while its write hangs outlasts a crash" {
 }
 
 test "a skip of an uncertain cue outlasts a crash, even if the journal still has that cue running" {
-  with_fog(() => {
+  with_sheet(samples.fog, () => {
     var daemon = start_daemon()
     expect call("go night 1") == "ok"
     wait(1s)
@@ -593,8 +585,7 @@ test "whatever becomes of the disk and the daemon, nothing that she has stopped 
   night: Night,
 ) {
   set_time_limit(120s)
-  with_theater(() => {
-    write_file("storm.cues", chained)
+  with_sheet(chained, () => {
     var daemon = start_daemon(), wishes = Wishes {}, trouble: Trouble? = none
     prologue: List<Turn> = [:go(1), :go(4), :break_disk(first_trouble)]
     for turn in prologue + night + [:crash, :mend_disk, :pause(120)] {
@@ -610,7 +601,7 @@ test "whatever becomes of the disk and the daemon, nothing that she has stopped 
 }
 
 test "an abort isn't repeated if the daemon dies after writing it, and before it removes the reminder" {
-  with_fog(() => {
+  with_sheet(samples.fog, () => {
     daemon = start_daemon()
     set_disk_fault(:error)
     expect call("abort night") == "ok"
@@ -629,7 +620,7 @@ test "an abort isn't repeated if the daemon dies after writing it, and before it
 }
 
 test "she's warned if there's nowhere to leave a skip's reminder" {
-  with_fog(() => {
+  with_sheet(samples.fog, () => {
     main_host().run_function(() => io.remove_tree("/dev/shm"))
     _ = start_daemon()
     set_disk_fault(:error)
@@ -639,7 +630,7 @@ test "she's warned if there's nowhere to leave a skip's reminder" {
 }
 
 test "she's warned if there's nowhere to leave a reminder, and her abort still gets through" {
-  with_fog(() => {
+  with_sheet(samples.fog, () => {
     main_host().run_function(() => io.remove_tree("/dev/shm"))
     _ = start_daemon()
     expect call("go night 1") == "ok"
@@ -659,7 +650,7 @@ fn crash_in_fog() {
 }
 
 test "with no daemon, a takeover aborts what's running, whatever has become of the journal" {
-  with_fog(() => {
+  with_sheet(samples.fog, () => {
     crash_in_fog()
     sound = read_file("night/standby.journal") else panic("there's a journal")
     if each(true, false) {
@@ -690,7 +681,7 @@ test "with no daemon, a takeover aborts what's running, whatever has become of t
 }
 
 test "a daemon that picks the show up finds what was aborted without it" {
-  with_fog(() => {
+  with_sheet(samples.fog, () => {
     crash_in_fog()
     expect call("abort night --take-over") == "ok"
     wait(each(0ms, 2ms, 5ms, 10ms, 20ms, 10s))
@@ -703,7 +694,7 @@ test "a daemon that picks the show up finds what was aborted without it" {
 
 test "a takeover aborts everything, even just as a daemon dies or starts, or beside another" {
   is_dying = each(false, true)
-  with_fog(() => {
+  with_sheet(samples.fog, () => {
     crash_in_fog()
     dying = if is_dying { some(start_daemon()) } else { none }
     sim.set_max_delay(10ms)
@@ -721,7 +712,7 @@ test "a takeover aborts everything, even just as a daemon dies or starts, or bes
 }
 
 test "a takeover fails in a folder that holds no performance" {
-  with_fog(() => {
+  with_sheet(samples.fog, () => {
     expect call("abort night --take-over").ends_with("no such file or folder")
     expect call("serve night") == "standby: a new performance needs a cue sheet"
     expect call("abort night --take-over").starts_with("standby: no daemon is running")

@@ -1,6 +1,6 @@
 import server/scenarios { run_command, wait }
 import ./samples { storm_after }
-import ./theater { call, start_daemon, with_theater }
+import ./theater { call, start_daemon, with_sheet }
 
 test "a night when things went wrong" {
   performance = storm_after([
@@ -50,7 +50,7 @@ test "a journal that's empty or breaks the rules has no report" {
 }
 
 test "the report can be read with or without a daemon" with scenarios {
-  with_theater(() => {
+  with_sheet(samples.storm, () => {
     daemon = start_daemon()
     expect call("go night 4") == "ok"
     wait(1s)

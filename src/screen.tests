@@ -1,12 +1,10 @@
 // What she can read at 80 columns, with no color.
 import exec { Script }
-import server/scenarios { set_disk_fault, wait, write_file }
+import server/scenarios { set_disk_fault, wait }
 import ./outcome { Exit, Outcome }
 import ./samples
 import ./show { Step }
-import ./theater {
-  hang_journal, open_console, plain_cues, press, screen_of, start_daemon, with_theater,
-}
+import ./theater { hang_journal, open_console, plain_cues, screen_of, start_daemon, with_sheet }
 
 with scenarios
 
@@ -34,9 +32,8 @@ test "a failed cleanup can be told from one that worked" {
       stop {fog} 14.1
     """
 
-  with_theater(() => {
+  with_sheet(source, () => {
     Exec.register("/bin/sh", Script { code: 1 }, ["jam"])
-    write_file("storm.cues", source)
     _ = start_daemon()
     console = open_console("IN CONTROL")
     for _ in 0..2 {
@@ -56,8 +53,7 @@ test "the whole of a refusal can be read" {
     ("\u{1b}[Bsy", "a later abort or hold has overtaken that call"),
   )
 
-  with_theater(() => {
-    write_file("storm.cues", plain_cues(3))
+  with_sheet(plain_cues(3), () => {
     _ = start_daemon()
     console = open_console("IN CONTROL")
     hang_journal()

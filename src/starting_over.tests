@@ -1,36 +1,27 @@
 // Beginning a new performance at the path of one whose effects are still running.
-import exec { Script }
 import io
-import server/scenarios { main_host, run_command, wait, write_file }
-import ./theater { call, commands_run, keeper_of, start_daemon, state_of, with_theater }
+import server/scenarios { main_host, run_command, wait }
+import ./theater { call, commands_run, keeper_of, start_daemon, state_of, with_sheet }
 
 with scenarios
 
+// The lift takes 6 s.
 const lift = """
   cue 1 Lift
-    run lift
-    rehearse lift
-    cleanup lower
+    run hoist
+    rehearse hoist
+    cleanup drop
   cue 1.1 Pyro
     after 1
     late 5s
     run pyro
   """
 
-// The lift takes 6 s.
-fn with_lift(source: Str, scene: fn()) {
-  with_theater(() => {
-    Exec.register("/bin/sh", Script { steps: [:sleep(6s)] }, ["lift"])
-    write_file("storm.cues", source)
-    scene()
-  })
-}
-
 type Riddance = removed | moved
 
 // Leaves the lift running, with no daemon and no folder.
 fn abandon(riddance: Riddance, verb: Str = "serve") {
-  daemon = start_daemon("{verb} night storm.cues")
+  daemon = start_daemon("{verb} night show.cues")
   expect call("go night 1") == "ok"
   wait(100ms)
   daemon.signal(:kill)
@@ -41,7 +32,7 @@ fn abandon(riddance: Riddance, verb: Str = "serve") {
 }
 
 test "after she starts over, the last performance's ending isn't taken for that of a running cue" {
-  with_lift(lift, () => {
+  with_sheet(lift, () => {
     abandon(each(Riddance.all))
     daemon = start_daemon()
     wait(5s)
@@ -51,12 +42,12 @@ test "after she starts over, the last performance's ending isn't taken for that 
     _ = start_daemon()
     expect state_of("1").starts_with("running") and call("abort night") == "ok"
     wait(10s)
-    expect state_of("1") == "aborted, cleanup done" and commands_run() == "lift lift lower"
+    expect state_of("1") == "aborted, cleanup done" and commands_run() == "hoist hoist drop"
   })
 }
 
 test "after she starts over, the last performance's ending isn't taken for a lost firing" {
-  with_lift(lift, () => {
+  with_sheet(lift, () => {
     abandon(each(Riddance.all))
     daemon = start_daemon()
     wait(7s)
@@ -67,7 +58,7 @@ test "after she starts over, the last performance's ending isn't taken for a los
 }
 
 test "a performance that was begun with no ID is picked up, and has no bearing on the next" {
-  with_lift(lift, () => {
+  with_sheet(lift, () => {
     start_daemon().signal(:kill)
     main_host().run_function(() => io.remove_tree("night/takes"))
     var daemon = start_daemon()
@@ -85,10 +76,10 @@ test "a performance that was begun with no ID is picked up, and has no bearing o
 
 // A frozen keeper stands in for an earlier version's, which says nothing until its end.
 test "in a performance with no ID, a silent keeper's follow-on fires unless its limit has passed" {
-  (limit, fired) = each(("5s", "lift pyro"), ("2s", "lift"))
+  (limit, fired) = each(("5s", "hoist pyro"), ("2s", "hoist"))
   source =
-    lift.replace("after 1", "with 1\ndelay 3s").replace("run lift", "run lift\nlimit {limit}")
-  with_lift(source, () => {
+    lift.replace("after 1", "with 1\ndelay 3s").replace("run hoist", "run hoist\nlimit {limit}")
+  with_sheet(source, () => {
     start_daemon().signal(:kill)
     main_host().run_function(() => io.remove_tree("night/takes"))
     daemon = start_daemon()
@@ -108,7 +99,7 @@ type Night = List<Turn> where it.size <= 6
 
 // Plays a new performance, and returns all that she's told.
 fn play(night: [Turn], verb: Str) -> List<Text> {
-  var daemon = start_daemon("{verb} night storm.cues"), told = List<Text>()
+  var daemon = start_daemon("{verb} night show.cues"), told = List<Text>()
   for turn in night {
     match turn {
       :go => told.push(call("go night 1"))
@@ -145,12 +136,12 @@ test "a night goes just the same, whatever an earlier one at that path has left 
   verbs = are_rehearsals.map(is_rehearsal => if is_rehearsal { "rehearse" } else { "serve" })
   turns = night + [:crash(3), :crash(3)]
   source = if stays_on {
-    lift.replace("run lift", "run lift\nstay on\nlimit 7s")
+    lift.replace("run hoist", "run hoist\nstay on\nlimit 7s")
   } else {
     copy lift
   }
 
-  with_lift(source, () => {
+  with_sheet(source, () => {
     undisturbed = play(turns, verbs[0])
     wait(1m)
     main_host().run_function(() => io.remove_tree("night"))

@@ -10,13 +10,13 @@ import ./performance { Performance }
 import ./samples { weather }
 import ./theater {
   call, commands_run, go, hang_journal, headline, journal_only, notes, reboot, reminder_names,
-  start_daemon, state_of, with_weather,
+  start_daemon, state_of, with_sheet,
 }
 
 with scenarios
 
 test "later cues take out the rain and the fog" {
-  with_weather(weather, () => {
+  with_sheet(weather, () => {
     _ = start_daemon()
     go("1 2")
     expect state_of("2") == "on" and headline() == "Standby 3 Wind | Live: 1, 2"
@@ -32,7 +32,7 @@ test "later cues take out the rain and the fog" {
 }
 
 test "a countdown that's called off stays off until she calls it" {
-  with_weather(weather, () => {
+  with_sheet(weather, () => {
     _ = start_daemon()
     go("3 4")
     wait(7s)
@@ -46,7 +46,7 @@ test "a countdown that's called off stays off until she calls it" {
 }
 
 test "a stop does nothing to a cue that has been aborted" {
-  with_weather(weather, () => {
+  with_sheet(weather, () => {
     _ = start_daemon()
     go("2")
     expect call("abort night") == "ok"
@@ -60,7 +60,7 @@ test "a cue with no command stops others when its countdown ends, and has follow
   source = weather
     .replace("stop 1 3", "stop 1 3\nwith 2\ndelay 2s")
     .replace("stop 2", "stop 2\nafter 4\ndelay 1s")
-  with_weather(source, () => {
+  with_sheet(source, () => {
     _ = start_daemon()
     go("1 2")
     wait(1500ms)
@@ -80,7 +80,7 @@ test "an abort takes over a stop that has begun, and a hold lets it finish" {
     ("status night", "stopped by cue 4, cleanup done", " drips"),
   )
 
-  with_weather(weather.replace("rain-off", "drain"), () => {
+  with_sheet(weather.replace("rain-off", "drain"), () => {
     _ = start_daemon()
     go("1 4")
     wait(800ms)
@@ -95,7 +95,7 @@ test "an abort takes over a stop that has begun, and a hold lets it finish" {
 }
 
 test "if a stop's cleanup fails, what comes after it waits" {
-  with_weather(weather.replace("rain-off", "jam"), () => {
+  with_sheet(weather.replace("rain-off", "jam"), () => {
     _ = start_daemon()
     go("1 4")
     expect state_of("1") == "stopped by cue 4, cleanup failed with exit code 3"
@@ -105,7 +105,7 @@ test "if a stop's cleanup fails, what comes after it waits" {
 }
 
 test "a cue that's being stopped at its limit keeps that cause" {
-  with_weather(weather.replace("rain-off", "drain\nlimit 1s"), () => {
+  with_sheet(weather.replace("rain-off", "drain\nlimit 1s"), () => {
     _ = start_daemon()
     go("1")
     wait(1s)
@@ -133,7 +133,7 @@ fn obstruct(obstacle: Obstacle) {
 
 test "a firing that's kept from starting stops nothing, until it's fired again" {
   obstacle = each(Obstacle.all)
-  with_weather(weather, () => {
+  with_sheet(weather, () => {
     _ = start_daemon()
     go("1 3")
     obstruct(obstacle)
@@ -153,8 +153,8 @@ test "a firing that's kept from starting stops nothing, until it's fired again" 
 }
 
 test "in a rehearsal, cues stay on and are stopped with no cleanups" {
-  with_weather(weather, () => {
-    _ = start_daemon("rehearse night storm.cues")
+  with_sheet(weather, () => {
+    _ = start_daemon("rehearse night show.cues")
     go("2")
     expect state_of("2") == "on"
     go("4 5")
@@ -166,7 +166,7 @@ const storm_out = 4
 const fog_out = 5
 
 test "a stop that's in the journal is finished by the next daemon" {
-  with_weather(weather, () => {
+  with_sheet(weather, () => {
     daemon = start_daemon()
     go("1 3")
     daemon.signal(:kill)
@@ -182,7 +182,7 @@ test "a stop that's in the journal is finished by the next daemon" {
 
 test "the next daemon finishes a stop even if that cue's own command is uncertain" {
   is_rebooted = each(false, true)
-  with_weather(weather, () => {
+  with_sheet(weather, () => {
     daemon = start_daemon()
     go("2")
     daemon.signal(:kill)
@@ -201,7 +201,7 @@ test "the next daemon finishes a stop even if that cue's own command is uncertai
 }
 
 test "an abort with no daemon takes over a stop that was left unfinished" {
-  with_weather(weather, () => {
+  with_sheet(weather, () => {
     daemon = start_daemon()
     go("1")
     daemon.signal(:kill)
@@ -215,7 +215,7 @@ test "an abort with no daemon takes over a stop that was left unfinished" {
 }
 
 test "a stop doesn't end a later take after a crash, and its repeat does" {
-  with_weather(weather, () => {
+  with_sheet(weather, () => {
     daemon = start_daemon()
     go("1 4")
     expect call("again night 1 --after-take 1") == "ok"
@@ -231,7 +231,7 @@ test "a stop doesn't end a later take after a crash, and its repeat does" {
 }
 
 test "a cue that's uncertain isn't touched by a stop" {
-  with_weather(weather, () => {
+  with_sheet(weather, () => {
     _ = start_daemon()
     go("2")
     reboot()
@@ -261,7 +261,7 @@ test "a firing that was kept from starting stops nothing after a crash, even if 
   )
 
   is_on_disk = each(false, true)
-  with_weather(weather, () => {
+  with_sheet(weather, () => {
     daemon = start_daemon()
     go("1")
     fired_at = show_clock()
@@ -279,7 +279,7 @@ test "a firing that was kept from starting stops nothing after a crash, even if 
 }
 
 test "a refused repeat doesn't keep the next daemon from finishing the stop before it" {
-  with_weather(weather, () => {
+  with_sheet(weather, () => {
     var daemon = start_daemon()
     go("3")
     daemon.signal(:kill)
@@ -296,7 +296,7 @@ test "a refused repeat doesn't keep the next daemon from finishing the stop befo
 }
 
 test "a countdown's stop waits out a bad disk, and leaves just one reminder meanwhile" {
-  with_weather(weather.replace("stop 1 3", "stop 1 3\ndelay 1s\nlate 1m"), () => {
+  with_sheet(weather.replace("stop 1 3", "stop 1 3\ndelay 1s\nlate 1m"), () => {
     _ = start_daemon()
     go("1 4")
     set_disk_fault(:full)
@@ -309,7 +309,7 @@ test "a countdown's stop waits out a bad disk, and leaves just one reminder mean
 }
 
 test "a stop cleans up a cue that has failed, and its repeat doesn't" {
-  with_weather(weather.replace("fog-on", "jam"), () => {
+  with_sheet(weather.replace("fog-on", "jam"), () => {
     _ = start_daemon()
     go("2")
     expect state_of("2") == "failed with exit code 3"
@@ -323,17 +323,12 @@ test "a stop cleans up a cue that has failed, and its repeat doesn't" {
 }
 
 // The rain fails after a second, and its cleanup takes two.
-fn with_failing_rain(scene: fn()) {
-  with_weather(weather.replace("rain-off", "drain"), () => {
-    Exec.register("/bin/sh", Script { steps: [:sleep(1s)], code: 3 }, ["pour"])
-    scene()
-  })
-}
+const failing_rain: Text = weather.replace("pour", "leak").replace("rain-off", "drain")
 
 test "a failed cue's cleanup is run once, wherever in its stop the daemon dies" {
   // The failure may come after the firing's write, and so be news to the next daemon.
   (crash_after, downtime) = (each(500ms, 2s), each(1s, 1m))
-  with_failing_rain(() => {
+  with_sheet(failing_rain, () => {
     var daemon = start_daemon()
     go("1")
     wait(crash_after)
@@ -350,26 +345,26 @@ test "a failed cue's cleanup is run once, wherever in its stop the daemon dies" 
     wait(downtime)
     _ = start_daemon()
     wait(3s)
-    expect commands_run() == "pour drain" and state_of("1") == "stopped by cue 4, cleanup done"
+    expect commands_run() == "leak drain" and state_of("1") == "stopped by cue 4, cleanup done"
     expect state_of("1.1") == "WAITING: its leader is in doubt"
   })
 }
 
 test "a cue that fails just as it's stopped is cleaned up once" {
-  with_failing_rain(() => {
+  with_sheet(failing_rain, () => {
     _ = start_daemon()
     expect call("go night 1") == "ok"
     wait(985ms + 1ms * each(0..20))
     go("4")
     wait(3s)
     has_failed = notes() == ["1 Rain: failed with exit code 3"]
-    expect commands_run() == if has_failed { "pour drain" } else { "pour drain drips" }
+    expect commands_run() == if has_failed { "leak drain" } else { "leak drain drips" }
     expect state_of("1") == "stopped by cue 4, cleanup done"
   })
 }
 
 test "after a power cut, a stop's cleanup that may have begun is uncertain" {
-  with_failing_rain(() => {
+  with_sheet(failing_rain, () => {
     _ = start_daemon()
     go("1")
     wait(1s)
@@ -377,13 +372,13 @@ test "after a power cut, a stop's cleanup that may have begun is uncertain" {
     reboot()
     _ = start_daemon()
     wait(3s)
-    expect commands_run() == "pour drain" and state_of("1") == "UNCERTAIN"
+    expect commands_run() == "leak drain" and state_of("1") == "UNCERTAIN"
   })
 }
 
 test "a cue that fails while its stop is being written, or has yet to be heard, is cleaned up once" {
   is_daemon_frozen = each(false, true)
-  with_failing_rain(() => {
+  with_sheet(failing_rain, () => {
     daemon = start_daemon()
     go("1")
     wait(700ms)
@@ -395,7 +390,7 @@ test "a cue that fails while its stop is being written, or has yet to be heard, 
     set_disk_fault(:ok)
     daemon.signal(:cont)
     wait(3s)
-    expect commands_run() == "pour drain" and state_of("1") == "stopped by cue 4, cleanup done"
+    expect commands_run() == "leak drain" and state_of("1") == "stopped by cue 4, cleanup done"
   })
 }
 
@@ -469,7 +464,7 @@ test "whatever happens, no take is stopped unasked, and none shows as over until
   night: Night,
 ) {
   set_time_limit(120s)
-  with_weather(weather, () => {
+  with_sheet(weather, () => {
     Exec.register("/bin/sh", Script { steps: [:sleep(1h)] }, ["pour"])
     var daemon = start_daemon(), asked: Asked = Map(), is_hung = false
     prologue: List<Turn> = [:put_on(:rain), :put_on(:fog)]

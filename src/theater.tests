@@ -17,36 +17,32 @@ with scenarios
 
 pub const boot_id_file = "/proc/sys/kernel/random/boot_id"
 
-pub fn with_theater(scene: fn()) {
-  files: [(Str, [u8])] = [
-    ("storm.cues", samples.storm),
-    (boot_id_file, "first\n"),
-    ("/dev/shm/other", ""),
-  ]
+// The commands that take time or fail. Any other succeeds at once, and a test may register its own.
+fn register_commands() {
+  Exec.register("/bin/sh", Script {})
+  for (command, length) in [
+    ("drain", 2s),
+    ("warm-up", 2s),
+    ("lower", 3s),
+    ("hoist", 6s),
+    ("thunder", 10s),
+    ("fog", 1m),
+    ("lift", 1m),
+    ("pour", 1m),
+  ] {
+    Exec.register("/bin/sh", Script { steps: [:sleep(length)] }, [command])
+  }
+
+  Exec.register("/bin/sh", Script { steps: [:sleep(1h)], ignores_signals: true }, ["rain"])
+  Exec.register("/bin/sh", Script { code: 3 }, ["jam"])
+  Exec.register("/bin/sh", Script { steps: [:sleep(1s)], code: 3 }, ["leak"])
+}
+
+// Plays a scene on a machine that has this sheet in show.cues.
+pub fn with_sheet(source: Str, scene: fn()) {
+  files: [(Str, [u8])] = [("show.cues", source), (boot_id_file, "first\n"), ("/dev/shm/other", "")]
   scenarios.run(main.main, autostart: false, files: files, other_programs: _ => main.main(), () => {
-    Exec.register("/bin/sh", Script {})
-    Exec.register("/bin/sh", Script { steps: [:sleep(10s)] }, ["thunder"])
-    Exec.register("/bin/sh", Script { steps: [:sleep(1h)], ignores_signals: true }, ["rain"])
-    scene()
-  })
-}
-
-// The same, with `samples.fog` as the sheet. The fog lasts a minute.
-pub fn with_fog(scene: fn()) {
-  with_theater(() => {
-    Exec.register("/bin/sh", Script { steps: [:sleep(1m)] }, ["fog"])
-    write_file("storm.cues", samples.fog)
-    scene()
-  })
-}
-
-// The same, with `samples.weather` or a variation of it as the sheet. It pours for a minute.
-pub fn with_weather(source: Str, scene: fn()) {
-  with_theater(() => {
-    Exec.register("/bin/sh", Script { steps: [:sleep(1m)] }, ["pour"])
-    Exec.register("/bin/sh", Script { steps: [:sleep(2s)] }, ["drain"])
-    Exec.register("/bin/sh", Script { code: 3 }, ["jam"])
-    write_file("storm.cues", source)
+    register_commands()
     scene()
   })
 }
@@ -66,7 +62,7 @@ pub fn go(cues: Str) {
 
 pub fn headline() -> Text { run_command("status night").stdout.lines()[1] }
 
-pub fn start_daemon(arguments: Str = "serve night storm.cues") -> HostProcess {
+pub fn start_daemon(arguments: Str = "serve night show.cues") -> HostProcess {
   daemon = start_command(arguments)
   expect becomes_true(5s, () => daemon.stdout().contains("State"))
   daemon

@@ -1,9 +1,10 @@
 // What she's told when a keeper doesn't take up an abort or a stop.
 import exec { Script }
-import server/scenarios { run_command, set_disk_fault, start_command, wait, write_file }
+import server/scenarios { run_command, set_disk_fault, start_command, wait }
+import ./samples
 import ./theater {
   call, commands_run, go, hang_journal, has_warning, keeper_of, open_console, press, screen_of,
-  start_daemon, state_of, with_fog,
+  start_daemon, state_of, with_sheet,
 }
 
 with scenarios
@@ -13,7 +14,7 @@ const of_fog = "WARNING: cue 1 may still be running"
 fn status() -> Text { run_command("status night").stdout }
 
 test "she's warned of a cue whose frozen keeper hasn't taken up her abort, until it does" {
-  with_fog(() => {
+  with_sheet(samples.fog, () => {
     _ = start_daemon()
     console = open_console("IN CONTROL")
     press(console, " ", "running")
@@ -32,8 +33,7 @@ test "she's warned of a cue whose frozen keeper hasn't taken up her abort, until
 }
 
 test "each such cue is named, beside a warning of the journal" {
-  with_fog(() => {
-    write_file("storm.cues", "guard 0s\ncue 1\nrun fog\ncue 2\nrun fog\nlimit 5s\ncue 3\nrun fog")
+  with_sheet("guard 0s\ncue 1\nrun fog\ncue 2\nrun fog\nlimit 5s\ncue 3\nrun fog", () => {
     _ = start_daemon()
     go("1 2 3")
     for name in ["1-1", "2-1"] { keeper_of(name).signal(:stop) }
@@ -71,12 +71,8 @@ test "she's warned just when a keeper has left an abort or a stop unheeded for 2
   is_journal_hung: Bool,
 ) {
   set_time_limit(120s)
-  with_fog(() => {
+  with_sheet("guard 0s\ngrace 5s\ncue 1\n{effect.lines}\ncleanup off\ncue 2\nstop 1", () => {
     Exec.register("/bin/sh", Script { steps: [:sleep(20s)] }, ["off"])
-    write_file(
-      "storm.cues",
-      "guard 0s\ngrace 5s\ncue 1\n{effect.lines}\ncleanup off\ncue 2\nstop 1",
-    )
     var daemon = start_daemon()
     expect call("go night 1") == "ok"
     wait(100ms)
