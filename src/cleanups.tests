@@ -3,8 +3,8 @@ import exec { Script }
 import server/scenarios { run_command, set_disk_fault, wait }
 import ./samples { scenes }
 import ./theater {
-  call, commands_run, go, hang_journal, journal_only, notes, reboot, start_daemon, state_of,
-  with_sheet,
+  call, commands_run, go, hang_journal, journal_only, notes, reboot, restart_on_good_disk,
+  start_daemon, state_of, with_sheet,
 }
 
 with scenarios
@@ -75,10 +75,7 @@ test "the next daemon finds a cleanup that's being run again, even if the journa
     if fault == "hung" { hang_journal() }
     expect call("abort night 1") == "ok"
     wait(300ms)
-    daemon.signal(:kill)
-    set_disk_fault(:ok)
-    wait(downtime)
-    _ = start_daemon()
+    _ = restart_on_good_disk(daemon, downtime: downtime)
     wait(2s)
     expect tries() == 3 and state_of("1") == "aborted, cleanup done"
     expect notes().count(note => note == "Aborted 1 Fog") == 2

@@ -1,8 +1,8 @@
 import server/scenarios { HostProcess, main_host, run_command, set_disk_fault, start_command, wait }
 import ./samples
 import ./theater {
-  call, commands_run, hang_journal, open_console, plain_cues, press, screen_of, start_daemon,
-  state_of, with_sheet,
+  call, commands_run, hang_journal, open_console, plain_cues, press, restart, screen_of,
+  start_daemon, state_of, with_sheet,
 }
 
 with scenarios
@@ -46,10 +46,28 @@ test "control comes back after a crash, and keys that were pressed meanwhile are
   })
 }
 
-fn hammer_space(console: HostProcess, length: Duration) {
-  for _ in 0..length.ms() / 200 {
-    console.type_text(" ")
-    wait(200ms)
+table Typing | keys: Str {
+  space      | " "
+  abort      | "!"
+  arrow      | "\u{1b}[B"
+  escape     | "\u{1b}"
+  paste      | "\u{1b}[200~x\u{1b}[201~"
+  resize     | ""
+}
+
+// How often a key comes if she hammers it, and once she has held it down for 500 ms.
+const hammered = 200ms
+const held_down = 35ms
+
+fn type_for(console: HostProcess, typing: Typing, interval: Duration, length: Duration) {
+  for count in 0..max(length.ms() / interval.ms(), 1) {
+    if typing is :resize {
+      console.resize(80, 23 + count % 2)
+    } else {
+      console.type_text(typing.keys)
+    }
+
+    wait(interval)
   }
 }
 
@@ -57,11 +75,11 @@ test "a Space that's held or hammered right through a crash is still one Go" {
   with_sheet(samples.storm, () => {
     daemon = start_daemon()
     console = open_console("IN CONTROL")
-    hammer_space(console, 400ms)
+    type_for(console, :space, hammered, 400ms)
     daemon.signal(:kill)
-    hammer_space(console, 1s)
+    type_for(console, :space, hammered, 1s)
     _ = start_command("serve night")
-    hammer_space(console, 2s)
+    type_for(console, :space, hammered, 2s)
     expect commands_run() == "thunder lightning"
     wait(1s)
     press(console, " ", "No more cues")
@@ -90,11 +108,11 @@ test "a held Space is one Go whenever either process stalls, and the next real p
     daemon = start_daemon()
     console = open_console("IN CONTROL")
     stalled = if is_console_stalled { console } else { daemon }
-    hammer_space(console, lead)
+    type_for(console, :space, hammered, lead)
     stalled.signal(:stop)
-    hammer_space(console, stall)
+    type_for(console, :space, hammered, stall)
     stalled.signal(:cont)
-    hammer_space(console, 1s)
+    type_for(console, :space, hammered, 1s)
     expect commands_run() == "thunder"
     wait(600ms)
     press(console, " ", "No more cues")
@@ -123,8 +141,7 @@ test "a console that comes back after a crash doesn't take control from one that
     daemon = start_daemon()
     first = open_console("IN CONTROL")
     first.signal(:stop)
-    daemon.signal(:kill)
-    _ = start_daemon()
+    _ = restart(daemon)
     second = open_console("IN CONTROL")
     first.signal(:cont)
     wait(1s)
@@ -318,14 +335,6 @@ test "a Space after a skip fires nothing out of turn, if the Go before it was he
   })
 }
 
-// As a keyboard does, once a key has been down for 500 ms.
-fn repeat_key(console: HostProcess, key: Str, length: Duration) {
-  for _ in 0..length.ms() / 35 {
-    console.type_text(key)
-    wait(35ms)
-  }
-}
-
 test "an abort key that's held through a restart aborts everything" {
   with_sheet("cue 1\nrun on\nstay on\ncleanup off\ncue 1.1\nwith 1\ndelay 4s\nrun pyro", () => {
     daemon = start_daemon()
@@ -334,20 +343,11 @@ test "an abort key that's held through a restart aborts everything" {
     daemon.signal(:kill)
     console.type_text("!")
     wait(500ms)
-    repeat_key(console, "!", 500ms)
+    type_for(console, :abort, held_down, 500ms)
     _ = start_command("serve night")
-    repeat_key(console, "!", 4500ms)
+    type_for(console, :abort, held_down, 4500ms)
     expect commands_run() == "on off" and state_of("1") == "aborted, cleanup done"
   })
-}
-
-table Typing | keys: Str {
-  space      | " "
-  abort      | "!"
-  arrow      | "\u{1b}[B"
-  escape     | "\u{1b}"
-  paste      | "\u{1b}[200~x\u{1b}[201~"
-  resize     | ""
 }
 
 type Milliseconds = Int where 1 <= it <= 250
@@ -363,21 +363,9 @@ test "whatever she's pressing, a console has control within 1 s of a daemon, and
     console = open_console("IN CONTROL")
     daemon.signal(:kill)
     press(console, "", "NO DAEMON")
-    type_for(console, typing, interval, 1ms * downtime)
+    type_for(console, typing, 1ms * interval, 1ms * downtime)
     _ = start_command("serve night")
-    type_for(console, typing, interval, 1s)
+    type_for(console, typing, 1ms * interval, 1s)
     expect screen_of(console).contains("IN CONTROL") and commands_run() == ""
   })
-}
-
-fn type_for(console: HostProcess, typing: Typing, interval: Milliseconds, length: Duration) {
-  for count in 0..max(length.ms() / interval, 1) {
-    if typing is :resize {
-      console.resize(80, 23 + count % 2)
-    } else {
-      console.type_text(typing.keys)
-    }
-
-    wait(1ms * interval)
-  }
 }

@@ -8,7 +8,7 @@ import server/scenarios {
 import ./link { Link }
 import ./samples
 import ./theater {
-  call, commands_run, hang_journal, has_warning, notes, open_console, press, screen_of,
+  call, commands_run, hang_journal, has_warning, notes, open_console, press, restart, screen_of,
   start_daemon, state_of, with_sheet,
 }
 import ./timebase { uptime }
@@ -156,8 +156,7 @@ test "a Go that couldn't be journaled is forgotten, and doesn't begin a countdow
     set_disk_fault(:ok)
     wait(5s)
     expect not run_command("status night").stdout.contains("WARNING")
-    daemon.signal(:kill)
-    _ = start_daemon("serve night")
+    _ = restart(daemon, "serve night")
     wait(5s)
     expect commands_run() == ""
   })

@@ -1,7 +1,8 @@
 // The guard against a double press, when Gos have to wait for the journal.
 import server/scenarios { HostProcess, set_disk_fault, start_command, wait }
 import ./theater {
-  call, commands_run, hang_journal, open_console, plain_cues, press, start_daemon, with_sheet,
+  call, commands_run, hang_journal, open_console, plain_cues, press, restart, start_daemon,
+  with_sheet,
 }
 
 with scenarios
@@ -65,8 +66,7 @@ test "the guard goes by when she gave a Go, even after a crash" {
     wait(1500ms)
     set_disk_fault(:ok)
     wait(400ms)
-    daemon.signal(:kill)
-    _ = start_daemon()
+    _ = restart(daemon)
     wait(given_at + gap - Clock.monotonic())
     _ = call("go night 2")
     wait(1s)

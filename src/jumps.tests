@@ -1,8 +1,6 @@
 // Moving the standby, under the real daemon and keepers.
 import io
-import server/scenarios {
-  HostProcess, main_host, power_loss, run_command, set_disk_fault, start_command, wait,
-}
+import server/scenarios { main_host, power_loss, run_command, set_disk_fault, start_command, wait }
 import ./folder { Folder }
 import ./link { Link }
 import ./protocol { Call }
@@ -10,7 +8,7 @@ import ./samples { scenes }
 import ./timebase
 import ./theater {
   call, commands_run, go, hang_journal, headline, notes, open_console, press, reminder_names,
-  screen_of, start_daemon, state_of, with_sheet,
+  restart, restart_on_good_disk, screen_of, start_daemon, state_of, with_sheet,
 }
 
 with scenarios
@@ -132,13 +130,6 @@ test "a jump back leaves a later cue that she has skipped by hand" {
   })
 }
 
-// Kills the daemon, and starts another on a good disk.
-fn restart(daemon: HostProcess) {
-  daemon.signal(:kill)
-  set_disk_fault(:ok)
-  _ = start_daemon()
-}
-
 test "a jump during a hold outlasts a crash on a bad disk, and is in the report once" {
   with_sheet(scenes, () => {
     var daemon = start_daemon()
@@ -147,12 +138,9 @@ test "a jump during a hold outlasts a crash on a bad disk, and is in the report 
     expect headline() == "ON HOLD | Standby 4 Bell"
     set_disk_fault(each(:full, :error))
     jump("2")
-    if each(false, true) {
-      daemon.signal(:kill)
-      daemon = start_daemon()
-    }
+    if each(false, true) { daemon = restart(daemon) }
 
-    restart(daemon)
+    _ = restart_on_good_disk(daemon)
     expect headline() == "ON HOLD | Standby 2 Thunder" and reminder_names() == []
     expect notes() == ["Held", "Jumped to 4 Bell", "Jumped to 2 Thunder", "The daemon restarted"]
   })
@@ -176,7 +164,7 @@ test "jumps and skips that come all at once are picked up in order" {
     })
 
     before = (headline(), skipped())
-    restart(daemon)
+    _ = restart_on_good_disk(daemon)
     expect (headline(), skipped()) == before and notes().size == calls.size + 1
   })
 }
@@ -189,7 +177,7 @@ test "a jump to an overdue cue outlasts a crash, even if the journal has that cu
     wait(7s)
     expect state_of("5") == "WAITING: overdue"
     jump("5")
-    restart(daemon)
+    _ = restart_on_good_disk(daemon)
     expect headline() == "Standby 5 Dawn" and commands_run() == ""
   })
 }
@@ -204,7 +192,7 @@ test "a jump to the cue on standby outlasts a crash, even if the journal has an 
     set_disk_fault(:error)
     expect command.wait_for_exit(1s) == 1 and headline() == "Standby 2 Thunder"
     jump("2")
-    restart(daemon)
+    _ = restart_on_good_disk(daemon)
     expect headline() == "Standby 2 Thunder"
   })
 }

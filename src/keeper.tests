@@ -1,6 +1,6 @@
 // Effects that stay on, under the real daemon and keepers.
 import server/scenarios { power_loss, run_command, wait }
-import ./theater { call, commands_run, start_daemon, state_of, with_sheet }
+import ./theater { call, commands_run, restart, start_daemon, state_of, with_sheet }
 
 with scenarios
 
@@ -25,9 +25,7 @@ test "a cue that's on counts as running, through any crash, until it's aborted" 
     expect call("go night 1") == "ok" and state_of("1").starts_with("running")
     if crash_after is some(pause) {
       wait(pause)
-      daemon.signal(:kill)
-      wait(5s)
-      _ = start_daemon()
+      _ = restart(daemon, downtime: 5s)
     }
 
     wait(1h)

@@ -1,7 +1,8 @@
 // Effects that their keepers stop unasked, at a limit or on a signal.
 import server/scenarios { set_disk_fault, start_command, wait }
 import ./theater {
-  call, commands_run, hang_journal, headline, keeper_of, start_daemon, state_of, with_sheet,
+  call, commands_run, hang_journal, headline, keeper_of, restart, start_daemon, state_of,
+  with_sheet,
 }
 
 with scenarios
@@ -130,10 +131,7 @@ test "a follow-on waits if its leader's keeper is frozen at the limit" {
     expect call("go night 1") == "ok"
     wait(500ms)
     keeper_of("1-1").signal(:stop)
-    if has_crash {
-      daemon.signal(:kill)
-      _ = start_daemon()
-    }
+    if has_crash { _ = restart(daemon) }
 
     wait(1s)
     expect [state_of("1"), state_of("1.1")] == ["stopping", in_doubt]

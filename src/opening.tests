@@ -1,6 +1,8 @@
 import server/scenarios { CommandResult, run_command, wait }
 import ./samples
-import ./theater { call, commands_run, notes, plain_cues, start_daemon, state_of, with_sheet }
+import ./theater {
+  call, commands_run, notes, plain_cues, restart, start_daemon, state_of, with_sheet,
+}
 
 with scenarios
 
@@ -31,8 +33,7 @@ test "`--from` only counts in a new folder, and a jump back undoes it but not a 
     expect notes() == ["Skipped 1", "Skipped 1.1", "Skipped 2"]
     wait(1s)
     expect call("skip night 2") == "ok"
-    daemon.signal(:kill)
-    _ = start_daemon("serve night show.cues --from 4")
+    _ = restart(daemon, "serve night show.cues --from 4")
     expect state_of("3") == "STANDBY" and call("jump night 1") == "ok"
     expect [state_of("1"), state_of("1.1"), state_of("2")] == ["STANDBY", "", "skipped"]
     expect commands_run() == ""

@@ -9,7 +9,7 @@ import server/scenarios {
 import ./samples
 import ./theater {
   call, commands_run, go, hang_journal, journal_only, keepers_folder, notes, reboot, reminder_names,
-  start_daemon, state_of, with_sheet,
+  restart, restart_on_good_disk, start_daemon, state_of, with_sheet,
 }
 import ./timebase { Timebase }
 
@@ -60,9 +60,7 @@ test "after a crash, a cue gets no more than its allowance, however short that i
   with_sheet("cue 1\nrun thunder\ncue 2\nwith 1\ndelay 2s\nlate 300ms\nrun flash", () => {
     daemon = start_daemon()
     expect call("go night 1") == "ok"
-    daemon.signal(:kill)
-    wait(downtime)
-    _ = start_daemon("serve night")
+    _ = restart(daemon, "serve night", downtime: downtime)
     wait(1m)
     expect commands_run() == expected
   })
@@ -73,9 +71,8 @@ test "an effect from before the crash can be aborted, and a hold outlasts one" {
     crash_mid_scene()
     daemon = start_daemon()
     expect call("hold night") == "ok"
-    daemon.signal(:kill)
-    wait(5s)
-    expect start_daemon().stdout().contains("ON HOLD") and state_of("2").starts_with("fires in")
+    expect restart(daemon, downtime: 5s).stdout().contains("ON HOLD")
+    expect state_of("2").starts_with("fires in")
     expect call("abort night") == "ok"
     wait(1s)
     expect state_of("1") == "aborted" and commands_run() == "thunder"
@@ -176,10 +173,7 @@ test "a daemon that's there when a keeper ends hears how, whenever it came and w
       wait(1s)
       if second == 2 { expect call("abort night 3") == "ok" }
       if second == 4 { set_disk_fault(each(:full, :error)) }
-      if second == crash_at {
-        daemon.signal(:kill)
-        _ = start_daemon()
-      }
+      if second == crash_at { _ = restart(daemon) }
     }
 
     expect state_of("3") == "aborted, cleanup done" and commands_run() == "{effect} unjam"
@@ -377,9 +371,7 @@ fn break_disk(trouble: Trouble) {
 fn crash_unjournaled(daemon: HostProcess, calls: [Text]) {
   break_disk(each(Trouble.all))
   for words in calls { expect call(words) == "ok" }
-  daemon.signal(:kill)
-  set_disk_fault(:ok)
-  _ = start_daemon()
+  _ = restart_on_good_disk(daemon)
 }
 
 test "a countdown that was aborted on a bad disk stays off after a crash" {
@@ -419,9 +411,7 @@ test "a countdown that was skipped on a bad disk stays skipped, however many cra
     set_disk_fault(each(:full, :error))
     expect call("skip night 3") == "ok"
     for is_mended in [false, true, true] {
-      daemon.signal(:kill)
-      if is_mended { set_disk_fault(:ok) }
-      daemon = start_daemon()
+      daemon = if is_mended { restart_on_good_disk(daemon) } else { restart(daemon) }
       expect state_of("3") == "skipped"
     }
 
@@ -440,9 +430,7 @@ test "a skip that's shown while its write hangs outlasts a crash" {
     _ = start_command("skip night 3")
     wait(300ms)
     expect call("abort night 1") == "ok" and state_of("3") == "skipped"
-    daemon.signal(:kill)
-    set_disk_fault(:ok)
-    _ = start_daemon()
+    _ = restart_on_good_disk(daemon)
     wait(10s)
     expect commands_run() == "fog bell off" and state_of("3") == "skipped"
   })
@@ -458,9 +446,7 @@ test "a skip of an uncertain cue outlasts a crash, even if the journal still has
     daemon = start_daemon()
     wait(1s)
     expect state_of("1") == "UNCERTAIN" and call("skip night 1") == "ok"
-    daemon.signal(:kill)
-    set_disk_fault(:ok)
-    _ = start_daemon()
+    _ = restart_on_good_disk(daemon)
     expect state_of("1") == "uncertain, and passed over"
   })
 }

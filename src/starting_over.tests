@@ -1,7 +1,7 @@
 // Beginning a new performance at the path of one whose effects are still running.
 import io
 import server/scenarios { main_host, run_command, wait }
-import ./theater { call, commands_run, keeper_of, start_daemon, state_of, with_sheet }
+import ./theater { call, commands_run, keeper_of, restart, start_daemon, state_of, with_sheet }
 
 with scenarios
 
@@ -38,8 +38,7 @@ test "after she starts over, the last performance's ending isn't taken for that 
     wait(5s)
     expect call("go night 1") == "ok"
     wait(1500ms)
-    daemon.signal(:kill)
-    _ = start_daemon()
+    _ = restart(daemon)
     expect state_of("1").starts_with("running") and call("abort night") == "ok"
     wait(10s)
     expect state_of("1") == "aborted, cleanup done" and commands_run() == "hoist hoist drop"
@@ -51,8 +50,7 @@ test "after she starts over, the last performance's ending isn't taken for a los
     abandon(each(Riddance.all))
     daemon = start_daemon()
     wait(7s)
-    daemon.signal(:kill)
-    _ = start_daemon()
+    _ = restart(daemon)
     expect state_of("1") == "STANDBY"
   })
 }
@@ -63,8 +61,7 @@ test "a performance that was begun with no ID is picked up, and has no bearing o
     main_host().run_function(() => io.remove_tree("night/takes"))
     var daemon = start_daemon()
     expect call("go night 1") == "ok"
-    daemon.signal(:kill)
-    daemon = start_daemon()
+    daemon = restart(daemon)
     expect state_of("1").starts_with("running")
     expect main_host().run_function(() => io.list_names("night/takes")) == ["1-1.log", "1-1.sock"]
 
@@ -105,11 +102,7 @@ fn play(night: [Turn], verb: Str) -> List<Text> {
       :go => told.push(call("go night 1"))
       :abort => told.push(call("abort night"))
       :pause(seconds) => wait(1s * seconds)
-      :crash(downtime) => {
-        daemon.signal(:kill)
-        wait(1s * downtime)
-        daemon = start_daemon("{verb} night")
-      }
+      :crash(downtime) => daemon = restart(daemon, "{verb} night", downtime: 1s * downtime)
       :abort_with_no_daemon => {
         daemon.signal(:kill)
         told.push(run_command("abort night --take-over").stdout)

@@ -10,7 +10,7 @@ import ./performance { Performance }
 import ./samples { weather }
 import ./theater {
   call, commands_run, go, hang_journal, headline, journal_only, notes, reboot, reminder_names,
-  start_daemon, state_of, with_sheet,
+  restart, restart_on_good_disk, start_daemon, state_of, with_sheet,
 }
 
 with scenarios
@@ -219,8 +219,7 @@ test "a stop doesn't end a later take after a crash, and its repeat does" {
     daemon = start_daemon()
     go("1 4")
     expect call("again night 1 --after-take 1") == "ok"
-    daemon.signal(:kill)
-    _ = start_daemon()
+    _ = restart(daemon)
     wait(5s)
     expect state_of("1").starts_with("running") and commands_run() == "pour rain-off drips pour"
     expect call("again night 4 --after-take 1") == "ok"
@@ -238,14 +237,6 @@ test "a cue that's uncertain isn't touched by a stop" {
     _ = start_daemon()
     go("5")
     expect state_of("2") == "UNCERTAIN" and commands_run() == "fog-on sun"
-  })
-}
-
-// A write that hung or failed may have reached the disk all the same.
-fn journal_firing(at: Duration) {
-  main_host().run_function(() => {
-    var (log, _) = journal.open("night/standby.journal")
-    log.append([samples.entry(at, :step(:fired(storm_out, :go)))])
   })
 }
 
@@ -270,7 +261,9 @@ test "a firing that was kept from starting stops nothing after a crash, even if 
     daemon.signal(:kill)
     set_disk_fault(:ok)
     write_file("night/standby.journal", before)
-    if is_on_disk { journal_firing(fired_at) }
+
+    // A write that hung or failed may have reached the disk all the same.
+    if is_on_disk { journal_only(:fired(storm_out, :go), fired_at) }
     _ = start_daemon()
     wait(5s)
     expect state_of("1").starts_with("running") and commands_run() == "pour"
@@ -287,9 +280,7 @@ test "a refused repeat doesn't keep the next daemon from finishing the stop befo
     set_disk_fault(:full)
     daemon = start_daemon()
     expect call("again night 4 --after-take 1").contains("the journal can't be written")
-    daemon.signal(:kill)
-    set_disk_fault(:ok)
-    _ = start_daemon()
+    _ = restart_on_good_disk(daemon)
     wait(10s)
     expect commands_run() == "" and state_of("4") == "done"
   })
@@ -446,11 +437,8 @@ fn play(turn: Turn, edit daemon: HostProcess, edit asked: Asked, edit is_hung: B
     :fill_disk => set_disk_fault(:full, optional: true)
     :hang_disk => hang_journal()
     :mend_disk => set_disk_fault(:ok)
-    :crash => {
-      daemon.signal(:kill)
-      if is_hung { set_disk_fault(:ok) }  // Or the journal couldn't be read.
-      daemon = start_daemon()
-    }
+    // The next daemon couldn't read a journal that hangs.
+    :crash => daemon = if is_hung { restart_on_good_disk(daemon) } else { restart(daemon) }
   }
 
   if turn is :fill_disk | :hang_disk | :mend_disk | :crash { is_hung = turn is :hang_disk }

@@ -62,10 +62,31 @@ pub fn go(cues: Str) {
 
 pub fn headline() -> Text { run_command("status night").stdout.lines()[1] }
 
-pub fn start_daemon(arguments: Str = "serve night show.cues") -> HostProcess {
+const serve = "serve night show.cues"
+
+pub fn start_daemon(arguments: Str = serve) -> HostProcess {
   daemon = start_command(arguments)
   expect becomes_true(5s, () => daemon.stdout().contains("State"))
   daemon
+}
+
+// Kills the daemon, and returns the next one once it's ready.
+pub fn restart(
+  daemon: HostProcess,
+  arguments: Str = serve,
+  downtime: Duration = 0s,
+) -> HostProcess {
+  daemon.signal(:kill)
+  if downtime > 0s { wait(downtime) }
+  start_daemon(arguments)
+}
+
+// The disk is only mended once the daemon is dead, so what that one couldn't write is lost.
+pub fn restart_on_good_disk(daemon: HostProcess, downtime: Duration = 0s) -> HostProcess {
+  daemon.signal(:kill)
+  set_disk_fault(:ok)
+  if downtime > 0s { wait(downtime) }
+  start_daemon()
 }
 
 // The sheet's commands that have been started, in order.
@@ -111,11 +132,12 @@ pub fn hang_journal() {
   set_disk_fault(:stalled("night/standby.journal"), optional: true)
 }
 
-// Adds a step to the journal, as a daemon does just before it carries that step out.
-pub fn journal_only(step: Step) {
+// Adds a step to the journal, as a daemon does just before it carries that step out. That's as of
+// now, unless a time is given.
+pub fn journal_only(step: Step, at: Duration? = none) {
   main_host().run_function(() => {
     var (log, entries) = journal.open("night/standby.journal")
-    log.append([samples.entry(Performance.replay(entries).now(), :step(step))])
+    log.append([samples.entry(at else Performance.replay(entries).now(), :step(step))])
   })
 }
 
