@@ -1,11 +1,9 @@
 // These tests start real keepers on a simulated machine, with scripts in place of the effects.
 import exec { Script }
-import tasks
 import server/scenarios { main_host, read_file }
+import ./effects { Effects }
 import ./folder { Takes }
 import ./main
-import ./outcome { Outcome }
-import ./timebase { Timebase }
 
 with scenarios
 
