@@ -4,10 +4,9 @@ import contextlib
 import os
 import signal
 import socket
-import subprocess
 import time
 
-from stage import PROGRAM, is_running, parent_of, running, until
+from stage import is_running, parent_of, running, until
 
 SHEET = """
 guard 0s
@@ -49,16 +48,14 @@ for fault in ["hung sync", "hung write"]:
     with running(f"{fault} of firing", SHEET, has_faults=True) as stage:
         stage.call("go", "1")
         stage.pid_in("fog")
-        stage.disk.fault = fault
-        go = subprocess.Popen([PROGRAM, "go", stage.folder, "2"], stderr=subprocess.DEVNULL)
-        until(lambda: stage.disk.hung)
+        go = stage.begin_into_hang("go", "2", fault)
         abort_fog_promptly(stage)
         stage.disk.recover()
         assert go.wait() == 1
         assert stage.shows("2", "didn't start") and stage.shows("3", "aborted before it fired")
         assert stage.words("log") == ["off"]
         stage.call("again", "2", "--after-take", "1")
-        until(lambda: stage.words("log") == ["off", "bell", "pyro"])
+        stage.until_log("off", "bell", "pyro")
 
     # It's the first write of a daemon that has restarted.
     with running(f"{fault} of restart", SHEET, has_faults=True) as stage:
@@ -103,7 +100,7 @@ with running("doubtful", SHEET + "cue 4\nrun echo $$ > haze; exec sleep 60\nclea
     os.kill(parent_of(parent_of(stage.pid_in("haze"))), signal.SIGKILL)  # That's its keeper.
     until(lambda: stage.shows("4", "UNCERTAIN"))
     stage.disk.fault = "hung bind"
-    abort = subprocess.Popen([PROGRAM, "abort", stage.folder], stdout=subprocess.DEVNULL)
+    abort = stage.begin("abort")
     until(lambda: stage.disk.hung and not is_running(fog), seconds=1)
     stage.disk.recover()
     assert abort.wait() == 0
@@ -118,9 +115,7 @@ with contextlib.ExitStack() as stack:
             until(lambda: stage.shows("2", "done"))
             stage.disk.fault = fault
             stage.call(stop)
-            stage.crash()
-            stage.disk.recover()
-            stage.start()
+            stage.restart()
             stages[stage] = stop
 
     # With no abort, it's the allowance that decides.
@@ -130,7 +125,7 @@ with contextlib.ExitStack() as stack:
     untouched.crash()
     time.sleep(4)
     untouched.start()
-    until(lambda: untouched.words("log") == ["bell", "pyro"])
+    untouched.until_log("bell", "pyro")
 
     for stage, stop in stages.items():
         assert stage.words("log") == ["bell"], stage.home

@@ -1,9 +1,8 @@
 #!/usr/bin/env python3
 """Calls cues faster than the real daemon answers, and reads bad news on a real console."""
-import subprocess
 import time
 
-from stage import PROGRAM, Console, running, until
+from stage import Console, running, until
 
 PLAIN = "".join(f"cue {n}\nrun echo {n} >> log\n" for n in [1, 2, 3])
 
@@ -23,21 +22,14 @@ for is_slow in [False, True]:
         until(lambda: [stage.state(cue) for cue in "123"] == ["skipped", "done", "STANDBY"])
         assert stage.words("log") == ["2"]
 
-
-def start(stage, command, cue):
-    return subprocess.Popen([PROGRAM, command, stage.folder, cue], stdout=subprocess.DEVNULL, stderr=subprocess.PIPE, text=True)
-
-
 # A double press waits for a slow sync.
 with running("double", PLAIN, has_faults=True) as stage:
-    stage.disk.fault = "hung sync"
-    first = start(stage, "go", "1")
-    until(lambda: stage.disk.hung)
-    second = start(stage, "go", "2")
+    first = stage.begin_into_hang("go", "1")
+    second = stage.begin("go", "2")
     time.sleep(0.9)
     stage.disk.recover()
     assert first.wait() == 0 and "double press" in second.communicate()[1]
-    until(lambda: stage.words("log") == ["1"])
+    stage.until_log("1")
 
 with running("double keys", PLAIN, has_faults=True) as stage, Console(stage) as console:
     console.await_control()
@@ -48,16 +40,14 @@ with running("double keys", PLAIN, has_faults=True) as stage, Console(stage) as 
     time.sleep(0.8)
     stage.disk.recover()
     console.press("", "came too soon")
-    until(lambda: stage.state("3") == "done")
+    stage.until_state("3", "done")
     assert stage.state("1") == "STANDBY" and stage.words("log") == ["3"]
 
 # Two Gos that are 1 s apart wait for the same one.
 with running("apart", PLAIN, has_faults=True) as stage:
-    stage.disk.fault = "hung sync"
-    calls = [start(stage, "skip", "3")]
-    until(lambda: stage.disk.hung)
+    calls = [stage.begin_into_hang("skip", "3")]
     for cue, pause in [("1", 1), ("2", 0.1)]:
-        calls.append(start(stage, "go", cue))
+        calls.append(stage.begin("go", cue))
         time.sleep(pause)
     stage.disk.recover()
     assert [call.communicate()[1] for call in calls] == ["", "", ""]
@@ -80,13 +70,13 @@ for spare_cues, interval in [(0, 0.035), (10_000, 0.002)]:
     with running(f"held {spare_cues}", sheet) as stage, Console(stage) as console:
         console.await_control()
         console.press(" ", "")
-        until(lambda: stage.words("log") == ["on"])
+        stage.until_log("on")
         stage.crash()
         with console.holding("!", interval):
             time.sleep(0.5)
             stage.start()
             until(lambda: "off" in stage.words("log"), seconds=1)
-        until(lambda: stage.state("1") == "aborted, cleanup done")
+        stage.until_state("1", "aborted, cleanup done")
         assert stage.state("1.1") == "aborted before it fired" and stage.words("log") == ["on", "off"]
 
 CLEANUPS = """
@@ -106,7 +96,7 @@ cue 15
 
 with running("narrow", CLEANUPS) as stage:
     stage.call("go", "act2.sc1.thunder")
-    until(lambda: stage.state("14.1") == "on")
+    stage.until_state("14.1", "on")
     time.sleep(0.5)
     stage.call("go", "15")
     until(lambda: "Live" not in stage.headline())
@@ -117,8 +107,7 @@ with running("narrow", CLEANUPS) as stage:
 # The report names the processes that have had control, which a simulation can't tell apart.
 with running("taken over", PLAIN) as stage, Console(stage) as console:
     console.await_control()
-    command = start(stage, "hold", "--take-over")
+    command = stage.begin("hold", "--take-over")
     assert command.wait() == 0
-    notes = [line.split(None, 1)[1] for line in stage.call("report").split("\nNotes\n")[1].splitlines()]
     first, second = console.process.pid, command.pid
-    assert notes == [f"Process {first} took control", f"Process {second} took control from process {first}", "Held"]
+    assert stage.notes() == [f"Process {first} took control", f"Process {second} took control from process {first}", "Held"]

@@ -137,14 +137,13 @@ for is_moved in [False, True]:
             stage.call("go", "1")
         os.kill(old_lift, signal.SIGTERM)
         until(lambda: not is_running(old_keeper))
-        stage.crash()
-        stage.start()
+        stage.restart()
         if is_moved:
             assert stage.state("1") == "STANDBY"
         else:
             assert stage.state("1").startswith("running")
             stage.call("abort")
-            until(lambda: stage.state("1") == "aborted, cleanup done")
+            stage.until_state("1", "aborted, cleanup done")
             assert stage.words("log") == ["off"]
 
 # The longest folder and the longest cue still leave room for a cleanup's socket.
@@ -154,7 +153,7 @@ with running("f" * (56 - len("/night")), f"cue {NAME}\nrun false\ncleanup echo t
     for _ in range(2):
         until(lambda: "failed" in stage.state(NAME))
         stage.call("abort", NAME)
-    until(lambda: stage.words("log") == ["try", "try"])
+    stage.until_log("try", "try")
 
 # One byte more is refused before anything is made.
 with open("long.cues", "w") as file:
@@ -167,11 +166,11 @@ assert "a folder with such a long name has to be given by its absolute path" in 
 NAME = "act2.sc1.thunder"
 with running("h" * (56 - len("/night")), f"cue {NAME}\nrun true\nstay on\ncleanup echo try; test -e ok") as stage:
     stage.call("go", NAME)
-    until(lambda: stage.state(NAME) == "on")
+    stage.until_state(NAME, "on")
     stage.call("abort")
-    until(lambda: stage.state(NAME) == "aborted, cleanup failed with exit code 1")
+    stage.until_state(NAME, "aborted, cleanup failed with exit code 1")
     (stage.home / "ok").touch()
     stage.call("abort", NAME)
-    until(lambda: stage.state(NAME) == "aborted, cleanup done")
+    stage.until_state(NAME, "aborted, cleanup done")
     logs = {log.name for log in stage.home.glob("night/takes/*.log")}
     assert logs == {f"{NAME}-1.log", f"{NAME}-1-cleanup-1.log"}

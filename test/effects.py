@@ -139,7 +139,7 @@ cue 1.1
   run echo 1.1 >> log
 """) as stage:
     stage.call("go", "1")
-    until(lambda: stage.state("1") == "killed by signal 9")
+    stage.until_state("1", "killed by signal 9")
     assert stage.state("1.1").startswith("WAITING")
     stage.call("abort")
     assert [stage.state("1"), stage.state("1.1")] == ["killed by signal 9", "aborted before it fired"]

@@ -2,7 +2,7 @@
 """Moves the real program's standby about, and has it run a failed cleanup again."""
 import time
 
-from stage import Console, running, until
+from stage import Console, running, skipped, until
 
 SHEET = """
 guard 0s
@@ -29,39 +29,21 @@ cue 5 Dawn
   run echo dawn >> log
 """
 
-
-def section(stage, title):
-    report = stage.call("report")
-    return report.partition(f"\n{title}\n")[2].split("\n\n")[0].splitlines()
-
-
-def notes(stage):
-    return [line.split(None, 1)[1] for line in section(stage, "Notes")]
-
-
-def skipped(rows):
-    return [row.split()[0] for row in rows if row.endswith(" skipped")]
-
-
-def shown_skipped(stage):
-    return skipped(stage.call("status").splitlines())
-
-
 with running("forward", SHEET) as stage:
     stage.call("go", "1")
     stage.call("jump", "4")
-    assert stage.headline() == "Standby 4 Bell | Live: 1" and shown_skipped(stage) == ["2", "2.1", "3"]
-    until(lambda: stage.words("log") == ["fog-on", "wind"])
-    assert stage.state("1") == "on" and notes(stage) == ["Jumped to 4 Bell"]
-    assert skipped(section(stage, "Not fired")) == ["2", "2.1", "3"]
+    assert stage.headline() == "Standby 4 Bell | Live: 1" and stage.shown_skipped() == ["2", "2.1", "3"]
+    stage.until_log("fog-on", "wind")
+    assert stage.state("1") == "on" and stage.notes() == ["Jumped to 4 Bell"]
+    assert skipped(stage.report_section("Not fired")) == ["2", "2.1", "3"]
 
 with running("back", SHEET) as stage:
     stage.call("jump", "5")
     stage.call("jump", "2")
-    assert stage.headline() == "Standby 2 Thunder" and shown_skipped(stage) == ["1", "1.1"]
+    assert stage.headline() == "Standby 2 Thunder" and stage.shown_skipped() == ["1", "1.1"]
     assert stage.words("log") == []
     stage.call("go", "2")
-    until(lambda: stage.words("log") == ["thunder", "flash"])
+    stage.until_log("thunder", "flash")
     assert stage.state("3") == "STANDBY"
 
 with running("rehearsal", SHEET, mode="rehearse", options=["--from", "5"]) as stage:
@@ -74,7 +56,7 @@ with running("fired", SHEET) as stage:
     stage.call("jump", "4")
     stage.call("go", "4")
     stage.call("jump", "2")
-    until(lambda: stage.state("4") == "done")
+    stage.until_state("4", "done")
     stage.call("go", "2")
     stage.call("go", "3")
     assert stage.state("5") == "STANDBY" and stage.words("log").count("bell") == 1
@@ -86,7 +68,7 @@ with running("refused", SHEET) as stage:
         result = stage.run("jump", cue)
         assert result.returncode == 1 and why in result.stderr, result
     stage.call("jump", "1")
-    assert stage.state("1") == "STANDBY" and shown_skipped(stage) == [] and notes(stage) == []
+    assert stage.state("1") == "STANDBY" and stage.shown_skipped() == [] and stage.notes() == []
 
 for fault in ["full", "failing"]:
     with running(fault, SHEET, has_faults=True) as stage:
@@ -95,11 +77,9 @@ for fault in ["full", "failing"]:
         assert stage.headline() == "ON HOLD | Standby 4 Bell"
         stage.disk.fault = fault
         stage.call("jump", "2")
-        stage.crash()
-        stage.disk.recover()
-        stage.start()
+        stage.restart()
         assert stage.headline() == "ON HOLD | Standby 2 Thunder"
-        assert [note for note in notes(stage) if "Jumped" in note] == ["Jumped to 4 Bell", "Jumped to 2 Thunder"]
+        assert [note for note in stage.notes() if "Jumped" in note] == ["Jumped to 4 Bell", "Jumped to 2 Thunder"]
 
 TO_BELL = "\x1b[B" * 5
 
@@ -113,21 +93,21 @@ with running("console", SHEET) as stage, Console(stage) as console:
         watcher.press(f"{TO_BELL}jy", "only watching")
     assert "has control" in stage.run("jump", "4").stderr and stage.state("1") == "STANDBY"
     console.press("jy ", "")
-    until(lambda: stage.state("4") == "done")
+    stage.until_state("4", "done")
     assert stage.words("log") == ["bell"]
 
 with running("retry", SHEET.replace("echo fog-off >> log", "echo try >> log; test -e mended")) as stage:
     stage.call("go", "1")
-    until(lambda: stage.state("1") == "on")
+    stage.until_state("1", "on")
     stage.call("go", "3")
-    until(lambda: stage.state("1") == "stopped by cue 3, cleanup failed with exit code 1")
+    stage.until_state("1", "stopped by cue 3, cleanup failed with exit code 1")
     stage.call("abort")
     stage.call("again", "3", "--after-take", "1")
     assert "Live" not in stage.headline() and stage.words("log").count("try") == 1
     (stage.home / "mended").touch()
     for _ in range(2):
         stage.call("abort", "1")
-        until(lambda: stage.state("1") == "aborted, cleanup done")
+        stage.until_state("1", "aborted, cleanup done")
         assert stage.words("log").count("try") == 2 and stage.words("log").count("fog-on") == 1
 
 # Each jump moves far more cues than a real show has, half of them in one chain.
@@ -139,7 +119,7 @@ long_sheet = "cue 0\nrun true\n" + "".join(
 with running("long", long_sheet) as stage:
     began = time.monotonic()
     stage.call("jump", str(CUES))
-    assert len(shown_skipped(stage)) == CUES
+    assert len(stage.shown_skipped()) == CUES
     stage.call("jump", "0")
-    assert shown_skipped(stage) == [] and len(notes(stage)) == 2
+    assert stage.shown_skipped() == [] and len(stage.notes()) == 2
     assert time.monotonic() - began < 10

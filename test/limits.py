@@ -28,7 +28,7 @@ for limit, ending in [("limit 1s", "stopped at its limit"), ("", "stopped by a s
                 stage.crash()
             if not limit:
                 os.kill(keeper, signal.SIGTERM)
-            until(lambda: stage.words("log") == ["off"])
+            stage.until_log("off")
             if has_crash:
                 until(lambda: time.monotonic() > due)  # So the pyro would fire at once.
                 stage.start()
@@ -36,10 +36,10 @@ for limit, ending in [("limit 1s", "stopped at its limit"), ("", "stopped by a s
 
             until(lambda: time.monotonic() > due + 0.3)
             (stage.home / "lowered").touch()
-            until(lambda: stage.state("1") == f"{ending}, cleanup done")
+            stage.until_state("1", f"{ending}, cleanup done")
             assert stage.words("log") == ["off"]
             stage.call("go", "1.1")
-            until(lambda: stage.words("log") == ["off", "pyro"])
+            stage.until_log("off", "pyro")
 
 # A frozen keeper doesn't take up her abort. The long cleanup that follows gives no warning.
 with running("frozen", LIFT.format(limit="")) as stage:
@@ -54,12 +54,11 @@ with running("frozen", LIFT.format(limit="")) as stage:
         assert "cue 1 may still be running" in stage.call("status") and is_running(lift)
     finally:
         os.kill(keeper, signal.SIGCONT)
-    until(lambda: stage.words("log") == ["off"])
+    stage.until_log("off")
     assert not is_running(lift) and "WARNING" not in stage.call("status")
-    stage.crash()
-    stage.start()
+    stage.restart()
     time.sleep(2.2)
     assert "WARNING" not in stage.call("status")
     (stage.home / "lowered").touch()
-    until(lambda: stage.state("1") == "aborted, cleanup done")
+    stage.until_state("1", "aborted, cleanup done")
     assert stage.words("log") == ["off"]

@@ -45,6 +45,16 @@ def children_of(pid):
     return children
 
 
+def check(sheet):
+    pathlib.Path("checked.cues").write_text(sheet)
+    return subprocess.run([PROGRAM, "check", "checked.cues"], capture_output=True, text=True)
+
+
+def skipped(rows):
+    """The cues that these rows of `status` or of the report show as skipped."""
+    return [row.split()[0] for row in rows if row.endswith(" skipped")]
+
+
 class Stage:
     """A sheet in a folder of its own, where its effects also run."""
 
@@ -68,6 +78,19 @@ class Stage:
         self.daemon.kill()
         self.daemon.wait()
 
+    def restart(self):
+        """Kills the daemon, and starts another on a good disk."""
+        self.crash()
+        if self.disk:
+            self.disk.recover()
+        self.start()
+
+    def mend_disk(self, has_crash):
+        if has_crash:
+            self.restart()
+        else:
+            self.disk.recover()
+
     def remove_reminders(self):
         boot_id = pathlib.Path("/proc/sys/kernel/random/boot_id").read_text().strip()
         key = zlib.crc32(f"{boot_id} {os.path.realpath(self.folder)}".encode())
@@ -82,6 +105,22 @@ class Stage:
         assert result.returncode == 0, result.stderr
         return result.stdout
 
+    def begin(self, command, *operands):
+        """Starts a command, and doesn't wait for it."""
+        words = [PROGRAM, command, self.folder, *operands]
+        return subprocess.Popen(words, stdout=subprocess.DEVNULL, stderr=subprocess.PIPE, text=True)
+
+    def go(self, *cues):
+        for cue in cues:
+            self.call("go", cue)
+
+    def begin_into_hang(self, command, cue, fault="hung sync"):
+        """Starts a command, and waits until the disk has hung on it."""
+        self.disk.fault = fault
+        process = self.begin(command, cue)
+        until(lambda: self.disk.hung)
+        return process
+
     def shows(self, cue, state):
         rows = self.call("status").splitlines()[4:]
         return any(row.startswith(f"{cue} ") and state in row for row in rows)
@@ -92,6 +131,22 @@ class Stage:
 
     def headline(self):
         return self.call("status").splitlines()[1]
+
+    def shown_skipped(self):
+        return skipped(self.call("status").splitlines())
+
+    def report_section(self, title):
+        return self.call("report").partition(f"\n{title}\n")[2].split("\n\n")[0].splitlines()
+
+    def notes(self):
+        """The report's notes, without their times."""
+        return [line.split(None, 1)[1] for line in self.report_section("Notes")]
+
+    def until_state(self, cue, state):
+        until(lambda: self.state(cue) == state)
+
+    def until_log(self, *words):
+        until(lambda: self.words("log") == list(words))
 
     def words(self, name):
         path = self.home / name

@@ -2,10 +2,9 @@
 """Puts real effects on, and has later cues take them out."""
 import os
 import signal
-import subprocess
 import time
 
-from stage import PROGRAM, children_of, is_running, running, until
+from stage import check, children_of, is_running, running, until
 
 SHEET = """
 guard 0s
@@ -31,85 +30,50 @@ cue 5 Fog out
   run echo sun >> log
 """
 
-
-def go(stage, *cues):
-    for cue in cues:
-        stage.call("go", cue)
-
-
-def until_state(stage, cue, state):
-    until(lambda: stage.state(cue) == state)
-
-
-def until_log(stage, *words):
-    until(lambda: stage.words("log") == list(words))
-
-
-def restart(stage):
-    stage.crash()
-    if stage.disk:
-        stage.disk.recover()
-    stage.start()
-
-
-def mend_disk(stage, has_crash):
-    if has_crash:
-        restart(stage)
-    else:
-        stage.disk.recover()
-
-
-def go_into_hung_sync(stage, cue):
-    stage.disk.fault = "hung sync"
-    command = subprocess.Popen([PROGRAM, "go", stage.folder, cue], stderr=subprocess.DEVNULL)
-    until(lambda: stage.disk.hung)
-    return command
-
-
 with running("plain", SHEET) as stage:
-    go(stage, "1", "2")
-    until_state(stage, "2", "on")
+    stage.go("1", "2")
+    stage.until_state("2", "on")
     assert stage.headline() == "Standby 3 Wind | Live: 1, 2"
-    go(stage, "4")
-    until_log(stage, "fog-on", "rain-off", "drips")
+    stage.go("4")
+    stage.until_log("fog-on", "rain-off", "drips")
     assert [stage.state(cue) for cue in "134"] == ["stopped by cue 4, cleanup done", "STANDBY", "done"]
-    go(stage, "5")
+    stage.go("5")
     until(lambda: stage.headline() == "Standby 3 Wind")
     assert sorted(stage.words("log")[3:]) == ["fog-off", "sun"] and "Notes" not in stage.call("report")
 
 # These two wait out one countdown.
 with running("called_off", SHEET) as stage, running("skipped", SHEET, has_faults=True) as skipped:
-    go(stage, "3", "4")
+    stage.go("3", "4")
     assert stage.state("3") == "called off by cue 4" and stage.state("1") == "STANDBY"
-    go(skipped, "3")
+    skipped.go("3")
     skipped.disk.fault = "full"
     skipped.call("skip", "3")
-    restart(skipped)
+    skipped.restart()
     assert skipped.state("3") == "skipped"
     time.sleep(7)
     assert stage.words("log") == [] and skipped.words("log") == []
     began = time.monotonic()
-    go(stage, "3")
-    until_log(stage, "wind")
+    stage.go("3")
+    stage.until_log("wind")
     assert time.monotonic() - began > 4.99
 
 with running("on", SHEET) as stage:
-    go(stage, "2")
-    until_state(stage, "2", "on")
+    stage.go("2")
+    stage.until_state("2", "on")
     assert "still running" in stage.run("again", "2", "--after-take", "1").stderr
-    restart(stage)
+    stage.restart()
     assert stage.state("2") == "on"
     stage.call("abort")
-    until_log(stage, "fog-on", "fog-off")
-    go(stage, "5")
+    stage.until_log("fog-on", "fog-off")
+    stage.go("5")
     until(lambda: "Live" not in stage.headline())
     assert stage.words("log") == ["fog-on", "fog-off", "sun"]
 
 # A keeper that's frozen finds the abort only after its sender has hung up.
 for is_frozen in [False, True]:
     with running(f"no_daemon_{is_frozen}", SHEET) as stage:
-        go(stage, "2")
-        until_state(stage, "2", "on")
+        stage.go("2")
+        stage.until_state("2", "on")
         [keeper] = children_of(stage.daemon.pid)
         stage.crash()
         if is_frozen:
@@ -117,19 +81,19 @@ for is_frozen in [False, True]:
         assert stage.call("abort", "--take-over") == "Told cue 2 to stop.\n"
         if is_frozen:
             os.kill(keeper, signal.SIGCONT)
-        until_log(stage, "fog-on", "fog-off")
+        stage.until_log("fog-on", "fog-off")
 
 with running("limit", SHEET.replace("stay on", "stay on\nlimit 1s")) as stage:
     began = time.monotonic()
-    go(stage, "2")
-    until_state(stage, "2", "stopped at its limit, cleanup done")
+    stage.go("2")
+    stage.until_state("2", "stopped at its limit, cleanup done")
     assert time.monotonic() - began >= 1 and stage.words("log") == ["fog-on", "fog-off"]
 
 with running("later_take", SHEET) as stage:
-    go(stage, "1", "4")
-    until_state(stage, "1.1", "done")
+    stage.go("1", "4")
+    stage.until_state("1.1", "done")
     stage.call("again", "1", "--after-take", "1")
-    restart(stage)
+    stage.restart()
     time.sleep(0.5)
     assert stage.state("1").startswith("running") and stage.words("log") == ["rain-off", "drips"]
     stage.call("again", "4", "--after-take", "1")
@@ -137,60 +101,60 @@ with running("later_take", SHEET) as stage:
     assert stage.words("log") == ["rain-off", "drips", "rain-off"]
 
 with running("unfinished", SHEET, has_faults=True) as stage:
-    go(stage, "1")
-    command = go_into_hung_sync(stage, "4")
+    stage.go("1")
+    command = stage.begin_into_hang("go", "4")
     assert stage.state("1").startswith("running")
-    restart(stage)
-    until_log(stage, "rain-off", "drips")
+    stage.restart()
+    stage.until_log("rain-off", "drips")
     assert command.wait() == 1 and stage.state("4") == "done"
 
 for has_crash in [False, True]:
     with running(f"refused_{has_crash}", SHEET, has_faults=True) as stage:
-        go(stage, "1")
+        stage.go("1")
         stage.disk.fault = "failing"
         assert stage.run("go", "4").returncode == 1
-        mend_disk(stage, has_crash)
+        stage.mend_disk(has_crash)
         time.sleep(0.5)
         assert stage.state("1").startswith("running") and stage.words("log") == []
 
     with running(f"held_{has_crash}", SHEET, has_faults=True) as stage:
-        go(stage, "1")
-        command = go_into_hung_sync(stage, "4")
+        stage.go("1")
+        command = stage.begin_into_hang("go", "4")
         stage.call("hold")
-        mend_disk(stage, has_crash)
+        stage.mend_disk(has_crash)
         assert command.wait() == 1 and stage.state("4") == "didn't start: held"
         stage.call("resume")
         time.sleep(0.5)
         assert stage.state("1").startswith("running") and stage.words("log") == []
 
 with running("overtaken", SHEET.replace("echo rain-off", "sleep 2; echo rain-off")) as stage:
-    go(stage, "1", "4")
+    stage.go("1", "4")
     time.sleep(1)
     stage.call("abort")
-    until_state(stage, "1", "aborted, cleanup done")
+    stage.until_state("1", "aborted, cleanup done")
     time.sleep(0.5)
     assert stage.words("log") == ["rain-off"]
 
 with running("bad_cleanup", SHEET.replace("echo rain-off >> log", "exit 3")) as stage:
-    go(stage, "1", "4")
-    until_state(stage, "1", "stopped by cue 4, cleanup failed with exit code 3")
+    stage.go("1", "4")
+    stage.until_state("1", "stopped by cue 4, cleanup failed with exit code 3")
     assert stage.state("1.1").startswith("WAITING")
     assert "cleanup failed with exit code 3" in stage.call("report").split("\nNotes\n")[1]
 
 with running("uncertain", SHEET) as stage:
-    go(stage, "2")
-    until_state(stage, "2", "on")
+    stage.go("2")
+    stage.until_state("2", "on")
     [keeper] = children_of(stage.daemon.pid)
     os.kill(keeper, signal.SIGKILL)
-    until_state(stage, "2", "UNCERTAIN")
-    go(stage, "5")
-    until_state(stage, "5", "done")
+    stage.until_state("2", "UNCERTAIN")
+    stage.go("5")
+    stage.until_state("5", "done")
     assert stage.state("2") == "UNCERTAIN" and stage.words("log") == ["fog-on", "sun"]
 
 with running("failed", SHEET.replace("echo fog-on >> log", "exit 1")) as stage:
-    go(stage, "2")
-    until_state(stage, "2", "failed with exit code 1")
-    go(stage, "5")
+    stage.go("2")
+    stage.until_state("2", "failed with exit code 1")
+    stage.go("5")
     until(lambda: "Live" not in stage.headline())
     assert sorted(stage.words("log")) == ["fog-off", "sun"]
     stage.call("again", "5", "--after-take", "1")
@@ -198,18 +162,11 @@ with running("failed", SHEET.replace("echo fog-on >> log", "exit 1")) as stage:
     assert stage.words("log")[2:] == ["sun"]
 
 with running("rehearsal", SHEET, mode="rehearse") as stage:
-    go(stage, "2")
-    until_state(stage, "2", "on")
-    go(stage, "5")
-    until_state(stage, "2", "stopped by cue 5")
+    stage.go("2")
+    stage.until_state("2", "on")
+    stage.go("5")
+    stage.until_state("2", "stopped by cue 5")
     assert stage.words("log") == []
-
-
-def check(sheet):
-    with open("checked.cues", "w") as file:
-        file.write(sheet)
-    return subprocess.run([PROGRAM, "check", "checked.cues"], capture_output=True, text=True)
-
 
 assert any(row.startswith("4 ") and row.endswith(" 1, 3") for row in check(SHEET).stdout.splitlines())
 for old, new, line in [
@@ -227,10 +184,10 @@ crowd = "guard 0s\ncue first\nrun true\n" + "".join(
 )
 
 with running("crowd", f"{crowd}cue last\nstop {' '.join(NAMES)}\n") as stage:
-    go(stage, "first")
+    stage.go("first")
     until(lambda: stage.call("status").count(" on\n") == len(NAMES), seconds=60)
     keepers = children_of(stage.daemon.pid)
-    go(stage, "last")
+    stage.go("last")
     until(lambda: stage.call("status").count("stopped by cue last, cleanup done") == len(NAMES), seconds=60)
     assert sorted(stage.words("log")) == sorted(NAMES)
     until(lambda: not any(is_running(keeper) for keeper in keepers))
