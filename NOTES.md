@@ -94,9 +94,9 @@ README.md has the known limits, where some of these fall short.
 - The warning that a cue may still be running also covers a keeper that hasn't acted on its limit
   within 2 s. After a restart it comes at once, for a cue that's being stopped and whose keeper is
   silent.
-- With no daemon, `abort --take-over` is put in the report by the next one. It doesn't clean up a cue
-  that's uncertain. It exits with 1 if it can't reach a keeper or leave its reminder, after doing all the
-  rest. Any process of mine may run it, even an effect.
+- With no daemon, `abort --take-over` is put in the report by the next one. It exits with 1 if it can't
+  reach a keeper or leave its reminder, after doing all the rest. Any process of mine may run it, even an
+  effect.
 
 ### Stops
 - The follow-ons of a cue that's called off have nothing to follow.

@@ -1,64 +1,135 @@
 # Standby and Go
 
-A Linux daemon that fires a stage show's effects from a cue sheet, and picks up mid-scene after a
-crash without firing anything twice.
+Standby and Go runs a stage show's effects on Linux. The stage manager writes a *cue sheet*, in which
+each effect is a shell command. She presses Go, thunder rolls, and two seconds later the lightning
+follows by itself.
+
+A daemon starts and times the effects, and she calls the cues from a console in a terminal. The daemon
+writes each step to a *journal* on disk. So if it crashes, the next one picks up mid-scene, and nothing
+fires twice.
+
+## A first show
+
+These commands build the program and play a short show. Run them in one shell, starting in this folder.
+The first ones write a sheet of three cues, whose effects only print and sleep.
+
+```sh
+stet build -o standby
+export PATH="$PWD:$PATH"
+cd "$(mktemp -d)"
+
+cat > storm.cues <<'END'
+show The Storm
+
+cue 1 Thunder
+  run echo rumble; sleep 3
+
+cue 1.1 Lightning
+  with 1
+  delay 2s
+  run echo flash
+
+cue 2 Fog
+  run echo fog on
+  stay on
+  cleanup echo fog off
+END
+
+standby check storm.cues
+```
+
+Next, start the daemon, with a folder called `night` for this performance. Call the thunder, wait for
+the lightning to follow it, and call the fog.
+
+```sh
+standby serve night storm.cues > /dev/null &
+sleep 1
+standby go night 1
+sleep 4
+standby go night 2
+sleep 1
+standby status night
+```
+
+The status shows where each cue stands:
+
+```text
+The Storm
+No more cues to call | Live: 2
+
+Cue  Effect     When           State
+1    Thunder    Go             done
+1.1  Lightning  1 starts + 2s  done
+2    Fog        Go             on
+```
+
+To end the night, abort whatever is still on, stop the daemon, and print the report.
+
+```sh
+standby abort night
+sleep 1
+kill $!
+standby report night
+```
+
+The report looks like this, with your own date and times. What each effect printed is in night/takes/.
+
+```text
+The Storm
+Thu 2027-01-07, 19:30 to 19:30 UTC
+3 of 3 cues fired, with 0 repeats.
+
+Fired
+19:30:01  1 Thunder      Go     3.0s  done
+19:30:03  1.1 Lightning  timer  0.0s  done
+19:30:05  2 Fog          Go     1.0s  aborted, cleanup done
+
+Notes
+19:30:06  Aborted everything
+19:30:06  2 Fog: aborted, cleanup done
+```
+
+examples/tempest.cues is a longer sheet to try.
 
 ## Running a show
 
-    stet build -o standby
-    ./standby check examples/tempest.cues
-    ./standby serve /tmp/opening-night examples/tempest.cues
-
-Then, in another terminal:
-
-    ./standby console /tmp/opening-night
-
 Each performance has a folder of its own, for its journal, its socket and each effect's output. For a
-real show, put it on a disk that outlasts a reboot. The effects run on if the daemon dies, so try
-killing it mid-scene, and start it again with the same command. The console reconnects by itself.
+real show, put it on a disk that outlasts a reboot. Start the daemon with `standby serve FOLDER SHEET`,
+and open a console in another terminal with `standby console FOLDER`. The cue that the next Go is for is
+*on standby*.
 
 | Key | What it does |
 |-|-|
 | Space | Go, for the cue on standby |
 | `!` | Abort everything that's running or counting down |
 | `h`, `r` | Hold, which freezes the countdowns and lets nothing fire, and resume |
-| Up, Down, Esc | Select a cue, or go back to the one on standby |
+| Up, Down | Select the cue above or below |
+| Page Up, Page Down | Move the selection by ten cues |
+| Esc | Select the cue on standby again |
 | `a` | Abort the selected cue and its follow-ons, even if it's still waiting for its leader |
 | `g`, `j`, `s`, `f`, and then `y` | Go on the selected cue, jump to it, skip it, or fire it again |
 | `t`, `q` | Take control, and quit |
 
-A Space just after a skip is for the cue that the skip leaves on standby. A console needs 80 columns to
-show every cue's state. Labels and "When" give way first, and "…" marks what's cut.
+A console needs 80 columns to show every cue's state. The first one has control, and the others watch,
+as does one that's opened with `--watch`.
 
-The first console has control, and the others watch, as does one that's opened with `--watch`. While
-no console has control, single commands work too:
+While no console has control, single commands such as `go`, `jump`, `skip`, `hold` and `abort` work too.
+`status` works whoever has control, and `report` doesn't even need a daemon. In an emergency,
+`standby abort FOLDER --take-over` aborts everything, even if a console has control or no daemon is
+running. `standby --help` lists the rest. A command exits with 1 if it fails or is refused, and with 2
+for a bad command line.
 
-    ./standby go /tmp/opening-night 1
-    ./standby jump /tmp/opening-night 4               # put cue 4 on standby
-    ./standby status /tmp/opening-night
-    ./standby abort /tmp/opening-night --take-over    # even if a console has control, or no daemon runs
-    ./standby report /tmp/opening-night               # the nightly report, which needs no daemon
+To rehearse, use `rehearse` in place of `serve`. A rehearsal keeps the timing, but it runs each cue's
+stand-in in place of its command, and it runs no cleanups. With `--from CUE`, either one begins at that
+cue.
 
-A rehearsal keeps the timing, but runs each cue's stand-in in place of its command, and no cleanups:
-
-    ./standby rehearse /tmp/rehearsal examples/tempest.cues --from 3
-
-`./standby --help` lists the rest. A command exits with 1 if it fails or is refused, and with 2 for a
-bad command line.
+The effects run on if the daemon dies, so try killing it mid-scene, and start it again with the same
+command. The console reconnects by itself.
 
 ## The cue sheet
 
-    show The Tempest
-
-    cue 3 Thunder
-      run aplay thunder.wav
-
-    cue 3.1 Lightning
-      with 3
-      delay 2s
-      late 500ms
-      run ./strobe flash
-      cleanup ./strobe off
+A sheet has the show's settings, and then its cues in order. Each line is a keyword and its value. A
+cue either waits for Go, or is a *follow-on*, which an earlier cue, its *leader*, sets off.
 
 | In a cue | Meaning |
 |-|-|
@@ -80,11 +151,6 @@ bad command line.
 | `grace TIME` | How long an aborted effect has between SIGTERM and SIGKILL. The default is 1s |
 | `cleanup-limit TIME` | How long a cleanup may run. The default is 30s |
 
-Cues that are due together each take a sync of the journal, so a slow disk limits how many can fire at
-once. With 100 ms syncs, as few as 6 of 12 have fired, and the rest waited for Go. A longer `late`
-lets more of them fire. A stop starts the cleanups of failed cues one after another, and an abort waits
-for that. For 500 of them it has taken 0.55 s.
-
 A line that begins with `#` is a comment. Commands are run by /bin/sh in the sheet's folder, with
 `STANDBY_CUE` and `STANDBY_TAKE` set. A *take* is one firing of a cue.
 
@@ -100,6 +166,8 @@ is counting down. The report has one note of it, unless that cue was on standby 
   An abort doesn't call off a cue that still needs its Go.
 
 ## Taking an effect out
+
+A later cue can stop an effect that an earlier one started. Here, cue 5 turns the fog off:
 
     cue 2 Fog
       run ./fogger on
@@ -140,10 +208,10 @@ A firing is synced to the journal, and only then does the daemon start a *keeper
 that runs the effect in its own process group, drains its output, and records how it ended. So a
 daemon that restarts finds each effect in one of three states:
 
-- **Running:** its keeper is still there, and it can be aborted as usual.
-- **Finished:** its keeper left the result, and follow-ons are timed from the real end.
-- **Uncertain:** neither, as after a power cut. It waits, and so do its follow-ons. Fire it again,
-  abort it to run its cleanup, or skip it.
+- It's **running** if its keeper is still there, and it can be aborted as usual.
+- It's **finished** if its keeper left the result, and its follow-ons are timed from the real end.
+- Otherwise it's **uncertain**, as after a power cut. It waits, and so do its follow-ons. She can fire it
+  again, abort it to run its cleanup, or skip it.
 
 A follow-on that's overdue by more than its `late` waits for Go. NOTES.md has the finer rules.
 
@@ -169,175 +237,107 @@ picks the show up has everything aborted.
 
 ## Known limits
 
-These are exceptions to what's said above, and to the rules in NOTES.md. The numbers are of bugs in
-REVIEWS.md, which has their inputs. Its other six are fixed.
+These are exceptions to what's said above and to the rules in NOTES.md, and other things that could
+catch her out.
 
+### Calling cues
+- A held Space is two Gos if the guard is shorter than the keyboard's delay before it repeats.
+- A `with` follow-on that has no delay can start a couple of milliseconds before its leader.
+- A repeat doesn't repeat a follow-on that has fired, even one that turns the repeated effect off.
+- A `--take-over` takes control from her console even if its call is then refused.
+- `--from` is ignored, with no warning, in a folder that has been used. If it names a follow-on, that
+  one's leader is skipped, so the show begins at the next cue that takes a Go.
+- The report counts a cue that didn't start as fired. Its note of a failure that came while the daemon
+  was down has the time of the restart.
+
+### Aborts and cleanups
 - `--take-over` doesn't go around a daemon that's there but frozen, or that was killed in a sync which
   the kernel can't interrupt. It fails after 10 s, and that daemon has to be gone first. SIGTERM to a
   keeper still stops its effect. With no daemon, nothing warns of a keeper that's frozen.
+- With no daemon, an abort doesn't clean up a cue that's uncertain, and nor does the next daemon. It may
+  say that nothing was running, though that effect is still on.
+- Once she has skipped an uncertain cue, no abort runs its cleanup.
+- Aborting a cue to run its failed cleanup again also aborts its follow-ons.
+- A process that a command leaves in the background hides how that command ended, so a cue that has
+  failed shows "running", and its `with` follow-ons fire. One that a cleanup leaves is stopped at the
+  cleanup limit.
+- An effect that floods its log leaves no room there for its cleanup's output.
+- A stop starts the cleanups of failed cues one after another, and an abort waits for that. For 500 of
+  them it has taken 0.55 s.
+
+### A slow or failing disk
 - Each keeper's socket is made in the folder. If the whole file system hangs just as a cue or a cleanup
   starts, the daemon answers nothing until it's back. An abort that it has taken has reached the running
   effects by then. **That cue then starts late, however late, and despite a hold** or an abort that she
   made meanwhile, or its leader's being stopped.
-- **A Go that was refused can fire after a crash** (1). That takes a cue with a delay, a sync that fails,
-  and a disk that won't let the Go's line be taken out. The next daemon then counts it down, even if she
-  has jumped past it.
-- **A held Space is two Gos** if the guard is shorter than the keyboard's delay before it repeats (5).
-- **A journal that has lost a firing isn't always noticed** (9), as when that cue's first take didn't
-  start and a repeat ran it. Its next Go then runs the effect again.
-- **Nothing can fire in a folder whose relative path begins with `@`** (10). Give `serve` and the other
-  commands `./@name`, or an absolute path.
-- A performance that an earlier version began is picked up, but the keepers which that version started
-  say nothing until they end. So a signal to one only holds its follow-ons back once its cleanup is over,
-  and a grace or a cleanup of over 2 s does give the warning. In such a performance, a follow-on doesn't
-  wait for a keeper that has been silent since a restart.
+- **A Go that was refused can fire after a crash.** That takes a cue with a delay, a sync that fails, and
+  a disk that won't let the Go's line be taken out. The next daemon then counts it down, even if she has
+  jumped past it.
+- **A journal that has lost a firing isn't always noticed,** as when that cue's first take didn't start
+  and a repeat ran it. Its next Go then runs the effect again.
+- **A journal that loses its last bytes can forget an abort,** and the next daemon may then fire the cue.
+- A `resume` that has timed out behind a hung disk still ends the hold when the disk comes back.
+- A `with` countdown begins just before its leader is journaled, so a slow sync shortens the gap on
+  stage.
+- Cues that are due together each take a sync of the journal, so a slow disk limits how many can fire at
+  once. With 100 ms syncs, as few as 6 of 12 have fired, and the rest waited for Go. A longer `late` lets
+  more of them fire.
+
+### Folders and versions
+- Nothing can fire in a folder whose relative path begins with `@`. Give `serve` and the other commands
+  `./@name`, or an absolute path.
+- Removing files from a performance's folder puts its effects out of an abort's reach. Without
+  standby.sock, no command finds the daemon. Without takes/, no cue starts, and after a restart an abort
+  can show "aborted, cleanup done" for an effect that runs on.
+- Commands always run in the folder where the sheet was when the performance began. If that has been
+  renamed, a restart doesn't complain, but no cue starts.
+- A performance that an earlier version began is picked up, but if that version gave its keepers no
+  folder of their own, the ones that it started don't say when they begin to stop. So a signal to one only
+  holds its follow-ons back once its cleanup is over, and a grace or a cleanup of over 2 s does give the
+  warning. In such a performance, a follow-on doesn't wait for a keeper that has been silent since a
+  restart.
 
 ## What's proved, and what's tested
 
-Each of the first fourteen numbered rules in NOTES.md is proved in part, for every sheet and every order
-of events. The proofs are about what the program decides, and what it asks the system to do. Below, "the
-rules" are the part of the program that accepts or refuses each step, and says where each cue stands.
+The proofs cover every sheet and every order of events, but only what the program decides and asks the
+system to do. What the kernel and the disk then do is only tested, and that's where most of the known
+limits lie. These things are proved:
 
-For all of them, these are only tested:
-- what the kernel and the disk then do
-- that the daemon carries out each Go, skip, jump and resume that the rules accept, and is prompt
-- that a restarted daemon rebuilds the same show from the journal and the reminders.
+- **Nothing fires twice.** A performance never records a cue as firing twice, unless she repeats it, and
+  each firing starts its command at most once. A Go within the guard time of an accepted one is refused.
+- **Nothing fires until it's in the journal.** An effect is only started once its firing has been written
+  and synced.
+- **A follow-on never fires early or during a hold.** Its countdown is for its whole delay, and stands
+  still in a hold. If the show isn't on hold after a restart, one that's later than its `late` waits.
+- **An uncertain cue waits,** and so do its follow-ons. So do those of a cue that's known to be stopping
+  at its limit or on a signal.
+- **An abort is always accepted** from whoever has control, without waiting for the journal. It cancels
+  each countdown that it covers, and is passed on to the keeper of each such effect that's running. A
+  keeper that stops an effect tries its cleanup.
+- **What she has stopped stays stopped.** A cue that's skipped or called off stays off until she calls
+  it, jumps or repeats its leader. One that she aborts or holds while it's being journaled doesn't start.
+- **A stop changes only the cues that it names,** and never reaches a later take.
+- **An effect that stays on is never done.** Its keeper only reports it as stopped once its cleanup has
+  been tried.
+- **A jump starts and stops nothing,** and leaves its cue on standby.
+- **While one console has control, no other caller is obeyed,** unless it takes over. Only the daemon's
+  user is let in, and none of its effects is.
+- **A rehearsal gives its keepers only stand-ins to run.**
 
-The known limits above, and the lists for the owner in REVIEWS.md, are where the unproved parts are
-known to go wrong.
+Everything else is only tested. In particular, that includes:
 
-**Nothing fires twice.**
-- Proved: A performance's record never has a cue firing twice, except by a repeat that names its
-  latest take. The daemon fires only a cue that a call names, or one whose countdown has ended. Each
-  firing starts at most one keeper, which starts the cue's command at most once.
-- Proved of a double press: The console sends nothing for a Space within the guard time of another.
-  The rules refuse a Go that she gave within the guard time of any that they've accepted, whichever cue
-  it's for. The daemon asks them with the time that came with the Go, however long it waited.
-- Proved of any other Go: The rules accept it if there's no hold, and its cue hasn't fired and isn't
-  counting down. The daemon refuses a Go or a repeat that's over 2 s old. One that gets that old while
-  it's being journaled starts no keeper, though a delay's countdown still runs.
-- Only tested: that a restarted daemon notices that a firing is missing, where it does, that a call's
-  times are those at which she gave it, that the journal keeps them for the guard, that a Go which waited
-  too long still starts the guard time, and that a call isn't changed while it waits its turn.
+- that the daemon carries out what it accepts, and that it hears an abort or a keeper's news in time
+- that an effect which hangs or floods really dies, with all that it started
+- that a restarted daemon rebuilds the same show from the journal and the reminders, finds the right
+  keepers, finishes a stop, and never takes another performance's effect for its own
+- that a call carries the time at which she gave it, and which cue a Space asks for after a skip or a jump
+- that the cleanup of a failed or uncertain cue is started, or run again, when it should be
+- reading the sheet and the clock, the journal's format, and all that the consoles and the report show.
 
-**Nothing fires until it's in the journal.**
-- Proved: A keeper is only started for an effect after a write that ends with its firing has been
-  added to the journal and synced.
-- Only tested: the journal's format, torn and failed writes, and writing later what couldn't be
-  written at once.
+The tests in src/ run the whole program on a simulated machine. The scripts in test/ run real effects,
+kill the real program at random moments, and make its writes and syncs hang or fail. Power cuts, reboots,
+a second user and an effect that can't be killed are only simulated, and suspending the machine isn't
+tested at all.
 
-**A follow-on never fires early or during a hold.**
-- Proved: The rules allow no firing during a hold, and a hold lasts until a resume. The show's clock
-  stands still for exactly the length of each hold, in any show that's shorter than 1,000 years. A
-  countdown begins at its cue's trigger, or at the last resume if that came later, and at no other time.
-  It's for the whole delay, and doesn't fire before it ends. After a restart, no countdown is left
-  that's past its allowance, or none at all if the downtime isn't known, unless there's a hold. While
-  the daemon runs, no keeper is started for one that's later than both its allowance and 1 s. That's
-  checked just after the journal's write, as a Go's age is. If the file system hangs after that, the cue
-  starts late, even in a hold.
-- Only tested: reading the clock, carrying it across a reboot, the time at which a keeper says that its
-  effect ended, and that a cue that's on time does start. A countdown for `with` runs from just before
-  its leader is journaled, so the gap on stage is shorter by however much longer that write took than
-  the follow-on's own.
-
-**An uncertain cue waits.**
-- Proved: After a restart, a cue only counts as running if its keeper was reached. One whose keeper left
-  no ending is uncertain. It stays so until a skip, an abort or a repeat, and none of its follow-ons
-  counts down meanwhile. A keeper only reports success for a command that it saw exit with 0.
-- Only tested: finding the right keeper and its ending, and passing that to the daemon, and what a
-  restart makes of a stop's cleanup of a failed cue.
-
-**An abort gets through.**
-- Proved: The rules never refuse an abort, of everything or of one cue. It cancels each countdown and
-  marks each running effect to be stopped, in that cue's whole chain of follow-ons and nowhere else. A
-  follow-on that's aborted by name before it fires stays off until she calls it or repeats its leader.
-  At the console that has control, `!`, `a` and `h` each make their call at once, even during a
-  question. The daemon takes an abort or a hold however old it is, without writing to the journal. It
-  queues an abort for the keeper of each marked effect, and again after a restart. A keeper that stops
-  an effect tries its cleanup once. It reports the effect as stopped only if it saw it end, and
-  otherwise as uncertain.
-- Only tested: that the daemon and the keeper hear the abort within 1 s, even while a write or a sync
-  hangs, that a hung or flooding effect and all that it started really die, that the daemon starts the
-  cleanup of a cue that's uncertain or has failed, the abort with no daemon, the warning of a keeper that
-  hasn't taken an abort up, and that a console reconnects.
-
-**Nothing that she has aborted, held or skipped fires until she asks.**
-- Proved: After a firing's write, its keeper is only started if the show isn't on hold and the cue is
-  still marked as running. An abort or a hold is only taken once a reminder of that step and time has
-  been left, or the daemon has noted that one is missing. A write that fails doesn't clear the reminders.
-- Only tested: a skip's reminder, that each reminder is kept until the journal has its step, that the
-  next daemon takes it once, the warning that one is missing, and refusing the earlier calls that would
-  undo an abort or a hold.
-
-**A Space after a skip is for the cue that the skip leaves on standby.**
-- Proved: The daemon only obeys a Go that's marked as coming before a skip's answer if its cue is on
-  standby.
-- Only tested: that the console marks it so, and which cue it asks for.
-
-**No follow-on fires by itself once its leader is being stopped at its limit or by a signal.**
-- Proved: A keeper doesn't begin to stop its effect without first trying to tell the daemon. Once the
-  rules have been told, none of that cue's follow-ons counts down until it's fired again. A follow-on
-  whose countdown had ended gets no keeper if they've been told by the end of its write.
-- Only tested: that the daemon hears in time and tells the rules, that it goes by the clock for a keeper
-  that's frozen, and what it does after a restart.
-
-**A stop ends only the takes that were running when its cue fired.**
-- Proved: The rules let a stop begin at most once for each firing, and only if no other cue has fired
-  since, there's no hold, and its own cue is still marked as running. Only a firing sets a cue running,
-  so there can be no later take. The stop marks each cue that it names as the table above says, and
-  changes no other. A stopped cue's `after` follow-ons count down from its end, or wait if its cleanup
-  failed. One that's aborted meanwhile, or had reached its limit or had a signal, sets nothing off. Only
-  the keepers of cues that are marked to be stopped are told to.
-- Only tested: that the next daemon finishes a stop, that it doesn't if that firing didn't start, and
-  that a failed cue's cleanup is started, and only once across a crash.
-
-**An effect that was on isn't shown as over until its cleanup has been tried.**
-- Proved: Each keeper is told whether its cue stays on. One that is never reports its effect as done,
-  and only reports it as stopped after trying its cleanup. In the show's rules, only an end takes a cue
-  out of those that are live.
-- Only tested: that the keeper says when it's on, that the daemon passes on the ending that it was
-  given, the cleanup of a cue that was on and is now uncertain, and the words that are shown.
-
-**A jump never starts or stops an effect.**
-- Proved: A jump changes no cue that has fired or is counting down, and no follow-on of one that's live
-  or counting down. It passes over and brings back just the cues that "Moving the standby" and NOTES.md
-  say. One that's passed over stays off until she calls it or jumps. A jump to another cue never brings
-  back one that she skipped by hand, or that an abort called off. The daemon starts no cue's command for
-  a jump.
-- Only tested: that with no further Go, the same cues fire at the same times as without the jump.
-
-**Once a jump is accepted, that cue is on standby.**
-- Proved: The rules accept a jump to any cue that takes a Go, hasn't fired and isn't counting down, and
-  to no other. It's then the first cue that's waiting for Go. The daemon only says that it's accepted
-  once it has left a reminder of it, or the journal has it.
-- Only tested: that the next daemon takes it once and in order, and the console's keys.
-
-**A failed cleanup is run again only when she names its cue.**
-- Proved: The rules allow a retry just when a cue's cleanup has ended in any way but success. No stop
-  or abort of everything changes a cue that shows how its cleanup ended.
-- Only tested: that the daemon starts the retry, that only an abort by name leads to one, and finding it
-  after a crash.
-
-**One console has control.**
-- Proved: While a console has control, no other caller's call is obeyed. Another's request only takes
-  control away if it's a takeover. A connection is only admitted if the kernel says that it's from the
-  daemon's user, and not from an effect. A folder is only opened for a show if it's that user's, and
-  its mode lets nobody else write. An abort only goes straight to the keepers after it has got the
-  folder's lock.
-- Only tested: that each request is put down to the console that sent it, that control ends when its
-  own console leaves, what a console asks for after a crash, and that the journal is private.
-
-**A rehearsal runs no real commands.**
-- Proved: `rehearse` only begins or picks up a rehearsal. Each keeper is given its own cue's command,
-  cleanup and limits, and in a rehearsal only the stand-in. It starts nothing else.
-- Only tested: that the order reaches the keeper unchanged.
-
-**A performance never takes another's effect for its own.** This is only tested.
-
-Reading the sheet is only tested, except that each leader is proved to come before its follow-ons. The
-rest of the console, the commands' output and the report are only tested.
-
-The scripts in test/ run real effects, kill the real program at random moments, and make its writes and
-syncs hang or fail. No real disk is broken. Power cuts, reboots, a second user and an effect that can't
-be killed are only simulated.
-Suspending the machine isn't tested at all.
+`stet prove --thorough` and `stet test --thorough --scripts` check all of this, and
+`stet prove --list-claims` prints exactly what's proved.
