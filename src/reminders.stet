@@ -23,9 +23,9 @@ pub type Matter =
 // `uptime` is the machine's, since a command with no daemon can't read the performance's clock.
 pub data Reminder { uptime: Duration, matter: Matter }
 
-// A file's name has its kind's. Reminders are put in order by their times, and within a millisecond
-// by `rank`. She's warned if one can't be left, except that a jump then waits for the journal, and
-// for a withheld firing the next daemon has to go by the journal.
+// The kinds of reminder, by the words in their files' names. Those of one millisecond are put in
+// order by `rank`. She's warned if one can't be left, with two exceptions: a jump then needs the
+// journal, and for a withheld firing the next daemon can only go by the journal.
 table Kind | rank: Int | is_warned_of: Bool {
   jump     | 0         | false
   skip     | 1         | true
@@ -88,7 +88,7 @@ fn parse_place(digits: Str) -> Size? { Size.of(try digits.to_int()) }
 pub type Reminders {
   prefix: Text,                               // of their names, which sets this folder's apart
   pub readonly left: List<Reminder> = [],     // oldest first
-  pub readonly is_any_missing: Bool = false,  // that she's to be warned of
+  pub readonly is_any_missing: Bool = false,  // whether she's to be warned of one
 }
 
 // Finds those that have been left for a folder.

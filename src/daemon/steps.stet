@@ -59,8 +59,7 @@ fn Daemon.take_step(
     :fired(place, cause) => return @take_firing(entry, place, cause, start_by)
     :called(_) => if @write_or_take_back(entry) is :taken_back(trouble) { return trouble }
     :skipped(_) => {
-      // It may be shown as taken while its write hangs, so its reminder can't wait for that to
-      // fail.
+      // It may be shown as taken while its write hangs, so it needs its reminder first.
       _ = @reminders.remind(:taken(step), now, @performance)
       @write_and_keep(entry)
     }

@@ -25,8 +25,6 @@ fn Daemon.write_or_take_back(edit self, entry: Entry) -> Written {
     is_last_written(entry) and Performance.add(_, entry) returned _
   }
 
-  claim Daemon.save returned _
-
   @coming = entry
   trouble = @save() else {
     @add_coming()
