@@ -143,6 +143,14 @@ pub fn Performance.add(edit self, entry: Entry) fails Failure {
 pub fn Performance.add_at(edit self, now: Duration, event: Event) {
   claim @entries.size == old @entries.size + 1 and @entries.starts_with(old @entries)
   claim @entries.last() is some(entry) and entry.at == now and entry.event == event
+  claim if event is not :step(_) { @show == old @show }
+  claim if event is :step(:ended(_, _, _) | :overdue(_)) {
+    @show.slots.size == old @show.slots.size and every place, slot in @show.slots {
+      if slot.phase.is_live() and not slot.is_cleaning_for_stop() {
+        slot == (old @show.slots)[place]
+      }
+    }
+  }
 
   @add(Entry { at: now, wall: Clock.now(), event }) catch e { panic("{e}") }
 }

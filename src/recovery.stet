@@ -4,6 +4,7 @@ import ./failure { Failure }
 import ./folder { Takes }
 import ./news { Ending }
 import ./performance { Performance }
+import ./show { Show, Slot }
 import ./timebase { Restart }
 
 pub fn restart_of(performance: Performance) -> Restart {
@@ -58,16 +59,10 @@ pub fn catch_up(
   now = restart.timebase.now()
   performance.add_at(now, :restarted(restart))
   spec with_restart = performance.entries
-  for at, (place, ending) in endings {
-    invariant performance.entries.starts_with(with_restart)
-    invariant every other, slot in performance.show.slots {
-      if slot.phase.is_live() and not slot.is_cleaning_for_stop() {
-        Effects.reconnect(_, other, _) returned true
-          or any i in at..endings.size { endings[i].0 == other }
-      }
-    }
-
-    performance.add_at(now, :step(news.end_step(place, ending, now)))
+  prove performance.show == old performance.show
+  add_ends(edit performance, endings, now)
+  prove every place, slot in performance.show.slots {
+    if has_keeper(slot) { Effects.reconnect(_, place, _) returned true }
   }
 
   if is_rebooted { end_stops_cleanups(edit performance, now, takes) }
@@ -76,12 +71,41 @@ pub fn catch_up(
   prove performance.entries.get(old performance.entries.size) == with_restart.last()
 }
 
+// Whether a cue is live, other than for a stop's cleanup.
+spec fn has_keeper(slot: Slot) -> Bool { slot.phase.is_live() and not slot.is_cleaning_for_stop() }
+
+spec fn has_no_new_keepers(show: Show, before: Show) -> Bool {
+  show.slots.size == before.slots.size and every place, slot in show.slots {
+    if has_keeper(slot) { has_keeper(before.slots[place]) }
+  }
+}
+
+fn add_ends(edit performance: Performance, endings: [(Size, Ending?)], now: Duration) {
+  claim performance.entries.starts_with(old performance.entries)
+  claim has_no_new_keepers(performance.show, old performance.show)
+  claim every (ended, _) in endings {
+    performance.show.slots.get(ended) is some(slot) and not has_keeper(slot)
+  }
+
+  for at, (place, ending) in endings {
+    invariant has_no_new_keepers(performance.show, old performance.show)
+    invariant every (ended, _) in endings[..at] {
+      performance.show.slots.get(ended) is some(slot) and not has_keeper(slot)
+    }
+
+    performance.add_at(now, :step(news.end_step(place, ending, now)))
+  }
+}
+
 // The daemon starts or finds the cleanups that a stop calls for. But a power cut may have wiped out
 // all trace of one that had begun.
 fn end_stops_cleanups(edit performance: Performance, now: Duration, takes: Takes) {
   claim performance.entries.starts_with(old performance.entries)
+  claim has_no_new_keepers(performance.show, old performance.show)
 
   for place in 0..performance.show.slots.size {
+    invariant has_no_new_keepers(performance.show, old performance.show)
+
     slot = performance.show.slots[place]
     if slot.is_cleaning_for_stop() {
       ending = effects.saved_ending(takes.files_of(slot))
@@ -92,6 +116,7 @@ fn end_stops_cleanups(edit performance: Performance, now: Duration, takes: Takes
 
 fn hold_back_overdue(edit performance: Performance, now: Duration, is_gap_known: Bool) {
   claim performance.entries.starts_with(old performance.entries)
+  claim has_no_new_keepers(performance.show, old performance.show)
   claim every place in 0..performance.show.slots.size {
     not performance.show.is_too_late(place, now, is_gap_known)
   }
@@ -109,6 +134,7 @@ fn hold_back_overdue(edit performance: Performance, now: Duration, is_gap_known:
 
   late = performance.show.too_late(now, is_gap_known)
   for at, place in late {
+    invariant has_no_new_keepers(performance.show, old performance.show)
     invariant every other, slot in old performance.show.slots {
       performance.show.slots[other].phase
         == if late[..at].has(other) { :waiting(:overdue) } else { slot.phase }
