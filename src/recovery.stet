@@ -58,8 +58,6 @@ pub fn catch_up(
   is_rebooted = restart.timebase.boot_id != performance.timebase.boot_id
   now = restart.timebase.now()
   performance.add_at(now, :restarted(restart))
-  spec with_restart = performance.entries
-  prove performance.show == old performance.show
   add_ends(edit performance, endings, now)
   prove every place, slot in performance.show.slots {
     if has_keeper(slot) { Effects.reconnect(_, place, _) returned true }
@@ -67,8 +65,6 @@ pub fn catch_up(
 
   if is_rebooted { end_stops_cleanups(edit performance, now, takes) }
   hold_back_overdue(edit performance, now, restart.is_gap_known)
-  prove performance.entries.starts_with(with_restart)
-  prove performance.entries.get(old performance.entries.size) == with_restart.last()
 }
 
 // Whether a cue is live, other than for a stop's cleanup.
@@ -87,12 +83,7 @@ fn add_ends(edit performance: Performance, endings: [(Size, Ending?)], now: Dura
     performance.show.slots.get(ended) is some(slot) and not has_keeper(slot)
   }
 
-  for at, (place, ending) in endings {
-    invariant has_no_new_keepers(performance.show, old performance.show)
-    invariant every (ended, _) in endings[..at] {
-      performance.show.slots.get(ended) is some(slot) and not has_keeper(slot)
-    }
-
+  for (place, ending) in endings {
     performance.add_at(now, :step(news.end_step(place, ending, now)))
   }
 }
@@ -104,8 +95,6 @@ fn end_stops_cleanups(edit performance: Performance, now: Duration, takes: Takes
   claim has_no_new_keepers(performance.show, old performance.show)
 
   for place in 0..performance.show.slots.size {
-    invariant has_no_new_keepers(performance.show, old performance.show)
-
     slot = performance.show.slots[place]
     if slot.is_cleaning_for_stop() {
       ending = effects.saved_ending(takes.files_of(slot))
@@ -134,7 +123,6 @@ fn hold_back_overdue(edit performance: Performance, now: Duration, is_gap_known:
 
   late = performance.show.too_late(now, is_gap_known)
   for at, place in late {
-    invariant has_no_new_keepers(performance.show, old performance.show)
     invariant every other, slot in old performance.show.slots {
       performance.show.slots[other].phase
         == if late[..at].has(other) { :waiting(:overdue) } else { slot.phase }

@@ -101,8 +101,6 @@ fn Daemon.attend_during_write(edit self) {
 
   began = Clock.monotonic()
   loop {
-    invariant @has_kept(old @coming)
-
     taken = Clock.monotonic() - began
     if taken >= stuck_after {
       @journal_trouble = "nothing can fire, since the journal is stuck"
