@@ -61,10 +61,11 @@ type Daemon {
 
 // Begins a performance in the folder, or picks up the one that's there.
 pub fn serve(path: Path, mode: Mode, script: Script?) {
-  // So the claims on `take_step` and `clean_up` cover every keeper that's started.
+  // So the claims on `take_firing` and `clean_up` cover every keeper that's started.
   claim never uses Effects.launch except [Daemon.start_effect, Daemon.clean_up]
   claim never uses Daemon.start_effect except [Daemon.fire]
-  claim never uses Daemon.fire except [Daemon.take_step]
+  claim never uses Daemon.fire except [Daemon.take_firing]
+  claim never uses Daemon.take_firing except [Daemon.take_step]
 
   // And so those on `handle`, `obey` and `follow_clock` cover every step that's asked for.
   claim never uses Daemon.take_step except [Daemon.obey, Daemon.follow_clock]

@@ -12,45 +12,13 @@ fn Daemon.take_step(
   start_by: Duration,
   given_at: Duration?,
 ) -> Text? {
-  // An effect only starts once the journal has taken its firing, and the show has accepted it.
-  claim before Daemon.fire(_, place, _) {
-    step.fires(place)
-      and last Journal.append(_, written) returned _
-      and written.last()?.event == :step(step)
-      and any Performance.add(_, added) returned _ { added.event == :step(step) }
+  // A firing or a jump is passed on just as it came, so the claims below are about this step.
+  claim Daemon.take_firing.calls.size <= 1
+  claim before Daemon.take_firing(_, entry, place, cause, deadline) {
+    step == :fired(place, cause) and entry.event == :step(step) and deadline == start_by
   }
 
-  // It doesn't if she has held the show or aborted the cue meanwhile.
-  claim before Daemon.fire(daemon, place, _) {
-    daemon.performance.show.held_since is none
-      and daemon.performance.show.slots.get(place)?.phase == :running
-  }
-
-  // Nor does one start by itself if its leader has been cut short meanwhile.
-  claim before Daemon.fire(daemon, place, _) {
-    if step is :fired(_, :timer)
-        and daemon.performance.show.slots.get(place)?.cue.leader() is some(at)
-        and daemon.performance.show.slots.get(at) is some(leader) {
-      not leader.is_cut_short and leader.phase is not :over(:stopped(:limit | :signal, _))
-    }
-  }
-
-  claim Daemon.fire.calls.size <= 1
-  claim before Daemon.fire(_, _, _) {
-    (after Daemon.save(_) returned _ { Performance.now called })
-      and last Performance.now returned time
-      and time <= start_by
-  }
-
-  // A jump is only accepted once it has a reminder, or the journal has it.
-  claim if step is :jumped(_) and result is none {
-    (last reminders.time_for_jump returned time
-        and Reminders.leave(_, Reminder {
-          uptime: (old @performance).timebase.origin + time,
-          matter: :taken(step),
-        }) returned _)
-      or (any Journal.append(_, written) returned _ { written.last()?.event == :step(step) })
-  }
+  claim if step is :jumped(_) and result is none { Daemon.take_jump(_, step) returned none }
 
   if @performance.show.refusal(step, now, given_at) is some(refusal) { return refusal.message }
   if step is :jumped(_) { return @take_jump(step) }
@@ -70,8 +38,17 @@ fn Daemon.take_step(
   none
 }
 
-// A jump has to outlast a crash, by its reminder or else by the journal.
 fn Daemon.take_jump(edit self, step: Step) -> Text? {
+  // A jump is only accepted once it has a reminder, or the journal has it.
+  claim if result is none {
+    (last reminders.time_for_jump returned time
+        and Reminders.leave(_, Reminder {
+          uptime: (old @performance).timebase.origin + time,
+          matter: :taken(step),
+        }) returned _)
+      or (any Journal.append(_, written) returned _ { written.last()?.event == :step(step) })
+  }
+
   now = reminders.time_for_jump(@performance)
   entry = Entry { at: now, wall: Clock.now(), event: :step(step) }
   if @reminders.remind(:taken(step), now, @performance) {
@@ -94,6 +71,36 @@ fn Daemon.take_firing(
   cause: Cause,
   start_by: Duration,
 ) -> Text? {
+  // An effect only starts once the journal has taken its firing, and the show has accepted it.
+  claim before Daemon.fire(_, fired, _) {
+    fired == place
+      and last Journal.append(_, written) returned _
+      and written.last()?.event == entry.event
+      and any Performance.add(_, added) returned _ { added.event == entry.event }
+  }
+
+  // It doesn't if she has held the show or aborted the cue meanwhile.
+  claim before Daemon.fire(daemon, _, _) {
+    daemon.performance.show.held_since is none
+      and daemon.performance.show.slots.get(place)?.phase == :running
+  }
+
+  // Nor does one start by itself if its leader has been cut short meanwhile.
+  claim before Daemon.fire(daemon, _, _) {
+    if cause is :timer
+        and daemon.performance.show.slots.get(place)?.cue.leader() is some(at)
+        and daemon.performance.show.slots.get(at) is some(leader) {
+      not leader.is_cut_short and leader.phase is not :over(:stopped(:limit | :signal, _))
+    }
+  }
+
+  claim Daemon.fire.calls.size <= 1
+  claim before Daemon.fire(_, _, _) {
+    (after Daemon.save(_) returned _ { Performance.now called })
+      and last Performance.now returned time
+      and time <= start_by
+  }
+
   @starting = place
   written = @write_or_take_back(entry)
   @starting = none

@@ -21,6 +21,7 @@ type Written =
   | unsaved  // Its write failed, but it stands, since something else had happened meanwhile.
 
 fn Daemon.write_or_take_back(edit self, entry: Entry) -> Written {
+  claim Daemon.save returned _
   claim if result is :saved {
     is_last_written(entry) and Performance.add(_, entry) returned _
   }
@@ -47,6 +48,8 @@ fn Daemon.write_and_keep(edit self, entry: Entry) {
 
 // Adds something that has just happened. It's journaled with the next write.
 fn Daemon.add(edit self, now: Duration, event: Event) {
+  claim if event is :step(:held) { @performance.show.is_held() }
+
   @add_coming()
   @performance.add_at(now, event)
 }
@@ -101,6 +104,9 @@ fn Daemon.attend_during_write(edit self) {
 
   began = Clock.monotonic()
   loop {
+    // Whatever is heard meanwhile, the entry that's being written isn't lost.
+    invariant @has_kept(old @coming)
+
     taken = Clock.monotonic() - began
     if taken >= stuck_after {
       @journal_trouble = "nothing can fire, since the journal is stuck"
